@@ -1,0 +1,128 @@
+// What a supplier can declare, what each diet rules out, and how a card words it.
+import ./names
+
+// `words` is how a supplier's record names it.
+pub table Substance     | words: Str {
+  alcohol               | "alcohol"
+  celery                | "celery"
+  crustaceans           | "crustaceans"
+  eggs                  | "eggs"
+  fish                  | "fish"
+  gluten                | "gluten"
+  lupin                 | "lupin"
+  meat                  | "meat"
+  milk                  | "milk"
+  molluscs              | "molluscs"
+  mustard               | "mustard"
+  other_animal_products | "other animal products"
+  peanuts               | "peanuts"
+  sesame                | "sesame"
+  soy                   | "soy"
+  sulphites             | "sulphites"
+  tree_nuts             | "tree nuts"
+}
+
+pub fn Substance.named(words: Str) -> Substance? {
+  Substance.all.first_where(substance => names.key(substance.words) == names.key(words))
+}
+
+// A card can print a diet's title or one of its short forms. It can also put any of the subjects
+// in a phrase such as "no nuts".
+pub table Diet   | title: Str       | short_forms: [Str] | subjects: [Str] {
+  vegan          | "vegan"          | ["vg", "ve"]       | []
+  vegetarian     | "vegetarian"     | ["v"]              | []
+  pescatarian    | "pescatarian"    | []                 | []
+  alcohol_free   | "alcohol-free"   | []                 | ["alcohol"]
+  celery_free    | "celery-free"    | []                 | ["celery"]
+  dairy_free     | "dairy-free"     | ["df"]             | ["dairy", "milk"]
+  egg_free       | "egg-free"       | []                 | ["egg", "eggs"]
+  fish_free      | "fish-free"      | []                 | ["fish"]
+  gluten_free    | "gluten-free"    | ["gf"]             | ["gluten"]
+  lupin_free     | "lupin-free"     | []                 | ["lupin"]
+  mustard_free   | "mustard-free"   | []                 | ["mustard"]
+  nut_free       | "nut-free"       | ["nf"]             | ["nut", "nuts"]
+  peanut_free    | "peanut-free"    | []                 | ["peanut", "peanuts"]
+  sesame_free    | "sesame-free"    | []                 | ["sesame"]
+  shellfish_free | "shellfish-free" | []                 | ["shellfish"]
+  soy_free       | "soy-free"       | []                 | ["soy", "soya"]
+  sulphite_free  | "sulphite-free"  | []                 | ["sulphite", "sulphites", "sulfite", "sulfites"]
+  tree_nut_free  | "tree-nut-free"  | []                 | ["tree nut", "tree nuts"]
+}
+
+pub table rules_out(diet: Diet, substance: Substance) -> Bool {
+  :vegan or :vegetarian or :pescatarian    | :meat                     => true
+  :vegan or :vegetarian or :fish_free      | :fish                     => true
+  :vegan or :vegetarian or :shellfish_free | :crustaceans or :molluscs => true
+  :vegan or :dairy_free                    | :milk                     => true
+  :vegan or :egg_free                      | :eggs                     => true
+  :vegan                                   | :other_animal_products    => true
+  :nut_free or :peanut_free                | :peanuts                  => true
+  :nut_free or :tree_nut_free              | :tree_nuts                => true
+  :alcohol_free                            | :alcohol                  => true
+  :celery_free                             | :celery                   => true
+  :gluten_free                             | :gluten                   => true
+  :lupin_free                              | :lupin                    => true
+  :mustard_free                            | :mustard                  => true
+  :sesame_free                             | :sesame                   => true
+  :soy_free                                | :soy                      => true
+  :sulphite_free                           | :sulphites                => true
+  _                                        | _                         => false
+}
+
+// A diet that ruled nothing out would be confirmed for any dish.
+claim every diet: Diet { Substance.all.any(substance => rules_out(diet, substance)) }
+
+claim every substance: Substance {
+  if rules_out(:vegetarian, substance) { rules_out(:vegan, substance) }
+}
+
+// The ways to spell the diet out in words, which leaves out its short forms.
+fn Diet.phrases(self) -> List<Text> {
+  var phrases: List<Text> = [@title]
+  for subject in @subjects {
+    phrases.append([
+      "{subject} free",
+      "no {subject}",
+      "contains no {subject}",
+      "free from {subject}",
+      "without {subject}",
+    ])
+  }
+
+  phrases
+}
+
+const diets_by_wording: Map<names.Key, Diet> = index_wordings()
+
+fn index_wordings() -> Map<names.Key, Diet> {
+  var index = Map<names.Key, Diet>()
+  for diet in Diet.all {
+    for phrase in diet.phrases() { index[names.key(phrase)] = diet }
+    for short_form in diet.short_forms { index[names.key(short_form)] = diet }
+  }
+
+  index
+}
+
+// One promise on a card. It has no diet if its wording isn't known, and then can't be confirmed.
+pub data Label { printed: Text, diet: Diet? }
+
+const separators = [";", "/", "+", "|", "·", "•", "(", ")", "[", "]", ".", "&", " and "]
+
+// Reads a label such as "No nuts", or several, as in "(V, GF)". There's always at least one, since
+// a label with no words may be an icon that promises something.
+pub fn read_labels(text: Str) -> List<Label> {
+  claim result.size > 0
+
+  var listed = names.tidy(text)
+  for separator in separators { listed = listed.replace(separator, ",") }
+
+  var labels = List<Label>()
+  for piece in listed.split(',') {
+    if piece.is_blank() { continue }
+    labels.push(Label { printed: piece.trim(), diet: diets_by_wording.get(names.key(piece)) })
+  }
+
+  if labels.is_empty() { labels.push(Label { printed: names.tidy(text), diet: none }) }
+  labels
+}

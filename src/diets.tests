@@ -1,0 +1,57 @@
+fn diets_in(text: Str) -> List<Diet?> { read_labels(text).map(label => label.diet) }
+
+fn ruled_out(diet: Diet) -> Text {
+  Substance.all.filter(each => rules_out(diet, each)).map(each => each.words).join(", ")
+}
+
+expect Substance.named("Tree Nuts") == :tree_nuts
+
+// A supplier's "nuts" may or may not take in peanuts.
+expect Substance.named("nuts") is none
+
+test "each diet rules out what a guest would expect" {
+  expect Diet.all.map(diet => "{diet.title}: {ruled_out(diet)}").join("\n") == """
+    vegan: crustaceans, eggs, fish, meat, milk, molluscs, other animal products
+    vegetarian: crustaceans, fish, meat, molluscs
+    pescatarian: meat
+    alcohol-free: alcohol
+    celery-free: celery
+    dairy-free: milk
+    egg-free: eggs
+    fish-free: fish
+    gluten-free: gluten
+    lupin-free: lupin
+    mustard-free: mustard
+    nut-free: peanuts, tree nuts
+    peanut-free: peanuts
+    sesame-free: sesame
+    shellfish-free: crustaceans, molluscs
+    soy-free: soy
+    sulphite-free: sulphites
+    tree-nut-free: tree nuts
+    """
+}
+
+test "a promise can be worded in several ways" {
+  text = each("No nuts", "NUT-FREE", "nut free", "Free from\nnuts", "Contains no nuts.", "(NF)")
+  expect diets_in(text) == [:nut_free]
+}
+
+test "no wording stands for two diets" {
+  diet = each(Diet.all)
+  for phrase in diet.phrases() { expect diets_in(phrase) == [diet] }
+  for short_form in diet.short_forms { expect diets_in(short_form) == [diet] }
+}
+
+test "one label can make several promises" {
+  expect diets_in("(V, GF)") == [:vegetarian, :gluten_free]
+  expect diets_in("Vegan · no soya and no sesame") == [:vegan, :soy_free, :sesame_free]
+}
+
+test "wording that isn't known is kept, and isn't guessed at" {
+  expect read_labels("Halal") == [Label { printed: "Halal", diet: none }]
+  expect diets_in("not vegan") == [none]
+  expect diets_in("no nuts or dairy") == [none]
+  expect diets_in("no nuts, dairy") == [:nut_free, none]
+  expect diets_in(each("", " ", "()")) == [none]
+}

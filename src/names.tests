@@ -1,0 +1,15 @@
+expect tidy("  Tomato\n   soup\u{a0}") == "Tomato soup"
+
+test "typesetting doesn't change a name" {
+  expect key("CRÈME  Brûlée") == key("cre\u{300}me\u{a0}brûlée\n")
+  expect key("Chef’s “special”") == key("chef's \"special\"")
+  expect key("Slow\u{2011}roast lamb") == key("slow roast lamb")
+  expect key("Mac&cheese") == key("Mac and cheese")
+  expect key("Bouilla\u{ad}baisse") == key("Bouillabaisse")
+}
+
+test "accents and words do change it" {
+  expect key("pâté") != key("pâte")
+  expect key("nut roast") != key("nut-free roast")
+  expect key("pea nut") != key("peanut")
+}
