@@ -1,0 +1,113 @@
+// The kitchen's records, and what they say about one item. An item is a recipe or something that's
+// bought. If it's neither, nothing is known about it.
+import ./diets { Diet, Substance, rules_out }
+import ./names { Key }
+
+// One ingredient of a recipe, and what this recipe allows in its place.
+pub data Line { ingredient: Key, substitutes: List<Key> = [] }
+
+pub data Recipe { lines: List<Line> }
+
+// What one supplier says about an ingredient, and what may be delivered in its place.
+pub data Product {
+  supplier: Text,
+  contains: List<Substance> = [],
+  may_contain: List<Substance> = [],
+  free_from: List<Substance> = [],
+  substitutes: List<Key> = [],
+}
+
+pub data Kitchen {
+  recipes: Map<Key, Recipe> = Map(),
+  products: Map<Key, List<Product>> = Map(),  // Any of an ingredient's suppliers may deliver it.
+}
+
+pub type Statement = contains | may_contain | free_from | nothing
+
+// If a supplier says two things about a substance, the warning is the one that counts.
+pub fn Product.statement(self, substance: Substance) -> Statement {
+  if @contains.has(substance) { return :contains }
+  if @may_contain.has(substance) { return :may_contain }
+  if @free_from.has(substance) { :free_from } else { :nothing }
+}
+
+// The substances that the diet rules out, and about which the supplier makes this statement.
+pub fn Product.stated(self, statement: Statement, diet: Diet) -> List<Substance> {
+  Substance.all.filter(each => rules_out(diet, each) and @statement(each) == statement)
+}
+
+pub type Verdict = confirmed | unknown | contradicted
+
+// Some supplier says that the item contains, or may contain, something that the diet rules out.
+pub spec fn Kitchen.warns(self, item: Key, diet: Diet) -> Bool {
+  @products.get(item) is some(products) and any product in products {
+    any substance: Substance {
+      rules_out(diet, substance)
+        and (product.contains.has(substance) or product.may_contain.has(substance))
+    }
+  }
+}
+
+// The item is a recipe that lists its ingredients, or has a supplier. Each of its suppliers says
+// that it's free from all that the diet rules out.
+pub spec fn Kitchen.is_documented(self, item: Key, diet: Diet) -> Bool {
+  if @products.get(item) is some(products) {
+    products.size > 0 and every product in products {
+      every substance: Substance {
+        if rules_out(diet, substance) { product.free_from.has(substance) }
+      }
+    }
+  } else {
+    @recipes.get(item) is some(recipe) and recipe.lines.size > 0
+  }
+}
+
+// Judges the item's own record, and not what goes into it or may replace it.
+pub fn Kitchen.own_verdict(self, item: Key, diet: Diet) -> Verdict {
+  claim (result == :contradicted) == @warns(item, diet)
+  claim (result == :confirmed) == (@is_documented(item, diet) and not @warns(item, diet))
+
+  products = @products.get(item) else {
+    has_ingredients = @recipes.get(item) is some(recipe) and not recipe.lines.is_empty()
+    return if has_ingredients { :confirmed } else { :unknown }
+  }
+
+  if products.any(product => product.says(:contains, diet) or product.says(:may_contain, diet)) {
+    return :contradicted
+  }
+
+  is_incomplete = products.is_empty() or products.any(product => product.says(:nothing, diet))
+  if is_incomplete { :unknown } else { :confirmed }
+}
+
+fn Product.says(self, statement: Statement, diet: Diet) -> Bool {
+  claim result == any substance: Substance {
+    rules_out(diet, substance) and @statement(substance) == statement
+  }
+
+  Substance.all.any(each => rules_out(diet, each) and @statement(each) == statement)
+}
+
+// The records let `used` go into `item`, or take its place.
+pub spec fn Kitchen.can_use(self, item: Key, used: Key) -> Bool {
+  (@recipes.get(item) is some(recipe)
+      and any line in recipe.lines { line.ingredient == used or line.substitutes.has(used) })
+    or (@products.get(item) is some(products)
+      and any product in products { product.substitutes.has(used) })
+}
+
+// The item's ingredients and substitutes, in the order of the records.
+pub fn Kitchen.uses(self, item: Key) -> List<Key> {
+  claim every used: Key { result.has(used) == @can_use(item, used) }
+
+  var used = List<Key>()
+  if @recipes.get(item) is some(recipe) {
+    used.append(recipe.lines.flat_map(line => [line.ingredient] + line.substitutes))
+  }
+
+  if @products.get(item) is some(products) {
+    used.append(products.flat_map(product => product.substitutes))
+  }
+
+  used
+}
