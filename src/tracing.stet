@@ -1,0 +1,220 @@
+// Follows a dish through its preparations and substitutes, and judges a diet by all that it finds.
+import ./diets { Diet }
+import ./kitchen { Kitchen, Product, Verdict }
+import ./names { Key }
+
+// A dish, and then each item that the one before it can use.
+pub type Trail = List<Key>
+
+pub spec fn is_trail(kitchen: Kitchen, trail: [Key], dish: Key, item: Key) -> Bool {
+  trail.size > 0
+    and trail[0] == dish
+    and trail[trail.size - 1] == item
+    and every i in 1..trail.size { kitchen.can_use(trail[i - 1], trail[i]) }
+}
+
+// The item can end up in the dish, by a trail of any length.
+pub spec fn reaches(kitchen: Kitchen, dish: Key, item: Key) -> Bool {
+  any trail: List<Key> { is_trail(kitchen, trail, dish, item) }
+}
+
+// `parent` is the position of the visit that first led here. The dish's own visit is first.
+data Visit { item: Key, parent: Size }
+
+spec fn is_tree(kitchen: Kitchen, dish: Key, visits: [Visit]) -> Bool {
+  visits.size > 0 and visits[0].item == dish and every at in 1..visits.size {
+    visits[at].parent < at and kitchen.can_use(visits[visits[at].parent].item, visits[at].item)
+  }
+}
+
+spec fn is_visited(visits: [Visit], item: Key) -> Bool {
+  any visit in visits { visit.item == item }
+}
+
+// Visits each item once, nearest first, so substitutes may stand in for each other.
+fn visit_all(kitchen: Kitchen, dish: Key) -> List<Visit> {
+  claim is_tree(kitchen, dish, result)
+  claim is_closed(kitchen, result)
+
+  var visits: List<Visit> = [Visit { item: dish, parent: 0 }], seen = Set.of([dish]), at = 0
+  while at < visits.size {
+    invariant 0 <= at <= visits.size and is_tree(kitchen, dish, visits)
+    invariant every item: Key {
+      if seen.has(item) { is_visited(visits, item) }
+    }
+
+    invariant every done in 0..at {
+      every used: Key {
+        if kitchen.can_use(visits[done].item, used) { seen.has(used) }
+      }
+    }
+
+    uses = kitchen.uses(visits[at].item)
+    spec before = visits
+    spec seen_before = seen
+    for index, used in uses {
+      invariant before.is_prefix_of(visits) and is_tree(kitchen, dish, visits)
+      invariant every item: Key {
+        if seen.has(item) { is_visited(visits, item) }
+      }
+
+      invariant every item: Key {
+        if seen_before.has(item) { seen.has(item) }
+      }
+
+      invariant every done in 0..index { seen.has(uses[done]) }
+
+      if seen.add(used) { visits.push(Visit { item: used, parent: at }) }
+    }
+
+    at += 1
+  }
+
+  visits
+}
+
+spec fn is_closed(kitchen: Kitchen, visits: [Visit]) -> Bool {
+  every visit in visits {
+    every used: Key {
+      if kitchen.can_use(visit.item, used) { is_visited(visits, used) }
+    }
+  }
+}
+
+fn trail_to(kitchen: Kitchen, dish: Key, visits: [Visit], end: Size) -> Trail {
+  proved require end < visits.size, is_tree(kitchen, dish, visits)
+  claim is_trail(kitchen, result, dish, visits[end].item)
+
+  var backward: Trail = [visits[end].item], at = end
+  while at > 0 {
+    invariant 0 <= at < visits.size and backward.size > 0
+    invariant backward[0] == visits[end].item and backward[backward.size - 1] == visits[at].item
+    invariant every i in 1..backward.size { kitchen.can_use(backward[i], backward[i - 1]) }
+
+    at = visits[at].parent
+    backward.push(visits[at].item)
+  }
+
+  backward.reversed()
+}
+
+// An item that stands in a diet's way, and one of the shortest trails to it.
+pub data Finding { item: Key, trail: Trail }
+
+// Finds every item in the dish whose own record gets this verdict.
+pub fn find(kitchen: Kitchen, dish: Key, diet: Diet, verdict: Verdict) -> List<Finding> {
+  claim every finding in result {
+    is_trail(kitchen, finding.trail, dish, finding.item)
+      and kitchen.own_verdict(finding.item, diet) == verdict
+  }
+
+  claim every item: Key {
+    if reaches(kitchen, dish, item) and kitchen.own_verdict(item, diet) == verdict {
+      any finding in result { finding.item == item }
+    }
+  }
+
+  visits = visit_all(kitchen, dish)
+  proof visits_are_complete(kitchen, dish, visits)
+  var findings = List<Finding>()
+  for at, visit in visits {
+    invariant every done in 0..at {
+      if kitchen.own_verdict(visits[done].item, diet) == verdict {
+        any finding in findings { finding.item == visits[done].item }
+      }
+    }
+
+    if kitchen.own_verdict(visit.item, diet) == verdict {
+      findings.push(Finding { item: visit.item, trail: trail_to(kitchen, dish, visits, at) })
+    }
+  }
+
+  findings
+}
+
+proof fn trail_ends_in_visit(
+  kitchen: Kitchen,
+  dish: Key,
+  visits: [Visit],
+  trail: [Key],
+  item: Key,
+) {
+  require is_visited(visits, dish), is_closed(kitchen, visits), is_trail(kitchen, trail, dish, item)
+  claim is_visited(visits, item)
+  decreases trail.size
+
+  if trail.size > 1 {
+    trail_ends_in_visit(kitchen, dish, visits, trail[..trail.size - 1], trail[trail.size - 2])
+  }
+}
+
+proof fn visits_are_complete(kitchen: Kitchen, dish: Key, visits: [Visit]) {
+  require is_visited(visits, dish), is_closed(kitchen, visits)
+  claim every item: Key {
+    if reaches(kitchen, dish, item) { is_visited(visits, item) }
+  }
+
+  prove every item: Key {
+    if reaches(kitchen, dish, item) { is_visited(visits, item) }
+  } by {
+    prove every trail: List<Key> {
+      if is_trail(kitchen, trail, dish, item) { is_visited(visits, item) }
+    } by {
+      trail_ends_in_visit(kitchen, dish, visits, trail, item)
+    }
+  }
+}
+
+pub spec fn is_supported(kitchen: Kitchen, dish: Key, diet: Diet) -> Bool {
+  every item: Key {
+    if reaches(kitchen, dish, item) {
+      kitchen.is_documented(item, diet) and not kitchen.warns(item, diet)
+    }
+  }
+}
+
+pub spec fn is_contradicted(kitchen: Kitchen, dish: Key, diet: Diet) -> Bool {
+  any item: Key { reaches(kitchen, dish, item) and kitchen.warns(item, diet) }
+}
+
+// What stands between a dish and a diet: suppliers' warnings, and gaps in the records.
+pub data Assessment { warnings: List<Finding>, gaps: List<Finding> }
+
+pub fn Assessment.verdict(self) -> Verdict {
+  if not @warnings.is_empty() { return :contradicted }
+  if @gaps.is_empty() { :confirmed } else { :unknown }
+}
+
+pub fn assess(kitchen: Kitchen, dish: Key, diet: Diet) -> Assessment {
+  claim (result.verdict() == :confirmed) == is_supported(kitchen, dish, diet)
+  claim (result.verdict() == :contradicted) == is_contradicted(kitchen, dish, diet)
+
+  Assessment {
+    warnings: find(kitchen, dish, diet, :contradicted),
+    gaps: find(kitchen, dish, diet, :unknown),
+  }
+}
+
+// The harm, from a guest's side: nobody who asked for no nuts is cleared to eat an ingredient that
+// has a supplier's warning of nuts.
+pub proof fn a_nut_warning_is_never_lost(kitchen: Kitchen, dish: Key, item: Key, product: Product) {
+  require reaches(kitchen, dish, item)
+  require kitchen.products.get(item) is some(products) and products.has(product)
+  require product.contains.has(:peanuts)
+    or product.may_contain.has(:peanuts)
+    or product.contains.has(:tree_nuts)
+    or product.may_contain.has(:tree_nuts)
+  claim assess(kitchen, dish, :nut_free).verdict() == :contradicted
+}
+
+// Nor is anyone cleared to eat an ingredient that the records say nothing about.
+pub proof fn an_unrecorded_item_is_never_cleared(
+  kitchen: Kitchen,
+  dish: Key,
+  item: Key,
+  diet: Diet,
+) {
+  require reaches(kitchen, dish, item)
+  require not kitchen.products.has(item), not kitchen.recipes.has(item)
+  claim assess(kitchen, dish, diet).verdict() != :confirmed
+}

@@ -1,0 +1,97 @@
+import ./kitchen { Line, Recipe }
+import ./names { key }
+
+const safe = Product { supplier: "Verde", free_from: [:peanuts, :tree_nuts] }
+const risky = Product { ..safe, may_contain: [:peanuts] }
+
+fn Kitchen.cook(edit self, name: Str, ingredients: [Str]) {
+  @recipes[key(name)] = Recipe { lines: ingredients.map(each => Line { ingredient: key(each) }) }
+}
+
+fn Kitchen.buy(edit self, name: Str, product: Product, substitutes: [Str] = []) {
+  bought = Product { ..product, substitutes: substitutes.map(key) }
+  @products.get_or_insert(key(name), []).push(bought)
+}
+
+fn trails(findings: [Finding]) -> List<Text> {
+  findings.map(finding => finding.trail.map(item => Text(item)).join(" > "))
+}
+
+test "a warning and a gap are each traced from the dish" {
+  var kitchen = Kitchen {}
+  kitchen.cook("soup", ["stock", "pesto"])
+  kitchen.cook("pesto", ["basil", "oil"])
+  kitchen.buy("basil", safe)
+  kitchen.buy("oil", safe, ["blend"])
+  kitchen.buy("blend", risky, ["oil"])
+  assessment = assess(kitchen, key("soup"), :nut_free)
+  expect assessment.verdict() == :contradicted
+  expect trails(assessment.warnings) == ["soup > pesto > oil > blend"]
+  expect trails(assessment.gaps) == ["soup > stock"]
+}
+
+test "a warning carries through 20,000 preparations that each use the next twice" {
+  var kitchen = Kitchen {}
+  for depth in 0..20_000 { kitchen.cook("{depth}", ["{depth + 1}", "{depth + 1}"]) }
+  kitchen.buy("20000", risky)
+  expect assess(kitchen, key("0"), :nut_free).warnings.map(each => each.trail.size) == [20_001]
+}
+
+// With so few names, generated records often share items and go round in circles.
+type Name = a | b | c | d | e
+type Sheet = clear | silent | traces | nutty
+type Entry = cooked(List<(Name, Name?)>) | bought(Sheet, Name?) | missing
+
+table product_of(sheet: Sheet) -> Product {
+  :clear  => safe
+  :silent => Product { supplier: "Verde", free_from: [:peanuts] }
+  :traces => risky
+  :nutty  => Product { supplier: "Verde", contains: [:tree_nuts] }
+}
+
+fn keys(name: Name?) -> List<Key> {
+  if name is some(known) { [key(known.name)] } else { [] }
+}
+
+// The spec's words, by trying every path: 0 is confirmed, 1 unknown and 2 contradicted.
+fn worst(entries: [Entry; 5], name: Name?, path: [Name]) -> Int {
+  here = name else return 0
+  if path.has(here) { return 0 }
+  longer = path + [here]
+  match entries[Int(here)] {
+    :missing => 1
+    :cooked(lines) => {
+      var level = if lines.is_empty() { 1 } else { 0 }
+      for other in Name.all {
+        if lines.any(((ingredient, substitute)) => ingredient == other or substitute == other) {
+          level = max(level, worst(entries, other, longer))
+        }
+      }
+
+      level
+    }
+    :bought(:clear, substitute) => worst(entries, substitute, longer)
+    :bought(:silent, substitute) => max(1, worst(entries, substitute, longer))
+    :bought(:traces | :nutty, _) => 2
+  }
+}
+
+test "verdicts agree with a model that tries every path" (entries: [Entry; 5]) {
+  var kitchen = Kitchen {}
+  for name in Name.all {
+    match entries[Int(name)] {
+      :missing => {}
+      :cooked(lines) => kitchen.recipes[key(name.name)] = Recipe {
+        lines: lines.map(line => Line { ingredient: key(line.0.name), substitutes: keys(line.1) }),
+      }
+      :bought(sheet, substitute) => kitchen.products[key(name.name)] = [
+        Product { ..product_of(sheet), substitutes: keys(substitute) },
+      ]
+    }
+  }
+
+  levels: [Verdict] = [:confirmed, :unknown, :contradicted]
+  for name in Name.all {
+    expect assess(kitchen, key(name.name), :nut_free).verdict() == levels[worst(entries, name, [])]
+  }
+}
