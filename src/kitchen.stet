@@ -20,6 +20,18 @@ pub data Product {
 pub data Kitchen {
   recipes: Map<Key, Recipe> = Map(),
   products: Map<Key, List<Product>> = Map(),  // Any of an ingredient's suppliers may deliver it.
+  spellings: Map<Key, Text> = Map(),
+}
+
+// Returns the name's key, and keeps its first spelling for the report.
+pub fn Kitchen.remember(edit self, name: Str) -> Key {
+  key = names.key(name)
+  if not @spellings.has(key) { @spellings[key] = name }
+  key
+}
+
+pub fn Kitchen.spelling(self, item: Key) -> Str {
+  @spellings.get(item) else panic("every name in the records is remembered")
 }
 
 pub type Statement = contains | may_contain | free_from | nothing

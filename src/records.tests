@@ -1,0 +1,68 @@
+// These tests run the real tomllib.
+import ./names { key }
+
+const oil = "[[product]]\ningredient = 'Olive  oil'\nsupplier = 'Verde'\n"
+
+fn refusal(suppliers: Str) -> Text {
+  _ = read_suppliers(suppliers) catch e { return e.message }
+  "accepted"
+}
+
+test "every record of an ingredient is kept" {
+  kitchen = read_suppliers("""
+    {oil}
+    contains = ["Sulphites"]
+    may_contain = ["tree nuts"]
+    free_from = ["milk", "eggs"]
+    substitutes = ["Rapeseed oil"]
+
+    [[product]]
+    ingredient = "olive oil"
+    supplier = "Sol"
+    """)
+
+  verde = Product {
+    supplier: "Verde",
+    contains: [:sulphites],
+    may_contain: [:tree_nuts],
+    free_from: [:milk, :eggs],
+    substitutes: [key("rapeseed oil")],
+  }
+
+  expect kitchen.products[key("olive oil")] == [verde, Product { supplier: "Sol" }]
+  expect kitchen.spelling(key("olive oil")) == "Olive oil"
+}
+
+test "free from everything else leaves the warnings standing" {
+  kitchen = read_suppliers("{oil}may_contain = ['peanuts']\nfree_from = ['everything else']")
+  expect kitchen.own_verdict(key("olive oil"), :nut_free) == :contradicted
+  expect kitchen.own_verdict(key("olive oil"), :vegan) == :confirmed
+}
+
+test "empty lists declare nothing" {
+  kitchen = read_suppliers("{oil}contains = []\nmay_contain = []")
+  expect kitchen.own_verdict(key("olive oil"), :vegan) == :unknown
+}
+
+test "a warning that can't be understood is refused" {
+  expect refusal("{oil}may_contains = ['milk']")
+    .starts_with("product 1 (Olive oil): \"may_contains\" isn't one of ingredient, supplier, ")
+  expect refusal("{oil}{each("contains", "may_contain", "free_from")} = ['nuts']")
+    .starts_with("product 1 (Olive oil): \"nuts\" isn't one of alcohol, celery, ")
+  expect refusal("{oil}may_contain = {each("'milk'", "[1]", "true", "[' ']", "[['milk']]")}")
+    == "product 1 (Olive oil): may_contain has to be a list of names in quotes"
+}
+
+test "a file of the wrong shape is refused" {
+  expect refusal("[[products]]") == "expected [[product]] tables, not \"products\""
+  expect refusal(each("[product]", "product = [1]")).starts_with("expected [[product]] tables")
+  expect refusal("[[product]]\nsupplier = 'Sol'") == "product 1: ingredient is missing"
+  expect refusal("[[product]]\ningredient = 7")
+    == "product 1: ingredient has to be a name in quotes"
+  expect refusal("\n[[product]").ends_with("of an array declaration (at line 2, column 10)")
+  expect refusal("a = {"[".repeat(5000)}{"]".repeat(5000)}").starts_with("not valid TOML")
+}
+
+test "nesting of any depth is refused without a crash" {
+  expect refusal("a{".a".repeat(each(50, 150, 300, 450, 2000))} = 1") != "accepted"
+}
