@@ -58,6 +58,14 @@ pub fn Entry.name_list(self, field: Str) -> List<Text> {
   as_names(value) else fail @invalid("{field} has to be a list of names in quotes")
 }
 
+// Reads a table such as `{ butter = ["oil", "ghee"] }`. One that's left out is empty.
+pub fn Entry.name_lists(self, field: Str) -> List<(Text, List<Text>)> {
+  value = @get(field) else return []
+  problem = @invalid("{field} has to be a table with a list of names for each key")
+  :fields(fields) = value else fail problem
+  fields.map(each => (each.name, as_names(each.value) else fail problem))
+}
+
 fn as_name(value: Value) -> Text? {
   :text(text) = value else return none
   if Text(names.key(text)).is_empty() { none } else { names.tidy(text) }

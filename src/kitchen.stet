@@ -20,6 +20,7 @@ pub data Product {
 pub data Kitchen {
   recipes: Map<Key, Recipe> = Map(),
   products: Map<Key, List<Product>> = Map(),  // Any of an ingredient's suppliers may deliver it.
+  dishes: Map<Key, Key> = Map(),              // The recipe for each name that a card may print.
   spellings: Map<Key, Text> = Map(),
 }
 
@@ -33,6 +34,9 @@ pub fn Kitchen.remember(edit self, name: Str) -> Key {
 pub fn Kitchen.spelling(self, item: Key) -> Str {
   @spellings.get(item) else panic("every name in the records is remembered")
 }
+
+// Only a recipe can match. A dish that's printed as "Asparagus" is more than the asparagus.
+pub fn Kitchen.recipe_for(self, printed_name: Str) -> Key? { @dishes.get(names.key(printed_name)) }
 
 pub type Statement = contains | may_contain | free_from | nothing
 

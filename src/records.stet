@@ -1,8 +1,9 @@
-// Reads the suppliers' records into a Kitchen.
+// Reads the suppliers' records, and then the recipes, into a Kitchen.
+import graph
 import ./diets { Substance }
-import ./entries { Entry }
-import ./kitchen { Kitchen, Product }
-import ./names
+import ./entries { Entry, InvalidRecords }
+import ./kitchen { Kitchen, Line, Product, Recipe }
+import ./names { Key }
 
 const product_fields = [
   "ingredient", "supplier", "contains", "may_contain", "free_from", "substitutes",
@@ -40,4 +41,62 @@ fn free_from(entry: Entry) -> List<Substance> {
   named = words.filter(word => names.key(word) != names.key("everything else"))
   listed = substances(entry, named)
   if named.size < words.size { copy Substance.all } else { listed }
+}
+
+const recipe_fields = ["name", "printed_as", "ingredients", "substitutes"]
+
+pub fn add_recipes(edit kitchen: Kitchen, source: Str) {
+  for entry in entries.read(source, "recipe", recipe_fields) {
+    name = entry.name("name")
+    recipe = kitchen.remember(name)
+    if kitchen.recipes.has(recipe) { fail entry.invalid("another recipe has this name") }
+    if kitchen.products.has(recipe) {
+      fail entry.invalid("a supplier's product has this name, so rename one of them")
+    }
+
+    for printed_name in [name] + entry.name_list("printed_as") {
+      owner = kitchen.dishes.get_or_insert(names.key(printed_name), recipe)
+      if owner != recipe {
+        fail entry.invalid("\"{printed_name}\" already stands for {kitchen.spelling(owner)}")
+      }
+    }
+
+    lines = read_lines(edit kitchen, entry)
+    kitchen.recipes[recipe] = Recipe { lines }
+  }
+
+  refuse_circles(kitchen)
+}
+
+fn read_lines(edit kitchen: Kitchen, entry: Entry) -> List<Line> {
+  var lines = Map<Key, Line>()
+  for name in entry.name_list("ingredients") {
+    ingredient = kitchen.remember(name)
+    lines[ingredient] = Line { ingredient }
+  }
+
+  for (replaced, substitutes) in entry.name_lists("substitutes") {
+    edit line = lines.get(names.key(replaced))
+      else fail entry.invalid("\"{replaced}\" has substitutes, but isn't one of the ingredients")
+
+    for name in substitutes { line.substitutes.push(kitchen.remember(name)) }
+  }
+
+  lines.values()
+}
+
+// Recipes that are made only of each other would be confirmed with no supplier behind them.
+// Substitutes are left out of this, since two things may well stand in for each other.
+fn refuse_circles(kitchen: Kitchen) {
+  var edges = List<(Key, Key)>()
+  for name, recipe in kitchen.recipes {
+    for line in recipe.lines {
+      if kitchen.recipes.has(line.ingredient) { edges.push((name, line.ingredient)) }
+    }
+  }
+
+  if graph.dependency_order(kitchen.recipes.keys(), edges) is :cycle(circle) {
+    steps = (circle + [circle[0]]).map(name => kitchen.spelling(name))
+    fail InvalidRecords { message: "a recipe is made from itself: {steps.join(" > ")}" }
+  }
 }

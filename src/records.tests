@@ -66,3 +66,68 @@ test "a file of the wrong shape is refused" {
 test "nesting of any depth is refused without a crash" {
   expect refusal("a{".a".repeat(each(50, 150, 300, 450, 2000))} = 1") != "accepted"
 }
+
+fn kitchen_with(recipes: Str) -> Kitchen {
+  var kitchen = read_suppliers(oil)
+  add_recipes(edit kitchen, recipes)
+  kitchen
+}
+
+fn recipe_refusal(recipes: Str) -> Text {
+  _ = kitchen_with(recipes) catch e { return e.message }
+  "accepted"
+}
+
+fn recipe(name: Str, fields: Str = "") -> Text { "[[recipe]]\nname = '{name}'\n{fields}\n" }
+
+test "a recipe has its ingredients and their substitutes" {
+  kitchen = kitchen_with(
+    recipe(
+      "Soup",
+      """
+        ingredients = ["leeks", "Olive oil", "Leeks"]
+        substitutes."olive oil" = ["butter"]
+        substitutes."OLIVE OIL" = ["ghee"]
+        """,
+    )
+  )
+
+  expect kitchen.recipes[key("soup")].lines == [
+    Line { ingredient: key("leeks") },
+    Line { ingredient: key("olive oil"), substitutes: [key("butter"), key("ghee")] },
+  ]
+}
+
+test "a printed dish matches a recipe's name or one of its printed names, and nothing else" {
+  kitchen = kitchen_with(recipe("Soup", "printed_as = ['Leek & potato soup', 'soup']"))
+  expect kitchen.recipe_for(each("SOUP", "Leek and Potato Soup")) == key("soup")
+  expect kitchen.recipe_for(each("Leek soup", "Soups", "Olive oil")) is none
+}
+
+test "a name that could mean two things is refused" {
+  expect recipe_refusal(recipe("Soup") + recipe("soup"))
+    == "recipe 2 (soup): another recipe has this name"
+  expect recipe_refusal(recipe("Soup") + recipe("Broth", "printed_as = ['soup']"))
+    == "recipe 2 (Broth): \"soup\" already stands for Soup"
+  expect recipe_refusal(recipe("Broth", "printed_as = ['soup']") + recipe("Soup"))
+    == "recipe 2 (Soup): \"Soup\" already stands for Broth"
+  expect recipe_refusal(recipe("Olive oil"))
+    == "recipe 1 (Olive oil): a supplier's product has this name, so rename one of them"
+}
+
+test "substitutes that can't be placed are refused" {
+  expect recipe_refusal(recipe("Soup", "ingredients = ['leeks']\nsubstitutes.leek = ['onion']"))
+    == "recipe 1 (Soup): \"leek\" has substitutes, but isn't one of the ingredients"
+  expect recipe_refusal(recipe("Soup", each("substitutes = ['a']", "substitutes.a = 'b'")))
+    == "recipe 1 (Soup): substitutes has to be a table with a list of names for each key"
+}
+
+test "a recipe can't be made from itself, though two may stand in for each other" {
+  expect recipe_refusal(recipe("a", "ingredients = ['a']")) == "a recipe is made from itself: a > a"
+  a = recipe("a", "ingredients = ['b']")
+  b = recipe("b", "ingredients = ['c']")
+  expect recipe_refusal(a + b + recipe("c", "ingredients = ['a']"))
+    == "a recipe is made from itself: a > b > c > a"
+  expect recipe_refusal(a + b + recipe("c", "ingredients = ['d']\nsubstitutes.d = ['a']"))
+    == "accepted"
+}
