@@ -5,3 +5,5 @@ limits src/main.stet
   may read args
 
 foreign src/toml_parser sandboxed
+
+foreign src/html_parser sandboxed

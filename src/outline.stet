@@ -1,0 +1,94 @@
+// Reduces a card's HTML to its visible text, and where each marked element opens and closes.
+// html.parser doesn't pair tags up, so the end tags that HTML lets a card leave out are added here.
+import ./html_parser { HtmlParser, Tag }
+
+// The classes that mean something. An element with several opens them in this order.
+pub table Mark | class: Str {
+  course       | "course"
+  course_name  | "course-name"
+  dish         | "dish"
+  dish_name    | "dish-name"
+  label        | "label"
+}
+
+// Every `open` has its `close`, and they nest properly.
+pub type Event = open(Mark, line: Int) | close(Mark) | text(Text)
+
+const void_tags = [
+  "area", "base", "br", "col", "embed", "hr", "img", "input", "link", "meta", "source", "track",
+  "wbr",
+]
+
+const unprinted_tags = ["script", "style", "template"]
+
+// These can be in the middle of a word, and any other tag separates words.
+const inline_tags = [
+  "a", "abbr", "b", "cite", "em", "font", "i", "mark", "small", "span", "strong", "sub", "sup", "u",
+  "wbr",
+]
+
+const paragraph_enders = [
+  "address", "article", "aside", "blockquote", "dd", "details", "div", "dl", "dt", "fieldset",
+  "figure", "footer", "h1", "h2", "h3", "h4", "h5", "h6", "header", "hr", "li", "main", "menu",
+  "nav", "ol", "p", "pre", "section", "table", "ul",
+]
+
+// The open elements that a start tag ends, and the containers that it doesn't look outside.
+table siblings(tag: Str) -> ([Str], [Str]) {
+  "li"                          => (["li"], ["ul", "ol", "menu"])
+  "dt" or "dd"                  => (["dt", "dd"], ["dl"])
+  "td" or "th"                  => (["td", "th"], ["table"])
+  "tr"                          => (["tr"], ["table"])
+  "thead" or "tbody" or "tfoot" => (["thead", "tbody", "tfoot"], ["table"])
+  else                          => ([], [])
+}
+
+type Element { name: Text, marks: List<Mark>, is_hidden: Bool }
+type Outline { open: List<Element> = [], events: List<Event> = [] }
+
+pub fn read(source: Str) -> List<Event> {
+  var outline = Outline {}
+  for token in HtmlParser.tokens(source) {
+    match token.content {
+      :start(tag) => outline.start(tag, token.line)
+      :end(name) => outline.end([name[..]], [])
+      :text(text) => outline.add_text(text)
+    }
+  }
+
+  outline.close_from(0)
+  outline.events
+}
+
+fn Outline.is_hidden(self) -> Bool { @open.last() is some(element) and element.is_hidden }
+
+fn Outline.add_text(edit self, text: Str) {
+  if not @is_hidden() and not text.is_empty() { @events.push(:text(text)) }
+}
+
+fn Outline.start(edit self, tag: Tag, line: Int) {
+  (ended, containers) = siblings(tag.name)
+  if not ended.is_empty() { @end(ended, containers) }
+  if paragraph_enders.has(tag.name) { @end(["p"], ["table"]) }
+  if not inline_tags.has(tag.name) { @add_text(" ") }
+
+  is_hidden = @is_hidden() or tag.is_hidden or unprinted_tags.has(tag.name)
+  marks = Mark.all.filter(mark => not is_hidden and tag.classes.has(mark.class))
+  for mark in marks { @events.push(:open(mark, line)) }
+  @open.push(Element { name: tag.name, marks, is_hidden })
+  if tag.name == "img" { @add_text(tag.alt) }
+  if void_tags.has(tag.name) { @close_from(@open.size - 1) }
+}
+
+// Closes the nearest element with one of these names, unless one of the containers is nearer.
+fn Outline.end(edit self, names: [Str], containers: [Str]) {
+  at = @open.find_last_where(each => names.has(each.name) or containers.has(each.name)) else return
+  if names.has(@open[at].name) { @close_from(at) }
+}
+
+fn Outline.close_from(edit self, at: Size) {
+  for _, element in reverse @open.split_off(at) {
+    for _, mark in reverse element.marks { @events.push(:close(mark)) }
+    if not inline_tags.has(element.name) { @add_text(" ") }
+  }
+}

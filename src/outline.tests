@@ -1,0 +1,55 @@
+// These tests run the real html.parser.
+import ./names
+
+fn sketch(source: Str) -> Text {
+  pieces = read(source).map(event => match event {
+    :open(mark, _) => " {mark.class}( "
+    :close(_) => " ) "
+    :text(text) => text
+  })
+
+  names.tidy(pieces.join(""))
+}
+
+test "marked elements open and close around their text" {
+  expect sketch("<DIV Class='wide Dish'><h3 class=dish-name>Mac &amp; cheese</h3></div>")
+    == "dish( dish-name( Mac & cheese ) )"
+  expect sketch("<p class='dish-name dish'>Soup") == "dish( dish-name( Soup ) )"
+  expect read("\n\n<b class=label></b>").has(:open(:label, 3))
+}
+
+test "only inline tags can be inside a word" {
+  expect sketch("<b>T</b>omato<br>soup<div>of</div>Kent") == "Tomato soup of Kent"
+}
+
+test "an icon is read by its alt text" {
+  expect sketch("<img class=label alt=Vegan{each(">", " />")}Soup") == "label( Vegan ) Soup"
+}
+
+test "end tags that HTML lets a card leave out are implied" {
+  expect sketch(
+    each(
+      "<ul><li class=dish><p>a<li class=dish>b</ul>c",
+      "<p class=dish>a<p class=dish>b<div>c",
+      "<dl><dt class=dish>a<dd class=dish>b</dl>c",
+      "<table><tr><td class=dish>a<td class=dish>b<tr><td>c",
+      "<table><tbody><tr class=dish><td>a<tr class=dish><td>b<tbody><tr><td>c",
+    )
+  ) == "dish( a ) dish( b ) c"
+}
+
+test "an inner list or a stray end tag doesn't end a dish" {
+  expect sketch("<li class=dish>a<ul><li>b<li>c</ul></div></br> d</li>") == "dish( a b c d )"
+}
+
+test "what isn't printed isn't read" {
+  expect sketch(
+    each(
+      "a <!-- <p class=dish>x</p> --> b",
+      "a<script>'<p class=dish>x'</script><style>p \{}</style>b",
+      "a<template><p class=dish>x</p></template>b",
+      "a<div hidden><p class=dish>x</div>b",
+      "a<p hidden class=dish>x<p>b",
+    )
+  ) == "a b"
+}
