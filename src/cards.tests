@@ -1,0 +1,76 @@
+const soup = "<p class=dish><b class=dish-name>Soup</b></p>"
+
+fn course(inside: Str) -> Text {
+  "<div class=course><h2 class=course-name>Starter</h2>{inside}</div>"
+}
+
+fn summary(source: Str) -> Text {
+  card = read(source) catch e { return e.message }
+  lines = card.courses.flat_map(each => each.dishes.map(dish => {
+    "{each.name}: {dish.name} [{dish.labels.map(label => label.printed).join(", ")}]"
+  }))
+
+  lines.join("\n")
+}
+
+const sample = """
+  <h1>Wedding</h1>
+  <section class="course"><h2 class="course-name">Starter <i class="label">GF</i></h2>
+    <div class="dish">
+      <img class="label" alt="Vegan"><h3 class="dish-name">Leek
+        soup <sup class="label">(DF, NF)</sup></h3>
+      <p>With croutons
+    </div>
+    <p class="dish dish-name">Terrine <span class="label">GF</span>
+  </section>
+  <section class="course"><h2 class="course-name">Main</h2>
+    <div class="dish"><h3 class="dish-name">Lamb</h3></div>
+  </section>
+  <footer class="label">No sesame</footer>
+  """
+
+test "a label covers the dish, the course or the card that it's in" {
+  expect summary(sample) == """
+    Starter: Leek soup [Vegan, DF, NF, GF, No sesame]
+    Starter: Terrine [GF, No sesame]
+    Main: Lamb [No sesame]
+    """
+}
+
+test "courses and dishes know their lines" {
+  starter = read(sample).courses[0]
+  expect starter.line == 2 and starter.dishes.map(dish => dish.line) == [3, 8]
+}
+
+test "a card with nothing to check is refused" {
+  expect summary(each("", "<h1>Soup (vegan)</h1>")) == "nothing has the class \"course\""
+  expect summary(course("Soup")) == "line 1: this course has no dish"
+}
+
+test "a dish or a course needs exactly one name" {
+  expect summary(course(each("<p class=dish>Soup", "<p class='dish dish-name'> ")))
+    == "line 1: this needs a dish-name, with some text in it"
+  expect summary("<div class=course>{soup}")
+    == "line 1: this needs a course-name, with some text in it"
+  expect summary(course("<p class=dish><b class=dish-name>Soup</b>\n<b class=dish-name>Pie</b>"))
+    == "line 2: this is a second dish-name"
+}
+
+test "a part in the wrong place is refused" {
+  expect summary("{course(soup)}\n{soup}") == "line 2: this dish isn't in any course"
+  expect summary(course("<div class=dish>\n{soup}"))
+    == "line 2: this dish can't be directly in the dish on line 1"
+  expect summary(course("<b class=dish-name>Pie</b>"))
+    == "line 1: this dish-name can't be directly in the course on line 1"
+  expect summary(course("<div class=label>{soup}"))
+    == "line 1: this dish can't be directly in the label on line 1"
+}
+
+expect summary("<![nonsense[ ]]>").starts_with("not valid HTML: ")
+
+test "a damaged card is read or refused, and never crashes" (position: u16, new_byte: u8?) {
+  var damaged = copy sample.bytes
+  index = Int(position) % damaged.size
+  if new_byte is some(byte) { damaged[index] = byte } else { damaged.truncate(index) }
+  expect not summary(damaged.utf8_lossy()).is_empty()
+}
