@@ -1,6 +1,6 @@
-// Checks every promise on a card against the kitchen's records.
+// Checks every promise on a card, and every requested diet, against the kitchen's records.
 import ./cards { Card, Course, Dish }
-import ./diets { Diet, Label }
+import ./diets { Diet, Label, Request }
 import ./kitchen { Kitchen, Verdict }
 import ./tracing { Assessment }
 
@@ -42,7 +42,9 @@ fn check_label(kitchen: Kitchen, dish: Dish, label: Label) -> LabelCheck {
 
 pub data DishAudit { dish: Dish, checks: List<LabelCheck> }
 
-fn DishAudit.is_clear(self) -> Bool { @checks.all(check => check.outcome.verdict() == :confirmed) }
+pub fn DishAudit.is_clear(self) -> Bool {
+  @checks.all(check => check.outcome.verdict() == :confirmed)
+}
 
 fn audit_dish(kitchen: Kitchen, dish: Dish) -> DishAudit {
   claim result.is_clear() == every label in dish.labels { is_true(kitchen, dish, label) }
@@ -50,29 +52,62 @@ fn audit_dish(kitchen: Kitchen, dish: Dish) -> DishAudit {
   DishAudit { dish, checks: dish.labels.map(label => check_label(kitchen, dish, label)) }
 }
 
-pub data CourseAudit { name: Text, line: Int, dishes: List<DishAudit> }
-
-fn CourseAudit.is_clear(self) -> Bool { @dishes.all(dish => dish.is_clear()) }
-
-pub spec fn is_in_order(kitchen: Kitchen, course: Course) -> Bool {
-  every dish in course.dishes {
-    every label in dish.labels { is_true(kitchen, dish, label) }
-  }
+pub spec fn meets(kitchen: Kitchen, dish: Dish, request: Request) -> Bool {
+  every diet in request.diets { suits(kitchen, dish, diet) }
 }
 
-fn audit_course(kitchen: Kitchen, course: Course) -> CourseAudit {
-  claim result.is_clear() == is_in_order(kitchen, course)
+// Audits the dish as if its labels promised just what's requested.
+fn audit_candidate(kitchen: Kitchen, dish: Dish, request: Request) -> DishAudit {
+  claim result.is_clear() == meets(kitchen, dish, request)
 
-  dishes = course.dishes.map(dish => audit_dish(kitchen, dish))
-  CourseAudit { name: course.name, line: course.line, dishes }
+  labels = request.diets.map(diet => Label { printed: diet.title, diet })
+  audit_dish(kitchen, Dish { ..dish, labels })
+}
+
+// How each dish of a course fares against one request.
+pub data Coverage { request: Request, candidates: List<DishAudit> }
+
+pub fn Coverage.has_option(self) -> Bool { @candidates.any(candidate => candidate.is_clear()) }
+
+fn cover(kitchen: Kitchen, course: Course, request: Request) -> Coverage {
+  claim result.has_option() == any dish in course.dishes { meets(kitchen, dish, request) }
+
+  candidates = course.dishes.map(dish => audit_candidate(kitchen, dish, request))
+  Coverage { request, candidates }
+}
+
+pub data CourseAudit { name: Text, line: Int, dishes: List<DishAudit>, coverage: List<Coverage> }
+
+fn CourseAudit.is_clear(self) -> Bool {
+  @dishes.all(dish => dish.is_clear()) and @coverage.all(each => each.has_option())
+}
+
+pub spec fn is_in_order(kitchen: Kitchen, course: Course, requests: [Request]) -> Bool {
+  (every dish in course.dishes {
+    every label in dish.labels { is_true(kitchen, dish, label) }
+  })
+    and every request in requests {
+      any dish in course.dishes { meets(kitchen, dish, request) }
+    }
+}
+
+fn audit_course(kitchen: Kitchen, course: Course, requests: [Request]) -> CourseAudit {
+  claim result.is_clear() == is_in_order(kitchen, course, requests)
+
+  CourseAudit {
+    name: course.name,
+    line: course.line,
+    dishes: course.dishes.map(dish => audit_dish(kitchen, dish)),
+    coverage: requests.map(request => cover(kitchen, course, request)),
+  }
 }
 
 pub data CardAudit { courses: List<CourseAudit> }
 
 pub fn CardAudit.is_clear(self) -> Bool { @courses.all(course => course.is_clear()) }
 
-pub fn audit_card(kitchen: Kitchen, card: Card) -> CardAudit {
-  claim result.is_clear() == every course in card.courses { is_in_order(kitchen, course) }
+pub fn audit_card(kitchen: Kitchen, card: Card, requests: [Request] = []) -> CardAudit {
+  claim result.is_clear() == every course in card.courses { is_in_order(kitchen, course, requests) }
 
-  CardAudit { courses: card.courses.map(course => audit_course(kitchen, course)) }
+  CardAudit { courses: card.courses.map(course => audit_course(kitchen, course, requests)) }
 }

@@ -19,3 +19,29 @@ test "a card is clear only if every label is confirmed" {
   doubtful = each(("Soup", "no nuts"), ("Soup", "halal"), ("Toast", "vegan"), ("Pie", "vegan"))
   expect not audit_card(kitchen, card_of([("Soup", "vegan"), doubtful])).is_clear()
 }
+
+fn is_served(wanted: Str, dishes: [Str]) -> Bool {
+  request = Request.read(wanted) else panic("a test asks for known diets")
+  audit_card(sample_kitchen(), card_of(dishes.map(name => (name, ""))), [request]).is_clear()
+}
+
+test "any dish that's confirmed for a diet is an option, with or without a label" {
+  expect is_served("vegan", ["Gratin", "Soup"])
+  expect is_served("vegetarian + no nuts", ["Soup", "Gratin"])
+}
+
+test "a dish that's unknown isn't an option" {
+  expect not is_served("vegan", ["Gratin", "Toast", "Pie"])
+}
+
+test "two dishes can't share one guest's diets between them" {
+  expect is_served(each("vegan", "no nuts"), ["Soup", "Gratin"])
+  expect not is_served("vegan + no nuts", ["Soup", "Gratin"])
+}
+
+test "an option in one course doesn't cover another" {
+  card = Card { courses: card_of([("Soup", "")]).courses + card_of([("Gratin", "")]).courses }
+  audited = audit_card(sample_kitchen(), card, [Request { diets: [:vegan] }])
+  expect audited.courses.map(course => course.coverage[0].has_option()) == [true, false]
+  expect not audited.is_clear()
+}

@@ -126,3 +126,15 @@ pub fn read_labels(text: Str) -> List<Label> {
   if labels.is_empty() { labels.push(Label { printed: names.tidy(text), diet: none }) }
   labels
 }
+
+// What one guest needs. A single dish has to meet all of these diets.
+pub data Request { diets: List<Diet> } where diets.size > 0
+
+// Reads a request in the words of a label, as in "vegan + no nuts". All of them have to be known.
+pub fn Request.read(text: Str) -> Request? {
+  var diets = List<Diet>()
+  for label in read_labels(text) { diets.push_unique(try label.diet) }
+  Request { diets }
+}
+
+pub fn Request.title(self) -> Text { @diets.map(diet => diet.title).join(" + ") }

@@ -55,3 +55,8 @@ test "wording that isn't known is kept, and isn't guessed at" {
   expect diets_in("no nuts, dairy") == [:nut_free, none]
   expect diets_in(each("", " ", "()")) == [none]
 }
+
+test "a request is refused unless all of it is understood" {
+  expect Request.read("VG + no nuts + vegan")?.title() == "vegan + nut-free"
+  expect Request.read(each("", "halal", "vegan, halal")) is none
+}

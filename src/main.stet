@@ -1,4 +1,4 @@
-// menu-audit --recipes FILE --suppliers FILE CARD...
+// menu-audit --recipes FILE --suppliers FILE [--diet DIET]... CARD...
 //
 // Checks the dietary labels on menu cards against the kitchen's records, and prints a report.
 import cli
@@ -6,6 +6,7 @@ import io
 import system
 import ./audit
 import ./cards { Card }
+import ./diets { Diet, Request }
 import ./kitchen { Kitchen }
 import ./records
 import ./report
@@ -13,14 +14,18 @@ import ./report
 // Checks the dietary labels on HTML menu cards against recipes and suppliers' records.
 data Options {
   cards: CardFiles,
-  recipes: cli.File,    // the kitchen's recipes, in TOML
+  recipes: cli.File,  // the kitchen's recipes, in TOML
   suppliers: cli.File,  // the suppliers' records, in TOML
+  diets: List<Text>,  // a diet that every course has to cater for, such as vegan or vegan+nut-free
 }
 
 type CardFiles = List<cli.File> where it.size > 0
 
 Options is cli.Cli {
-  cards as "CARD", recipes as "--recipes FILE", suppliers as "--suppliers FILE"
+  cards as "CARD",
+  recipes as "--recipes FILE",
+  suppliers as "--suppliers FILE",
+  diets as "--diet DIET"
 }
 
 table Exit        | code: u8 {
@@ -61,14 +66,24 @@ fn read_card(file: cli.File) -> Card {
   cards.read(source) catch e { fail bad_file(file, e.message) }
 }
 
+fn read_request(text: Str) -> Request {
+  Request.read(text) else {
+    known = Diet.all.map(diet => diet.title).join(", ")
+    fail Failure { exit: :bad_input, message: "--diet \"{text}\": the diets are {known}" }
+  }
+}
+
 fn run(options: Options) -> Exit {
+  var requests = List<Request>()
+  for text in options.diets { requests.push_unique(read_request(text)) }
+
   // Every file is read first, so that a bad one can't leave half a report that looks whole.
   kitchen = read_kitchen(options)
   menu_cards = options.cards.map(file => read_card(file))
 
   var exit = Exit.all_clear
   for index, card in menu_cards {
-    audited = audit.audit_card(kitchen, card)
+    audited = audit.audit_card(kitchen, card, requests)
     if not audited.is_clear() { exit = :needs_attention }
     if index > 0 { print("\n") }
     print(report.write(kitchen, options.cards[index].text(), audited))

@@ -55,6 +55,22 @@ test "it exits with 0 only if every card is clear" with scenarios {
   })
 }
 
+test "each requested diet needs an option" with scenarios {
+  with_tool(() => {
+    options = "\nDocumented options\n  Starter (line 1): gluten-free\n    Soup\n"
+    expect run_command("{with_records} --diet GF --diet 'no gluten' good.html")
+      == CommandResult { stdout: good_report + options }
+
+    unserved = run_command("{with_records} --diet vegan+nut-free --diet GF good.html")
+    expect unserved.exit_code == 1
+    expect unserved.stdout.contains("option\n  Starter (line 1): vegan + nut-free\n")
+
+    unknown = run_command("{with_records} --diet vegan+keto good.html")
+    expect unknown.exit_code == 2 and unknown.stdout == ""
+    expect unknown.stderr.starts_with("menu-audit: --diet \"vegan+keto\": the diets are vegan, ")
+  })
+}
+
 test "a byte order mark and Windows line ends are accepted" with scenarios {
   with_tool(() => {
     write_file("recipes.toml", "\u{feff}{samples.recipes.replace("\n", "\r\n")}")

@@ -1,6 +1,6 @@
 // Words a card's audit for the chef, with the most urgent section first.
 import printf
-import ./audit { CardAudit, Outcome }
+import ./audit { CardAudit, DishAudit, Outcome }
 import ./diets { Diet, Label }
 import ./kitchen { Kitchen, Statement, Verdict }
 import ./names { Key }
@@ -15,9 +15,11 @@ pub fn write(kitchen: Kitchen, file_name: Str, card: CardAudit) -> Text {
   summary: List<Text> = ["{file_name}: {status}", "Labels: {counts}"]
   lines = summary
     + section("Contradicted labels", contradicted)
+    + section("Courses without a documented option", gap_entries(kitchen, card))
     + section("Unknown labels", unknown)
     + section("Dishes with no recipe", unmatched_entries(kitchen, card))
     + section("Confirmed labels", confirmed)
+    + section("Documented options", option_entries(card))
 
   // Names come from other people's files, and mustn't be able to redraw the terminal.
   lines.map(line => printf.replace_control_chars(line) + "\n").join("")
@@ -44,6 +46,48 @@ fn label_entries(kitchen: Kitchen, card: CardAudit, verdict: Verdict) -> List<En
           "{course.name}: {audited.dish.name} (line {audited.dish.line}): {wording(check.label)}"
         entries.push(entry(heading, explain(kitchen, check.outcome)))
       }
+    }
+  }
+
+  entries
+}
+
+fn gap_entries(kitchen: Kitchen, card: CardAudit) -> List<Entry> {
+  var entries = List<Entry>()
+  for course in card.courses {
+    for coverage in course.coverage {
+      if coverage.has_option() { continue }
+      obstacles = coverage.candidates.flat_map(candidate => obstacle(kitchen, candidate))
+      entries.push(
+        entry("{course.name} (line {course.line}): {coverage.request.title()}", obstacles)
+      )
+    }
+  }
+
+  entries
+}
+
+// Says why a dish isn't an option. Once it's ruled out, what's unknown about it doesn't matter.
+fn obstacle(kitchen: Kitchen, candidate: DishAudit) -> List<Text> {
+  is_ruled_out = candidate.checks.any(check => check.outcome.verdict() == :contradicted)
+  (verdict, words) = if is_ruled_out {
+    (Verdict.contradicted, "can't be called")
+  } else {
+    (Verdict.unknown, "isn't known to be")
+  }
+
+  candidate.checks.filter(check => check.outcome.verdict() == verdict).flat_map(check => {
+    entry("{candidate.dish.name} {words} {check.label.printed}", explain(kitchen, check.outcome))
+  })
+}
+
+fn option_entries(card: CardAudit) -> List<Entry> {
+  var entries = List<Entry>()
+  for course in card.courses {
+    for coverage in course.coverage {
+      options = coverage.candidates.filter(each => each.is_clear()).map(each => each.dish.name)
+      if options.is_empty() { continue }
+      entries.push(entry("{course.name} (line {course.line}): {coverage.request.title()}", options))
     }
   }
 

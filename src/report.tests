@@ -53,3 +53,45 @@ test "an ingredient that's a substitute too is shown as both" {
 test "a name can't send codes to the terminal" {
   expect report_on([("Pie\x1b[2J", "")], Kitchen {}).contains("Starter: Pie\u{fffd}[2J (line 2)")
 }
+
+test "a course without an option says what's in each dish's way" {
+  kitchen = sample_kitchen()
+  card = card_of([("Soup", ""), ("Gratin", ""), ("Toast", "")])
+  requests = [
+    diets.Request { diets: [:dairy_free, :nut_free] },
+    diets.Request { diets: [:vegetarian] },
+  ]
+  expect write(kitchen, "card", audit.audit_card(kitchen, card, requests)) == """
+    card: needs attention
+    Labels: 0 contradicted, 0 unknown, 0 confirmed
+
+    Courses without a documented option
+      Starter (line 1): dairy-free + nut-free
+        Soup can't be called nut-free
+          Soup > herb oil > oil > blend (supplier's substitute)
+            Sol says it may contain peanuts
+        Gratin can't be called dairy-free
+          Gratin > butter
+            Dale says it contains milk
+        Toast isn't known to be dairy-free
+          Toast > bread
+            Mill says nothing about milk
+          Toast > salt
+            no recipe or supplier's record has this name
+          Toast > spread
+            the recipe lists no ingredients
+        Toast isn't known to be nut-free
+          Toast > bread
+            Mill says nothing about tree nuts
+          Toast > salt
+            no recipe or supplier's record has this name
+          Toast > spread
+            the recipe lists no ingredients
+
+    Documented options
+      Starter (line 1): vegetarian
+        Soup
+        Gratin
+
+    """
+}
