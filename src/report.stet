@@ -118,9 +118,11 @@ fn explain(kitchen: Kitchen, outcome: Outcome) -> List<Text> {
     :assessed(diet, assessment) => if assessment.warnings.is_empty() {
       assessment.gaps.flat_map(gap => trace(kitchen, gap, missing(kitchen, gap.item, diet)))
     } else {
-      assessment.warnings.flat_map(warning => {
-        trace(kitchen, warning, quote(kitchen, warning.item, diet, [:contains, :may_contain]))
-      })
+      (assessment.warnings + tracing.further_routes(kitchen, assessment.warnings)).flat_map(
+        warning => {
+          trace(kitchen, warning, quote(kitchen, warning.item, diet, [:contains, :may_contain]))
+        }
+      )
     }
   }
 }

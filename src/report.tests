@@ -95,3 +95,19 @@ test "a course without an option says what's in each dish's way" {
 
     """
 }
+
+test "a warning that gets in by two routes is shown by both" {
+  var kitchen = sample_kitchen()
+  records.add_recipes(
+    edit kitchen,
+    "recipe = [\{ name = 'Pie', ingredients = ['Gratin', 'butter'] }]",
+  )
+  expect report_on([("Pie", "DF")], kitchen).ends_with("""
+    "DF" (dairy-free)
+        Pie > butter
+          Dale says it contains milk
+        Pie > Gratin > butter
+          Dale says it contains milk
+
+    """)
+}

@@ -1,4 +1,6 @@
 // Follows a dish through its preparations and substitutes, and judges a diet by all that it finds.
+part routes
+
 import ./diets { Diet }
 import ./kitchen { Kitchen, Product, Verdict }
 import ./names { Key }

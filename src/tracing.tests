@@ -30,6 +30,33 @@ test "a warning and a gap are each traced from the dish" {
   expect trails(assessment.gaps) == ["soup > stock"]
 }
 
+test "each line of a recipe that brings a warning in is on some trail" {
+  var kitchen = Kitchen {}
+  kitchen.cook("soup", ["pesto", "croutons", "leeks", "oil", "salsa"])
+  kitchen.cook("pesto", ["nuts"])
+  kitchen.cook("croutons", ["bread", "pesto"])
+  kitchen.cook("salsa", ["leeks"])
+  kitchen.buy("nuts", risky)
+  kitchen.buy("oil", safe, ["ghee", "nuts"])
+  kitchen.buy("ghee", safe, ["oil", "nuts"])
+  warnings = assess(kitchen, key("soup"), :nut_free).warnings
+  expect trails(warnings) == ["soup > pesto > nuts"]
+  expect trails(further_routes(kitchen, warnings))
+    == ["soup > croutons > pesto > nuts", "soup > oil > nuts"]
+}
+
+test "routes that double at each of 60 levels aren't all listed" {
+  var kitchen = Kitchen {}
+  for depth in 0..60 {
+    for side in ["a", "b"] {
+      kitchen.cook("{side}{depth}", ["a{depth + 1}", "b{depth + 1}"])
+    }
+  }
+
+  kitchen.buy("a60", risky)
+  expect further_routes(kitchen, assess(kitchen, key("a0"), :nut_free).warnings).size < 4 * 60
+}
+
 test "a warning carries through 20,000 preparations that each use the next twice" {
   var kitchen = Kitchen {}
   for depth in 0..20_000 { kitchen.cook("{depth}", ["{depth + 1}", "{depth + 1}"]) }
@@ -76,7 +103,7 @@ fn worst(entries: [Entry; 5], name: Name?, path: [Name]) -> Int {
   }
 }
 
-test "verdicts agree with a model that tries every path" (entries: [Entry; 5]) {
+fn kitchen_of(entries: [Entry; 5]) -> Kitchen {
   var kitchen = Kitchen {}
   for name in Name.all {
     match entries[Int(name)] {
@@ -90,8 +117,26 @@ test "verdicts agree with a model that tries every path" (entries: [Entry; 5]) {
     }
   }
 
+  kitchen
+}
+
+test "verdicts agree with a model that tries every path" (entries: [Entry; 5]) {
+  kitchen = kitchen_of(entries)
   levels: [Verdict] = [:confirmed, :unknown, :contradicted]
   for name in Name.all {
     expect assess(kitchen, key(name.name), :nut_free).verdict() == levels[worst(entries, name, [])]
+  }
+}
+
+test "the trails name just those of a dish's ingredients that bring a warning" (
+  entries: [Entry; 5],
+) {
+  :cooked(lines) = entries[0] else return
+  kitchen = kitchen_of(entries)
+  warnings = assess(kitchen, key("a"), :nut_free).warnings
+  shown = warnings + further_routes(kitchen, warnings)
+  for (ingredient, _) in lines {
+    expect shown.any(finding => finding.trail[1] == key(ingredient.name))
+      == (worst(entries, ingredient, []) == 2)
   }
 }

@@ -1,0 +1,132 @@
+// Finds the other ways that a warning gets into a dish. With only the shortest trail, a chef might
+// take the pesto out of a soup, and leave the same nuts in its croutons.
+part of tracing
+
+// Finds more trails to one dish's `warnings`, until every ingredient or substitute of a recipe that
+// brings one of them in is on some trail. Listing all trails wouldn't do, since they can double
+// with each level of nesting.
+pub fn further_routes(kitchen: Kitchen, warnings: [Finding]) -> List<Finding> {
+  claim every route in result {
+    is_trail(kitchen, route.trail, warnings[0].trail[0], route.item)
+      and any warning in warnings { warning.item == route.item }
+  }
+
+  dish = (warnings.first() else return []).trail[0]
+  visits = visit_all(kitchen, dish)
+  goals = warnings.map(warning => warning.item)
+  onward = steps_toward(kitchen, visits, goals)
+  var shown = Set<(Key, Key)>(), routes = List<Finding>()
+  for warning in warnings { shown.extend(steps(warning.trail)) }
+
+  for at, visit in visits {
+    invariant all_lead_to(kitchen, dish, routes, goals)
+
+    if not kitchen.recipes.has(visit.item) { continue }
+    for used in kitchen.uses(visit.item) {
+      invariant all_lead_to(kitchen, dish, routes, goals)
+
+      if not onward.has(used) or shown.has((visit.item, used)) { continue }
+      route = follow(kitchen, onward, trail_to(kitchen, dish, visits, at), used)
+      shown.extend(steps(route.trail))
+      routes.push(route)
+    }
+  }
+
+  routes
+}
+
+spec fn all_lead_to(kitchen: Kitchen, dish: Key, routes: [Finding], goals: [Key]) -> Bool {
+  every route in routes {
+    is_trail(kitchen, route.trail, dish, route.item) and goals.has(route.item)
+  }
+}
+
+fn steps(trail: [Key]) -> List<(Key, Key)> {
+  List.filled_by(trail.size - 1, at => (trail[at], trail[at + 1]))
+}
+
+// For each item that leads to a goal, the next item on its way to the nearest one. A goal has none.
+type Onward = Map<Key, Key?>
+
+spec fn follows_records(kitchen: Kitchen, onward: Onward) -> Bool {
+  every item, next in onward {
+    if next is some(used) { kitchen.can_use(item, used) }
+  }
+}
+
+spec fn ends_at(onward: Onward, goals: [Key]) -> Bool {
+  every item, next in onward {
+    if next is none { goals.has(item) }
+  }
+}
+
+fn steps_toward(kitchen: Kitchen, visits: [Visit], goals: [Key]) -> Onward {
+  claim follows_records(kitchen, result) and ends_at(result, goals)
+
+  users = users_of(kitchen, visits)
+  var onward = Onward(), queue = Deque<Key>()
+  for goal in goals {
+    invariant follows_records(kitchen, onward) and ends_at(onward, goals)
+
+    onward[goal] = none
+    queue.push_back(goal)
+  }
+
+  while queue.pop_front() is some(item) {
+    invariant follows_records(kitchen, onward) and ends_at(onward, goals)
+
+    item_users = users.get(item) else continue
+    for user in item_users {
+      invariant follows_records(kitchen, onward) and ends_at(onward, goals)
+
+      if onward.has(user) { continue }
+      onward[user] = item
+      queue.push_back(user)
+    }
+  }
+
+  onward
+}
+
+spec fn are_users(kitchen: Kitchen, users: Map<Key, List<Key>>) -> Bool {
+  every used, items in users {
+    every item in items { kitchen.can_use(item, used) }
+  }
+}
+
+// For each item, the visited items that can use it.
+fn users_of(kitchen: Kitchen, visits: [Visit]) -> Map<Key, List<Key>> {
+  claim are_users(kitchen, result)
+
+  var users = Map<Key, List<Key>>()
+  for visit in visits {
+    invariant are_users(kitchen, users)
+
+    for used in kitchen.uses(visit.item) {
+      invariant are_users(kitchen, users)
+
+      users.get_or_insert(used, []).push(visit.item)
+    }
+  }
+
+  users
+}
+
+// Goes on from the end of `start` to `first`, and from there to the nearest goal.
+fn follow(kitchen: Kitchen, onward: Onward, start: [Key], first: Key) -> Finding {
+  proved require follows_records(kitchen, onward), start.size > 0
+  proved require is_trail(kitchen, start, start[0], start[start.size - 1])
+  proved require kitchen.can_use(start[start.size - 1], first)
+  claim is_trail(kitchen, result.trail, start[0], result.item)
+  claim onward.has(result.item) and onward[result.item] is none
+
+  var trail = start + [first], item = first
+  while onward[item] is some(next) {
+    invariant is_trail(kitchen, trail, start[0], item)
+
+    item = next
+    trail.push(item)
+  }
+
+  Finding { item, trail }
+}
