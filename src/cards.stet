@@ -1,10 +1,11 @@
 // Reads a menu card's courses, dishes and labels. Markup that leaves it unclear what belongs to
 // which dish is refused, since a dish or a label that was skipped would go unchecked.
-import ./diets { Label }
+import ./diets { Label, Scope }
 import ./names
 import ./outline { Mark }
 
-// A dish's labels include those of its course and of the whole card.
+// A dish's labels include those of its course and of the whole card. A diet that's spelled out in
+// ordinary text counts as a label too, since a guest would take it for one.
 pub data Dish { name: Text, line: Int, labels: List<Label> = [] }
 pub data Course { name: Text, line: Int, dishes: List<Dish> = [] }
 pub data Card { courses: List<Course> }
@@ -28,7 +29,7 @@ type Part {
 
 table can_hold(outer: Mark?, inner: Mark) -> Bool {
   some(:label)  | _                     => false
-  _             | :label                => true
+  _             | :label or :no_promise => true
   none          | :course               => true
   some(:course) | :course_name or :dish => true
   some(:dish)   | :dish_name            => true
@@ -59,7 +60,11 @@ pub fn read(source: Str) -> Card {
     fail InvalidCard { message: "nothing has the class \"course\"" }
   }
 
-  for edit course in current.courses { add_labels(edit course.dishes, current.labels) }
+  promises = current.promises()
+  for edit course in current.courses {
+    for edit dish in course.dishes { dish.add_labels(promises, :card) }
+  }
+
   Card { courses: current.courses }
 }
 
@@ -75,32 +80,38 @@ fn misplaced(mark: Mark, line: Int, outer: Part) -> InvalidCard {
 fn Part.add(edit self, mark: Mark, take inner: Part) {
   match mark {
     :label => @labels.append(diets.read_labels(inner.text))
+    :no_promise => {}  // This is for the card's key, or text such as "vegan on request".
     :course_name | :dish_name => {
       if @name is not none { fail invalid(inner.line, "this is a second {mark.class}") }
       @name = names.tidy(inner.text)
-      @labels.append(inner.labels)
+      @labels.append(inner.promises())
     }
     :dish => {
       var dish = Dish { name: inner.required_name(:dish_name), line: inner.line }
-      for label in inner.labels { dish.labels.push_unique(label) }
+      dish.add_labels(inner.promises(), :dish)
       @dishes.push(dish)
     }
     :course => {
       name = inner.required_name(:course_name)
       if inner.dishes.is_empty() { fail invalid(inner.line, "this course has no dish") }
-      add_labels(edit inner.dishes, inner.labels)
+      promises = inner.promises()
+      for edit dish in inner.dishes { dish.add_labels(promises, :course) }
       @courses.push(Course { name, line: inner.line, dishes: inner.dishes })
     }
   }
 }
+
+fn Part.promises(self) -> List<Label> { @labels + diets.find_promises(@text) }
 
 fn Part.required_name(self, mark: Mark) -> Text {
   if @name is some(name) and not name.is_empty() { return name }
   fail invalid(@line, "this needs a {mark.class}, with some text in it")
 }
 
-fn add_labels(edit dishes: List<Dish>, labels: [Label]) {
-  for edit dish in dishes {
-    for label in labels { dish.labels.push_unique(label) }
+// A promise that's made twice is only kept once.
+fn Dish.add_labels(edit self, labels: [Label], scope: Scope) {
+  for label in labels {
+    is_repeat = label.diet is not none and @labels.any(kept => kept.diet == label.diet)
+    if not is_repeat { @labels.push_unique(Label { ..label, scope }) }
   }
 }

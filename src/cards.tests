@@ -37,6 +37,21 @@ test "a label covers the dish, the course or the card that it's in" {
     """
 }
 
+test "a promise in ordinary text counts as a label, unless it's marked as no promise" {
+  expect summary("""
+    <div class=course><h2 class=course-name>Vegetarian main</h2> No eggs here
+      <p class=dish><b class=dish-name>Gluten-free tart</b> Without nuts <i class=lable>No soy</i>
+      <p class=dish><b class=dish-name>Pie</b> <i class=label>V</i> <i class=no-promise>Vegan too</i>
+    </div>
+    <p>Our kitchen is sesame-free.
+    <p class=no-promise><i class=label>VG</i> means vegan
+    """)
+    == """
+      Vegetarian main: Gluten-free tart [gluten free, without nuts, no soy, vegetarian, no eggs, sesame free]
+      Vegetarian main: Pie [V, no eggs, sesame free]
+      """
+}
+
 test "courses and dishes know their lines" {
   starter = read(sample).courses[0]
   expect starter.line == 2 and starter.dishes.map(dish => dish.line) == [3, 8]

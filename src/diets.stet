@@ -1,4 +1,5 @@
 // What a supplier can declare, what each diet rules out, and how a card words it.
+import unicode
 import ./names
 
 // `words` is how a supplier's record names it.
@@ -79,6 +80,7 @@ claim every substance: Substance {
 // The ways to spell the diet out in words, which leaves out its short forms.
 fn Diet.phrases(self) -> List<Text> {
   var phrases: List<Text> = [@title]
+  if @subjects.is_empty() { phrases.push("suitable for {@title}s") }
   for subject in @subjects {
     phrases.append([
       "{subject} free",
@@ -105,7 +107,10 @@ fn index_wordings() -> Map<names.Key, Diet> {
 }
 
 // One promise on a card. It has no diet if its wording isn't known, and then can't be confirmed.
-pub data Label { printed: Text, diet: Diet? }
+pub data Label { printed: Text, diet: Diet?, scope: Scope = :dish }
+
+// The part of the card that a promise is printed on.
+pub type Scope = dish | course | card
 
 const separators = [";", "/", "+", "|", "·", "•", "(", ")", "[", "]", ".", "&", " and "]
 
@@ -125,6 +130,50 @@ pub fn read_labels(text: Str) -> List<Label> {
 
   if labels.is_empty() { labels.push(Label { printed: names.tidy(text), diet: none }) }
   labels
+}
+
+// Finds the promises that are spelled out in prose, as in "Gluten-free brownie". A short form
+// doesn't count here, and nor does a phrase that follows "not" or "non".
+pub fn find_promises(prose: Str) -> List<Label> {
+  var labels = List<Label>()
+
+  // A phrase can't cross punctuation, or "pine nuts, free-range egg" would promise "nuts free".
+  for clause in unicode.split_where(names.tidy(prose).replace(" - ", ","), is_punctuation) {
+    words = Text(names.key(clause)).split(' ').map(word => "{word}")
+    var at = 0
+    while at < words.size {
+      some((diet, size)) = phrase_at_start(words[at..]) else {
+        at += 1
+        continue
+      }
+
+      is_denied = at > 0 and (words[at - 1] == "not" or words[at - 1] == "non")
+      if not is_denied {
+        labels.push(Label { printed: words[at..at + size].join(" "), diet })
+      }
+
+      at += size
+    }
+  }
+
+  labels
+}
+
+fn is_punctuation(char: Char) -> Bool {
+  unicode.is_punctuation_or_symbol(char) and char is not '-' | '\u{2010}' | '\u{2011}'
+}
+
+const max_phrase_words = 4  // As in "free from tree nuts".
+
+// The diet of the longest phrase that these words begin with, and how many words it takes.
+fn phrase_at_start(words: [Text]) -> (Diet, Size)? {
+  for size in reverse 1..min(words.size, max_phrase_words) + 1 {
+    phrase = words[..size].join(" ")
+    diet = diets_by_wording.get(names.Key(phrase)) else continue
+    if not diet.short_forms.has(phrase) { return (diet, size) }
+  }
+
+  none
 }
 
 // What one guest needs. A single dish has to meet all of these diets.

@@ -60,3 +60,26 @@ test "a request is refused unless all of it is understood" {
   expect Request.read("VG + no nuts + vegan")?.title() == "vegan + nut-free"
   expect Request.read(each("", "halal", "vegan, halal")) is none
 }
+
+fn promised(prose: Str) -> List<Diet?> { find_promises(prose).map(label => label.diet) }
+
+test "every phrase is found in prose" {
+  diet = each(Diet.all)
+  for phrase in diet.phrases() { expect promised("Our tart is {phrase} today.") == [diet] }
+}
+
+expect promised("Gluten\u{2011}free brownie (contains NO nuts)") == [:gluten_free, :nut_free]
+
+test "prose that promises nothing isn't taken for a label" {
+  expect promised(
+    each(
+      "Pine nuts, free-range egg",
+      "Pine nuts - free-range egg",
+      "Pine nuts – free-range egg",
+      "Non-vegetarian thali",
+      "Not suitable for vegans",
+      "Henry V pie",
+      "",
+    )
+  ) == []
+}

@@ -71,6 +71,15 @@ test "each requested diet needs an option" with scenarios {
   })
 }
 
+test "a promise that isn't on the dish says where it is" with scenarios {
+  with_tool(() => {
+    write_file("wide.html", "<h1>A nut-free feast</h1>{soup_card("V")}<p>No celery")
+    output = run_command("{with_records} wide.html").stdout
+    expect output.contains("Soup (line 2): \"nut free\", promised for the whole card\n")
+    expect output.contains("\"no celery\" (celery-free), promised for the whole course\n")
+  })
+}
+
 test "a byte order mark and Windows line ends are accepted" with scenarios {
   with_tool(() => {
     write_file("recipes.toml", "\u{feff}{samples.recipes.replace("\n", "\r\n")}")

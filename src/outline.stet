@@ -9,6 +9,7 @@ pub table Mark | class: Str {
   dish         | "dish"
   dish_name    | "dish-name"
   label        | "label"
+  no_promise   | "no-promise"
 }
 
 // Every `open` has its `close`, and they nest properly.

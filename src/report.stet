@@ -102,13 +102,18 @@ fn unmatched_entries(kitchen: Kitchen, card: CardAudit) -> List<Entry> {
   )
 }
 
-// Says what a label was taken to mean, unless that's just what it says.
+// Quotes a label, and says what it was taken to mean unless that's just what it says.
 fn wording(label: Label) -> Text {
+  var text = "\"{label.printed}\""
   if label.diet is some(diet) and names.key(diet.title) != names.key(label.printed) {
-    return "\"{label.printed}\" ({diet.title})"
+    text.add(" ({diet.title})")
   }
 
-  "\"{label.printed}\""
+  match label.scope {
+    :dish => text
+    :course => "{text}, promised for the whole course"
+    :card => "{text}, promised for the whole card"
+  }
 }
 
 fn explain(kitchen: Kitchen, outcome: Outcome) -> List<Text> {
