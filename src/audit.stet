@@ -40,16 +40,25 @@ fn check_label(kitchen: Kitchen, dish: Dish, label: Label) -> LabelCheck {
   LabelCheck { label, outcome: :assessed(diet, tracing.assess(kitchen, recipe, diet)) }
 }
 
-pub data DishAudit { dish: Dish, checks: List<LabelCheck> }
+pub data DishAudit { dish: Dish, has_recipe: Bool, checks: List<LabelCheck> }
 
 pub fn DishAudit.is_clear(self) -> Bool {
-  @checks.all(check => check.outcome.verdict() == :confirmed)
+  @has_recipe and @checks.all(check => check.outcome.verdict() == :confirmed)
+}
+
+pub spec fn is_as_printed(kitchen: Kitchen, dish: Dish) -> Bool {
+  kitchen.recipe_for(dish.name) is not none
+    and every label in dish.labels { is_true(kitchen, dish, label) }
 }
 
 fn audit_dish(kitchen: Kitchen, dish: Dish) -> DishAudit {
-  claim result.is_clear() == every label in dish.labels { is_true(kitchen, dish, label) }
+  claim result.is_clear() == is_as_printed(kitchen, dish)
 
-  DishAudit { dish, checks: dish.labels.map(label => check_label(kitchen, dish, label)) }
+  DishAudit {
+    dish,
+    has_recipe: kitchen.recipe_for(dish.name) is not none,
+    checks: dish.labels.map(label => check_label(kitchen, dish, label)),
+  }
 }
 
 pub spec fn meets(kitchen: Kitchen, dish: Dish, request: Request) -> Bool {
@@ -83,12 +92,9 @@ fn CourseAudit.is_clear(self) -> Bool {
 }
 
 pub spec fn is_in_order(kitchen: Kitchen, course: Course, requests: [Request]) -> Bool {
-  (every dish in course.dishes {
-    every label in dish.labels { is_true(kitchen, dish, label) }
-  })
-    and every request in requests {
-      any dish in course.dishes { meets(kitchen, dish, request) }
-    }
+  (every dish in course.dishes { is_as_printed(kitchen, dish) }) and every request in requests {
+    any dish in course.dishes { meets(kitchen, dish, request) }
+  }
 }
 
 fn audit_course(kitchen: Kitchen, course: Course, requests: [Request]) -> CourseAudit {

@@ -13,10 +13,11 @@ test "a dish with no recipe is unknown, even if a product has its name" {
   expect verdicts(each("Pie", "Leeks"), "vegan") == [:unknown]
 }
 
-test "a card is clear only if every label is confirmed" {
+test "a card is clear only if every dish has a recipe and every label is confirmed" {
   kitchen = sample_kitchen()
-  expect audit_card(kitchen, card_of([("Soup", "vegan"), ("Pie", "")])).is_clear()
-  doubtful = each(("Soup", "no nuts"), ("Soup", "halal"), ("Toast", "vegan"), ("Pie", "vegan"))
+  expect audit_card(kitchen, card_of([("Soup", "vegan"), ("Toast", "")])).is_clear()
+  doubtful =
+    each(("Soup", "no nuts"), ("Soup", "halal"), ("Toast", "vegan"), ("Pie", "vegan"), ("Pie", ""))
   expect not audit_card(kitchen, card_of([("Soup", "vegan"), doubtful])).is_clear()
 }
 

@@ -17,7 +17,7 @@ pub fn write(kitchen: Kitchen, file_name: Str, card: CardAudit) -> Text {
     + section("Contradicted labels", contradicted)
     + section("Courses without a documented option", gap_entries(kitchen, card))
     + section("Unknown labels", unknown)
-    + section("Dishes with no recipe", unmatched_entries(kitchen, card))
+    + section("Dishes with no recipe", unmatched_entries(card))
     + section("Confirmed labels", confirmed)
     + section("Documented options", option_entries(card))
 
@@ -94,10 +94,10 @@ fn option_entries(card: CardAudit) -> List<Entry> {
   entries
 }
 
-fn unmatched_entries(kitchen: Kitchen, card: CardAudit) -> List<Entry> {
+fn unmatched_entries(card: CardAudit) -> List<Entry> {
   card.courses.flat_map(
     course => course.dishes
-      .filter(audited => kitchen.recipe_for(audited.dish.name) is none)
+      .filter(audited => not audited.has_recipe)
       .map(audited => entry("{course.name}: {audited.dish.name} (line {audited.dish.line})", []))
   )
 }
