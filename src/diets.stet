@@ -132,17 +132,20 @@ pub fn read_labels(text: Str) -> List<Label> {
   labels
 }
 
-// Finds the promises that are spelled out in prose, as in "Gluten-free brownie". A short form
-// doesn't count here, and nor does a phrase that follows "not" or "non".
+// Finds the promises in ordinary text, as in "Gluten-free brownie (V)". A phrase doesn't count if
+// it follows "not" or "non".
 pub fn find_promises(prose: Str) -> List<Label> {
   var labels = List<Label>()
 
   // A phrase can't cross punctuation, or "pine nuts, free-range egg" would promise "nuts free".
   for clause in unicode.split_where(names.tidy(prose).replace(" - ", ","), is_punctuation) {
     words = Text(names.key(clause)).split(' ').map(word => "{word}")
+
+    // A short form only counts if it stands apart from other words, unlike the V of "Henry V".
+    is_short_forms = words.all(word => Diet.all.any(diet => diet.short_forms.has(word)))
     var at = 0
     while at < words.size {
-      some((diet, size)) = phrase_at_start(words[at..]) else {
+      some((diet, size)) = phrase_at_start(words[at..], is_short_forms) else {
         at += 1
         continue
       }
@@ -166,11 +169,11 @@ fn is_punctuation(char: Char) -> Bool {
 const max_phrase_words = 4  // As in "free from tree nuts".
 
 // The diet of the longest phrase that these words begin with, and how many words it takes.
-fn phrase_at_start(words: [Text]) -> (Diet, Size)? {
+fn phrase_at_start(words: [Text], allows_short_forms: Bool) -> (Diet, Size)? {
   for size in reverse 1..min(words.size, max_phrase_words) + 1 {
     phrase = words[..size].join(" ")
     diet = diets_by_wording.get(names.Key(phrase)) else continue
-    if not diet.short_forms.has(phrase) { return (diet, size) }
+    if allows_short_forms or not diet.short_forms.has(phrase) { return (diet, size) }
   }
 
   none

@@ -70,6 +70,10 @@ test "every phrase is found in prose" {
 
 expect promised("Gluten\u{2011}free brownie (contains NO nuts)") == [:gluten_free, :nut_free]
 
+test "short forms that stand apart are found too" {
+  expect promised(each("With cream (v, gf)", "With cream. V GF")) == [:vegetarian, :gluten_free]
+}
+
 test "prose that promises nothing isn't taken for a label" {
   expect promised(
     each(
