@@ -104,7 +104,7 @@ fn trail_to(kitchen: Kitchen, dish: Key, visits: [Visit], end: Size) -> Trail {
 pub data Finding { item: Key, trail: Trail }
 
 // Finds every item in the dish whose own record gets this verdict.
-pub fn find(kitchen: Kitchen, dish: Key, diet: Diet, verdict: Verdict) -> List<Finding> {
+fn find(kitchen: Kitchen, dish: Key, diet: Diet, verdict: Verdict) -> List<Finding> {
   claim every finding in result {
     is_trail(kitchen, finding.trail, dish, finding.item)
       and kitchen.own_verdict(finding.item, diet) == verdict
@@ -190,6 +190,15 @@ pub fn Assessment.verdict(self) -> Verdict {
 pub fn assess(kitchen: Kitchen, dish: Key, diet: Diet) -> Assessment {
   claim (result.verdict() == :confirmed) == is_supported(kitchen, dish, diet)
   claim (result.verdict() == :contradicted) == is_contradicted(kitchen, dish, diet)
+  claim every warning in result.warnings {
+    is_trail(kitchen, warning.trail, dish, warning.item) and kitchen.warns(warning.item, diet)
+  }
+
+  claim every item: Key {
+    if reaches(kitchen, dish, item) and kitchen.warns(item, diet) {
+      any warning in result.warnings { warning.item == item }
+    }
+  }
 
   Assessment {
     warnings: find(kitchen, dish, diet, :contradicted),
