@@ -123,11 +123,10 @@ fn explain(kitchen: Kitchen, outcome: Outcome) -> List<Text> {
     :assessed(diet, assessment) => if assessment.warnings.is_empty() {
       assessment.gaps.flat_map(gap => trace(kitchen, gap, missing(kitchen, gap.item, diet)))
     } else {
-      (assessment.warnings + tracing.further_routes(kitchen, assessment.warnings)).flat_map(
-        warning => {
-          trace(kitchen, warning, quote(kitchen, warning.item, diet, [:contains, :may_contain]))
-        }
-      )
+      routes = assessment.warnings + tracing.further_routes(kitchen, assessment.warnings)
+      routes.flat_map(route => {
+        trace(kitchen, route, quote(kitchen, route.item, diet, [:contains, :may_contain]))
+      })
     }
   }
 }
