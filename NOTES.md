@@ -15,3 +15,16 @@ SPEC.md is a brief, so these were decided here. Each is the owner's to change.
 4. Every ingredient that contradicts a label is shown to the chef, by a chain that's really in the records.
 5. A course has an option for a diet only if one of its dishes is confirmed for all of that diet. Every other course is reported.
 6. The audit never gives the all-clear over a label, a dish or a record that it couldn't understand.
+
+## Other rules
+- Names match whatever their case, spacing, hyphens and curly quotes, and "&" matches "and". Accents, plurals and other words count, and a near match is never guessed.
+- A printed dish matches only a recipe, so one that's bought in needs a recipe with that one ingredient. An ingredient matches a recipe's `name`, and not its `printed_as`.
+- A supplier's warning outweighs a `free_from` for the same substance, even in the same record.
+- A recipe with no ingredients is unknown.
+- Records are refused if they have a field or a substance that isn't known, a name that stands for two recipes or for a recipe and a product, substitutes for something that isn't in the recipe, or a recipe that's made from itself. Substitutes may stand in for each other.
+- A card is refused if it has no course, a course has no dish, a dish is outside a course, or a course or a dish doesn't have exactly one name.
+- Comments, scripts, templates and elements with the `hidden` attribute aren't read. Style sheets aren't applied, so what they hide is still read.
+- In ordinary text, a wording doesn't count after "not" or "non", and a short form such as V counts only if it stands apart from other words.
+- A contradicted label shows only what contradicts it. Any gaps in its records are shown once that's mended.
+- Each ingredient that contradicts a label gets a shortest chain. More chains follow until every line of a recipe that brings one in has been shown. A gap in the records gets one chain.
+- `--diet` applies to every card that's named. `--recipes` and `--suppliers` can each be given only once.
