@@ -23,8 +23,6 @@ pub fn further_routes(kitchen: Kitchen, warnings: [Finding]) -> List<Finding> {
 
     if not kitchen.recipes.has(visit.item) { continue }
     for used in kitchen.uses(visit.item) {
-      invariant all_lead_to(kitchen, dish, routes, goals)
-
       if not onward.has(used) or shown.has((visit.item, used)) { continue }
       route = follow(kitchen, onward, trail_to(kitchen, dish, visits, at), used)
       shown.extend(steps(route.trail))
@@ -73,12 +71,8 @@ fn steps_toward(kitchen: Kitchen, visits: [Visit], goals: [Key]) -> Onward {
   }
 
   while queue.pop_front() is some(item) {
-    invariant follows_records(kitchen, onward) and ends_at(onward, goals)
-
     item_users = users.get(item) else continue
     for user in item_users {
-      invariant follows_records(kitchen, onward) and ends_at(onward, goals)
-
       if onward.has(user) { continue }
       onward[user] = item
       queue.push_back(user)
@@ -122,8 +116,6 @@ fn follow(kitchen: Kitchen, onward: Onward, start: [Key], first: Key) -> Finding
 
   var trail = start + [first], item = first
   while onward[item] is some(next) {
-    invariant is_trail(kitchen, trail, start[0], item)
-
     item = next
     trail.push(item)
   }

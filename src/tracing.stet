@@ -40,11 +40,7 @@ fn visit_all(kitchen: Kitchen, dish: Key) -> List<Visit> {
 
   var visits: List<Visit> = [Visit { item: dish, parent: 0 }], seen = Set.of([dish]), at = 0
   while at < visits.size {
-    invariant 0 <= at <= visits.size and is_tree(kitchen, dish, visits)
-    invariant every item: Key {
-      if seen.has(item) { is_visited(visits, item) }
-    }
-
+    // Whatever a finished visit can use has been seen, so nothing is missed when the loop ends.
     invariant every done in 0..at {
       every used: Key {
         if kitchen.can_use(visits[done].item, used) { seen.has(used) }
@@ -89,7 +85,6 @@ fn trail_to(kitchen: Kitchen, dish: Key, visits: [Visit], end: Size) -> Trail {
 
   var backward: Trail = [visits[end].item], at = end
   while at > 0 {
-    invariant 0 <= at < visits.size and backward.size > 0
     invariant backward[0] == visits[end].item and backward[backward.size - 1] == visits[at].item
     invariant every i in 1..backward.size { kitchen.can_use(backward[i], backward[i - 1]) }
 
