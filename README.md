@@ -91,6 +91,6 @@ For any cards and records, once they've been read and the dishes matched to reci
 - Reading the HTML and TOML, recognizing a label's wording, and matching names.
 - The list of what each diet rules out.
 - That every line of a recipe which brings a warning in is on one of the chains.
-- Printing the report, and the exit code. One test has 20,000 products, 24,000 recipes and 1,000 dishes, which take about three seconds.
+- Gathering the verdicts into the report, and the exit code. One test has 20,000 products, 24,000 recipes and 1,000 dishes, which take about three seconds.
 
 Nothing can check that the records match what the kitchen really cooks.
