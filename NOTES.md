@@ -1,12 +1,7 @@
 # Notes
 
 ## Open questions
-SPEC.md is a brief, so these were decided here. Each is the owner's to change.
-- **Does "may contain" contradict a label?** Here it does, for every label. So "may contain milk" contradicts "vegan" as well as "dairy-free", though some vegan schemes allow traces.
-- **Does "no nuts" cover peanuts?** Here it covers both tree nuts and peanuts.
-- **What do V and VG mean?** Here V is vegetarian, and VG and VE are vegan. A card's own key isn't read.
-- **Must a documented option be labelled on the card?** Here it needn't be. Any dish counts if the records confirm the diet for it.
-- **Can a substitute be substituted in turn?** Here it can, so a substitute's own substitutes count too.
+None.
 
 ## Rules that must always hold
 1. A label is confirmed only if every ingredient and every permitted substitute supports it, however deeply it's nested.
@@ -17,6 +12,11 @@ SPEC.md is a brief, so these were decided here. Each is the owner's to change.
 6. The audit never gives the all-clear over a label, a dish or a record that it couldn't understand.
 
 ## Other rules
+- "May contain" contradicts every label, so "may contain milk" contradicts "vegan" as well as "dairy-free".
+- "No nuts" covers both tree nuts and peanuts.
+- V is vegetarian, and VG and VE are vegan. A card's own key isn't read.
+- A documented option needn't be labelled on the card. Any dish counts if the records confirm the diet for it.
+- A substitute's own substitutes count too.
 - Names match whatever their case, spacing, hyphens and curly quotes, and "&" matches "and". Accents, plurals and other words count, and a near match is never guessed.
 - A printed dish matches only a recipe, so one that's bought in needs a recipe with that one ingredient. An ingredient matches a recipe's `name`, and not its `printed_as`.
 - A supplier's warning outweighs a `free_from` for the same substance, even in the same record.
