@@ -119,3 +119,177 @@ test "a report that can't be written ends with 3" with scenarios {
     expect process.wait_for_exit(1m) == 3
   })
 }
+
+// Audits a brownie that's made with flour, almonds and eggs, and no dairy.
+fn audit_brownie(
+  description: Str,
+  name: Str = "Brownie",
+  footer: Str = "",
+  cocoa_is_free_from: Str = "'everything else'",
+) -> CommandResult {
+  write_file(
+    "recipes.toml",
+    """
+      [[recipe]]
+      name = "Brownie"
+      printed_as = ["Gluten- and dairy-free brownie"]
+      ingredients = ["flour", "cocoa", "praline", "eggs"]
+
+      [[recipe]]
+      name = "praline"
+      ingredients = ["almonds"]
+      """,
+  )
+  write_file(
+    "suppliers.toml",
+    """
+      product = [
+        \{ ingredient = "flour", supplier = "Acme", contains = ["gluten"], free_from = ["everything else"] },
+        \{ ingredient = "cocoa", supplier = "Acme", free_from = [{cocoa_is_free_from}] },
+        \{ ingredient = "almonds", supplier = "Acme", contains = ["tree nuts"], free_from = ["everything else"] },
+        \{ ingredient = "eggs", supplier = "Acme", contains = ["eggs"], free_from = ["everything else"] },
+      ]
+      """,
+  )
+  write_file(
+    "card.html",
+    """
+      <section class="course">
+      <h2 class="course-name">Dessert</h2>
+      <div class="dish"><h3 class="dish-name">{name}</h3>
+      <p>{description}</p>
+      </div>
+      </section>
+      <p>{footer}</p>
+      """,
+  )
+  run_command("{with_records} card.html")
+}
+
+fn needs_attention(report: Str) -> CommandResult {
+  CommandResult { exit_code: 1, stdout: "card.html: needs attention\n{report}\n" }
+}
+
+test "every promise that a description lists is checked" with scenarios {
+  with_tool(() => {
+    audited = audit_brownie("No dairy or nuts")
+    expect audited == needs_attention("""
+      Labels: 1 contradicted, 0 unknown, 1 confirmed
+
+      Contradicted labels
+        Dessert: Brownie (line 3): "no nuts" (nut-free)
+          Brownie > praline > almonds
+            Acme says it contains tree nuts
+
+      Confirmed labels
+        Dessert: Brownie (line 3): "no dairy" (dairy-free)
+      """)
+  })
+}
+
+test "a dish's name can list promises" with scenarios {
+  with_tool(() => {
+    audited = audit_brownie("", name: "Gluten- and dairy-free brownie")
+    expect audited == needs_attention("""
+      Labels: 1 contradicted, 0 unknown, 1 confirmed
+
+      Contradicted labels
+        Dessert: Gluten- and dairy-free brownie (line 3): "gluten free"
+          Brownie > flour
+            Acme says it contains gluten
+
+      Confirmed labels
+        Dessert: Gluten- and dairy-free brownie (line 3): "dairy free"
+      """)
+  })
+}
+
+test "a list can name who a dish is suitable for" with scenarios {
+  with_tool(() => {
+    audited = audit_brownie("Suitable for vegetarians and vegans")
+    expect audited == needs_attention("""
+      Labels: 1 contradicted, 0 unknown, 1 confirmed
+
+      Contradicted labels
+        Dessert: Brownie (line 3): "suitable for vegans" (vegan)
+          Brownie > eggs
+            Acme says it contains eggs
+
+      Confirmed labels
+        Dessert: Brownie (line 3): "suitable for vegetarians" (vegetarian)
+      """)
+  })
+}
+
+test "a list for the whole card goes on past a word that isn't known" with scenarios {
+  with_tool(() => {
+    audited =
+      audit_brownie("", footer: "Everything is free from sesame, wheat, tree nuts, and fish.")
+    expect audited == needs_attention("""
+      Labels: 1 contradicted, 0 unknown, 2 confirmed
+
+      Contradicted labels
+        Dessert: Brownie (line 3): "free from tree nuts" (tree-nut-free), promised for the whole card
+          Brownie > praline > almonds
+            Acme says it contains tree nuts
+
+      Confirmed labels
+        Dessert: Brownie (line 3): "free from sesame" (sesame-free), promised for the whole card
+        Dessert: Brownie (line 3): "free from fish" (fish-free), promised for the whole card
+      """)
+  })
+}
+
+test "a list isn't canceled by a \"not\" that's about something else" with scenarios {
+  with_tool(() => {
+    audited = audit_brownie("Not spicy, soya/mustard free", cocoa_is_free_from: "'mustard', 'milk'")
+    expect audited == needs_attention("""
+      Labels: 0 contradicted, 1 unknown, 1 confirmed
+
+      Unknown labels
+        Dessert: Brownie (line 3): "soya free" (soy-free)
+          Brownie > cocoa
+            Acme says nothing about soy
+
+      Confirmed labels
+        Dessert: Brownie (line 3): "mustard free"
+      """)
+  })
+}
+
+test "text that only looks like a list of promises is all clear" with scenarios {
+  with_tool(() => {
+    audited = audit_brownie(
+      "Toasted nuts, free-range egg. Not suitable for vegetarians or vegans. No dairy; eggs and nuts from local farms."
+    )
+    expect audited.exit_code == 0
+    expect audited.stdout == """
+      card.html: all clear
+      Labels: 0 contradicted, 0 unknown, 1 confirmed
+
+      Confirmed labels
+        Dessert: Brownie (line 3): "no dairy" (dairy-free)
+
+      """
+  })
+}
+
+test "an ingredient just before a promise is taken for one, unless it's marked" with scenarios {
+  with_tool(() => {
+    audited = audit_brownie(
+      "<span class=no-promise>Candied nuts</span>, dairy-free cream. Whipped egg, soya-free sauce."
+    )
+    expect audited == needs_attention("""
+      Labels: 1 contradicted, 0 unknown, 2 confirmed
+
+      Contradicted labels
+        Dessert: Brownie (line 3): "egg free"
+          Brownie > eggs
+            Acme says it contains eggs
+
+      Confirmed labels
+        Dessert: Brownie (line 3): "dairy free"
+        Dessert: Brownie (line 3): "soya free" (soy-free)
+      """)
+  })
+}
