@@ -87,3 +87,69 @@ test "prose that promises nothing isn't taken for a label" {
     )
   ) == []
 }
+
+// The wording that a list's items share.
+table Frame    | before: Str     | after: Str {
+  no           | "No "           | ""
+  contains_no  | "contains no "  | ""
+  without      | "WITHOUT "      | ""
+  free_from    | "Free-from "    | ""
+  suitable_for | "Suitable for " | ""
+  free         | ""              | " Free"
+  hyphen_free  | ""              | "-free"
+}
+
+const joiners = [
+  ", ", ",", " and ", " AND ", " or ", " & ", "&", "/", " / ", ", and ", ", or ", " and/or ",
+  "- and ", "-, ", "-/", "-or-",
+]
+
+const other_words = ["wheat", "MSG", "za'atar", "jalapeños", "E220"]
+
+// An item names its diet if it has one. The numbers choose its spelling, and the joiner before it.
+type DrawnItem { diet: Diet?, spelling: u8, joiner: u8 }
+type DrawnList { frame: Frame, items: List<DrawnItem> } where items.size > 0
+
+fn pick(choices: [Str], number: u8) -> Text { choices[Int(number) % choices.size] }
+
+fn DrawnItem.word(self) -> Text {
+  diet = @diet else return pick(other_words, @spelling)
+  if diet.subjects.is_empty() { "{diet.title}s" } else { pick(diet.subjects, @spelling) }
+}
+
+fn DrawnList.printed(self) -> Text {
+  var text: Text = @frame.before
+  for index, item in @items {
+    if index > 0 { text.add(pick(joiners, item.joiner)) }
+    text.add(item.word())
+  }
+
+  text + @frame.after
+}
+
+fn DrawnList.one_by_one(self) -> Text {
+  @items.map(item => "{@frame.before}{item.word()}{@frame.after}").join(". ")
+}
+
+// What a guest takes each item to promise. "No vegans" and "suitable for nuts" promise nothing.
+fn DrawnList.meant(self) -> List<Diet?> {
+  @items.map(item => {
+    diet = try item.diet
+    if diet.subjects.is_empty() == (@frame == :suitable_for) { diet } else { none }
+  })
+}
+
+fn without_repeats<T: Equal + Copy>(values: [T]) -> List<T> {
+  var kept = List<T>()
+  for value in values { kept.push_unique(value) }
+  kept
+}
+
+test "a list in prose promises what its items do one by one" (list: DrawnList) {
+  before = each("", "Our tart is ", "Not spicy, ", "With cream (", "Tart – ")
+  after = each("", " today", ").", ", of course")
+  found = without_repeats(find_promises("{before}{list.printed()}{after}"))
+  expect found == without_repeats(find_promises(list.one_by_one()))
+  expect without_repeats(found.filter_map(label => label.diet))
+    == without_repeats(list.meant().filter_map(diet => diet))
+}
