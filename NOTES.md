@@ -10,6 +10,7 @@ None.
 4. Every ingredient that contradicts a label is shown to the chef, by a chain that's really in the records.
 5. A course has an option for a diet only if one of its dishes is confirmed for all of that diet. Every other course is reported.
 6. The audit never gives the all-clear over a label, a dish or a record that it couldn't understand.
+7. A list of promises gets the same verdicts as those promises printed one by one, and never hides a promise that's printed in full.
 
 ## Other rules
 - "May contain" contradicts every label, so "may contain milk" contradicts "vegan" as well as "dairy-free".
@@ -24,7 +25,9 @@ None.
 - Records are refused if they have a field or a substance that isn't known, a name that stands for two recipes or for a recipe and a product, substitutes for something that isn't in the recipe, or a recipe that's made from itself. Substitutes may stand in for each other.
 - A card is refused if it has no course, a course has no dish, a dish is outside a course, or a course or a dish doesn't have exactly one name.
 - Comments, scripts, templates and elements with the `hidden` attribute aren't read. Style sheets aren't applied, so what they hide is still read.
-- In ordinary text, a wording doesn't count after "not" or "non", and a short form such as V counts only if it stands apart from other words.
+- In ordinary text, a wording doesn't count right after "not" or "non", and a short form such as V counts only if it stands apart from other words, or is a whole item of a list. So "GF and dairy free" promises both diets, and "Henry V and dairy free" only one.
+- In a list, "and/or" joins items too, and a word with an apostrophe is a single word. Any other punctuation ends the list, as a dash does unless it's beside a joiner.
+- An item of a list that both follows "no" and comes before "free" is reported once: "No dairy, egg, gluten free" reads as "No dairy. No egg. Gluten free."
 - A contradicted label shows only what contradicts it. Any gaps in its records are shown once that's mended.
 - Each ingredient that contradicts a label gets a shortest chain. More chains follow until every line of a recipe that brings one in has been shown. A gap in the records gets one chain.
 - `--diet` applies to every card that's named. `--recipes` and `--suppliers` can each be given only once.

@@ -1,5 +1,6 @@
 // What a supplier can declare, what each diet rules out, and how a card words it.
 import unicode
+import ./lists { Item }
 import ./names
 
 // `words` is how a supplier's record names it.
@@ -132,13 +133,34 @@ pub fn read_labels(text: Str) -> List<Label> {
   labels
 }
 
-// Finds the promises in ordinary text, as in "Gluten-free brownie (V)". A phrase doesn't count if
-// it follows "not" or "non".
+// What an item of a list promises once it's spelled out alone, if that's a known wording.
+fn promise_of(item: Item?) -> Label? {
+  for printed in (try item).wordings {
+    if diets_by_wording.get(names.key(printed)) is some(diet) { return Label { printed, diet } }
+  }
+
+  none
+}
+
+// Finds the promises in ordinary text, as in "Gluten and dairy free brownie (V)", in the order
+// printed. One may be found more than once.
 pub fn find_promises(prose: Str) -> List<Label> {
+  var labels = List<Label>()
+  for stretch in lists.split(names.tidy(prose)) {
+    if promise_of(stretch.opening) is some(label) { labels.push(label) }
+    labels.append(find_phrases(stretch.text))
+    if promise_of(stretch.closing) is some(label) { labels.push(label) }
+  }
+
+  labels.map(label => Label { ..label, printed: Text(names.key(label.printed)) })
+}
+
+// Finds the promises that are spelled out in full, except right after "not" or "non".
+fn find_phrases(prose: Str) -> List<Label> {
   var labels = List<Label>()
 
   // A phrase can't cross punctuation, or "pine nuts, free-range egg" would promise "nuts free".
-  for clause in unicode.split_where(names.tidy(prose).replace(" - ", ","), is_punctuation) {
+  for clause in unicode.split_where(prose.replace(" - ", ","), is_punctuation) {
     words = Text(names.key(clause)).split(' ').map(word => "{word}")
 
     // A short form only counts if it stands apart from other words, unlike the V of "Henry V".
@@ -150,7 +172,7 @@ pub fn find_promises(prose: Str) -> List<Label> {
         continue
       }
 
-      is_denied = at > 0 and (words[at - 1] == "not" or words[at - 1] == "non")
+      is_denied = at > 0 and lists.is_denial(words[at - 1])
       if not is_denied {
         labels.push(Label { printed: words[at..at + size].join(" "), diet })
       }

@@ -1,3 +1,5 @@
+import sim
+
 fn diets_in(text: Str) -> List<Diet?> { read_labels(text).map(label => label.diet) }
 
 fn ruled_out(diet: Diet) -> Text {
@@ -152,4 +154,84 @@ test "a list in prose promises what its items do one by one" (list: DrawnList) {
   expect found == without_repeats(find_promises(list.one_by_one()))
   expect without_repeats(found.filter_map(label => label.diet))
     == without_repeats(list.meant().filter_map(diet => diet))
+}
+
+fn quoted(prose: Str) -> Text {
+  without_repeats(find_promises(prose)).map(label => label.printed).join(", ")
+}
+
+test "a list's promises are spelled out, in the order printed" {
+  expect quoted("Gluten-, egg- and dairy-free") == "gluten free, egg free, dairy free"
+  expect quoted("Contains no soya or tree-nuts") == "contains no soya, contains no tree nuts"
+  expect quoted("Vegan, egg and nut free (GF)") == "vegan, egg free, nut free, gf"
+  expect quoted("No fish or egg and no soy or nuts") == "no fish, no egg, no soy, no nuts"
+  expect quoted("No dairy, egg, gluten free") == "no dairy, no egg, gluten free"
+  expect quoted("Egg free from dairy and nuts") == "egg free, free from dairy, free from nuts"
+}
+
+test "a denial cancels only the wording right after it" {
+  expect quoted(each("Not suitable for vegetarians or vegans", "Not free from egg or nuts")) == ""
+  expect quoted("Not spicy, gluten and dairy free") == "gluten free, dairy free"
+  expect quoted("Not gluten, egg or dairy free") == "egg free, dairy free"
+  expect quoted(each("Non-dairy, nut free", "Not tree nut or nut free")) == "nut free"
+  expect quoted("Not suitable for vegans, egg and nut free") == "egg free, nut free"
+  expect quoted("Hot or not, no egg or nuts") == "no egg, no nuts"
+}
+
+test "a list ends where its words are no longer joined" {
+  expect quoted("No dairy{each(";", ".", " -", " –", ", ,", " with")} nuts") == "no dairy"
+  expect quoted("Egg{each(";", ".", " -", " –", ", ,", " with")} nut free") == "nut free"
+  expect quoted("No dairy or pine nuts, eggs") == "no dairy"
+  expect quoted(each("Egg and nuts, free-range", "Egg and nuts - free", "No. Egg or nuts")) == ""
+}
+
+test "a short form stands apart when it's a whole item of a list" {
+  expect quoted("GF and dairy free") == "gf, dairy free"
+  expect quoted("Henry V and dairy free") == "dairy free"
+}
+
+// The owner would rather have this false alarm than a false all-clear.
+expect quoted("Poached egg, gluten-free toast") == "egg free, gluten free"
+
+// Whatever can begin, join, end or deny a list, to be put together in any order.
+const fragments = [
+  "no ",
+  "contains ",
+  "without ",
+  "free ",
+  "from ",
+  "not ",
+  "non-",
+  "and ",
+  "or ",
+  ", ",
+  "&",
+  "/",
+  "-",
+  " - ",
+  "–",
+  ". ",
+  "(",
+  "'",
+  "\u{200b}",
+  "tree ",
+  "nuts",
+  "egg ",
+  "suitable ",
+  "for ",
+  "vegans ",
+  "V ",
+  "wheat ",
+  "crème",
+]
+
+fn jumble(numbers: [u8]) -> Text { numbers.map(number => pick(fragments, number)).join("") }
+
+test "no list hides a phrase that's printed in full" (
+  before: List<u8>,
+  after: List<u8>,
+  diet: Diet,
+) {
+  phrase = sim.one_of(diet.phrases())
+  expect promised("{jumble(before)}{sim.one_of(joiners)}{phrase} {jumble(after)}").has(diet)
 }

@@ -1,0 +1,137 @@
+// Finds lists whose items share a wording, as in "no dairy or nuts" or "egg and dairy free".
+// It only spells the items out. Which of them are promises is for diets.stet to say.
+import unicode
+import ./names
+
+// An item such as "nuts", and the ways to spell it out alone, such as "no nuts". It can have two,
+// since a list may both follow "no" and come before "free".
+pub data Item { printed: Text, wordings: List<Text> }
+
+// The text from one list's joiner to the next. It may open with an item of the list before it, and
+// close with the first item of the list after it.
+pub data Stretch { opening: Item? = none, text: Text = "", closing: Item? = none }
+
+// Cuts the text at the joiners of its lists. Only those are left out, so any wording that's printed
+// in full is still whole.
+pub fn split(text: Str) -> List<Stretch> {
+  words = read_words(text)
+  var stretches = List<Stretch>(), stretch = Stretch {}, start = 0, first = 0
+  while first < words.size {
+    var end = first + 1
+    while end < words.size and words[end].link == :joiner { end += 1 }
+    for index, item in read_items(text, words, first, end) {
+      if index == 0 {
+        stretch.closing = item
+        continue
+      }
+
+      stretch.text = text[start..words[first + index - 1].end]
+      stretches.push(replace(edit stretch, Stretch { opening: item }))
+      start = words[first + index].start
+    }
+
+    first = end
+  }
+
+  stretch.text = text[start..]
+  stretches + [stretch]
+}
+
+// The items that these joined words make, or none at all if they have no wording to share.
+fn read_items(text: Str, words: [Word], first: Int, end: Int) -> List<Item> {
+  if end - first < 2 { return [] }
+  lead = lead_before(words, first).map(at => text[words[at].start..words[first].start])
+  is_before_free = words.get(end) is some(next) and next.link == :space and next.key == "free"
+  if lead is none and not is_before_free { return [] }
+
+  var items = List<Item>()
+  for at in first..end {
+    var item = Item { printed: text[words[at].start..words[at].end], wordings: [] }
+    if lead is some(before) { item.wordings.push(before + item.printed) }
+    if is_before_free and not is_denied(words, at) {
+      // The last item keeps the wording that it's printed in, as in "no dairy, gluten free".
+      rank = if at == end - 1 { 0 } else { item.wordings.size }
+      item.wordings.insert(rank, item.printed + text[words[end - 1].end..words[end].end])
+    }
+
+    items.push(item)
+  }
+
+  items
+}
+
+const leads = ["contains no", "free from", "suitable for", "no", "without"]
+
+// Where the lead that's right before this word begins, unless there's none or it's denied.
+fn lead_before(words: [Word], at: Int) -> Int? {
+  for start in max(at - 2, 0)..at {
+    is_unbroken = words[start + 1..=at].all(word => word.link == :space)
+    if is_unbroken and leads.has(words[start..at].map(word => word.key).join(" ")) {
+      return if is_denied(words, start) { none } else { start }
+    }
+  }
+
+  none
+}
+
+fn is_denied(words: [Word], at: Int) -> Bool {
+  at > 0 and words[at].link == :space and is_denial(words[at - 1].key)
+}
+
+// Such a word cancels the wording right after it.
+pub fn is_denial(key: Str) -> Bool { key == "not" or key == "non" }
+
+// A word's place in the text, and what comes between it and the word before.
+type Word { key: Text, start: Int, end: Int, link: Link }
+type Link = space | joiner | stop
+
+// "And" and "or" count as links and not as words. "Tree nuts" and "za'atar" are one word each.
+fn read_words(text: Str) -> List<Word> {
+  var words = List<Word>()
+  for (start, end) in word_spans(text) {
+    key = Text(names.key(text[start..end]))
+    if key.is_empty() or key == "and" or key == "or" { continue }
+    var link = Link.stop
+    if edit words.last() is some(last) {
+      gap = text[last.end..start]
+      link = read_link(gap)
+      is_tree_nut = link == :space and last.key == "tree" and (key == "nut" or key == "nuts")
+      if is_tree_nut or gap == "'" or gap == "’" {
+        last.key = Text(names.key(text[last.start..end]))
+        last.end = end
+        continue
+      }
+    }
+
+    words.push(Word { key, start, end, link })
+  }
+
+  words
+}
+
+fn word_spans(text: Str) -> List<(Int, Int)> {
+  var spans = List<(Int, Int)>(), start = 0
+  for (at, char) in unicode.char_indices(text) {
+    if not char.is_space() and not unicode.is_punctuation_or_symbol(char) { continue }
+    if start < at { spans.push((start, at)) }
+    start = at + char.utf8_size()
+  }
+
+  if start < text.size { spans.push((start, text.size)) }
+  spans
+}
+
+const joiners = [",", "/", "and", "or", "and/or", ",and", ",or", ",and/or"]
+
+fn read_link(gap: Str) -> Link {
+  // A key has "and" for "&", and no hyphens or dashes.
+  marks = Text(names.key(gap)).replace(" ", "")
+  is_dash = gap.contains(" - ") or gap.chars.any(char => char is '\u{2012}'..='\u{2015}')
+  if joiners.has(marks) {
+    :joiner
+  } else if marks.is_empty() and not is_dash {
+    :space
+  } else {
+    :stop
+  }
+}
