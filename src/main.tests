@@ -293,3 +293,44 @@ test "an ingredient just before a promise is taken for one, unless it's marked" 
       """)
   })
 }
+
+test "every promise that a label lists is checked, and any other word is unknown" with scenarios {
+  with_tool(() => {
+    audited = audit_brownie(
+      "<span class=label>gluten &amp; dairy free</span> <span class=label>no soya, halal</span>"
+    )
+    expect audited == needs_attention("""
+      Labels: 1 contradicted, 1 unknown, 2 confirmed
+
+      Contradicted labels
+        Dessert: Brownie (line 3): "gluten free"
+          Brownie > flour
+            Acme says it contains gluten
+
+      Unknown labels
+        Dessert: Brownie (line 3): "halal"
+          this wording isn't one that can be checked
+
+      Confirmed labels
+        Dessert: Brownie (line 3): "dairy free"
+        Dessert: Brownie (line 3): "no soya" (soy-free)
+      """)
+  })
+}
+
+test "a label's first item is traced like any other promise" with scenarios {
+  with_tool(() => {
+    audited = audit_brownie("<span class=label>Gluten and dairy free</span>")
+    expect audited == needs_attention("""
+      Labels: 1 contradicted, 0 unknown, 1 confirmed
+
+      Contradicted labels
+        Dessert: Brownie (line 3): "Gluten free"
+          Brownie > flour
+            Acme says it contains gluten
+
+      Confirmed labels
+        Dessert: Brownie (line 3): "dairy free"
+      """)
+  })
+}
