@@ -235,3 +235,25 @@ test "no list hides a phrase that's printed in full" (
   phrase = sim.one_of(diet.phrases())
   expect promised("{jumble(before)}{sim.one_of(joiners)}{phrase} {jumble(after)}").has(diet)
 }
+
+fn known_labels(text: Str) -> List<Label> {
+  read_labels(text).filter(label => label.diet is not none)
+}
+
+test "a list in a label promises what its items do one by one" (list: DrawnList) {
+  expect diets_in(list.printed()) == list.meant()
+  expect known_labels(list.printed()) == known_labels(list.one_by_one())
+}
+
+test "a word that isn't understood leaves a label unknown, wherever it is" (
+  list: DrawnList,
+  position: u16,
+) {
+  text = list.printed()
+  at = Int(position) % (text.size + 1)
+  if text.slice(0, at) is some(before) {
+    labels =
+      read_labels("{before}{each(" halal ", ", halal, ", " or halal ", "'halal")}{text[at..]}")
+    expect labels.any(label => label.diet is none and label.printed.contains("halal"))
+  }
+}
