@@ -28,6 +28,7 @@ None.
 - In ordinary text, a wording doesn't count right after "not" or "non", and a short form such as V counts only if it stands apart from other words, or is a whole item of a list. So "GF and dairy free" promises both diets, and "Henry V and dairy free" only one.
 - In a list, "and/or" joins items too, and a word with an apostrophe is a single word. Any other punctuation ends the list, as a dash does unless it's beside a joiner.
 - An item of a list that both follows "no" and comes before "free" is reported once: "No dairy, egg, gluten free" reads as "No dairy. No egg. Gluten free."
+- A list in a label is checked even if other words run on from it, and those are unknown: "Made without nuts or egg" promises both diets, and "Made without nuts" is unknown as well. A dash is only a space in a label.
 - A contradicted label shows only what contradicts it. Any gaps in its records are shown once that's mended.
 - Each ingredient that contradicts a label gets a shortest chain. More chains follow until every line of a recipe that brings one in has been shown. A gap in the records gets one chain.
-- `--diet` applies to every card that's named. `--recipes` and `--suppliers` can each be given only once.
+- `--diet` is read as a label is, so "no dairy or nuts" is one guest who needs both. It applies to every card that's named. `--recipes` and `--suppliers` can each be given only once.

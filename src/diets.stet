@@ -115,12 +115,41 @@ pub type Scope = dish | course | card
 
 const separators = [";", "/", "+", "|", "·", "•", "(", ")", "[", "]", ".", "&", " and "]
 
-// Reads a label such as "No nuts", or several, as in "(V, GF)". There's always at least one, since
-// a label with no words may be an icon that promises something.
+// Reads a label such as "No nuts", or several, as in "(V, GF)" or "No dairy or nuts". There's
+// always at least one, since a label with no words may be an icon that promises something.
 pub fn read_labels(text: Str) -> List<Label> {
   claim result.size > 0
 
-  var listed = names.tidy(text)
+  var labels = List<Label>()
+  for stretch in lists.split(names.tidy(text), ignores_dashes: true) {
+    var pieces = read_pieces(stretch.text)
+    if stretch.opening is some(item) { spell_out(edit pieces, item, holder: 0, place: 0) }
+    if stretch.closing is some(item) {
+      spell_out(edit pieces, item, holder: pieces.size - 1, place: pieces.size)
+    }
+
+    labels.append(pieces)
+  }
+
+  labels
+}
+
+// Adds an item's promise, unless the piece that holds the item already makes it. The promise only
+// replaces a piece that has no other word, since those words still aren't understood.
+fn spell_out(edit pieces: List<Label>, item: Item, holder: Int, place: Int) {
+  promise = promise_of(item) else return
+  if names.key(pieces[holder].printed) == names.key(item.printed) {
+    pieces[holder] = promise
+  } else if pieces[holder].diet is none {
+    pieces.insert(place, promise)
+  }
+}
+
+// Reads each piece between separators as a wording that's spelled out in full.
+fn read_pieces(text: Str) -> List<Label> {
+  claim result.size > 0
+
+  var listed: Text = text
   for separator in separators { listed = listed.replace(separator, ",") }
 
   var labels = List<Label>()
@@ -129,7 +158,7 @@ pub fn read_labels(text: Str) -> List<Label> {
     labels.push(Label { printed: piece.trim(), diet: diets_by_wording.get(names.key(piece)) })
   }
 
-  if labels.is_empty() { labels.push(Label { printed: names.tidy(text), diet: none }) }
+  if labels.is_empty() { labels.push(Label { printed: text, diet: none }) }
   labels
 }
 

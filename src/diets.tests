@@ -47,20 +47,22 @@ test "no wording stands for two diets" {
 
 test "one label can make several promises" {
   expect diets_in("(V, GF)") == [:vegetarian, :gluten_free]
+  expect diets_in(each("no nuts or dairy", "no nuts, dairy")) == [:nut_free, :dairy_free]
   expect diets_in("Vegan · no soya and no sesame") == [:vegan, :soy_free, :sesame_free]
 }
 
 test "wording that isn't known is kept, and isn't guessed at" {
   expect read_labels("Halal") == [Label { printed: "Halal", diet: none }]
   expect diets_in("not vegan") == [none]
-  expect diets_in("no nuts or dairy") == [none]
-  expect diets_in("no nuts, dairy") == [:nut_free, none]
+  expect diets_in("vegan or vegetarian") == [none]
+  expect diets_in("no nuts; dairy") == [:nut_free, none]
   expect diets_in(each("", " ", "()")) == [none]
 }
 
 test "a request is refused unless all of it is understood" {
   expect Request.read("VG + no nuts + vegan")?.title() == "vegan + nut-free"
-  expect Request.read(each("", "halal", "vegan, halal")) is none
+  expect Request.read("no dairy or nuts")?.title() == "dairy-free + nut-free"
+  expect Request.read(each("", "halal", "vegan, halal", "no nuts or wheat")) is none
 }
 
 fn promised(prose: Str) -> List<Diet?> { find_promises(prose).map(label => label.diet) }
@@ -256,4 +258,38 @@ test "a word that isn't understood leaves a label unknown, wherever it is" (
       read_labels("{before}{each(" halal ", ", halal, ", " or halal ", "'halal")}{text[at..]}")
     expect labels.any(label => label.diet is none and label.printed.contains("halal"))
   }
+}
+
+// Puts a question mark after each label that's unknown.
+fn as_read(text: Str) -> Text {
+  read_labels(text).map(each => each.printed + if each.diet is none { "?" } else { "" }).join(", ")
+}
+
+test "a label's list is quoted in the card's own spelling" {
+  expect as_read("Gluten- and dairy-free") == "Gluten-free, dairy-free"
+  expect as_read("Egg– and dairy–free") == "Egg–free, dairy–free"
+  expect as_read("No dairy, wheat or Tree Nuts") == "No dairy, wheat?, No Tree Nuts"
+  expect as_read("Vegan, GF and nut free") == "Vegan, GF, nut free"
+  expect as_read("No dairy, egg, gluten - free") == "No dairy, No egg, gluten - free"
+}
+
+test "words around a label's list are unknown, and its promises are still checked" {
+  expect as_read("Made without nuts or egg") == "Made without nuts?, without nuts, without egg"
+  expect as_read("Egg and nut free cake") == "Egg free, nut free, nut free cake?"
+  expect as_read("No egg or nuts*") == "No egg, No nuts, nuts*?"
+}
+
+test "a denial in a label is unknown" {
+  expect diets_in("Not suitable for vegetarians or vegans") == [none]
+  expect as_read("Not spicy, gluten and dairy free") == "Not spicy?, gluten free, dairy free"
+  expect as_read("Not gluten or dairy free") == "Not gluten?, dairy free"
+}
+
+test "no list hides a label that's printed in full" (
+  before: List<u8>,
+  after: List<u8>,
+  diet: Diet,
+) {
+  wording = sim.one_of(diet.phrases() + diet.short_forms.map(short_form => "{short_form}"))
+  expect diets_in("{jumble(before)}, {wording}, {jumble(after)}").has(diet)
 }

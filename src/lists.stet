@@ -12,9 +12,12 @@ pub data Item { printed: Text, wordings: List<Text> }
 pub data Stretch { opening: Item? = none, text: Text = "", closing: Item? = none }
 
 // Cuts the text at the joiners of its lists. Only those are left out, so any wording that's printed
-// in full is still whole.
-pub fn split(text: Str) -> List<Stretch> {
-  words = read_words(text)
+// in full is still whole. A dash ends a list, as in "egg and nuts - free", unless dashes are
+// ignored.
+pub fn split(text: Str, ignores_dashes: Bool = false) -> List<Stretch> {
+  claim result.size > 0
+
+  words = read_words(text, ignores_dashes)
   var stretches = List<Stretch>(), stretch = Stretch {}, start = 0, first = 0
   while first < words.size {
     var end = first + 1
@@ -86,7 +89,7 @@ type Word { key: Text, start: Int, end: Int, link: Link }
 type Link = space | joiner | stop
 
 // "And" and "or" count as links and not as words. "Tree nuts" and "za'atar" are one word each.
-fn read_words(text: Str) -> List<Word> {
+fn read_words(text: Str, ignores_dashes: Bool) -> List<Word> {
   var words = List<Word>()
   for (start, end) in word_spans(text) {
     key = Text(names.key(text[start..end]))
@@ -94,7 +97,7 @@ fn read_words(text: Str) -> List<Word> {
     var link = Link.stop
     if edit words.last() is some(last) {
       gap = text[last.end..start]
-      link = read_link(gap)
+      link = read_link(gap, ignores_dashes)
       is_tree_nut = link == :space and last.key == "tree" and (key == "nut" or key == "nuts")
       if is_tree_nut or gap == "'" or gap == "’" {
         last.key = Text(names.key(text[last.start..end]))
@@ -123,13 +126,13 @@ fn word_spans(text: Str) -> List<(Int, Int)> {
 
 const joiners = [",", "/", "and", "or", "and/or", ",and", ",or", ",and/or"]
 
-fn read_link(gap: Str) -> Link {
+fn read_link(gap: Str, ignores_dashes: Bool) -> Link {
   // A key has "and" for "&", and no hyphens or dashes.
   marks = Text(names.key(gap)).replace(" ", "")
   is_dash = gap.contains(" - ") or gap.chars.any(char => char is '\u{2012}'..='\u{2015}')
   if joiners.has(marks) {
     :joiner
-  } else if marks.is_empty() and not is_dash {
+  } else if marks.is_empty() and (ignores_dashes or not is_dash) {
     :space
   } else {
     :stop
