@@ -100,7 +100,7 @@ fn read_words(text: Str, ignores_dashes: Bool) -> List<Word> {
       link = read_link(gap, ignores_dashes)
       is_tree_nut = link == :space and last.key == "tree" and (key == "nut" or key == "nuts")
       if is_tree_nut or gap == "'" or gap == "’" {
-        last.key = Text(names.key(text[last.start..end]))
+        last.key.add(gap + key)
         last.end = end
         continue
       }

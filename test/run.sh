@@ -36,6 +36,11 @@ expect_exit 1 'Vegan'
 expect_text 'Crème brûlée > cream'
 expect_text 'Dale says it contains milk'
 
+# The last item of a very long list is still checked, even after a very long word.
+many() { yes "$1" | head -n 100000 | tr -d '\n'; }
+expect_exit 1 "No $(many 'nuts, fish or ')$(many "a'")a or dairy"
+expect_text 'Labels: 1 contradicted, 1 unknown, 2 confirmed'
+
 echo 'oops' >> suppliers.toml
 expect_exit 2 'No nuts'
 expect_text 'suppliers.toml: not valid TOML'
