@@ -1,7 +1,7 @@
 # Notes
 
 ## Open questions
-None.
+- **Should a list in ordinary text go on past a colon, or an item of several words?** By the owner's rule it doesn't, so "Free from: dairy, nuts" and "No added sugar or nuts" promise nothing there, and can get the all-clear. In a label they're unknown.
 
 ## Rules that must always hold
 1. A label is confirmed only if every ingredient and every permitted substitute supports it, however deeply it's nested.

@@ -51,9 +51,20 @@ All of them are UTF-8, and example/ has one of each.
 | `label` | One or more promises, such as `No nuts` or `V, GF`, or an icon with those as its `alt`. It covers the dish it's in, or else the whole course, or else the whole card. |
 | `no-promise` | Text that mustn't be checked, such as the card's key or "vegan on request". |
 
-A known wording in ordinary text, as in "Gluten-free brownie", is checked just as a label is. A `label` with any other wording, such as "halal", is unknown.
+A known wording in ordinary text, as in "Gluten-free brownie", is checked just as a label is. **Unknown wording is noticed only in a marked `label`.** There, "halal" or "wheat-free" is reported as unknown. In ordinary text it's passed over, and the card can still get the all-clear.
 
 The diets are vegan (VG, VE), vegetarian (V), pescatarian, dairy-free (DF), gluten-free (GF), nut-free (NF), and alcohol-, celery-, egg-, fish-, lupin-, mustard-, peanut-, sesame-, shellfish-, soy-, sulphite- and tree-nut-free. "No nuts", "contains no nuts", "without nuts" and "free from nuts" all mean nut-free, and so on for the others.
+
+**A promise can list several things,** in a label, a name or any other text. "No dairy or nuts" is reported as "No dairy" and "No nuts".
+- A list is single words, or "tree nut(s)", joined by a comma, "and", "or", "&" or "/". A comma may also come before "and" or "or". Hyphens don't matter, as in "Gluten- and dairy-free".
+- It comes right after "no", "contains no", "without", "free from" or "suitable for", or right before "free".
+- A word that isn't known, such as "wheat", doesn't end the list. In a label it's unknown.
+- "Not" and "non" cancel only the wording right after them. "Not suitable for vegetarians or vegans" promises nothing, and "Not spicy, gluten and dairy free" promises both diets.
+
+This rule has limits:
+- **It can raise a false alarm.** "Poached egg, gluten-free toast" also promises egg-free. To get round that, write "Poached egg; gluten-free toast" or "Poached egg with gluten-free toast", or mark the ingredient: `<span class="no-promise">Poached egg</span>, gluten-free toast`.
+- **A colon, or an item of several words, ends a list.** In ordinary text, the nuts aren't checked in "Free from: dairy, nuts" or "No added sugar or nuts". Mark such text as a `label`, where it's reported as unknown, or spell each promise out.
+- A name, a `label` and a `no-promise` are each read apart from the text around them, so keep a list wholly inside or outside them.
 
 **Recipes** are TOML, read with Python's tomllib. An ingredient is another recipe or a supplier's product.
 
@@ -89,6 +100,7 @@ For any cards and records, once they've been read and the dishes matched to reci
 
 ## What's only tested
 - Reading the HTML and TOML, recognizing a label's wording, and matching names.
+- That a list gets the same verdicts as its promises printed one by one, that it hides no other promise, and that a word which isn't understood leaves a label unknown. These are tried on generated lists.
 - The list of what each diet rules out.
 - That every line of a recipe which brings a warning in is on one of the chains.
 - Gathering the verdicts into the report, and the exit code. One test has 20,000 products, 24,000 recipes and 1,000 dishes, which take about three seconds.

@@ -293,3 +293,9 @@ test "no list hides a label that's printed in full" (
   wording = sim.one_of(diet.phrases() + diet.short_forms.map(short_form => "{short_form}"))
   expect diets_in("{jumble(before)}, {wording}, {jumble(after)}").has(diet)
 }
+
+test "README.md's ways round a false alarm work, and its limits are as it says" {
+  expect quoted("Poached egg{each(";", " with")} gluten-free toast") == "gluten free"
+  unchecked = each("Free from: dairy, nuts", "No added sugar or nuts")
+  expect quoted(unchecked) == "" and diets_in(unchecked).has(none)
+}
