@@ -182,18 +182,35 @@ pub fn Assessment.verdict(self) -> Verdict {
   if @gaps.is_empty() { :confirmed } else { :unknown }
 }
 
+// The records neither warn against the item nor clear it.
+pub spec fn is_gap(kitchen: Kitchen, item: Key, diet: Diet) -> Bool {
+  not kitchen.warns(item, diet) and not kitchen.is_documented(item, diet)
+}
+
+// The assessment has all of the dish's warnings and gaps and no others, each with a real trail.
+pub spec fn is_traced(kitchen: Kitchen, dish: Key, diet: Diet, assessment: Assessment) -> Bool {
+  (every warning in assessment.warnings {
+    is_trail(kitchen, warning.trail, dish, warning.item) and kitchen.warns(warning.item, diet)
+  })
+    and (every gap in assessment.gaps {
+      is_trail(kitchen, gap.trail, dish, gap.item) and is_gap(kitchen, gap.item, diet)
+    })
+    and (every item: Key {
+      if reaches(kitchen, dish, item) and kitchen.warns(item, diet) {
+        any warning in assessment.warnings { warning.item == item }
+      }
+    })
+    and (every item: Key {
+      if reaches(kitchen, dish, item) and is_gap(kitchen, item, diet) {
+        any gap in assessment.gaps { gap.item == item }
+      }
+    })
+}
+
 pub fn assess(kitchen: Kitchen, dish: Key, diet: Diet) -> Assessment {
   claim (result.verdict() == :confirmed) == is_supported(kitchen, dish, diet)
   claim (result.verdict() == :contradicted) == is_contradicted(kitchen, dish, diet)
-  claim every warning in result.warnings {
-    is_trail(kitchen, warning.trail, dish, warning.item) and kitchen.warns(warning.item, diet)
-  }
-
-  claim every item: Key {
-    if reaches(kitchen, dish, item) and kitchen.warns(item, diet) {
-      any warning in result.warnings { warning.item == item }
-    }
-  }
+  claim is_traced(kitchen, dish, diet, result)
 
   Assessment {
     warnings: find(kitchen, dish, diet, :contradicted),

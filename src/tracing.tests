@@ -140,3 +140,48 @@ test "the trails name just those of a dish's ingredients that bring a warning" (
       == (worst(entries, ingredient, []) == 2)
   }
 }
+
+fn used_by(entry: Entry) -> List<Name> {
+  match entry {
+    :missing => []
+    :cooked(lines) => Name.all.filter(name => lines.any(line => line.0 == name or line.1 == name))
+    :bought(_, substitute) => Name.all.filter(name => substitute == name)
+  }
+}
+
+// This path, and every way to go on from it without coming back to an item.
+fn paths_from(entries: [Entry; 5], path: [Name]) -> List<List<Name>> {
+  onward = used_by(entries[Int(path[path.size - 1])]).filter(name => not path.has(name))
+  [copy path] + onward.flat_map(name => paths_from(entries, path + [name]))
+}
+
+test "each warning and each gap gets one trail, and none is shorter" (entries: [Entry; 5]) {
+  for dish in Name.all {
+    assessment = assess(kitchen_of(entries), key(dish.name), :nut_free)
+    findings = assessment.warnings + assessment.gaps
+    paths = paths_from(entries, [dish])
+    for finding in findings {
+      rivals = paths.filter(path => key(path[path.size - 1].name) == finding.item)
+      expect rivals.map(path => path.size).min() == finding.trail.size
+      expect findings.count(other => other.item == finding.item) == 1
+    }
+  }
+}
+
+test "at any depth, a recipe's line is on a trail just if it brings a warning" (
+  entries: [Entry; 5],
+) {
+  kitchen = kitchen_of(entries)
+  for dish in Name.all {
+    warnings = assess(kitchen, key(dish.name), :nut_free).warnings
+    shown = trails(warnings + further_routes(kitchen, warnings))
+    for path in paths_from(entries, [dish]) {
+      recipe = path[path.size - 1]
+      if entries[Int(recipe)] is not :cooked(_) { continue }
+      for used in used_by(entries[Int(recipe)]) {
+        expect shown.any(trail => trail.contains("{recipe.name} > {used.name}"))
+          == (worst(entries, used, []) == 2)
+      }
+    }
+  }
+}
