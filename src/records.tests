@@ -1,4 +1,5 @@
 // These tests run the real tomllib.
+import ./drawn_records { DrawnRecords, Name, Spelled }
 import ./names { key }
 
 const oil = "[[product]]\ningredient = 'Olive  oil'\nsupplier = 'Verde'\n"
@@ -130,4 +131,69 @@ test "a recipe can't be made from itself, though two may stand in for each other
     == "a recipe is made from itself: a > b > c > a"
   expect recipe_refusal(a + b + recipe("c", "ingredients = ['d']\nsubstitutes.d = ['a']"))
     == "accepted"
+}
+
+fn read_drawn(drawn: DrawnRecords) -> Kitchen {
+  var kitchen = read_suppliers(drawn.suppliers_toml())
+  add_recipes(edit kitchen, drawn.recipes_toml())
+  kitchen
+}
+
+fn key_of(name: Name) -> Key { key(name.spellings[0]) }
+
+fn keys_of(spelled: [Spelled]) -> List<Key> { spelled.map(each => key_of(each.name)) }
+
+test "each supplier's statements and substitutes are read, and no others" (drawn: DrawnRecords) {
+  kitchen = read_drawn(drawn.usable())
+  for name in Name.all {
+    expected = drawn.products_of(name).map(product => Product {
+      supplier: product.supplier.name,
+      contains: product.contains,
+      may_contain: product.may_contain,
+      free_from: if product.is_partial { product.free_from } else { copy Substance.all },
+      substitutes: keys_of(product.substitutes),
+    })
+
+    expect (kitchen.products.get(key_of(name)) else []) == expected
+  }
+}
+
+test "each recipe's ingredients and substitutes are read, and no others" (drawn: DrawnRecords) {
+  usable = drawn.usable()
+  kitchen = read_drawn(usable)
+  expect kitchen.recipes.keys() == keys_of(usable.recipes.map(each => each.name))
+  for drawn_recipe in usable.recipes {
+    // An ingredient that's listed twice has one line, with all of its substitutes.
+    var expected = Map<Key, Set<Key>>()
+    for line in drawn_recipe.lines {
+      expected.get_or_insert(key_of(line.ingredient.name), Set()).extend(keys_of(line.substitutes))
+    }
+
+    lines = kitchen.recipes[key_of(drawn_recipe.name.name)].lines
+    expect lines.size == expected.size
+    expect Map.of(lines, line => (line.ingredient, Set.of(line.substitutes))) == expected
+  }
+}
+
+test "a dish gets its own recipe in any spelling, and never a near match" (drawn: DrawnRecords) {
+  usable = drawn.usable()
+  kitchen = read_drawn(usable)
+  for name in Name.all {
+    for spelling in name.spellings {
+      expect kitchen.recipe_for(spelling) == usable.recipes_for(name).first().map(key_of)
+    }
+  }
+}
+
+test "recipes are refused just if a name means two things or one is made from itself" (
+  drawn: DrawnRecords,
+) {
+  usable = drawn.usable()
+  expect read_drawn(usable) succeeds
+
+  // Each recipe was either left out for a fault, or would now be there twice.
+  for added in drawn.recipes {
+    longer = DrawnRecords { ..usable, recipes: usable.recipes + [added] }
+    expect read_drawn(longer) fails InvalidRecords { .. }
+  }
 }
