@@ -1,3 +1,5 @@
+import ./drawn_cards { DrawnCard, Promise }
+
 const soup = "<p class=dish><b class=dish-name>Soup</b></p>"
 
 fn course(inside: Str) -> Text {
@@ -88,4 +90,20 @@ test "a damaged card is read or refused, and never crashes" (position: u16, new_
   index = Int(position) % damaged.size
   if new_byte is some(byte) { damaged[index] = byte } else { damaged.truncate(index) }
   expect not summary(damaged.utf8_lossy()).is_empty()
+}
+
+fn promise_of(label: Label) -> Promise {
+  if label.diet is some(diet) { :diet(diet) } else { :unknown(label.printed) }
+}
+
+test "each dish gets what it, its course and its card promise, and no more" (drawn: DrawnCard) {
+  card = read(drawn.html())
+  expect card.courses.size == drawn.courses.size
+  for at, drawn_course in drawn.courses {
+    dishes = card.courses[at].dishes
+    expect dishes.map(dish => dish.name)
+      == drawn_course.dishes.map(dish => names.tidy(dish.name.text()))
+    expect dishes.map(dish => Set.of(dish.labels.map(promise_of)))
+      == drawn_course.dishes.map(dish => drawn.promises(drawn_course, dish))
+  }
 }

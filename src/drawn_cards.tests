@@ -1,0 +1,97 @@
+// Cards for generated tests: the HTML that a designer might write for them, and what they promise.
+import ./diets { Diet }
+import ./drawn_records { Few, Spelled }
+
+// An empty `diets` is wording that can't be checked, which only counts in a marked label.
+pub table Wording | text: Str                          | diets: [Diet] {
+  vegan           | "Vegan"                            | [:vegan]
+  v               | "(V)"                              | [:vegetarian]
+  gf_and_df       | "(GF, DF)"                         | [:gluten_free, :dairy_free]
+  no_nuts         | "Contains no nuts"                 | [:nut_free]
+  peanut_free     | "Peanut&#8209;free"                | [:peanut_free]
+  no_egg_or_soya  | "No egg or soya"                   | [:egg_free, :soy_free]
+  seafood         | "Fish- &amp; shellfish-free"       | [:fish_free, :shellfish_free]
+  pescatarians    | "Suitable for <b>pesc</b>atarians" | [:pescatarian]
+  halal           | "Halal"                            | []
+  wheat_free      | "Wheat-free"                       | []
+}
+
+pub type Style = label | icon | nested_label | prose | no_promise | hidden | comment
+
+// `is_first` puts it before the name, or before the dishes or the courses.
+pub data Note { wording: Wording, style: Style, is_first: Bool }
+
+// Some of these leave out end tags, as HTML allows.
+pub type Markup = sections | list_items | table_rows
+
+pub data DrawnDish { name: Spelled, in_name: Wording?, notes: Few<Note> }
+pub type OneOrMore<T> = List<T> where 1 <= it.size <= 3
+pub data DrawnCourse { markup: Markup, dishes: OneOrMore<DrawnDish>, notes: Few<Note> }
+pub data DrawnCard { courses: OneOrMore<DrawnCourse>, notes: Few<Note> }
+
+fn Note.html(self) -> Text {
+  text = @wording.text
+  match @style {
+    :label => "<span class=label>{text}</span>"
+    :icon => "<img class=\"icon label\" alt=\"{text.replace("<b>", "").replace("</b>", "")}\">"
+    :nested_label => "<ul><li><em CLASS='Label'><small>{text}</small></em></ul>"
+    :prose => "<p>Served warm. {text}.</p>"
+    :no_promise => "<p class=no-promise>{text} <i class=label>{text}</i></p>"
+    :hidden => "<div hidden><i class=label>{text}</i></div>"
+    :comment => "<!-- <i class=label>{text}</i> -->"
+  }
+}
+
+fn surround(notes: [Note], inside: Str) -> Text {
+  before = notes.filter(note => note.is_first).map(note => note.html())
+  after = notes.filter(note => not note.is_first).map(note => note.html())
+  "{before.join("")}{inside}{after.join("")}"
+}
+
+// Each dish starts a line, so that its line number tells it from the others.
+fn DrawnDish.html(self, markup: Markup) -> Text {
+  label = if @in_name is some(wording) { " <sup class=label>{wording.text}</sup>" } else { "" }
+  inside = surround(@notes, "<h3 class=dish-name>{@name.text().replace("&", "&amp;")}{label}</h3>")
+  match markup {
+    :sections => "\n<section class=dish>{inside}</section>"
+    :list_items => "\n<li class=dish>{inside}"
+    :table_rows => "\n<tr class=dish><td>{inside}<td>£9"
+  }
+}
+
+fn DrawnCourse.html(self, number: Int) -> Text {
+  dishes = @dishes.map(dish => dish.html(@markup)).join("")
+  listed = match @markup {
+    :sections => dishes
+    :list_items => "<ol>{dishes}</ol>"
+    :table_rows => "<table>{dishes}</table>"
+  }
+
+  "<div class=course><h2 class=course-name>Course {number}</h2>{surround(@notes, listed)}</div>"
+}
+
+pub fn DrawnCard.html(self) -> Text {
+  courses = List.filled_by(@courses.size, at => @courses[at].html(at + 1))
+  "<!doctype html><h1>Dinner</h1>{surround(@notes, courses.join(""))}"
+}
+
+// A diet, or else the wording that can't be checked.
+pub type Promise = diet(Diet) | unknown(Text)
+
+fn Wording.promises(self) -> List<Promise> {
+  if @diets.is_empty() { [:unknown(@text)] } else { @diets.map(diet => :diet(diet)) }
+}
+
+fn Note.promises(self) -> List<Promise> {
+  match @style {
+    :label | :icon | :nested_label => @wording.promises()
+    :prose => @wording.diets.map(diet => :diet(diet))
+    :no_promise | :hidden | :comment => []
+  }
+}
+
+// All that a guest is told about this dish.
+pub fn DrawnCard.promises(self, course: DrawnCourse, dish: DrawnDish) -> Set<Promise> {
+  notes = dish.notes + course.notes + @notes
+  Set.of((dish.in_name?.promises() else []) + notes.flat_map(note => note.promises()))
+}
