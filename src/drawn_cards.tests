@@ -1,6 +1,6 @@
 // Cards for generated tests: the HTML that a designer might write for them, and what they promise.
 import ./diets { Diet }
-import ./drawn_records { Few, Spelled }
+import ./drawn_records { Spelled }
 
 // An empty `diets` is wording that can't be checked, which only counts in a marked label.
 pub table Wording | text: Str                          | diets: [Diet] {
@@ -24,10 +24,10 @@ pub data Note { wording: Wording, style: Style, is_first: Bool }
 // Some of these leave out end tags, as HTML allows.
 pub type Markup = sections | list_items | table_rows
 
-pub data DrawnDish { name: Spelled, in_name: Wording?, notes: Few<Note> }
+pub data DrawnDish { name: Spelled, in_name: Wording?, notes: List<Note> }
 pub type OneOrMore<T> = List<T> where 1 <= it.size <= 3
-pub data DrawnCourse { markup: Markup, dishes: OneOrMore<DrawnDish>, notes: Few<Note> }
-pub data DrawnCard { courses: OneOrMore<DrawnCourse>, notes: Few<Note> }
+pub data DrawnCourse { markup: Markup, dishes: OneOrMore<DrawnDish>, notes: List<Note> }
+pub data DrawnCard { courses: OneOrMore<DrawnCourse>, notes: List<Note> }
 
 fn Note.html(self) -> Text {
   text = @wording.text
@@ -78,11 +78,11 @@ pub fn DrawnCard.html(self) -> Text {
 // A diet, or else the wording that can't be checked.
 pub type Promise = diet(Diet) | unknown(Text)
 
-fn Wording.promises(self) -> List<Promise> {
+pub fn Wording.promises(self) -> List<Promise> {
   if @diets.is_empty() { [:unknown(@text)] } else { @diets.map(diet => :diet(diet)) }
 }
 
-fn Note.promises(self) -> List<Promise> {
+pub fn Note.promises(self) -> List<Promise> {
   match @style {
     :label | :icon | :nested_label => @wording.promises()
     :prose => @wording.diets.map(diet => :diet(diet))

@@ -23,24 +23,23 @@ pub data Spelled { name: Name, spelling: u8 }
 pub fn Spelled.text(self) -> Text { pick(@name.spellings, @spelling) }
 
 pub type Few<T> = List<T> where it.size <= 3
-pub type Several<T> = List<T> where it.size <= 8
 pub type Supplier = verde | sol
 
 pub data DrawnProduct {
   ingredient: Spelled,
-  supplier: Supplier,
-  contains: Few<Substance>,
-  may_contain: Few<Substance>,
-  free_from: Few<Substance>,
-  is_partial: Bool,  // It doesn't say that it's free from everything else.
-  substitutes: Few<Spelled>,
-  layout: Layout,
+  supplier: Supplier = :verde,
+  contains: Few<Substance> = [],
+  may_contain: Few<Substance> = [],
+  free_from: Few<Substance> = [],
+  is_partial: Bool = false,  // It doesn't say that it's free from everything else.
+  substitutes: Few<Spelled> = [],
+  layout: Layout = Layout {},
 }
 
 pub data DrawnLine { ingredient: Spelled, substitutes: Few<Spelled> }
 pub data DrawnRecipe { name: Spelled, printed_as: Spelled?, lines: Few<DrawnLine>, layout: Layout }
-pub data Layout { is_reversed: Bool, has_empty_lists: Bool }
-pub data DrawnRecords { products: Several<DrawnProduct>, recipes: Several<DrawnRecipe> }
+pub data Layout { is_reversed: Bool = false, has_empty_lists: Bool = false }
+pub data DrawnRecords { products: List<DrawnProduct>, recipes: List<DrawnRecipe> }
 
 fn Layout.list(self, field: Str, words: [Text]) -> Text {
   if words.is_empty() and not @has_empty_lists { return "" }

@@ -1,0 +1,213 @@
+// Runs the real main on generated files, and compares its report with a slow, plain reading of
+// SPEC.md. The model shares only the table of what each diet rules out, which has its own test.
+import sim { Sim }
+import server/scenarios { run_command, write_file }
+import ./diets { Diet, rules_out, Substance }
+import ./drawn_cards { DrawnCard, DrawnDish, Note, OneOrMore, Promise }
+import ./drawn_records { DrawnProduct, DrawnRecords, Few, Name, Spelled, all_below }
+import ./main
+
+type Judgment { section: Text, culprits: Set<Name> = Set() }
+
+fn judge(records: DrawnRecords, dish: Name, promise: Promise) -> Judgment {
+  (some(recipe), :diet(diet)) = (records.recipes_for(dish).first(), promise)
+    else return Judgment { section: "Unknown labels" }
+
+  banned = Substance.all.filter(substance => rules_out(diet, substance))
+  var warned = Set<Name>(), gaps = Set<Name>()
+  for item in [recipe] + all_below(recipe, each => records.used_by(each)).keys() {
+    products = records.products_of(item)
+    if products.is_empty() and records.lines_of(item).is_empty() { gaps.add(item) }
+    for product in products {
+      for substance in banned {
+        if (product.contains + product.may_contain).has(substance) { warned.add(item) }
+        if product.is_partial and not product.free_from.has(substance) { gaps.add(item) }
+      }
+    }
+  }
+
+  if not warned.is_empty() {
+    return Judgment { section: "Contradicted labels", culprits: warned }
+  }
+
+  if not gaps.is_empty() {
+    return Judgment { section: "Unknown labels", culprits: gaps }
+  }
+
+  Judgment { section: "Confirmed labels" }
+}
+
+fn holds(records: DrawnRecords, dishes: [DrawnDish], promises: [Promise]) -> Bool {
+  dishes.all(dish => {
+    promises.all(promise => judge(records, dish.name.name, promise).section == "Confirmed labels")
+  })
+}
+
+// What a report tells the chef, without its wording. A dish is known by its line.
+type Summary {
+  is_clear: Bool = true,
+  labels: Map<(Int, Promise), Judgment> = Map(),
+  unmatched: List<Int> = [],
+  unserved: List<Int> = [],  // These are the numbers of courses.
+}
+
+fn expected_summary(records: DrawnRecords, card: DrawnCard, request: [Diet]) -> Summary {
+  var summary = Summary {}, line = 1
+  for at, course in card.courses {
+    for dish in course.dishes {
+      line += 1
+      if records.recipes_for(dish.name.name).is_empty() { summary.unmatched.push(line) }
+      for promise in card.promises(course, dish) {
+        summary.labels[(line, promise)] = judge(records, dish.name.name, promise)
+      }
+    }
+
+    wanted = request.map(diet => Promise.diet(diet))
+    has_option = course.dishes.any(dish => holds(records, [dish], wanted))
+    if not has_option { summary.unserved.push(at + 1) }
+  }
+
+  summary.is_clear = summary.unmatched.is_empty()
+    and summary.unserved.is_empty()
+    and summary.labels.all((_, judgment) => judgment.section == "Confirmed labels")
+  summary
+}
+
+fn between(text: Str, start: Str, end: Str) -> Text {
+  (text.cut_text(start).1 else panic("no {start} in {text}")).cut_text(end).0
+}
+
+fn number_after(text: Str, start: Str, end: Str) -> Int {
+  between(text, start, end).to_int() else panic("no number in {text}")
+}
+
+fn promise_in(heading: Str) -> Promise {
+  plain = heading.lower_ascii().replace("\u{2011}", " ").replace("-", " ")
+  for diet in Diet.all {
+    title = diet.title.replace("-", " ")
+    if plain.contains("\"{title}\"") or plain.contains("\" ({title})") { return :diet(diet) }
+  }
+
+  :unknown(between(heading, "\"", "\""))
+}
+
+// The item at the end of a chain such as "Roast > Peanut (supplier's substitute)".
+fn culprit_in(chain: Str) -> Name {
+  shown = chain.cut_last('>').1 else chain
+  letters = shown.cut_text(" (").0.trim()
+  Name.all.first_where(name => name.spellings.any(spelling => {
+    spelling.replace("\u{a0}", " ").words().list().join(" ") == letters
+  })) else panic("{chain} ends in no known name")
+}
+
+fn summary_of(report: Str) -> Summary {
+  var summary = Summary { is_clear: report.lines()[0] == "all clear" }
+  var section = "", label: (Int, Promise)? = none
+  for line in report.lines()[2..] {
+    depth = (line.size - line.trim_start().size) / 2
+    if depth == 0 { section = line }
+    match (section[..], depth) {
+      ("Dishes with no recipe", 1) => summary.unmatched.push(number_after(line, "(line ", ")"))
+      ("Courses without a documented option", 1) =>
+        summary.unserved.push(number_after(line, "Course ", " "))
+      (_, 1) if section.ends_with(" labels") => {
+        found = (number_after(line, "(line ", ")"), promise_in(line))
+        expect summary.labels.get(found) is none or found.1 is :unknown(_)
+        summary.labels[found] = Judgment { section }
+        label = found
+      }
+      (_, 2) if section.ends_with(" labels") and not is_excuse(line.trim()) =>
+        _ = summary.labels[label else panic("a chain has a label")].culprits.add(culprit_in(line))
+      else => {}
+    }
+  }
+
+  summary
+}
+
+fn is_excuse(line: Str) -> Bool {
+  line == "no recipe matches this dish" or line == "this wording isn't one that can be checked"
+}
+
+fn expect_agreement(records: DrawnRecords, cards: [DrawnCard], request: [Diet]) {
+  scenarios.run(main.main, autostart: false, () => {
+    write_file("recipes.toml", records.recipes_toml())
+    write_file("suppliers.toml", records.suppliers_toml())
+    var arguments = "--recipes recipes.toml --suppliers suppliers.toml"
+    if not request.is_empty() {
+      arguments.add(" --diet {request.map(diet => diet.title).join("+")}")
+    }
+
+    for at, card in cards {
+      write_file("{at}.html", card.html())
+      arguments.add(" {at}.html")
+    }
+
+    run = run_command(arguments)
+    expected = cards.map(card => expected_summary(records, card, request))
+    reports = run.stdout.split_text(".html: ").list()[1..]
+    expect reports.map(report => summary_of(report)) == expected
+    expect run.exit_code == if expected.all(summary => summary.is_clear) { 0 } else { 1 }
+  })
+}
+
+test "the reports and the exit code agree with a plain model" (
+  records: DrawnRecords,
+  cards: OneOrMore<DrawnCard>,
+  request: Few<Diet>,
+) with scenarios {
+  expect_agreement(records.usable(), cards, request)
+}
+
+// Gives each name that has no record a supplier with nothing to declare.
+fn stocked(take records: DrawnRecords) -> DrawnRecords {
+  for name in Name.all {
+    if not records.products_of(name).is_empty() { continue }
+    if records.recipes.any(recipe => recipe.name.name == name) { continue }
+    records.products.push(DrawnProduct { ingredient: Spelled { name, spelling: 0 } })
+  }
+
+  records
+}
+
+// Serves only dishes that have recipes, and takes off every promise that isn't confirmed.
+fn mended(take card: DrawnCard, records: DrawnRecords) -> DrawnCard {
+  var all_dishes = List<DrawnDish>()
+  for edit course in card.courses {
+    for edit dish in course.dishes {
+      if records.recipes_for(dish.name.name).is_empty() {
+        dish.name = records.recipes[Int(dish.name.spelling) % records.recipes.size].name
+      }
+
+      if not holds(records, [dish], dish.in_name?.promises() else []) { dish.in_name = none }
+      dish.notes = dish.notes.filter(note => holds(records, [dish], note.promises()))
+    }
+
+    course.notes = course.notes.filter(note => holds(records, course.dishes, note.promises()))
+    all_dishes.extend(course.dishes)
+  }
+
+  card.notes = card.notes.filter(note => holds(records, all_dishes, note.promises()))
+  card
+}
+
+// Cards that are drawn freely are hardly ever all clear, so one fault would hide behind the rest.
+test "they also agree on cards that are all clear, or have a single fault" (
+  drawn: DrawnRecords,
+  cards: OneOrMore<DrawnCard>,
+  added: Note,
+) with scenarios {
+  records = stocked(drawn.usable())
+  if records.recipes.is_empty() { return }
+  var clear = cards.map(card => mended(card, records))
+  edit card = clear[Sim.below(clear.size)]
+  edit course = card.courses[Sim.below(card.courses.size)]
+  match each(0..4) {
+    0 => card.notes.push(added)
+    1 => course.notes.push(added)
+    2 => course.dishes[0].notes.push(added)
+    else => {}
+  }
+
+  expect_agreement(records, clear, [])
+}
