@@ -46,18 +46,18 @@ pub fn DishAudit.is_clear(self) -> Bool {
   @has_recipe and @checks.all(check => check.outcome.verdict() == :confirmed)
 }
 
-pub spec fn is_as_printed(kitchen: Kitchen, dish: Dish) -> Bool {
+pub spec fn is_as_printed(kitchen: Kitchen, dish: Dish, labels: [Label]) -> Bool {
   kitchen.recipe_for(dish.name) is not none
-    and every label in dish.labels { is_true(kitchen, dish, label) }
+    and every label in labels { is_true(kitchen, dish, label) }
 }
 
-fn audit_dish(kitchen: Kitchen, dish: Dish) -> DishAudit {
-  claim result.is_clear() == is_as_printed(kitchen, dish)
+fn audit_dish(kitchen: Kitchen, dish: Dish, labels: [Label]) -> DishAudit {
+  claim result.is_clear() == is_as_printed(kitchen, dish, labels)
 
   DishAudit {
     dish,
     has_recipe: kitchen.recipe_for(dish.name) is not none,
-    checks: dish.labels.map(label => check_label(kitchen, dish, label)),
+    checks: labels.map(label => check_label(kitchen, dish, label)),
   }
 }
 
@@ -70,7 +70,7 @@ fn audit_candidate(kitchen: Kitchen, dish: Dish, request: Request) -> DishAudit 
   claim result.is_clear() == meets(kitchen, dish, request)
 
   labels = request.diets.map(diet => Label { printed: diet.title, diet })
-  audit_dish(kitchen, Dish { ..dish, labels })
+  audit_dish(kitchen, dish, labels)
 }
 
 // How each dish of a course fares against one request.
@@ -91,19 +91,20 @@ fn CourseAudit.is_clear(self) -> Bool {
   @dishes.all(dish => dish.is_clear()) and @coverage.all(each => each.has_option())
 }
 
-pub spec fn is_in_order(kitchen: Kitchen, course: Course, requests: [Request]) -> Bool {
-  (every dish in course.dishes { is_as_printed(kitchen, dish) }) and every request in requests {
-    any dish in course.dishes { meets(kitchen, dish, request) }
-  }
+pub spec fn is_in_order(kitchen: Kitchen, card: Card, course: Course, requests: [Request]) -> Bool {
+  (every dish in course.dishes { is_as_printed(kitchen, dish, card.labels_over(course, dish)) })
+    and every request in requests {
+      any dish in course.dishes { meets(kitchen, dish, request) }
+    }
 }
 
-fn audit_course(kitchen: Kitchen, course: Course, requests: [Request]) -> CourseAudit {
-  claim result.is_clear() == is_in_order(kitchen, course, requests)
+fn audit_course(kitchen: Kitchen, card: Card, course: Course, requests: [Request]) -> CourseAudit {
+  claim result.is_clear() == is_in_order(kitchen, card, course, requests)
 
   CourseAudit {
     name: course.name,
     line: course.line,
-    dishes: course.dishes.map(dish => audit_dish(kitchen, dish)),
+    dishes: course.dishes.map(dish => audit_dish(kitchen, dish, card.promises_for(course, dish))),
     coverage: requests.map(request => cover(kitchen, course, request)),
   }
 }
@@ -113,7 +114,8 @@ pub data CardAudit { courses: List<CourseAudit> }
 pub fn CardAudit.is_clear(self) -> Bool { @courses.all(course => course.is_clear()) }
 
 pub fn audit_card(kitchen: Kitchen, card: Card, requests: [Request] = []) -> CardAudit {
-  claim result.is_clear() == every course in card.courses { is_in_order(kitchen, course, requests) }
+  claim result.is_clear()
+    == every course in card.courses { is_in_order(kitchen, card, course, requests) }
 
-  CardAudit { courses: card.courses.map(course => audit_course(kitchen, course, requests)) }
+  CardAudit { courses: card.courses.map(course => audit_course(kitchen, card, course, requests)) }
 }

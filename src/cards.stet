@@ -4,11 +4,53 @@ import ./diets { Label, Scope }
 import ./names
 import ./outline { Mark }
 
-// A dish's labels include those of its course and of the whole card. A diet that's spelled out in
+// Each of these has the labels that are printed directly in it. A diet that's spelled out in
 // ordinary text counts as a label too, since a guest would take it for one.
 pub data Dish { name: Text, line: Int, labels: List<Label> = [] }
-pub data Course { name: Text, line: Int, dishes: List<Dish> = [] }
-pub data Card { courses: List<Course> }
+
+pub data Course { name: Text, line: Int, labels: List<Label> = [], dishes: List<Dish> }
+  where dishes.size > 0
+
+pub data Card { labels: List<Label> = [], courses: List<Course> } where courses.size > 0
+
+// All that a guest is told about the dish.
+pub spec fn Card.labels_over(self, course: Course, dish: Dish) -> [Label] {
+  dish.labels + course.labels + @labels
+}
+
+// Each of the labels is among the others: one has its diet, or if it has none, its very words.
+pub spec fn are_among(labels: [Label], others: [Label]) -> Bool {
+  every label in labels {
+    any other in others {
+      other.diet == label.diet and (label.diet is not none or other.printed == label.printed)
+    }
+  }
+}
+
+// The labels to check the dish against. A promise that's made twice is only kept once.
+pub fn Card.promises_for(self, course: Course, dish: Dish) -> List<Label> {
+  claim are_among(@labels_over(course, dish), result)
+  claim are_among(result, @labels_over(course, dish))
+
+  var promises = List<Label>()
+  add_promises(edit promises, dish.labels, :dish)
+  add_promises(edit promises, course.labels, :course)
+  add_promises(edit promises, @labels, :card)
+  promises
+}
+
+fn add_promises(edit promises: List<Label>, labels: [Label], scope: Scope) {
+  claim (old promises).is_prefix_of(promises) and are_among(labels, promises)
+  claim are_among(promises, old promises + labels)
+
+  for at, label in labels {
+    invariant (old promises).is_prefix_of(promises) and are_among(labels[..at], promises)
+    invariant are_among(promises, old promises + labels)
+
+    is_repeat = label.diet is not none and promises.any(kept => kept.diet == label.diet)
+    if not is_repeat { promises.push_unique(Label { ..label, scope }) }
+  }
+}
 
 pub data InvalidCard { message: Text }
 
@@ -60,12 +102,7 @@ pub fn read(source: Str) -> Card {
     fail InvalidCard { message: "nothing has the class \"course\"" }
   }
 
-  promises = current.promises()
-  for edit course in current.courses {
-    for edit dish in course.dishes { dish.add_labels(promises, :card) }
-  }
-
-  Card { courses: current.courses }
+  Card { labels: current.promises(), courses: current.courses }
 }
 
 fn misplaced(mark: Mark, line: Int, outer: Part) -> InvalidCard {
@@ -87,16 +124,18 @@ fn Part.add(edit self, mark: Mark, take inner: Part) {
       @labels.append(inner.promises())
     }
     :dish => {
-      var dish = Dish { name: inner.required_name(:dish_name), line: inner.line }
-      dish.add_labels(inner.promises(), :dish)
-      @dishes.push(dish)
+      name = inner.required_name(:dish_name)
+      @dishes.push(Dish { name, line: inner.line, labels: inner.promises() })
     }
     :course => {
       name = inner.required_name(:course_name)
       if inner.dishes.is_empty() { fail invalid(inner.line, "this course has no dish") }
-      promises = inner.promises()
-      for edit dish in inner.dishes { dish.add_labels(promises, :course) }
-      @courses.push(Course { name, line: inner.line, dishes: inner.dishes })
+      @courses.push(Course {
+        name,
+        line: inner.line,
+        labels: inner.promises(),
+        dishes: inner.dishes,
+      })
     }
   }
 }
@@ -106,12 +145,4 @@ fn Part.promises(self) -> List<Label> { @labels + diets.find_promises(@text) }
 fn Part.required_name(self, mark: Mark) -> Text {
   if @name is some(name) and not name.is_empty() { return name }
   fail invalid(@line, "this needs a {mark.class}, with some text in it")
-}
-
-// A promise that's made twice is only kept once.
-fn Dish.add_labels(edit self, labels: [Label], scope: Scope) {
-  for label in labels {
-    is_repeat = label.diet is not none and @labels.any(kept => kept.diet == label.diet)
-    if not is_repeat { @labels.push_unique(Label { ..label, scope }) }
-  }
 }

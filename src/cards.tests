@@ -9,7 +9,8 @@ fn course(inside: Str) -> Text {
 fn summary(source: Str) -> Text {
   card = read(source) catch e { return e.message }
   lines = card.courses.flat_map(each => each.dishes.map(dish => {
-    "{each.name}: {dish.name} [{dish.labels.map(label => label.printed).join(", ")}]"
+    printed = card.promises_for(each, dish).map(label => label.printed)
+    "{each.name}: {dish.name} [{printed.join(", ")}]"
   }))
 
   lines.join("\n")
@@ -100,10 +101,11 @@ test "each dish gets what it, its course and its card promise, and no more" (dra
   card = read(drawn.html())
   expect card.courses.size == drawn.courses.size
   for at, drawn_course in drawn.courses {
-    dishes = card.courses[at].dishes
-    expect dishes.map(dish => dish.name)
+    course_read = card.courses[at]
+    expect course_read.dishes.map(dish => dish.name)
       == drawn_course.dishes.map(dish => names.tidy(dish.name.text()))
-    expect dishes.map(dish => Set.of(dish.labels.map(promise_of)))
-      == drawn_course.dishes.map(dish => drawn.promises(drawn_course, dish))
+    expect course_read.dishes.map(
+      dish => Set.of(card.promises_for(course_read, dish).map(promise_of))
+    ) == drawn_course.dishes.map(dish => drawn.promises(drawn_course, dish))
   }
 }

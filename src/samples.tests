@@ -33,11 +33,11 @@ pub fn sample_kitchen() -> Kitchen {
 
 // A card of one course, from each dish's name and labels.
 pub fn card_of(dishes: [(Str, Str)]) -> Card {
-  var course = Course { name: "Starter", line: 1 }
+  var listed = List<Dish>()
   for index, (name, printed) in dishes {
     labels = if printed.is_empty() { [] } else { diets.read_labels(printed) }
-    course.dishes.push(Dish { name, line: index + 2, labels })
+    listed.push(Dish { name, line: index + 2, labels })
   }
 
-  Card { courses: [course] }
+  Card { courses: [Course { name: "Starter", line: 1, dishes: listed }] }
 }
