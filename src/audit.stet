@@ -30,10 +30,19 @@ pub spec fn is_false(kitchen: Kitchen, dish: Dish, label: Label) -> Bool {
 
 pub data LabelCheck { label: Label, outcome: Outcome }
 
+// The label has the verdict that it deserves, and what's behind that is traced from this dish.
+pub spec fn LabelCheck.is_right(self, kitchen: Kitchen, dish: Dish) -> Bool {
+  (@outcome.verdict() == :confirmed) == is_true(kitchen, dish, @label)
+    and (@outcome.verdict() == :contradicted) == is_false(kitchen, dish, @label)
+    and if @label.diet is some(diet) and kitchen.recipe_for(dish.name) is some(recipe) {
+      @outcome is :assessed(assessed, assessment)
+        and assessed == diet
+        and tracing.is_traced(kitchen, recipe, diet, assessment)
+    }
+}
+
 fn check_label(kitchen: Kitchen, dish: Dish, label: Label) -> LabelCheck {
-  claim result.label == label
-  claim (result.outcome.verdict() == :confirmed) == is_true(kitchen, dish, label)
-  claim (result.outcome.verdict() == :contradicted) == is_false(kitchen, dish, label)
+  claim result.label == label and result.is_right(kitchen, dish)
 
   diet = label.diet else return LabelCheck { label, outcome: :unknown_wording }
   recipe = kitchen.recipe_for(dish.name) else return LabelCheck { label, outcome: :no_recipe }
@@ -51,7 +60,18 @@ pub spec fn is_as_printed(kitchen: Kitchen, dish: Dish, labels: [Label]) -> Bool
     and every label in labels { is_true(kitchen, dish, label) }
 }
 
+// Each of the labels has its verdict, and there's no verdict on any other promise.
+pub spec fn DishAudit.is_right(self, kitchen: Kitchen, dish: Dish, labels: [Label]) -> Bool {
+  checked = @checks.map(check => check.label)
+  @dish == dish
+    and @has_recipe == (kitchen.recipe_for(dish.name) is not none)
+    and cards.are_among(labels, checked)
+    and cards.are_among(checked, labels)
+    and every check in @checks { check.is_right(kitchen, dish) }
+}
+
 fn audit_dish(kitchen: Kitchen, dish: Dish, labels: [Label]) -> DishAudit {
+  claim result.is_right(kitchen, dish, labels)
   claim result.is_clear() == is_as_printed(kitchen, dish, labels)
 
   DishAudit {
@@ -79,6 +99,7 @@ pub data Coverage { request: Request, candidates: List<DishAudit> }
 pub fn Coverage.has_option(self) -> Bool { @candidates.any(candidate => candidate.is_clear()) }
 
 fn cover(kitchen: Kitchen, course: Course, request: Request) -> Coverage {
+  claim result.request == request
   claim result.has_option() == any dish in course.dishes { meets(kitchen, dish, request) }
 
   candidates = course.dishes.map(dish => audit_candidate(kitchen, dish, request))
@@ -98,7 +119,29 @@ pub spec fn is_in_order(kitchen: Kitchen, card: Card, course: Course, requests: 
     }
 }
 
+pub spec fn CourseAudit.is_right(
+  self,
+  kitchen: Kitchen,
+  card: Card,
+  course: Course,
+  requests: [Request],
+) -> Bool {
+  @name == course.name
+    and @line == course.line
+    and @dishes.size == course.dishes.size
+    and (every at, dish in course.dishes {
+      @dishes[at].is_right(kitchen, dish, card.labels_over(course, dish))
+    })
+    and @coverage.size == requests.size
+    and every at, request in requests {
+      @coverage[at].request == request
+        and @coverage[at].has_option()
+          == any dish in course.dishes { meets(kitchen, dish, request) }
+    }
+}
+
 fn audit_course(kitchen: Kitchen, card: Card, course: Course, requests: [Request]) -> CourseAudit {
+  claim result.is_right(kitchen, card, course, requests)
   claim result.is_clear() == is_in_order(kitchen, card, course, requests)
 
   CourseAudit {
@@ -113,9 +156,15 @@ pub data CardAudit { courses: List<CourseAudit> }
 
 pub fn CardAudit.is_clear(self) -> Bool { @courses.all(course => course.is_clear()) }
 
+pub spec fn deserves_all_clear(kitchen: Kitchen, card: Card, requests: [Request]) -> Bool {
+  every course in card.courses { is_in_order(kitchen, card, course, requests) }
+}
+
 pub fn audit_card(kitchen: Kitchen, card: Card, requests: [Request] = []) -> CardAudit {
-  claim result.is_clear()
-    == every course in card.courses { is_in_order(kitchen, card, course, requests) }
+  claim result.is_clear() == deserves_all_clear(kitchen, card, requests)
+  claim result.courses.size == card.courses.size and every at, course in card.courses {
+    result.courses[at].is_right(kitchen, card, course, requests)
+  }
 
   CardAudit { courses: card.courses.map(course => audit_course(kitchen, card, course, requests)) }
 }
