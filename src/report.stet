@@ -1,28 +1,54 @@
 // Words a card's audit for the chef, with the most urgent section first.
 import printf
-import ./audit { CardAudit, DishAudit, Outcome }
+import ./audit { CardAudit, CourseAudit, DishAudit, LabelCheck, Outcome }
+import ./cards { Dish }
 import ./diets { Diet, Label }
 import ./kitchen { Kitchen, Statement, Verdict }
 import ./names { Key }
-import ./tracing { Finding }
+import ./tracing { Assessment, Finding }
 
 pub fn write(kitchen: Kitchen, file_name: Str, card: CardAudit) -> Text {
+  claim result == report_lines(kitchen, file_name, card).map(printable).join("")
+  claim every line in report_lines(kitchen, file_name, card) { result.contains(printable(line)) }
+
+  report_lines(kitchen, file_name, card).map(printable).join("")
+}
+
+// Names come from other people's files, and mustn't be able to redraw the terminal.
+fn printable(line: Str) -> Text { printf.replace_control_chars(line) + "\n" }
+
+table title(verdict: Verdict) -> Str {
+  :contradicted => "Contradicted labels"
+  :unknown      => "Unknown labels"
+  :confirmed    => "Confirmed labels"
+}
+
+fn report_lines(kitchen: Kitchen, file_name: Str, card: CardAudit) -> List<Text> {
+  claim every course in card.courses {
+    every audited in course.dishes {
+      every check in audited.checks {
+        is_listed(
+          result,
+          title(check.outcome.verdict()),
+          label_entry(kitchen, course, audited.dish, check),
+        )
+      }
+    }
+  }
+
   contradicted = label_entries(kitchen, card, :contradicted)
   unknown = label_entries(kitchen, card, :unknown)
   confirmed = label_entries(kitchen, card, :confirmed)
   counts = "{contradicted.size} contradicted, {unknown.size} unknown, {confirmed.size} confirmed"
   status = if card.is_clear() { "all clear" } else { "needs attention" }
-  summary: List<Text> = ["{file_name}: {status}", "Labels: {counts}"]
-  lines = summary
-    + section("Contradicted labels", contradicted)
-    + section("Courses without a documented option", gap_entries(kitchen, card))
-    + section("Unknown labels", unknown)
-    + section("Dishes with no recipe", unmatched_entries(card))
-    + section("Confirmed labels", confirmed)
-    + section("Documented options", option_entries(card))
-
-  // Names come from other people's files, and mustn't be able to redraw the terminal.
-  lines.map(line => printf.replace_control_chars(line) + "\n").join("")
+  var lines: List<Text> = ["{file_name}: {status}", "Labels: {counts}"]
+  add_section(edit lines, title(:contradicted), contradicted)
+  add_section(edit lines, "Courses without a documented option", gap_entries(kitchen, card))
+  add_section(edit lines, title(:unknown), unknown)
+  add_section(edit lines, "Dishes with no recipe", unmatched_entries(card))
+  add_section(edit lines, title(:confirmed), confirmed)
+  add_section(edit lines, "Documented options", option_entries(card))
+  lines
 }
 
 // A heading, and any lines below it.
@@ -32,24 +58,95 @@ fn entry(heading: Str, details: [Text]) -> Entry {
   ["{heading}"] + details.map(detail => "  {detail}")
 }
 
-fn section(title: Str, entries: [Entry]) -> List<Text> {
-  if entries.is_empty() { [] } else { [""] + entry(title, entries.flat_map(lines => lines)) }
+// The entry's lines come after this title, indented, with no other title in between.
+spec fn is_listed(lines: [Text], title: Str, listed: [Text]) -> Bool {
+  opaque
+  any top in 0..lines.size {
+    any at in 0..=lines.size { is_listed_at(lines, title, listed, top, at) }
+  }
+}
+
+spec fn is_listed_at(lines: [Text], title: Str, listed: [Text], top: Int, at: Int) -> Bool {
+  0 <= top < at <= lines.size - listed.size
+    and lines[top] == title
+    and (every between in top + 1..at { lines[between].starts_with("  ") })
+    and every offset, line in listed { lines[at + offset] == "  {line}" }
+}
+
+fn add_section(edit lines: List<Text>, title: Str, entries: [Entry]) {
+  claim (old lines).is_prefix_of(lines) and keeps_listings(old lines, lines)
+  claim every listed in entries { is_listed(lines, title, listed) }
+
+  if entries.is_empty() { return }
+  lines.append(["", title])
+  spec top = lines.size - 1
+  for done, listed in entries {
+    invariant (old lines).is_prefix_of(lines) and top < lines.size and lines[top] == title
+    invariant every between in top + 1..lines.size { lines[between].starts_with("  ") }
+    invariant every earlier in entries[..done] { is_listed(lines, title, earlier) }
+
+    spec before = lines
+    lines.append(listed.map(line => "  {line}"))
+    prove is_listed_at(lines, title, listed, top, before.size)
+    proof listings_last(before, lines)
+  }
+
+  proof listings_last(old lines, lines)
+}
+
+spec fn keeps_listings(lines: [Text], longer: [Text]) -> Bool {
+  every title: Text {
+    every listed: Entry {
+      if is_listed(lines, title, listed) { is_listed(longer, title, listed) }
+    }
+  }
+}
+
+proof fn listings_last(lines: [Text], longer: [Text]) {
+  require lines.is_prefix_of(longer)
+  claim keeps_listings(lines, longer)
+}
+
+fn label_entry(kitchen: Kitchen, course: CourseAudit, dish: Dish, check: LabelCheck) -> Entry {
+  claim result.size > 0
+    and result[0].starts_with(
+      "{course.name}: {dish.name} (line {dish.line}): \"{check.label.printed}\""
+    )
+  claim if check.outcome is :assessed(_, assessment) {
+    every finding in to_mend(assessment) { result.has("  {chain(kitchen, finding.trail)}") }
+  }
+
+  heading = "{course.name}: {dish.name} (line {dish.line}): {wording(check.label)}"
+  entry(heading, explain(kitchen, check.outcome))
 }
 
 fn label_entries(kitchen: Kitchen, card: CardAudit, verdict: Verdict) -> List<Entry> {
-  var entries = List<Entry>()
-  for course in card.courses {
-    for audited in course.dishes {
-      for check in audited.checks {
-        if check.outcome.verdict() != verdict { continue }
-        heading =
-          "{course.name}: {audited.dish.name} (line {audited.dish.line}): {wording(check.label)}"
-        entries.push(entry(heading, explain(kitchen, check.outcome)))
+  claim every course in card.courses {
+    every audited in course.dishes {
+      every check in audited.checks {
+        if check.outcome.verdict() == verdict {
+          result.has(label_entry(kitchen, course, audited.dish, check))
+        }
       }
     }
   }
 
-  entries
+  claim every listed in result {
+    any course in card.courses {
+      any audited in course.dishes {
+        any check in audited.checks {
+          check.outcome.verdict() == verdict
+            and listed == label_entry(kitchen, course, audited.dish, check)
+        }
+      }
+    }
+  }
+
+  card.courses.flat_map(course => course.dishes.flat_map(audited => {
+    audited.checks
+      .filter(check => check.outcome.verdict() == verdict)
+      .map(check => label_entry(kitchen, course, audited.dish, check))
+  }))
 }
 
 fn gap_entries(kitchen: Kitchen, card: CardAudit) -> List<Entry> {
@@ -116,7 +213,16 @@ fn wording(label: Label) -> Text {
   }
 }
 
+// What the chef has to see: all the warnings, or if there are none, all the gaps.
+spec fn to_mend(assessment: Assessment) -> [Finding] {
+  if assessment.warnings.is_empty() { assessment.gaps } else { assessment.warnings }
+}
+
 fn explain(kitchen: Kitchen, outcome: Outcome) -> List<Text> {
+  claim if outcome is :assessed(_, assessment) {
+    every finding in to_mend(assessment) { result.has(chain(kitchen, finding.trail)) }
+  }
+
   match outcome {
     :no_recipe => ["no recipe matches this dish"]
     :unknown_wording => ["this wording isn't one that can be checked"]
@@ -136,6 +242,8 @@ fn trace(kitchen: Kitchen, finding: Finding, reasons: [Text]) -> Entry {
 }
 
 fn chain(kitchen: Kitchen, trail: [Key]) -> Text {
+  claim every item in trail { result.contains(kitchen.spelling(item)) }
+
   var text: Text = kitchen.spelling(trail[0])
   for at in 1..trail.size {
     text.add(" > {kitchen.spelling(trail[at])}{role(kitchen, trail[at - 1], trail[at])}")
