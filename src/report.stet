@@ -1,6 +1,6 @@
 // Words a card's audit for the chef, with the most urgent section first.
 import printf
-import ./audit { CardAudit, CourseAudit, DishAudit, LabelCheck, Outcome }
+import ./audit { CardAudit, CourseAudit, Coverage, DishAudit, LabelCheck, Outcome }
 import ./cards { Dish }
 import ./diets { Diet, Label }
 import ./kitchen { Kitchen, Statement, Verdict }
@@ -23,7 +23,11 @@ table title(verdict: Verdict) -> Str {
   :confirmed    => "Confirmed labels"
 }
 
+const unserved_title = "Courses without a documented option"
+const unmatched_title = "Dishes with no recipe"
+
 fn report_lines(kitchen: Kitchen, file_name: Str, card: CardAudit) -> List<Text> {
+  claim result.size > 0 and (result[0] == "{file_name}: all clear") == card.is_clear()
   claim every course in card.courses {
     every audited in course.dishes {
       every check in audited.checks {
@@ -36,6 +40,20 @@ fn report_lines(kitchen: Kitchen, file_name: Str, card: CardAudit) -> List<Text>
     }
   }
 
+  claim every course in card.courses {
+    every coverage in course.coverage {
+      coverage.has_option()
+        or is_listed(result, unserved_title, gap_entry(kitchen, course, coverage))
+    }
+  }
+
+  claim every course in card.courses {
+    every audited in course.dishes {
+      audited.has_recipe
+        or is_listed(result, unmatched_title, unmatched_entry(course, audited.dish))
+    }
+  }
+
   contradicted = label_entries(kitchen, card, :contradicted)
   unknown = label_entries(kitchen, card, :unknown)
   confirmed = label_entries(kitchen, card, :confirmed)
@@ -43,9 +61,9 @@ fn report_lines(kitchen: Kitchen, file_name: Str, card: CardAudit) -> List<Text>
   status = if card.is_clear() { "all clear" } else { "needs attention" }
   var lines: List<Text> = ["{file_name}: {status}", "Labels: {counts}"]
   add_section(edit lines, title(:contradicted), contradicted)
-  add_section(edit lines, "Courses without a documented option", gap_entries(kitchen, card))
+  add_section(edit lines, unserved_title, gap_entries(kitchen, card))
   add_section(edit lines, title(:unknown), unknown)
-  add_section(edit lines, "Dishes with no recipe", unmatched_entries(card))
+  add_section(edit lines, unmatched_title, unmatched_entries(card))
   add_section(edit lines, title(:confirmed), confirmed)
   add_section(edit lines, "Documented options", option_entries(card))
   lines
@@ -149,19 +167,27 @@ fn label_entries(kitchen: Kitchen, card: CardAudit, verdict: Verdict) -> List<En
   }))
 }
 
+fn gap_entry(kitchen: Kitchen, course: CourseAudit, coverage: Coverage) -> Entry {
+  claim result.size > 0
+    and result[0].starts_with(course.name)
+    and result[0].ends_with(coverage.request.title())
+
+  obstacles = coverage.candidates.flat_map(candidate => obstacle(kitchen, candidate))
+  entry("{course.name} (line {course.line}): {coverage.request.title()}", obstacles)
+}
+
 fn gap_entries(kitchen: Kitchen, card: CardAudit) -> List<Entry> {
-  var entries = List<Entry>()
-  for course in card.courses {
-    for coverage in course.coverage {
-      if coverage.has_option() { continue }
-      obstacles = coverage.candidates.flat_map(candidate => obstacle(kitchen, candidate))
-      entries.push(
-        entry("{course.name} (line {course.line}): {coverage.request.title()}", obstacles)
-      )
+  claim every course in card.courses {
+    every coverage in course.coverage {
+      coverage.has_option() or result.has(gap_entry(kitchen, course, coverage))
     }
   }
 
-  entries
+  card.courses.flat_map(
+    course => course.coverage
+      .filter(coverage => not coverage.has_option())
+      .map(coverage => gap_entry(kitchen, course, coverage))
+  )
 }
 
 // Says why a dish isn't an option. Once it's ruled out, what's unknown about it doesn't matter.
@@ -191,11 +217,23 @@ fn option_entries(card: CardAudit) -> List<Entry> {
   entries
 }
 
+fn unmatched_entry(course: CourseAudit, dish: Dish) -> Entry {
+  claim result.size > 0 and result[0].starts_with("{course.name}: {dish.name}")
+
+  entry("{course.name}: {dish.name} (line {dish.line})", [])
+}
+
 fn unmatched_entries(card: CardAudit) -> List<Entry> {
+  claim every course in card.courses {
+    every audited in course.dishes {
+      audited.has_recipe or result.has(unmatched_entry(course, audited.dish))
+    }
+  }
+
   card.courses.flat_map(
     course => course.dishes
       .filter(audited => not audited.has_recipe)
-      .map(audited => entry("{course.name}: {audited.dish.name} (line {audited.dish.line})", []))
+      .map(audited => unmatched_entry(course, audited.dish))
   )
 }
 
