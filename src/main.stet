@@ -36,6 +36,7 @@ table Exit        | code: u8 {
 }
 
 type Failure { exit: Exit, message: Text }
+  claim @exit is :bad_input | :output_lost
 
 fn bad_file(file: cli.File, problem: Str) -> Failure {
   Failure { exit: :bad_input, message: "{file.text()}: {problem}" }
@@ -66,6 +67,15 @@ fn read_card(file: cli.File) -> Card {
   cards.read(source) catch e { fail bad_file(file, e.message) }
 }
 
+fn read_cards(files: [cli.File]) -> List<(cli.File, Card)> {
+  claim if succeeds {
+    result.size == files.size
+      and every at, (file, card) in result { file == files[at] and read_card(file) returned card }
+  }
+
+  files.map(file => (file, read_card(file)))
+}
+
 fn read_request(text: Str) -> Request {
   Request.read(text) else {
     known = Diet.all.map(diet => diet.title).join(", ")
@@ -73,32 +83,72 @@ fn read_request(text: Str) -> Request {
   }
 }
 
-fn run(options: Options) -> Exit {
+fn read_requests(texts: [Text]) -> List<Request> {
+  claim if succeeds {
+    every text in texts { Request.read(text) is some(request) and result.has(request) }
+  }
+
   var requests = List<Request>()
-  for text in options.diets { requests.push_unique(read_request(text)) }
+  for text in texts { requests.push_unique(read_request(text)) }
+  requests
+}
+
+fn run(options: Options) -> Exit {
+  // What's audited is all that was asked for, and the audit alone decides how the run ends.
+  claim before report_on(kitchen, menu_cards, requests) {
+    read_requests(options.diets) returned requests
+      and (last read_kitchen(options) returned found and identical(found, kitchen))
+      and read_cards(options.cards) returned menu_cards
+  }
+
+  claim if succeeds { last report_on returned exit and exit == result }
 
   // Every file is read first, so that a bad one can't leave half a report that looks whole.
+  requests = read_requests(options.diets)
   kitchen = read_kitchen(options)
-  menu_cards = options.cards.map(file => read_card(file))
+  menu_cards = read_cards(options.cards)
+  report_on(kitchen, menu_cards, requests)
+}
+
+fn report_on(kitchen: Kitchen, menu_cards: [(cli.File, Card)], requests: [Request]) -> Exit {
+  claim if succeeds {
+    is_clear = every (_, card) in menu_cards { audit.deserves_all_clear(kitchen, card, requests) }
+    result == if is_clear { :all_clear } else { :needs_attention }
+  }
+
+  claim if succeeds {
+    every (file, card) in menu_cards {
+      print(
+        report.write(kitchen, file.text(), audit.audit_card(kitchen, card, requests))
+      ) returned _
+    }
+  }
 
   var exit = Exit.all_clear
-  for index, card in menu_cards {
+  for index, (file, card) in menu_cards {
     audited = audit.audit_card(kitchen, card, requests)
     if not audited.is_clear() { exit = :needs_attention }
     if index > 0 { print("\n") }
-    print(report.write(kitchen, options.cards[index].text(), audited))
+    print(report.write(kitchen, file.text(), audited))
   }
 
   exit
 }
 
 fn print(text: Str) {
+  claim if succeeds { io.write_stdout(text) returned _ }
+
   io.write_stdout(text) catch e {
     fail Failure { exit: :output_lost, message: "the report is incomplete: {e}" }
   }
 }
 
 fn main() -> u8 {
+  claim if result == 0 {
+    cli.read<Options> failed cli.Error { reason: :help, .. }
+      or any cli.read<Options>(_, _, _, _, _) returned options { run(options) returned :all_clear }
+  }
+
   // If a second --suppliers replaced the first, that file's warnings would be lost.
   options = cli.read<Options>("menu-audit", reject_repeats: true) catch e { return cli.report(e) }
   exit = run(options) catch failure {

@@ -55,6 +55,15 @@ test "it exits with 0 only if every card is clear" with scenarios {
   })
 }
 
+test "one card among several withholds the all-clear, wherever it's named" with scenarios {
+  with_tool(() => {
+    var files: List<Text> = ["good.html", "good.html"]
+    expect run_command("{with_records} {files.join(" ")}").exit_code == 0
+    files.insert(each(0..3), "bad.html")
+    expect run_command("{with_records} {files.join(" ")}").exit_code == 1
+  })
+}
+
 test "each requested diet needs an option" with scenarios {
   with_tool(() => {
     options = "\nDocumented options\n  Starter (line 1): gluten-free\n    Soup\n"
