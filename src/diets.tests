@@ -299,3 +299,72 @@ test "README.md's ways round a false alarm work, and its limits are as it says" 
   unchecked = each("Free from: dairy, nuts", "No added sugar or nuts")
   expect quoted(unchecked) == "" and diets_in(unchecked).has(none)
 }
+
+// A label's words by a plain rule, in which any mark that isn't a separator is part of a word.
+fn plain_words(text: Str) -> List<Text> {
+  var spaced = text.lower_ascii().replace("\u{200b}", "")
+  for mark in ",;/+|·•()[].&-–".chars { spaced = spaced.replace("{mark}", " ") }
+  spaced.words().filter(word => word != "and" and word != "or").map(word => "{word}")
+}
+
+// Every word is in some label, and a label only has a diet if it's just one of that diet's
+// wordings.
+fn expect_no_word_passed_over(text: Str) {
+  labels = read_labels(text)
+  quoted_words = labels.flat_map(label => plain_words(label.printed))
+  words = plain_words(text)
+  for word in words {
+    expect quoted_words.count(each => each == word) >= words.count(each => each == word)
+  }
+
+  for label in labels {
+    diet = label.diet else continue
+    wordings = diet.phrases() + diet.short_forms.map(short_form => "{short_form}")
+    expect wordings.map(wording => plain_words(wording)).has(plain_words(label.printed))
+  }
+}
+
+const strange_words = [
+  "halal", "may", "traces", "except", "on request", "*", "?", "20", "🌱", "清真",
+]
+
+test "no word of a jumbled label is passed over" (parts: List<(List<u8>, u8?)>) {
+  pieces = parts.map(((numbers, strange)) => {
+    jumble(numbers) + if strange is some(number) { pick(strange_words, number) } else { "" }
+  })
+
+  expect_no_word_passed_over(pieces.join(" "))
+}
+
+// Long jumbles nearly always have some unknown piece, so short ones are all tried.
+test "no word of any short label is passed over" {
+  words = ["no", "free", "not", "egg", "tree", "nuts", "V", "halal", "*", "or", ",", "-"]
+  var texts: List<Text> = [each(words)]
+  for _ in 0..3 {
+    texts = texts.flat_map(text => words.map(word => "{text} {word}"))
+    for text in texts { expect_no_word_passed_over(text) }
+  }
+}
+
+test "any strange word among well-formed promises leaves something unknown" (
+  drawn: List<(DrawnList, u8)>,
+  strange: u8,
+  position: u16,
+) {
+  links = [", ", "; ", " and ", " & ", ". ", "/", " + "]
+  text = drawn.map(((list, link)) => list.understood().printed() + pick(links, link)).join("")
+  at = Int(position) % (text.size + 1)
+  word = pick(strange_words, strange)
+  changed =
+    "{text[..at]}{each("", " ", ", ", " or ")}{word}{each("", " ", ", ", " and ")}{text[at..]}"
+  expect read_labels(changed).any(label => label.diet is none and label.printed.contains(word))
+  expect Request.read(changed) is none
+}
+
+// Puts a diet that suits the list's frame in place of each item that would be unknown.
+fn DrawnList.understood(self) -> DrawnList {
+  usual: Diet = if @frame == :suitable_for { :vegan } else { :nut_free }
+  meant = @meant()
+  items = List.filled_by(@items.size, at => DrawnItem { ..@items[at], diet: meant[at] else usual })
+  DrawnList { frame: @frame, items }
+}
