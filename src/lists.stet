@@ -5,32 +5,62 @@ import ./names
 
 // An item such as "nuts", and the ways to spell it out alone, such as "no nuts". It can have two,
 // since a list may both follow "no" and come before "free".
-pub data Item { printed: Text, wordings: List<Text> }
+pub type Item { pub readonly printed: Text, pub readonly wordings: List<Text> }
+  claim every wording in @wordings { wording.contains(@printed) }
 
 // The text from one list's joiner to the next. It may open with an item of the list before it, and
 // close with the first item of the list after it.
-pub data Stretch { opening: Item? = none, text: Text = "", closing: Item? = none }
+pub data Stretch {
+  joiner: Text = "",  // What was left out just before it.
+  opening: Item? = none,
+  text: Text = "",
+  closing: Item? = none,
+}
+
+pub spec fn rejoined(stretches: [Stretch]) -> [u8] {
+  stretches.flat_map(stretch => stretch.joiner.bytes + stretch.text.bytes)
+}
 
 // Cuts the text at the joiners of its lists. Only those are left out, so any wording that's printed
 // in full is still whole. A dash ends a list, as in "egg and nuts - free", unless dashes are
 // ignored.
 pub fn split(text: Str, ignores_dashes: Bool = false) -> List<Stretch> {
-  claim result.size > 0
+  claim result.size > 0 and rejoined(result) == text.bytes
+  claim every stretch in result { stretch.joiner.is_empty() or is_joiner(stretch.joiner) }
 
   words = read_words(text, ignores_dashes)
   var stretches = List<Stretch>(), stretch = Stretch {}, start = 0, first = 0
   while first < words.size {
+    invariant 0 <= start <= text.size
+      and rejoined(stretches) + stretch.joiner.bytes == text.bytes[..start]
+    invariant every done in stretches + [stretch] {
+      done.joiner.is_empty() or is_joiner(done.joiner)
+    }
+
     var end = first + 1
-    while end < words.size and words[end].link == :joiner { end += 1 }
+    while end < words.size and words[end].link == :joiner {
+      invariant every at in first + 1..end { words[at].link == :joiner }
+
+      end += 1
+    }
+
     for index, item in read_items(text, words, first, end) {
+      invariant 0 <= start <= text.size
+        and rejoined(stretches) + stretch.joiner.bytes == text.bytes[..start]
+      invariant every done in stretches + [stretch] {
+        done.joiner.is_empty() or is_joiner(done.joiner)
+      }
+
       if index == 0 {
         stretch.closing = item
         continue
       }
 
-      stretch.text = text[start..words[first + index - 1].end]
-      stretches.push(replace(edit stretch, Stretch { opening: item }))
-      start = words[first + index].start
+      (previous, word) = (words[first + index - 1], words[first + index])
+      stretch.text = text[start..previous.end]
+      joiner = text[previous.end..word.start]
+      stretches.push(replace(edit stretch, Stretch { joiner, opening: item }))
+      start = word.start
     }
 
     first = end
@@ -42,6 +72,8 @@ pub fn split(text: Str, ignores_dashes: Bool = false) -> List<Stretch> {
 
 // The items that these joined words make, or none at all if they have no wording to share.
 fn read_items(text: Str, words: [Word], first: Int, end: Int) -> List<Item> {
+  claim result.is_empty() or result.size == end - first
+
   if end - first < 2 { return [] }
   lead = lead_before(words, first).map(at => text[words[at].start..words[first].start])
   is_before_free = words.get(end) is some(next) and next.link == :space and next.key == "free"
@@ -49,15 +81,16 @@ fn read_items(text: Str, words: [Word], first: Int, end: Int) -> List<Item> {
 
   var items = List<Item>()
   for at in first..end {
-    var item = Item { printed: text[words[at].start..words[at].end], wordings: [] }
-    if lead is some(before) { item.wordings.push(before + item.printed) }
+    printed = text[words[at].start..words[at].end]
+    var wordings = List<Text>()
+    if lead is some(before) { wordings.push(before + printed) }
     if is_before_free and not is_denied(words, at) {
       // The last item keeps the wording that it's printed in, as in "no dairy, gluten free".
-      rank = if at == end - 1 { 0 } else { item.wordings.size }
-      item.wordings.insert(rank, item.printed + text[words[end - 1].end..words[end].end])
+      rank = if at == end - 1 { 0 } else { wordings.size }
+      wordings.insert(rank, printed + text[words[end - 1].end..words[end].end])
     }
 
-    items.push(item)
+    items.push(Item { printed, wordings })
   }
 
   items
@@ -90,8 +123,20 @@ type Link = space | joiner | stop
 
 // "And" and "or" count as links and not as words. "Tree nuts" and "za'atar" are one word each.
 fn read_words(text: Str, ignores_dashes: Bool) -> List<Word> {
+  claim every at in 1..result.size {
+    if result[at].link == :joiner {
+      text.slice(result[at - 1].end, result[at].start) is some(gap) and is_joiner(gap)
+    }
+  }
+
   var words = List<Word>()
   for (start, end) in word_spans(text) {
+    invariant every at in 1..words.size {
+      if words[at].link == :joiner {
+        text.slice(words[at - 1].end, words[at].start) is some(gap) and is_joiner(gap)
+      }
+    }
+
     key = Text(names.key(text[start..end]))
     if key.is_empty() or key == "and" or key == "or" { continue }
     var link = Link.stop
@@ -126,9 +171,15 @@ fn word_spans(text: Str) -> List<(Int, Int)> {
 
 const joiners = [",", "/", "and", "or", "and/or", ",and", ",or", ",and/or"]
 
+// A key has "and" for "&", and no hyphens or dashes.
+fn marks_in(gap: Str) -> Text { Text(names.key(gap)).replace(" ", "") }
+
+pub fn is_joiner(gap: Str) -> Bool { joiners.has(marks_in(gap)) }
+
 fn read_link(gap: Str, ignores_dashes: Bool) -> Link {
-  // A key has "and" for "&", and no hyphens or dashes.
-  marks = Text(names.key(gap)).replace(" ", "")
+  claim (result == :joiner) == is_joiner(gap)
+
+  marks = marks_in(gap)
   is_dash = gap.contains(" - ") or gap.chars.any(char => char is '\u{2012}'..='\u{2015}')
   if joiners.has(marks) {
     :joiner
