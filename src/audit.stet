@@ -168,3 +168,19 @@ pub fn audit_card(kitchen: Kitchen, card: Card, requests: [Request] = []) -> Car
 
   CardAudit { courses: card.courses.map(course => audit_course(kitchen, card, course, requests)) }
 }
+
+// The harm, from a guest's side: wording that wasn't understood never gets the all-clear, whether
+// it's printed on a dish, on a course or on the card.
+pub proof fn unknown_wording_is_never_cleared(
+  kitchen: Kitchen,
+  card: Card,
+  requests: [Request],
+  label: Label,
+) {
+  require label.diet is none
+  require card.labels.has(label) or any course in card.courses {
+    course.labels.has(label) or any dish in course.dishes { dish.labels.has(label) }
+  }
+
+  claim not audit_card(kitchen, card, requests).is_clear()
+}

@@ -1,6 +1,6 @@
 // What a supplier can declare, what each diet rules out, and how a card words it.
 import unicode
-import ./lists { Item }
+import ./lists { Item, Stretch }
 import ./names
 
 // `words` is how a supplier's record names it.
@@ -118,48 +118,102 @@ const separators = [";", "/", "+", "|", "·", "•", "(", ")", "[", "]", ".", "&
 // Reads a label such as "No nuts", or several, as in "(V, GF)" or "No dairy or nuts". There's
 // always at least one, since a label with no words may be an icon that promises something.
 pub fn read_labels(text: Str) -> List<Label> {
-  claim result.size > 0
+  claim result.size > 0 and every label in result { is_as_worded(label) }
+  claim every stretch in lists.split(names.tidy(text), ignores_dashes: true) {
+    every piece in read_pieces(stretch.text) { accounts_for(result, stretch, piece) }
+  }
 
-  var labels = List<Label>()
-  for stretch in lists.split(names.tidy(text), ignores_dashes: true) {
-    var pieces = read_pieces(stretch.text)
-    if stretch.opening is some(item) { spell_out(edit pieces, item, holder: 0, place: 0) }
-    if stretch.closing is some(item) {
-      spell_out(edit pieces, item, holder: pieces.size - 1, place: pieces.size)
-    }
-
-    labels.append(pieces)
+  stretches = lists.split(names.tidy(text), ignores_dashes: true)
+  labels = stretches.flat_map(stretch => read_stretch(stretch))
+  prove every stretch in stretches {
+    every piece in read_pieces(stretch.text) { accounts_for(labels, stretch, piece) }
+  } by {
+    more_labels_account_for(read_stretch(stretch), labels, stretch)
   }
 
   labels
 }
 
+// The piece isn't passed over. It stays as it is, known or not, unless it's just an item of a list.
+spec fn accounts_for(labels: [Label], stretch: Stretch, piece: Label) -> Bool {
+  opaque
+  labels.has(piece)
+    or stands_in(labels, stretch.opening, piece)
+    or stands_in(labels, stretch.closing, piece)
+}
+
+proof fn more_labels_account_for(labels: [Label], more: [Label], stretch: Stretch) {
+  require every label in labels { more.has(label) }
+  claim every piece: Label {
+    if accounts_for(labels, stretch, piece) { accounts_for(more, stretch, piece) }
+  }
+}
+
+// A label has a diet only if all of its words together are one of that diet's wordings.
+spec fn is_as_worded(label: Label) -> Bool {
+  label.diet is none or label.diet == diets_by_wording.get(names.key(label.printed))
+}
+
+// The piece is this item and no more, and one of the labels is a known wording that quotes it.
+spec fn stands_in(labels: [Label], item: Item?, piece: Label) -> Bool {
+  piece.diet is none
+    and item is some(listed)
+    and names.key(piece.printed) == names.key(listed.printed)
+    and any label in labels {
+      label.diet is not none and label.printed.contains(listed.printed)
+    }
+}
+
+fn read_stretch(stretch: Stretch) -> List<Label> {
+  claim result.size > 0 and every label in result { is_as_worded(label) }
+  claim every piece in read_pieces(stretch.text) { accounts_for(result, stretch, piece) }
+
+  var pieces = read_pieces(stretch.text)
+  if stretch.opening is some(item) { spell_out(edit pieces, item, holder: 0, place: 0) }
+  if stretch.closing is some(item) {
+    spell_out(edit pieces, item, holder: pieces.size - 1, place: pieces.size)
+  }
+
+  pieces
+}
+
 // Adds an item's promise, unless the piece that holds the item already makes it. The promise only
 // replaces a piece that has no other word, since those words still aren't understood.
 fn spell_out(edit pieces: List<Label>, item: Item, holder: Int, place: Int) {
+  claim pieces.size >= (old pieces).size
+  claim every piece in pieces { (old pieces).has(piece) or is_as_worded(piece) }
+  claim every piece in old pieces { pieces.has(piece) or stands_in(pieces, item, piece) }
+
   promise = promise_of(item) else return
+  if pieces[holder].diet is not none { return }
   if names.key(pieces[holder].printed) == names.key(item.printed) {
     pieces[holder] = promise
-  } else if pieces[holder].diet is none {
+  } else {
     pieces.insert(place, promise)
   }
 }
 
 // Reads each piece between separators as a wording that's spelled out in full.
 fn read_pieces(text: Str) -> List<Label> {
-  claim result.size > 0
-
-  var listed: Text = text
-  for separator in separators { listed = listed.replace(separator, ",") }
-
-  var labels = List<Label>()
-  for piece in listed.split(',') {
-    if piece.is_blank() { continue }
-    labels.push(Label { printed: piece.trim(), diet: diets_by_wording.get(names.key(piece)) })
+  claim result.size > 0 and every label in result { is_as_worded(label) }
+  claim every piece in with_commas(text).split(',') {
+    piece.is_blank() or any label in result { label.printed == piece.trim() }
   }
 
-  if labels.is_empty() { labels.push(Label { printed: text, diet: none }) }
-  labels
+  pieces = with_commas(text).split(',').list().filter(piece => not piece.is_blank())
+  if pieces.is_empty() { return [Label { printed: text, diet: none }] }
+  pieces.map(piece => read_wording(piece.trim()))
+}
+
+fn read_wording(printed: Str) -> Label {
+  Label { printed, diet: diets_by_wording.get(names.key(printed)) }
+}
+
+// Puts a comma in place of each separator.
+fn with_commas(text: Str) -> Text {
+  var listed: Text = text
+  for separator in separators { listed = listed.replace(separator, ",") }
+  listed
 }
 
 // What an item of a list promises once it's spelled out alone, if that's a known wording.
@@ -235,6 +289,13 @@ pub data Request { diets: List<Diet> } where diets.size > 0
 
 // Reads a request in the words of a label, as in "vegan + no nuts". All of them have to be known.
 pub fn Request.read(text: Str) -> Request? {
+  claim (result is none) == read_labels(text).any(label => label.diet is none)
+  claim if result is some(request) {
+    every diet: Diet {
+      request.diets.has(diet) == read_labels(text).any(label => label.diet == diet)
+    }
+  }
+
   var diets = List<Diet>()
   for label in read_labels(text) { diets.push_unique(try label.diet) }
   Request { diets }
