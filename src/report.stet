@@ -15,7 +15,11 @@ pub fn write(kitchen: Kitchen, file_name: Str, card: CardAudit) -> Text {
 }
 
 // Names come from other people's files, and mustn't be able to redraw the terminal.
-fn printable(line: Str) -> Text { printf.replace_control_chars(line) + "\n" }
+fn printable(line: Str) -> Text {
+  claim result == "{line}\n" or any char in line.chars { char.is_unsafe_to_print() }
+
+  printf.replace_control_chars(line) + "\n"
+}
 
 table title(verdict: Verdict) -> Str {
   :contradicted => "Contradicted labels"
