@@ -63,6 +63,7 @@ type Part {
   mark: Mark?,  // This is none for the card itself.
   line: Int,
   text: Text = "",
+  edges: List<Size> = [],  // The places in its text where a block or a marked element cuts it.
   name: Text? = none,
   labels: List<Label> = [],
   dishes: List<Dish> = [],
@@ -87,8 +88,10 @@ pub fn read(source: Str) -> Card {
   for event in events {
     match event {
       :text(text) => current.text.add(text)
+      :edge => current.edges.push(current.text.size)
       :open(mark, line) => {
         if not can_hold(current.mark, mark) { fail misplaced(mark, line, current) }
+        current.edges.push(current.text.size)
         around.push(replace(edit current, Part { mark, line }))
       }
       :close(mark) => {
@@ -140,7 +143,25 @@ fn Part.add(edit self, mark: Mark, take inner: Part) {
   }
 }
 
-fn Part.promises(self) -> List<Label> { @labels + diets.find_promises(@text) }
+// The text is read both whole and in passages. A wording may run on past an edge, but the words
+// beyond one mustn't hide it, as "with cream" would hide a "GF" in the next paragraph.
+fn Part.promises(self) -> List<Label> {
+  promises = @labels + diets.find_promises(@text)
+  passages = @passages()
+  if passages.size < 2 { return promises }
+  promises + passages.flat_map(passage => diets.find_promises(passage))
+}
+
+// The stretches of text between its edges, except those that are blank.
+fn Part.passages(self) -> List<Text> {
+  var passages = List<Text>(), start = 0
+  for end in @edges + [@text.size] {
+    if not @text[start..end].is_blank() { passages.push(@text[start..end]) }
+    start = end
+  }
+
+  passages
+}
 
 fn Part.required_name(self, mark: Mark) -> Text {
   if @name is some(name) and not name.is_empty() { return name }

@@ -109,3 +109,25 @@ test "each dish gets what it, its course and its card promise, and no more" (dra
     ) == drawn_course.dishes.map(dish => drawn.promises(drawn_course, dish))
   }
 }
+
+fn soup_with(inside: Str) -> Text {
+  summary(course("<div class=dish><h3 class=dish-name>Soup</h3>{inside}</div>"))
+}
+
+test "a promise that's in a block of its own isn't hidden by the block beside it" {
+  expect soup_with(each("<p>With cream<p>GF", "<table><tr><td>GF<td>9.50</table>"))
+    == "Starter: Soup [gf]"
+  expect soup_with("<p>Spicy or not</p>Nut free") == "Starter: Soup [nut free]"
+}
+
+test "nor is it hidden by the text on the other side of a marked element" {
+  expect soup_with("Not <i class=no-promise>spicy,</i> nut free") == "Starter: Soup [nut free]"
+  expect summary(course("<p class=dish><i>No nuts</i><b class=dish-name>Soup</b><i>Served hot</i>"))
+    == "Starter: Soup [no nuts]"
+}
+
+test "a wording can still run on past a line break, a block or a marked element" {
+  expect soup_with("Not<br>suitable for vegans") == "Starter: Soup []"
+  expect soup_with("<p>No<p>nuts") == "Starter: Soup [no nuts]"
+  expect soup_with("No egg<sup class=label>V</sup> or nuts") == "Starter: Soup [V, no egg, no nuts]"
+}

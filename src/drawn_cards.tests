@@ -7,6 +7,7 @@ pub table Wording | text: Str                          | diets: [Diet] {
   vegan           | "Vegan"                            | [:vegan]
   v               | "(V)"                              | [:vegetarian]
   gf_and_df       | "(GF, DF)"                         | [:gluten_free, :dairy_free]
+  nf              | "NF"                               | [:nut_free]
   no_nuts         | "Contains no nuts"                 | [:nut_free]
   peanut_free     | "Peanut&#8209;free"                | [:peanut_free]
   no_egg_or_soya  | "No egg or soya"                   | [:egg_free, :soy_free]
@@ -16,7 +17,7 @@ pub table Wording | text: Str                          | diets: [Diet] {
   wheat_free      | "Wheat-free"                       | []
 }
 
-pub type Style = label | icon | nested_label | prose | no_promise | hidden | comment
+pub type Style = label | icon | nested_label | prose | paragraph | no_promise | hidden | comment
 
 // `is_first` puts it before the name, or before the dishes or the courses.
 pub data Note { wording: Wording, style: Style, is_first: Bool }
@@ -36,6 +37,7 @@ fn Note.html(self) -> Text {
     :icon => "<img class=\"icon label\" alt=\"{text.replace("<b>", "").replace("</b>", "")}\">"
     :nested_label => "<ul><li><em CLASS='Label'><small>{text}</small></em></ul>"
     :prose => "<p>Served warm. {text}.</p>"
+    :paragraph => "<p>Spicy or not</p><p>{text}</p>"
     :no_promise => "<p class=no-promise>{text} <i class=label>{text}</i></p>"
     :hidden => "<div hidden><i class=label>{text}</i></div>"
     :comment => "<!-- <i class=label>{text}</i> -->"
@@ -85,7 +87,7 @@ pub fn Wording.promises(self) -> List<Promise> {
 pub fn Note.promises(self) -> List<Promise> {
   match @style {
     :label | :icon | :nested_label => @wording.promises()
-    :prose => @wording.diets.map(diet => :diet(diet))
+    :prose | :paragraph => @wording.diets.map(diet => :diet(diet))
     :no_promise | :hidden | :comment => []
   }
 }

@@ -12,8 +12,9 @@ pub table Mark | class: Str {
   no_promise   | "no-promise"
 }
 
-// Every `open` has its `close`, and they nest properly.
-pub type Event = open(Mark, line: Int) | close(Mark) | text(Text)
+// Every `open` has its `close`, and they nest properly. An `edge` is where a block, such as a
+// paragraph or a table's cell, begins or ends.
+pub type Event = open(Mark, line: Int) | close(Mark) | text(Text) | edge
 
 const void_tags = [
   "area", "base", "br", "col", "embed", "hr", "img", "input", "link", "meta", "source", "track",
@@ -33,6 +34,8 @@ const paragraph_enders = [
   "figure", "footer", "h1", "h2", "h3", "h4", "h5", "h6", "header", "hr", "li", "main", "menu",
   "nav", "ol", "p", "pre", "section", "table", "ul",
 ]
+
+const other_blocks = ["caption", "figcaption", "summary", "td", "th"]
 
 // The open elements that a start tag ends, and the containers that it doesn't look outside.
 table siblings(tag: Str) -> ([Str], [Str]) {
@@ -67,11 +70,18 @@ fn Outline.add_text(edit self, text: Str) {
   if not @is_hidden() and not text.is_empty() { @events.push(:text(text)) }
 }
 
+// Adds whatever an element with this tag puts between its own text and the text beside it.
+fn Outline.separate(edit self, tag: Str) {
+  if @is_hidden() or inline_tags.has(tag) { return }
+  @add_text(" ")
+  if paragraph_enders.has(tag) or other_blocks.has(tag) { @events.push(:edge) }
+}
+
 fn Outline.start(edit self, tag: Tag, line: Int) {
   (ended, containers) = siblings(tag.name)
   if not ended.is_empty() { @end(ended, containers) }
   if paragraph_enders.has(tag.name) { @end(["p"], ["table"]) }
-  if not inline_tags.has(tag.name) { @add_text(" ") }
+  @separate(tag.name)
 
   is_hidden = @is_hidden() or tag.is_hidden or unprinted_tags.has(tag.name)
   marks = Mark.all.filter(mark => not is_hidden and tag.classes.has(mark.class))
@@ -90,6 +100,6 @@ fn Outline.end(edit self, names: [Str], containers: [Str]) {
 fn Outline.close_from(edit self, at: Size) {
   for _, element in reverse @open.split_off(at) {
     for _, mark in reverse element.marks { @events.push(:close(mark)) }
-    if not inline_tags.has(element.name) { @add_text(" ") }
+    @separate(element.name)
   }
 }

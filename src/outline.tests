@@ -6,6 +6,7 @@ fn sketch(source: Str) -> Text {
     :open(mark, _) => " {mark.class}( "
     :close(_) => " ) "
     :text(text) => text
+    :edge => ""
   })
 
   names.tidy(pieces.join(""))
