@@ -87,7 +87,7 @@ pub spec fn meets(kitchen: Kitchen, dish: Dish, request: Request) -> Bool {
 
 // Audits the dish as if its labels promised just what's requested.
 fn audit_candidate(kitchen: Kitchen, dish: Dish, request: Request) -> DishAudit {
-  claim result.is_clear() == meets(kitchen, dish, request)
+  claim result.dish == dish and result.is_clear() == meets(kitchen, dish, request)
 
   labels = request.diets.map(diet => Label { printed: diet.title, diet })
   audit_dish(kitchen, dish, labels)
@@ -98,9 +98,17 @@ pub data Coverage { request: Request, candidates: List<DishAudit> }
 
 pub fn Coverage.has_option(self) -> Bool { @candidates.any(candidate => candidate.is_clear()) }
 
+pub spec fn Coverage.is_right(self, kitchen: Kitchen, course: Course, request: Request) -> Bool {
+  @request == request
+    and @has_option() == (any dish in course.dishes { meets(kitchen, dish, request) })
+    and @candidates.size == course.dishes.size
+    and every at, dish in course.dishes {
+      @candidates[at].dish == dish and @candidates[at].is_clear() == meets(kitchen, dish, request)
+    }
+}
+
 fn cover(kitchen: Kitchen, course: Course, request: Request) -> Coverage {
-  claim result.request == request
-  claim result.has_option() == any dish in course.dishes { meets(kitchen, dish, request) }
+  claim result.is_right(kitchen, course, request)
 
   candidates = course.dishes.map(dish => audit_candidate(kitchen, dish, request))
   Coverage { request, candidates }
@@ -133,11 +141,7 @@ pub spec fn CourseAudit.is_right(
       @dishes[at].is_right(kitchen, dish, card.labels_over(course, dish))
     })
     and @coverage.size == requests.size
-    and every at, request in requests {
-      @coverage[at].request == request
-        and @coverage[at].has_option()
-          == any dish in course.dishes { meets(kitchen, dish, request) }
-    }
+    and every at, request in requests { @coverage[at].is_right(kitchen, course, request) }
 }
 
 fn audit_course(kitchen: Kitchen, card: Card, course: Course, requests: [Request]) -> CourseAudit {

@@ -49,6 +49,7 @@ type Summary {
   labels: Map<(Int, Promise), Judgment> = Map(),
   unmatched: List<Int> = [],
   unserved: List<Int> = [],  // These are the numbers of courses.
+  options: List<Name> = [],
 }
 
 fn expected_summary(records: DrawnRecords, card: DrawnCard, request: [Diet]) -> Summary {
@@ -63,8 +64,9 @@ fn expected_summary(records: DrawnRecords, card: DrawnCard, request: [Diet]) -> 
     }
 
     wanted = request.map(diet => Promise.diet(diet))
-    has_option = course.dishes.any(dish => holds(records, [dish], wanted))
-    if not has_option { summary.unserved.push(at + 1) }
+    options = course.dishes.filter(dish => holds(records, [dish], wanted))
+    if options.is_empty() { summary.unserved.push(at + 1) }
+    if not request.is_empty() { summary.options.append(options.map(dish => dish.name.name)) }
   }
 
   summary.is_clear = summary.unmatched.is_empty()
@@ -92,7 +94,7 @@ fn promise_in(heading: Str) -> Promise {
 }
 
 // The item at the end of a chain such as "Roast > Peanut (supplier's substitute)".
-fn culprit_in(chain: Str) -> Name {
+fn last_name_in(chain: Str) -> Name {
   shown = chain.cut_last('>').1 else chain
   letters = shown.cut_text(" (").0.trim()
   Name.all.first_where(name => name.spellings.any(spelling => {
@@ -110,6 +112,7 @@ fn summary_of(report: Str) -> Summary {
       ("Dishes with no recipe", 1) => summary.unmatched.push(number_after(line, "(line ", ")"))
       ("Courses without a documented option", 1) =>
         summary.unserved.push(number_after(line, "Course ", " "))
+      ("Documented options", 2) => summary.options.push(last_name_in(line))
       (_, 1) if section.ends_with(" labels") => {
         found = (number_after(line, "(line ", ")"), promise_in(line))
         expect summary.labels.get(found) is none or found.1 is :unknown(_)
@@ -117,7 +120,7 @@ fn summary_of(report: Str) -> Summary {
         label = found
       }
       (_, 2) if section.ends_with(" labels") and not is_excuse(line.trim()) =>
-        _ = summary.labels[label else panic("a chain has a label")].culprits.add(culprit_in(line))
+        _ = summary.labels[label else panic("a chain has a label")].culprits.add(last_name_in(line))
       else => {}
     }
   }

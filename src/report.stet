@@ -208,17 +208,30 @@ fn obstacle(kitchen: Kitchen, candidate: DishAudit) -> List<Text> {
   })
 }
 
-fn option_entries(card: CardAudit) -> List<Entry> {
-  var entries = List<Entry>()
-  for course in card.courses {
-    for coverage in course.coverage {
-      options = coverage.candidates.filter(each => each.is_clear()).map(each => each.dish.name)
-      if options.is_empty() { continue }
-      entries.push(entry("{course.name} (line {course.line}): {coverage.request.title()}", options))
+fn option_entry(course: CourseAudit, coverage: Coverage) -> Entry {
+  // A chef will serve these to the guest, so no other dish may be among them.
+  claim result.size > 0 and every line in result[1..] {
+    any candidate in coverage.candidates {
+      candidate.is_clear() and line == "  {candidate.dish.name}"
     }
   }
 
-  entries
+  options = coverage.candidates.filter(each => each.is_clear()).map(each => each.dish.name)
+  entry("{course.name} (line {course.line}): {coverage.request.title()}", options)
+}
+
+fn option_entries(card: CardAudit) -> List<Entry> {
+  claim every listed in result {
+    any course in card.courses {
+      any coverage in course.coverage { listed == option_entry(course, coverage) }
+    }
+  }
+
+  card.courses.flat_map(
+    course => course.coverage
+      .filter(coverage => coverage.has_option())
+      .map(coverage => option_entry(course, coverage))
+  )
 }
 
 fn unmatched_entry(course: CourseAudit, dish: Dish) -> Entry {
