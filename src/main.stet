@@ -149,6 +149,10 @@ fn main() -> u8 {
       or any cli.read<Options>(_, _, _, _, _) returned options { run(options) returned :all_clear }
   }
 
+  claim every run(_) returned exit {
+    result == if exit == :all_clear { 0 } else { 1 }
+  }
+
   // If a second --suppliers replaced the first, that file's warnings would be lost.
   options = cli.read<Options>("menu-audit", reject_repeats: true) catch e { return cli.report(e) }
   exit = run(options) catch failure {
