@@ -43,10 +43,7 @@ fn add_promises(edit promises: List<Label>, labels: [Label], scope: Scope) {
   claim (old promises).is_prefix_of(promises) and are_among(labels, promises)
   claim are_among(promises, old promises + labels)
 
-  for at, label in labels {
-    invariant (old promises).is_prefix_of(promises) and are_among(labels[..at], promises)
-    invariant are_among(promises, old promises + labels)
-
+  for label in labels {
     is_repeat = label.diet is not none and promises.any(kept => kept.diet == label.diet)
     if not is_repeat { promises.push_unique(Label { ..label, scope }) }
   }

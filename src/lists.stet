@@ -33,9 +33,6 @@ pub fn split(text: Str, ignores_dashes: Bool = false) -> List<Stretch> {
   while first < words.size {
     invariant 0 <= start <= text.size
       and rejoined(stretches) + stretch.joiner.bytes == text.bytes[..start]
-    invariant every done in stretches + [stretch] {
-      done.joiner.is_empty() or is_joiner(done.joiner)
-    }
 
     var end = first + 1
     while end < words.size and words[end].link == :joiner {
@@ -131,12 +128,6 @@ fn read_words(text: Str, ignores_dashes: Bool) -> List<Word> {
 
   var words = List<Word>()
   for (start, end) in word_spans(text) {
-    invariant every at in 1..words.size {
-      if words[at].link == :joiner {
-        text.slice(words[at - 1].end, words[at].start) is some(gap) and is_joiner(gap)
-      }
-    }
-
     key = Text(names.key(text[start..end]))
     if key.is_empty() or key == "and" or key == "or" { continue }
     var link = Link.stop

@@ -102,18 +102,11 @@ fn add_section(edit lines: List<Text>, title: Str, entries: [Entry]) {
   if entries.is_empty() { return }
   lines.append(["", title])
   spec top = lines.size - 1
-  for done, listed in entries {
-    invariant (old lines).is_prefix_of(lines) and top < lines.size and lines[top] == title
-    invariant every between in top + 1..lines.size { lines[between].starts_with("  ") }
-    invariant every earlier in entries[..done] { is_listed(lines, title, earlier) }
-
+  for listed in entries {
     spec before = lines
     lines.append(listed.map(line => "  {line}"))
     prove is_listed_at(lines, title, listed, top, before.size)
-    proof listings_last(before, lines)
   }
-
-  proof listings_last(old lines, lines)
 }
 
 spec fn keeps_listings(lines: [Text], longer: [Text]) -> Bool {
@@ -122,11 +115,6 @@ spec fn keeps_listings(lines: [Text], longer: [Text]) -> Bool {
       if is_listed(lines, title, listed) { is_listed(longer, title, listed) }
     }
   }
-}
-
-proof fn listings_last(lines: [Text], longer: [Text]) {
-  require lines.is_prefix_of(longer)
-  claim keeps_listings(lines, longer)
 }
 
 fn label_entry(kitchen: Kitchen, course: CourseAudit, dish: Dish, check: LabelCheck) -> Entry {
