@@ -2,6 +2,7 @@
 
 ## Open questions
 - **Should a list in ordinary text go on past a colon, or an item of several words?** By the owner's rule it doesn't, so "Free from: dairy, nuts" and "No added sugar or nuts" promise nothing there, and can get the all-clear. In a label they're unknown.
+- **Should an icon with no `alt` make its label unknown, even beside a known wording?** It may be a decoration, so today it's passed over, and `<span class=label><img src=halal.png> V</span>` can get the all-clear. Alone in a label, it's unknown.
 
 ## Rules that must always hold
 1. A label is confirmed only if every ingredient and every permitted substitute supports it, however deeply it's nested.

@@ -51,7 +51,7 @@ All of them are UTF-8, and example/ has one of each.
 | `label` | One or more promises, such as `No nuts` or `V, GF`, or an icon with those as its `alt`. It covers the dish it's in, or else the whole course, or else the whole card. |
 | `no-promise` | Text that mustn't be checked, such as the card's key or "vegan on request". |
 
-A known wording in ordinary text, as in "Gluten-free brownie", is checked just as a label is. **Unknown wording is noticed only in a marked `label`.** There, "halal" or "wheat-free" is reported as unknown. In ordinary text it's passed over, and the card can still get the all-clear.
+A known wording in ordinary text, as in "Gluten-free brownie", is checked just as a label is. **Unknown wording is noticed only in a marked `label`.** There, "halal" or "wheat-free" is reported as unknown. In ordinary text it's passed over, and the card can still get the all-clear. An icon is read only by its `alt`, so give one to each icon that promises something.
 
 The diets are vegan (VG, VE), vegetarian (V), pescatarian, dairy-free (DF), gluten-free (GF), nut-free (NF), and alcohol-, celery-, egg-, fish-, lupin-, mustard-, peanut-, sesame-, shellfish-, soy-, sulphite- and tree-nut-free. "No nuts", "contains no nuts", "without nuts" and "free from nuts" all mean nut-free, and so on for the others.
 
@@ -91,18 +91,42 @@ substitutes = ["tomato sauce"]              # allowed wherever passata is used
 The substances are alcohol, celery, crustaceans, eggs, fish, gluten, lupin, meat, milk, molluscs, mustard, peanuts, sesame, soy, sulphites, tree nuts and other animal products. Declare gelatine, lard and animal rennet as meat, and honey as other animal products. **A substance that a record doesn't mention is unknown.** Write `free_from = ["everything else"]` only if the supplier has ruled out all of them that its warnings don't name.
 
 ## What's proved
-For any cards and records, once they've been read and the dishes matched to recipes:
-- A label is confirmed exactly when everything that can end up in the dish, at any depth and through any substitutes, is either a recipe with ingredients, or declared free from what the diet rules out by all of its suppliers, with no warning against it.
+These hold for any cards and records, once they've been read and the dishes matched to recipes. They're about a run that finishes, and don't say that it will.
+
+**Verdicts**
+- Every label on a dish, on its course or on its card gets a verdict for that dish. A diet that's promised twice gets one.
+- A label is confirmed exactly when its wording is known, the dish has a recipe, and everything that can end up in the dish, at any depth and through any substitutes, is either a recipe with ingredients, or declared free from what the diet rules out by all of its suppliers, with no warning against it.
 - A label is contradicted exactly when a supplier says that one of those things contains, or may contain, what the diet rules out. Any other label is unknown.
-- Every ingredient that contradicts a label is found, and each chain to one is really in the records.
+- Every ingredient that contradicts a label is found, and so is every gap in the dish's records. Nothing else is taken for one, and each chain to one is really in the records.
 - A course has an option exactly when one of its dishes is confirmed for all of the request.
 - A card is all clear exactly when every dish has a recipe, every label is confirmed and every course has its options.
 
+**The report**
+- Its first line says "all clear" exactly when the card is.
+- Each label is quoted, with its course and dish, in the section for its verdict. Below it is a chain to every ingredient that contradicts it, or if there's none, to every gap.
+- Each course without an option, and each dish without a recipe, is in its section.
+- The list of a course's options has only dishes that are confirmed for all of the request.
+
+**The exit code**
+- Apart from `--help`, it's 0 only if every card that's named is all clear for every `--diet`, and each one's report was written.
+- Once all the reports are written, it's 0 if every card is all clear, and otherwise 1.
+
+**Wording that isn't understood**
+- The text of a marked label is cut into pieces, at the joiners of its lists and at separators such as ";". No piece is passed over. Each is a known wording as a whole, or is just an item of a list that's spelled out as a known wording, or is an unknown label.
+- A card with an unknown label anywhere on it is never all clear, and a `--diet` with one is refused.
+- This proof stops at which marks are joiners and separators, and at which differences of spelling are ignored. Those are only tested.
+
 ## What's only tested
-- Reading the HTML and TOML, recognizing a label's wording, and matching names.
-- That a list gets the same verdicts as its promises printed one by one, that it hides no other promise, and that a word which isn't understood leaves a label unknown. These are tried on generated lists.
+- Reading the HTML and TOML, and matching names. Generated files check that each warning, substitute and label gets through, that a label covers the right dishes, that a dish gets its own recipe and never a near match, and that ambiguous or circular recipes are refused.
+- Which diet each wording stands for, and finding promises in ordinary text.
+- That a list gets the same verdicts as its promises printed one by one, that it hides no other promise, and that no single word of a label is passed over. These are tried on generated lists and jumbles, and the last also on every label of two to four words from a small set.
 - The list of what each diet rules out.
-- That every line of a recipe which brings a warning in is on one of the chains.
-- Gathering the verdicts into the report, and the exit code. One test has 20,000 products, 24,000 recipes and 1,000 dishes, which take about three seconds.
+- That each ingredient's first chain is a shortest one, and that every line of a recipe which brings a warning in is on one of the chains.
+- The rest of the report: its titles and counts, the order and wording of a chain, what it quotes from suppliers, why each dish isn't an option, and that it has no other entries. The whole program is compared with a plain model on generated records and cards.
+- Exit codes 2 and 3.
+- Size. One test has 20,000 products, 24,000 recipes and 1,000 dishes, which take about three seconds.
+
+## What's checked as it runs
+That a card has a course, a course has a dish, and a request has a diet. The proofs rely on these, and input without them is refused.
 
 Nothing can check that the records match what the kitchen really cooks.

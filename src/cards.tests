@@ -131,3 +131,9 @@ test "a wording can still run on past a line break, a block or a marked element"
   expect soup_with("<p>No<p>nuts") == "Starter: Soup [no nuts]"
   expect soup_with("No egg<sup class=label>V</sup> or nuts") == "Starter: Soup [V, no egg, no nuts]"
 }
+
+test "an icon with no alt is unknown alone in a label, and passed over beside a wording" {
+  expect soup_with("<span class=label><img src=leaf.png> V</span>") == "Starter: Soup [V]"
+  card = read(course("{soup}<img class=label src=leaf.png>"))
+  expect card.courses[0].labels == [Label { printed: "", diet: none }]
+}
