@@ -94,7 +94,7 @@ The substances are alcohol, celery, crustaceans, eggs, fish, gluten, lupin, meat
 These hold for any cards and records, once they've been read and the dishes matched to recipes. They're about a run that finishes, and don't say that it will.
 
 **Verdicts**
-- Every label on a dish, on its course or on its card gets a verdict for that dish. A diet that's promised twice gets one.
+- Every label on a dish, on its course or on its card gets a verdict for that dish. Labels that promise the same thing may share one.
 - A label is confirmed exactly when its wording is known, the dish has a recipe, and everything that can end up in the dish, at any depth and through any substitutes, is either a recipe with ingredients, or declared free from what the diet rules out by all of its suppliers, with no warning against it.
 - A label is contradicted exactly when a supplier says that one of those things contains, or may contain, what the diet rules out. Any other label is unknown.
 - Every ingredient that contradicts a label is found, and so is every gap in the dish's records. Nothing else is taken for one, and each chain to one is really in the records.
@@ -114,7 +114,7 @@ These hold for any cards and records, once they've been read and the dishes matc
 **Wording that isn't understood**
 - The text of a marked label is cut into pieces, at the joiners of its lists and at separators such as ";". No piece is passed over. Each is a known wording as a whole, or is just an item of a list that's spelled out as a known wording, or is an unknown label.
 - A card with an unknown label anywhere on it is never all clear, and a `--diet` with one is refused.
-- This proof stops at which marks are joiners and separators, and at which differences of spelling are ignored. Those are only tested.
+- These proofs leave out which marks are joiners and separators, which differences of spelling are ignored, and taking each label from the HTML to its dish, course or card. Those are only tested.
 
 ## What's only tested
 - Reading the HTML and TOML, and matching names. Generated files check that each warning, substitute and label gets through, that a label covers the right dishes, that a dish gets its own recipe and never a near match, and that ambiguous or circular recipes are refused.

@@ -88,6 +88,12 @@ fn read_requests(texts: [Text]) -> List<Request> {
     every text in texts { Request.read(text) is some(request) and result.has(request) }
   }
 
+  claim if succeeds {
+    every request in result {
+      any text in texts { Request.read(text) == request }
+    }
+  }
+
   var requests = List<Request>()
   for text in texts { requests.push_unique(read_request(text)) }
   requests
