@@ -368,3 +368,7 @@ fn DrawnList.understood(self) -> DrawnList {
   items = List.filled_by(@items.size, at => DrawnItem { ..@items[at], diet: meant[at] else usual })
   DrawnList { frame: @frame, items }
 }
+
+test "a promise isn't hidden by a wording that shares its first word" {
+  expect quoted("Oat milk free from nuts") == "milk free, free from nuts"
+}
