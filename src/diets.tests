@@ -372,3 +372,19 @@ fn DrawnList.understood(self) -> DrawnList {
 test "a promise isn't hidden by a wording that shares its first word" {
   expect quoted("Oat milk free from nuts") == "milk free, free from nuts"
 }
+
+// "Tree" is left out, since it makes another promise of "nut free".
+fn words_of_wordings(numbers: [u8]) -> Text {
+  phrases = Diet.all.flat_map(diet => diet.phrases()).join(" ")
+  words = without_repeats(plain_words(phrases)).filter(word => word != "tree")
+  numbers.map(number => words[Int(number) % words.size]).join(" ")
+}
+
+test "no words around a phrase hide it, even those of other wordings" (
+  before: List<u8>,
+  after: List<u8>,
+  diet: Diet,
+) {
+  (opening, ending) = (words_of_wordings(before), words_of_wordings(after))
+  for phrase in diet.phrases() { expect promised("{opening} {phrase} {ending}").has(diet) }
+}
