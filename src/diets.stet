@@ -248,19 +248,18 @@ fn find_phrases(prose: Str) -> List<Label> {
 
     // A short form only counts if it stands apart from other words, unlike the V of "Henry V".
     is_short_forms = words.all(word => Diet.all.any(diet => diet.short_forms.has(word)))
-    var at = 0
-    while at < words.size {
-      some((diet, size)) = phrase_at_start(words[at..], is_short_forms) else {
-        at += 1
-        continue
-      }
+    var end = 0
+    for at in 0..words.size {
+      (diet, size) = phrase_at_start(words[at..], is_short_forms) else continue
 
+      // Phrases can overlap, as in "oat milk free from nuts". But one that's wholly inside the last
+      // doesn't count, or "tree nut free" would promise "nut free".
+      if at + size <= end { continue }
+      end = at + size
       is_denied = at > 0 and lists.is_denial(words[at - 1])
       if not is_denied {
-        labels.push(Label { printed: words[at..at + size].join(" "), diet })
+        labels.push(Label { printed: words[at..end].join(" "), diet })
       }
-
-      at += size
     }
   }
 
