@@ -388,3 +388,9 @@ test "no words around a phrase hide it, even those of other wordings" (
   (opening, ending) = (words_of_wordings(before), words_of_wordings(after))
   for phrase in diet.phrases() { expect promised("{opening} {phrase} {ending}").has(diet) }
 }
+
+test "a short form isn't hidden by the words beside it" {
+  expect quoted("Dairy free and GF") == "dairy free, gf"
+  expect quoted("A GF brownie") == "gf"
+  expect quoted("(V and VG)") == "v, vg"
+}
