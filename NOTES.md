@@ -26,7 +26,7 @@
 - Records are refused if they have a field or a substance that isn't known, a name that stands for two recipes or for a recipe and a product, substitutes for something that isn't in the recipe, or a recipe that's made from itself. Substitutes may stand in for each other.
 - A card is refused if it has no course, a course has no dish, a dish is outside a course, or a course or a dish doesn't have exactly one name.
 - Comments, scripts, templates and elements with the `hidden` attribute aren't read. Style sheets aren't applied, so what they hide is still read.
-- In ordinary text, a wording doesn't count right after "not" or "non", and a short form such as V counts only if it stands apart from other words, or is a whole item of a list. So "GF and dairy free" promises both diets, and "Henry V and dairy free" only one.
+- In ordinary text, a wording doesn't count right after "not" or "non", and V or VE counts only if punctuation, "and" or "or" sets it apart from any other words but short forms. So "V and dairy free" promises both diets, and "Henry V and dairy free" only one. GF, DF, NF and VG count anywhere.
 - Two wordings can share a word, so "Oat milk free from nuts" promises both dairy-free and nut-free.
 - Ordinary text is read both whole and a passage at a time, and a promise counts if either reading finds it. A passage ends at the edge of a block, such as a paragraph or a table's cell, or of a marked element, but not at a line break. So a "GF" in a cell of its own counts, and a "not" in the paragraph before cancels nothing.
 - In a list, "and/or" joins items too, and a word with an apostrophe is a single word. Any other punctuation ends the list, as a dash does unless it's beside a joiner.

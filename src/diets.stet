@@ -238,28 +238,39 @@ pub fn find_promises(prose: Str) -> List<Label> {
   labels.map(label => Label { ..label, printed: Text(names.key(label.printed)) })
 }
 
-// Finds the promises that are spelled out in full, except right after "not" or "non".
+// Finds the promises that are printed in full, except right after "not" or "non".
 fn find_phrases(prose: Str) -> List<Label> {
   var labels = List<Label>()
 
   // A phrase can't cross punctuation, or "pine nuts, free-range egg" would promise "nuts free".
   for clause in unicode.split_where(prose.replace(" - ", ","), is_punctuation) {
     words = Text(names.key(clause)).split(' ').map(word => "{word}")
+    for joined in words.split_where(word => word == "and" or word == "or") {
+      labels.append(find_among(joined))
+    }
+  }
 
-    // A short form only counts if it stands apart from other words, unlike the V of "Henry V".
-    is_short_forms = words.all(word => Diet.all.any(diet => diet.short_forms.has(word)))
-    var end = 0
-    for at in 0..words.size {
-      (diet, size) = phrase_at_start(words[at..], is_short_forms) else continue
+  labels
+}
 
-      // Phrases can overlap, as in "oat milk free from nuts". But one that's wholly inside the last
-      // doesn't count, or "tree nut free" would promise "nut free".
-      if at + size <= end { continue }
-      end = at + size
-      is_denied = at > 0 and lists.is_denial(words[at - 1])
-      if not is_denied {
-        labels.push(Label { printed: words[at..end].join(" "), diet })
-      }
+// These only count if they stand apart from other words, unlike in "Henry V" or "we've made".
+const ambiguous_short_forms = ["v", "ve"]
+
+// Searches words that have no punctuation, "and" or "or" between them.
+fn find_among(words: [Text]) -> List<Label> {
+  stands_apart = words.all(word => Diet.all.any(diet => diet.short_forms.has(word)))
+  var labels = List<Label>(), end = 0
+  for at, word in words {
+    if ambiguous_short_forms.has(word) and not stands_apart { continue }
+    (diet, size) = phrase_at_start(words[at..]) else continue
+
+    // Phrases can overlap, as in "oat milk free from nuts". But one that's wholly inside the last
+    // doesn't count, or "tree nut free" would promise "nut free".
+    if at + size <= end { continue }
+    end = at + size
+    is_denied = at > 0 and lists.is_denial(words[at - 1])
+    if not is_denied {
+      labels.push(Label { printed: words[at..end].join(" "), diet })
     }
   }
 
@@ -273,11 +284,10 @@ fn is_punctuation(char: Char) -> Bool {
 const max_phrase_words = 4  // As in "free from tree nuts".
 
 // The diet of the longest phrase that these words begin with, and how many words it takes.
-fn phrase_at_start(words: [Text], allows_short_forms: Bool) -> (Diet, Size)? {
+fn phrase_at_start(words: [Text]) -> (Diet, Size)? {
   for size in reverse 1..min(words.size, max_phrase_words) + 1 {
     phrase = words[..size].join(" ")
-    diet = diets_by_wording.get(names.Key(phrase)) else continue
-    if allows_short_forms or not diet.short_forms.has(phrase) { return (diet, size) }
+    if diets_by_wording.get(names.Key(phrase)) is some(diet) { return (diet, size) }
   }
 
   none

@@ -87,6 +87,7 @@ test "prose that promises nothing isn't taken for a label" {
       "Non-vegetarian thali",
       "Not suitable for vegans",
       "Henry V pie",
+      "We've made a non-GF tart",
       "",
     )
   ) == []
