@@ -408,3 +408,8 @@ test "a short form counts among any other words" (before: List<u8>, after: List<
     expect promised("{opening}{short_form.upper_ascii()}{ending}").has(diet)
   }
 }
+
+test "a promise isn't hidden by an en dash or a footnote's mark" {
+  expect quoted("Tree nut–free") == "tree nut free"
+  expect quoted(each("No dairy or nuts²", "No dairy* or nuts")) == "no dairy, no nuts"
+}
