@@ -1,4 +1,5 @@
 import sim
+import unicode
 
 fn diets_in(text: Str) -> List<Diet?> { read_labels(text).map(label => label.diet) }
 
@@ -412,4 +413,24 @@ test "a short form counts among any other words" (before: List<u8>, after: List<
 test "a promise isn't hidden by an en dash or a footnote's mark" {
   expect quoted("Tree nut–free") == "tree nut free"
   expect quoted(each("No dairy or nuts²", "No dairy* or nuts")) == "no dairy, no nuts"
+}
+
+// Sets the hyphens as dashes and gives the words footnotes, as the numbers choose.
+fn typeset(text: Str, numbers: [u8]) -> Text {
+  var printed = ""
+  for at, word in text.words().list() {
+    number = numbers.get(at) else 0
+    (letters, rest) = unicode.split_prefix_where(word, unicode.is_letter)
+    mark = pick(["", "*", "**", "†", "‡", "¹", "²", "¹⁰"], number)
+    hyphen = pick(["-", "\u{2011}", "\u{2012}", "–", "−"], number)
+    is_whole = not letters.is_empty() and not rest.starts_with("'")
+    printed.add(letters + (if is_whole { mark } else { "" }) + rest.replace("-", hyphen) + " ")
+  }
+
+  printed
+}
+
+test "typesetting takes no promise away" (list: DrawnList, numbers: List<u8>) {
+  found = promised(typeset(list.printed(), numbers))
+  for diet in promised(list.printed()) { expect found.has(diet) }
 }
