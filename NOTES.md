@@ -27,9 +27,10 @@
 - A card is refused if it has no course, a course has no dish, a dish is outside a course, or a course or a dish doesn't have exactly one name.
 - Comments, scripts, templates and elements with the `hidden` attribute aren't read. Style sheets aren't applied, so what they hide is still read.
 - In ordinary text, a wording doesn't count right after "not" or "non", and V or VE counts only if punctuation, "and" or "or" sets it apart from any other words but short forms. So "V and dairy free" promises both diets, and "Henry V and dairy free" only one. GF, DF, NF and VG count anywhere.
+- In ordinary text, a footnote's mark (*, †, ‡ or a raised digit) hides nothing, and an en dash right after a word may be a hyphen. So "Gluten–free" and "No dairy* or nuts²" are checked in full.
 - Two wordings can share a word, so "Oat milk free from nuts" promises both dairy-free and nut-free.
 - Ordinary text is read both whole and a passage at a time, and a promise counts if either reading finds it. A passage ends at the edge of a block, such as a paragraph or a table's cell, or of a marked element, but not at a line break. So a "GF" in a cell of its own counts, and a "not" in the paragraph before cancels nothing.
-- In a list, "and/or" joins items too, and a word with an apostrophe is a single word. Any other punctuation ends the list, as a dash does unless it's beside a joiner.
+- In a list, "and/or" joins items too, and a word with an apostrophe is a single word. Any other punctuation ends the list, as a dash does unless it's beside a joiner or may be a hyphen.
 - An item of a list that both follows "no" and comes before "free" is reported once: "No dairy, egg, gluten free" reads as "No dairy. No egg. Gluten free."
 - A list in a label is checked even if other words run on from it, and those are unknown: "Made without nuts or egg" promises both diets, and "Made without nuts" is unknown as well. A dash is only a space in a label.
 - A contradicted label shows only what contradicts it. Any gaps in its records are shown once that's mended.

@@ -228,8 +228,31 @@ fn promise_of(item: Item?) -> Label? {
 // Finds the promises in ordinary text, as in "Gluten and dairy free brownie (V)", in the order
 // printed. One may be found more than once.
 pub fn find_promises(prose: Str) -> List<Label> {
+  // Both are read, since the dash joins words in "nut–free", but parts them in "with cream–V".
+  printed = names.tidy(prose)
+  plain = without_typesetting(printed)
+  if plain == printed { find_in(printed) } else { find_in(plain) + find_in(printed) }
+}
+
+// Drops the marks of footnotes, and takes a short dash right after a word for a hyphen.
+fn without_typesetting(prose: Str) -> Text {
+  var plain = "", previous: Char = ' '
+  for char in prose.chars {
+    plain.push_char(match char {
+      '*' | '†' | '‡' | '⁰' | '¹' | '²' | '³' | '⁴'..='⁹' => ' '
+      '\u{2012}' | '–' | '−' if previous != ' ' => '-'
+      else => char
+    })
+
+    previous = char
+  }
+
+  plain
+}
+
+fn find_in(prose: Str) -> List<Label> {
   var labels = List<Label>()
-  for stretch in lists.split(names.tidy(prose)) {
+  for stretch in lists.split(prose) {
     if promise_of(stretch.opening) is some(label) { labels.push(label) }
     labels.append(find_phrases(stretch.text))
     if promise_of(stretch.closing) is some(label) { labels.push(label) }

@@ -420,7 +420,8 @@ fn typeset(text: Str, numbers: [u8]) -> Text {
   var printed = ""
   for at, word in text.words().list() {
     number = numbers.get(at) else 0
-    (letters, rest) = unicode.split_prefix_where(word, unicode.is_letter)
+    (letters, rest) =
+      unicode.split_prefix_where(word, char => not unicode.is_punctuation_or_symbol(char))
     mark = pick(["", "*", "**", "†", "‡", "¹", "²", "¹⁰"], number)
     hyphen = pick(["-", "\u{2011}", "\u{2012}", "–", "−"], number)
     is_whole = not letters.is_empty() and not rest.starts_with("'")
