@@ -54,3 +54,13 @@ test "what isn't printed isn't read" {
     )
   ) == "a b"
 }
+
+test "text that isn't to be checked ends where a browser ends it" {
+  expect sketch(
+    each(
+      "<table><caption class=no-promise>Key<tr><td>No nuts</table>",
+      "<p class=no-promise>Key<center>No nuts</center>",
+      "<h4 class=no-promise>Key</h3>No nuts",
+    )
+  ) == "no-promise( Key ) No nuts"
+}
