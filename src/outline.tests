@@ -64,3 +64,30 @@ test "text that isn't to be checked ends where a browser ends it" {
     )
   ) == "no-promise( Key ) No nuts"
 }
+
+// From the HTML standard's rules for parsing: the start tags that end an element.
+table Omitted | inside: Str   | tags: Str           | enders: Str {
+  paragraph   | ""            | "p"                 | "address article aside blockquote center dd details dialog dir div dl dt fieldset figcaption figure footer form h1 h2 h3 h4 h5 h6 header hgroup hr li main menu nav ol p pre search section summary table ul"
+  heading     | ""            | "h1 h2 h3 h4 h5 h6" | "h1 h2 h3 h4 h5 h6"
+  item        | "<ul>"        | "li"                | "li"
+  definition  | "<dl>"        | "dt dd"             | "dt dd"
+  ruby        | "<ruby>"      | "rt rp"             | "rt rp"
+  option      | "<select>"    | "option"            | "option optgroup"
+  options     | "<select>"    | "optgroup"          | "optgroup"
+  caption     | "<table>"     | "caption colgroup"  | "caption colgroup thead tbody tfoot tr td th"
+  rows        | "<table>"     | "thead tbody tfoot" | "caption colgroup thead tbody tfoot"
+  row         | "<table>"     | "tr"                | "caption colgroup thead tbody tfoot tr"
+  cell        | "<table><tr>" | "td th"             | "caption colgroup thead tbody tfoot tr td th"
+}
+
+test "leaving out an end tag that a browser would add changes nothing" {
+  omitted = each(Omitted.all)
+  for tag in omitted.tags.words() {
+    for ender in omitted.enders.words() {
+      for attribute in ["class=no-promise", "hidden"] {
+        (first, second) = ("{omitted.inside}<{tag} {attribute}>a", "<{ender} class=label>b")
+        expect sketch(first + second) == sketch("{first}</{tag}>{second}")
+      }
+    }
+  }
+}
