@@ -30,20 +30,27 @@ const inline_tags = [
 ]
 
 const paragraph_enders = [
-  "address", "article", "aside", "blockquote", "dd", "details", "div", "dl", "dt", "fieldset",
-  "figure", "footer", "h1", "h2", "h3", "h4", "h5", "h6", "header", "hr", "li", "main", "menu",
-  "nav", "ol", "p", "pre", "section", "table", "ul",
+  "address", "article", "aside", "blockquote", "center", "dd", "details", "dialog", "dir", "div",
+  "dl", "dt", "fieldset", "figcaption", "figure", "footer", "form", "h1", "h2", "h3", "h4", "h5",
+  "h6", "header", "hgroup", "hr", "li", "main", "menu", "nav", "ol", "p", "pre", "search",
+  "section", "summary", "table", "ul",
 ]
 
-const other_blocks = ["caption", "figcaption", "summary", "td", "th"]
+const other_blocks = ["caption", "td", "th"]
+const headings = ["h1", "h2", "h3", "h4", "h5", "h6"]
+const table_parts = ["caption", "colgroup", "td", "th", "tr", "thead", "tbody", "tfoot"]
 
 // The open elements that a start tag ends, and the containers that it doesn't look outside.
 table siblings(tag: Str) -> ([Str], [Str]) {
   "li"                          => (["li"], ["ul", "ol", "menu"])
   "dt" or "dd"                  => (["dt", "dd"], ["dl"])
-  "td" or "th"                  => (["td", "th"], ["table"])
-  "tr"                          => (["tr"], ["table"])
-  "thead" or "tbody" or "tfoot" => (["thead", "tbody", "tfoot"], ["table"])
+  "rt" or "rp"                  => (["rt", "rp"], ["ruby"])
+  "option"                      => (["option"], ["select"])
+  "optgroup"                    => (["option", "optgroup"], ["select"])
+  "td" or "th"                  => (["caption", "colgroup", "td", "th"], ["table"])
+  "tr"                          => (["caption", "colgroup", "td", "th", "tr"], ["table"])
+  "thead" or "tbody" or "tfoot" => (table_parts, ["table"])
+  "caption" or "colgroup"       => (table_parts, ["table"])
   else                          => ([], [])
 }
 
@@ -55,6 +62,7 @@ pub fn read(source: Str) -> List<Event> {
   for token in HtmlParser.tokens(source) {
     match token.content {
       :start(tag) => outline.start(tag, token.line)
+      :end(name) if headings.has(name) => outline.end(headings, [])
       :end(name) => outline.end([name[..]], [])
       :text(text) => outline.add_text(text)
     }
@@ -78,9 +86,7 @@ fn Outline.separate(edit self, tag: Str) {
 }
 
 fn Outline.start(edit self, tag: Tag, line: Int) {
-  (ended, containers) = siblings(tag.name)
-  if not ended.is_empty() { @end(ended, containers) }
-  if paragraph_enders.has(tag.name) { @end(["p"], ["table"]) }
+  @end_before(tag.name)
   @separate(tag.name)
 
   is_hidden = @is_hidden() or tag.is_hidden or unprinted_tags.has(tag.name)
@@ -89,6 +95,15 @@ fn Outline.start(edit self, tag: Tag, line: Int) {
   @open.push(Element { name: tag.name, marks, is_hidden })
   if tag.name == "img" { @add_text(tag.alt) }
   if void_tags.has(tag.name) { @close_from(@open.size - 1) }
+}
+
+// Closes the elements that a browser would close on meeting this start tag.
+fn Outline.end_before(edit self, tag: Str) {
+  (ended, containers) = siblings(tag)
+  for name in ended { @end([name], containers) }
+  if paragraph_enders.has(tag) { @end(["p"], ["table"]) }
+  is_in_heading = @open.last() is some(element) and headings.has(element.name)
+  if is_in_heading and headings.has(tag) { @end(headings, []) }
 }
 
 // Closes the nearest element with one of these names, unless one of the containers is nearer.
