@@ -137,3 +137,12 @@ test "an icon with no alt is unknown alone in a label, and passed over beside a 
   card = read(course("{soup}<img class=label src=leaf.png>"))
   expect card.courses[0].labels == [Label { printed: "", diet: none }]
 }
+
+test "a promise isn't hidden by the badge, footnote, icon or line beside it" {
+  expect soup_with("<span>Dairy free</span><span>Nut free</span>")
+    == "Starter: Soup [dairy free, nut free]"
+  expect soup_with(each("No <b>nuts</b><sup>1</sup>", "No nuts</br>Hot", "<big>N</big>o nuts"))
+    == "Starter: Soup [no nuts]"
+  expect soup_with(each("With cream <img alt=V>", "With cream<br>V", "With cream<sup>v</sup>"))
+    == "Starter: Soup [v]"
+}
