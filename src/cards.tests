@@ -1,4 +1,5 @@
-import ./drawn_cards { DrawnCard, Promise }
+import ./drawn_cards { DrawnCard, Promise, Wording }
+import ./drawn_records { pick }
 
 const soup = "<p class=dish><b class=dish-name>Soup</b></p>"
 
@@ -145,4 +146,49 @@ test "a promise isn't hidden by the badge, footnote, icon or line beside it" {
     == "Starter: Soup [no nuts]"
   expect soup_with(each("With cream <img alt=V>", "With cream<br>V", "With cream<sup>v</sup>"))
     == "Starter: Soup [v]"
+}
+
+// Elements of every sort: inline, block, unlisted and made up.
+const any_tags = [
+  "span", "b", "sup", "a", "big", "code", "p", "center", "legend", "button", "text", "diet-badge",
+]
+
+// A piece of text, and a number that chooses how markup sets it apart, with no spaces to help.
+fn set_apart(text: Str, number: u8) -> Text {
+  tag = pick(any_tags, number / 4)
+  match number % 4 {
+    0 => "<img alt=\"{text}\">"
+    1 => pick(["<br>", "</br>", "</p>"], number / 4) + text + "<br/>"
+    else => "<{tag}>{text}</{tag}>"
+  }
+}
+
+const neighbours = ["With cream", "warm", "1", "9.50", "Henry", "Vegan", "GF", "no egg"]
+
+test "a promise in an element of its own is found, whatever is beside it" (
+  before: List<(u8, u8)>,
+  after: List<(u8, u8)>,
+  wording: Wording,
+  markup: u8,
+) {
+  sides = [before, after].map(side => {
+    side.map(((word, number)) => set_apart(pick(neighbours, word), number)).join("")
+  })
+
+  text = wording.text.replace("<b>", "").replace("</b>", "").trim_chars(ascii_set("()"))
+  inside = "Served{sides[0]}{set_apart(text, markup)}{sides[1]}Hot"
+  card = read(course("<div class=dish><h3 class=dish-name>Soup</h3>{inside}</div>"))
+  found = card.courses[0].dishes[0].labels.map(label => label.diet)
+  for diet in wording.diets { expect found.has(diet) }
+}
+
+test "markup doesn't part a denial from its wording, or a drop cap from its word" {
+  expect soup_with(
+    each(
+      "<b>Not</b> <i>suitable for vegans</i>",
+      "Not <code>V</code>",
+      "Non<b>-</b><i>vegetarian</i>",
+      "<span>V</span>anilla",
+    )
+  ) == "Starter: Soup []"
 }
