@@ -3,6 +3,7 @@
 import ./diets { Label, Scope }
 import ./names
 import ./outline { Mark }
+import ./prose { Prose }
 
 // Each of these has the labels that are printed directly in it. A diet that's spelled out in
 // ordinary text counts as a label too, since a guest would take it for one.
@@ -59,8 +60,7 @@ fn invalid(line: Int, problem: Str) -> InvalidCard {
 type Part {
   mark: Mark?,  // This is none for the card itself.
   line: Int,
-  text: Text = "",
-  edges: List<Size> = [],  // The places in its text where a block or a marked element cuts it.
+  prose: Prose = Prose(),
   name: Text? = none,
   labels: List<Label> = [],
   dishes: List<Dish> = [],
@@ -84,11 +84,11 @@ pub fn read(source: Str) -> Card {
   var current = Part { mark: none, line: 1 }, around = List<Part>()
   for event in events {
     match event {
-      :text(text) => current.text.add(text)
-      :edge => current.edges.push(current.text.size)
+      :text(text) => current.prose.add(text)
+      :cut(cut) => current.prose.cut(cut)
       :open(mark, line) => {
         if not can_hold(current.mark, mark) { fail misplaced(mark, line, current) }
-        current.edges.push(current.text.size)
+        current.prose.cut(:edge)
         around.push(replace(edit current, Part { mark, line }))
       }
       :close(mark) => {
@@ -116,11 +116,11 @@ fn misplaced(mark: Mark, line: Int, outer: Part) -> InvalidCard {
 // Takes in a part that has just closed.
 fn Part.add(edit self, mark: Mark, take inner: Part) {
   match mark {
-    :label => @labels.append(diets.read_labels(inner.text))
+    :label => @labels.append(diets.read_labels(inner.prose.text))
     :no_promise => {}  // This is for the card's key, or text such as "vegan on request".
     :course_name | :dish_name => {
       if @name is not none { fail invalid(inner.line, "this is a second {mark.class}") }
-      @name = names.tidy(inner.text)
+      @name = names.tidy(inner.prose.text)
       @labels.append(inner.promises())
     }
     :dish => {
@@ -140,25 +140,7 @@ fn Part.add(edit self, mark: Mark, take inner: Part) {
   }
 }
 
-// The text is read both whole and in passages. A wording may run on past an edge, but the words
-// beyond one mustn't hide it, as "with cream" would hide a "GF" in the next paragraph.
-fn Part.promises(self) -> List<Label> {
-  promises = @labels + diets.find_promises(@text)
-  passages = @passages()
-  if passages.size < 2 { return promises }
-  promises + passages.flat_map(passage => diets.find_promises(passage))
-}
-
-// The stretches of text between its edges, except those that are blank.
-fn Part.passages(self) -> List<Text> {
-  var passages = List<Text>(), start = 0
-  for end in @edges + [@text.size] {
-    if not @text[start..end].is_blank() { passages.push(@text[start..end]) }
-    start = end
-  }
-
-  passages
-}
+fn Part.promises(self) -> List<Label> { @labels + @prose.promises() }
 
 fn Part.required_name(self, mark: Mark) -> Text {
   if @name is some(name) and not name.is_empty() { return name }

@@ -148,10 +148,14 @@ fn read_words(text: Str, ignores_dashes: Bool) -> List<Word> {
   words
 }
 
+pub fn is_word_char(char: Char) -> Bool {
+  not char.is_space() and not unicode.is_punctuation_or_symbol(char)
+}
+
 fn word_spans(text: Str) -> List<(Int, Int)> {
   var spans = List<(Int, Int)>(), start = 0
   for (at, char) in unicode.char_indices(text) {
-    if not char.is_space() and not unicode.is_punctuation_or_symbol(char) { continue }
+    if is_word_char(char) { continue }
     if start < at { spans.push((start, at)) }
     start = at + char.utf8_size()
   }

@@ -1,6 +1,7 @@
 // Reduces a card's HTML to its visible text, and where each marked element opens and closes.
 // html.parser doesn't pair tags up, so the end tags that HTML lets a card leave out are added here.
 import ./html_parser { HtmlParser, Tag }
+import ./prose { Cut }
 
 // The classes that mean something. An element with several opens them in this order.
 pub table Mark | class: Str {
@@ -12,9 +13,8 @@ pub table Mark | class: Str {
   no_promise   | "no-promise"
 }
 
-// Every `open` has its `close`, and they nest properly. An `edge` is where a block, such as a
-// paragraph or a table's cell, begins or ends.
-pub type Event = open(Mark, line: Int) | close(Mark) | text(Text) | edge
+// Every `open` has its `close`, and they nest properly.
+pub type Event = open(Mark, line: Int) | close(Mark) | text(Text) | cut(Cut)
 
 const void_tags = [
   "area", "base", "br", "col", "embed", "hr", "img", "input", "link", "meta", "source", "track",
@@ -25,7 +25,8 @@ const unprinted_tags = ["script", "style", "template"]
 
 // These can be in the middle of a word, and any other tag separates words.
 const inline_tags = [
-  "a", "abbr", "b", "cite", "em", "font", "i", "mark", "small", "span", "strong", "sub", "sup", "u",
+  "a", "abbr", "b", "bdi", "bdo", "big", "cite", "code", "data", "dfn", "em", "font", "i", "ins",
+  "kbd", "mark", "nobr", "samp", "small", "span", "strong", "sub", "sup", "time", "tt", "u", "var",
   "wbr",
 ]
 
@@ -36,7 +37,7 @@ const paragraph_enders = [
   "section", "summary", "table", "ul",
 ]
 
-const other_blocks = ["caption", "td", "th"]
+const other_blocks = ["caption", "legend", "td", "th", "title"]
 const headings = ["h1", "h2", "h3", "h4", "h5", "h6"]
 const table_parts = ["caption", "colgroup", "td", "th", "tr", "thead", "tbody", "tfoot"]
 
@@ -62,8 +63,7 @@ pub fn read(source: Str) -> List<Event> {
   for token in HtmlParser.tokens(source) {
     match token.content {
       :start(tag) => outline.start(tag, token.line)
-      :end(name) if headings.has(name) => outline.end(headings, [])
-      :end(name) => outline.end([name[..]], [])
+      :end(name) => outline.end_tag(name)
       :text(text) => outline.add_text(text)
     }
   }
@@ -80,9 +80,10 @@ fn Outline.add_text(edit self, text: Str) {
 
 // Adds whatever an element with this tag puts between its own text and the text beside it.
 fn Outline.separate(edit self, tag: Str) {
-  if @is_hidden() or inline_tags.has(tag) { return }
-  @add_text(" ")
-  if paragraph_enders.has(tag) or other_blocks.has(tag) { @events.push(:edge) }
+  if @is_hidden() { return }
+  if not inline_tags.has(tag) { @add_text(" ") }
+  is_block = paragraph_enders.has(tag) or other_blocks.has(tag)
+  @events.push(:cut(if is_block { :edge } else { :seam }))
 }
 
 fn Outline.start(edit self, tag: Tag, line: Int) {
@@ -95,6 +96,13 @@ fn Outline.start(edit self, tag: Tag, line: Int) {
   @open.push(Element { name: tag.name, marks, is_hidden })
   if tag.name == "img" { @add_text(tag.alt) }
   if void_tags.has(tag.name) { @close_from(@open.size - 1) }
+}
+
+fn Outline.end_tag(edit self, tag: Str) {
+  if headings.has(tag) { @end(headings, []) } else { @end([tag], []) }
+
+  // These two break the line even if they have nothing to close.
+  if tag == "br" or tag == "p" { @separate(tag) }
 }
 
 // Closes the elements that a browser would close on meeting this start tag.

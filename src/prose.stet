@@ -1,0 +1,75 @@
+// Ordinary text, and the places where markup cuts it. Without the style sheet, nobody can tell
+// which of those a guest sees as a break. So the text is read in several ways, and a promise counts
+// if any of them finds it.
+import unicode
+import ./diets { Label }
+import ./lists
+import ./names
+
+// An `edge` is where a block, such as a paragraph or a table's cell, or a marked element begins or
+// ends. A `seam` is any other tag, which may even be in the middle of a word.
+pub type Cut = edge | seam
+
+pub type Prose { pub readonly text: Text, cuts: List<(Size, Cut)> }
+
+pub fn Prose.new() -> Prose { Prose { text: "", cuts: [] } }
+
+pub fn Prose.add(edit self, text: Str) { @text.add(text) }
+
+pub fn Prose.cut(edit self, cut: Cut) { @cuts.push((@text.size, cut)) }
+
+// A wording may run on past a cut, but the words beyond one mustn't hide it.
+pub fn Prose.promises(self) -> List<Label> {
+  var readings: List<Text> = [@text]
+  for pieces in @passages() {
+    readings.append([pieces.join(""), with_words_parted(pieces)] + runs(pieces))
+  }
+
+  Set.of(readings.map(names.tidy)).keys().flat_map(diets.find_promises)
+}
+
+// The stretches of text between edges, each in the pieces that its seams make.
+fn Prose.passages(self) -> List<List<Text>> {
+  var passages = List<List<Text>>(), pieces = List<Text>(), start = 0
+  for (end, cut) in @cuts + [(@text.size, :edge)] {
+    pieces.push(@text[start..end])
+    start = end
+    if cut == :edge { passages.push(replace(edit pieces, [])) }
+  }
+
+  passages
+}
+
+// Takes each seam inside a word for a space, as in "No <b>nuts</b><sup>1</sup>".
+fn with_words_parted(pieces: [Text]) -> Text {
+  var text = "", is_in_word = false
+  for piece in pieces {
+    chars = piece.char_list()
+    first = chars.first() else continue
+    if is_in_word and lists.is_word_char(first) { text.push(' ') }
+    text.add(piece)
+    is_in_word = lists.is_word_char(chars[chars.size - 1])
+  }
+
+  text
+}
+
+// Takes each seam for a full stop, as in "With cream<br>V", except after a denial or a drop cap.
+fn runs(pieces: [Text]) -> List<Text> {
+  var runs = List<Text>(), run = "", is_denied = false
+  for at, piece in pieces {
+    run.add(piece)
+    if Text(names.key(piece)).words().last() is some(word) { is_denied = lists.is_denial(word) }
+    goes_on = pieces.get(at + 1) is some(next) and (is_denied or is_drop_cap(piece, next))
+    if not goes_on { runs.push(replace(edit run, "")) }
+  }
+
+  runs
+}
+
+fn is_drop_cap(piece: Str, next: Str) -> Bool {
+  piece.char_list() is [initial]
+    and unicode.is_upper(initial)
+    and next.char_list() is [second, ..]
+    and unicode.is_lower(second)
+}
