@@ -343,3 +343,22 @@ test "a label's first item is traced like any other promise" with scenarios {
       """)
   })
 }
+
+test "a dish isn't taken for another because part of its name is marked" with scenarios {
+  with_tool(() => {
+    write_file(
+      "recipes.toml",
+      """
+        recipe = [
+          \{ name = "Soup", ingredients = ["leeks"] },
+          \{ name = "Vegan soup", ingredients = ["leeks", "oil"] },
+        ]
+        """,
+    )
+    card = soup_card("No nuts").replace("Soup", "<i class=label>Vegan</i> soup")
+    write_file("card.html", card)
+    expect run_command("{with_records} card.html") == refused(
+      "card.html: line 2: this dish could be Soup or Vegan soup, since part of its name is marked"
+    )
+  })
+}
