@@ -362,3 +362,41 @@ test "a dish isn't taken for another because part of its name is marked" with sc
     )
   })
 }
+
+type NameWord = plain | label | no_promise
+
+// Each of `recipes` is made from a number, whose bits say which of the words its name has.
+test "a dish gets a recipe just when no other one fits its printed name" (
+  marks: [NameWord; 4],
+  recipes: List<u8>,
+) with scenarios {
+  words = ["Vegan", "DF", "leek", "soup"]
+  var printed = List<Text>(), required = 0
+  for at, mark in marks {
+    printed.push(match mark {
+      :plain => words[at]
+      :label => "<i class=label>{words[at]}</i>"
+      :no_promise => "<i class=no-promise>{words[at]}</i>"
+    })
+
+    if mark == :plain { required |= 1 << at }
+  }
+
+  var entries = List<Text>(), fitting = List<Text>()
+  for bits in Set.of(recipes.map(number => 1 + Int(number) % 15)) {
+    name = [0, 1, 2, 3].filter(at => ((bits >> at) & 1) == 1).map(at => words[at]).join(" ")
+    entries.push("[[recipe]]\nname = '{name}'\ningredients = ['blend']\n")
+    if (bits & required) == required { fitting.push(name) }
+  }
+
+  with_tool(() => {
+    write_file("recipes.toml", entries.join(""))
+    write_file("card.html", soup_card("No nuts").replace("Soup", printed.join(" ")))
+    run = run_command("{with_records} card.html")
+    match fitting {
+      [] => expect not run.stdout.contains(" > blend") and run.exit_code != 0
+      [name] => expect run.stdout.contains("\n    {name} > blend\n")
+      else => expect run.exit_code == 2 and run.stderr.contains("this dish could be")
+    }
+  })
+}
