@@ -21,6 +21,7 @@
 - A substitute's own substitutes count too.
 - Names match whatever their case, spacing, hyphens and curly quotes, and "&" matches "and". Accents, plurals and other words count, and a near match is never guessed.
 - A printed dish matches only a recipe, so one that's bought in needs a recipe with that one ingredient. An ingredient matches a recipe's `name`, and not its `printed_as`.
+- A `label` or a `no-promise` inside a dish's name is taken for part of the name if that's what matches a recipe. If one recipe matches with it and another without, the card is refused. Only the first ten in a name are tried.
 - A supplier's warning outweighs a `free_from` for the same substance, even in the same record.
 - A recipe with no ingredients is unknown.
 - Records are refused if they have a field or a substance that isn't known, a name that stands for two recipes or for a recipe and a product, substitutes for something that isn't in the recipe, or a recipe that's made from itself. Substitutes may stand in for each other.

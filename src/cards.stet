@@ -1,6 +1,7 @@
 // Reads a menu card's courses, dishes and labels. Markup that leaves it unclear what belongs to
 // which dish is refused, since a dish or a label that was skipped would go unchecked.
 import ./diets { Label, Scope }
+import ./kitchen { Kitchen }
 import ./names
 import ./outline { Mark }
 import ./prose { Prose }
@@ -61,6 +62,7 @@ type Part {
   mark: Mark?,  // This is none for the card itself.
   line: Int,
   prose: Prose = Prose(),
+  asides: List<(Size, Text)> = [],  // The words of its labels and no-promises, and their places.
   name: Text? = none,
   labels: List<Label> = [],
   dishes: List<Dish> = [],
@@ -76,7 +78,8 @@ table can_hold(outer: Mark?, inner: Mark) -> Bool {
   _             | _                     => false
 }
 
-pub fn read(source: Str) -> Card {
+// The kitchen is only needed to tell whether marked words are part of a dish's name.
+pub fn read(source: Str, kitchen: Kitchen) -> Card {
   events = outline.read(source) catch e {
     fail InvalidCard { message: "not valid HTML: {e.message}" }
   }
@@ -93,7 +96,7 @@ pub fn read(source: Str) -> Card {
       }
       :close(mark) => {
         inner = replace(edit current, around.pop() else panic("an outline closes what it opened"))
-        current.add(mark, inner)
+        current.add(mark, inner, kitchen)
       }
     }
   }
@@ -114,13 +117,19 @@ fn misplaced(mark: Mark, line: Int, outer: Part) -> InvalidCard {
 }
 
 // Takes in a part that has just closed.
-fn Part.add(edit self, mark: Mark, take inner: Part) {
+fn Part.add(edit self, mark: Mark, take inner: Part, kitchen: Kitchen) {
+  if mark is :label | :no_promise { @asides.push((@prose.text.size, inner.prose.text)) }
   match mark {
     :label => @labels.append(diets.read_labels(inner.prose.text))
     :no_promise => {}  // This is for the card's key, or text such as "vegan on request".
     :course_name | :dish_name => {
       if @name is not none { fail invalid(inner.line, "this is a second {mark.class}") }
-      @name = names.tidy(inner.prose.text)
+      @name = if mark == :dish_name {
+        inner.dish_name(kitchen)
+      } else {
+        names.tidy(inner.prose.text)
+      }
+
       @labels.append(inner.promises())
     }
     :dish => {
@@ -141,6 +150,35 @@ fn Part.add(edit self, mark: Mark, take inner: Part) {
 }
 
 fn Part.promises(self) -> List<Label> { @labels + @prose.promises() }
+
+// A guest may or may not take marked words for part of a name, as in "<label>Vegan</label> curry".
+// So this is whichever name has a recipe, and it's never a guess between two.
+fn Part.dish_name(self, kitchen: Kitchen) -> Text {
+  possible = @possible_names()
+  fitting = possible.filter_map(name => (name, try kitchen.recipe_for(name)))
+  (name, recipe) = fitting.first() else return possible[0]
+  if fitting.first_where(((_, each)) => each != recipe) is some((_, other)) {
+    either = "{kitchen.spelling(recipe)} or {kitchen.spelling(other)}"
+    fail invalid(@line, "this dish could be {either}, since part of its name is marked")
+  }
+
+  name
+}
+
+// Each aside doubles the work, so any after these are always left out of the name.
+const max_asides_in_name = 10
+
+// The text with every choice of its asides. The first has none of them.
+fn Part.possible_names(self) -> List<Text> {
+  var beginnings: List<Text> = [""], start = 0
+  for (at, aside) in @asides.first_items(max_asides_in_name) {
+    without = beginnings.map(beginning => beginning + @prose.text[start..at])
+    beginnings = without + without.map(beginning => beginning + aside)
+    start = at
+  }
+
+  beginnings.map(beginning => names.tidy(beginning + @prose.text[start..]))
+}
 
 fn Part.required_name(self, mark: Mark) -> Text {
   if @name is some(name) and not name.is_empty() { return name }

@@ -8,7 +8,7 @@ fn course(inside: Str) -> Text {
 }
 
 fn summary(source: Str) -> Text {
-  card = read(source) catch e { return e.message }
+  card = read(source, Kitchen {}) catch e { return e.message }
   lines = card.courses.flat_map(each => each.dishes.map(dish => {
     printed = card.promises_for(each, dish).map(label => label.printed)
     "{each.name}: {dish.name} [{printed.join(", ")}]"
@@ -57,7 +57,7 @@ test "a promise in ordinary text counts as a label, unless it's marked as no pro
 }
 
 test "courses and dishes know their lines" {
-  starter = read(sample).courses[0]
+  starter = read(sample, Kitchen {}).courses[0]
   expect starter.line == 2 and starter.dishes.map(dish => dish.line) == [3, 8]
 }
 
@@ -99,7 +99,7 @@ fn promise_of(label: Label) -> Promise {
 }
 
 test "each dish gets what it, its course and its card promise, and no more" (drawn: DrawnCard) {
-  card = read(drawn.html())
+  card = read(drawn.html(), Kitchen {})
   expect card.courses.size == drawn.courses.size
   for at, drawn_course in drawn.courses {
     course_read = card.courses[at]
@@ -135,7 +135,7 @@ test "a wording can still run on past a line break, a block or a marked element"
 
 test "an icon with no alt is unknown alone in a label, and passed over beside a wording" {
   expect soup_with("<span class=label><img src=leaf.png> V</span>") == "Starter: Soup [V]"
-  card = read(course("{soup}<img class=label src=leaf.png>"))
+  card = read(course("{soup}<img class=label src=leaf.png>"), Kitchen {})
   expect card.courses[0].labels == [Label { printed: "", diet: none }]
 }
 
@@ -177,7 +177,7 @@ test "a promise in an element of its own is found, whatever is beside it" (
 
   text = wording.text.replace("<b>", "").replace("</b>", "").trim_chars(ascii_set("()"))
   inside = "Served{sides[0]}{set_apart(text, markup)}{sides[1]}Hot"
-  card = read(course("<div class=dish><h3 class=dish-name>Soup</h3>{inside}</div>"))
+  card = read(course("<div class=dish><h3 class=dish-name>Soup</h3>{inside}</div>"), Kitchen {})
   found = card.courses[0].dishes[0].labels.map(label => label.diet)
   for diet in wording.diets { expect found.has(diet) }
 }

@@ -62,18 +62,19 @@ fn read_kitchen(options: Options) -> Kitchen {
   kitchen
 }
 
-fn read_card(file: cli.File) -> Card {
+fn read_card(file: cli.File, kitchen: Kitchen) -> Card {
   source = read_text(file)
-  cards.read(source) catch e { fail bad_file(file, e.message) }
+  cards.read(source, kitchen) catch e { fail bad_file(file, e.message) }
 }
 
-fn read_cards(files: [cli.File]) -> List<(cli.File, Card)> {
+fn read_cards(files: [cli.File], kitchen: Kitchen) -> List<(cli.File, Card)> {
   claim if succeeds {
-    result.size == files.size
-      and every at, (file, card) in result { file == files[at] and read_card(file) returned card }
+    result.size == files.size and every at, (file, card) in result {
+      file == files[at] and read_card(file, kitchen) returned card
+    }
   }
 
-  files.map(file => (file, read_card(file)))
+  files.map(file => (file, read_card(file, kitchen)))
 }
 
 fn read_request(text: Str) -> Request {
@@ -104,7 +105,7 @@ fn run(options: Options) -> Exit {
   claim before report_on(kitchen, menu_cards, requests) {
     read_requests(options.diets) returned requests
       and (last read_kitchen(options) returned found and identical(found, kitchen))
-      and read_cards(options.cards) returned menu_cards
+      and read_cards(options.cards, kitchen) returned menu_cards
   }
 
   claim if succeeds { last report_on returned exit and exit == result }
@@ -112,7 +113,7 @@ fn run(options: Options) -> Exit {
   // Every file is read first, so that a bad one can't leave half a report that looks whole.
   requests = read_requests(options.diets)
   kitchen = read_kitchen(options)
-  menu_cards = read_cards(options.cards)
+  menu_cards = read_cards(options.cards, kitchen)
   report_on(kitchen, menu_cards, requests)
 }
 
