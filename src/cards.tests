@@ -130,7 +130,8 @@ test "nor is it hidden by the text on the other side of a marked element" {
 test "a wording can still run on past a line break, a block or a marked element" {
   expect soup_with("Not<br>suitable for vegans") == "Starter: Soup []"
   expect soup_with("<p>No<p>nuts") == "Starter: Soup [no nuts]"
-  expect soup_with("No egg<sup class=label>V</sup> or nuts") == "Starter: Soup [V, no egg, no nuts]"
+  expect soup_with("No egg<sup class=label>V</sup> or nuts{each("", "<sup>1</sup>")}")
+    == "Starter: Soup [V, no egg, no nuts]"
 }
 
 test "an icon with no alt is unknown alone in a label, and passed over beside a wording" {

@@ -20,8 +20,9 @@ pub fn Prose.cut(edit self, cut: Cut) { @cuts.push((@text.size, cut)) }
 
 // A wording may run on past a cut, but the words beyond one mustn't hide it.
 pub fn Prose.promises(self) -> List<Label> {
-  var readings: List<Text> = [@text]
-  for pieces in @passages() {
+  passages = @passages()
+  var readings: List<Text> = [@text, with_words_parted(passages.flat_map(pieces => pieces))]
+  for pieces in passages {
     readings.append([pieces.join(""), with_words_parted(pieces)] + runs(pieces))
   }
 
@@ -40,7 +41,7 @@ fn Prose.passages(self) -> List<List<Text>> {
   passages
 }
 
-// Takes each seam inside a word for a space, as in "No <b>nuts</b><sup>1</sup>".
+// Takes each cut inside a word for a space, as in "No <b>nuts</b><sup>1</sup>".
 fn with_words_parted(pieces: [Text]) -> Text {
   var text = "", is_in_word = false
   for piece in pieces {
