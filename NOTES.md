@@ -1,8 +1,11 @@
 # Notes
 
 ## Open questions
-- **Should a list in ordinary text go on past a colon, or an item of several words?** By the owner's rule it doesn't, so "Free from: dairy, nuts" and "No added sugar or nuts" promise nothing there, and can get the all-clear. In a label they're unknown.
-- **Should an icon with no `alt` make its label unknown, even beside a known wording?** It may be a decoration, so today it's passed over, and `<span class=label><img src=halal.png> V</span>` can get the all-clear. Alone in a label, it's unknown.
+- **Should a list in ordinary text go on past a colon, or an item of several words?** By the owner's rule it doesn't, so "Free from: dairy, nuts" and "No added sugar or nuts" promise nothing there, and can get the all-clear. In a label they're unknown. Nor are the nuts checked in "No dairy nor nuts", or in "Free from" above the bullet points "dairy" and "nuts".
+- **Should an icon with no `alt` make its label unknown, even beside a known wording?** It may be a decoration, so today it's passed over, and `<span class=label><img src=halal.png> V</span>` can get the all-clear. Alone in a label, it's unknown. The alternative is to have a decoration say `alt=""`, and to call any other such icon unknown.
+- **Should more wordings be known?** "Does not contain nuts", "Free of nuts", "Gluten - free", "Gluten—free", "Ⓥ" and the V of "With cream V" promise nothing in ordinary text, and can get the all-clear. So can "Nut free" on the line after "Spicy or not", or after a "Not" that's struck out. Taking these for promises would raise more false alarms, as for "pine nuts - free-range egg".
+- **Should a card that's cut short be refused?** Today what's there is audited, as a browser would show it, and it can get the all-clear. Refusing a card whose last course isn't closed would catch most such files, but also some sloppy ones that are whole.
+- **Should an unknown label also be searched as ordinary text is?** The labels "No nuts*" and "V GF", and one that holds two icons, are just unknown today. They never get the all-clear, but the chef isn't shown what contradicts them.
 
 ## Rules that must always hold
 1. A label is confirmed only if every ingredient and every permitted substitute supports it, however deeply it's nested.
@@ -24,9 +27,9 @@
 - A `label` or a `no-promise` inside a dish's name is taken for part of the name if that's what matches a recipe. If one recipe matches with it and another without, the card is refused. Only the first ten in a name are tried.
 - A supplier's warning outweighs a `free_from` for the same substance, even in the same record.
 - A recipe with no ingredients is unknown.
-- Records are refused if they have a field or a substance that isn't known, a name that stands for two recipes or for a recipe and a product, substitutes for something that isn't in the recipe, or a recipe that's made from itself. Substitutes may stand in for each other.
+- Records are refused if they have a field or a substance that isn't known, a name that stands for two recipes, a recipe with a product's name (`printed_as` may have one), substitutes for something that isn't in the recipe, or a recipe that's made from itself. Substitutes may stand in for each other.
 - A card is refused if it has no course, a course has no dish, a dish is outside a course, or a course or a dish doesn't have exactly one name.
-- Comments, scripts, templates and elements with the `hidden` attribute aren't read. Style sheets aren't applied, so what they hide is still read.
+- Comments, scripts, templates and elements with the `hidden` attribute aren't read. Style sheets aren't applied, so what they hide is still read, and what they add isn't. A comment ends only at `-->`, as html.parser has it.
 - In ordinary text, a wording doesn't count right after "not" or "non", and V or VE counts only if punctuation, "and" or "or" sets it apart from any other words but short forms. So "V and dairy free" promises both diets, and "Henry V and dairy free" only one. GF, DF, NF and VG count anywhere.
 - In ordinary text, a footnote's mark (*, †, ‡ or a raised digit) hides nothing, and an en dash right after a word may be a hyphen. So "Gluten–free" and "No dairy* or nuts²" are checked in full.
 - Two wordings can share a word, so "Oat milk free from nuts" promises both dairy-free and nut-free.

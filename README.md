@@ -51,7 +51,9 @@ All of them are UTF-8, and example/ has one of each.
 | `label` | One or more promises, such as `No nuts` or `V, GF`, or an icon with those as its `alt`. It covers the dish it's in, or else the whole course, or else the whole card. |
 | `no-promise` | Text that mustn't be checked, such as the card's key or "vegan on request". |
 
-A known wording in ordinary text, as in "Gluten-free brownie", is checked just as a label is. **Unknown wording is noticed only in a marked `label`.** There, "halal" or "wheat-free" is reported as unknown. In ordinary text it's passed over, and the card can still get the all-clear. An icon is read only by its `alt`, so give one to each icon that promises something.
+A `label` or a `no-promise` inside a dish's name may or may not be part of that name. If `<i class="label">Vegan</i> curry` could be either of the recipes "Curry" and "Vegan curry", the card is refused. Then move the label out of the name, or leave the word unmarked.
+
+A known wording in ordinary text, as in "Gluten-free brownie" or "GF brownie", is checked just as a label is. V and VE have to stand apart from other words there, as in "Brownie (V)". **Unknown wording is noticed only in a marked `label`.** There, "halal" or "wheat-free" is reported as unknown. In ordinary text it's passed over, and the card can still get the all-clear. An icon is read only by its `alt`, so give one to each icon that promises something.
 
 The diets are vegan (VG, VE), vegetarian (V), pescatarian, dairy-free (DF), gluten-free (GF), nut-free (NF), and alcohol-, celery-, egg-, fish-, lupin-, mustard-, peanut-, sesame-, shellfish-, soy-, sulphite- and tree-nut-free. "No nuts", "contains no nuts", "without nuts" and "free from nuts" all mean nut-free, and so on for the others.
 
@@ -117,8 +119,8 @@ These hold for any cards and records, once they've been read and the dishes matc
 - These proofs leave out which marks are joiners and separators, which differences of spelling are ignored, and taking each label from the HTML to its dish, course or card. Those are only tested.
 
 ## What's only tested
-- Reading the HTML and TOML, and matching names. Generated files check that each warning, substitute and label gets through, that a label covers the right dishes, that a dish gets its own recipe and never a near match, and that ambiguous or circular recipes are refused.
-- Which diet each wording stands for, and finding promises in ordinary text.
+- Reading the HTML and TOML, and matching names. Generated files check that each warning, substitute and label gets through, that a label covers the right dishes, that a dish gets its own recipe and never a near match, even if part of its name is marked, and that ambiguous or circular recipes are refused.
+- Which diet each wording stands for, and finding promises in ordinary text. Generated text checks that the words, typesetting and elements around a promise don't hide it.
 - That a list gets the same verdicts as its promises printed one by one, that it hides no other promise, and that no single word of a label is passed over. These are tried on generated lists and jumbles, and the last also on every label of two to four words from a small set.
 - The list of what each diet rules out.
 - That each ingredient's first chain is a shortest one, and that every line of a recipe which brings a warning in is on one of the chains.
