@@ -400,3 +400,20 @@ test "a dish gets a recipe just when no other one fits its printed name" (
     }
   })
 }
+
+test "a colon after \"free from\" doesn't hide the list" with scenarios {
+  with_tool(() => {
+    audited = audit_brownie("<b>Free from:</b> dairy, nuts")
+    expect audited == needs_attention("""
+      Labels: 1 contradicted, 0 unknown, 1 confirmed
+
+      Contradicted labels
+        Dessert: Brownie (line 3): "free from nuts" (nut-free)
+          Brownie > praline > almonds
+            Acme says it contains tree nuts
+
+      Confirmed labels
+        Dessert: Brownie (line 3): "free from dairy" (dairy-free)
+      """)
+  })
+}
