@@ -435,3 +435,29 @@ test "typesetting takes no promise away" (list: DrawnList, numbers: List<u8>) {
   found = promised(typeset(list.printed(), numbers))
   for diet in promised(list.printed()) { expect found.has(diet) }
 }
+
+// The list with a colon after the wording that leads it, if one does.
+fn DrawnList.with_colon(self, colon: Str) -> Text {
+  if @frame.before.is_empty() { return @printed() }
+  @frame.before.trim() + colon + @printed().trim_prefix(@frame.before)
+}
+
+test "a colon after any wording that leads a list is just a space" (list: DrawnList) {
+  (before, colon) = (each("", "Our tart: ", "Not "), each(": ", ":", " : "))
+  (marked, spaced) = ("{before}{list.with_colon(colon)}", "{before}{list.printed()}")
+  expect quoted(marked) == quoted(spaced)
+  expect read_labels(marked) == read_labels(spaced)
+}
+
+test "any other colon still parts its words" {
+  text = each("Nuts: free", "Free: from nuts", "Piano: nuts", "Free from, : nuts", "No:: nuts")
+  expect quoted(text) == "" and diets_in(text).all(diet => diet is none)
+  expect quoted("No dairy: nuts") == "no dairy"
+  expect quoted("Not: vegan") == "vegan"
+}
+
+test "a short form still stands apart after a colon" {
+  frame = each(Frame.all.filter(frame => not frame.before.is_empty()))
+  expect quoted("{frame.before.trim()}: V{each(", ", " ")}DF") == "v, df"
+  expect promised("{frame.before.trim()}: VE. Without: nuts").has(:vegan)
+}
