@@ -119,11 +119,11 @@ const separators = [";", "/", "+", "|", "·", "•", "(", ")", "[", "]", ".", "&
 // always at least one, since a label with no words may be an icon that promises something.
 pub fn read_labels(text: Str) -> List<Label> {
   claim result.size > 0 and every label in result { is_as_worded(label) }
-  claim every stretch in lists.split(names.tidy(text), ignores_dashes: true) {
+  claim every stretch in label_stretches(text) {
     every piece in read_pieces(stretch.text) { accounts_for(result, stretch, piece) }
   }
 
-  stretches = lists.split(names.tidy(text), ignores_dashes: true)
+  stretches = label_stretches(text)
   labels = stretches.flat_map(stretch => read_stretch(stretch))
   prove every stretch in stretches {
     every piece in read_pieces(stretch.text) { accounts_for(labels, stretch, piece) }
@@ -132,6 +132,10 @@ pub fn read_labels(text: Str) -> List<Label> {
   }
 
   labels
+}
+
+fn label_stretches(text: Str) -> List<Stretch> {
+  lists.split(names.tidy(lists.without_lead_colons(text)), ignores_dashes: true)
 }
 
 // The piece isn't passed over. It stays as it is, known or not, unless it's just an item of a list.
@@ -250,7 +254,16 @@ fn without_typesetting(prose: Str) -> Text {
   plain
 }
 
+// A colon after a lead is a space, but it still sets apart the V of "Suitable for: V".
 fn find_in(prose: Str) -> List<Label> {
+  as_printed = find_in_stretches(prose)
+  spaced = lists.without_lead_colons(prose)
+  if spaced == prose { return as_printed }
+  found = find_in_stretches(names.tidy(spaced))
+  if found.all(label => as_printed.has(label)) { as_printed } else { found + as_printed }
+}
+
+fn find_in_stretches(prose: Str) -> List<Label> {
   var labels = List<Label>()
   for stretch in lists.split(prose) {
     if promise_of(stretch.opening) is some(label) { labels.push(label) }

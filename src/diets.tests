@@ -298,7 +298,7 @@ test "no list hides a label that's printed in full" (
 
 test "README.md's ways round a false alarm work, and its limits are as it says" {
   expect quoted("Poached egg{each(";", " with")} gluten-free toast") == "gluten free"
-  unchecked = each("Free from: dairy, nuts", "No added sugar or nuts")
+  unchecked = "No added sugar or nuts"
   expect quoted(unchecked) == "" and diets_in(unchecked).has(none)
 }
 

@@ -95,16 +95,43 @@ fn read_items(text: Str, words: [Word], first: Int, end: Int) -> List<Item> {
 
 const leads = ["contains no", "free from", "suitable for", "no", "without"]
 
+const max_lead_words = 2
+
 // Where the lead that's right before this word begins, unless there's none or it's denied.
 fn lead_before(words: [Word], at: Int) -> Int? {
-  for start in max(at - 2, 0)..at {
-    is_unbroken = words[start + 1..=at].all(word => word.link == :space)
-    if is_unbroken and leads.has(words[start..at].map(word => word.key).join(" ")) {
-      return if is_denied(words, start) { none } else { start }
-    }
+  start = try lead_at_end(words[..at])
+  if words[at].link == :space and not is_denied(words, start) { start } else { none }
+}
+
+// Where the longest lead that these words end with begins.
+fn lead_at_end(words: [Word]) -> Int? {
+  for start in max(words.size - max_lead_words, 0)..words.size {
+    is_unbroken = words[start + 1..].all(word => word.link == :space)
+    if is_unbroken and leads.has(words[start..].map(word => word.key).join(" ")) { return start }
   }
 
   none
+}
+
+// Takes each colon that's right after a lead for a space, as in "Free from: dairy, nuts".
+pub fn without_lead_colons(text: Str) -> Text {
+  claim result.size == text.size and every at in 0..text.size {
+    result[at] == text[at] or (text[at] == ':' and result[at] == ' ')
+  }
+
+  var spaced = ""
+  while text[spaced.size..].find(':') is some(size) {
+    before = text[spaced.size..][..size]
+    spaced.add(before)
+    spaced.push(if ends_with_lead(before) { ' ' } else { ':' })
+  }
+
+  spaced + text[spaced.size..]
+}
+
+fn ends_with_lead(text: Str) -> Bool {
+  words = read_words(text, ignores_dashes: true)
+  lead_at_end(words) is not none and marks_in(text[words[words.size - 1].end..]).is_empty()
 }
 
 fn is_denied(words: [Word], at: Int) -> Bool {
