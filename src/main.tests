@@ -417,3 +417,49 @@ test "a colon after \"free from\" doesn't hide the list" with scenarios {
       """)
   })
 }
+
+test "\"does not contain\", \"free of\" and \"nor\" make promises" with scenarios {
+  with_tool(() => {
+    audited = audit_brownie(
+      "Does not contain dairy or nuts. Free of egg. No soy nor gluten. Doesn't contain sesame."
+    )
+    expect audited == needs_attention("""
+      Labels: 3 contradicted, 0 unknown, 3 confirmed
+
+      Contradicted labels
+        Dessert: Brownie (line 3): "does not contain nuts" (nut-free)
+          Brownie > praline > almonds
+            Acme says it contains tree nuts
+        Dessert: Brownie (line 3): "free of egg" (egg-free)
+          Brownie > eggs
+            Acme says it contains eggs
+        Dessert: Brownie (line 3): "no gluten" (gluten-free)
+          Brownie > flour
+            Acme says it contains gluten
+
+      Confirmed labels
+        Dessert: Brownie (line 3): "does not contain dairy" (dairy-free)
+        Dessert: Brownie (line 3): "no soy" (soy-free)
+        Dessert: Brownie (line 3): "doesn't contain sesame" (sesame-free)
+      """)
+  })
+}
+
+test "those wordings are known in a label, and promise nothing after \"not\"" with scenarios {
+  with_tool(() => {
+    audited = audit_brownie("""
+      <span class="label"><img src="leaf.png" alt=""> Suitable for: vegetarians</span> <span class="label">Free of dairy</span>
+      <p>Not suitable for: vegans. Not free of nuts.
+      """)
+    expect audited.exit_code == 0
+    expect audited.stdout == """
+      card.html: all clear
+      Labels: 0 contradicted, 0 unknown, 2 confirmed
+
+      Confirmed labels
+        Dessert: Brownie (line 3): "Suitable for vegetarians" (vegetarian)
+        Dessert: Brownie (line 3): "Free of dairy" (dairy-free)
+
+      """
+  })
+}
