@@ -95,20 +95,28 @@ test "prose that promises nothing isn't taken for a label" {
 }
 
 // The wording that a list's items share.
-table Frame    | before: Str     | after: Str {
-  no           | "No "           | ""
-  contains_no  | "contains no "  | ""
-  without      | "WITHOUT "      | ""
-  free_from    | "Free-from "    | ""
-  suitable_for | "Suitable for " | ""
-  free         | ""              | " Free"
-  hyphen_free  | ""              | "-free"
+table Frame      | before: Str         | after: Str {
+  no             | "No "               | ""
+  contains_no    | "contains no "      | ""
+  without        | "WITHOUT "          | ""
+  free_from      | "Free-from "        | ""
+  free_of        | "Free of "          | ""
+  does_not       | "Does not contain " | ""
+  do_not         | "do NOT contain "   | ""
+  does_not_short | "Doesn’t contain "  | ""
+  do_not_short   | "DON'T contain "    | ""
+  suitable_for   | "Suitable for "     | ""
+  free           | ""                  | " Free"
+  hyphen_free    | ""                  | "-free"
 }
 
 const joiners = [
   ", ", ",", " and ", " AND ", " or ", " & ", "&", "/", " / ", ", and ", ", or ", " and/or ",
   "- and ", "-, ", "-/", "-or-",
 ]
+
+// Unlike the others, "nor" means nothing outside a list.
+const list_joiners = [" nor ", ", NOR ", "- nor "]
 
 const other_words = ["wheat", "MSG", "za'atar", "jalapeños", "E220"]
 
@@ -126,7 +134,7 @@ fn DrawnItem.word(self) -> Text {
 fn DrawnList.printed(self) -> Text {
   var text: Text = @frame.before
   for index, item in @items {
-    if index > 0 { text.add(pick(joiners, item.joiner)) }
+    if index > 0 { text.add(pick(joiners[..] + list_joiners[..], item.joiner)) }
     text.add(item.word())
   }
 
@@ -460,4 +468,26 @@ test "a short form still stands apart after a colon" {
   frame = each(Frame.all.filter(frame => not frame.before.is_empty()))
   expect quoted("{frame.before.trim()}: V{each(", ", " ")}DF") == "v, df"
   expect promised("{frame.before.trim()}: VE. Without: nuts").has(:vegan)
+}
+
+test "each way to say \"free from\" works wherever it does" (
+  items: List<DrawnItem>,
+  before: List<u8>,
+  after: List<u8>,
+) {
+  if items.is_empty() { return }
+  list = DrawnList { frame: :free_from, items }.printed()
+  usual = "{jumble(before)}{sim.one_of([". ", " ‘", ". Not "])}{list} {jumble(after)}"
+  lead = each("Free of", "Does not contain", "do not contain", "Doesn't contain", "don‘t contain")
+  reworded = usual.replace("Free-from", lead)
+  expect Set.of(promised(reworded)) == Set.of(promised(usual))
+  expect diets_in(list.replace("Free-from", lead)) == diets_in(list)
+  expect Request.read(list.replace("Free-from", lead)) == Request.read(list)
+}
+
+test "the newer wordings take no promise from the words around them" {
+  expect quoted("Egg and nut free of course") == "egg free, nut free"
+  expect quoted(each("'Vegan'", "The vegan's choice", "Don't worry: vegan")) == "vegan"
+  expect quoted(each("No egg, nor, nuts", "No egg and nor or nuts")) == "no egg, no nuts"
+  expect quoted("Egg, nor free") == "egg free"
 }
