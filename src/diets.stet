@@ -83,13 +83,8 @@ fn Diet.phrases(self) -> List<Text> {
   var phrases: List<Text> = [@title]
   if @subjects.is_empty() { phrases.push("suitable for {@title}s") }
   for subject in @subjects {
-    phrases.append([
-      "{subject} free",
-      "no {subject}",
-      "contains no {subject}",
-      "free from {subject}",
-      "without {subject}",
-    ])
+    phrases.push("{subject} free")
+    for lead in lists.excluding_leads { phrases.push("{lead} {subject}") }
   }
 
   phrases
@@ -277,16 +272,29 @@ fn find_in_stretches(prose: Str) -> List<Label> {
 // Finds the promises that are printed in full, except right after "not" or "non".
 fn find_phrases(prose: Str) -> List<Label> {
   var labels = List<Label>()
-
-  // A phrase can't cross punctuation, or "pine nuts, free-range egg" would promise "nuts free".
-  for clause in unicode.split_where(prose.replace(" - ", ","), is_punctuation) {
-    words = Text(names.key(clause)).split(' ').map(word => "{word}")
+  for clause in clauses(prose) {
+    words = clause.words().map(word => "{word}")
     for joined in words.split_where(word => word == "and" or word == "or") {
       labels.append(find_among(joined))
     }
   }
 
   labels
+}
+
+// The keys of the text between punctuation. A phrase can't cross any, or "pine nuts, free-range
+// egg" would promise "nuts free".
+fn clauses(prose: Str) -> List<Text> {
+  unicode.split_where(prose.replace(" - ", ","), is_punctuation)
+    .flat_map(part => split_at_apostrophes(Text(names.key(part))))
+}
+
+// An apostrophe is punctuation too, except in a lead such as "don't contain".
+fn split_at_apostrophes(key: Str) -> List<Text> {
+  if not key.has('\'') { return [key] }
+  var marked = key.replace("'", ",")
+  for lead in lists.excluding_leads { marked = marked.replace(lead.replace("'", ","), lead) }
+  marked.split(',').map(clause => "{clause}")
 }
 
 // These only count if they stand apart from other words, unlike in "Henry V" or "we've made".
@@ -313,11 +321,13 @@ fn find_among(words: [Text]) -> List<Label> {
   labels
 }
 
+// Hyphens and apostrophes can be inside a phrase.
 fn is_punctuation(char: Char) -> Bool {
-  unicode.is_punctuation_or_symbol(char) and char is not '-' | '\u{2010}' | '\u{2011}'
+  unicode.is_punctuation_or_symbol(char)
+    and char is not '-' | '\u{2010}' | '\u{2011}' | '\'' | '‘' | '’'
 }
 
-const max_phrase_words = 4  // As in "free from tree nuts".
+const max_phrase_words = 5  // As in "does not contain tree nuts".
 
 // The diet of the longest phrase that these words begin with, and how many words it takes.
 fn phrase_at_start(words: [Text]) -> (Diet, Size)? {

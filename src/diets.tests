@@ -383,10 +383,10 @@ test "a promise isn't hidden by a wording that shares its first word" {
   expect quoted("Oat milk free from nuts") == "milk free, free from nuts"
 }
 
-// "Tree" is left out, since it makes another promise of "nut free".
+// "Tree" is left out, since it makes another promise of "nut free", and "not", which cancels one.
 fn words_of_wordings(numbers: [u8]) -> Text {
   phrases = Diet.all.flat_map(diet => diet.phrases()).join(" ")
-  words = without_repeats(plain_words(phrases)).filter(word => word != "tree")
+  words = without_repeats(plain_words(phrases)).filter(word => word is not "tree" | "not")
   numbers.map(number => words[Int(number) % words.size]).join(" ")
 }
 
@@ -432,7 +432,7 @@ fn typeset(text: Str, numbers: [u8]) -> Text {
       unicode.split_prefix_where(word, char => not unicode.is_punctuation_or_symbol(char))
     mark = pick(["", "*", "**", "†", "‡", "¹", "²", "¹⁰"], number)
     hyphen = pick(["-", "\u{2011}", "\u{2012}", "–", "−"], number)
-    is_whole = not letters.is_empty() and not rest.starts_with("'")
+    is_whole = not letters.is_empty() and not rest.starts_with("'") and not rest.starts_with("’")
     printed.add(letters + (if is_whole { mark } else { "" }) + rest.replace("-", hyphen) + " ")
   }
 

@@ -93,9 +93,15 @@ fn read_items(text: Str, words: [Word], first: Int, end: Int) -> List<Item> {
   items
 }
 
-const leads = ["contains no", "free from", "suitable for", "no", "without"]
+// A lead is a wording that comes before its items. These say that a dish has none of them.
+pub const excluding_leads = [
+  "no", "contains no", "without", "free from", "free of", "does not contain", "do not contain",
+  "doesn't contain", "don't contain",
+]
 
-const max_lead_words = 2
+const max_lead_words = 3
+
+fn is_lead(key: Str) -> Bool { excluding_leads.has(key) or key == "suitable for" }
 
 // Where the lead that's right before this word begins, unless there's none or it's denied.
 fn lead_before(words: [Word], at: Int) -> Int? {
@@ -107,7 +113,7 @@ fn lead_before(words: [Word], at: Int) -> Int? {
 fn lead_at_end(words: [Word]) -> Int? {
   for start in max(words.size - max_lead_words, 0)..words.size {
     is_unbroken = words[start + 1..].all(word => word.link == :space)
-    if is_unbroken and leads.has(words[start..].map(word => word.key).join(" ")) { return start }
+    if is_unbroken and is_lead(words[start..].map(word => word.key).join(" ")) { return start }
   }
 
   none
@@ -145,7 +151,8 @@ pub fn is_denial(key: Str) -> Bool { key == "not" or key == "non" }
 type Word { key: Text, start: Int, end: Int, link: Link }
 type Link = space | joiner | stop
 
-// "And" and "or" count as links and not as words. "Tree nuts" and "za'atar" are one word each.
+// "And" and "or" count as links and not as words, and so does a "nor" that joins two words. "Tree
+// nuts" and "za'atar" are one word each.
 fn read_words(text: Str, ignores_dashes: Bool) -> List<Word> {
   claim every at in 1..result.size {
     if result[at].link == :joiner {
@@ -157,13 +164,19 @@ fn read_words(text: Str, ignores_dashes: Bool) -> List<Word> {
   for (start, end) in word_spans(text) {
     key = Text(names.key(text[start..end]))
     if key.is_empty() or key == "and" or key == "or" { continue }
+    if words is [.., before, last] and last.key == "nor" and is_joiner(text[before.end..start]) {
+      // In "egg, nor free", it's the last item of a list.
+      if last.link != :joiner or key != "free" { _ = words.pop() }
+    }
+
     var link = Link.stop
     if edit words.last() is some(last) {
       gap = text[last.end..start]
       link = read_link(gap, ignores_dashes)
       is_tree_nut = link == :space and last.key == "tree" and (key == "nut" or key == "nuts")
-      if is_tree_nut or gap == "'" or gap == "’" {
-        last.key.add(gap + key)
+      is_apostrophe = gap == "'" or gap == "’" or (gap == "‘" and key == "t")
+      if is_tree_nut or is_apostrophe {
+        last.key.add((if is_apostrophe { "'" } else { " " }) + key)
         last.end = end
         continue
       }
@@ -191,7 +204,7 @@ fn word_spans(text: Str) -> List<(Int, Int)> {
   spans
 }
 
-const joiners = [",", "/", "and", "or", "and/or", ",and", ",or", ",and/or"]
+const joiners = [",", "/", "and", "or", "nor", "and/or", ",and", ",or", ",nor", ",and/or"]
 
 // A key has "and" for "&", and no hyphens or dashes.
 fn marks_in(gap: Str) -> Text { Text(names.key(gap)).replace(" ", "") }
