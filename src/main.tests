@@ -463,3 +463,19 @@ test "those wordings are known in a label, and promise nothing after \"not\"" wi
       """
   })
 }
+
+test "a picture with no alt makes its label unknown, even beside a known wording" with scenarios {
+  with_tool(() => {
+    audited = audit_brownie("<span class=\"label\"><img src=\"halal.png\"> V</span>")
+    expect audited == needs_attention("""
+      Labels: 0 contradicted, 1 unknown, 1 confirmed
+
+      Unknown labels
+        Dessert: Brownie (line 3): ""
+          this wording isn't one that can be checked
+
+      Confirmed labels
+        Dessert: Brownie (line 3): "V" (vegetarian)
+      """)
+  })
+}
