@@ -193,3 +193,46 @@ test "markup doesn't part a denial from its wording, or a drop cap from its word
     )
   ) == "Starter: Soup []"
 }
+
+fn labels_in(inside: Str) -> List<Label> {
+  card = read(course("<div class=dish><h3 class=dish-name>Soup</h3>{inside}</div>"), Kitchen {})
+  card.courses[0].dishes[0].labels
+}
+
+// Pictures that have no words. A guest may read a promise in any that isn't just a decoration.
+table Picture | html: Str                                       | may_promise: Bool {
+  no_alt      | "<img src=halal.png>"                           | true
+  nested      | "<a><picture><IMG title=Halal /></picture></a>" | true
+  drawn       | "<svg> <style>V</style><path/> </svg>"          | true
+  embedded    | "<object data=halal.svg></object>"              | true
+  empty_alt   | "<img src=leaf.png alt=''>"                     | false
+  bare_alt    | "<img alt src=leaf.png>"                        | false
+  hidden      | "<img hidden src=halal.png>"                    | false
+}
+
+test "a label is unknown for just the pictures that may promise something" (
+  before: List<Picture>,
+  after: List<Picture>,
+  wording: Wording,
+) {
+  (opening, ending) =
+    (before.map(each => each.html).join(""), after.map(each => each.html).join(""))
+  pictured = "{opening}{wording.text}{ending}"
+  unread: List<Promise> = if (before + after).any(each => each.may_promise) {
+    [:unknown("")]
+  } else {
+    []
+  }
+
+  expect Set.of(labels_in("<span class=label>{pictured}</span>").map(promise_of))
+    == Set.of(wording.promises() + unread)
+
+  expect labels_in("<span class=label>{opening}</span>") == [Label { printed: "", diet: none }]
+  expect Set.of(labels_in("{pictured}<i class=label>V</i>").map(promise_of))
+    == Set.of(wording.diets.map(diet => Promise.diet(diet)) + [:diet(:vegetarian)])
+}
+
+test "a picture that has words is read by them" {
+  picture = each("<img alt=Vegan>", "<svg><title>Vegan</title><path/></svg>")
+  expect soup_with("<span class=label>{picture}</span>") == "Starter: Soup [Vegan]"
+}
