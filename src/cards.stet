@@ -63,6 +63,7 @@ type Part {
   line: Int,
   prose: Prose = Prose(),
   asides: List<(Size, Text)> = [],  // The words of its labels and no-promises, and their places.
+  has_unread_picture: Bool = false,
   name: Text? = none,
   labels: List<Label> = [],
   dishes: List<Dish> = [],
@@ -89,6 +90,7 @@ pub fn read(source: Str, kitchen: Kitchen) -> Card {
     match event {
       :text(text) => current.prose.add(text)
       :cut(cut) => current.prose.cut(cut)
+      :unread_picture => current.has_unread_picture = true
       :open(mark, line) => {
         if not can_hold(current.mark, mark) { fail misplaced(mark, line, current) }
         current.prose.cut(:edge)
@@ -120,7 +122,7 @@ fn misplaced(mark: Mark, line: Int, outer: Part) -> InvalidCard {
 fn Part.add(edit self, mark: Mark, take inner: Part, kitchen: Kitchen) {
   if mark is :label | :no_promise { @asides.push((@prose.text.size, inner.prose.text)) }
   match mark {
-    :label => @labels.append(diets.read_labels(inner.prose.text))
+    :label => @labels.append(inner.read_as_label())
     :no_promise => {}  // This is for the card's key, or text such as "vegan on request".
     :course_name | :dish_name => {
       if @name is not none { fail invalid(inner.line, "this is a second {mark.class}") }
@@ -147,6 +149,17 @@ fn Part.add(edit self, mark: Mark, take inner: Part, kitchen: Kitchen) {
       })
     }
   }
+}
+
+fn Part.read_as_label(self) -> List<Label> {
+  claim every label in diets.read_labels(@prose.text) { result.has(label) }
+  claim if @has_unread_picture {
+    any label in result { label.diet is none }
+  }
+
+  var labels = diets.read_labels(@prose.text)
+  if @has_unread_picture { labels.push_unique(Label { printed: "", diet: none }) }
+  labels
 }
 
 fn Part.promises(self) -> List<Label> { @labels + @prose.promises() }

@@ -134,8 +134,8 @@ test "a wording can still run on past a line break, a block or a marked element"
     == "Starter: Soup [V, no egg, no nuts]"
 }
 
-test "an icon with no alt is unknown alone in a label, and passed over beside a wording" {
-  expect soup_with("<span class=label><img src=leaf.png> V</span>") == "Starter: Soup [V]"
+test "an icon with no alt is unknown in a label, whether or not it's alone" {
+  expect soup_with("<span class=label><img src=leaf.png> V</span>") == "Starter: Soup [V, ]"
   card = read(course("{soup}<img class=label src=leaf.png>"), Kitchen {})
   expect card.courses[0].labels == [Label { printed: "", diet: none }]
 }

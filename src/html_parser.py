@@ -17,7 +17,7 @@ class Tokenizer(HTMLParser):
         # As in a browser, the first of a repeated attribute counts.
         values = {name: value or "" for name, value in reversed(attrs)}
         classes = values.get("class", "").lower().split()
-        self.add(Content.start(Tag(tag, classes, values.get("alt", ""), "hidden" in values)))
+        self.add(Content.start(Tag(tag, classes, values.get("alt"), "hidden" in values)))
 
     def handle_endtag(self, tag):
         self.add(Content.end(tag))

@@ -13,8 +13,9 @@ pub table Mark | class: Str {
   no_promise   | "no-promise"
 }
 
-// Every `open` has its `close`, and they nest properly.
-pub type Event = open(Mark, line: Int) | close(Mark) | text(Text) | cut(Cut)
+// Every `open` has its `close`, and they nest properly. An `unread_picture` has no words, and no
+// empty `alt` to say that it's a decoration.
+pub type Event = open(Mark, line: Int) | close(Mark) | text(Text) | cut(Cut) | unread_picture
 
 const void_tags = [
   "area", "base", "br", "col", "embed", "hr", "img", "input", "link", "meta", "source", "track",
@@ -22,6 +23,7 @@ const void_tags = [
 ]
 
 const unprinted_tags = ["script", "style", "template"]
+const picture_tags = ["canvas", "embed", "img", "object", "svg"]
 
 // These can be in the middle of a word, and any other tag separates words.
 const inline_tags = [
@@ -55,7 +57,13 @@ table siblings(tag: Str) -> ([Str], [Str]) {
   else                          => ([], [])
 }
 
-type Element { name: Text, marks: List<Mark>, is_hidden: Bool }
+type Element {
+  name: Text,
+  marks: List<Mark>,
+  is_hidden: Bool,
+  picture_start: Size?,  // Where its events begin, if it's a picture that may promise something.
+}
+
 type Outline { open: List<Element> = [], events: List<Event> = [] }
 
 pub fn read(source: Str) -> List<Event> {
@@ -93,8 +101,11 @@ fn Outline.start(edit self, tag: Tag, line: Int) {
   is_hidden = @is_hidden() or tag.is_hidden or unprinted_tags.has(tag.name)
   marks = Mark.all.filter(mark => not is_hidden and tag.classes.has(mark.class))
   for mark in marks { @events.push(:open(mark, line)) }
-  @open.push(Element { name: tag.name, marks, is_hidden })
-  if tag.name == "img" { @add_text(tag.alt) }
+  is_decoration = tag.alt is some(alt) and alt.is_blank()
+  is_picture = picture_tags.has(tag.name) and not is_hidden and not is_decoration
+  picture_start = if is_picture { @events.size } else { none }
+  @open.push(Element { name: tag.name, marks, is_hidden, picture_start })
+  if tag.name == "img" and tag.alt is some(alt) { @add_text(alt) }
   if void_tags.has(tag.name) { @close_from(@open.size - 1) }
 }
 
@@ -122,7 +133,13 @@ fn Outline.end(edit self, names: [Str], containers: [Str]) {
 
 fn Outline.close_from(edit self, at: Size) {
   for _, element in reverse @open.split_off(at) {
+    if element.picture_start is some(start) and not @events[start..].any(has_words) {
+      @events.push(:unread_picture)
+    }
+
     for _, mark in reverse element.marks { @events.push(:close(mark)) }
     @separate(element.name)
   }
 }
+
+fn has_words(event: Event) -> Bool { event is :text(text) and not text.is_blank() }
