@@ -133,6 +133,7 @@ test "a report that can't be written ends with 3" with scenarios {
 fn audit_brownie(
   description: Str,
   name: Str = "Brownie",
+  header: Str = "",
   footer: Str = "",
   cocoa_is_free_from: Str = "'everything else'",
 ) -> CommandResult {
@@ -163,7 +164,7 @@ fn audit_brownie(
   write_file(
     "card.html",
     """
-      <section class="course">
+      {header}<section class="course">
       <h2 class="course-name">Dessert</h2>
       <div class="dish"><h3 class="dish-name">{name}</h3>
       <p>{description}</p>
@@ -476,6 +477,26 @@ test "a picture with no alt makes its label unknown, even beside a known wording
 
       Confirmed labels
         Dessert: Brownie (line 3): "V" (vegetarian)
+      """)
+  })
+}
+
+test "a promise after a comment that a browser has ended is checked" with scenarios {
+  with_tool(() => {
+    audited = audit_brownie(
+      "<!--> <p>Nut free</p> <!---> <p>Dairy free</p> <!-- <p>Gluten free</p> -->",
+      header: "<!-- proof 2\n--!>\n",
+    )
+    expect audited == needs_attention("""
+      Labels: 1 contradicted, 0 unknown, 1 confirmed
+
+      Contradicted labels
+        Dessert: Brownie (line 5): "nut free"
+          Brownie > praline > almonds
+            Acme says it contains tree nuts
+
+      Confirmed labels
+        Dessert: Brownie (line 5): "dairy free"
       """)
   })
 }
