@@ -91,3 +91,51 @@ test "leaving out an end tag that a browser would add changes nothing" {
     }
   }
 }
+
+// From the HTML standard's tokenizer: the state that follows each character after "<!--".
+type CommentState = start | start_dash | inside | end_dash | end | end_bang | closed
+
+table next_state(state: CommentState, char: Char) -> CommentState {
+  :start                           | '-'           => :start_dash
+  :inside or :end_bang             | '-'           => :end_dash
+  :start_dash or :end_dash or :end | '-'           => :end
+  :end                             | '!'           => :end_bang
+  :start or :start_dash or :end or :end_bang | '>' => :closed
+  _                                | _             => :inside
+}
+
+// How much of the text after "<!--" a browser takes for the comment.
+fn comment_size(text: Str) -> Int {
+  var state = CommentState.start, size = 0
+  while state != :closed {
+    state = next_state(state, Char(text[size]))
+    size += 1
+  }
+
+  size
+}
+
+test "every short comment ends where a browser ends it, and its lines are counted" {
+  marks = ["-", "!", ">", "\n", "x"]
+  var insides: List<Text> = [each(marks)]
+  for _ in 0..5 {
+    for inside in insides {
+      rest = "{inside}Nut free -->"
+      source = "<!--{rest}<b class=label>"
+      expect sketch(source) == names.tidy("{rest[comment_size(rest)..]} label( )")
+      expect read(source).has(:open(:label, 1 + inside.count("\n")))
+    }
+
+    insides = insides.flat_map(inside => marks.map(mark => inside + mark))
+  }
+}
+
+test "whatever else a browser takes for a comment ends at its first \">\"" {
+  opening = each("<!x", "<?x", "</ ", "<![CDATA[ x", "<![if x")
+  expect sketch("{opening} >Nut free]]>") == "Nut free]]>"
+}
+
+test "a comment that's never closed doesn't hide the rest of the card" {
+  expect sketch("<!-- draft{each("<br>", " -- >")}<p class=label>Nut free")
+    .ends_with("label( Nut free )")
+}
