@@ -1,7 +1,10 @@
 """The Python side of html_parser.stet."""
+import re
 from html.parser import HTMLParser
 
 from stet import Content, Tag, Token
+
+COMMENT = re.compile(r"<!--(-?>|.*?--!?>)", re.DOTALL)
 
 
 class Tokenizer(HTMLParser):
@@ -12,6 +15,17 @@ class Tokenizer(HTMLParser):
     def add(self, content):
         line, _ = self.getpos()
         self.tokens.append(Token(line, content))
+
+    # html.parser ends comments in other places than a browser does. Each of these two methods
+    # returns where the one at `start` ends.
+    def parse_comment(self, start, report=1):
+        comment = COMMENT.match(self.rawdata, start)
+        # One that's never closed is left to html.parser, which goes on to read what follows.
+        return comment.end() if comment else super().parse_comment(start, report)
+
+    def parse_marked_section(self, start, report=1):
+        super().parse_marked_section(start, report)  # This refuses a "<![" that's malformed.
+        return self.parse_bogus_comment(start, report)
 
     def handle_starttag(self, tag, attrs):
         # As in a browser, the first of a repeated attribute counts.
