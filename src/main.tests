@@ -500,3 +500,42 @@ test "a promise after a comment that a browser has ended is checked" with scenar
       """)
   })
 }
+
+test "an unknown label still shows what contradicts its words" with scenarios {
+  with_tool(() => {
+    audited = audit_brownie("<span class=\"label\">No nuts*</span>")
+    expect audited == needs_attention("""
+      Labels: 1 contradicted, 1 unknown, 0 confirmed
+
+      Contradicted labels
+        Dessert: Brownie (line 3): "no nuts" (nut-free)
+          Brownie > praline > almonds
+            Acme says it contains tree nuts
+
+      Unknown labels
+        Dessert: Brownie (line 3): "No nuts*"
+          this wording isn't one that can be checked
+      """)
+  })
+}
+
+test "a label's further promises come after its others, and it stays unknown" with scenarios {
+  with_tool(() => {
+    audited = audit_brownie(
+      "<span class=label>Dairy free on request, V</span> <span class=label>Not vegan</span>"
+    )
+    expect audited == needs_attention("""
+      Labels: 0 contradicted, 2 unknown, 2 confirmed
+
+      Unknown labels
+        Dessert: Brownie (line 3): "Dairy free on request"
+          this wording isn't one that can be checked
+        Dessert: Brownie (line 3): "Not vegan"
+          this wording isn't one that can be checked
+
+      Confirmed labels
+        Dessert: Brownie (line 3): "V" (vegetarian)
+        Dessert: Brownie (line 3): "dairy free"
+      """)
+  })
+}
