@@ -1,3 +1,4 @@
+import ./diets { Substance }
 import ./drawn_cards { DrawnCard, Promise, Wording }
 import ./drawn_records { pick }
 
@@ -235,4 +236,44 @@ test "a label is unknown for just the pictures that may promise something" (
 test "a picture that has words is read by them" {
   picture = each("<img alt=Vegan>", "<svg><title>Vegan</title><path/></svg>")
   expect soup_with("<span class=label>{picture}</span>") == "Starter: Soup [Vegan]"
+}
+
+// Whole wordings, their parts and what can come between them, to be put together in any order.
+const scraps = [
+  "No nuts", "Vegan", "V", "GF", "tree", "Pea", "nut free", "Shell", "fish-free", "Free from:",
+  "egg", "not", "halal", "on request", "*", " ", " ", ", ", " or ", " – ", "<br>", "<b>", "</b>",
+  "<p>", "<img>", "<img alt=VE>",
+]
+
+fn substances_in(labels: [Label]) -> Set<Substance> {
+  Set.of(Substance.all.filter(substance => {
+    labels.any(label => label.diet is some(diet) and diets.rules_out(diet, substance))
+  }))
+}
+
+// Any substance that would contradict the unmarked words has to contradict the label too.
+fn expect_nothing_hidden_by_marking(text: Str) {
+  (marked, unmarked) = (labels_in("<div class=label>{text}</div>"), labels_in("<div>{text}</div>"))
+  expect substances_in(marked).has_all(substances_in(unmarked))
+  if marked.any(label => label.diet is none) {
+    for promise in unmarked { expect marked.any(label => label.diet == promise.diet) }
+  }
+}
+
+test "marking any text as a label hides no contradiction" (numbers: List<u8>) {
+  expect_nothing_hidden_by_marking(numbers.map(number => pick(scraps, number)).join(""))
+}
+
+// Long jumbles nearly always have some unknown piece, so short ones are all tried.
+test "nor does marking any short text, even one that's understood" {
+  first = each(scraps)
+  for second in scraps {
+    for third in scraps { expect_nothing_hidden_by_marking("{first}{second}{third}") }
+  }
+}
+
+test "a label that's understood gains only a promise that rules out more" {
+  expect soup_with("<span class=label><big>V</big>EGAN</span>") == "Starter: Soup [VEGAN]"
+  expect soup_with("<span class=label>Tree<br>nut free</span>")
+    == "Starter: Soup [Tree nut free, nut free]"
 }
