@@ -188,3 +188,15 @@ pub proof fn unknown_wording_is_never_cleared(
 
   claim not audit_card(kitchen, card, requests).is_clear()
 }
+
+// The harm, from a chef's side: a label covers each promise of its unmarked words, and so a dish
+// that contradicts one of those contradicts the label too.
+pub proof fn marking_hides_no_contradiction(
+  kitchen: Kitchen,
+  dish: Dish,
+  labels: [Label],
+  promise: Label,
+) {
+  require diets.covers(labels, promise) and is_false(kitchen, dish, promise)
+  claim any label in labels { is_false(kitchen, dish, label) }
+}

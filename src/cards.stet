@@ -152,14 +152,16 @@ fn Part.add(edit self, mark: Mark, take inner: Part, kitchen: Kitchen) {
 }
 
 fn Part.read_as_label(self) -> List<Label> {
-  claim every label in diets.read_labels(@prose.text) { result.has(label) }
+  claim diets.read_labels(@prose.text).is_prefix_of(result)
   claim if @has_unread_picture {
     any label in result { label.diet is none }
   }
 
+  claim every promise in @prose.promises() { diets.covers(result, promise) }
+
   var labels = diets.read_labels(@prose.text)
   if @has_unread_picture { labels.push_unique(Label { printed: "", diet: none }) }
-  labels
+  diets.with_further(labels, @prose.promises())
 }
 
 fn Part.promises(self) -> List<Label> { @labels + @prose.promises() }

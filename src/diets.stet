@@ -339,6 +339,32 @@ fn phrase_at_start(words: [Text]) -> (Diet, Size)? {
   none
 }
 
+// Adds to what a label was read as the promises that its words make as ordinary text. If it was all
+// understood, it only gains one that rules out more, as "nut free" does in "Tree – nut free".
+pub fn with_further(labels: [Label], in_prose: [Label]) -> List<Label> {
+  claim labels.is_prefix_of(result) and every promise in in_prose { covers(result, promise) }
+  claim if labels.any(label => label.diet is none) {
+    every promise in in_prose { result.has(promise) }
+  }
+
+  if labels.any(label => label.diet is none) { return labels + in_prose }
+  allowed = Substance.all.filter(each => not labels.any(label => label.rules_out(each)))
+  labels + in_prose.filter(promise => allowed.any(each => promise.rules_out(each)))
+}
+
+// Whatever the promise rules out, one of the labels does too.
+pub spec fn covers(labels: [Label], promise: Label) -> Bool {
+  every substance: Substance {
+    if promise.rules_out(substance) {
+      any label in labels { label.rules_out(substance) }
+    }
+  }
+}
+
+fn Label.rules_out(self, substance: Substance) -> Bool {
+  @diet is some(diet) and rules_out(diet, substance)
+}
+
 // What one guest needs. A single dish has to meet all of these diets.
 pub data Request { diets: List<Diet> } where diets.size > 0
 
