@@ -539,3 +539,25 @@ test "a label's further promises come after its others, and it stays unknown" wi
       """)
   })
 }
+
+test "short forms side by side in a label are each checked" with scenarios {
+  with_tool(() => {
+    icons = "<img src=v.png alt=V><img src=gf.png alt=GF>"
+    audited = audit_brownie("<span class=label>{icons}</span> <span class=label>DF NF</span>")
+    expect audited == needs_attention("""
+      Labels: 2 contradicted, 0 unknown, 2 confirmed
+
+      Contradicted labels
+        Dessert: Brownie (line 3): "GF" (gluten-free)
+          Brownie > flour
+            Acme says it contains gluten
+        Dessert: Brownie (line 3): "NF" (nut-free)
+          Brownie > praline > almonds
+            Acme says it contains tree nuts
+
+      Confirmed labels
+        Dessert: Brownie (line 3): "V" (vegetarian)
+        Dessert: Brownie (line 3): "DF" (dairy-free)
+      """)
+  })
+}
