@@ -491,3 +491,20 @@ test "the newer wordings take no promise from the words around them" {
   expect quoted(each("No egg, nor, nuts", "No egg and nor or nuts")) == "no egg, no nuts"
   expect quoted("Egg, nor free") == "egg free"
 }
+
+test "short forms with only spaces between them are read as with commas" (
+  first: u8,
+  others: List<u8>,
+) {
+  forms = ([first] + others).map(number => pick(["V", "VG", "ve", "GF", "Df", "NF"], number))
+  (before, after) = each(("", ""), ("(", ")"), ("No nuts, ", "; vegan"), ("", " and egg free"))
+  spaced = before + forms.join(each(" ", "\u{a0}", " \n ")) + after
+  listed = before + forms.join(", ") + after
+  expect read_labels(spaced) == read_labels(listed) and not diets_in(spaced).has(none)
+  expect Request.read(spaced) == Request.read(listed)
+}
+
+test "short forms stay unknown if anything else is among them" {
+  text = each("V GF halal", "V halal GF", "Not V GF", "V GF*", "V-GF", "V GF nut free")
+  expect as_read(text) == "{text}?"
+}
