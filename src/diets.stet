@@ -192,16 +192,50 @@ fn spell_out(edit pieces: List<Label>, item: Item, holder: Int, place: Int) {
   }
 }
 
-// Reads each piece between separators as a wording that's spelled out in full.
+// Reads each piece between separators as a wording that's spelled out in full, or as short forms.
 fn read_pieces(text: Str) -> List<Label> {
   claim result.size > 0 and every label in result { is_as_worded(label) }
   claim every piece in with_commas(text).split(',') {
-    piece.is_blank() or any label in result { label.printed == piece.trim() }
+    piece.is_blank() or is_quoted(result, piece.trim())
   }
 
   pieces = with_commas(text).split(',').list().filter(piece => not piece.is_blank())
   if pieces.is_empty() { return [Label { printed: text, diet: none }] }
-  pieces.map(piece => read_wording(piece.trim()))
+  labels = pieces.flat_map(piece => read_piece(piece.trim()))
+  prove every piece in pieces { is_quoted(labels, piece.trim()) } by {
+    more_labels_quote(read_piece(piece.trim()), labels, piece.trim())
+  }
+
+  labels
+}
+
+// One label is the whole piece, or else each of its words is a short form with a label of its own.
+spec fn is_quoted(labels: [Label], piece: Str) -> Bool {
+  opaque
+  (any label in labels { label.printed == piece })
+    or every word in piece.split(' ') { is_short_form(word) and labels.has(read_wording(word)) }
+}
+
+proof fn more_labels_quote(labels: [Label], more: [Label], piece: Str) {
+  require is_quoted(labels, piece) and every label in labels { more.has(label) }
+  claim is_quoted(more, piece)
+}
+
+fn read_piece(piece: Str) -> List<Label> {
+  claim result.size > 0 and every label in result { is_as_worded(label) }
+  claim is_quoted(result, piece)
+
+  words = piece.split(' ').list()
+  if words.size > 1 and words.all(word => is_short_form(word)) {
+    words.map(word => read_wording(word))
+  } else {
+    [read_wording(piece)]
+  }
+}
+
+fn is_short_form(word: Str) -> Bool {
+  key = Text(names.key(word))
+  Diet.all.any(diet => diet.short_forms.has(key))
 }
 
 fn read_wording(printed: Str) -> Label {
