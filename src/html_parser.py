@@ -11,6 +11,7 @@ class Tokenizer(HTMLParser):
     def __init__(self):
         super().__init__()
         self.tokens = []
+        self.has_comment_end = True  # Once a search finds none, no later one needs to be made.
 
     def add(self, content):
         line, _ = self.getpos()
@@ -19,9 +20,11 @@ class Tokenizer(HTMLParser):
     # html.parser ends comments in other places than a browser does. Each of these two methods
     # returns where the one at `start` ends.
     def parse_comment(self, start, report=1):
-        comment = COMMENT.match(self.rawdata, start)
+        if self.has_comment_end and (comment := COMMENT.match(self.rawdata, start)):
+            return comment.end()
         # One that's never closed is left to html.parser, which goes on to read what follows.
-        return comment.end() if comment else super().parse_comment(start, report)
+        self.has_comment_end = False
+        return super().parse_comment(start, report)
 
     def parse_marked_section(self, start, report=1):
         super().parse_marked_section(start, report)  # This refuses a "<![" that's malformed.

@@ -64,7 +64,11 @@ type Element {
   picture_start: Size?,  // Where its events begin, if it's a picture that may promise something.
 }
 
-type Outline { open: List<Element> = [], events: List<Event> = [] }
+type Outline {
+  open: List<Element> = [],
+  events: List<Event> = [],
+  words_end: Size = 0,  // None of the events from here on has any words.
+}
 
 pub fn read(source: Str) -> List<Event> {
   var outline = Outline {}
@@ -83,7 +87,9 @@ pub fn read(source: Str) -> List<Event> {
 fn Outline.is_hidden(self) -> Bool { @open.last() is some(element) and element.is_hidden }
 
 fn Outline.add_text(edit self, text: Str) {
-  if not @is_hidden() and not text.is_empty() { @events.push(:text(text)) }
+  if @is_hidden() or text.is_empty() { return }
+  @events.push(:text(text))
+  if not text.is_blank() { @words_end = @events.size }
 }
 
 // Adds whatever an element with this tag puts between its own text and the text beside it.
@@ -133,7 +139,7 @@ fn Outline.end(edit self, names: [Str], containers: [Str]) {
 
 fn Outline.close_from(edit self, at: Size) {
   for _, element in reverse @open.split_off(at) {
-    if element.picture_start is some(start) and not @events[start..].any(has_words) {
+    if element.picture_start is some(start) and @words_end <= start {
       @events.push(:unread_picture)
     }
 
@@ -141,5 +147,3 @@ fn Outline.close_from(edit self, at: Size) {
     @separate(element.name)
   }
 }
-
-fn has_words(event: Event) -> Bool { event is :text(text) and not text.is_blank() }
