@@ -1,11 +1,8 @@
 # Notes
 
 ## Open questions
-- **Should a list in ordinary text go on past a colon, or an item of several words?** By the owner's rule it doesn't, so "Free from: dairy, nuts" and "No added sugar or nuts" promise nothing there, and can get the all-clear. In a label they're unknown. Nor are the nuts checked in "No dairy nor nuts", or in "Free from" above the bullet points "dairy" and "nuts".
-- **Should an icon with no `alt` make its label unknown, even beside a known wording?** It may be a decoration, so today it's passed over, and `<span class=label><img src=halal.png> V</span>` can get the all-clear. Alone in a label, it's unknown. The alternative is to have a decoration say `alt=""`, and to call any other such icon unknown.
-- **Should more wordings be known?** "Does not contain nuts", "Free of nuts", "Gluten - free", "Gluten—free", "Ⓥ" and the V of "With cream V" promise nothing in ordinary text, and can get the all-clear. So can "Nut free" on the line after "Spicy or not", or after a "Not" that's struck out. Taking these for promises would raise more false alarms, as for "pine nuts - free-range egg".
-- **Should a card that's cut short be refused?** Today what's there is audited, as a browser would show it, and it can get the all-clear. Refusing a card whose last course isn't closed would catch most such files, but also some sloppy ones that are whole.
-- **Should an unknown label also be searched as ordinary text is?** The labels "No nuts*" and "V GF", and one that holds two icons, are just unknown today. They never get the all-clear, but the chef isn't shown what contradicts them.
+- **Should a comment that's never closed hide the rest of the card?** A browser prints nothing after it. The audit reads on, since a promise that's checked has to stay checked. So it can raise a false alarm there, or count a dish that isn't printed as an option. Refusing such a card would avoid both.
+- **Should "Contains neither dairy nor nuts" and "Free from:- nuts" be promises?** "Neither" leads no list, and a dash ends one. So they promise nothing in ordinary text, and can get the all-clear. In a label, the first is unknown.
 
 ## Rules that must always hold
 1. A label is confirmed only if every ingredient and every permitted substitute supports it, however deeply it's nested.
@@ -13,8 +10,10 @@
 3. A supplier's "contains" or "may contain" reaches every dish that can use the ingredient, and nothing else in the records hides it.
 4. Every ingredient that contradicts a label is shown to the chef, by a chain that's really in the records.
 5. A course has an option for a diet only if one of its dishes is confirmed for all of that diet. Every other course is reported.
-6. The audit never gives the all-clear over a label, a dish or a record that it couldn't understand.
+6. The audit never gives the all-clear over a label, a dish or a record that it couldn't understand. That takes in any word or picture in a label.
 7. A list of promises gets the same verdicts as those promises printed one by one, and never hides a promise that's printed in full.
+8. Marking text as a label never hides a contradiction that the same words, alone and unmarked, would show.
+9. A new wording or rule of reading never stops a printed promise from being checked.
 
 ## Other rules
 - "May contain" contradicts every label, so "may contain milk" contradicts "vegan" as well as "dairy-free".
@@ -29,15 +28,20 @@
 - A recipe with no ingredients is unknown.
 - Records are refused if they have a field or a substance that isn't known, a name that stands for two recipes, a recipe with a product's name (`printed_as` may have one), substitutes for something that isn't in the recipe, or a recipe that's made from itself. Substitutes may stand in for each other.
 - A card is refused if it has no course, a course has no dish, a dish is outside a course, or a course or a dish doesn't have exactly one name.
-- Comments, scripts, templates and elements with the `hidden` attribute aren't read. Style sheets aren't applied, so what they hide is still read, and what they add isn't. A comment ends only at `-->`, as html.parser has it.
+- Comments, scripts, templates and elements with the `hidden` attribute aren't read. Style sheets aren't applied, so what they hide is still read, and what they add isn't.
+- A comment ends where a browser ends it: at `-->` or `--!>` but not `-- >`, at once if it's `<!-->` or `<!--->`, and at the first `>` if it begins `<![`.
+- In a label, an `svg`, `object`, `embed` or `canvas` with no text in it is unknown, just as an `img` with no `alt` is. An `alt` that's empty or blank makes any of them a decoration.
 - In ordinary text, a wording doesn't count right after "not" or "non", and V or VE counts only if punctuation, "and" or "or" sets it apart from any other words but short forms. So "V and dairy free" promises both diets, and "Henry V and dairy free" only one. GF, DF, NF and VG count anywhere.
 - In ordinary text, a footnote's mark (*, †, ‡ or a raised digit) hides nothing, and an en dash right after a word may be a hyphen. So "Gluten–free" and "No dairy* or nuts²" are checked in full.
 - Two wordings can share a word, so "Oat milk free from nuts" promises both dairy-free and nut-free.
 - Ordinary text is read both whole and a passage at a time, and a promise counts if either reading finds it. A passage ends at the edge of a block, such as a paragraph or a table's cell, or of a marked element. So a "V" in a cell of its own counts, and a "not" in the paragraph before cancels nothing.
 - Any other tag, even a line break or an icon, is also read as a space and as a full stop. So `Nut free<sup>1</sup>` and `With cream<br>V` are promises, and `Henry <i>V</i>` is a false alarm. Such a tag doesn't part a "not" or "non" from its wording, or a drop cap from the text right after it.
+- A colon after a wording that leads a list is a space even if a space comes before it, and an unknown label is quoted without it too. It still sets V apart, so "Suitable for: V" promises vegetarian.
 - In a list, "and/or" joins items too, and a word with an apostrophe is a single word. Any other punctuation ends the list, as a dash does unless it's beside a joiner or may be a hyphen.
 - An item of a list that both follows "no" and comes before "free" is reported once: "No dairy, egg, gluten free" reads as "No dairy. No egg. Gluten free."
 - A list in a label is checked even if other words run on from it, and those are unknown: "Made without nuts or egg" promises both diets, and "Made without nuts" is unknown as well. A dash is only a space in a label.
+- A label's further promises, found as in ordinary text, come after its others. A label that's all understood gets only those that rule out more, so `Tree<br>nut free` also promises nut-free, as it does unmarked.
+- Short forms with spaces between them are read one by one only if nothing else is among them. "V GF halal" and "V-GF" are each one unknown label.
 - A contradicted label shows only what contradicts it. Any gaps in its records are shown once that's mended.
 - Each ingredient that contradicts a label gets a shortest chain. More chains follow until every line of a recipe that brings one in has been shown. A gap in the records gets one chain.
 - `--diet` is read as a label is, so "no dairy or nuts" is one guest who needs both. It applies to every card that's named. `--recipes` and `--suppliers` can each be given only once.

@@ -48,25 +48,33 @@ All of them are UTF-8, and example/ has one of each.
 |-|-|
 | `course` | A course, which holds one `course-name` and its dishes. |
 | `dish` | A dish, which holds one `dish-name`. |
-| `label` | One or more promises, such as `No nuts` or `V, GF`, or an icon with those as its `alt`. It covers the dish it's in, or else the whole course, or else the whole card. |
+| `label` | One or more promises, such as `No nuts`, `V, GF` or `V GF`, or an icon with those as its `alt`. It covers the dish it's in, or else the whole course, or else the whole card. |
 | `no-promise` | Text that mustn't be checked, such as the card's key or "vegan on request". |
 
 A `label` or a `no-promise` inside a dish's name may or may not be part of that name. If `<i class="label">Vegan</i> curry` could be either of the recipes "Curry" and "Vegan curry", the card is refused. Then move the label out of the name, or leave the word unmarked.
 
-A known wording in ordinary text, as in "Gluten-free brownie" or "GF brownie", is checked just as a label is. V and VE have to stand apart from other words there, as in "Brownie (V)". **Unknown wording is noticed only in a marked `label`.** There, "halal" or "wheat-free" is reported as unknown. In ordinary text it's passed over, and the card can still get the all-clear. An icon is read only by its `alt`, so give one to each icon that promises something.
+A known wording in ordinary text, as in "Gluten-free brownie" or "GF brownie", is checked just as a label is. V and VE have to stand apart from other words there, as in "Brownie (V)". **Unknown wording is noticed only in a marked `label`.** There, "halal" or "wheat-free" is reported as unknown. In ordinary text it's passed over, and the card can still get the all-clear. A label with anything unknown in it is also searched as ordinary text is, so "No nuts*" is both unknown and checked for nuts.
 
-The diets are vegan (VG, VE), vegetarian (V), pescatarian, dairy-free (DF), gluten-free (GF), nut-free (NF), and alcohol-, celery-, egg-, fish-, lupin-, mustard-, peanut-, sesame-, shellfish-, soy-, sulphite- and tree-nut-free. "No nuts", "contains no nuts", "without nuts" and "free from nuts" all mean nut-free, and so on for the others.
+An `img` is read only by its `alt`. In a label, one with no `alt` is an unknown label, quoted as `""`, so give a decoration `alt=""`. Outside a label it's passed over.
+
+**A disclaimer can be taken for a promise.** "We can't guarantee that our dishes do not contain nuts" promises nut-free unless it's marked `no-promise`.
+
+The diets are vegan (VG, VE), vegetarian (V), pescatarian, dairy-free (DF), gluten-free (GF), nut-free (NF), and alcohol-, celery-, egg-, fish-, lupin-, mustard-, peanut-, sesame-, shellfish-, soy-, sulphite- and tree-nut-free. "No nuts", "contains no nuts", "without nuts", "free from nuts", "free of nuts" and "does not contain nuts" all mean nut-free, and so on for the others. "Do not", "doesn't" and "don't" work as "does not" does.
 
 **A promise can list several things,** in a label, a name or any other text. "No dairy or nuts" is reported as "No dairy" and "No nuts".
-- A list is single words, or "tree nut(s)", joined by a comma, "and", "or", "&" or "/". A comma may also come before "and" or "or". Hyphens don't matter, as in "Gluten- and dairy-free".
-- It comes right after "no", "contains no", "without", "free from" or "suitable for", or right before "free".
+- A list is single words, or "tree nut(s)", joined by a comma, "and", "or", "nor", "&" or "/". A comma may also come before "and", "or" or "nor". Hyphens don't matter, as in "Gluten- and dairy-free".
+- It comes right after "suitable for", or after "no", "free from" or another of the wordings above, or right before "free". A colon after the wording counts as a space, as in "Free from: dairy, nuts" or "Free from: nuts".
 - A word that isn't known, such as "wheat", doesn't end the list. In a label it's unknown.
 - "Not" and "non" cancel only the wording right after them. "Not suitable for vegetarians or vegans" promises nothing, and "Not spicy, gluten and dairy free" promises both diets.
 
-This rule has limits:
-- **It can raise a false alarm.** "Poached egg, gluten-free toast" also promises egg-free. To get round that, write "Poached egg; gluten-free toast" or "Poached egg with gluten-free toast", or mark the ingredient: `<span class="no-promise">Poached egg</span>, gluten-free toast`.
-- **A colon, or an item of several words, ends a list.** In ordinary text, the nuts aren't checked in "Free from: dairy, nuts" or "No added sugar or nuts". Mark such text as a `label`, where it's reported as unknown, or spell each promise out.
+The reading has limits:
+- **A list can raise a false alarm.** "Poached egg, gluten-free toast" also promises egg-free. To get round that, write "Poached egg; gluten-free toast" or "Poached egg with gluten-free toast", or mark the ingredient: `<span class="no-promise">Poached egg</span>, gluten-free toast`.
+- **An item of several words ends a list, and bullet points don't make one.** In ordinary text, the nuts aren't checked in "No added sugar or nuts", or in "Free from" above the bullet points "dairy" and "nuts". Mark such text as a `label`, where it's reported as unknown, or spell each promise out.
 - A name, a `label` and a `no-promise` are each read apart from the text around them, so keep a list wholly inside or outside them.
+- "Gluten - free", "Ⓥ" and the V of "With cream V" promise nothing in ordinary text.
+- A "not" just before a wording cancels it even if it's about something else, as with "Nut free" on the line after "Spicy or not".
+- Markup can raise a false alarm, as `Henry <i>V</i>` does.
+- A card that's cut short is audited as it stands, since that's all that would be printed.
 
 **Recipes** are TOML, read with Python's tomllib. An ingredient is another recipe or a supplier's product.
 
@@ -114,12 +122,14 @@ These hold for any cards and records, once they've been read and the dishes matc
 - Once all the reports are written, it's 0 if every card is all clear, and otherwise 1.
 
 **Wording that isn't understood**
-- The text of a marked label is cut into pieces, at the joiners of its lists and at separators such as ";". No piece is passed over. Each is a known wording as a whole, or is just an item of a list that's spelled out as a known wording, or is an unknown label.
+- The text of a marked label is cut into pieces, at the joiners of its lists and at separators such as ";". No piece is passed over. Each is a known wording as a whole, or is nothing but short forms that each get a label, or is just an item of a list that's spelled out as a known wording, or is an unknown label.
 - A card with an unknown label anywhere on it is never all clear, and a `--diet` with one is refused.
-- These proofs leave out which marks are joiners and separators, which differences of spelling are ignored, and taking each label from the HTML to its dish, course or card. Those are only tested.
+- A label in which a picture with no words was found has an unknown label. Finding the pictures is only tested.
+- If a dish contradicts a promise that's found by searching a label as ordinary text, it contradicts one of that label's promises too. That this search finds what it would in unmarked text is only tested.
+- These proofs leave out which marks are joiners and separators, which colons are spaces, which differences of spelling are ignored, and taking each label from the HTML to its dish, course or card. Those are only tested.
 
 ## What's only tested
-- Reading the HTML and TOML, and matching names. Generated files check that each warning, substitute and label gets through, that a label covers the right dishes, that a dish gets its own recipe and never a near match, even if part of its name is marked, and that ambiguous or circular recipes are refused.
+- Reading the HTML and TOML, and matching names. Generated files check that each warning, substitute and label gets through, that a label covers the right dishes, that a dish gets its own recipe and never a near match, even if part of its name is marked, and that ambiguous or circular recipes are refused. Short comments are compared with the HTML standard's rules for where they end.
 - Which diet each wording stands for, and finding promises in ordinary text. Generated text checks that the words, typesetting and elements around a promise don't hide it.
 - That a list gets the same verdicts as its promises printed one by one, that it hides no other promise, and that no single word of a label is passed over. These are tried on generated lists and jumbles, and the last also on every label of two to four words from a small set.
 - The list of what each diet rules out.

@@ -277,3 +277,11 @@ test "a label that's understood gains only a promise that rules out more" {
   expect soup_with("<span class=label>Tree<br>nut free</span>")
     == "Starter: Soup [Tree nut free, nut free]"
 }
+
+test "README.md's limits on markup are as it says" {
+  bullets = "Free from{each("", ":")}<ul><li>dairy<li>nuts</ul>"
+  expect soup_with(bullets) == "Starter: Soup [free from dairy]"
+  expect labels_in("<div class=label>{bullets}</div>").any(label => label.diet is none)
+  expect soup_with("Spicy or not<br>Nut free") == "Starter: Soup []"
+  expect soup_with("Henry <i>V</i>") == "Starter: Soup [v]"
+}

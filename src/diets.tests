@@ -308,6 +308,8 @@ test "README.md's ways round a false alarm work, and its limits are as it says" 
   expect quoted("Poached egg{each(";", " with")} gluten-free toast") == "gluten free"
   unchecked = "No added sugar or nuts"
   expect quoted(unchecked) == "" and diets_in(unchecked).has(none)
+  expect quoted(each("Gluten - free", "Ⓥ", "With cream V")) == ""
+  expect quoted("We can't guarantee that our dishes do not contain nuts") == "do not contain nuts"
 }
 
 // A label's words by a plain rule, in which any mark that isn't a separator is part of a word.
