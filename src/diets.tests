@@ -491,6 +491,7 @@ test "the newer wordings take no promise from the words around them" {
   expect quoted("Egg and nut free of course") == "egg free, nut free"
   expect quoted(each("'Vegan'", "The vegan's choice", "Don't worry: vegan")) == "vegan"
   expect quoted(each("No egg, nor, nuts", "No egg and nor or nuts")) == "no egg, no nuts"
+  expect quoted("No egg or nuts‘t") == "no egg, no nuts"
   expect quoted("Egg, nor free") == "egg free"
 }
 

@@ -174,7 +174,7 @@ fn read_words(text: Str, ignores_dashes: Bool) -> List<Word> {
       gap = text[last.end..start]
       link = read_link(gap, ignores_dashes)
       is_tree_nut = link == :space and last.key == "tree" and (key == "nut" or key == "nuts")
-      is_apostrophe = gap == "'" or gap == "’" or (gap == "‘" and key == "t")
+      is_apostrophe = gap == "'" or gap == "’" or (gap == "‘" and last.key is "doesn" | "don")
       if is_tree_nut or is_apostrophe {
         last.key.add((if is_apostrophe { "'" } else { " " }) + key)
         last.end = end
