@@ -1,8 +1,9 @@
 # Notes
 
 ## Open questions
-- **Should a comment that's never closed hide the rest of the card?** A browser prints nothing after it. The audit reads on, since a promise that's checked has to stay checked. So it can raise a false alarm there, or count a dish that isn't printed as an option. Refusing such a card would avoid both.
-- **Should "Contains neither dairy nor nuts" and "Free from:- nuts" be promises?** "Neither" leads no list, and a dash ends one. So they promise nothing in ordinary text, and can get the all-clear. In a label, the first is unknown.
+- **Should a lead that's just outside an allergen list refuse the card?** A list is read apart from the text around it, as a name is. So `Free from: <span class="allergen-list">nuts</span>` lists nuts as contained and promises nothing, and a dish with almonds can get the all-clear. Unmarked, those words are checked. This is taken for a limit that the owner chose, and not for a breach of rule 9.
+- **Should "May contain allergens: milk" list milk as possible?** Its last lead is "allergens", so milk is listed as contained, and the list is confirmed for a dish that's made with milk.
+- **Should "neither" lead a list without "contains" right before it?** "Our cakes contain neither dairy nor nuts" and "Contains: neither dairy nor nuts" promise nothing in ordinary text, and can get the all-clear.
 
 ## Rules that must always hold
 1. A label is confirmed only if every ingredient and every permitted substitute supports it, however deeply it's nested.
@@ -10,10 +11,13 @@
 3. A supplier's "contains" or "may contain" reaches every dish that can use the ingredient, and nothing else in the records hides it.
 4. Every ingredient that contradicts a label is shown to the chef, by a chain that's really in the records.
 5. A course has an option for a diet only if one of its dishes is confirmed for all of that diet. Every other course is reported.
-6. The audit never gives the all-clear over a label, a dish or a record that it couldn't understand. That takes in any word or picture in a label.
+6. The audit never gives the all-clear over a label, a dish or a record that it couldn't understand. That takes in any word or picture in a label or an allergen list.
 7. A list of promises gets the same verdicts as those promises printed one by one, and never hides a promise that's printed in full.
 8. Marking text as a label never hides a contradiction that the same words, alone and unmarked, would show.
 9. A new wording or rule of reading never stops a printed promise from being checked.
+10. An allergen list is confirmed only if the records rule out every allergen that it leaves out, at any depth and through any substitute.
+11. The allergen sheet leaves an allergen off a dish only if the records rule it out.
+12. An allergen list that's copied from a dish's "contains" and "may contain" lines on the sheet is never contradicted.
 
 ## Other rules
 - "May contain" contradicts every label, so "may contain milk" contradicts "vegan" as well as "dairy-free".
@@ -29,14 +33,14 @@
 - Records are refused if they have a field or a substance that isn't known, a name that stands for two recipes, a recipe with a product's name (`printed_as` may have one), substitutes for something that isn't in the recipe, or a recipe that's made from itself. Substitutes may stand in for each other.
 - A card is refused if it has no course, a course has no dish, a dish is outside a course, or a course or a dish doesn't have exactly one name.
 - Comments, scripts, templates and elements with the `hidden` attribute aren't read. Style sheets aren't applied, so what they hide is still read, and what they add isn't.
-- A comment ends where a browser ends it: at `-->` or `--!>` but not `-- >`, at once if it's `<!-->` or `<!--->`, and at the first `>` if it begins `<![`.
+- A comment ends where a browser ends it: at `-->` or `--!>` but not `-- >`, at once if it's `<!-->` or `<!--->`, and at the first `>` if it begins `<![`. One of either kind that's never closed refuses the card, even in a hidden element.
 - In a label, an `svg`, `object`, `embed` or `canvas` with no text in it is unknown, just as an `img` with no `alt` is. An `alt` that's empty or blank makes any of them a decoration.
 - In ordinary text, a wording doesn't count right after "not" or "non", and V or VE counts only if punctuation, "and" or "or" sets it apart from any other words but short forms. So "V and dairy free" promises both diets, and "Henry V and dairy free" only one. GF, DF, NF and VG count anywhere.
 - In ordinary text, a footnote's mark (*, †, ‡ or a raised digit) hides nothing, and an en dash right after a word may be a hyphen. So "Gluten–free" and "No dairy* or nuts²" are checked in full.
 - Two wordings can share a word, so "Oat milk free from nuts" promises both dairy-free and nut-free.
 - Ordinary text is read both whole and a passage at a time, and a promise counts if either reading finds it. A passage ends at the edge of a block, such as a paragraph or a table's cell, or of a marked element. So a "V" in a cell of its own counts, and a "not" in the paragraph before cancels nothing.
 - Any other tag, even a line break or an icon, is also read as a space and as a full stop. So `Nut free<sup>1</sup>` and `With cream<br>V` are promises, and `Henry <i>V</i>` is a false alarm. Such a tag doesn't part a "not" or "non" from its wording, or a drop cap from the text right after it.
-- A colon after a wording that leads a list is a space even if a space comes before it, and an unknown label is quoted without it too. It still sets V apart, so "Suitable for: V" promises vegetarian.
+- A colon after a wording that leads a list is a space even if a space comes before it, and an unknown label is quoted without it too. It still sets V apart, so "Suitable for: V" promises vegetarian. Any hyphens right after the colon go with it, so ":--" works as ":-" does.
 - In a list, "and/or" joins items too, and a word with an apostrophe is a single word. Any other punctuation ends the list, as a dash does unless it's beside a joiner or may be a hyphen.
 - An item of a list that both follows "no" and comes before "free" is reported once: "No dairy, egg, gluten free" reads as "No dairy. No egg. Gluten free."
 - A list in a label is checked even if other words run on from it, and those are unknown: "Made without nuts or egg" promises both diets, and "Made without nuts" is unknown as well. A dash is only a space in a label.
@@ -44,4 +48,8 @@
 - Short forms with spaces between them are read one by one only if nothing else is among them. "V GF halal" and "V-GF" are each one unknown label.
 - A contradicted label shows only what contradicts it. Any gaps in its records are shown once that's mended.
 - Each ingredient that contradicts a label gets a shortest chain. More chains follow until every line of a recipe that brings one in has been shown. A gap in the records gets one chain.
+- In an allergen list, ASCII symbols such as "+" and "|" are punctuation. Any other symbol, such as "🥜" or "✗", is a word that isn't understood.
+- An allergen list can't hold a `label` even inside a `no-promise`. A `no-promise` in a list is left out of its quote.
+- An unknown allergen list gets one explanation, as a label does: its wording, or else that no recipe matches, or else the gaps.
+- A missing record or an empty recipe is a gap even for a list that has all 14 allergens as contained.
 - `--diet` is read as a label is, so "no dairy or nuts" is one guest who needs both. It applies to every card that's named. `--recipes` and `--suppliers` can each be given only once.
