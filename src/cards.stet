@@ -1,5 +1,6 @@
 // Reads a menu card's courses, dishes and labels. Markup that leaves it unclear what belongs to
 // which dish is refused, since a dish or a label that was skipped would go unchecked.
+import glue
 import ./diets { Label, Scope }
 import ./kitchen { Kitchen }
 import ./names
@@ -82,7 +83,10 @@ table can_hold(outer: Mark?, inner: Mark) -> Bool {
 // The kitchen is only needed to tell whether marked words are part of a dish's name.
 pub fn read(source: Str, kitchen: Kitchen) -> Card {
   events = outline.read(source) catch e {
-    fail InvalidCard { message: "not valid HTML: {e.message}" }
+    fail match e {
+      outline.UnclosedComment(comment) => invalid(comment.line, "this comment is never closed")
+      glue.LibraryError(error) => InvalidCard { message: "not valid HTML: {error.message}" }
+    }
   }
 
   var current = Part { mark: none, line: 1 }, around = List<Part>()

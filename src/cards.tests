@@ -285,3 +285,15 @@ test "README.md's limits on markup are as it says" {
   expect soup_with("Spicy or not<br>Nut free") == "Starter: Soup []"
   expect soup_with("Henry <i>V</i>") == "Starter: Soup [v]"
 }
+
+test "a comment that's never closed refuses the card, with its opening line" {
+  before = each("", "<div hidden>", "<div class=dish>", "<!-- closed -->")
+  comment = each("<!--", "<!-- off today ->\n{soup}", "<!-- x -- >\n{soup}", "<![CDATA[ x\n")
+  expect summary("{course(soup)}\n<div class=course>{before}\n{comment}")
+    == "line 3: this comment is never closed"
+}
+
+test "what only looks like the opening of a comment refuses nothing" {
+  expect soup_with(each("<script>'<!--'</script>", "<b title='<!--'></b>", "&lt;!--"))
+    == "Starter: Soup []"
+}

@@ -11,7 +11,6 @@ class Tokenizer(HTMLParser):
     def __init__(self):
         super().__init__()
         self.tokens = []
-        self.has_comment_end = True  # Once a search finds none, no later one needs to be made.
 
     def add(self, content):
         line, _ = self.getpos()
@@ -20,15 +19,17 @@ class Tokenizer(HTMLParser):
     # html.parser ends comments in other places than a browser does. Each of these two methods
     # returns where the one at `start` ends.
     def parse_comment(self, start, report=1):
-        if self.has_comment_end and (comment := COMMENT.match(self.rawdata, start)):
-            return comment.end()
-        # One that's never closed is left to html.parser, which goes on to read what follows.
-        self.has_comment_end = False
-        return super().parse_comment(start, report)
+        comment = COMMENT.match(self.rawdata, start)
+        return comment.end() if comment else self.skip_unclosed_comment()
 
     def parse_marked_section(self, start, report=1):
         super().parse_marked_section(start, report)  # This refuses a "<![" that's malformed.
-        return self.parse_bogus_comment(start, report)
+        end = self.parse_bogus_comment(start, report)
+        return end if end >= 0 else self.skip_unclosed_comment()
+
+    def skip_unclosed_comment(self):
+        self.add(Content.unclosed_comment)
+        return len(self.rawdata)
 
     def handle_starttag(self, tag, attrs):
         # As in a browser, the first of a repeated attribute counts.

@@ -3,7 +3,7 @@ import glue
 
 // Names are in lower case, and character references such as `&amp;` have been decoded.
 pub data Tag { name: Text, classes: List<Text>, alt: Text?, is_hidden: Bool }
-pub type Content = start(Tag) | end(Text) | text(Text)
+pub type Content = start(Tag) | end(Text) | text(Text) | unclosed_comment
 pub data Token { line: Int, content: Content }
 
 pub port HtmlParser {

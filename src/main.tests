@@ -561,3 +561,10 @@ test "short forms side by side in a label are each checked" with scenarios {
       """)
   })
 }
+
+test "a card with a comment that's never closed gets no report" with scenarios {
+  with_tool(() => {
+    expect audit_brownie("<!-- off today ->")
+      == refused("card.html: line 4: this comment is never closed")
+  })
+}

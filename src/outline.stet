@@ -70,6 +70,8 @@ type Outline {
   words_end: Size = 0,  // None of the events from here on has any words.
 }
 
+pub data UnclosedComment { line: Int }
+
 pub fn read(source: Str) -> List<Event> {
   var outline = Outline {}
   for token in HtmlParser.tokens(source) {
@@ -77,6 +79,7 @@ pub fn read(source: Str) -> List<Event> {
       :start(tag) => outline.start(tag, token.line)
       :end(name) => outline.end_tag(name)
       :text(text) => outline.add_text(text)
+      :unclosed_comment => fail UnclosedComment { line: token.line }
     }
   }
 

@@ -135,7 +135,19 @@ test "whatever else a browser takes for a comment ends at its first \">\"" {
   expect sketch("{opening} >Nut free]]>") == "Nut free]]>"
 }
 
-test "a comment that's never closed doesn't hide the rest of the card" {
-  expect sketch("<!-- draft{each("<br>", " -- >")}<p class=label>Nut free")
-    .ends_with("label( Nut free )")
+test "a short comment is refused just if a browser never ends it" {
+  marks = ["-", "!", ">", " ", "x"]
+  var insides: List<Text> = [each(marks)]
+  for _ in 0..5 {
+    for inside in insides {
+      source = "\n<!--{inside}"
+      if comment_size("{inside}-->") <= inside.size {
+        _ = read(source)
+      } else {
+        expect read(source) fails UnclosedComment { line: 2 }
+      }
+    }
+
+    insides = insides.flat_map(inside => marks.map(mark => inside + mark))
+  }
 }

@@ -44,8 +44,11 @@ expect_text 'Labels: 1 contradicted, 1 unknown, 2 confirmed'
 # So is the last of very many colons, short forms, pictures or comments.
 expect_exit 1 "$(many 'Free of: egg nor soy. ')$(many 'GF NF ')VG $(many '<svg>')"
 expect_text 'Labels: 1 contradicted, 1 unknown, 4 confirmed'
-expect_exit 1 "$(many '<!-->')$(many '<!-- x -- >')No dairy"
+expect_exit 1 "$(many '<!-->')$(many '<!-- x -- >')-->No dairy"
 expect_text 'Labels: 1 contradicted, 0 unknown, 0 confirmed'
+
+expect_exit 2 "$(many '<!-->')$(many '<!-- x -- >')No dairy"
+expect_text 'line 2: this comment is never closed'
 
 echo 'oops' >> suppliers.toml
 expect_exit 2 'No nuts'
