@@ -98,6 +98,7 @@ test "prose that promises nothing isn't taken for a label" {
 table Frame      | before: Str         | after: Str {
   no             | "No "               | ""
   contains_no    | "contains no "      | ""
+  neither        | "Contains neither " | ""
   without        | "WITHOUT "          | ""
   free_from      | "Free-from "        | ""
   free_of        | "Free of "          | ""
@@ -453,7 +454,8 @@ fn DrawnList.with_colon(self, colon: Str) -> Text {
 }
 
 test "a colon after any wording that leads a list is just a space" (list: DrawnList) {
-  (before, colon) = (each("", "Our tart: ", "Not "), each(": ", ":", " : "))
+  (before, colon) =
+    (each("", "Our tart: ", "Not "), each(": ", ":", " : ", ":- ", ":-", " :- ", ":-- "))
   (marked, spaced) = ("{before}{list.with_colon(colon)}", "{before}{list.printed()}")
   expect quoted(marked) == quoted(spaced)
   expect read_labels(marked) == read_labels(spaced)
@@ -468,7 +470,7 @@ test "any other colon still parts its words" {
 
 test "a short form still stands apart after a colon" {
   frame = each(Frame.all.filter(frame => not frame.before.is_empty()))
-  expect quoted("{frame.before.trim()}: V{each(", ", " ")}DF") == "v, df"
+  expect quoted("{frame.before.trim()}{each(":", ":-")} V{each(", ", " ")}DF") == "v, df"
   expect promised("{frame.before.trim()}: VE. Without: nuts").has(:vegan)
 }
 
@@ -511,3 +513,12 @@ test "short forms stay unknown if anything else is among them" {
   text = each("V GF halal", "V halal GF", "Not V GF", "V GF*", "V-GF", "V GF nut free")
   expect as_read(text) == "{text}?"
 }
+
+test "\"contains neither\" and \":-\" make promises in text, in labels and in requests" {
+  text = "Contains neither dairy nor nuts. Free from:- gluten"
+  expect quoted(text) == "contains neither dairy, contains neither nuts, free from gluten"
+  expect as_read(text) == "Contains neither dairy, Contains neither nuts, Free from gluten"
+  expect Request.read(text)?.title() == "dairy-free + nut-free + gluten-free"
+}
+
+expect quoted(each("Nuts:- free", "Free from: - nuts", "Not free from:- nuts")) == ""

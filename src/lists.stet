@@ -95,8 +95,8 @@ fn read_items(text: Str, words: [Word], first: Int, end: Int) -> List<Item> {
 
 // A lead is a wording that comes before its items. These say that a dish has none of them.
 pub const excluding_leads = [
-  "no", "contains no", "without", "free from", "free of", "does not contain", "do not contain",
-  "doesn't contain", "don't contain",
+  "no", "contains no", "contains neither", "without", "free from", "free of", "does not contain",
+  "do not contain", "doesn't contain", "don't contain",
 ]
 
 const max_lead_words = 3
@@ -119,17 +119,26 @@ fn lead_at_end(words: [Word]) -> Int? {
   none
 }
 
-// Takes each colon that's right after a lead for a space, as in "Free from: dairy, nuts".
+// Takes each ":" or ":-" that's right after a lead for a space, as in "Free from: dairy, nuts".
 pub fn without_lead_colons(text: Str) -> Text {
   claim result.size == text.size and every at in 0..text.size {
-    result[at] == text[at] or (text[at] == ':' and result[at] == ' ')
+    result[at] == text[at] or (text[at] is ':' | '-' and result[at] == ' ')
+  }
+
+  // A hyphen only goes with the colon before it.
+  claim every at in 0..text.size {
+    if text[at] == '-' and result[at] == ' ' { at > 0 and result[at - 1] != text[at - 1] }
   }
 
   var spaced = ""
   while text[spaced.size..].find(':') is some(size) {
     before = text[spaced.size..][..size]
     spaced.add(before)
-    spaced.push(if ends_with_lead(before) { ' ' } else { ':' })
+    is_space = ends_with_lead(before)
+    spaced.push(if is_space { ' ' } else { ':' })
+
+    // If the last hyphen of ":--" were left, it would be a dash, and end the list.
+    while is_space and text.get(spaced.size) == '-' { spaced.push(' ') }
   }
 
   spaced + text[spaced.size..]
