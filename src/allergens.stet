@@ -1,0 +1,107 @@
+// Reads a dish's allergen list, such as "Contains egg and mustard. May contain nuts."
+import unicode
+import ./diets { Substance }
+import ./names
+
+pub fn is_allergen(substance: Substance) -> Bool {
+  substance is not :alcohol | :meat | :other_animal_products
+}
+
+// An allergen that's both `contained` and `possible` counts as contained.
+pub data AllergenList {
+  printed: Text? = none,  // This is none for a dish that has no list, where others have one.
+  contained: List<Substance> = [],
+  possible: List<Substance> = [],
+  is_understood: Bool = true,
+}
+
+// Besides these, a list can name an allergen as the records do.
+table also_named(phrase: Str) -> [Substance] {
+  "dairy"                               => [:milk]
+  "egg"                                 => [:eggs]
+  "peanut"                              => [:peanuts]
+  "soya"                                => [:soy]
+  "sulphite" or "sulfite" or "sulfites" => [:sulphites]
+  "shellfish"                           => [:crustaceans, :molluscs]
+  "tree nut" or "nut" or "nuts"         => [:tree_nuts]  // "Nuts" doesn't warn of peanuts.
+  else                                  => []
+}
+
+fn named_by(phrase: Str) -> List<Substance> {
+  Substance.all.filter(each => {
+    is_allergen(each) and (each.words == phrase or also_named(phrase).has(each))
+  })
+}
+
+// The allergens of a list that isn't understood still count.
+pub fn read(text: Str, has_unread_picture: Bool = false) -> AllergenList {
+  claim result.printed == names.tidy(text)
+  claim if has_unread_picture { not result.is_understood }
+
+  var list = AllergenList { printed: names.tidy(text), is_understood: not has_unread_picture }
+  var is_possible = false, may_say_none = true, says_none = false
+  for term in read_terms(text) {
+    match term {
+      :contained_lead => is_possible = false
+      :possible_lead => is_possible = true
+      :allergens(named) => {
+        edit listed = if is_possible { list.possible } else { list.contained }
+        for allergen in named { listed.push_unique(allergen) }
+      }
+      :no_allergen if may_say_none => says_none = true
+      :no_allergen | :other => list.is_understood = false
+    }
+
+    may_say_none = term is :contained_lead | :possible_lead
+  }
+
+  names_nothing = list.contained.is_empty() and list.possible.is_empty()
+  if names_nothing and not says_none { list.is_understood = false }
+  list
+}
+
+type Term = contained_lead | possible_lead | allergens(List<Substance>) | no_allergen | other
+
+fn read_terms(text: Str) -> List<Term> {
+  words = read_words(text)
+  var terms = List<Term>(), at = 0
+  while at < words.size {
+    pair = if words.get(at + 1) is some(next) { read_term("{words[at]} {next}") } else { :other }
+    terms.push(if pair is :other { read_term(words[at]) } else { pair })
+    at += if pair is :other { 1 } else { 2 }
+  }
+
+  terms
+}
+
+fn read_term(phrase: Str) -> Term {
+  match phrase {
+    "contains" | "allergens" => :contained_lead
+    "may contain" | "traces of" => :possible_lead
+    "none" => :no_allergen
+    else => {
+      named = named_by(phrase)
+      if named.is_empty() { :other } else { :allergens(named) }
+    }
+  }
+}
+
+// A symbol such as "🥜" or "✗" tells a guest something, so it's a word and not punctuation.
+fn read_words(text: Str) -> List<Text> {
+  var spaced = ""
+  for char in Text(names.key(text)).chars {
+    if not unicode.is_punctuation_or_symbol(char) {
+      spaced.push_char(char)
+    } else {
+      spaced.add(if is_symbol(char) { " {char} " } else { " " })
+    }
+  }
+
+  spaced.words().filter(word => word is not "and" | "or").map(word => "{word}")
+}
+
+// ASCII's own symbols, such as "+" and "|", are used as punctuation.
+fn is_symbol(char: Char) -> Bool {
+  char > '\u{7f}'
+    and unicode.category(char) is :math_symbol | :currency_symbol | :modifier_symbol | :other_symbol
+}

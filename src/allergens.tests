@@ -1,0 +1,58 @@
+import ./drawn_lists { DrawnAllergens, DrawnWord, ListWord, the_14 }
+
+expect Substance.all.filter(is_allergen) == the_14
+
+// Brackets what's listed as possible, and ends with a question mark if the list isn't understood.
+fn as_read(text: Str) -> Text {
+  list = read(text)
+  listed = list.contained.map(each => "{each.words}") + list.possible.map(each => "({each.words})")
+  listed.join(", ") + if list.is_understood { "" } else { "?" }
+}
+
+test "the last lead before an allergen says how it's listed" {
+  expect as_read("Contains gluten, eggs and nuts. May contain traces of milk.")
+    == "gluten, eggs, tree nuts, (milk)"
+  expect as_read("Soya. Contains traces of shellfish. Allergens: dairy")
+    == "soy, milk, (crustaceans), (molluscs)"
+}
+
+test "\"none\" is understood only first or right after a lead" {
+  expect as_read(each("None", "Allergens: none", "Contains: none. May contain: none")) == ""
+  expect as_read("None. May contain milk") == "(milk)"
+  expect as_read("Nuts: none") == "tree nuts?"
+  expect as_read("None, none") == "?"
+}
+
+test "a list with neither an allergen nor \"none\" isn't understood" {
+  expect as_read(each("", " – ", "and", "Contains:", "May contain")) == "?"
+}
+
+test "nor is one with any other word, symbol or picture, but its allergens still count" {
+  expect as_read(each("No milk", "Milk free", "milk, meat", "Contain milk", "✗milk", "Milk🥜"))
+    == "milk?"
+  expect as_read("Other animal products, tree") == "?"
+  expect read(" Milk\n", has_unread_picture: true)
+    == AllergenList { printed: "Milk", contained: [:milk], is_understood: false }
+}
+
+fn expect_read_as_meant(drawn: DrawnAllergens) {
+  list = read(drawn.text())
+  expect Set.of(list.contained) == drawn.led_by(:contains)
+  expect Set.of(list.possible) == drawn.led_by(:may_contain)
+  expect list.is_understood == drawn.is_understood()
+}
+
+test "any list is read as a plain model reads it" (drawn: DrawnAllergens) {
+  expect_read_as_meant(drawn)
+}
+
+// Long lists nearly always have something that isn't understood, so short ones are all tried.
+test "so is every list of three words, in each spelling" {
+  (first, spelling) = (each(ListWord.all), u8(each(0..4)))
+  for second in ListWord.all {
+    for third in ListWord.all {
+      words = [first, second, third].map(word => DrawnWord { word, spelling })
+      expect_read_as_meant(DrawnAllergens { words })
+    }
+  }
+}

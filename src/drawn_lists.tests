@@ -1,0 +1,75 @@
+// Allergen lists for generated tests: how they're printed, and what they mean. The meaning is
+// worked out from README.md alone, and never by the code that reads a list.
+import ./diets { Substance }
+import ./drawn_records { pick }
+
+pub const the_14: [Substance] = [
+  :celery,
+  :crustaceans,
+  :eggs,
+  :fish,
+  :gluten,
+  :lupin,
+  :milk,
+  :molluscs,
+  :mustard,
+  :peanuts,
+  :sesame,
+  :soy,
+  :sulphites,
+  :tree_nuts,
+]
+
+pub table ListWord | spellings: [Str]                                 | allergens: [Substance] {
+  contains         | ["Contains", "ALLERGENS"]                        | []
+  may_contain      | ["May contain", "may-contain", "Traces of"]      | []
+  nothing          | ["None", "none"]                                 | []
+  celery           | ["Celery"]                                       | [:celery]
+  crustaceans      | ["crustaceans"]                                  | [:crustaceans]
+  eggs             | ["eggs", "Egg"]                                  | [:eggs]
+  fish             | ["FISH"]                                         | [:fish]
+  gluten           | ["gluten", "glu\u{ad}ten"]                       | [:gluten]
+  lupin            | ["lupin"]                                        | [:lupin]
+  milk             | ["milk", "Dairy"]                                | [:milk]
+  molluscs         | ["molluscs"]                                     | [:molluscs]
+  mustard          | ["mustard"]                                      | [:mustard]
+  peanuts          | ["peanuts", "peanut"]                            | [:peanuts]
+  sesame           | ["sesame"]                                       | [:sesame]
+  shellfish        | ["Shellfish"]                                    | [:crustaceans, :molluscs]
+  soy              | ["soy", "soya"]                                  | [:soy]
+  sulphites        | ["sulphites", "sulphite", "sulfites", "sulfite"] | [:sulphites]
+  tree_nuts        | ["tree nuts", "Tree-nut", "nuts", "Nut"]         | [:tree_nuts]
+  other            | ["wheat", "meat", "alcohol", "traces", "14", "🥜"] | []
+}
+
+// The numbers choose the word's spelling, and what comes after it.
+pub data DrawnWord { word: ListWord, spelling: u8 = 0, gap: u8 = 0 }
+pub data DrawnAllergens { words: List<DrawnWord> }
+
+const gaps = [" ", ", ", ": ", ":- ", ". ", "/", " and ", " OR ", " & ", "+", "* | ", " – ", " • ("]
+
+pub fn DrawnAllergens.text(self) -> Text {
+  @words.map(each => pick(each.word.spellings, each.spelling) + pick(gaps, each.gap)).join("")
+}
+
+fn DrawnWord.is_lead(self) -> Bool { @word is :contains | :may_contain }
+
+// The allergens whose last lead is this one.
+pub fn DrawnAllergens.led_by(self, lead: ListWord) -> Set<Substance> {
+  var found = Set<Substance>()
+  for at, drawn in @words {
+    last_lead = @words[..at].last_where(each => each.is_lead())?.word else :contains
+    if last_lead == lead { found.extend(drawn.word.allergens) }
+  }
+
+  found
+}
+
+pub fn DrawnAllergens.is_understood(self) -> Bool {
+  for at, drawn in @words {
+    if drawn.word == :other { return false }
+    if drawn.word == :nothing and at > 0 and not @words[at - 1].is_lead() { return false }
+  }
+
+  @words.any(each => not each.is_lead())
+}
