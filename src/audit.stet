@@ -2,9 +2,10 @@
 import ./cards { Card, Course, Dish }
 import ./diets { Diet, Label, Request }
 import ./kitchen { Kitchen, Verdict }
+import ./standards { Standard }
 import ./tracing { Assessment }
 
-pub type Outcome = assessed(Diet, Assessment) | no_recipe | unknown_wording
+pub type Outcome = assessed(Standard, Assessment) | no_recipe | unknown_wording
 
 pub fn Outcome.verdict(self) -> Verdict {
   match self {
@@ -15,7 +16,8 @@ pub fn Outcome.verdict(self) -> Verdict {
 
 // The dish has a recipe, and everything that can end up in it supports the diet.
 pub spec fn suits(kitchen: Kitchen, dish: Dish, diet: Diet) -> Bool {
-  kitchen.recipe_for(dish.name) is some(recipe) and tracing.is_supported(kitchen, recipe, diet)
+  kitchen.recipe_for(dish.name) is some(recipe)
+    and tracing.is_supported(kitchen, recipe, :diet(diet))
 }
 
 pub spec fn is_true(kitchen: Kitchen, dish: Dish, label: Label) -> Bool {
@@ -25,7 +27,7 @@ pub spec fn is_true(kitchen: Kitchen, dish: Dish, label: Label) -> Bool {
 pub spec fn is_false(kitchen: Kitchen, dish: Dish, label: Label) -> Bool {
   label.diet is some(diet)
     and kitchen.recipe_for(dish.name) is some(recipe)
-    and tracing.is_contradicted(kitchen, recipe, diet)
+    and tracing.is_contradicted(kitchen, recipe, :diet(diet))
 }
 
 pub data LabelCheck { label: Label, outcome: Outcome }
@@ -36,8 +38,8 @@ pub spec fn LabelCheck.is_right(self, kitchen: Kitchen, dish: Dish) -> Bool {
     and (@outcome.verdict() == :contradicted) == is_false(kitchen, dish, @label)
     and if @label.diet is some(diet) and kitchen.recipe_for(dish.name) is some(recipe) {
       @outcome is :assessed(assessed, assessment)
-        and assessed == diet
-        and tracing.is_traced(kitchen, recipe, diet, assessment)
+        and assessed == :diet(diet)
+        and tracing.is_traced(kitchen, recipe, :diet(diet), assessment)
     }
 }
 
@@ -46,7 +48,8 @@ fn check_label(kitchen: Kitchen, dish: Dish, label: Label) -> LabelCheck {
 
   diet = label.diet else return LabelCheck { label, outcome: :unknown_wording }
   recipe = kitchen.recipe_for(dish.name) else return LabelCheck { label, outcome: :no_recipe }
-  LabelCheck { label, outcome: :assessed(diet, tracing.assess(kitchen, recipe, diet)) }
+  standard = Standard.diet(diet)
+  LabelCheck { label, outcome: :assessed(standard, tracing.assess(kitchen, recipe, standard)) }
 }
 
 pub data DishAudit { dish: Dish, has_recipe: Bool, checks: List<LabelCheck> }

@@ -1,7 +1,8 @@
 // The kitchen's records, and what they say about one item. An item is a recipe or something that's
 // bought. If it's neither, nothing is known about it.
-import ./diets { Diet, Substance, rules_out }
+import ./diets { Substance }
 import ./names { Key }
+import ./standards { Allowance, Standard }
 
 // One ingredient of a recipe, and what this recipe allows in its place.
 pub data Line { ingredient: Key, substitutes: List<Key> = [] }
@@ -47,30 +48,45 @@ pub fn Product.statement(self, substance: Substance) -> Statement {
   if @free_from.has(substance) { :free_from } else { :nothing }
 }
 
-// The substances that the diet rules out, and about which the supplier makes this statement.
-pub fn Product.stated(self, statement: Statement, diet: Diet) -> List<Substance> {
-  Substance.all.filter(each => rules_out(diet, each) and @statement(each) == statement)
+table matters(statement: Statement, allowance: Allowance) -> Bool {
+  _            | :any_amount => false
+  :may_contain | :traces     => false
+  _            | _           => true
+}
+
+// The substances about which the supplier makes this statement, where it matters to the standard.
+pub fn Product.stated(self, statement: Statement, standard: Standard) -> List<Substance> {
+  Substance.all.filter(
+    each => matters(statement, standard.allowance(each)) and @statement(each) == statement
+  )
 }
 
 pub type Verdict = confirmed | unknown | contradicted
 
-// Some supplier says that the item contains, or may contain, something that the diet rules out.
-pub spec fn Kitchen.warns(self, item: Key, diet: Diet) -> Bool {
+// Some supplier says that the item contains, or may contain, more than the standard allows.
+pub spec fn Kitchen.warns(self, item: Key, standard: Standard) -> Bool {
   @products.get(item) is some(products) and any product in products {
     any substance: Substance {
-      rules_out(diet, substance)
-        and (product.contains.has(substance) or product.may_contain.has(substance))
+      match standard.allowance(substance) {
+        :no_trace => product.contains.has(substance) or product.may_contain.has(substance)
+        :traces => product.contains.has(substance)
+        :any_amount => false
+      }
     }
   }
 }
 
 // The item is a recipe that lists its ingredients, or has a supplier. Each of its suppliers says
-// that it's free from all that the diet rules out.
-pub spec fn Kitchen.is_documented(self, item: Key, diet: Diet) -> Bool {
+// that it's free from all that the standard limits, or else warns of traces that it allows.
+pub spec fn Kitchen.is_documented(self, item: Key, standard: Standard) -> Bool {
   if @products.get(item) is some(products) {
     products.size > 0 and every product in products {
       every substance: Substance {
-        if rules_out(diet, substance) { product.free_from.has(substance) }
+        match standard.allowance(substance) {
+          :no_trace => product.free_from.has(substance)
+          :traces => product.free_from.has(substance) or product.may_contain.has(substance)
+          :any_amount => true
+        }
       }
     }
   } else {
@@ -79,29 +95,33 @@ pub spec fn Kitchen.is_documented(self, item: Key, diet: Diet) -> Bool {
 }
 
 // Judges the item's own record, and not what goes into it or may replace it.
-pub fn Kitchen.own_verdict(self, item: Key, diet: Diet) -> Verdict {
-  claim (result == :contradicted) == @warns(item, diet)
-  claim (result == :confirmed) == (@is_documented(item, diet) and not @warns(item, diet))
+pub fn Kitchen.own_verdict(self, item: Key, standard: Standard) -> Verdict {
+  claim (result == :contradicted) == @warns(item, standard)
+  claim (result == :confirmed) == (@is_documented(item, standard) and not @warns(item, standard))
 
   products = @products.get(item) else {
     has_ingredients = @recipes.get(item) is some(recipe) and not recipe.lines.is_empty()
     return if has_ingredients { :confirmed } else { :unknown }
   }
 
-  if products.any(product => product.says(:contains, diet) or product.says(:may_contain, diet)) {
+  if products.any(
+    product => product.says(:contains, standard) or product.says(:may_contain, standard)
+  ) {
     return :contradicted
   }
 
-  is_incomplete = products.is_empty() or products.any(product => product.says(:nothing, diet))
+  is_incomplete = products.is_empty() or products.any(product => product.says(:nothing, standard))
   if is_incomplete { :unknown } else { :confirmed }
 }
 
-fn Product.says(self, statement: Statement, diet: Diet) -> Bool {
+fn Product.says(self, statement: Statement, standard: Standard) -> Bool {
   claim result == any substance: Substance {
-    rules_out(diet, substance) and @statement(substance) == statement
+    matters(statement, standard.allowance(substance)) and @statement(substance) == statement
   }
 
-  Substance.all.any(each => rules_out(diet, each) and @statement(each) == statement)
+  Substance.all.any(
+    each => matters(statement, standard.allowance(each)) and @statement(each) == statement
+  )
 }
 
 // The records let `used` go into `item`, or take its place.

@@ -36,13 +36,13 @@ test "every record of an ingredient is kept" {
 
 test "free from everything else leaves the warnings standing" {
   kitchen = read_suppliers("{oil}may_contain = ['peanuts']\nfree_from = ['everything else']")
-  expect kitchen.own_verdict(key("olive oil"), :nut_free) == :contradicted
-  expect kitchen.own_verdict(key("olive oil"), :vegan) == :confirmed
+  expect kitchen.own_verdict(key("olive oil"), :diet(:nut_free)) == :contradicted
+  expect kitchen.own_verdict(key("olive oil"), :diet(:vegan)) == :confirmed
 }
 
 test "empty lists declare nothing" {
   kitchen = read_suppliers("{oil}contains = []\nmay_contain = []")
-  expect kitchen.own_verdict(key("olive oil"), :vegan) == :unknown
+  expect kitchen.own_verdict(key("olive oil"), :diet(:vegan)) == :unknown
 }
 
 test "a warning that can't be understood is refused" {

@@ -2,9 +2,10 @@
 import printf
 import ./audit { CardAudit, CourseAudit, Coverage, DishAudit, LabelCheck, Outcome }
 import ./cards { Dish }
-import ./diets { Diet, Label }
+import ./diets { Label }
 import ./kitchen { Kitchen, Statement, Verdict }
 import ./names { Key }
+import ./standards { Standard }
 import ./tracing { Assessment, Finding }
 
 pub fn write(kitchen: Kitchen, file_name: Str, card: CardAudit) -> Text {
@@ -269,12 +270,12 @@ fn explain(kitchen: Kitchen, outcome: Outcome) -> List<Text> {
   match outcome {
     :no_recipe => ["no recipe matches this dish"]
     :unknown_wording => ["this wording isn't one that can be checked"]
-    :assessed(diet, assessment) => if assessment.warnings.is_empty() {
-      assessment.gaps.flat_map(gap => trace(kitchen, gap, missing(kitchen, gap.item, diet)))
+    :assessed(standard, assessment) => if assessment.warnings.is_empty() {
+      assessment.gaps.flat_map(gap => trace(kitchen, gap, missing(kitchen, gap.item, standard)))
     } else {
       routes = assessment.warnings + tracing.further_routes(kitchen, assessment.warnings)
       routes.flat_map(route => {
-        trace(kitchen, route, quote(kitchen, route.item, diet, [:contains, :may_contain]))
+        trace(kitchen, route, quote(kitchen, route.item, standard, [:contains, :may_contain]))
       })
     }
   }
@@ -306,10 +307,10 @@ fn role(kitchen: Kitchen, item: Key, used: Key) -> Text {
   " ({also}in place of {replaced.join(" or ")})"
 }
 
-fn missing(kitchen: Kitchen, item: Key, diet: Diet) -> List<Text> {
+fn missing(kitchen: Kitchen, item: Key, standard: Standard) -> List<Text> {
   if kitchen.recipes.has(item) { return ["the recipe lists no ingredients"] }
   if not kitchen.products.has(item) { return ["no recipe or supplier's record has this name"] }
-  quote(kitchen, item, diet, [:nothing])
+  quote(kitchen, item, standard, [:nothing])
 }
 
 table verb(statement: Statement) -> Str {
@@ -320,11 +321,11 @@ table verb(statement: Statement) -> Str {
 }
 
 // A line for each of these statements that one of the item's suppliers makes.
-fn quote(kitchen: Kitchen, item: Key, diet: Diet, statements: [Statement]) -> List<Text> {
+fn quote(kitchen: Kitchen, item: Key, standard: Standard, statements: [Statement]) -> List<Text> {
   var lines = List<Text>()
   for product in kitchen.products[item] {
     for statement in statements {
-      substances = product.stated(statement, diet).map(substance => substance.words)
+      substances = product.stated(statement, standard).map(substance => substance.words)
       if substances.is_empty() { continue }
       lines.push_unique("{product.supplier} {verb(statement)} {substances.join(", ")}")
     }

@@ -1,9 +1,9 @@
-// Follows a dish through its preparations and substitutes, and judges a diet by all that it finds.
+// Follows a dish through its preparations and substitutes, and judges it by all that it finds.
 part routes
 
-import ./diets { Diet }
 import ./kitchen { Kitchen, Product, Verdict }
 import ./names { Key }
+import ./standards { Standard }
 
 // A dish, and then each item that the one before it can use.
 pub type Trail = List<Key>
@@ -95,18 +95,18 @@ fn trail_to(kitchen: Kitchen, dish: Key, visits: [Visit], end: Size) -> Trail {
   backward.reversed()
 }
 
-// An item that stands in a diet's way, and one of the shortest trails to it.
+// An item that falls short of a standard, and one of the shortest trails to it.
 pub data Finding { item: Key, trail: Trail }
 
 // Finds every item in the dish whose own record gets this verdict.
-fn find(kitchen: Kitchen, dish: Key, diet: Diet, verdict: Verdict) -> List<Finding> {
+fn find(kitchen: Kitchen, dish: Key, standard: Standard, verdict: Verdict) -> List<Finding> {
   claim every finding in result {
     is_trail(kitchen, finding.trail, dish, finding.item)
-      and kitchen.own_verdict(finding.item, diet) == verdict
+      and kitchen.own_verdict(finding.item, standard) == verdict
   }
 
   claim every item: Key {
-    if reaches(kitchen, dish, item) and kitchen.own_verdict(item, diet) == verdict {
+    if reaches(kitchen, dish, item) and kitchen.own_verdict(item, standard) == verdict {
       any finding in result { finding.item == item }
     }
   }
@@ -116,12 +116,12 @@ fn find(kitchen: Kitchen, dish: Key, diet: Diet, verdict: Verdict) -> List<Findi
   var findings = List<Finding>()
   for at, visit in visits {
     invariant every done in 0..at {
-      if kitchen.own_verdict(visits[done].item, diet) == verdict {
+      if kitchen.own_verdict(visits[done].item, standard) == verdict {
         any finding in findings { finding.item == visits[done].item }
       }
     }
 
-    if kitchen.own_verdict(visit.item, diet) == verdict {
+    if kitchen.own_verdict(visit.item, standard) == verdict {
       findings.push(Finding { item: visit.item, trail: trail_to(kitchen, dish, visits, at) })
     }
   }
@@ -162,19 +162,21 @@ proof fn visits_are_complete(kitchen: Kitchen, dish: Key, visits: [Visit]) {
   }
 }
 
-pub spec fn is_supported(kitchen: Kitchen, dish: Key, diet: Diet) -> Bool {
+pub spec fn is_supported(kitchen: Kitchen, dish: Key, standard: Standard) -> Bool {
   every item: Key {
     if reaches(kitchen, dish, item) {
-      kitchen.is_documented(item, diet) and not kitchen.warns(item, diet)
+      kitchen.is_documented(item, standard) and not kitchen.warns(item, standard)
     }
   }
 }
 
-pub spec fn is_contradicted(kitchen: Kitchen, dish: Key, diet: Diet) -> Bool {
-  any item: Key { reaches(kitchen, dish, item) and kitchen.warns(item, diet) }
+pub spec fn is_contradicted(kitchen: Kitchen, dish: Key, standard: Standard) -> Bool {
+  any item: Key {
+    reaches(kitchen, dish, item) and kitchen.warns(item, standard)
+  }
 }
 
-// What stands between a dish and a diet: suppliers' warnings, and gaps in the records.
+// What stands between a dish and a standard: suppliers' warnings, and gaps in the records.
 pub data Assessment { warnings: List<Finding>, gaps: List<Finding> }
 
 pub fn Assessment.verdict(self) -> Verdict {
@@ -183,38 +185,43 @@ pub fn Assessment.verdict(self) -> Verdict {
 }
 
 // The records neither warn against the item nor clear it.
-pub spec fn is_gap(kitchen: Kitchen, item: Key, diet: Diet) -> Bool {
-  not kitchen.warns(item, diet) and not kitchen.is_documented(item, diet)
+pub spec fn is_gap(kitchen: Kitchen, item: Key, standard: Standard) -> Bool {
+  not kitchen.warns(item, standard) and not kitchen.is_documented(item, standard)
 }
 
 // The assessment has all of the dish's warnings and gaps and no others, each with a real trail.
-pub spec fn is_traced(kitchen: Kitchen, dish: Key, diet: Diet, assessment: Assessment) -> Bool {
+pub spec fn is_traced(
+  kitchen: Kitchen,
+  dish: Key,
+  standard: Standard,
+  assessment: Assessment,
+) -> Bool {
   (every warning in assessment.warnings {
-    is_trail(kitchen, warning.trail, dish, warning.item) and kitchen.warns(warning.item, diet)
+    is_trail(kitchen, warning.trail, dish, warning.item) and kitchen.warns(warning.item, standard)
   })
     and (every gap in assessment.gaps {
-      is_trail(kitchen, gap.trail, dish, gap.item) and is_gap(kitchen, gap.item, diet)
+      is_trail(kitchen, gap.trail, dish, gap.item) and is_gap(kitchen, gap.item, standard)
     })
     and (every item: Key {
-      if reaches(kitchen, dish, item) and kitchen.warns(item, diet) {
+      if reaches(kitchen, dish, item) and kitchen.warns(item, standard) {
         any warning in assessment.warnings { warning.item == item }
       }
     })
     and (every item: Key {
-      if reaches(kitchen, dish, item) and is_gap(kitchen, item, diet) {
+      if reaches(kitchen, dish, item) and is_gap(kitchen, item, standard) {
         any gap in assessment.gaps { gap.item == item }
       }
     })
 }
 
-pub fn assess(kitchen: Kitchen, dish: Key, diet: Diet) -> Assessment {
-  claim (result.verdict() == :confirmed) == is_supported(kitchen, dish, diet)
-  claim (result.verdict() == :contradicted) == is_contradicted(kitchen, dish, diet)
-  claim is_traced(kitchen, dish, diet, result)
+pub fn assess(kitchen: Kitchen, dish: Key, standard: Standard) -> Assessment {
+  claim (result.verdict() == :confirmed) == is_supported(kitchen, dish, standard)
+  claim (result.verdict() == :contradicted) == is_contradicted(kitchen, dish, standard)
+  claim is_traced(kitchen, dish, standard, result)
 
   Assessment {
-    warnings: find(kitchen, dish, diet, :contradicted),
-    gaps: find(kitchen, dish, diet, :unknown),
+    warnings: find(kitchen, dish, standard, :contradicted),
+    gaps: find(kitchen, dish, standard, :unknown),
   }
 }
 
@@ -227,7 +234,7 @@ pub proof fn a_nut_warning_is_never_lost(kitchen: Kitchen, dish: Key, item: Key,
     or product.may_contain.has(:peanuts)
     or product.contains.has(:tree_nuts)
     or product.may_contain.has(:tree_nuts)
-  claim assess(kitchen, dish, :nut_free).verdict() == :contradicted
+  claim assess(kitchen, dish, :diet(:nut_free)).verdict() == :contradicted
 }
 
 // Nor is anyone cleared to eat an ingredient that the records say nothing about.
@@ -235,9 +242,9 @@ pub proof fn an_unrecorded_item_is_never_cleared(
   kitchen: Kitchen,
   dish: Key,
   item: Key,
-  diet: Diet,
+  standard: Standard,
 ) {
   require reaches(kitchen, dish, item)
   require not kitchen.products.has(item), not kitchen.recipes.has(item)
-  claim assess(kitchen, dish, diet).verdict() != :confirmed
+  claim assess(kitchen, dish, standard).verdict() != :confirmed
 }

@@ -24,7 +24,7 @@ test "a warning and a gap are each traced from the dish" {
   kitchen.buy("basil", safe)
   kitchen.buy("oil", safe, ["blend"])
   kitchen.buy("blend", risky, ["oil"])
-  assessment = assess(kitchen, key("soup"), :nut_free)
+  assessment = assess(kitchen, key("soup"), :diet(:nut_free))
   expect assessment.verdict() == :contradicted
   expect trails(assessment.warnings) == ["soup > pesto > oil > blend"]
   expect trails(assessment.gaps) == ["soup > stock"]
@@ -39,7 +39,7 @@ test "each line of a recipe that brings a warning in is on some trail" {
   kitchen.buy("nuts", risky)
   kitchen.buy("oil", safe, ["ghee", "nuts"])
   kitchen.buy("ghee", safe, ["oil", "nuts"])
-  warnings = assess(kitchen, key("soup"), :nut_free).warnings
+  warnings = assess(kitchen, key("soup"), :diet(:nut_free)).warnings
   expect trails(warnings) == ["soup > pesto > nuts"]
   expect trails(further_routes(kitchen, warnings))
     == ["soup > croutons > pesto > nuts", "soup > oil > nuts"]
@@ -54,14 +54,16 @@ test "routes that double at each of 60 levels aren't all listed" {
   }
 
   kitchen.buy("a60", risky)
-  expect further_routes(kitchen, assess(kitchen, key("a0"), :nut_free).warnings).size < 4 * 60
+  expect further_routes(kitchen, assess(kitchen, key("a0"), :diet(:nut_free)).warnings).size
+    < 4 * 60
 }
 
 test "a warning carries through 20,000 preparations that each use the next twice" {
   var kitchen = Kitchen {}
   for depth in 0..20_000 { kitchen.cook("{depth}", ["{depth + 1}", "{depth + 1}"]) }
   kitchen.buy("20000", risky)
-  expect assess(kitchen, key("0"), :nut_free).warnings.map(each => each.trail.size) == [20_001]
+  expect assess(kitchen, key("0"), :diet(:nut_free)).warnings.map(each => each.trail.size)
+    == [20_001]
 }
 
 // With so few names, generated records often share items and go round in circles.
@@ -124,7 +126,8 @@ test "verdicts agree with a model that tries every path" (entries: [Entry; 5]) {
   kitchen = kitchen_of(entries)
   levels: [Verdict] = [:confirmed, :unknown, :contradicted]
   for name in Name.all {
-    expect assess(kitchen, key(name.name), :nut_free).verdict() == levels[worst(entries, name, [])]
+    expect assess(kitchen, key(name.name), :diet(:nut_free)).verdict()
+      == levels[worst(entries, name, [])]
   }
 }
 
@@ -133,7 +136,7 @@ test "the trails name just those of a dish's ingredients that bring a warning" (
 ) {
   :cooked(lines) = entries[0] else return
   kitchen = kitchen_of(entries)
-  warnings = assess(kitchen, key("a"), :nut_free).warnings
+  warnings = assess(kitchen, key("a"), :diet(:nut_free)).warnings
   shown = warnings + further_routes(kitchen, warnings)
   for (ingredient, _) in lines {
     expect shown.any(finding => finding.trail[1] == key(ingredient.name))
@@ -157,7 +160,7 @@ fn paths_from(entries: [Entry; 5], path: [Name]) -> List<List<Name>> {
 
 test "each warning and each gap gets one trail, and none is shorter" (entries: [Entry; 5]) {
   for dish in Name.all {
-    assessment = assess(kitchen_of(entries), key(dish.name), :nut_free)
+    assessment = assess(kitchen_of(entries), key(dish.name), :diet(:nut_free))
     findings = assessment.warnings + assessment.gaps
     paths = paths_from(entries, [dish])
     for finding in findings {
@@ -173,7 +176,7 @@ test "at any depth, a recipe's line is on a trail just if it brings a warning" (
 ) {
   kitchen = kitchen_of(entries)
   for dish in Name.all {
-    warnings = assess(kitchen, key(dish.name), :nut_free).warnings
+    warnings = assess(kitchen, key(dish.name), :diet(:nut_free)).warnings
     shown = trails(warnings + further_routes(kitchen, warnings))
     for path in paths_from(entries, [dish]) {
       recipe = path[path.size - 1]
