@@ -1,6 +1,7 @@
 // Reads a menu card's courses, dishes and labels. Markup that leaves it unclear what belongs to
 // which dish is refused, since a dish or a label that was skipped would go unchecked.
 import glue
+import ./allergens { AllergenList }
 import ./diets { Label, Scope }
 import ./kitchen { Kitchen }
 import ./names
@@ -9,7 +10,12 @@ import ./prose { Prose }
 
 // Each of these has the labels that are printed directly in it. A diet that's spelled out in
 // ordinary text counts as a label too, since a guest would take it for one.
-pub data Dish { name: Text, line: Int, labels: List<Label> = [] }
+pub data Dish {
+  name: Text,
+  line: Int,
+  labels: List<Label> = [],
+  allergen_list: AllergenList? = none,
+}
 
 pub data Course { name: Text, line: Int, labels: List<Label> = [], dishes: List<Dish> }
   where dishes.size > 0
@@ -62,22 +68,24 @@ fn invalid(line: Int, problem: Str) -> InvalidCard {
 type Part {
   mark: Mark?,  // This is none for the card itself.
   line: Int,
+  list_line: Int? = none,  // The line of the allergen list that this is, or is anywhere inside.
   prose: Prose = Prose(),
   asides: List<(Size, Text)> = [],  // The words of its labels and no-promises, and their places.
   has_unread_picture: Bool = false,
   name: Text? = none,
   labels: List<Label> = [],
+  allergen_list: AllergenList? = none,
   dishes: List<Dish> = [],
   courses: List<Course> = [],
 }
 
 table can_hold(outer: Mark?, inner: Mark) -> Bool {
-  some(:label)  | _                     => false
-  _             | :label or :no_promise => true
-  none          | :course               => true
-  some(:course) | :course_name or :dish => true
-  some(:dish)   | :dish_name            => true
-  _             | _                     => false
+  some(:label)  | _                            => false
+  _             | :label or :no_promise        => true
+  none          | :course                      => true
+  some(:course) | :course_name or :dish        => true
+  some(:dish)   | :dish_name or :allergen_list => true
+  _             | _                            => false
 }
 
 // The kitchen is only needed to tell whether marked words are part of a dish's name.
@@ -96,9 +104,14 @@ pub fn read(source: Str, kitchen: Kitchen) -> Card {
       :cut(cut) => current.prose.cut(cut)
       :unread_picture => current.has_unread_picture = true
       :open(mark, line) => {
+        if current.list_line is some(list_line) and mark != :no_promise {
+          fail invalid(list_line, "this allergen-list can't hold the {mark.class} on line {line}")
+        }
+
         if not can_hold(current.mark, mark) { fail misplaced(mark, line, current) }
         current.prose.cut(:edge)
-        around.push(replace(edit current, Part { mark, line }))
+        list_line = if mark == :allergen_list { line } else { current.list_line }
+        around.push(replace(edit current, Part { mark, line, list_line }))
       }
       :close(mark) => {
         inner = replace(edit current, around.pop() else panic("an outline closes what it opened"))
@@ -138,9 +151,19 @@ fn Part.add(edit self, mark: Mark, take inner: Part, kitchen: Kitchen) {
 
       @labels.append(inner.promises())
     }
+    :allergen_list => {
+      if @allergen_list is not none { fail invalid(inner.line, "this is a second {mark.class}") }
+      @allergen_list = allergens.read(inner.prose.text, inner.has_unread_picture)
+      @labels.append(inner.promises())
+    }
     :dish => {
       name = inner.required_name(:dish_name)
-      @dishes.push(Dish { name, line: inner.line, labels: inner.promises() })
+      @dishes.push(Dish {
+        name,
+        line: inner.line,
+        labels: inner.promises(),
+        allergen_list: inner.allergen_list,
+      })
     }
     :course => {
       name = inner.required_name(:course_name)

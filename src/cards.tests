@@ -297,3 +297,52 @@ test "what only looks like the opening of a comment refuses nothing" {
   expect soup_with(each("<script>'<!--'</script>", "<b title='<!--'></b>", "&lt;!--"))
     == "Starter: Soup []"
 }
+
+fn list_in(inside: Str) -> AllergenList? {
+  card = read(course("<div class=dish><h3 class=dish-name>Soup</h3>{inside}</div>"), Kitchen {})
+  card.courses[0].dishes[0].allergen_list
+}
+
+test "an allergen list is read from its text and icons, without its no-promise" {
+  inside = "<b>Contains:</b>\n <img alt=milk><img alt=''><i class=no-promise>Ask <img> us</i>"
+  expect list_in("<p class=allergen-list>{inside}</p>")
+    == AllergenList { printed: "Contains: milk", contained: [:milk] }
+  expect list_in(each("<p>Contains milk", "<p hidden class=allergen-list>Contains milk")) is none
+}
+
+test "an allergen list isn't understood if a picture in it may say something" {
+  picture = each(Picture.all)
+  expect list_in("<p class=allergen-list>Milk {picture.html}</p>")
+    == AllergenList { printed: "Milk", contained: [:milk], is_understood: not picture.may_promise }
+}
+
+test "an allergen list is refused unless it's directly in a dish, and the only one" {
+  list = "\n<i class=allergen-list>Milk</i>"
+  expect summary(course(soup) + list) == "line 2: this allergen-list isn't in any course"
+  expect summary(course(soup + list))
+    == "line 2: this allergen-list can't be directly in the course on line 1"
+  expect soup_with(list + list) == "line 3: this is a second allergen-list"
+  outer = each("dish-name", "label", "no-promise")
+  expect soup_with("<b class={outer}>{list}</b>")
+    == "line 2: this allergen-list can't be directly in the {outer} on line 1"
+}
+
+test "an allergen list is refused if it holds any mark but no-promise" {
+  mark = each(Mark.all.filter(mark => mark != :no_promise))
+  between = each("", "<b>", "<b class=no-promise>")
+  expect soup_with("\n<p class=allergen-list>\n{between}<i class={mark.class}>Milk</i>")
+    == "line 2: this allergen-list can't hold the {mark.class} on line 3"
+}
+
+test "an allergen list is searched for promises, apart from the text around it" {
+  expect soup_with("Not <i class=allergen-list>nut free. Milk (V)</i>")
+    == "Starter: Soup [nut free, v]"
+  expect soup_with("<p class=allergen-list>Contains egg<p>Free-range") == "Starter: Soup []"
+  expect soup_with("Free from: <i class=allergen-list>nuts</i>") == "Starter: Soup []"
+}
+
+test "marking any text as an allergen list hides none of its promises" (numbers: List<u8>) {
+  text = numbers.map(number => pick(scraps, number)).join("")
+  expect Set.of(labels_in("<div class=allergen-list>{text}</div>").map(promise_of))
+    == Set.of(labels_in("<div>{text}</div>").map(promise_of))
+}

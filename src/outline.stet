@@ -4,13 +4,14 @@ import ./html_parser { HtmlParser, Tag }
 import ./prose { Cut }
 
 // The classes that mean something. An element with several opens them in this order.
-pub table Mark | class: Str {
-  course       | "course"
-  course_name  | "course-name"
-  dish         | "dish"
-  dish_name    | "dish-name"
-  label        | "label"
-  no_promise   | "no-promise"
+pub table Mark  | class: Str {
+  course        | "course"
+  course_name   | "course-name"
+  dish          | "dish"
+  dish_name     | "dish-name"
+  label         | "label"
+  allergen_list | "allergen-list"
+  no_promise    | "no-promise"
 }
 
 // Every `open` has its `close`, and they nest properly. An `unread_picture` has no words, and no
