@@ -1,4 +1,5 @@
 // Checks every promise on a card, and every requested diet, against the kitchen's records.
+import ./allergens { AllergenList }
 import ./cards { Card, Course, Dish }
 import ./diets { Diet, Label, Request }
 import ./kitchen { Kitchen, Verdict }
@@ -47,40 +48,98 @@ fn check_label(kitchen: Kitchen, dish: Dish, label: Label) -> LabelCheck {
   claim result.label == label and result.is_right(kitchen, dish)
 
   diet = label.diet else return LabelCheck { label, outcome: :unknown_wording }
-  recipe = kitchen.recipe_for(dish.name) else return LabelCheck { label, outcome: :no_recipe }
-  standard = Standard.diet(diet)
-  LabelCheck { label, outcome: :assessed(standard, tracing.assess(kitchen, recipe, standard)) }
+  LabelCheck { label, outcome: hold_to(kitchen, dish, :diet(diet)) }
 }
 
-pub data DishAudit { dish: Dish, has_recipe: Bool, checks: List<LabelCheck> }
+fn hold_to(kitchen: Kitchen, dish: Dish, standard: Standard) -> Outcome {
+  recipe = kitchen.recipe_for(dish.name) else return :no_recipe
+  :assessed(standard, tracing.assess(kitchen, recipe, standard))
+}
+
+pub spec fn is_list_true(kitchen: Kitchen, dish: Dish, list: AllergenList) -> Bool {
+  list.is_understood
+    and kitchen.recipe_for(dish.name) is some(recipe)
+    and tracing.is_supported(kitchen, recipe, :list(list))
+}
+
+pub spec fn is_list_false(kitchen: Kitchen, dish: Dish, list: AllergenList) -> Bool {
+  kitchen.recipe_for(dish.name) is some(recipe)
+    and tracing.is_contradicted(kitchen, recipe, :list(list))
+}
+
+pub data ListCheck { list: AllergenList, outcome: Outcome }
+
+// As for a label, except that a list can be contradicted without being understood.
+pub spec fn ListCheck.is_right(self, kitchen: Kitchen, dish: Dish) -> Bool {
+  is_assessed = @list.is_understood or is_list_false(kitchen, dish, @list)
+  (@outcome.verdict() == :confirmed) == is_list_true(kitchen, dish, @list)
+    and (@outcome.verdict() == :contradicted) == is_list_false(kitchen, dish, @list)
+    and if is_assessed and kitchen.recipe_for(dish.name) is some(recipe) {
+      @outcome is :assessed(assessed, assessment)
+        and assessed == :list(@list)
+        and tracing.is_traced(kitchen, recipe, :list(@list), assessment)
+    }
+}
+
+fn check_list(kitchen: Kitchen, dish: Dish, list: AllergenList) -> ListCheck {
+  claim result.list == list and result.is_right(kitchen, dish)
+
+  outcome = hold_to(kitchen, dish, :list(list))
+  stands = list.is_understood or outcome.verdict() == :contradicted
+  ListCheck { list, outcome: if stands { outcome } else { :unknown_wording } }
+}
+
+pub data DishAudit {
+  dish: Dish,
+  has_recipe: Bool,
+  checks: List<LabelCheck>,
+  list_check: ListCheck?,
+}
 
 pub fn DishAudit.is_clear(self) -> Bool {
-  @has_recipe and @checks.all(check => check.outcome.verdict() == :confirmed)
+  @has_recipe
+    and @checks.all(check => check.outcome.verdict() == :confirmed)
+    and (@list_check is none or @list_check?.outcome.verdict() == :confirmed)
 }
 
-pub spec fn is_as_printed(kitchen: Kitchen, dish: Dish, labels: [Label]) -> Bool {
+pub spec fn is_as_printed(
+  kitchen: Kitchen,
+  dish: Dish,
+  labels: [Label],
+  list: AllergenList?,
+) -> Bool {
   kitchen.recipe_for(dish.name) is not none
     and every label in labels { is_true(kitchen, dish, label) }
+    and if list is some(listed) { is_list_true(kitchen, dish, listed) }
 }
 
-// Each of the labels has its verdict, and there's no verdict on any other promise.
-pub spec fn DishAudit.is_right(self, kitchen: Kitchen, dish: Dish, labels: [Label]) -> Bool {
+// The list and each of the labels has its verdict, and there's no verdict on any other promise.
+pub spec fn DishAudit.is_right(
+  self,
+  kitchen: Kitchen,
+  dish: Dish,
+  labels: [Label],
+  list: AllergenList?,
+) -> Bool {
   checked = @checks.map(check => check.label)
   @dish == dish
     and @has_recipe == (kitchen.recipe_for(dish.name) is not none)
     and cards.are_among(labels, checked)
     and cards.are_among(checked, labels)
+    and @list_check?.list == list
+    and (if @list_check is some(check) { check.is_right(kitchen, dish) })
     and every check in @checks { check.is_right(kitchen, dish) }
 }
 
-fn audit_dish(kitchen: Kitchen, dish: Dish, labels: [Label]) -> DishAudit {
-  claim result.is_right(kitchen, dish, labels)
-  claim result.is_clear() == is_as_printed(kitchen, dish, labels)
+fn audit_dish(kitchen: Kitchen, dish: Dish, labels: [Label], list: AllergenList?) -> DishAudit {
+  claim result.is_right(kitchen, dish, labels, list)
+  claim result.is_clear() == is_as_printed(kitchen, dish, labels, list)
 
   DishAudit {
     dish,
     has_recipe: kitchen.recipe_for(dish.name) is not none,
     checks: labels.map(label => check_label(kitchen, dish, label)),
+    list_check: list.map(listed => check_list(kitchen, dish, listed)),
   }
 }
 
@@ -93,7 +152,7 @@ fn audit_candidate(kitchen: Kitchen, dish: Dish, request: Request) -> DishAudit 
   claim result.dish == dish and result.is_clear() == meets(kitchen, dish, request)
 
   labels = request.diets.map(diet => Label { printed: diet.title, diet })
-  audit_dish(kitchen, dish, labels)
+  audit_dish(kitchen, dish, labels, list: none)
 }
 
 // How each dish of a course fares against one request.
@@ -124,7 +183,9 @@ fn CourseAudit.is_clear(self) -> Bool {
 }
 
 pub spec fn is_in_order(kitchen: Kitchen, card: Card, course: Course, requests: [Request]) -> Bool {
-  (every dish in course.dishes { is_as_printed(kitchen, dish, card.labels_over(course, dish)) })
+  (every dish in course.dishes {
+    is_as_printed(kitchen, dish, card.labels_over(course, dish), card.list_over(dish))
+  })
     and every request in requests {
       any dish in course.dishes { meets(kitchen, dish, request) }
     }
@@ -141,20 +202,34 @@ pub spec fn CourseAudit.is_right(
     and @line == course.line
     and @dishes.size == course.dishes.size
     and (every at, dish in course.dishes {
-      @dishes[at].is_right(kitchen, dish, card.labels_over(course, dish))
+      @dishes[at].is_right(kitchen, dish, card.labels_over(course, dish), card.list_over(dish))
     })
     and @coverage.size == requests.size
     and every at, request in requests { @coverage[at].is_right(kitchen, course, request) }
 }
 
-fn audit_course(kitchen: Kitchen, card: Card, course: Course, requests: [Request]) -> CourseAudit {
+fn audit_course(
+  kitchen: Kitchen,
+  card: Card,
+  course: Course,
+  requests: [Request],
+  implied_list: AllergenList?,
+) -> CourseAudit {
+  proved require implied_list == card.implied_list()
   claim result.is_right(kitchen, card, course, requests)
   claim result.is_clear() == is_in_order(kitchen, card, course, requests)
 
   CourseAudit {
     name: course.name,
     line: course.line,
-    dishes: course.dishes.map(dish => audit_dish(kitchen, dish, card.promises_for(course, dish))),
+    dishes: course.dishes.map(dish => {
+      audit_dish(
+        kitchen,
+        dish,
+        card.promises_for(course, dish),
+        dish.allergen_list else implied_list,
+      )
+    }),
     coverage: requests.map(request => cover(kitchen, course, request)),
   }
 }
@@ -173,7 +248,9 @@ pub fn audit_card(kitchen: Kitchen, card: Card, requests: [Request] = []) -> Car
     result.courses[at].is_right(kitchen, card, course, requests)
   }
 
-  CardAudit { courses: card.courses.map(course => audit_course(kitchen, card, course, requests)) }
+  implied_list = card.implied_list()
+  courses = card.courses.map(course => audit_course(kitchen, card, course, requests, implied_list))
+  CardAudit { courses }
 }
 
 // The harm, from a guest's side: wording that wasn't understood never gets the all-clear, whether

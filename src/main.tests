@@ -568,3 +568,203 @@ test "a card with a comment that's never closed gets no report" with scenarios {
       == refused("card.html: line 4: this comment is never closed")
   })
 }
+
+const buffet_recipes = """
+  recipe = [
+    \{ name = "Caesar salad", ingredients = ["lettuce", "dressing"] },
+    \{ name = "dressing", ingredients = ["anchovies", "eggs", "dijon"] },
+    \{ name = "Brownie", ingredients = ["flour", "cocoa", "praline", "eggs"] },
+    \{ name = "praline", ingredients = ["almonds"] },
+    \{ name = "Risotto", ingredients = ["rice", "oil"], substitutes.oil = ["butter"] },
+    \{ name = "Sorbet", ingredients = ["lemons"] },
+    \{ name = "Roast beef", ingredients = ["beef", "jus"] },
+    \{ name = "jus", ingredients = ["wine", "celery"] },
+    \{ name = "Potted prawns", ingredients = ["prawns", "butter"] },
+    \{ name = "Cookie", ingredients = ["flour", "cocoa", "syrup"] },
+    \{ name = "Tart", ingredients = ["flour", "jam"] },
+  ]
+  """
+
+const buffet_suppliers = """
+  product = [
+    \{ ingredient = "lettuce", supplier = "Acme", free_from = ["everything else"] },
+    \{ ingredient = "anchovies", supplier = "Acme", contains = ["fish"], may_contain = ["crustaceans"], free_from = ["everything else"] },
+    \{ ingredient = "eggs", supplier = "Acme", contains = ["eggs"], free_from = ["everything else"] },
+    \{ ingredient = "dijon", supplier = "Acme", contains = ["mustard", "sulphites"], free_from = ["everything else"] },
+    \{ ingredient = "flour", supplier = "Acme", contains = ["gluten"], free_from = ["everything else"] },
+    \{ ingredient = "cocoa", supplier = "Acme", may_contain = ["milk"], free_from = ["everything else"] },
+    \{ ingredient = "almonds", supplier = "Acme", contains = ["tree nuts"], may_contain = ["peanuts"], free_from = ["everything else"] },
+    \{ ingredient = "rice", supplier = "Acme", free_from = ["everything else"] },
+    \{ ingredient = "oil", supplier = "Acme", free_from = ["everything else"], substitutes = ["blended oil"] },
+    \{ ingredient = "blended oil", supplier = "Sol", contains = ["soy"], free_from = ["everything else"] },
+    \{ ingredient = "butter", supplier = "Acme", contains = ["milk"], free_from = ["everything else"] },
+    \{ ingredient = "lemons", supplier = "Acme", free_from = ["everything else"] },
+    \{ ingredient = "beef", supplier = "Acme", contains = ["meat"], free_from = [
+      "celery", "crustaceans", "eggs", "fish", "gluten", "lupin", "milk",
+      "molluscs", "mustard", "peanuts", "sesame", "soy", "sulphites", "tree nuts",
+    ] },
+    \{ ingredient = "wine", supplier = "Acme", contains = ["alcohol", "sulphites"], free_from = ["everything else"] },
+    \{ ingredient = "celery", supplier = "Acme", contains = ["celery"], free_from = ["everything else"] },
+    \{ ingredient = "prawns", supplier = "Acme", contains = ["crustaceans"], may_contain = ["molluscs"], free_from = ["everything else"] },
+    \{ ingredient = "syrup", supplier = "Pantry", free_from = [
+      "celery", "crustaceans", "eggs", "fish", "lupin", "molluscs", "mustard",
+      "peanuts", "soy", "sulphites", "tree nuts",
+    ] },
+  ]
+  """
+
+fn with_buffet(scene: fn()) {
+  with_tool(() => {
+    write_file("recipes.toml", buffet_recipes)
+    write_file("suppliers.toml", buffet_suppliers)
+    scene()
+  })
+}
+
+// Writes a card of one course, from each dish's name and what follows it. They start on line 3.
+fn write_card(file: Str, course: Str, dishes: [(Str, Str)]) {
+  var html = "<section class=course>\n<h2 class=course-name>{course}</h2>\n"
+  for (name, rest) in dishes {
+    html.add("<div class=dish><h3 class=dish-name>{name}</h3>{rest}</div>\n")
+  }
+
+  write_file(file, "{html}</section>\n")
+}
+
+test "an allergen list is contradicted by what it leaves out or understates" with scenarios {
+  with_buffet(() => {
+    write_card("card.html", "Buffet", [
+      ("Caesar salad", "<p class=allergen-list>Contains: egg, mustard</p>"),
+      ("Risotto", "<p class=allergen-list>May contain dairy or soya</p>"),
+      (
+        "Brownie",
+        "<p class=allergen-list>Contains gluten, eggs and nuts. May contain traces of milk.</p>",
+      ),
+    ])
+    audited = run_command("{with_records} card.html")
+    expect audited.exit_code == 1
+    expect audited.stdout == """
+      card.html: needs attention
+      Labels: 3 contradicted, 0 unknown, 0 confirmed
+
+      Contradicted labels
+        Buffet: Caesar salad (line 3): "Contains: egg, mustard" (allergen list)
+          Caesar salad > dressing > anchovies
+            Acme says it contains fish
+            Acme says it may contain crustaceans
+          Caesar salad > dressing > dijon
+            Acme says it contains sulphites
+        Buffet: Risotto (line 4): "May contain dairy or soya" (allergen list)
+          Risotto > butter (in place of oil)
+            Acme says it contains milk
+          Risotto > oil > blended oil (supplier's substitute)
+            Sol says it contains soy
+        Buffet: Brownie (line 5): "Contains gluten, eggs and nuts. May contain traces of milk." (allergen list)
+          Brownie > praline > almonds
+            Acme says it may contain peanuts
+
+      """
+  })
+}
+
+test "a complete allergen list is confirmed, after the dish's labels" with scenarios {
+  with_buffet(() => {
+    write_card("card.html", "Buffet", [
+      (
+        "Roast beef",
+        "<p class=allergen-list><b>Allergens:</b>  CELERY/Sulfites. May contain: none <span class=no-promise>Please ask us.</span></p><span class=label>GF</span>",
+      ),
+      (
+        "Potted prawns",
+        "<p class=allergen-list><img alt=shellfish><img alt=milk><img alt=''><img alt=lupin></p>",
+      ),
+      ("Sorbet", ""),
+    ])
+    audited = run_command("{with_records} card.html")
+    expect audited.exit_code == 0
+    expect audited.stdout == """
+      card.html: all clear
+      Labels: 0 contradicted, 0 unknown, 4 confirmed
+
+      Confirmed labels
+        Buffet: Roast beef (line 3): "GF" (gluten-free)
+        Buffet: Roast beef (line 3): "Allergens: CELERY/Sulfites. May contain: none" (allergen list)
+        Buffet: Potted prawns (line 4): "shellfish milk lupin" (allergen list)
+        Buffet: Sorbet (line 5): "" (no allergen list)
+
+      """
+  })
+}
+
+test "an allergen list is unknown for a gap, its wording or a missing recipe" with scenarios {
+  with_buffet(() => {
+    write_card("card.html", "Dessert", [
+      ("Cookie", "<p class=allergen-list>Contains gluten. May contain milk.</p>"),
+      ("Tart", "<p class=allergen-list>Contains wheat</p>"),
+      ("Sorbet", "<p class=allergen-list>Nuts: none</p>"),
+      ("Risotto", "<p class=allergen-list>milk, soy <img src=a.png></p>"),
+      ("Trifle", "<p class=allergen-list>Contains milk</p>"),
+    ])
+    audited = run_command("{with_records} card.html")
+    expect audited.exit_code == 1
+    expect audited.stdout == """
+      card.html: needs attention
+      Labels: 1 contradicted, 4 unknown, 0 confirmed
+
+      Contradicted labels
+        Dessert: Tart (line 4): "Contains wheat" (allergen list)
+          Tart > flour
+            Acme says it contains gluten
+
+      Unknown labels
+        Dessert: Cookie (line 3): "Contains gluten. May contain milk." (allergen list)
+          Cookie > syrup
+            Pantry says nothing about milk, sesame
+        Dessert: Sorbet (line 5): "Nuts: none" (allergen list)
+          this wording isn't one that can be checked
+        Dessert: Risotto (line 6): "milk, soy" (allergen list)
+          this wording isn't one that can be checked
+        Dessert: Trifle (line 7): "Contains milk" (allergen list)
+          no recipe matches this dish
+
+      Dishes with no recipe
+        Dessert: Trifle (line 7)
+
+      """
+  })
+}
+
+test "the promises in and beside an allergen list are checked too" with scenarios {
+  with_buffet(() => {
+    write_card("card.html", "Dessert", [
+      ("Brownie", "<p class=allergen-list>Gluten, eggs, milk, peanuts, tree nuts. NF</p>"),
+      (
+        "Sorbet",
+        "<p>Contains neither dairy nor nuts. Free from:- gluten</p><p class=allergen-list>None</p>",
+      ),
+    ])
+    audited = run_command("{with_records} card.html")
+    expect audited.exit_code == 1
+    expect audited.stdout == """
+      card.html: needs attention
+      Labels: 1 contradicted, 1 unknown, 4 confirmed
+
+      Contradicted labels
+        Dessert: Brownie (line 3): "nf" (nut-free)
+          Brownie > praline > almonds
+            Acme says it contains tree nuts
+            Acme says it may contain peanuts
+
+      Unknown labels
+        Dessert: Brownie (line 3): "Gluten, eggs, milk, peanuts, tree nuts. NF" (allergen list)
+          this wording isn't one that can be checked
+
+      Confirmed labels
+        Dessert: Sorbet (line 4): "contains neither dairy" (dairy-free)
+        Dessert: Sorbet (line 4): "contains neither nuts" (nut-free)
+        Dessert: Sorbet (line 4): "free from gluten" (gluten-free)
+        Dessert: Sorbet (line 4): "None" (allergen list)
+
+      """
+  })
+}

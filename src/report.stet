@@ -1,6 +1,6 @@
 // Words a card's audit for the chef, with the most urgent section first.
 import printf
-import ./audit { CardAudit, CourseAudit, Coverage, DishAudit, LabelCheck, Outcome }
+import ./audit { CardAudit, CourseAudit, Coverage, DishAudit, LabelCheck, ListCheck, Outcome }
 import ./cards { Dish }
 import ./diets { Label }
 import ./kitchen { Kitchen, Statement, Verdict }
@@ -40,6 +40,18 @@ fn report_lines(kitchen: Kitchen, file_name: Str, card: CardAudit) -> List<Text>
           result,
           title(check.outcome.verdict()),
           label_entry(kitchen, course, audited.dish, check),
+        )
+      }
+    }
+  }
+
+  claim every course in card.courses {
+    every audited in course.dishes {
+      if audited.list_check is some(check) {
+        is_listed(
+          result,
+          title(check.outcome.verdict()),
+          list_entry(kitchen, course, audited.dish, check),
         )
       }
     }
@@ -131,6 +143,22 @@ fn label_entry(kitchen: Kitchen, course: CourseAudit, dish: Dish, check: LabelCh
   entry(heading, explain(kitchen, check.outcome))
 }
 
+fn list_entry(kitchen: Kitchen, course: CourseAudit, dish: Dish, check: ListCheck) -> Entry {
+  claim result.size > 0
+    and result[0].starts_with(
+      "{course.name}: {dish.name} (line {dish.line}): \"{check.list.printed else ""}\""
+    )
+  claim if check.outcome is :assessed(_, assessment) {
+    every finding in to_mend(assessment) { result.has("  {chain(kitchen, finding.trail)}") }
+  }
+
+  kind = if check.list.printed is none { "no allergen list" } else { "allergen list" }
+  quoted = "\"{check.list.printed else ""}\" ({kind})"
+  heading = "{course.name}: {dish.name} (line {dish.line}): {quoted}"
+  entry(heading, explain(kitchen, check.outcome))
+}
+
+// A dish's allergen list counts as its last label.
 fn label_entries(kitchen: Kitchen, card: CardAudit, verdict: Verdict) -> List<Entry> {
   claim every course in card.courses {
     every audited in course.dishes {
@@ -142,21 +170,37 @@ fn label_entries(kitchen: Kitchen, card: CardAudit, verdict: Verdict) -> List<En
     }
   }
 
+  claim every course in card.courses {
+    every audited in course.dishes {
+      if audited.list_check is some(check) and check.outcome.verdict() == verdict {
+        result.has(list_entry(kitchen, course, audited.dish, check))
+      }
+    }
+  }
+
   claim every listed in result {
     any course in card.courses {
       any audited in course.dishes {
-        any check in audited.checks {
+        (any check in audited.checks {
           check.outcome.verdict() == verdict
             and listed == label_entry(kitchen, course, audited.dish, check)
-        }
+        })
+          or (audited.list_check is some(check)
+            and check.outcome.verdict() == verdict
+            and listed == list_entry(kitchen, course, audited.dish, check))
       }
     }
   }
 
   card.courses.flat_map(course => course.dishes.flat_map(audited => {
-    audited.checks
+    var entries = audited.checks
       .filter(check => check.outcome.verdict() == verdict)
       .map(check => label_entry(kitchen, course, audited.dish, check))
+    if audited.list_check is some(check) and check.outcome.verdict() == verdict {
+      entries.push(list_entry(kitchen, course, audited.dish, check))
+    }
+
+    entries
   }))
 }
 
