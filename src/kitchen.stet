@@ -100,8 +100,7 @@ pub fn Kitchen.own_verdict(self, item: Key, standard: Standard) -> Verdict {
   claim (result == :confirmed) == (@is_documented(item, standard) and not @warns(item, standard))
 
   products = @products.get(item) else {
-    has_ingredients = @recipes.get(item) is some(recipe) and not recipe.lines.is_empty()
-    return if has_ingredients { :confirmed } else { :unknown }
+    return if @has_ingredients(item) { :confirmed } else { :unknown }
   }
 
   if products.any(
@@ -122,6 +121,17 @@ fn Product.says(self, statement: Statement, standard: Standard) -> Bool {
   Substance.all.any(
     each => matters(statement, standard.allowance(each)) and @statement(each) == statement
   )
+}
+
+// One of the item's suppliers makes this statement. A missing record or an empty recipe is silent.
+pub fn Kitchen.states(self, item: Key, statement: Statement, substance: Substance) -> Bool {
+  products = @products.get(item) else return statement == :nothing and not @has_ingredients(item)
+  if products.is_empty() { return statement == :nothing }
+  products.any(product => product.statement(substance) == statement)
+}
+
+fn Kitchen.has_ingredients(self, item: Key) -> Bool {
+  @recipes.get(item) is some(recipe) and not recipe.lines.is_empty()
 }
 
 // The records let `used` go into `item`, or take its place.

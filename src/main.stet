@@ -1,4 +1,4 @@
-// menu-audit --recipes FILE --suppliers FILE [--diet DIET]... CARD...
+// menu-audit --recipes FILE --suppliers FILE [--diet DIET]... [--allergen-sheet] CARD...
 //
 // Checks the dietary labels on menu cards against the kitchen's records, and prints a report.
 import cli
@@ -17,6 +17,7 @@ data Options {
   recipes: cli.File,  // the kitchen's recipes, in TOML
   suppliers: cli.File,  // the suppliers' records, in TOML
   diets: List<Text>,  // a diet that every course has to cater for, such as vegan or vegan+nut-free
+  allergen_sheet: Bool,  // end each card's report with every dish's allergens
 }
 
 type CardFiles = List<cli.File> where it.size > 0
@@ -102,8 +103,9 @@ fn read_requests(texts: [Text]) -> List<Request> {
 
 fn run(options: Options) -> Exit {
   // What's audited is all that was asked for, and the audit alone decides how the run ends.
-  claim before report_on(kitchen, menu_cards, requests) {
-    read_requests(options.diets) returned requests
+  claim before report_on(kitchen, menu_cards, requests, has_sheet) {
+    has_sheet == options.allergen_sheet
+      and read_requests(options.diets) returned requests
       and (last read_kitchen(options) returned found and identical(found, kitchen))
       and read_cards(options.cards, kitchen) returned menu_cards
   }
@@ -114,10 +116,15 @@ fn run(options: Options) -> Exit {
   requests = read_requests(options.diets)
   kitchen = read_kitchen(options)
   menu_cards = read_cards(options.cards, kitchen)
-  report_on(kitchen, menu_cards, requests)
+  report_on(kitchen, menu_cards, requests, options.allergen_sheet)
 }
 
-fn report_on(kitchen: Kitchen, menu_cards: [(cli.File, Card)], requests: [Request]) -> Exit {
+fn report_on(
+  kitchen: Kitchen,
+  menu_cards: [(cli.File, Card)],
+  requests: [Request],
+  has_sheet: Bool,
+) -> Exit {
   claim if succeeds {
     is_clear = every (_, card) in menu_cards { audit.deserves_all_clear(kitchen, card, requests) }
     result == if is_clear { :all_clear } else { :needs_attention }
@@ -137,6 +144,7 @@ fn report_on(kitchen: Kitchen, menu_cards: [(cli.File, Card)], requests: [Reques
     if not audited.is_clear() { exit = :needs_attention }
     if index > 0 { print("\n") }
     print(report.write(kitchen, file.text(), audited))
+    if has_sheet { print(report.write_sheet(kitchen, card)) }
   }
 
   exit

@@ -1,5 +1,6 @@
 // These tests run the real main, with the real Python parsers, on a simulated machine.
 import server/scenarios { CommandResult, run_command, start_command, write_file }
+import ./drawn_lists
 import ./samples
 
 const with_records = "--recipes recipes.toml --suppliers suppliers.toml"
@@ -766,5 +767,103 @@ test "the promises in and beside an allergen list are checked too" with scenario
         Dessert: Sorbet (line 4): "None" (allergen list)
 
       """
+  })
+}
+
+test "the sheet gives what each dish contains, may contain and isn't known to lack" with scenarios {
+  with_buffet(() => {
+    write_card("card.html", "Buffet", [
+      ("Brownie", ""),
+      ("Cookie", ""),
+      ("Tart", ""),
+      ("Risotto", ""),
+      ("Sorbet", ""),
+    ])
+    audited = run_command("{with_records} --allergen-sheet card.html")
+    expect audited.exit_code == 0
+    expect audited.stdout == """
+      card.html: all clear
+      Labels: 0 contradicted, 0 unknown, 0 confirmed
+
+      Allergen sheet
+        Buffet: Brownie (line 3)
+          contains: eggs, gluten, tree nuts
+          may contain: milk, peanuts
+        Buffet: Cookie (line 4)
+          contains: gluten
+          may contain: milk
+          unknown: milk, sesame
+        Buffet: Tart (line 5)
+          contains: gluten
+          unknown: celery, crustaceans, eggs, fish, lupin, milk, molluscs, mustard, peanuts, sesame, soy, sulphites, tree nuts
+        Buffet: Risotto (line 6)
+          contains: milk, soy
+        Buffet: Sorbet (line 7)
+          none of the 14 allergens
+
+      """
+  })
+}
+
+test "each card has its own sheet, and isn't held to another's allergen lists" with scenarios {
+  with_buffet(() => {
+    write_card("lunch.html", "Main", [
+      ("Potted prawns", "<p class=allergen-list>Allergens: none</p>"),
+      ("Roast beef", ""),
+    ])
+    write_card("dinner.html", "Main", [("Roast beef", "<p>Contains celery</p>")])
+    audited = run_command("{with_records} --allergen-sheet lunch.html dinner.html")
+    expect audited.exit_code == 1
+    expect audited.stdout == """
+      lunch.html: needs attention
+      Labels: 2 contradicted, 0 unknown, 0 confirmed
+
+      Contradicted labels
+        Main: Potted prawns (line 3): "Allergens: none" (allergen list)
+          Potted prawns > prawns
+            Acme says it contains crustaceans
+            Acme says it may contain molluscs
+          Potted prawns > butter
+            Acme says it contains milk
+        Main: Roast beef (line 4): "" (no allergen list)
+          Roast beef > jus > wine
+            Acme says it contains sulphites
+          Roast beef > jus > celery
+            Acme says it contains celery
+
+      Allergen sheet
+        Main: Potted prawns (line 3)
+          contains: crustaceans, milk
+          may contain: molluscs
+        Main: Roast beef (line 4)
+          contains: celery, sulphites
+
+      dinner.html: all clear
+      Labels: 0 contradicted, 0 unknown, 0 confirmed
+
+      Allergen sheet
+        Main: Roast beef (line 3)
+          contains: celery, sulphites
+
+      """
+  })
+}
+
+test "the sheet comes last, even for a dish with no recipe, and changes nothing else"
+    with scenarios {
+  with_tool(() => {
+    write_card("card.html", "Main", [("Pie\x1b", ""), ("Gratin", "V")])
+    plain = run_command("{with_records} --diet V card.html")
+    section = """
+
+      Allergen sheet
+        Main: Pie\u{fffd} (line 3)
+          unknown: {drawn_lists.the_14.map(each => each.words).sorted().join(", ")}
+        Main: Gratin (line 4)
+          contains: milk
+
+      """
+    expect run_command("{with_records} --diet V card.html --allergen-sheet")
+      == CommandResult { exit_code: plain.exit_code, stdout: plain.stdout + section }
   })
 }

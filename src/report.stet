@@ -1,10 +1,11 @@
 // Words a card's audit for the chef, with the most urgent section first.
 import printf
 import ./audit { CardAudit, CourseAudit, Coverage, DishAudit, LabelCheck, ListCheck, Outcome }
-import ./cards { Dish }
-import ./diets { Label }
+import ./cards { Card, Course, Dish }
+import ./diets { Label, Substance }
 import ./kitchen { Kitchen, Statement, Verdict }
 import ./names { Key }
+import ./sheet { Row }
 import ./standards { Standard }
 import ./tracing { Assessment, Finding }
 
@@ -376,4 +377,35 @@ fn quote(kitchen: Kitchen, item: Key, standard: Standard, statements: [Statement
   }
 
   lines
+}
+
+// The section that --allergen-sheet adds to the end of a card's report.
+pub fn write_sheet(kitchen: Kitchen, card: Card) -> Text {
+  sheet_lines(kitchen, card).map(printable).join("")
+}
+
+const sheet_title = "Allergen sheet"
+
+fn sheet_lines(kitchen: Kitchen, card: Card) -> List<Text> {
+  entries = card.courses.flat_map(course => {
+    course.dishes.map(dish => sheet_entry(course, dish, sheet.row_for(kitchen, dish)))
+  })
+
+  var lines = List<Text>()
+  add_section(edit lines, sheet_title, entries)
+  lines
+}
+
+fn sheet_entry(course: Course, dish: Dish, row: Row) -> Entry {
+  var details = allergen_line("contains", row.contains)
+    + allergen_line("may contain", row.may_contain)
+    + allergen_line("unknown", row.unknown)
+  if details.is_empty() { details.push("none of the 14 allergens") }
+  entry("{course.name}: {dish.name} (line {dish.line})", details)
+}
+
+// One line, or none if it would be empty.
+fn allergen_line(lead: Str, allergens: [Substance]) -> List<Text> {
+  if allergens.is_empty() { return [] }
+  ["{lead}: {allergens.map(each => each.words).join(", ")}"]
 }

@@ -79,6 +79,11 @@ spec fn is_closed(kitchen: Kitchen, visits: [Visit]) -> Bool {
   }
 }
 
+// The dish itself, and all that can end up in it.
+pub fn items_in(kitchen: Kitchen, dish: Key) -> List<Key> {
+  visit_all(kitchen, dish).map(visit => visit.item)
+}
+
 fn trail_to(kitchen: Kitchen, dish: Key, visits: [Visit], end: Size) -> Trail {
   proved require end < visits.size, is_tree(kitchen, dish, visits)
   claim is_trail(kitchen, result, dish, visits[end].item)
