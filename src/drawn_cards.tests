@@ -1,5 +1,6 @@
 // Cards for generated tests: the HTML that a designer might write for them, and what they promise.
 import ./diets { Diet }
+import ./drawn_lists { DrawnAllergens }
 import ./drawn_records { Spelled }
 
 // An empty `diets` is wording that can't be checked, which only counts in a marked label.
@@ -25,7 +26,7 @@ pub data Note { wording: Wording, style: Style, is_first: Bool }
 // Some of these leave out end tags, as HTML allows.
 pub type Markup = sections | list_items | table_rows
 
-pub data DrawnDish { name: Spelled, in_name: Wording?, notes: List<Note> }
+pub data DrawnDish { name: Spelled, in_name: Wording?, notes: List<Note>, list: DrawnAllergens? }
 pub type OneOrMore<T> = List<T> where 1 <= it.size <= 3
 pub data DrawnCourse { markup: Markup, dishes: OneOrMore<DrawnDish>, notes: List<Note> }
 pub data DrawnCard { courses: OneOrMore<DrawnCourse>, notes: List<Note> }
@@ -53,7 +54,9 @@ fn surround(notes: [Note], inside: Str) -> Text {
 // Each dish starts a line, so that its line number tells it from the others.
 fn DrawnDish.html(self, markup: Markup) -> Text {
   label = if @in_name is some(wording) { " <sup class=label>{wording.text}</sup>" } else { "" }
-  inside = surround(@notes, "<h3 class=dish-name>{@name.text().replace("&", "&amp;")}{label}</h3>")
+  name = "<h3 class=dish-name>{@name.text().replace("&", "&amp;")}{label}</h3>"
+  list = if @list is some(drawn) { "<p class=allergen-list>{drawn.text()}</p>" } else { "" }
+  inside = surround(@notes, name + list)
   match markup {
     :sections => "\n<section class=dish>{inside}</section>"
     :list_items => "\n<li class=dish>{inside}"
@@ -77,8 +80,8 @@ pub fn DrawnCard.html(self) -> Text {
   "<!doctype html><h1>Dinner</h1>{surround(@notes, courses.join(""))}"
 }
 
-// A diet, or else the wording that can't be checked.
-pub type Promise = diet(Diet) | unknown(Text)
+// A diet, a wording that can't be checked, or the dish's allergen list.
+pub type Promise = diet(Diet) | unknown(Text) | allergen_list
 
 pub fn Wording.promises(self) -> List<Promise> {
   if @diets.is_empty() { [:unknown(@text)] } else { @diets.map(diet => :diet(diet)) }

@@ -3,7 +3,8 @@
 import sim { Sim }
 import server/scenarios { run_command, write_file }
 import ./diets { Diet, rules_out, Substance }
-import ./drawn_cards { DrawnCard, DrawnDish, Note, OneOrMore, Promise }
+import ./drawn_cards { DrawnCard, DrawnCourse, DrawnDish, Note, OneOrMore, Promise }
+import ./drawn_lists { DrawnAllergens, DrawnWord, ListWord, the_14 }
 import ./drawn_records { DrawnProduct, DrawnRecords, Few, Name, Spelled, all_below }
 import ./main
 
@@ -37,6 +38,90 @@ fn judge(records: DrawnRecords, dish: Name, promise: Promise) -> Judgment {
   Judgment { section: "Confirmed labels" }
 }
 
+// The allergens that an item's own records say it contains, may contain, and are silent on.
+type Said { item: Name, contains: List<Substance>, warns: List<Substance>, silent: List<Substance> }
+
+fn is_missing(records: DrawnRecords, item: Name) -> Bool {
+  records.products_of(item).is_empty() and records.lines_of(item).is_empty()
+}
+
+fn said_of(records: DrawnRecords, dish: Name) -> List<Said> {
+  recipe = records.recipes_for(dish).first()
+    else return [Said { item: dish, contains: [], warns: [], silent: the_14 }]
+
+  ([recipe] + all_below(recipe, each => records.used_by(each)).keys()).map(item => {
+    products = records.products_of(item)
+    Said {
+      item,
+      contains: the_14.filter(each => products.any(product => product.contains.has(each))),
+      warns: the_14.filter(each => products.any(product => product.may_contain.has(each))),
+      silent: the_14.filter(
+        each => is_missing(records, item) or products.any(product => {
+          mentioned = product.contains + product.may_contain + product.free_from
+          product.is_partial and not mentioned.has(each)
+        })
+      ),
+    }
+  })
+}
+
+fn judge_list(records: DrawnRecords, dish: DrawnDish) -> Judgment {
+  if records.recipes_for(dish.name.name).is_empty() {
+    return Judgment { section: "Unknown labels" }
+  }
+
+  list = dish.list else DrawnAllergens { words: [DrawnWord { word: :nothing }] }
+  (contained, possible) = (list.led_by(:contains), list.led_by(:may_contain))
+  var warned = Set<Name>(), gaps = Set<Name>()
+  for said in said_of(records, dish.name.name) {
+    if said.contains.any(each => not contained.has(each)) { warned.add(said.item) }
+    if said.warns.any(each => not contained.union(possible).has(each)) { warned.add(said.item) }
+    if said.silent.any(each => not contained.has(each)) { gaps.add(said.item) }
+    if is_missing(records, said.item) { gaps.add(said.item) }
+  }
+
+  if not warned.is_empty() {
+    return Judgment { section: "Contradicted labels", culprits: warned }
+  }
+
+  if not list.is_understood() { return Judgment { section: "Unknown labels" } }
+  if not gaps.is_empty() {
+    return Judgment { section: "Unknown labels", culprits: gaps }
+  }
+
+  Judgment { section: "Confirmed labels" }
+}
+
+// The dish's three lines on the sheet, even if they're empty.
+fn sheet_row(records: DrawnRecords, dish: Name) -> [List<Substance>; 3] {
+  all_said = said_of(records, dish)
+  rest = the_14.filter(each => not all_said.any(said => said.contains.has(each)))
+  [
+    the_14.filter(each => not rest.has(each)),
+    rest.filter(each => all_said.any(said => said.warns.has(each))),
+    rest.filter(each => all_said.any(said => said.silent.has(each))),
+  ]
+}
+
+fn expected_sheet(records: DrawnRecords, card: DrawnCard) -> Text {
+  var text = "\nAllergen sheet\n", line = 1
+  for at, course in card.courses {
+    for dish in course.dishes {
+      line += 1
+      name = dish.name.text().replace("\u{a0}", " ").words().list().join(" ")
+      text.add("  Course {at + 1}: {name} (line {line})\n")
+      row = sheet_row(records, dish.name.name)
+      if row.all(each => each.is_empty()) { text.add("    none of the 14 allergens\n") }
+      for index, lead in ["contains", "may contain", "unknown"] {
+        words = row[index].map(each => each.words).sorted()
+        if not words.is_empty() { text.add("    {lead}: {words.join(", ")}\n") }
+      }
+    }
+  }
+
+  text
+}
+
 fn holds(records: DrawnRecords, dishes: [DrawnDish], promises: [Promise]) -> Bool {
   dishes.all(dish => {
     promises.all(promise => judge(records, dish.name.name, promise).section == "Confirmed labels")
@@ -53,11 +138,16 @@ type Summary {
 }
 
 fn expected_summary(records: DrawnRecords, card: DrawnCard, request: [Diet]) -> Summary {
+  has_lists = card.courses.any(course => course.dishes.any(dish => dish.list is not none))
   var summary = Summary {}, line = 1
   for at, course in card.courses {
     for dish in course.dishes {
       line += 1
       if records.recipes_for(dish.name.name).is_empty() { summary.unmatched.push(line) }
+      if has_lists {
+        summary.labels[(line, :allergen_list)] = judge_list(records, dish)
+      }
+
       for promise in card.promises(course, dish) {
         summary.labels[(line, promise)] = judge(records, dish.name.name, promise)
       }
@@ -84,6 +174,7 @@ fn number_after(text: Str, start: Str, end: Str) -> Int {
 }
 
 fn promise_in(heading: Str) -> Promise {
+  if heading.ends_with("allergen list)") { return :allergen_list }
   plain = heading.lower_ascii().replace("\u{2011}", " ").replace("-", " ")
   for diet in Diet.all {
     title = diet.title.replace("-", " ")
@@ -151,6 +242,15 @@ fn expect_agreement(records: DrawnRecords, cards: [DrawnCard], request: [Diet]) 
     reports = run.stdout.split_text(".html: ").list()[1..]
     expect reports.map(report => summary_of(report)) == expected
     expect run.exit_code == if expected.all(summary => summary.is_clear) { 0 } else { 1 }
+
+    // Each sheet follows its own card's report, and nothing else changes.
+    with_sheets = List.filled_by(cards.size, at => {
+      report = reports[at].trim_suffix("\n{at + 1}")
+      "{at}.html: {report}{expected_sheet(records, cards[at])}"
+    })
+
+    expect run_command("{arguments} --allergen-sheet")
+      == scenarios.CommandResult { exit_code: run.exit_code, stdout: with_sheets.join("\n") }
   })
 }
 
@@ -173,7 +273,8 @@ fn stocked(take records: DrawnRecords) -> DrawnRecords {
   records
 }
 
-// Serves only dishes that have recipes, and takes off every promise that isn't confirmed.
+// Serves only dishes that have recipes, and takes off allergen lists and every promise that isn't
+// confirmed.
 fn mended(take card: DrawnCard, records: DrawnRecords) -> DrawnCard {
   var all_dishes = List<DrawnDish>()
   for edit course in card.courses {
@@ -182,6 +283,7 @@ fn mended(take card: DrawnCard, records: DrawnRecords) -> DrawnCard {
         dish.name = records.recipes[Int(dish.name.spelling) % records.recipes.size].name
       }
 
+      dish.list = none
       if not holds(records, [dish], dish.in_name?.promises() else []) { dish.in_name = none }
       dish.notes = dish.notes.filter(note => holds(records, [dish], note.promises()))
     }
@@ -213,4 +315,50 @@ test "they also agree on cards that are all clear, or have a single fault" (
   }
 
   expect_agreement(records, clear, [])
+}
+
+fn card_with(name: Spelled, words: [ListWord]) -> DrawnCard {
+  list = DrawnAllergens { words: words.map(word => DrawnWord { word }) }
+  dish = DrawnDish { name, in_name: none, notes: [], list }
+  DrawnCard { courses: [DrawnCourse { markup: :sections, dishes: [dish], notes: [] }], notes: [] }
+}
+
+// Lists that are drawn freely are hardly ever right, so these start from the dish's own sheet.
+test "they also agree on an allergen list that's complete, or lacks a single word" (
+  drawn: DrawnRecords,
+) with scenarios {
+  records = stocked(drawn.usable())
+  name = (records.recipes.last() else return).name
+  row = sheet_row(records, name.name).map(line => {
+    line.filter_map(allergen => ListWord.all.first_where(word => word.allergens == [allergen]))
+  })
+
+  var words = [ListWord.nothing] + row[0] + [ListWord.may_contain] + row[1]
+  if each(false, true) { _ = words.remove(Sim.below(words.size)) }
+  expect_agreement(records, [card_with(name, words)], [])
+}
+
+test "a list that's copied from the printed sheet is confirmed, or else has a gap" (
+  drawn: DrawnRecords,
+) with scenarios {
+  records = if each(false, true) { stocked(drawn.usable()) } else { drawn.usable() }
+  name = (records.recipes.last() else return).name
+  scenarios.run(main.main, autostart: false, () => {
+    write_file("recipes.toml", records.recipes_toml())
+    write_file("suppliers.toml", records.suppliers_toml())
+    html = card_with(name, [:nothing]).html()
+    write_file("card.html", html)
+    arguments = "--recipes recipes.toml --suppliers suppliers.toml --allergen-sheet card.html"
+    lines = run_command(arguments).stdout.lines().map(line => "{line.trim()}")
+    copied = lines.filter(line => line.starts_with("contains:") or line.starts_with("may contain:"))
+    if not copied.is_empty() {
+      write_file("card.html", html.replace("None", copied.join("<br>")))
+    }
+
+    run = run_command(arguments)
+    expect run.stdout.contains("Labels: 0 contradicted")
+    has_gap = lines.any(line => line.starts_with("unknown:"))
+      or said_of(records, name.name).any(said => is_missing(records, said.item))
+    expect run.exit_code == if has_gap { 1 } else { 0 }
+  })
 }
