@@ -267,6 +267,8 @@ pub proof fn unknown_wording_is_never_cleared(
   }
 
   claim not audit_card(kitchen, card, requests).is_clear()
+
+  prove not deserves_all_clear(kitchen, card, requests)
 }
 
 // The harm, from a chef's side: a label covers each promise of its unmarked words, and so a dish

@@ -160,6 +160,42 @@ fn list_entry(kitchen: Kitchen, course: CourseAudit, dish: Dish, check: ListChec
 }
 
 // A dish's allergen list counts as its last label.
+fn dish_entries(
+  kitchen: Kitchen,
+  course: CourseAudit,
+  audited: DishAudit,
+  verdict: Verdict,
+) -> List<Entry> {
+  claim every check in audited.checks {
+    if check.outcome.verdict() == verdict {
+      result.has(label_entry(kitchen, course, audited.dish, check))
+    }
+  }
+
+  claim if audited.list_check is some(check) and check.outcome.verdict() == verdict {
+    result.has(list_entry(kitchen, course, audited.dish, check))
+  }
+
+  claim every listed in result {
+    (any check in audited.checks {
+      check.outcome.verdict() == verdict
+        and listed == label_entry(kitchen, course, audited.dish, check)
+    })
+      or (audited.list_check is some(check)
+        and check.outcome.verdict() == verdict
+        and listed == list_entry(kitchen, course, audited.dish, check))
+  }
+
+  var entries = audited.checks
+    .filter(check => check.outcome.verdict() == verdict)
+    .map(check => label_entry(kitchen, course, audited.dish, check))
+  if audited.list_check is some(check) and check.outcome.verdict() == verdict {
+    entries.push(list_entry(kitchen, course, audited.dish, check))
+  }
+
+  entries
+}
+
 fn label_entries(kitchen: Kitchen, card: CardAudit, verdict: Verdict) -> List<Entry> {
   claim every course in card.courses {
     every audited in course.dishes {
@@ -193,16 +229,9 @@ fn label_entries(kitchen: Kitchen, card: CardAudit, verdict: Verdict) -> List<En
     }
   }
 
-  card.courses.flat_map(course => course.dishes.flat_map(audited => {
-    var entries = audited.checks
-      .filter(check => check.outcome.verdict() == verdict)
-      .map(check => label_entry(kitchen, course, audited.dish, check))
-    if audited.list_check is some(check) and check.outcome.verdict() == verdict {
-      entries.push(list_entry(kitchen, course, audited.dish, check))
-    }
-
-    entries
-  }))
+  card.courses.flat_map(course => {
+    course.dishes.flat_map(audited => dish_entries(kitchen, course, audited, verdict))
+  })
 }
 
 fn gap_entry(kitchen: Kitchen, course: CourseAudit, coverage: Coverage) -> Entry {
