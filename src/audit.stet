@@ -1,8 +1,9 @@
 // Checks every promise on a card, and every requested diet, against the kitchen's records.
-import ./allergens { AllergenList }
+import ./allergens { AllergenList, is_allergen }
 import ./cards { Card, Course, Dish }
-import ./diets { Diet, Label, Request }
+import ./diets { Diet, Label, Request, Substance }
 import ./kitchen { Kitchen, Verdict }
+import ./names { Key }
 import ./standards { Standard }
 import ./tracing { Assessment }
 
@@ -281,4 +282,40 @@ pub proof fn marking_hides_no_contradiction(
 ) {
   require diets.covers(labels, promise) and is_false(kitchen, dish, promise)
   claim any label in labels { is_false(kitchen, dish, label) }
+}
+
+// The dish has a recipe, and everything that can end up in it is free from the substance.
+pub spec fn is_ruled_out(kitchen: Kitchen, dish: Dish, substance: Substance) -> Bool {
+  kitchen.recipe_for(dish.name) is some(recipe) and every item: Key {
+    if tracing.reaches(kitchen, recipe, item) { kitchen.is_free_from(item, substance) }
+  }
+}
+
+// The harm, from a guest's side: what a confirmed list leaves out can't be in the dish.
+pub proof fn what_is_left_out_is_ruled_out(
+  kitchen: Kitchen,
+  dish: Dish,
+  list: AllergenList,
+  allergen: Substance,
+) {
+  require is_allergen(allergen), not list.contained.has(allergen), not list.possible.has(allergen)
+  claim if check_list(kitchen, dish, list).outcome.verdict() == :confirmed {
+    is_ruled_out(kitchen, dish, allergen)
+  }
+}
+
+// Nor can any allergen be in a dish that has no list, on an all-clear card where another has one.
+pub proof fn no_list_means_no_allergens(
+  kitchen: Kitchen,
+  card: Card,
+  requests: [Request],
+  dish: Dish,
+  other: Dish,
+  allergen: Substance,
+) {
+  require any course in card.courses { course.dishes.has(dish) }
+  require any course in card.courses { course.dishes.has(other) }
+  require dish.allergen_list is none, other.allergen_list is not none
+  require is_allergen(allergen), deserves_all_clear(kitchen, card, requests)
+  claim is_ruled_out(kitchen, dish, allergen)
 }

@@ -123,8 +123,29 @@ fn Product.says(self, statement: Statement, standard: Standard) -> Bool {
   )
 }
 
+// The item is a recipe that lists its ingredients, or has a supplier. Each of its suppliers says
+// that it's free from the substance, and gives no warning of it.
+pub spec fn Kitchen.is_free_from(self, item: Key, substance: Substance) -> Bool {
+  if @products.get(item) is some(products) {
+    products.size > 0 and every product in products {
+      product.free_from.has(substance)
+        and not product.contains.has(substance)
+        and not product.may_contain.has(substance)
+    }
+  } else {
+    @recipes.get(item) is some(recipe) and recipe.lines.size > 0
+  }
+}
+
 // One of the item's suppliers makes this statement. A missing record or an empty recipe is silent.
 pub fn Kitchen.states(self, item: Key, statement: Statement, substance: Substance) -> Bool {
+  claim result
+    == if @products.get(item) is some(listed) and listed.size > 0 {
+      any product in listed { product.statement(substance) == statement }
+    } else {
+      statement == :nothing and not @is_free_from(item, substance)
+    }
+
   products = @products.get(item) else return statement == :nothing and not @has_ingredients(item)
   if products.is_empty() { return statement == :nothing }
   products.any(product => product.statement(substance) == statement)

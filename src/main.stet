@@ -138,6 +138,10 @@ fn report_on(
     }
   }
 
+  claim if succeeds and has_sheet {
+    every (_, card) in menu_cards { print(report.write_sheet(kitchen, card)) returned _ }
+  }
+
   var exit = Exit.all_clear
   for index, (file, card) in menu_cards {
     audited = audit.audit_card(kitchen, card, requests)

@@ -410,12 +410,20 @@ fn quote(kitchen: Kitchen, item: Key, standard: Standard, statements: [Statement
 
 // The section that --allergen-sheet adds to the end of a card's report.
 pub fn write_sheet(kitchen: Kitchen, card: Card) -> Text {
+  claim every line in sheet_lines(kitchen, card) { result.contains(printable(line)) }
+
   sheet_lines(kitchen, card).map(printable).join("")
 }
 
 const sheet_title = "Allergen sheet"
 
 fn sheet_lines(kitchen: Kitchen, card: Card) -> List<Text> {
+  claim every course in card.courses {
+    every dish in course.dishes {
+      is_listed(result, sheet_title, sheet_entry(course, dish, sheet.row_for(kitchen, dish)))
+    }
+  }
+
   entries = card.courses.flat_map(course => {
     course.dishes.map(dish => sheet_entry(course, dish, sheet.row_for(kitchen, dish)))
   })

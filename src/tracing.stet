@@ -81,7 +81,33 @@ spec fn is_closed(kitchen: Kitchen, visits: [Visit]) -> Bool {
 
 // The dish itself, and all that can end up in it.
 pub fn items_in(kitchen: Kitchen, dish: Key) -> List<Key> {
-  visit_all(kitchen, dish).map(visit => visit.item)
+  claim every item: Key { result.has(item) == reaches(kitchen, dish, item) }
+
+  visits = visit_all(kitchen, dish)
+  proof visits_are_complete(kitchen, dish, visits)
+  prove every at in 0..visits.size { reaches(kitchen, dish, visits[at].item) } by {
+    visit_is_reached(kitchen, dish, visits, at)
+  }
+
+  visits.map(visit => visit.item)
+}
+
+// The items of a visit's forebears, and then its own.
+spec fn lineage(visits: [Visit], at: Size) -> [Key] {
+  decreases at
+
+  visit = visits.get(at) else return []
+  if visit.parent < at { lineage(visits, visit.parent) + [visit.item] } else { [visit.item] }
+}
+
+proof fn visit_is_reached(kitchen: Kitchen, dish: Key, visits: [Visit], at: Int) {
+  require is_tree(kitchen, dish, visits), 0 <= at < visits.size <= Size.max_items()
+  claim lineage(visits, at).size <= at + 1
+  claim is_trail(kitchen, lineage(visits, at), dish, visits[at].item)
+  claim reaches(kitchen, dish, visits[at].item)
+  decreases at
+
+  if at > 0 { visit_is_reached(kitchen, dish, visits, visits[at].parent) }
 }
 
 fn trail_to(kitchen: Kitchen, dish: Key, visits: [Visit], end: Size) -> Trail {
