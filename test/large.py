@@ -55,9 +55,15 @@ with open("card.html", "w") as file:
         file.write(f"<div class=course><h2 class=course-name>{dish}</h2>")
         file.write(f"<p class='dish dish-name'>{dish} <i class=label>No nuts</i></div>\n")
 
-arguments = "--recipes recipes.toml --suppliers suppliers.toml --diet nut-free card.html".split()
-run = subprocess.run([os.environ["PROGRAM"], *arguments], capture_output=True, text=True)
-assert (run.returncode, run.stderr) == (1, ""), (run.returncode, run.stderr)
+
+def audit(*more):
+    arguments = "--recipes recipes.toml --suppliers suppliers.toml --diet nut-free card.html".split()
+    run = subprocess.run([os.environ["PROGRAM"], *arguments, *more], capture_output=True, text=True)
+    assert (run.returncode, run.stderr) == (1, ""), (run.returncode, run.stderr)
+    return run
+
+
+run = audit()
 
 # Each entry's heading begins with its course, which is named after its one dish.
 sections = {}
@@ -78,3 +84,22 @@ assert sections == {
     "Documented options": dishes_with(CONFIRMED),
 }
 assert " > ".join([f"stock {depth}" for depth in reversed(range(DEPTH))] + ["satay"]) in run.stdout
+
+# With one allergen list, every other dish says "None". Here that gets the verdict of "No nuts".
+dishes.append(dishes[0])
+with open("card.html", "a") as file:
+    file.write(f"<div class=course><h2 class=course-name>{dishes[0]}</h2><div class=dish>")
+    file.write(f"<p class=dish-name>{dishes[0]}<p class=label>No nuts<p class=allergen-list>None")
+
+report, sheet = audit("--allergen-sheet").stdout.split("\nAllergen sheet\n")
+confirmed, unknown, contradicted = (2 * len(dishes_with(verdict)) for verdict in range(3))
+assert f"Labels: {contradicted} contradicted, {unknown} unknown, {confirmed} confirmed" in report
+
+silence = (
+    "    unknown: celery, crustaceans, eggs, fish, gluten, lupin, milk, molluscs, mustard, "
+    "sesame, soy, sulphites, tree nuts\n"
+)
+rows = ["    none of the 14 allergens\n", silence, "    may contain: peanuts\n" + silence]
+assert sheet == "".join(
+    f"  {dish}: {dish} (line {line})\n{rows[verdicts[dish]]}" for line, dish in enumerate(dishes, 1)
+)

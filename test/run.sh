@@ -16,10 +16,11 @@ contains = ["milk"]
 free_from = ["everything else"]
 END
 
-# Audits a card with this label, into the file out, and checks the exit code.
+# Audits a dish with this label and any more markup, into the file out, and checks the exit code.
 expect_exit() {
   echo "<div class=course><h2 class=course-name>Dessert</h2>
-    <p class='dish dish-name'>Cr&egrave;me br&#251;lée <i class=label>$2</i>" > card.html
+    <div class=dish><p class=dish-name>Cr&egrave;me br&#251;lée <i class=label>$2</i></p>
+    ${3:-}" > card.html
   code=0
   "$PROGRAM" --recipes recipes.toml --suppliers suppliers.toml card.html > out 2>&1 || code=$?
   [ "$code" = "$1" ] || { echo "$2: expected exit code $1, but got $code: $(cat out)"; exit 1; }
@@ -49,6 +50,12 @@ expect_text 'Labels: 1 contradicted, 0 unknown, 0 confirmed'
 
 expect_exit 2 "$(many '<!-->')$(many '<!-- x -- >')No dairy"
 expect_text 'line 2: this comment is never closed'
+
+# The last lead of a very long allergen list still counts.
+list="<p class=allergen-list>$(many 'Contains tree nuts, <img alt=egg>. ')"
+expect_exit 0 V "$list Milk $(many '<b class=no-promise>')"
+expect_exit 1 V "$list May contain milk"
+expect_text 'Labels: 1 contradicted, 0 unknown, 1 confirmed'
 
 echo 'oops' >> suppliers.toml
 expect_exit 2 'No nuts'
