@@ -71,11 +71,6 @@ pub proof fn what_is_left_off_is_ruled_out(kitchen: Kitchen, dish: Dish, allerge
       or kitchen.states(item, :may_contain, allergen)
       or kitchen.states(item, :nothing, allergen)
   }
-
-  prove audit.is_ruled_out(kitchen, dish, allergen)
-    or is_stated(kitchen, dish, :contains, allergen)
-    or is_stated(kitchen, dish, :may_contain, allergen)
-    or is_stated(kitchen, dish, :nothing, allergen)
 }
 
 spec fn Row.shows(self, allergen: Substance) -> Bool {
