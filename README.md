@@ -1,6 +1,6 @@
 # Banquet Menu Label Audit
 
-Checks the dietary labels on menu cards against the kitchen's recipes and its suppliers' records. It follows preparations within preparations and every approved substitute. It reports the labels that are contradicted or unknown, the chain of ingredients behind each, and the courses that leave a requested diet without a documented option.
+Checks the dietary labels and allergen lists on menu cards against the kitchen's recipes and its suppliers' records. It follows preparations within preparations and every approved substitute. It reports the labels that are contradicted or unknown, the chain of ingredients behind each, and the courses that leave a requested diet without a documented option. It can also print an allergen sheet.
 
 ## Running it
 Building needs Python 3.11 or later and a C compiler. The program takes its own copy of Python with it, so ship all of out/.
@@ -30,11 +30,11 @@ The report begins like this:
         Lemon sorbet > glucose syrup (in place of sugar)
           Pantry Direct says nothing about gluten
 
-Name as many cards as you like, and repeat `--diet` for each request. `--diet vegan+nut-free` is one guest, who needs a single dish in each course that's both.
+Name as many cards as you like, and repeat `--diet` for each request. `--diet vegan+nut-free` is one guest, who needs a single dish in each course that's both. `--allergen-sheet` adds [each dish's allergens](#the-allergen-sheet).
 
 | Exit code | Meaning |
 |-|-|
-| 0 | Every dish has a recipe, every label is confirmed, and every course has an option for each diet. |
+| 0 | Every dish has a recipe, every label and allergen list is confirmed, and every course has an option for each diet. |
 | 1 | Something in the report needs attention. |
 | 2 | An option or a file can't be used. Nothing is reported. |
 | 3 | The report couldn't be written. |
@@ -49,9 +49,12 @@ All of them are UTF-8, and example/ has one of each.
 | `course` | A course, which holds one `course-name` and its dishes. |
 | `dish` | A dish, which holds one `dish-name`. |
 | `label` | One or more promises, such as `No nuts`, `V, GF` or `V GF`, or an icon with those as its `alt`. It covers the dish it's in, or else the whole course, or else the whole card. |
+| `allergen-list` | A dish's [allergen list](#allergen-lists), such as `Contains: egg, mustard`. |
 | `no-promise` | Text that mustn't be checked, such as the card's key or "vegan on request". |
 
 A `label` or a `no-promise` inside a dish's name may or may not be part of that name. If `<i class="label">Vegan</i> curry` could be either of the recipes "Curry" and "Vegan curry", the card is refused. Then move the label out of the name, or leave the word unmarked.
+
+A comment that's never closed refuses the card, since a browser would print nothing after it.
 
 A known wording in ordinary text, as in "Gluten-free brownie" or "GF brownie", is checked just as a label is. V and VE have to stand apart from other words there, as in "Brownie (V)". **Unknown wording is noticed only in a marked `label`.** There, "halal" or "wheat-free" is reported as unknown. In ordinary text it's passed over, and the card can still get the all-clear. A label with anything unknown in it is also searched as ordinary text is, so "No nuts*" is both unknown and checked for nuts.
 
@@ -59,18 +62,18 @@ An `img` is read only by its `alt`. In a label, one with no `alt` is an unknown 
 
 **A disclaimer can be taken for a promise.** "We can't guarantee that our dishes do not contain nuts" promises nut-free unless it's marked `no-promise`.
 
-The diets are vegan (VG, VE), vegetarian (V), pescatarian, dairy-free (DF), gluten-free (GF), nut-free (NF), and alcohol-, celery-, egg-, fish-, lupin-, mustard-, peanut-, sesame-, shellfish-, soy-, sulphite- and tree-nut-free. "No nuts", "contains no nuts", "without nuts", "free from nuts", "free of nuts" and "does not contain nuts" all mean nut-free, and so on for the others. "Do not", "doesn't" and "don't" work as "does not" does.
+The diets are vegan (VG, VE), vegetarian (V), pescatarian, dairy-free (DF), gluten-free (GF), nut-free (NF), and alcohol-, celery-, egg-, fish-, lupin-, mustard-, peanut-, sesame-, shellfish-, soy-, sulphite- and tree-nut-free. "No nuts", "contains no nuts", "without nuts", "free from nuts", "free of nuts" and "does not contain nuts" all mean nut-free, and so on for the others. "Do not", "doesn't" and "don't" work as "does not" does, and "contains neither" as "contains no" does.
 
 **A promise can list several things,** in a label, a name or any other text. "No dairy or nuts" is reported as "No dairy" and "No nuts".
 - A list is single words, or "tree nut(s)", joined by a comma, "and", "or", "nor", "&" or "/". A comma may also come before "and", "or" or "nor". Hyphens don't matter, as in "Gluten- and dairy-free".
-- It comes right after "suitable for", or after "no", "free from" or another of the wordings above, or right before "free". A colon after the wording counts as a space, as in "Free from: dairy, nuts" or "Free from: nuts".
+- It comes right after "suitable for", or after "no", "free from" or another of the wordings above, or right before "free". A colon or ":-" after the wording counts as a space, as in "Free from: dairy, nuts" or "Free from: nuts".
 - A word that isn't known, such as "wheat", doesn't end the list. In a label it's unknown.
 - "Not" and "non" cancel only the wording right after them. "Not suitable for vegetarians or vegans" promises nothing, and "Not spicy, gluten and dairy free" promises both diets.
 
 The reading has limits:
 - **A list can raise a false alarm.** "Poached egg, gluten-free toast" also promises egg-free. To get round that, write "Poached egg; gluten-free toast" or "Poached egg with gluten-free toast", or mark the ingredient: `<span class="no-promise">Poached egg</span>, gluten-free toast`.
 - **An item of several words ends a list, and bullet points don't make one.** In ordinary text, the nuts aren't checked in "No added sugar or nuts", or in "Free from" above the bullet points "dairy" and "nuts". Mark such text as a `label`, where it's reported as unknown, or spell each promise out.
-- A name, a `label` and a `no-promise` are each read apart from the text around them, so keep a list wholly inside or outside them.
+- A name, a `label`, an `allergen-list` and a `no-promise` are each read apart from the text around them, so keep a list wholly inside or outside them.
 - "Gluten - free", "Ⓥ" and the V of "With cream V" promise nothing in ordinary text.
 - A "not" just before a wording cancels it even if it's about something else, as with "Nut free" on the line after "Spicy or not".
 - Markup can raise a false alarm, as `Henry <i>V</i>` does.
@@ -100,6 +103,46 @@ substitutes = ["tomato sauce"]              # allowed wherever passata is used
 
 The substances are alcohol, celery, crustaceans, eggs, fish, gluten, lupin, meat, milk, molluscs, mustard, peanuts, sesame, soy, sulphites, tree nuts and other animal products. Declare gelatine, lard and animal rennet as meat, and honey as other animal products. **A substance that a record doesn't mention is unknown.** Write `free_from = ["everything else"]` only if the supplier has ruled out all of them that its warnings don't name.
 
+## Allergen lists
+Guests take what a list leaves out for a promise. The 14 allergens are all the substances but alcohol, meat and other animal products. If the example's soup had this list:
+
+```html
+<p class="allergen-list">Contains: celery. May contain nuts.</p>
+```
+
+it would be among the contradicted labels, since "nuts" doesn't warn of peanuts:
+
+    Starter: Roast Tomato Soup (line 8): "Contains: celery. May contain nuts." (allergen list)
+      Tomato soup > basil dressing > olive oil > blended oil (supplier's substitute)
+        Sol Oils says it may contain peanuts
+
+**An unmarked "Contains eggs" isn't checked,** and its card can get the all-clear. But once any dish on a card has a marked list, each dish without one is checked as if it said "None", and is shown as `"" (no allergen list)`.
+
+- A dish can have one list, directly in it, which holds no mark but `no-promise`. Any other list refuses the card.
+- A list names allergens as the records do, or as dairy, egg, peanut, soya, sulphite, sulfite(s) or tree nut. "Shellfish" is crustaceans and molluscs, and "nut(s)" is tree nuts alone. Case, punctuation, "and" and "or" are ignored, and icons are read as in a label.
+- An allergen is listed as *possible* if the last lead before it is "may contain" or "traces of". After "contains", "allergens" or no lead, it's listed as *contained*, which wins if it's both. "None" may come only first, or right after a lead.
+- **Keep the lead inside the mark.** After an unmarked "May contain" or "Free from", the list "nuts" says that the dish contains them.
+- A list isn't understood if it has any other word, an unread picture, or neither an allergen nor "none". Its allergens still count. Any list is also searched for promises, as a name is.
+
+A list counts as one label, after its dish's others:
+
+| Verdict | When |
+|-|-|
+| Contradicted | A supplier says "contains" or "may contain" of an allergen that isn't listed, or "contains" of one that's listed as possible. |
+| Unknown | Otherwise, if it isn't understood, no recipe matches, or the records have a gap. A supplier's silence is no gap for an allergen that's listed as contained. |
+| Confirmed | Otherwise. Listing too much is no fault. |
+
+## The allergen sheet
+`--allergen-sheet` ends each card's report with every dish, whatever the card promises. It changes nothing else, not even the exit code. For the example, it adds:
+
+    Allergen sheet
+      Starter: Roast Tomato Soup (line 8)
+        may contain: peanuts
+      Dessert: Lemon sorbet (line 17)
+        unknown: celery, crustaceans, eggs, fish, gluten, lupin, milk, molluscs, mustard, sesame, soy, sulphites
+
+A "contains" line comes first, with what any supplier says is contained. Of the rest, "may contain" has what any warns of, and "unknown" what any is silent on, so those two can overlap. A missing record, an empty recipe or a dish with no recipe is silent on all 14. Empty lines are left out, and a dish with no lines gets `none of the 14 allergens`.
+
 ## What's proved
 These hold for any cards and records, once they've been read and the dishes matched to recipes. They're about a run that finishes, and don't say that it will.
 
@@ -109,7 +152,14 @@ These hold for any cards and records, once they've been read and the dishes matc
 - A label is contradicted exactly when a supplier says that one of those things contains, or may contain, what the diet rules out. Any other label is unknown.
 - Every ingredient that contradicts a label is found, and so is every gap in the dish's records. Nothing else is taken for one, and each chain to one is really in the records.
 - A course has an option exactly when one of its dishes is confirmed for all of the request.
-- A card is all clear exactly when every dish has a recipe, every label is confirmed and every course has its options.
+- A card is all clear exactly when every dish has a recipe, every label and allergen list is confirmed and every course has its options.
+
+**Allergen lists and the sheet**
+- Each allergen list gets the verdict in the table above, and so does each absent one on a card that has any. It's reported as a label is, except that the gaps aren't shown for one that isn't understood. Reading a list's words is only tested.
+- A list is confirmed only if the records rule out every allergen that it leaves out, at any depth and through any substitute.
+- With `--allergen-sheet`, a run that ends with 0 or 1 has written a sheet for each card, with every dish on it.
+- What's worked out for a dish's three lines is just what's described above, and leaves an allergen out only if the records rule it out. Putting those lines into words is only tested.
+- A list that's read as having just a dish's "contains" and "may contain" allergens is never contradicted. That the printed lines are read that way is only tested.
 
 **The report**
 - Its first line says "all clear" exactly when the card is.
@@ -132,11 +182,12 @@ These hold for any cards and records, once they've been read and the dishes matc
 - Reading the HTML and TOML, and matching names. Generated files check that each warning, substitute and label gets through, that a label covers the right dishes, that a dish gets its own recipe and never a near match, even if part of its name is marked, and that ambiguous or circular recipes are refused. Short comments are compared with the HTML standard's rules for where they end.
 - Which diet each wording stands for, and finding promises in ordinary text. Generated text checks that the words, typesetting and elements around a promise don't hide it.
 - That a list gets the same verdicts as its promises printed one by one, that it hides no other promise, and that no single word of a label is passed over. These are tried on generated lists and jumbles, and the last also on every label of two to four words from a small set.
-- The list of what each diet rules out.
+- The list of what each diet rules out, and which substances are the 14 allergens.
+- Finding and reading an allergen list, and the sheet's wording and order. They're compared with a plain model on generated lists and records, and lists copied from printed sheets are audited again.
 - That each ingredient's first chain is a shortest one, and that every line of a recipe which brings a warning in is on one of the chains.
 - The rest of the report: its titles and counts, the order and wording of a chain, what it quotes from suppliers, why each dish isn't an option, and that it has no other entries. The whole program is compared with a plain model on generated records and cards.
 - Exit codes 2 and 3.
-- Size. One test has 20,000 products, 24,000 recipes and 1,000 dishes, which take about three seconds.
+- Size. One test has 20,000 products, 24,000 recipes and 1,000 dishes, which take about three seconds, with or without allergen lists and the sheet.
 
 ## What's checked as it runs
 That a card has a course, a course has a dish, and a request has a diet. The proofs rely on these, and input without them is refused.
