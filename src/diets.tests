@@ -366,7 +366,7 @@ test "any strange word among well-formed promises leaves something unknown" (
 ) {
   links = [", ", "; ", " and ", " & ", ". ", "/", " + "]
   text = drawn.map(((list, link)) => list.understood().printed() + pick(links, link)).join("")
-  at = Int(position) % (text.size + 1)
+  at = text.first_bytes(Int(position) % (text.size + 1)).size
   word = pick(strange_words, strange)
   changed =
     "{text[..at]}{each("", " ", ", ", " or ")}{word}{each("", " ", ", ", " and ")}{text[at..]}"
