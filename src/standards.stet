@@ -12,6 +12,12 @@ pub fn Standard.allowance(self, substance: Substance) -> Allowance {
     result == if rules_out(diet, substance) { :no_trace } else { :any_amount }
   }
 
+  claim if self is :list(list) {
+    is_limited = is_allergen(substance) and not list.contained.has(substance)
+    (result == :no_trace) == (is_limited and not list.possible.has(substance))
+      and (result == :traces) == (is_limited and list.possible.has(substance))
+  }
+
   match self {
     :diet(diet) => if rules_out(diet, substance) { :no_trace } else { :any_amount }
     :list(list) => {
