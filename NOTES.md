@@ -1,9 +1,8 @@
 # Notes
 
 ## Open questions
-- **Should a lead that's just outside an allergen list refuse the card?** A list is read apart from the text around it, as a name is. So `Free from: <span class="allergen-list">nuts</span>` lists nuts as contained and promises nothing, and a dish with almonds can get the all-clear. Unmarked, those words are checked. This is taken for a limit that the owner chose, and not for a breach of rule 9.
-- **Should "May contain allergens: milk" list milk as possible?** Its last lead is "allergens", so milk is listed as contained, and the list is confirmed for a dish that's made with milk.
-- **Should "neither" lead a list without "contains" right before it?** "Our cakes contain neither dairy nor nuts" and "Contains: neither dairy nor nuts" promise nothing in ordinary text, and can get the all-clear.
+- **Should a note's unknown words withhold the all-clear?** A note is ordinary text, where only known wordings are promises. So "Brownie (halal)" and "Brownie (with walnuts)" are checked as the plain "Brownie", and can get the all-clear. They used to be reported as having no recipe. This is taken for what the ticket asks, and not for a breach of rule 6 or 14.
+- **Should "Brownie(GF)" match the recipe "Brownie (GF)"?** It never has, so its note comes off, and it gets the recipe "Brownie" if there is one. "Spaces around a note don't matter" is taken to be about finding the note, and not about matching one that stays on.
 
 ## Rules that must always hold
 1. A label is confirmed only if every ingredient and every permitted substitute supports it, however deeply it's nested.
@@ -18,6 +17,8 @@
 10. An allergen list is confirmed only if the records rule out every allergen that it leaves out, at any depth and through any substitute.
 11. The allergen sheet leaves an allergen off a dish only if the records rule it out.
 12. An allergen list that's copied from a dish's "contains" and "may contain" lines on the sheet is never contradicted.
+13. A dish that matches a recipe with all of its notes on is checked against that recipe.
+14. A promise that's printed in a note is always checked.
 
 ## Other rules
 - "May contain" contradicts every label, so "may contain milk" contradicts "vegan" as well as "dairy-free".
@@ -28,6 +29,9 @@
 - Names match whatever their case, spacing, hyphens and curly quotes, and "&" matches "and". Accents, plurals and other words count, and a near match is never guessed.
 - A printed dish matches only a recipe, so one that's bought in needs a recipe with that one ingredient. An ingredient matches a recipe's `name`, and not its `printed_as`.
 - A `label` or a `no-promise` inside a dish's name is taken for part of the name if that's what matches a recipe. If one recipe matches with it and another without, the card is refused. Only the first ten in a name are tried.
+- Notes come off a dish's name both with and without its marked words, and only the matches that lose the fewest notes count. So `Brownie (<i class="label">GF</i>)*` gets the recipe "Brownie (GF)" even if there's a "Brownie" too.
+- The report leaves marked words out of a name unless the match needs them, even in a note. So `Brownie (<i class="label">GF</i>)` is shown as "Brownie ()" if its recipe is "Brownie".
+- Empty brackets are a note. A hyphen, a dash or an invisible character beside a note is ignored, as it is anywhere in a name.
 - A supplier's warning outweighs a `free_from` for the same substance, even in the same record.
 - A recipe with no ingredients is unknown.
 - Records are refused if they have a field or a substance that isn't known, a name that stands for two recipes, a recipe with a product's name (`printed_as` may have one), substitutes for something that isn't in the recipe, or a recipe that's made from itself. Substitutes may stand in for each other.
@@ -49,6 +53,7 @@
 - A contradicted label shows only what contradicts it. Any gaps in its records are shown once that's mended.
 - Each ingredient that contradicts a label gets a shortest chain. More chains follow until every line of a recipe that brings one in has been shown. A gap in the records gets one chain.
 - In an allergen list, ASCII symbols such as "+" and "|" are punctuation. Any other symbol, such as "🥜" or "✗", is a word that isn't understood.
+- "Allergens" is part of a "may contain" or "traces of" right before it even if punctuation, "and" or "or" is between them. So "May contain: Allergens: milk" lists milk as possible.
 - An allergen list can't hold a `label` even inside a `no-promise`. A `no-promise` in a list is left out of its quote.
 - An unknown allergen list gets one explanation, as a label does: its wording, or else that no recipe matches, or else the gaps.
 - A missing record or an empty recipe is a gap even for a list that has all 14 allergens as contained.
