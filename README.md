@@ -120,7 +120,7 @@ it would be among the contradicted labels, since "nuts" doesn't warn of peanuts:
 
 - A dish can have one list, directly in it, which holds no mark but `no-promise`. Any other list refuses the card.
 - A list names allergens as the records do, or as dairy, egg, peanut, soya, sulphite, sulfite(s) or tree nut. "Shellfish" is crustaceans and molluscs, and "nut(s)" is tree nuts alone. Case, punctuation, "and" and "or" are ignored, and icons are read as in a label.
-- An allergen is listed as *possible* if the last lead before it is "may contain" or "traces of". After "contains", "allergens" or no lead, it's listed as *contained*, which wins if it's both. "None" may come only first, or right after a lead.
+- An allergen is listed as *possible* if the last lead before it is "may contain" or "traces of". After "contains", "allergens" or no lead, it's listed as *contained*, which wins if it's both. "Allergens" right after "may contain" or "traces of" is part of that lead, so "May contain allergens: milk" lists milk as possible. "None" may come only first, or right after a lead.
 - **Keep the lead inside the mark.** After an unmarked "May contain" or "Free from", the list "nuts" says that the dish contains them.
 - A list isn't understood if it has any other word, an unread picture, or neither an allergen nor "none". Its allergens still count. Any list is also searched for promises, as a name is.
 

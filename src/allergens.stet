@@ -69,6 +69,9 @@ fn read_terms(text: Str) -> List<Term> {
     pair = if words.get(at + 1) is some(next) { read_term("{words[at]} {next}") } else { :other }
     terms.push(if pair is :other { read_term(words[at]) } else { pair })
     at += if pair is :other { 1 } else { 2 }
+
+    // In "may contain allergens", the last word is part of the lead, and not a new one.
+    if pair is :possible_lead and words.get(at) == "allergens" { at += 1 }
   }
 
   terms

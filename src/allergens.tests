@@ -16,6 +16,15 @@ test "the last lead before an allergen says how it's listed" {
     == "soy, milk, (crustaceans), (molluscs)"
 }
 
+test "\"allergens\" is part of a \"may contain\" or \"traces of\" right before it" {
+  lead = each("May contain", "Traces of", "May contain traces of", "May contain:")
+  expect as_read("{lead} allergens: milk") == "(milk)"
+  expect as_read("Egg. {lead} allergens: none") == "eggs"
+  expect as_read("{lead} allergens") == "?"
+  expect as_read("{lead} soy. Allergens: milk") == "milk, (soy)"
+  expect as_read("{lead} allergens. Allergens: milk") == "milk"
+}
+
 test "\"none\" is understood only first or right after a lead" {
   expect as_read(each("None", "Allergens: none", "Contains: none. May contain: none")) == ""
   expect as_read("None. May contain milk") == "(milk)"

@@ -21,7 +21,8 @@ pub const the_14: [Substance] = [
 ]
 
 pub table ListWord | spellings: [Str]                                 | allergens: [Substance] {
-  contains         | ["Contains", "ALLERGENS"]                        | []
+  contains         | ["Contains", "CONTAINS"]                         | []
+  heading          | ["Allergens", "ALLERGENS"]                       | []
   may_contain      | ["May contain", "may-contain", "Traces of"]      | []
   nothing          | ["None", "none"]                                 | []
   celery           | ["Celery"]                                       | [:celery]
@@ -52,13 +53,23 @@ pub fn DrawnAllergens.text(self) -> Text {
   @words.map(each => pick(each.word.spellings, each.spelling) + pick(gaps, each.gap)).join("")
 }
 
-fn DrawnWord.is_lead(self) -> Bool { @word is :contains | :may_contain }
+fn DrawnWord.is_lead(self) -> Bool { @word is :contains | :heading | :may_contain }
+
+// The lead that this word is, or is part of.
+fn DrawnAllergens.lead_at(self, at: Int) -> ListWord? {
+  match @words[at].word {
+    :heading if at > 0 and @words[at - 1].word == :may_contain => :may_contain
+    :heading | :contains => :contains
+    :may_contain => :may_contain
+    else => none
+  }
+}
 
 // The allergens whose last lead is this one.
 pub fn DrawnAllergens.led_by(self, lead: ListWord) -> Set<Substance> {
-  var found = Set<Substance>()
+  var found = Set<Substance>(), last_lead = ListWord.contains
   for at, drawn in @words {
-    last_lead = @words[..at].last_where(each => each.is_lead())?.word else :contains
+    last_lead = @lead_at(at) else last_lead
     if last_lead == lead { found.extend(drawn.word.allergens) }
   }
 

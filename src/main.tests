@@ -867,3 +867,27 @@ test "the sheet comes last, even for a dish with no recipe, and changes nothing 
       == CommandResult { exit_code: plain.exit_code, stdout: plain.stdout + section }
   })
 }
+
+test "\"may contain allergens\" lists what follows as possible" with scenarios {
+  with_buffet(() => {
+    write_card("card.html", "Buffet", [
+      ("Risotto", "<p class=allergen-list>Contains soy. May contain allergens: milk</p>"),
+      (
+        "Brownie",
+        "<p class=allergen-list>Allergens: gluten, egg, nuts. May contain allergens: milk, peanuts</p>",
+      ),
+    ])
+    audited = run_command("{with_records} card.html")
+    expect audited == needs_attention("""
+      Labels: 1 contradicted, 0 unknown, 1 confirmed
+
+      Contradicted labels
+        Buffet: Risotto (line 3): "Contains soy. May contain allergens: milk" (allergen list)
+          Risotto > butter (in place of oil)
+            Acme says it contains milk
+
+      Confirmed labels
+        Buffet: Brownie (line 4): "Allergens: gluten, egg, nuts. May contain allergens: milk, peanuts" (allergen list)
+      """)
+  })
+}
