@@ -74,6 +74,7 @@ The reading has limits:
 - **A list can raise a false alarm.** "Poached egg, gluten-free toast" also promises egg-free. To get round that, write "Poached egg; gluten-free toast" or "Poached egg with gluten-free toast", or mark the ingredient: `<span class="no-promise">Poached egg</span>, gluten-free toast`.
 - **An item of several words ends a list, and bullet points don't make one.** In ordinary text, the nuts aren't checked in "No added sugar or nuts", or in "Free from" above the bullet points "dairy" and "nuts". Mark such text as a `label`, where it's reported as unknown, or spell each promise out.
 - A name, a `label`, an `allergen-list` and a `no-promise` are each read apart from the text around them, so keep a list wholly inside or outside them.
+- **"Neither" promises nothing without "contains" right before it.** In ordinary text, "Our cakes contain neither dairy nor nuts" and "Contains: neither dairy nor nuts" aren't checked, and the card can get the all-clear. Write "Contains neither dairy nor nuts" or "No dairy or nuts".
 - "Gluten - free", "Ⓥ" and the V of "With cream V" promise nothing in ordinary text.
 - A "not" just before a wording cancels it even if it's about something else, as with "Nut free" on the line after "Spicy or not".
 - Markup can raise a false alarm, as `Henry <i>V</i>` does.
@@ -121,7 +122,7 @@ it would be among the contradicted labels, since "nuts" doesn't warn of peanuts:
 - A dish can have one list, directly in it, which holds no mark but `no-promise`. Any other list refuses the card.
 - A list names allergens as the records do, or as dairy, egg, peanut, soya, sulphite, sulfite(s) or tree nut. "Shellfish" is crustaceans and molluscs, and "nut(s)" is tree nuts alone. Case, punctuation, "and" and "or" are ignored, and icons are read as in a label.
 - An allergen is listed as *possible* if the last lead before it is "may contain" or "traces of". After "contains", "allergens" or no lead, it's listed as *contained*, which wins if it's both. "Allergens" right after "may contain" or "traces of" is part of that lead, so "May contain allergens: milk" lists milk as possible. "None" may come only first, or right after a lead.
-- **Keep the lead inside the mark.** After an unmarked "May contain" or "Free from", the list "nuts" says that the dish contains them.
+- **Keep the lead inside the mark.** After an unmarked "May contain" or "Free from", the list "nuts" says that the dish contains them. So `Free from: <span class="allergen-list">nuts</span>` promises nothing, and a dish with almonds can get the all-clear.
 - A list isn't understood if it has any other word, an unread picture, or neither an allergen nor "none". Its allergens still count. Any list is also searched for promises, as a name is.
 
 A list counts as one label, after its dish's others:

@@ -286,6 +286,11 @@ test "README.md's limits on markup are as it says" {
   expect soup_with("Henry <i>V</i>") == "Starter: Soup [v]"
 }
 
+test "so is its limit on \"neither\"" {
+  expect soup_with("{each("Our cakes contain", "Contains:", "")} neither dairy nor nuts")
+    == "Starter: Soup []"
+}
+
 test "a comment that's never closed refuses the card, with its opening line" {
   before = each("", "<div hidden>", "<div class=dish>", "<!-- closed -->")
   comment = each("<!--", "<!-- off today ->\n{soup}", "<!-- x -- >\n{soup}", "<![CDATA[ x\n")
