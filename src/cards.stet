@@ -211,14 +211,17 @@ fn Part.read_as_label(self) -> List<Label> {
 fn Part.promises(self) -> List<Label> { @labels + @prose.promises() }
 
 // A guest may or may not take marked words for part of a name, as in "<label>Vegan</label> curry".
-// So this is whichever name has a recipe, and it's never a guess between two.
+// So this is whichever name has a recipe, and it's never a guess between two. A note only comes off
+// if none of the names has a recipe with it on.
 fn Part.dish_name(self, kitchen: Kitchen) -> Text {
   possible = @possible_names()
-  fitting = possible.filter_map(name => (name, try kitchen.recipe_for(name)))
-  (name, recipe) = fitting.first() else return possible[0]
-  if fitting.first_where(((_, each)) => each != recipe) is some((_, other)) {
-    either = "{kitchen.spelling(recipe)} or {kitchen.spelling(other)}"
-    fail invalid(@line, "this dish could be {either}, since part of its name is marked")
+  fitting = possible.filter_map(name => (name, try kitchen.match_for(name)))
+  (name, best) = fitting.min_by(((_, each)) => each.notes_off) else return possible[0]
+  for (_, other) in fitting {
+    if other.notes_off == best.notes_off and other.recipe != best.recipe {
+      either = "{kitchen.spelling(best.recipe)} or {kitchen.spelling(other.recipe)}"
+      fail invalid(@line, "this dish could be {either}, since part of its name is marked")
+    }
   }
 
   name

@@ -1,6 +1,7 @@
 import ./diets { Substance }
 import ./drawn_cards { DrawnCard, Promise, Wording }
 import ./drawn_records { pick }
+import ./records
 
 const soup = "<p class=dish><b class=dish-name>Soup</b></p>"
 
@@ -350,4 +351,39 @@ test "marking any text as an allergen list hides none of its promises" (numbers:
   text = numbers.map(number => pick(scraps, number)).join("")
   expect Set.of(labels_in("<div class=allergen-list>{text}</div>").map(promise_of))
     == Set.of(labels_in("<div>{text}</div>").map(promise_of))
+}
+
+// The dish's name as the report shows it, and its recipe among these.
+fn matched(name: Str, recipes: [Str]) -> Text {
+  var kitchen = Kitchen {}
+  records.add_recipes(edit kitchen, recipes.map(each => "[[recipe]]\nname = '{each}'\n").join(""))
+  card = read(course("<h3 class='dish dish-name'>{name}</h3>"), kitchen) catch e {
+    return e.message
+  }
+
+  shown = card.courses[0].dishes[0].name
+  "{shown} = {kitchen.recipe_for(shown).map(recipe => kitchen.spelling(recipe)) else "nothing"}"
+}
+
+test "marked words work as ever in what's left when the notes are off" {
+  name = "<i class={each("label", "no-promise")}>Vegan</i> curry (GF)"
+  expect matched(name, ["Curry"]) == "curry (GF) = Curry"
+  expect matched(name, ["Vegan curry"]) == "Vegan curry (GF) = Vegan curry"
+  expect matched(name, ["Pie"]) == "curry (GF) = nothing"
+  expect matched(name, ["Curry", "Vegan curry"])
+    == "line 1: this dish could be Curry or Vegan curry, since part of its name is marked"
+}
+
+test "a note stays on if the name matches with it, with or without its marked words" {
+  name = "<i class=label>Vegan</i> curry (GF){each("", "*")}"
+  expect matched(name, ["Curry", "Vegan curry (GF)"]).ends_with("= Vegan curry (GF)")
+  expect matched(name, ["Curry (GF)", "Vegan curry"]).ends_with("= Curry (GF)")
+}
+
+test "a note can be marked, or hold a mark, or come before one" {
+  expect matched("Pie (<i class=label>GF</i>)", ["Pie"]) == "Pie () = Pie"
+  expect matched("Pie (<i class=label>GF</i>)*", ["Pie", "Pie (GF)"]) == "Pie (GF)* = Pie (GF)"
+  expect matched("Pie (GF) <i class=label>V</i>", ["Pie"]) == "Pie (GF) = Pie"
+  expect matched("Pie <i class=label>(GF)</i>{each("", "*")}", ["Pie", "Pie (GF)"])
+    == "line 1: this dish could be Pie or Pie (GF), since part of its name is marked"
 }

@@ -2,6 +2,7 @@
 // bought. If it's neither, nothing is known about it.
 import ./diets { Substance }
 import ./names { Key }
+import ./notes
 import ./standards { Allowance, Standard }
 
 // One ingredient of a recipe, and what this recipe allows in its place.
@@ -36,8 +37,20 @@ pub fn Kitchen.spelling(self, item: Key) -> Str {
   @spellings.get(item) else panic("every name in the records is remembered")
 }
 
+// A dish's recipe, and how many notes had to come off the end of its name to find it.
+pub data Match { recipe: Key, notes_off: Int }
+
 // Only a recipe can match. A dish that's printed as "Asparagus" is more than the asparagus.
-pub fn Kitchen.recipe_for(self, printed_name: Str) -> Key? { @dishes.get(names.key(printed_name)) }
+pub fn Kitchen.match_for(self, printed_name: Str) -> Match? {
+  whole = Text(names.key(printed_name))
+  for notes_off, stem in notes.stems(whole) {
+    if @dishes.get(Key(stem)) is some(recipe) { return Match { recipe, notes_off } }
+  }
+
+  none
+}
+
+pub fn Kitchen.recipe_for(self, printed_name: Str) -> Key? { @match_for(printed_name)?.recipe }
 
 pub type Statement = contains | may_contain | free_from | nothing
 

@@ -105,6 +105,19 @@ test "a printed dish matches a recipe's name or one of its printed names, and no
   expect kitchen.recipe_for(each("Leek soup", "Soups", "Olive oil")) is none
 }
 
+test "notes come off a printed dish only until it matches" {
+  kitchen = kitchen_with(recipe("Soup", "printed_as = ['Broth']") + recipe("Soup (GF)"))
+  expect kitchen.recipe_for(each("Soup (GF)", "SOUP (gf)*", "Soup (GF) [V] †")) == key("soup (gf)")
+  expect kitchen.recipe_for(each("Soup* (GF)", "Soup [GF]", "Soup(GF)", "Broth (GF)"))
+    == key("soup")
+  expect kitchen.recipe_for(each("Soup\u{a0}(V)\u{200b}*\u{fe0f}", "Soup – (V) – ‡")) == key("soup")
+  expect kitchen.recipe_for(each("Soup (GF", "(V) Soup", "Soups*", "Olive oil*", "(Soup)")) is none
+}
+
+test "a note never comes off a recipe's name" {
+  expect kitchen_with(recipe("Soup (GF)")).recipe_for(each("Soup", "Soup (V)")) is none
+}
+
 test "a name that could mean two things is refused" {
   expect recipe_refusal(recipe("Soup") + recipe("soup"))
     == "recipe 2 (soup): another recipe has this name"

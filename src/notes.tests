@@ -1,0 +1,36 @@
+test "notes come off one at a time, whatever the spaces around them" {
+  expect stems("Brownie (GF, V) [new]*† ‡") == [
+    "Brownie (GF, V) [new]*† ‡",
+    "Brownie (GF, V) [new]*†",
+    "Brownie (GF, V) [new]*",
+    "Brownie (GF, V) [new]",
+    "Brownie (GF, V)",
+    "Brownie",
+  ]
+
+  note = each("(GF)", "  [ crème* ]", "()", " *")
+  expect stems("Pâté{note}") == ["Pâté{note}", "Pâté"]
+  expect stems("*") == ["*", ""]
+}
+
+test "a bracket stays on if it's in the middle, isn't paired, or has another inside it" {
+  name = each(
+    "",
+    "Sea (GF) bass",
+    "*Pie",
+    "Pie (GF",
+    "Pie GF)",
+    "Pie (GF]",
+    "Pie [GF)",
+    "Pie (V (GF))",
+    "Pie [V (GF)]",
+    "Pie (V] GF)",
+    "Pie \{GF}",
+    "Pie¹",
+  )
+  expect stems(name) == [name]
+}
+
+test "a note after such a bracket still comes off" {
+  expect stems("Pie (V [GF]*") == ["Pie (V [GF]*", "Pie (V [GF]", "Pie (V"]
+}
