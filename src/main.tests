@@ -891,3 +891,130 @@ test "\"may contain allergens\" lists what follows as possible" with scenarios {
       """)
   })
 }
+
+// Audits a card of dishes that have only their names.
+fn audit_names(dishes: [Str]) -> CommandResult {
+  write_card("card.html", "Buffet", dishes.map(name => (name, "")))
+  run_command("{with_records} card.html")
+}
+
+fn with_more_recipes(more: Str, scene: fn()) {
+  with_buffet(() => {
+    write_file("recipes.toml", "{buffet_recipes.trim_suffix("]")}{more}]")
+    scene()
+  })
+}
+
+test "a dish whose name ends in notes is checked for what they promise" with scenarios {
+  with_more_recipes("\{ name = 'Tomato soup', ingredients = ['celery', 'praline'] }", () => {
+    expect audit_names(["Brownie (GF)", "Tomato soup (VG) [NF]"]) == needs_attention("""
+      Labels: 2 contradicted, 0 unknown, 1 confirmed
+
+      Contradicted labels
+        Buffet: Brownie (GF) (line 3): "gf" (gluten-free)
+          Brownie > flour
+            Acme says it contains gluten
+        Buffet: Tomato soup (VG) [NF] (line 4): "nf" (nut-free)
+          Tomato soup > praline > almonds
+            Acme says it contains tree nuts
+            Acme says it may contain peanuts
+
+      Confirmed labels
+        Buffet: Tomato soup (VG) [NF] (line 4): "vg" (vegan)
+      """)
+  })
+}
+
+test "it's like any other for its allergen list, its course and the sheet" with scenarios {
+  more = """
+    \{ name = "Sea bass", ingredients = ["anchovies", "butter"] },
+    \{ name = "Granita", printed_as = ["Lemon ice"], ingredients = ["lemons"] },
+    """
+  with_more_recipes(more, () => {
+    write_card("card.html", "Buffet", [
+      ("Sea bass*", "<p class=allergen-list>Contains fish, milk, shellfish</p>"),
+      ("Lemon ice(VG, GF) †‡", "<p class=allergen-list>None</p>"),
+    ])
+    audited = run_command("{with_records} --diet vegan --allergen-sheet card.html")
+    expect audited.exit_code == 0
+    expect audited.stdout == """
+      card.html: all clear
+      Labels: 0 contradicted, 0 unknown, 4 confirmed
+
+      Confirmed labels
+        Buffet: Sea bass* (line 3): "Contains fish, milk, shellfish" (allergen list)
+        Buffet: Lemon ice(VG, GF) †‡ (line 4): "vg" (vegan)
+        Buffet: Lemon ice(VG, GF) †‡ (line 4): "gf" (gluten-free)
+        Buffet: Lemon ice(VG, GF) †‡ (line 4): "None" (allergen list)
+
+      Documented options
+        Buffet (line 1): vegan
+          Lemon ice(VG, GF) †‡
+
+      Allergen sheet
+        Buffet: Sea bass* (line 3)
+          contains: fish, milk
+          may contain: crustaceans
+        Buffet: Lemon ice(VG, GF) †‡ (line 4)
+          none of the 14 allergens
+
+      """
+  })
+}
+
+test "a recipe that has the note in its name comes first" with scenarios {
+  with_more_recipes("\{ name = 'Brownie (GF)', ingredients = ['cocoa', 'almonds'] }", () => {
+    expect audit_names(["Brownie (GF)", "Brownie (GF)*", "Brownie* (GF)"]) == needs_attention("""
+      Labels: 1 contradicted, 0 unknown, 2 confirmed
+
+      Contradicted labels
+        Buffet: Brownie* (GF) (line 5): "gf" (gluten-free)
+          Brownie > flour
+            Acme says it contains gluten
+
+      Confirmed labels
+        Buffet: Brownie (GF) (line 3): "gf" (gluten-free)
+        Buffet: Brownie (GF)* (line 4): "gf" (gluten-free)
+      """)
+  })
+}
+
+test "other brackets stay on, and so does an ingredient's note" with scenarios {
+  with_more_recipes("\{ name = 'Posset', ingredients = ['lemons (GF)'] }", () => {
+    audited = audit_names(["Roast (GF) beef", "Sorbet (GF", "Trifle (GF)", "Posset (GF)"])
+    expect audited == needs_attention("""
+      Labels: 0 contradicted, 4 unknown, 0 confirmed
+
+      Unknown labels
+        Buffet: Roast (GF) beef (line 3): "gf" (gluten-free)
+          no recipe matches this dish
+        Buffet: Sorbet (GF (line 4): "gf" (gluten-free)
+          no recipe matches this dish
+        Buffet: Trifle (GF) (line 5): "gf" (gluten-free)
+          no recipe matches this dish
+        Buffet: Posset (GF) (line 6): "gf" (gluten-free)
+          Posset > lemons (GF)
+            no recipe or supplier's record has this name
+
+      Dishes with no recipe
+        Buffet: Roast (GF) beef (line 3)
+        Buffet: Sorbet (GF (line 4)
+        Buffet: Trifle (GF) (line 5)
+      """)
+  })
+}
+
+test "a card is refused if what's left of a marked name could be two recipes" with scenarios {
+  with_more_recipes("\{ name = 'Vegan risotto', ingredients = ['rice'] }", () => {
+    expect audit_names(["<i class=label>Vegan</i> risotto (GF)"]) == refused(
+      "card.html: line 3: this dish could be Risotto or Vegan risotto, since part of its name is marked"
+    )
+  })
+}
+
+test "a note's unknown words are passed over, unless they're marked as a label" with scenarios {
+  with_buffet(() => {
+    expect audit_names(["Sorbet (halal)", "Sorbet (with walnuts)"]).exit_code == 0
+    expect audit_names(["Sorbet (<i class=label>halal</i>)"]).stdout.contains("1 unknown")
+  })
+}
