@@ -353,10 +353,15 @@ test "marking any text as an allergen list hides none of its promises" (numbers:
     == Set.of(labels_in("<div>{text}</div>").map(promise_of))
 }
 
-// The dish's name as the report shows it, and its recipe among these.
-fn matched(name: Str, recipes: [Str]) -> Text {
+fn kitchen_of(recipes: [Str]) -> Kitchen {
   var kitchen = Kitchen {}
   records.add_recipes(edit kitchen, recipes.map(each => "[[recipe]]\nname = '{each}'\n").join(""))
+  kitchen
+}
+
+// The dish's name as the report shows it, and its recipe among these.
+fn matched(name: Str, recipes: [Str]) -> Text {
+  kitchen = kitchen_of(recipes)
   card = read(course("<h3 class='dish dish-name'>{name}</h3>"), kitchen) catch e {
     return e.message
   }
@@ -386,4 +391,65 @@ test "a note can be marked, or hold a mark, or come before one" {
   expect matched("Pie (GF) <i class=label>V</i>", ["Pie"]) == "Pie (GF) = Pie"
   expect matched("Pie <i class=label>(GF)</i>{each("", "*")}", ["Pie", "Pie (GF)"])
     == "line 1: this dish could be Pie or Pie (GF), since part of its name is marked"
+}
+
+// The parts of a name: two words, and then three notes. A number's bits choose some of them.
+const name_parts = ["Vegan", " curry", " (GF)", "*", " [mild, V]"]
+
+fn name_from(bits: Int) -> Text {
+  [0, 1, 2, 3, 4].filter(at => ((bits >> at) & 1) == 1).map(at => name_parts[at]).join("").trim()
+}
+
+// A plain model: the recipes that fit the name, or else that fit it without its last note.
+fn fitting(recipes: [Int], marked: Int) -> List<Int> {
+  for printed in [0b11111, 0b1111, 0b111, 0b11] {
+    required = printed & ~marked
+    found = recipes.filter(bits => (bits & required) == required and (bits & printed) == bits)
+    if not found.is_empty() { return found }
+  }
+
+  []
+}
+
+test "a dish with notes gets the recipe that a plain model gives it" (numbers: List<u8>) {
+  // Each recipe has a word in its name, and not only notes.
+  recipes = Set.of(numbers.map(number => Int(number) % 32)).keys().filter(bits => bits % 4 != 0)
+  kitchen = kitchen_of(recipes.map(name_from).map(name => name[..]))
+  for marked in 0..32 {
+    if marked % 4 == 3 { continue }
+    name = List.filled_by(5, at => {
+      if ((marked >> at) & 1) == 1 { "<i class=label>{name_parts[at]}</i>" } else { name_parts[at] }
+    })
+
+    html = course("<h3 class='dish dish-name'>{name.join("")}</h3>")
+    expected = fitting(recipes, marked)
+    if expected.size > 1 {
+      expect read(html, kitchen) fails InvalidCard { .. }
+    } else {
+      expect kitchen.recipe_for(read(html, kitchen).courses[0].dishes[0].name)
+        == expected.first().map(bits => names.key(name_from(bits)))
+    }
+  }
+}
+
+// Names that might cancel a promise after them, or run on into it.
+const awkward_names = ["Pie", "Forget me not", "Henry", "Tree", "Pie, no egg or", "Pie free from:"]
+const notes_beside = ["", "*", " † ", "(not)", " [tree]", "(free)"]
+
+test "a promise in a note is checked, whatever the name and the other notes" (
+  numbers: List<u8>,
+  choices: [u8; 3],
+  is_square: Bool,
+) {
+  text = numbers.map(number => pick(scraps, number)).join("")
+  name = pick(awkward_names, choices[0])
+  note = if is_square { "[{text}]" } else { "({text})" }
+  printed = name + pick(notes_beside, choices[1]) + note + pick(notes_beside, choices[2])
+  kitchen = kitchen_of([name])
+  card = read(course("<div class='dish dish-name'>{printed}</div>"), kitchen)
+  dish = card.courses[0].dishes[0]
+  expect kitchen.recipe_for(dish.name) == names.key(name)
+  for promise in labels_in("<div>{text}</div>") {
+    expect dish.labels.any(label => label.diet == promise.diet)
+  }
 }
