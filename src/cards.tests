@@ -106,7 +106,7 @@ test "each dish gets what it, its course and its card promise, and no more" (dra
   for at, drawn_course in drawn.courses {
     course_read = card.courses[at]
     expect course_read.dishes.map(dish => dish.name)
-      == drawn_course.dishes.map(dish => names.tidy(dish.name.text()))
+      == drawn_course.dishes.map(dish => names.tidy(dish.printed_name()))
     expect course_read.dishes.map(
       dish => Set.of(card.promises_for(course_read, dish).map(promise_of))
     ) == drawn_course.dishes.map(dish => drawn.promises(drawn_course, dish))

@@ -26,7 +26,26 @@ pub data Note { wording: Wording, style: Style, is_first: Bool }
 // Some of these leave out end tags, as HTML allows.
 pub type Markup = sections | list_items | table_rows
 
-pub data DrawnDish { name: Spelled, in_name: Wording?, notes: List<Note>, list: DrawnAllergens? }
+// What a dish's name ends in. No drawn recipe's name has any of it, so it always comes off.
+pub table Ending | text: Str               | diets: [Diet] {
+  bare           | ""                      | []
+  star           | "*"                     | []
+  round          | " (GF)"                 | [:gluten_free]
+  several        | "[new] †(no nuts, V) ‡" | [:nut_free, :vegetarian]
+}
+
+pub fn Ending.promises(self) -> List<Promise> { @diets.map(diet => :diet(diet)) }
+
+pub data DrawnDish {
+  name: Spelled,
+  ending: Ending = :bare,
+  in_name: Wording?,
+  notes: List<Note>,
+  list: DrawnAllergens?,
+}
+
+pub fn DrawnDish.printed_name(self) -> Text { @name.text() + @ending.text }
+
 pub type OneOrMore<T> = List<T> where 1 <= it.size <= 3
 pub data DrawnCourse { markup: Markup, dishes: OneOrMore<DrawnDish>, notes: List<Note> }
 pub data DrawnCard { courses: OneOrMore<DrawnCourse>, notes: List<Note> }
@@ -54,7 +73,7 @@ fn surround(notes: [Note], inside: Str) -> Text {
 // Each dish starts a line, so that its line number tells it from the others.
 fn DrawnDish.html(self, markup: Markup) -> Text {
   label = if @in_name is some(wording) { " <sup class=label>{wording.text}</sup>" } else { "" }
-  name = "<h3 class=dish-name>{@name.text().replace("&", "&amp;")}{label}</h3>"
+  name = "<h3 class=dish-name>{@printed_name().replace("&", "&amp;")}{label}</h3>"
   list = if @list is some(drawn) { "<p class=allergen-list>{drawn.text()}</p>" } else { "" }
   inside = surround(@notes, name + list)
   match markup {
@@ -98,5 +117,6 @@ pub fn Note.promises(self) -> List<Promise> {
 // All that a guest is told about this dish.
 pub fn DrawnCard.promises(self, course: DrawnCourse, dish: DrawnDish) -> Set<Promise> {
   notes = dish.notes + course.notes + @notes
-  Set.of((dish.in_name?.promises() else []) + notes.flat_map(note => note.promises()))
+  in_name = dish.ending.promises() + (dish.in_name?.promises() else [])
+  Set.of(in_name + notes.flat_map(note => note.promises()))
 }

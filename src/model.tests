@@ -103,13 +103,16 @@ fn sheet_row(records: DrawnRecords, dish: Name) -> [List<Substance>; 3] {
   ]
 }
 
+fn shown_name(dish: DrawnDish) -> Text {
+  dish.printed_name().replace("\u{a0}", " ").words().list().join(" ")
+}
+
 fn expected_sheet(records: DrawnRecords, card: DrawnCard) -> Text {
   var text = "\nAllergen sheet\n", line = 1
   for at, course in card.courses {
     for dish in course.dishes {
       line += 1
-      name = dish.name.text().replace("\u{a0}", " ").words().list().join(" ")
-      text.add("  Course {at + 1}: {name} (line {line})\n")
+      text.add("  Course {at + 1}: {shown_name(dish)} (line {line})\n")
       row = sheet_row(records, dish.name.name)
       if row.all(each => each.is_empty()) { text.add("    none of the 14 allergens\n") }
       for index, lead in ["contains", "may contain", "unknown"] {
@@ -134,7 +137,7 @@ type Summary {
   labels: Map<(Int, Promise), Judgment> = Map(),
   unmatched: List<Int> = [],
   unserved: List<Int> = [],  // These are the numbers of courses.
-  options: List<Name> = [],
+  options: List<Text> = [],
 }
 
 fn expected_summary(records: DrawnRecords, card: DrawnCard, request: [Diet]) -> Summary {
@@ -156,7 +159,7 @@ fn expected_summary(records: DrawnRecords, card: DrawnCard, request: [Diet]) -> 
     wanted = request.map(diet => Promise.diet(diet))
     options = course.dishes.filter(dish => holds(records, [dish], wanted))
     if options.is_empty() { summary.unserved.push(at + 1) }
-    if not request.is_empty() { summary.options.append(options.map(dish => dish.name.name)) }
+    if not request.is_empty() { summary.options.append(options.map(shown_name)) }
   }
 
   summary.is_clear = summary.unmatched.is_empty()
@@ -203,7 +206,7 @@ fn summary_of(report: Str) -> Summary {
       ("Dishes with no recipe", 1) => summary.unmatched.push(number_after(line, "(line ", ")"))
       ("Courses without a documented option", 1) =>
         summary.unserved.push(number_after(line, "Course ", " "))
-      ("Documented options", 2) => summary.options.push(last_name_in(line))
+      ("Documented options", 2) => summary.options.push(line.trim())
       (_, 1) if section.ends_with(" labels") => {
         found = (number_after(line, "(line ", ")"), promise_in(line))
         expect summary.labels.get(found) is none or found.1 is :unknown(_)
@@ -284,6 +287,7 @@ fn mended(take card: DrawnCard, records: DrawnRecords) -> DrawnCard {
       }
 
       dish.list = none
+      if not holds(records, [dish], dish.ending.promises()) { dish.ending = :star }
       if not holds(records, [dish], dish.in_name?.promises() else []) { dish.in_name = none }
       dish.notes = dish.notes.filter(note => holds(records, [dish], note.promises()))
     }
