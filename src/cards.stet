@@ -215,7 +215,7 @@ fn Part.promises(self) -> List<Label> { @labels + @prose.promises() }
 // if none of the names has a recipe with it on.
 fn Part.dish_name(self, kitchen: Kitchen) -> Text {
   possible = @possible_names()
-  fitting = possible.filter_map(name => (name, try kitchen.match_for(name)))
+  fitting = possible.filter_map(name => (name, try kitchen.dishes.match_for(name)))
   (name, best) = fitting.min_by(((_, each)) => each.notes_off) else return possible[0]
   for (_, other) in fitting {
     if other.notes_off == best.notes_off and other.recipe != best.recipe {

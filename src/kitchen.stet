@@ -1,8 +1,8 @@
 // The kitchen's records, and what they say about one item. An item is a recipe or something that's
 // bought. If it's neither, nothing is known about it.
 import ./diets { Substance }
+import ./matching { DishNames }
 import ./names { Key }
-import ./notes
 import ./standards { Allowance, Standard }
 
 // One ingredient of a recipe, and what this recipe allows in its place.
@@ -22,7 +22,7 @@ pub data Product {
 pub data Kitchen {
   recipes: Map<Key, Recipe> = Map(),
   products: Map<Key, List<Product>> = Map(),  // Any of an ingredient's suppliers may deliver it.
-  dishes: Map<Key, Key> = Map(),              // The recipe for each name that a card may print.
+  dishes: DishNames = DishNames(),
   spellings: Map<Key, Text> = Map(),
 }
 
@@ -37,20 +37,10 @@ pub fn Kitchen.spelling(self, item: Key) -> Str {
   @spellings.get(item) else panic("every name in the records is remembered")
 }
 
-// A dish's recipe, and how many notes had to come off the end of its name to find it.
-pub data Match { recipe: Key, notes_off: Int }
-
 // Only a recipe can match. A dish that's printed as "Asparagus" is more than the asparagus.
-pub fn Kitchen.match_for(self, printed_name: Str) -> Match? {
-  whole = Text(names.key(printed_name))
-  for notes_off, stem in notes.stems(whole) {
-    if @dishes.get(Key(stem)) is some(recipe) { return Match { recipe, notes_off } }
-  }
-
-  none
+pub fn Kitchen.recipe_for(self, printed_name: Str) -> Key? {
+  @dishes.match_for(printed_name)?.recipe
 }
-
-pub fn Kitchen.recipe_for(self, printed_name: Str) -> Key? { @match_for(printed_name)?.recipe }
 
 pub type Statement = contains | may_contain | free_from | nothing
 

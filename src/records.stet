@@ -55,7 +55,7 @@ pub fn add_recipes(edit kitchen: Kitchen, source: Str) {
     }
 
     for printed_name in [name] + entry.name_list("printed_as") {
-      owner = kitchen.dishes.get_or_insert(names.key(printed_name), recipe)
+      owner = kitchen.dishes.add(names.key(printed_name), recipe)
       if owner != recipe {
         fail entry.invalid("\"{printed_name}\" already stands for {kitchen.spelling(owner)}")
       }
