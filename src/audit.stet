@@ -318,4 +318,7 @@ pub proof fn no_list_means_no_allergens(
   require dish.allergen_list is none, other.allergen_list is not none
   require is_allergen(allergen), deserves_all_clear(kitchen, card, requests)
   claim is_ruled_out(kitchen, dish, allergen)
+
+  prove card.list_over(dish) == AllergenList {}
+  prove is_list_true(kitchen, dish, AllergenList {})
 }

@@ -214,6 +214,22 @@ fn Part.promises(self) -> List<Label> { @labels + @prose.promises() }
 // So this is whichever name has a recipe, and it's never a guess between two. A note only comes off
 // if none of the names has a recipe with it on.
 fn Part.dish_name(self, kitchen: Kitchen) -> Text {
+  // If a name matches with all of its notes on, the dish gets that recipe. The card is then only
+  // refused if another of its names matches another recipe in the same way.
+  claim every name in @possible_names() {
+    if kitchen.dishes.match_for(name) is some(exact) and exact.notes_off == 0 {
+      if succeeds {
+        kitchen.recipe_for(result) == exact.recipe
+      } else {
+        any other in @possible_names() {
+          kitchen.dishes.match_for(other) is some(rival)
+            and rival.notes_off == 0
+            and rival.recipe != exact.recipe
+        }
+      }
+    }
+  }
+
   possible = @possible_names()
   fitting = possible.filter_map(name => (name, try kitchen.dishes.match_for(name)))
   (name, best) = fitting.min_by(((_, each)) => each.notes_off) else return possible[0]
