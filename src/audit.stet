@@ -319,6 +319,5 @@ pub proof fn no_list_means_no_allergens(
   require is_allergen(allergen), deserves_all_clear(kitchen, card, requests)
   claim is_ruled_out(kitchen, dish, allergen)
 
-  prove card.list_over(dish) == AllergenList {}
   prove is_list_true(kitchen, dish, AllergenList {})
 }

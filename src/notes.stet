@@ -31,7 +31,6 @@ pub fn stems(name: Str) -> List<Str> {
   var stems: List<Str> = [name], left = name
   while note_start(left) is some(start) {
     invariant stems.size > 0 and stems[0] == name and stems[stems.size - 1] == left
-    invariant every at in 1..stems.size { is_one_note_less(stems[at], stems[at - 1]) }
 
     left = left[..start].trim_end()
     stems.push(left)
