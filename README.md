@@ -52,6 +52,10 @@ All of them are UTF-8, and example/ has one of each.
 | `allergen-list` | A dish's [allergen list](#allergen-lists), such as `Contains: egg, mustard`. |
 | `no-promise` | Text that mustn't be checked, such as the card's key or "vegan on request". |
 
+**A dish's name can end in notes,** as in "Brownie (GF)" or "Sea bass\*". A note is text in round or square brackets, with no bracket inside it, or one of the marks \*, † and ‡. If the name matches no recipe, notes come off its end one at a time until what's left does. So "Brownie (GF)\*" gets the recipe "Brownie (GF)" if there is one, and otherwise "Brownie". The report still shows the notes.
+- A note is searched for promises, as the rest of the name is. **Its other words are passed over,** so "Brownie (halal)" and "Brownie (with walnuts)" are checked as the plain "Brownie", and can get the all-clear.
+- A bracket in the middle of a name, or one that's never closed, stays on. So do the notes in the records' own names.
+
 A `label` or a `no-promise` inside a dish's name may or may not be part of that name. If `<i class="label">Vegan</i> curry` could be either of the recipes "Curry" and "Vegan curry", the card is refused. Then move the label out of the name, or leave the word unmarked.
 
 A comment that's never closed refuses the card, since a browser would print nothing after it.
@@ -145,7 +149,11 @@ A list counts as one label, after its dish's others:
 A "contains" line comes first, with what any supplier says is contained. Of the rest, "may contain" has what any warns of, and "unknown" what any is silent on, so those two can overlap. A missing record, an empty recipe or a dish with no recipe is silent on all 14. Empty lines are left out, and a dish with no lines gets `none of the 14 allergens`.
 
 ## What's proved
-These hold for any cards and records, once they've been read and the dishes matched to recipes. They're about a run that finishes, and don't say that it will.
+These hold for any cards and records, once they've been read. They're about a run that finishes, and don't say that it will.
+
+**Matching a dish**
+- A dish gets the recipe of the first name that has one, as notes come off its end one at a time. If none has, it has no recipe. Nothing comes off but a note and the spaces before it. Which differences of spelling are ignored is only tested.
+- A dish that matches a recipe with all of its notes on, with or without its marked words, gets that recipe. Its name is refused only if it matches two in that way. Listing the choices of marked words, and choosing among them once notes have to come off, are only tested.
 
 **Verdicts**
 - Every label on a dish, on its course or on its card gets a verdict for that dish. Labels that promise the same thing may share one.
@@ -180,8 +188,8 @@ These hold for any cards and records, once they've been read and the dishes matc
 - These proofs leave out which marks are joiners and separators, which colons are spaces, which differences of spelling are ignored, and taking each label from the HTML to its dish, course or card. Those are only tested.
 
 ## What's only tested
-- Reading the HTML and TOML, and matching names. Generated files check that each warning, substitute and label gets through, that a label covers the right dishes, that a dish gets its own recipe and never a near match, even if part of its name is marked, and that ambiguous or circular recipes are refused. Short comments are compared with the HTML standard's rules for where they end.
-- Which diet each wording stands for, and finding promises in ordinary text. Generated text checks that the words, typesetting and elements around a promise don't hide it.
+- Reading the HTML and TOML, and the rest of matching names. Generated files check that each warning, substitute and label gets through, that a label covers the right dishes, that a dish gets its own recipe and never a near match, even if its name has marked words or notes, and that ambiguous or circular recipes are refused. Short comments are compared with the HTML standard's rules for where they end.
+- Which diet each wording stands for, and finding promises in ordinary text. Generated text checks that the words, typesetting and elements around a promise don't hide it, and that a promise in a note is found as it would be alone.
 - That a list gets the same verdicts as its promises printed one by one, that it hides no other promise, and that no single word of a label is passed over. These are tried on generated lists and jumbles, and the last also on every label of two to four words from a small set.
 - The list of what each diet rules out, and which substances are the 14 allergens.
 - Finding and reading an allergen list, and the sheet's wording and order. They're compared with a plain model on generated lists and records, and lists copied from printed sheets are audited again.
