@@ -149,43 +149,50 @@ A list counts as one label, after its dish's others:
 A "contains" line comes first, with what any supplier says is contained. Of the rest, "may contain" has what any warns of, and "unknown" what any is silent on, so those two can overlap. A missing record, an empty recipe or a dish with no recipe is silent on all 14. Empty lines are left out, and a dish with no lines gets `none of the 14 allergens`.
 
 ## What's proved
-These hold for any cards and records, once they've been read. They're about a run that finishes, and don't say that it will.
+These hold for any cards and records, in a run that finishes. **They start from what was read.** Finding a card's dishes, promises and allergen lists, telling what their words mean, and reading the records are [only tested](#whats-only-tested). So a promise that's missed, or a name that's misread, can still get the all-clear. [REVIEWS.md](REVIEWS.md) has the known cases.
 
 **Matching a dish**
-- A dish gets the recipe of the first name that has one, as notes come off its end one at a time. If none has, it has no recipe. Nothing comes off but a note and the spaces before it. Which differences of spelling are ignored is only tested.
-- A dish that matches a recipe with all of its notes on, with or without its marked words, gets that recipe. Its name is refused only if it matches two in that way. Listing the choices of marked words, and choosing among them once notes have to come off, are only tested.
+- Notes come off the end of a name one at a time, and the dish gets the first recipe that matches. If none does, it has no recipe. Nothing comes off but a note and the spaces before it.
+- A name that matches a recipe with all of its notes on gets that recipe. If marked words let it match two in that way, the card is refused.
+
+Which spellings count as the same name is only tested, and so is the rest of handling marked words. **A note that's set differently from the recipe's comes off:** "Brownie(GF)", "Brownie ( GF )" and a GF icon in brackets all get the recipe "Brownie", even if there's a "Brownie (GF)".
 
 **Verdicts**
-- Every label on a dish, on its course or on its card gets a verdict for that dish. Labels that promise the same thing may share one.
-- A label is confirmed exactly when its wording is known, the dish has a recipe, and everything that can end up in the dish, at any depth and through any substitutes, is either a recipe with ingredients, or declared free from what the diet rules out by all of its suppliers, with no warning against it.
+- Every label on a dish, on its course or on its card gets a verdict for that dish. Labels that promise the same thing may share one, and are then quoted just once.
+- A label is confirmed exactly when its wording is known, the dish has a recipe, and everything that can end up in the dish supports it, at any depth and through any substitutes. For that, a recipe has to list ingredients. A product has to be declared free from what the diet rules out by all of its suppliers, with no warning of it.
 - A label is contradicted exactly when a supplier says that one of those things contains, or may contain, what the diet rules out. Any other label is unknown.
 - Every ingredient that contradicts a label is found, and so is every gap in the dish's records. Nothing else is taken for one, and each chain to one is really in the records.
 - A course has an option exactly when one of its dishes is confirmed for all of the request.
 - A card is all clear exactly when every dish has a recipe, every label and allergen list is confirmed and every course has its options.
 
 **Allergen lists and the sheet**
-- Each allergen list gets the verdict in the table above, and so does each absent one on a card that has any. It's reported as a label is, except that the gaps aren't shown for one that isn't understood. Reading a list's words is only tested.
+- Each allergen list gets the verdict in the table above. On a card that has any list, a dish without one is checked as if it said "None".
 - A list is confirmed only if the records rule out every allergen that it leaves out, at any depth and through any substitute.
-- With `--allergen-sheet`, a run that ends with 0 or 1 has written a sheet for each card, with every dish on it.
-- What's worked out for a dish's three lines is just what's described above, and leaves an allergen out only if the records rule it out. Putting those lines into words is only tested.
-- A list that's read as having just a dish's "contains" and "may contain" allergens is never contradicted. That the printed lines are read that way is only tested.
+- With `--allergen-sheet`, a run that ends with 0 or 1 has written a sheet for each card.
+- Every dish's allergens are worked out for the sheet as described above. One is left out only if the records rule it out.
+- A list that has just the sheet's "contains" and "may contain" allergens for its dish is never contradicted.
+
+Printing each dish and its allergens on the sheet is only tested.
 
 **The report**
 - Its first line says "all clear" exactly when the card is.
-- Each label is quoted, with its course and dish, in the section for its verdict. Below it is a chain to every ingredient that contradicts it, or if there's none, to every gap.
+- Each label and allergen list is quoted, with its course and dish, in the section for its verdict. Below it is a chain to every ingredient that contradicts it. If there's none, and its wording is understood, there's a chain to every gap.
 - Each course without an option, and each dish without a recipe, is in its section.
-- The list of a course's options has only dishes that are confirmed for all of the request.
+- Only dishes that are confirmed for all of a request are picked as a course's options.
+
+That each section has the right title, and that "Documented options" shows just the dishes that were picked, is only tested.
 
 **The exit code**
 - Apart from `--help`, it's 0 only if every card that's named is all clear for every `--diet`, and each one's report was written.
 - Once all the reports are written, it's 0 if every card is all clear, and otherwise 1.
 
 **Wording that isn't understood**
-- The text of a marked label is cut into pieces, at the joiners of its lists and at separators such as ";". No piece is passed over. Each is a known wording as a whole, or is nothing but short forms that each get a label, or is just an item of a list that's spelled out as a known wording, or is an unknown label.
-- A card with an unknown label anywhere on it is never all clear, and a `--diet` with one is refused.
-- A label in which a picture with no words was found has an unknown label. Finding the pictures is only tested.
-- If a dish contradicts a promise that's found by searching a label as ordinary text, it contradicts one of that label's promises too. That this search finds what it would in unmarked text is only tested.
-- These proofs leave out which marks are joiners and separators, which colons are spaces, which differences of spelling are ignored, and taking each label from the HTML to its dish, course or card. Those are only tested.
+- No part of a marked label's text is passed over, except what separates its promises, such as "or" and ";". Each part is either read as known promises or is an unknown label.
+- A card is never all clear if a dish, a course or the card itself has an unknown label. A `--diet` with unknown wording is refused.
+- A picture in a label is unknown if it has no words and isn't a decoration. Finding such pictures is only tested, and an icon that a style sheet draws isn't found.
+- A label is also searched as ordinary text. If the dish contradicts a promise that's found that way, it contradicts one of the label's promises too.
+
+Which marks separate promises is only tested, and so is that searching a label finds all that it would in unmarked text.
 
 ## What's only tested
 - Reading the HTML and TOML, and the rest of matching names. Generated files check that each warning, substitute and label gets through, that a label covers the right dishes, that a dish gets its own recipe and never a near match, even if its name has marked words or notes, and that ambiguous or circular recipes are refused. Short comments are compared with the HTML standard's rules for where they end.
