@@ -77,3 +77,68 @@ These follow the rules as they're written, but could hurt a guest. Each was trie
 - Text that an `iframe` shows, or that's lost when a card is cut short.
 
 Nor is the V of "Brownie (V gluten-free)" checked, or an unmarked "Contains eggs".
+
+## 2027-01-07, second review, at b41bcef
+The code hasn't changed since the review above, so its bugs still stand. This one looked elsewhere.
+
+### What was tried
+All of it went through the built program. What a browser would print is taken from the HTML standard, since none was run.
+- About 200 more cards written by hand, with drop caps, SVG text, templates, form controls, Word's markup, unusual characters and allergen tables.
+- The report's chains, against a separate model on 600 generated kitchens with substitutes that go round in circles. All 2,038 were in the records, with the right substitutes and suppliers named. Each first chain was a shortest one, and no recipe's line was missed.
+- 22,500 jumbles of wordings, punctuation and odd characters, each as ordinary text, a label, an allergen list and a note. None caused a panic, and neither a label nor a note hid a contradiction.
+- Mistyped options, odd `--diet` wordings, swapped files, a card from a pipe, a file name that isn't UTF-8, closed standard streams, an empty environment, and stray Python files in the folder. Nothing was wrong.
+- A card with a 300 MB photo in it, one with 200,000 SVG paths, and 1,000 dishes with ten labels in each name. None took three seconds.
+
+### Bugs, worst first
+Each one gives a wrong **all-clear**, with exit code 0. The examples use the files above, with these two lines added. The numbers go on from there.
+
+```toml
+  { name = "Flan", ingredients = ["cream"] },
+```
+```toml
+  { ingredient = "cream", supplier = "Acme", contains = ["milk"], free_from = ["everything else"] },
+```
+
+**5. A word is read as two if its first letter is a picture, or if it's split in SVG text.**
+- Input: NAME is `Flan`, and TEXT is `<img src="V.png" alt="V">egan`, an ornamental initial, or `<svg><text><tspan>V</tspan><tspan>egan</tspan></text></svg>`.
+- Right: the card prints "Vegan", which the cream contradicts, as it does for `<span>V</span>egan`. README.md says that an `img` is read by its `alt`, and NOTES.md that no such tag, "even a line break or an icon", parts a drop cap from the text right after it.
+- Got: "v" (vegetarian) is **confirmed**, and vegan is never checked.
+- With NAME `Tart`, no promise at all is found in `<img src="N.png" alt="N">o nuts`, in `<drop-cap>N</drop-cap>ut free`, or in `<svg><text><tspan x="0">Nut f</tspan><tspan x="41">ree</tspan></text></svg>`, which is how a drawing program can save kerned lettering. `<svg><text>Nut free</text></svg>` is contradicted. The first is missed in a note too, against rule 14.
+
+**6. Styled initials hide a promise if a footnote or a price comes right after it.**
+- Input: NAME is `Tart`, and TEXT is `<b>N</b>O NUTS<sup>1</sup>`. It's the same for `<b>N</b>ut <b>F</b>ree<sup>1</sup>` and `<b>N</b>ut <b>F</b>ree<span>12.50</span>`.
+- Right: the almonds contradict nut-free, as they do for `<b>N</b>O NUTS`, `NO NUTS<sup>1</sup>` and `<b>N</b>o nuts<sup>1</sup>`. NOTES.md says that a footnote hides nothing, and that a tag doesn't part a drop cap from its text. Unlike in bug 2, the wording has ended before the footnote.
+- Got: no promise is found.
+
+**7. A dish that isn't printed can be a course's only option.** This should be rare.
+- Input: run with `--diet nut-free`, and put this in place of the card's dish. It's valid HTML.
+  ```html
+  <ul><li class="dish"><h3 class="dish-name">Tart</h3>
+  <template><li class="dish"><h3 class="dish-name">Brownie</h3></li></template></li></ul>
+  ```
+- Right: only the tart is printed, so the course has no option. NOTES.md says that templates aren't read, and the course is reported if the template comes after the tart's `</li>`.
+- Got: "Brownie" is a documented nut-free option. It's the same for a template's `tr` inside a cell, and for its `div` inside a `p`. In the same way, `<p class="label">GF<template><div>x</div></template>, halal</p>` confirms GF and passes over "halal".
+
+**8. Some pictures in a label are passed over, and so is SVG text in a CDATA section.** These should be rare too.
+- Input: NAME is `Tart`, and TEXT is `<p class="label">GF <input type="image" src="nf.png" alt="Nut free"></p>`. It's the same with `<image>` for `<input type="image">`, with `<video poster="nf.png"></video>`, and for `<svg><text><![CDATA[No nuts]]></text></svg>` outside a label.
+- Right: a picture in a label is either read or unknown (rule 6), as an `img` is. In an `svg`, CDATA is printed text and not a comment, so the almonds contradict it.
+- Got: GF is confirmed, and nothing else is reported. In the last, no promise is found.
+
+### For the owner to decide
+These follow the rules as they're written, but could hurt a guest. Each was tried, and got the all-clear.
+
+**A dish that's been taken off the card can be a course's only option.** That goes for one that's struck out with `<del>`, has `style="display:none"`, or is in a `<noscript>`.
+
+**A dish whose marks were forgotten isn't checked, and its label is confirmed for its neighbours.** Next to a marked Brownie, `<div><h3>Tart</h3><p class="label">No nuts</p></div>` gives "No nuts" confirmed for the whole course. The tart is in neither the report nor the sheet.
+
+**An allergen list that's a checklist counts every allergen that it names.** Each of these tells the guest that there are no nuts, or only traces, and is confirmed for the tart.
+- An unticked box, as in `<label><input type="checkbox"> nuts</label>`.
+- "Milk: + Nuts: –", and a table with the allergens above a row of "\*" and "-".
+- "Contains none: nuts", "Contains: milk, nuts\* (\*may contain)", and a table with the columns "May contain" and "Contains", whose nuts are in the first.
+
+**A supplier's file that's cut short at the end of a line can lose a warning.** Cut example/suppliers.toml just before olive oil's `substitutes`, and the soup's "No nuts" is confirmed. Every other cut is refused or needs attention.
+
+**More promises that aren't checked in ordinary text.**
+- Footnotes other than the listed marks: "No nutsᵃ", and the nuts in "No dairy§ or nuts", "No dairy[1] or nuts" and "No dairy⁽¹⁾ or nuts".
+- "Free from: - nuts", "No ‘nuts’", "Free from both dairy and nuts", "Without any nuts", "No traces of nuts" and "Suitable for both vegetarians and vegans".
+- Decorative letters such as "𝐍𝐨 𝐧𝐮𝐭𝐬" and "ɴᴜᴛ ꜰʀᴇᴇ", and a form field's `value`.
