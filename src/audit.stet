@@ -18,8 +18,7 @@ pub fn Outcome.verdict(self) -> Verdict {
 
 // The dish has a recipe, and everything that can end up in it supports the diet.
 pub spec fn suits(kitchen: Kitchen, dish: Dish, diet: Diet) -> Bool {
-  kitchen.recipe_for(dish.name) is some(recipe)
-    and tracing.is_supported(kitchen, recipe, :diet(diet))
+  dish.recipe is some(recipe) and tracing.is_supported(kitchen, recipe, :diet(diet))
 }
 
 pub spec fn is_true(kitchen: Kitchen, dish: Dish, label: Label) -> Bool {
@@ -28,7 +27,7 @@ pub spec fn is_true(kitchen: Kitchen, dish: Dish, label: Label) -> Bool {
 
 pub spec fn is_false(kitchen: Kitchen, dish: Dish, label: Label) -> Bool {
   label.diet is some(diet)
-    and kitchen.recipe_for(dish.name) is some(recipe)
+    and dish.recipe is some(recipe)
     and tracing.is_contradicted(kitchen, recipe, :diet(diet))
 }
 
@@ -38,7 +37,7 @@ pub data LabelCheck { label: Label, outcome: Outcome }
 pub spec fn LabelCheck.is_right(self, kitchen: Kitchen, dish: Dish) -> Bool {
   (@outcome.verdict() == :confirmed) == is_true(kitchen, dish, @label)
     and (@outcome.verdict() == :contradicted) == is_false(kitchen, dish, @label)
-    and if @label.diet is some(diet) and kitchen.recipe_for(dish.name) is some(recipe) {
+    and if @label.diet is some(diet) and dish.recipe is some(recipe) {
       @outcome is :assessed(assessed, assessment)
         and assessed == :diet(diet)
         and tracing.is_traced(kitchen, recipe, :diet(diet), assessment)
@@ -53,19 +52,18 @@ fn check_label(kitchen: Kitchen, dish: Dish, label: Label) -> LabelCheck {
 }
 
 fn hold_to(kitchen: Kitchen, dish: Dish, standard: Standard) -> Outcome {
-  recipe = kitchen.recipe_for(dish.name) else return :no_recipe
+  recipe = dish.recipe else return :no_recipe
   :assessed(standard, tracing.assess(kitchen, recipe, standard))
 }
 
 pub spec fn is_list_true(kitchen: Kitchen, dish: Dish, list: AllergenList) -> Bool {
   list.is_understood
-    and kitchen.recipe_for(dish.name) is some(recipe)
+    and dish.recipe is some(recipe)
     and tracing.is_supported(kitchen, recipe, :list(list))
 }
 
 pub spec fn is_list_false(kitchen: Kitchen, dish: Dish, list: AllergenList) -> Bool {
-  kitchen.recipe_for(dish.name) is some(recipe)
-    and tracing.is_contradicted(kitchen, recipe, :list(list))
+  dish.recipe is some(recipe) and tracing.is_contradicted(kitchen, recipe, :list(list))
 }
 
 pub data ListCheck { list: AllergenList, outcome: Outcome }
@@ -75,7 +73,7 @@ pub spec fn ListCheck.is_right(self, kitchen: Kitchen, dish: Dish) -> Bool {
   is_assessed = @list.is_understood or is_list_false(kitchen, dish, @list)
   (@outcome.verdict() == :confirmed) == is_list_true(kitchen, dish, @list)
     and (@outcome.verdict() == :contradicted) == is_list_false(kitchen, dish, @list)
-    and if is_assessed and kitchen.recipe_for(dish.name) is some(recipe) {
+    and if is_assessed and dish.recipe is some(recipe) {
       @outcome is :assessed(assessed, assessment)
         and assessed == :list(@list)
         and tracing.is_traced(kitchen, recipe, :list(@list), assessment)
@@ -90,15 +88,10 @@ fn check_list(kitchen: Kitchen, dish: Dish, list: AllergenList) -> ListCheck {
   ListCheck { list, outcome: if stands { outcome } else { :unknown_wording } }
 }
 
-pub data DishAudit {
-  dish: Dish,
-  has_recipe: Bool,
-  checks: List<LabelCheck>,
-  list_check: ListCheck?,
-}
+pub data DishAudit { dish: Dish, checks: List<LabelCheck>, list_check: ListCheck? }
 
 pub fn DishAudit.is_clear(self) -> Bool {
-  @has_recipe
+  @dish.recipe is not none
     and @checks.all(check => check.outcome.verdict() == :confirmed)
     and (@list_check is none or @list_check?.outcome.verdict() == :confirmed)
 }
@@ -109,7 +102,7 @@ pub spec fn is_as_printed(
   labels: [Label],
   list: AllergenList?,
 ) -> Bool {
-  kitchen.recipe_for(dish.name) is not none
+  dish.recipe is not none
     and every label in labels { is_true(kitchen, dish, label) }
     and if list is some(listed) { is_list_true(kitchen, dish, listed) }
 }
@@ -124,7 +117,6 @@ pub spec fn DishAudit.is_right(
 ) -> Bool {
   checked = @checks.map(check => check.label)
   @dish == dish
-    and @has_recipe == (kitchen.recipe_for(dish.name) is not none)
     and cards.are_among(labels, checked)
     and cards.are_among(checked, labels)
     and @list_check?.list == list
@@ -138,7 +130,6 @@ fn audit_dish(kitchen: Kitchen, dish: Dish, labels: [Label], list: AllergenList?
 
   DishAudit {
     dish,
-    has_recipe: kitchen.recipe_for(dish.name) is not none,
     checks: labels.map(label => check_label(kitchen, dish, label)),
     list_check: list.map(listed => check_list(kitchen, dish, listed)),
   }
@@ -286,7 +277,7 @@ pub proof fn marking_hides_no_contradiction(
 
 // The dish has a recipe, and everything that can end up in it is free from the substance.
 pub spec fn is_ruled_out(kitchen: Kitchen, dish: Dish, substance: Substance) -> Bool {
-  kitchen.recipe_for(dish.name) is some(recipe) and every item: Key {
+  dish.recipe is some(recipe) and every item: Key {
     if tracing.reaches(kitchen, recipe, item) { kitchen.is_free_from(item, substance) }
   }
 }

@@ -1,7 +1,12 @@
-import ./samples { card_of, sample_kitchen }
+import ./samples { card_of, dish_named, sample_kitchen }
+
+fn audit_dishes(dishes: [(Str, Str)], requests: [Request] = []) -> CardAudit {
+  kitchen = sample_kitchen()
+  audit_card(kitchen, card_of(dishes, kitchen), requests)
+}
 
 fn verdicts(dish: Str, labels: Str) -> List<Verdict> {
-  checks = audit_card(sample_kitchen(), card_of([(dish, labels)])).courses[0].dishes[0].checks
+  checks = audit_dishes([(dish, labels)]).courses[0].dishes[0].checks
   checks.map(check => check.outcome.verdict())
 }
 
@@ -14,16 +19,15 @@ test "a dish with no recipe is unknown, even if a product has its name" {
 }
 
 test "a card is clear only if every dish has a recipe and every label is confirmed" {
-  kitchen = sample_kitchen()
-  expect audit_card(kitchen, card_of([("Soup", "vegan"), ("Toast", "")])).is_clear()
+  expect audit_dishes([("Soup", "vegan"), ("Toast", "")]).is_clear()
   doubtful =
     each(("Soup", "no nuts"), ("Soup", "halal"), ("Toast", "vegan"), ("Pie", "vegan"), ("Pie", ""))
-  expect not audit_card(kitchen, card_of([("Soup", "vegan"), doubtful])).is_clear()
+  expect not audit_dishes([("Soup", "vegan"), doubtful]).is_clear()
 }
 
 fn is_served(wanted: Str, dishes: [Str]) -> Bool {
   request = Request.read(wanted) else panic("a test asks for known diets")
-  audit_card(sample_kitchen(), card_of(dishes.map(name => (name, ""))), [request]).is_clear()
+  audit_dishes(dishes.map(name => (name, "")), [request]).is_clear()
 }
 
 test "any dish that's confirmed for a diet is an option, with or without a label" {
@@ -41,8 +45,9 @@ test "two dishes can't share one guest's diets between them" {
 }
 
 test "an option in one course doesn't cover another" {
-  card = Card { courses: card_of([("Soup", "")]).courses + card_of([("Gratin", "")]).courses }
-  audited = audit_card(sample_kitchen(), card, [Request { diets: [:vegan] }])
+  kitchen = sample_kitchen()
+  courses = card_of([("Soup", "")], kitchen).courses + card_of([("Gratin", "")], kitchen).courses
+  audited = audit_card(kitchen, Card { courses }, [Request { diets: [:vegan] }])
   expect audited.courses.map(course => course.coverage[0].has_option()) == [true, false]
   expect not audited.is_clear()
 }
@@ -51,7 +56,8 @@ test "an option in one course doesn't cover another" {
 fn listed_card(dishes: [(Str, Str?)]) -> Card {
   Card {
     courses: dishes.map(((name, printed)) => {
-      dish = Dish { name, line: 1, allergen_list: printed.map(text => allergens.read(text)) }
+      allergen_list = printed.map(text => allergens.read(text))
+      dish = Dish { ..dish_named(name, sample_kitchen()), allergen_list }
       Course { name, line: 1, dishes: [dish] }
     }),
   }
@@ -65,7 +71,8 @@ test "one allergen list has every other dish checked, even in another course" {
 }
 
 fn list_outcome(name: Str, printed: Str) -> Outcome {
-  check_list(sample_kitchen(), Dish { name, line: 1 }, allergens.read(printed)).outcome
+  kitchen = sample_kitchen()
+  check_list(kitchen, dish_named(name, kitchen), allergens.read(printed)).outcome
 }
 
 test "a list's unknown wording comes before a gap or a missing recipe, but hides no warning" {

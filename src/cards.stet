@@ -4,14 +4,16 @@ import glue
 import ./allergens { AllergenList }
 import ./diets { Label, Scope }
 import ./kitchen { Kitchen }
-import ./names
-import ./outline { Mark }
+import ./names { Key }
+import ./outline { Event, Mark }
+import ./printed_names { Identity }
 import ./prose { Prose }
 
 // Each of these has the labels that are printed directly in it. A diet that's spelled out in
 // ordinary text counts as a label too, since a guest would take it for one.
 pub data Dish {
   name: Text,
+  recipe: Key?,
   line: Int,
   labels: List<Label> = [],
   allergen_list: AllergenList? = none,
@@ -85,11 +87,12 @@ fn invalid(line: Int, problem: Str) -> InvalidCard {
 type Part {
   mark: Mark?,  // This is none for the card itself.
   line: Int,
+  start: Size,             // Where the events inside it begin.
   list_line: Int? = none,  // The line of the allergen list that this is, or is anywhere inside.
   prose: Prose = Prose(),
-  asides: List<(Size, Text)> = [],  // The words of its labels and no-promises, and their places.
   has_unread_picture: Bool = false,
   name: Text? = none,
+  recipe: Key? = none,
   labels: List<Label> = [],
   allergen_list: AllergenList? = none,
   dishes: List<Dish> = [],
@@ -105,7 +108,7 @@ table can_hold(outer: Mark?, inner: Mark) -> Bool {
   _             | _                            => false
 }
 
-// The kitchen is only needed to tell whether marked words are part of a dish's name.
+// The kitchen is only needed to match each dish to its recipe.
 pub fn read(source: Str, kitchen: Kitchen) -> Card {
   events = outline.read(source) catch e {
     fail match e {
@@ -114,8 +117,8 @@ pub fn read(source: Str, kitchen: Kitchen) -> Card {
     }
   }
 
-  var current = Part { mark: none, line: 1 }, around = List<Part>()
-  for event in events {
+  var current = Part { mark: none, line: 1, start: 0 }, around = List<Part>()
+  for at, event in events {
     match event {
       :text(text) => current.prose.add(text)
       :cut(cut) => current.prose.cut(cut)
@@ -128,11 +131,12 @@ pub fn read(source: Str, kitchen: Kitchen) -> Card {
         if not can_hold(current.mark, mark) { fail misplaced(mark, line, current) }
         current.prose.cut(:edge)
         list_line = if mark == :allergen_list { line } else { current.list_line }
-        around.push(replace(edit current, Part { mark, line, list_line }))
+        around.push(replace(edit current, Part { mark, line, start: at + 1, list_line }))
       }
       :close(mark) => {
         inner = replace(edit current, around.pop() else panic("an outline closes what it opened"))
-        current.add(mark, inner, kitchen)
+        inside = events[inner.start..at]
+        current.add(mark, inner, inside, kitchen)
       }
     }
   }
@@ -153,17 +157,18 @@ fn misplaced(mark: Mark, line: Int, outer: Part) -> InvalidCard {
 }
 
 // Takes in a part that has just closed.
-fn Part.add(edit self, mark: Mark, take inner: Part, kitchen: Kitchen) {
-  if mark is :label | :no_promise { @asides.push((@prose.text.size, inner.prose.text)) }
+fn Part.add(edit self, mark: Mark, take inner: Part, inside: [Event], kitchen: Kitchen) {
   match mark {
     :label => @labels.append(inner.read_as_label())
     :no_promise => {}  // This is for the card's key, or text such as "vegan on request".
     :course_name | :dish_name => {
       if @name is not none { fail invalid(inner.line, "this is a second {mark.class}") }
-      @name = if mark == :dish_name {
-        inner.dish_name(kitchen)
+      if mark == :dish_name {
+        identity = identify_dish(inside, inner.line, kitchen)
+        @name = identity.name
+        @recipe = identity.recipe
       } else {
-        names.tidy(inner.prose.text)
+        @name = names.tidy(inner.prose.text)
       }
 
       @labels.append(inner.promises())
@@ -177,6 +182,7 @@ fn Part.add(edit self, mark: Mark, take inner: Part, kitchen: Kitchen) {
       name = inner.required_name(:dish_name)
       @dishes.push(Dish {
         name,
+        recipe: inner.recipe,
         line: inner.line,
         labels: inner.promises(),
         allergen_list: inner.allergen_list,
@@ -210,52 +216,11 @@ fn Part.read_as_label(self) -> List<Label> {
 
 fn Part.promises(self) -> List<Label> { @labels + @prose.promises() }
 
-// A guest may or may not take marked words for part of a name, as in "<label>Vegan</label> curry".
-// So this is whichever name has a recipe, and it's never a guess between two. A note only comes off
-// if none of the names has a recipe with it on.
-fn Part.dish_name(self, kitchen: Kitchen) -> Text {
-  // If a name matches with all of its notes on, the dish gets that recipe. The card is then only
-  // refused if another of its names matches another recipe in the same way.
-  claim every name in @possible_names() {
-    if kitchen.dishes.match_for(name) is some(exact) and exact.notes_off == 0 {
-      if succeeds {
-        kitchen.recipe_for(result) == exact.recipe
-      } else {
-        any other in @possible_names() {
-          kitchen.dishes.match_for(other) is some(rival)
-            and rival.notes_off == 0
-            and rival.recipe != exact.recipe
-        }
-      }
-    }
+fn identify_dish(name: [Event], line: Int, kitchen: Kitchen) -> Identity {
+  printed_names.read(name).identify(kitchen.dishes) catch e {
+    either = "{kitchen.spelling(e.first)} or {kitchen.spelling(e.second)}"
+    fail invalid(line, "this dish could be {either}, since part of its name is marked")
   }
-
-  possible = @possible_names()
-  fitting = possible.filter_map(name => (name, try kitchen.dishes.match_for(name)))
-  (name, best) = fitting.min_by(((_, each)) => each.notes_off) else return possible[0]
-  for (_, other) in fitting {
-    if other.notes_off == best.notes_off and other.recipe != best.recipe {
-      either = "{kitchen.spelling(best.recipe)} or {kitchen.spelling(other.recipe)}"
-      fail invalid(@line, "this dish could be {either}, since part of its name is marked")
-    }
-  }
-
-  name
-}
-
-// Each aside doubles the work, so any after these are always left out of the name.
-const max_asides_in_name = 10
-
-// The text with every choice of its asides. The first has none of them.
-fn Part.possible_names(self) -> List<Text> {
-  var beginnings: List<Text> = [""], start = 0
-  for (at, aside) in @asides.first_items(max_asides_in_name) {
-    without = beginnings.map(beginning => beginning + @prose.text[start..at])
-    beginnings = without + without.map(beginning => beginning + aside)
-    start = at
-  }
-
-  beginnings.map(beginning => names.tidy(beginning + @prose.text[start..]))
 }
 
 fn Part.required_name(self, mark: Mark) -> Text {

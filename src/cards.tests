@@ -366,8 +366,8 @@ fn matched(name: Str, recipes: [Str]) -> Text {
     return e.message
   }
 
-  shown = card.courses[0].dishes[0].name
-  "{shown} = {kitchen.recipe_for(shown).map(recipe => kitchen.spelling(recipe)) else "nothing"}"
+  dish = card.courses[0].dishes[0]
+  "{dish.name} = {dish.recipe.map(recipe => kitchen.spelling(recipe)) else "nothing"}"
 }
 
 test "marked words work as ever in what's left when the notes are off" {
@@ -426,7 +426,7 @@ test "a dish with notes gets the recipe that a plain model gives it" (numbers: L
     if expected.size > 1 {
       expect read(html, kitchen) fails InvalidCard { .. }
     } else {
-      expect kitchen.recipe_for(read(html, kitchen).courses[0].dishes[0].name)
+      expect read(html, kitchen).courses[0].dishes[0].recipe
         == expected.first().map(bits => names.key(name_from(bits)))
     }
   }
@@ -448,7 +448,7 @@ test "a promise in a note is checked, whatever the name and the other notes" (
   kitchen = kitchen_of([name])
   card = read(course("<div class='dish dish-name'>{printed}</div>"), kitchen)
   dish = card.courses[0].dishes[0]
-  expect kitchen.recipe_for(dish.name) == names.key(name)
+  expect dish.recipe == names.key(name)
   for promise in labels_in("<div>{text}</div>") {
     expect dish.labels.any(label => label.diet == promise.diet)
   }

@@ -37,11 +37,6 @@ pub fn Kitchen.spelling(self, item: Key) -> Str {
   @spellings.get(item) else panic("every name in the records is remembered")
 }
 
-// Only a recipe can match. A dish that's printed as "Asparagus" is more than the asparagus.
-pub fn Kitchen.recipe_for(self, printed_name: Str) -> Key? {
-  @dishes.match_for(printed_name)?.recipe
-}
-
 pub type Statement = contains | may_contain | free_from | nothing
 
 // If a supplier says two things about a substance, the warning is the one that counts.

@@ -1,4 +1,5 @@
-// Matches the name that a card prints for a dish to one of the kitchen's recipes.
+// Matches the name that a card prints for a dish to one of the kitchen's recipes. Only a recipe can
+// match, since a dish that's printed as "Asparagus" is more than the asparagus.
 import ./names { Key }
 import ./notes
 

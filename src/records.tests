@@ -1,6 +1,7 @@
 // These tests run the real tomllib.
 import ./drawn_records { DrawnRecords, Name, Spelled }
 import ./names { key }
+import ./samples { recipe_for }
 
 const oil = "[[product]]\ningredient = 'Olive  oil'\nsupplier = 'Verde'\n"
 
@@ -101,21 +102,22 @@ test "a recipe has its ingredients and their substitutes" {
 
 test "a printed dish matches a recipe's name or one of its printed names, and nothing else" {
   kitchen = kitchen_with(recipe("Soup", "printed_as = ['Leek & potato soup', 'soup']"))
-  expect kitchen.recipe_for(each("SOUP", "Leek and Potato Soup")) == key("soup")
-  expect kitchen.recipe_for(each("Leek soup", "Soups", "Olive oil")) is none
+  expect recipe_for(kitchen, each("SOUP", "Leek and Potato Soup")) == key("soup")
+  expect recipe_for(kitchen, each("Leek soup", "Soups", "Olive oil")) is none
 }
 
 test "notes come off a printed dish only until it matches" {
   kitchen = kitchen_with(recipe("Soup", "printed_as = ['Broth']") + recipe("Soup (GF)"))
-  expect kitchen.recipe_for(each("Soup (GF)", "SOUP (gf)*", "Soup (GF) [V] †")) == key("soup (gf)")
-  expect kitchen.recipe_for(each("Soup* (GF)", "Soup [GF]", "Soup(GF)", "Broth (GF)"))
+  expect recipe_for(kitchen, each("Soup (GF)", "SOUP (gf)*", "Soup (GF) [V] †")) == key("soup (gf)")
+  expect recipe_for(kitchen, each("Soup* (GF)", "Soup [GF]", "Soup(GF)", "Broth (GF)"))
     == key("soup")
-  expect kitchen.recipe_for(each("Soup\u{a0}(V)\u{200b}*\u{fe0f}", "Soup – (V) – ‡")) == key("soup")
-  expect kitchen.recipe_for(each("Soup (GF", "(V) Soup", "Soups*", "Olive oil*", "(Soup)")) is none
+  expect recipe_for(kitchen, each("Soup\u{a0}(V)\u{200b}*\u{fe0f}", "Soup – (V) – ‡"))
+    == key("soup")
+  expect recipe_for(kitchen, each("Soup (GF", "(V) Soup", "Soups*", "Olive oil*", "(Soup)")) is none
 }
 
 test "a note never comes off a recipe's name" {
-  expect kitchen_with(recipe("Soup (GF)")).recipe_for(each("Soup", "Soup (V)")) is none
+  expect recipe_for(kitchen_with(recipe("Soup (GF)")), each("Soup", "Soup (V)")) is none
 }
 
 test "a name that could mean two things is refused" {
@@ -193,7 +195,7 @@ test "a dish gets its own recipe in any spelling, and never a near match" (drawn
   kitchen = read_drawn(usable)
   for name in Name.all {
     for spelling in name.spellings {
-      expect kitchen.recipe_for(spelling) == usable.recipes_for(name).first().map(key_of)
+      expect recipe_for(kitchen, spelling) == usable.recipes_for(name).first().map(key_of)
     }
   }
 }

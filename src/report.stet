@@ -67,7 +67,7 @@ fn report_lines(kitchen: Kitchen, file_name: Str, card: CardAudit) -> List<Text>
 
   claim every course in card.courses {
     every audited in course.dishes {
-      audited.has_recipe
+      audited.dish.recipe is not none
         or is_listed(result, unmatched_title, unmatched_entry(course, audited.dish))
     }
   }
@@ -306,13 +306,13 @@ fn unmatched_entry(course: CourseAudit, dish: Dish) -> Entry {
 fn unmatched_entries(card: CardAudit) -> List<Entry> {
   claim every course in card.courses {
     every audited in course.dishes {
-      audited.has_recipe or result.has(unmatched_entry(course, audited.dish))
+      audited.dish.recipe is not none or result.has(unmatched_entry(course, audited.dish))
     }
   }
 
   card.courses.flat_map(
     course => course.dishes
-      .filter(audited => not audited.has_recipe)
+      .filter(audited => audited.dish.recipe is none)
       .map(audited => unmatched_entry(course, audited.dish))
   )
 }

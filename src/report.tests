@@ -2,7 +2,7 @@ import ./records
 import ./samples { card_of, sample_kitchen }
 
 fn report_on(dishes: [(Str, Str)], kitchen: Kitchen) -> Text {
-  write(kitchen, "card", audit.audit_card(kitchen, card_of(dishes)))
+  write(kitchen, "card", audit.audit_card(kitchen, card_of(dishes, kitchen)))
 }
 
 test "each label is in its section, with the trails behind it" {
@@ -56,7 +56,7 @@ test "a name can't send codes to the terminal" {
 
 test "a course without an option says what's in each dish's way" {
   kitchen = sample_kitchen()
-  card = card_of([("Soup", ""), ("Gratin", ""), ("Toast", "")])
+  card = card_of([("Soup", ""), ("Gratin", ""), ("Toast", "")], kitchen)
   requests = [
     diets.Request { diets: [:dairy_free, :nut_free] },
     diets.Request { diets: [:vegetarian] },

@@ -2,6 +2,8 @@
 import ./cards { Card, Course, Dish }
 import ./diets
 import ./kitchen { Kitchen }
+import ./names { Key }
+import ./printed_names
 import ./records
 
 pub const suppliers = """
@@ -31,12 +33,25 @@ pub fn sample_kitchen() -> Kitchen {
   kitchen
 }
 
+// The recipe of a dish whose name has no markup.
+pub fn recipe_for(kitchen: Kitchen, name: Str) -> Key? {
+  identity = printed_names.read([:text(name)]).identify(kitchen.dishes) catch _ {
+    panic("only marked words let a name match two recipes")
+  }
+
+  identity.recipe
+}
+
+pub fn dish_named(name: Str, kitchen: Kitchen) -> Dish {
+  Dish { name, recipe: recipe_for(kitchen, name), line: 1 }
+}
+
 // A card of one course, from each dish's name and labels.
-pub fn card_of(dishes: [(Str, Str)]) -> Card {
+pub fn card_of(dishes: [(Str, Str)], kitchen: Kitchen) -> Card {
   var listed = List<Dish>()
   for index, (name, printed) in dishes {
     labels = if printed.is_empty() { [] } else { diets.read_labels(printed) }
-    listed.push(Dish { name, line: index + 2, labels })
+    listed.push(Dish { ..dish_named(name, kitchen), line: index + 2, labels })
   }
 
   Card { courses: [Course { name: "Starter", line: 1, dishes: listed }] }

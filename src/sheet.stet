@@ -18,7 +18,7 @@ spec fn is_stated(
   substance: Substance,
 ) -> Bool {
   opaque
-  recipe = kitchen.recipe_for(dish.name) else return statement == :nothing
+  recipe = dish.recipe else return statement == :nothing
   any item: Key {
     tracing.reaches(kitchen, recipe, item) and kitchen.states(item, statement, substance)
   }
@@ -50,7 +50,7 @@ fn stated(kitchen: Kitchen, dish: Dish, statement: Statement) -> List<Substance>
   }
 
   all_14 = Substance.all.filter(is_allergen)
-  recipe = kitchen.recipe_for(dish.name) else return if statement == :nothing { all_14 } else { [] }
+  recipe = dish.recipe else return if statement == :nothing { all_14 } else { [] }
   items = tracing.items_in(kitchen, recipe)
   prove every substance: Substance {
     is_stated(kitchen, dish, statement, substance)
