@@ -1018,3 +1018,71 @@ test "a note's unknown words are passed over, unless they're marked as a label" 
     expect audit_names(["Sorbet (<i class=label>halal</i>)"]).stdout.contains("1 unknown")
   })
 }
+
+const pantry_suppliers = """
+  product = [
+    \{ ingredient = "lemons", supplier = "Acme", free_from = ["everything else"] },
+    \{ ingredient = "stock", supplier = "Acme", free_from = ["everything else"] },
+    \{ ingredient = "flour", supplier = "Acme", contains = ["gluten"], free_from = ["everything else"] },
+    \{ ingredient = "almonds", supplier = "Acme", contains = ["tree nuts"], free_from = ["everything else"] },
+    \{ ingredient = "cream", supplier = "Acme", contains = ["milk"], free_from = ["everything else"] },
+    \{ ingredient = "tofu", supplier = "Acme", contains = ["soy"], free_from = ["everything else"] },
+  ]
+  """
+
+fn with_pantry(recipes: Str, scene: fn()) {
+  with_tool(() => {
+    write_file("recipes.toml", "recipe = [{recipes}]")
+    write_file("suppliers.toml", pantry_suppliers)
+    scene()
+  })
+}
+
+test "a note that isn't understood stays on, and leaves the dish without a recipe" with scenarios {
+  recipes = """
+    \{ name = "Sorbet", ingredients = ["lemons"] },
+    \{ name = "Brownie", ingredients = ["flour"] },
+    """
+  with_pantry(recipes, () => {
+    write_card("card.html", "Buffet", [
+      ("Sorbet (contains nuts)", ""),
+      ("Sorbet (with almonds)*", "<p class=label>NF</p>"),
+      ("Brownie (GF, halal)", ""),
+    ])
+    audited = run_command("{with_records} --diet nut-free --allergen-sheet card.html")
+    expect audited.exit_code == 1
+    expect audited.stdout == """
+      card.html: needs attention
+      Labels: 0 contradicted, 2 unknown, 0 confirmed
+
+      Courses without a documented option
+        Buffet (line 1): nut-free
+          Sorbet (contains nuts) isn't known to be nut-free
+            no recipe matches this dish
+          Sorbet (with almonds)* isn't known to be nut-free
+            no recipe matches this dish
+          Brownie (GF, halal) isn't known to be nut-free
+            no recipe matches this dish
+
+      Unknown labels
+        Buffet: Sorbet (with almonds)* (line 4): "NF" (nut-free)
+          no recipe matches this dish
+        Buffet: Brownie (GF, halal) (line 5): "gf" (gluten-free)
+          no recipe matches this dish
+
+      Dishes with no recipe
+        Buffet: Sorbet (contains nuts) (line 3)
+        Buffet: Sorbet (with almonds)* (line 4)
+        Buffet: Brownie (GF, halal) (line 5)
+
+      Allergen sheet
+        Buffet: Sorbet (contains nuts) (line 3)
+          unknown: celery, crustaceans, eggs, fish, gluten, lupin, milk, molluscs, mustard, peanuts, sesame, soy, sulphites, tree nuts
+        Buffet: Sorbet (with almonds)* (line 4)
+          unknown: celery, crustaceans, eggs, fish, gluten, lupin, milk, molluscs, mustard, peanuts, sesame, soy, sulphites, tree nuts
+        Buffet: Brownie (GF, halal) (line 5)
+          unknown: celery, crustaceans, eggs, fish, gluten, lupin, milk, molluscs, mustard, peanuts, sesame, soy, sulphites, tree nuts
+
+      """
+  })
+}
