@@ -453,3 +453,43 @@ test "a promise in a note is checked, whatever the name and the other notes" (
     expect dish.labels.any(label => label.diet == promise.diet)
   }
 }
+
+fn is_understood_as_label(text: Str) -> Bool {
+  labels_in("<div class=label>{text}</div>").all(label => label.diet is not none)
+}
+
+// Known wordings, their parts, and other things that a note could tell a guest.
+const note_scraps = [
+  "", " ", "GF", "V", "-", " AND ", "contains ", "no ", "nuts", " free", " or egg", ", halal", "🥜",
+  "<br>", "<img>", "<img alt=VG>",
+]
+
+const marked_scraps = [
+  "<i class=label>no </i>",
+  "<i class=no-promise> free</i>",
+  "<i class=label>halal <img></i>",
+  "<i class=no-promise>) (</i>",
+  "<b class=no-promise><i class=label>GF</i></b>",
+]
+
+test "a note comes off just if its unmarked part is empty, or understood as a label" {
+  first = each(note_scraps)
+  for second in note_scraps {
+    unmarked = first + second
+    comes_off = unmarked.is_blank() or is_understood_as_label(unmarked)
+    var insides: List<Text> = [unmarked]
+
+    // Beside marked words, a dash alone is only a separator, which has its own test.
+    if unmarked.trim() is not "-" | "--" {
+      for marked in marked_scraps {
+        insides.append([marked + unmarked, first + marked + second, unmarked + marked])
+      }
+    }
+
+    for inside in insides {
+      for name in ["Pie ({inside})", "Pie (V)[{inside}]* (DF)"] {
+        expect matched(name, ["Pie"]).ends_with(if comes_off { "= Pie" } else { "= nothing" })
+      }
+    }
+  }
+}

@@ -1,7 +1,7 @@
 // Cards for generated tests: the HTML that a designer might write for them, and what they promise.
 import ./diets { Diet }
 import ./drawn_lists { DrawnAllergens }
-import ./drawn_records { Spelled }
+import ./drawn_records { DrawnRecords, Name, Spelled }
 
 // An empty `diets` is wording that can't be checked, which only counts in a marked label.
 pub table Wording | text: Str                          | diets: [Diet] {
@@ -26,12 +26,13 @@ pub data Note { wording: Wording, style: Style, is_first: Bool }
 // Some of these leave out end tags, as HTML allows.
 pub type Markup = sections | list_items | table_rows
 
-// What a dish's name ends in. No drawn recipe's name has any of it, so it always comes off.
-pub table Ending | text: Str               | diets: [Diet] {
-  bare           | ""                      | []
-  star           | "*"                     | []
-  round          | " (GF)"                 | [:gluten_free]
-  several        | "[new] †(no nuts, V) ‡" | [:nut_free, :vegetarian]
+// What a dish's name ends in. No drawn recipe's name has any of it.
+pub table Ending | text: Str            | comes_off: Bool | diets: [Diet] {
+  bare           | ""                   | true            | []
+  star           | "*"                  | true            | []
+  round          | " (GF)"              | true            | [:gluten_free]
+  several        | "[] †(no nuts, V) ‡" | true            | [:nut_free, :vegetarian]
+  unknown        | "[new] †(no nuts) ‡" | false           | [:nut_free]
 }
 
 pub fn Ending.promises(self) -> List<Promise> { @diets.map(diet => :diet(diet)) }
@@ -45,6 +46,10 @@ pub data DrawnDish {
 }
 
 pub fn DrawnDish.printed_name(self) -> Text { @name.text() + @ending.text }
+
+pub fn DrawnDish.recipe_in(self, records: DrawnRecords) -> Name? {
+  if @ending.comes_off { records.recipes_for(@name.name).first() } else { none }
+}
 
 pub type OneOrMore<T> = List<T> where 1 <= it.size <= 3
 pub data DrawnCourse { markup: Markup, dishes: OneOrMore<DrawnDish>, notes: List<Note> }

@@ -10,8 +10,8 @@ import ./main
 
 type Judgment { section: Text, culprits: Set<Name> = Set() }
 
-fn judge(records: DrawnRecords, dish: Name, promise: Promise) -> Judgment {
-  (some(recipe), :diet(diet)) = (records.recipes_for(dish).first(), promise)
+fn judge(records: DrawnRecords, dish: DrawnDish, promise: Promise) -> Judgment {
+  (some(recipe), :diet(diet)) = (dish.recipe_in(records), promise)
     else return Judgment { section: "Unknown labels" }
 
   banned = Substance.all.filter(substance => rules_out(diet, substance))
@@ -66,9 +66,7 @@ fn said_of(records: DrawnRecords, dish: Name) -> List<Said> {
 }
 
 fn judge_list(records: DrawnRecords, dish: DrawnDish) -> Judgment {
-  if records.recipes_for(dish.name.name).is_empty() {
-    return Judgment { section: "Unknown labels" }
-  }
+  if dish.recipe_in(records) is none { return Judgment { section: "Unknown labels" } }
 
   list = dish.list else DrawnAllergens { words: [DrawnWord { word: :nothing }] }
   (contained, possible) = (list.led_by(:contains), list.led_by(:may_contain))
@@ -113,7 +111,8 @@ fn expected_sheet(records: DrawnRecords, card: DrawnCard) -> Text {
     for dish in course.dishes {
       line += 1
       text.add("  Course {at + 1}: {shown_name(dish)} (line {line})\n")
-      row = sheet_row(records, dish.name.name)
+      var row = sheet_row(records, dish.name.name)
+      if not dish.ending.comes_off { row = [[], [], copy the_14] }
       if row.all(each => each.is_empty()) { text.add("    none of the 14 allergens\n") }
       for index, lead in ["contains", "may contain", "unknown"] {
         words = row[index].map(each => each.words).sorted()
@@ -127,7 +126,7 @@ fn expected_sheet(records: DrawnRecords, card: DrawnCard) -> Text {
 
 fn holds(records: DrawnRecords, dishes: [DrawnDish], promises: [Promise]) -> Bool {
   dishes.all(dish => {
-    promises.all(promise => judge(records, dish.name.name, promise).section == "Confirmed labels")
+    promises.all(promise => judge(records, dish, promise).section == "Confirmed labels")
   })
 }
 
@@ -146,13 +145,13 @@ fn expected_summary(records: DrawnRecords, card: DrawnCard, request: [Diet]) -> 
   for at, course in card.courses {
     for dish in course.dishes {
       line += 1
-      if records.recipes_for(dish.name.name).is_empty() { summary.unmatched.push(line) }
+      if dish.recipe_in(records) is none { summary.unmatched.push(line) }
       if has_lists {
         summary.labels[(line, :allergen_list)] = judge_list(records, dish)
       }
 
       for promise in card.promises(course, dish) {
-        summary.labels[(line, promise)] = judge(records, dish.name.name, promise)
+        summary.labels[(line, promise)] = judge(records, dish, promise)
       }
     }
 
@@ -287,6 +286,7 @@ fn mended(take card: DrawnCard, records: DrawnRecords) -> DrawnCard {
       }
 
       dish.list = none
+      if not dish.ending.comes_off { dish.ending = :bare }
       if not holds(records, [dish], dish.ending.promises()) { dish.ending = :star }
       if not holds(records, [dish], dish.in_name?.promises() else []) { dish.in_name = none }
       dish.notes = dish.notes.filter(note => holds(records, [dish], note.promises()))
@@ -311,10 +311,11 @@ test "they also agree on cards that are all clear, or have a single fault" (
   var clear = cards.map(card => mended(card, records))
   edit card = clear[Sim.below(clear.size)]
   edit course = card.courses[Sim.below(card.courses.size)]
-  match each(0..4) {
+  match each(0..5) {
     0 => card.notes.push(added)
     1 => course.notes.push(added)
     2 => course.dishes[0].notes.push(added)
+    3 => course.dishes[0].ending = :unknown
     else => {}
   }
 
