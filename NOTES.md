@@ -1,7 +1,6 @@
 # Notes
 
 ## Open questions
-- **Should a note's unknown words withhold the all-clear?** A note is ordinary text, where only known wordings are promises. So "Brownie (halal)" and "Brownie (with walnuts)" are checked as the plain "Brownie", and can get the all-clear. They used to be reported as having no recipe. This is taken for what the ticket asks, and not for a breach of rule 6 or 14.
 - **Should "Brownie(GF)" match the recipe "Brownie (GF)"?** It never has, so its note comes off, and it gets the recipe "Brownie" if there is one. "Spaces around a note don't matter" is taken to be about finding the note, and not about matching one that stays on.
 
 ## Rules that must always hold
@@ -18,7 +17,8 @@
 11. The allergen sheet leaves an allergen off a dish only if the records rule it out.
 12. An allergen list that's copied from a dish's "contains" and "may contain" lines on the sheet is never contradicted.
 13. A dish that matches a recipe with all of its notes on is checked against that recipe.
-14. A promise that's printed in a note is always checked.
+14. A promise that's printed in a note is always checked. On a dish with no recipe, that means it's reported as unknown.
+15. A note with unmarked wording that isn't understood never comes off a dish's name.
 
 ## Other rules
 - "May contain" contradicts every label, so "may contain milk" contradicts "vegan" as well as "dairy-free".
@@ -31,7 +31,8 @@
 - A `label` or a `no-promise` inside a dish's name is taken for part of the name if that's what matches a recipe. If one recipe matches with it and another without, the card is refused. Only the first ten in a name are tried.
 - Notes come off a dish's name both with and without its marked words, and only the matches that lose the fewest notes count. So `Brownie (<i class="label">GF</i>)*` gets the recipe "Brownie (GF)" even if there's a "Brownie" too.
 - The report leaves marked words out of a name unless the match needs them, even in a note. So `Brownie (<i class="label">GF</i>)` is shown as "Brownie ()" if its recipe is "Brownie".
-- Empty brackets are a note. A hyphen, a dash or an invisible character beside a note is ignored, as it is anywhere in a name.
+- A hyphen, a dash or an invisible character beside a note is ignored, as it is anywhere in a name.
+- A note counts as empty if it has only marked words and what separates promises, as in `(<i class="label">GF</i>, <i class="label">V</i>)`. With no marked words, "(+)" and "(-)" stay on.
 - A supplier's warning outweighs a `free_from` for the same substance, even in the same record.
 - A recipe with no ingredients is unknown.
 - Records are refused if they have a field or a substance that isn't known, a name that stands for two recipes, a recipe with a product's name (`printed_as` may have one), substitutes for something that isn't in the recipe, or a recipe that's made from itself. Substitutes may stand in for each other.

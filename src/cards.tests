@@ -394,7 +394,7 @@ test "a note can be marked, or hold a mark, or come before one" {
 }
 
 // The parts of a name: two words, and then three notes. A number's bits choose some of them.
-const name_parts = ["Vegan", " curry", " (GF)", "*", " [mild, V]"]
+const name_parts = ["Vegan", " curry", " (GF)", "*", " [no egg, V]"]
 
 fn name_from(bits: Int) -> Text {
   [0, 1, 2, 3, 4].filter(at => ((bits >> at) & 1) == 1).map(at => name_parts[at]).join("").trim()
@@ -448,7 +448,12 @@ test "a promise in a note is checked, whatever the name and the other notes" (
   kitchen = kitchen_of([name])
   card = read(course("<div class='dish dish-name'>{printed}</div>"), kitchen)
   dish = card.courses[0].dishes[0]
-  expect dish.recipe == names.key(name)
+  is_blank = numbers.all(number => pick(scraps, number) is " " | "<br>" | "<b>" | "</b>" | "<p>")
+  comes_off = (is_blank or is_understood_as_label(text))
+    and choices[1..].all(
+      choice => not pick(notes_beside, choice).bytes.any(byte => byte.is_letter())
+    )
+  expect dish.recipe == if comes_off { names.key(name) } else { none }
   for promise in labels_in("<div>{text}</div>") {
     expect dish.labels.any(label => label.diet == promise.diet)
   }
@@ -468,7 +473,7 @@ const marked_scraps = [
   "<i class=label>no </i>",
   "<i class=no-promise> free</i>",
   "<i class=label>halal <img></i>",
-  "<i class=no-promise>) (</i>",
+  "<i class=no-promise>(new)</i>",
   "<b class=no-promise><i class=label>GF</i></b>",
 ]
 
@@ -476,11 +481,12 @@ test "a note comes off just if its unmarked part is empty, or understood as a la
   first = each(note_scraps)
   for second in note_scraps {
     unmarked = first + second
-    comes_off = unmarked.is_blank() or is_understood_as_label(unmarked)
+    shown = names.tidy(unmarked.replace("<br>", " "))
+    comes_off = shown.is_empty() or is_understood_as_label(unmarked)
     var insides: List<Text> = [unmarked]
 
     // Beside marked words, a dash alone is only a separator, which has its own test.
-    if unmarked.trim() is not "-" | "--" {
+    if shown is not "-" | "--" {
       for marked in marked_scraps {
         insides.append([marked + unmarked, first + marked + second, unmarked + marked])
       }
@@ -492,4 +498,20 @@ test "a note comes off just if its unmarked part is empty, or understood as a la
       }
     }
   }
+}
+
+test "what only separates a note's marked words doesn't keep it on" {
+  between = each(", ", "/", " and ", " – ", "-")
+  expect matched("Pie (<i class=label>GF</i>{between}<i class=label>V</i>)", ["Pie"])
+    .ends_with("= Pie")
+  expect matched("Pie ({between})", ["Pie"]).ends_with("= nothing")
+}
+
+test "a note that isn't understood can still be part of a recipe's name" {
+  expect matched("Pie (hot) [V]*", ["Pie", "Pie (hot)"]) == "Pie (hot) [V]* = Pie (hot)"
+}
+
+test "marked brackets part one note from the next, as they do in print" {
+  expect matched("Pie (GF<i class=no-promise>) (</i>GF)", ["Pie"]).ends_with("= Pie")
+  expect matched("Pie (hot<i class=no-promise>) (</i>GF)", ["Pie"]).ends_with("= nothing")
 }

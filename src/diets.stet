@@ -242,6 +242,11 @@ fn read_wording(printed: Str) -> Label {
   Label { printed, diet: diets_by_wording.get(names.key(printed)) }
 }
 
+// The text has nothing but what separates promises, such as commas and dashes.
+pub fn is_only_separators(text: Str) -> Bool {
+  with_commas(text).split(',').all(piece => Text(names.key(piece)).is_empty())
+}
+
 // Puts a comma in place of each separator.
 fn with_commas(text: Str) -> Text {
   var listed: Text = text

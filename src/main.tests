@@ -1012,9 +1012,10 @@ test "a card is refused if what's left of a marked name could be two recipes" wi
   })
 }
 
-test "a note's unknown words are passed over, unless they're marked as a label" with scenarios {
+test "a note's unknown words withhold the all-clear, even if they're marked as a label"
+    with scenarios {
   with_buffet(() => {
-    expect audit_names(["Sorbet (halal)", "Sorbet (with walnuts)"]).exit_code == 0
+    expect audit_names([each("Sorbet (halal)", "Sorbet (with walnuts)")]).exit_code == 1
     expect audit_names(["Sorbet (<i class=label>halal</i>)"]).stdout.contains("1 unknown")
   })
 }

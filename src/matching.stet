@@ -15,25 +15,28 @@ pub fn DishNames.add(edit self, name: Key, recipe: Key) -> Key {
   @recipes.get_or_insert(name, recipe)
 }
 
-// A dish's recipe, and how many notes had to come off the end of its name to find it.
-pub data Match { recipe: Key, notes_off: Size }
+// A recipe, how many notes would have to come off the end of a name to find it, and how many of
+// those are in brackets.
+pub data Match { recipe: Key, notes_off: Size, bracketed_off: Size }
 
 pub fn DishNames.match_for(self, printed_name: Str) -> Match? {
-  // The dish gets the recipe of the first stem that has one.
+  // It finds the recipe of the first stem that has one.
   spec stems = notes.stems(Text(names.key(printed_name)))
   claim result?.notes_off == stems.find_where(stem => @recipes.has(Key(stem)))
   claim if result is some(found) { @recipes.get(Key(stems[found.notes_off])) == found.recipe }
 
   // The harm: a name that has a recipe of its own is never taken for another dish.
   claim if @recipes.get(names.key(printed_name)) is some(recipe) {
-    result == Match { recipe, notes_off: 0 }
+    result == Match { recipe, notes_off: 0, bracketed_off: 0 }
   }
 
   whole = Text(names.key(printed_name))
   for notes_off, stem in notes.stems(whole) {
     // Looking up every stem of a name with very many notes would take quadratic time.
     if stem.size > @longest { continue }
-    if @recipes.get(Key(stem)) is some(recipe) { return Match { recipe, notes_off } }
+    recipe = @recipes.get(Key(stem)) else continue
+    bracketed_off = whole.bytes[stem.size..].count(byte => byte is ')' | ']')
+    return Match { recipe, notes_off, bracketed_off }
   }
 
   none

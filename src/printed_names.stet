@@ -1,5 +1,6 @@
 // A dish's name as its card prints it. A guest may or may not take marked words for part of a name,
 // as in "<label>Vegan</label> curry", so it's matched both with and without them.
+import ./diets
 import ./matching { DishNames, Match }
 import ./names { Key }
 import ./outline { Event }
@@ -11,7 +12,7 @@ const max_asides = 10
 // Some of a name's asides, with a bit for each.
 type Choice = Int
 
-type Piece = unmarked(Text) | marked(Text, aside: Choice)
+type Piece = unmarked(Text) | marked(Text, aside: Choice) | unread_picture
 
 pub type PrintedName { pieces: List<Piece>, aside_count: Size }
 
@@ -30,6 +31,7 @@ pub fn read(events: [Event]) -> PrintedName {
         can_be_chosen = depth == 1 and aside_count <= max_asides
         pieces.push(:marked(text, if can_be_chosen { 1 << (aside_count - 1) } else { 0 }))
       }
+      :unread_picture if depth == 0 => pieces.push(:unread_picture)
       else => {}
     }
   }
@@ -44,6 +46,7 @@ fn PrintedName.text(self, choice: Choice) -> Text {
     match piece {
       :unmarked(words) => text.add(words)
       :marked(words, aside) => if (choice & aside) != 0 { text.add(words) }
+      :unread_picture => {}
     }
   }
 
@@ -54,8 +57,49 @@ fn PrintedName.choices(self) -> List<Choice> {
   List.filled_by(1 << min(@aside_count, max_asides), choice => choice)
 }
 
+// What stands inside a note's brackets.
+type Note { unmarked: Text = "", has_marked_words: Bool = false, has_unread_picture: Bool = false }
+
+// What stands before each closing bracket, back to the bracket before it.
+fn PrintedName.bracketed(self, choice: Choice) -> List<Note> {
+  var notes = List<Note>(), note = Note {}
+  for piece in @pieces {
+    (:unmarked(words) | :marked(words, _)) = piece else {
+      note.has_unread_picture = true
+      continue
+    }
+
+    if piece is :marked(_, aside) and (choice & aside) == 0 {
+      note.has_marked_words = true
+      continue
+    }
+
+    for char in words.chars {
+      match char {
+        '(' | '[' => note = Note {}
+        ')' | ']' => notes.push(replace(edit note, Note {}))
+        _ if piece is :marked(_, _) => note.has_marked_words = true
+        else => note.unmarked.push_char(char)
+      }
+    }
+  }
+
+  notes
+}
+
+// Any other note may say that this is a different dish, as "(with almonds)" does.
+fn Note.may_come_off(self) -> Bool {
+  if @has_unread_picture { return false }
+  if names.tidy(@unmarked).is_empty() { return true }
+  if @has_marked_words and diets.is_only_separators(@unmarked) { return true }
+  diets.read_labels(@unmarked).all(label => label.diet is not none)
+}
+
 fn PrintedName.match_for(self, choice: Choice, dishes: DishNames) -> Match? {
-  dishes.match_for(@text(choice))
+  found = try dishes.match_for(@text(choice))
+  if found.bracketed_off == 0 { return found }
+  taken_off = @bracketed(choice).last_items(found.bracketed_off)
+  if taken_off.all(note => note.may_come_off()) { found } else { none }
 }
 
 // A dish's name as the report shows it, and the recipe that it's checked against.

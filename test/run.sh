@@ -58,7 +58,7 @@ expect_exit 1 V "$list May contain milk"
 expect_text 'Labels: 1 contradicted, 0 unknown, 1 confirmed'
 
 # Very many notes all come off a dish's name, and the last one's promise is checked.
-expect_exit 1 "V</i>$(many ' (GF)* [new]†')(DF)<i>"
+expect_exit 1 "V</i>$(many ' (GF)* [V]†')(DF)<i>"
 expect_text 'Labels: 1 contradicted, 0 unknown, 2 confirmed'
 
 echo 'oops' >> suppliers.toml
