@@ -1087,3 +1087,61 @@ test "a note that isn't understood stays on, and leaves the dish without a recip
       """
   })
 }
+
+test "a dish isn't given the plain recipe when one with a note may be meant" with scenarios {
+  recipes = """
+    \{ name = "Brownie", ingredients = ["flour"] },
+    \{ name = "Brownie (GF)", ingredients = ["almonds"] },
+    """
+  with_pantry(recipes, () => {
+    write_card("card.html", "Buffet", [
+      ("Brownie(GF)", "<p class=label>No nuts</p>"),
+      ("Brownie (<img alt=GF>)", "<p class=label>No nuts</p>"),
+      ("Brownie ( GF ) (V)", "<p class=label>No nuts</p>"),
+      ("Brownie [GF]", "<p class=label>No nuts</p>"),
+      ("Brownie (GF, V)", "<p class=label>No nuts</p>"),
+      ("Brownie*", "<p class=label>No nuts</p>"),
+    ])
+    audited = run_command("{with_records} card.html")
+    expect audited.exit_code == 1
+    expect audited.stdout == """
+      card.html: needs attention
+      Labels: 3 contradicted, 5 unknown, 5 confirmed
+
+      Contradicted labels
+        Buffet: Brownie(GF) (line 3): "No nuts" (nut-free)
+          Brownie (GF) > almonds
+            Acme says it contains tree nuts
+        Buffet: Brownie ( GF ) (line 4): "No nuts" (nut-free)
+          Brownie (GF) > almonds
+            Acme says it contains tree nuts
+        Buffet: Brownie ( GF ) (V) (line 5): "No nuts" (nut-free)
+          Brownie (GF) > almonds
+            Acme says it contains tree nuts
+
+      Unknown labels
+        Buffet: Brownie [GF] (line 6): "gf" (gluten-free)
+          no recipe matches this dish
+        Buffet: Brownie [GF] (line 6): "No nuts" (nut-free)
+          no recipe matches this dish
+        Buffet: Brownie (GF, V) (line 7): "gf" (gluten-free)
+          no recipe matches this dish
+        Buffet: Brownie (GF, V) (line 7): "v" (vegetarian)
+          no recipe matches this dish
+        Buffet: Brownie (GF, V) (line 7): "No nuts" (nut-free)
+          no recipe matches this dish
+
+      Dishes with no recipe
+        Buffet: Brownie [GF] (line 6)
+        Buffet: Brownie (GF, V) (line 7)
+
+      Confirmed labels
+        Buffet: Brownie(GF) (line 3): "gf" (gluten-free)
+        Buffet: Brownie ( GF ) (line 4): "gf" (gluten-free)
+        Buffet: Brownie ( GF ) (V) (line 5): "gf" (gluten-free)
+        Buffet: Brownie ( GF ) (V) (line 5): "v" (vegetarian)
+        Buffet: Brownie* (line 8): "No nuts" (nut-free)
+
+      """
+  })
+}
