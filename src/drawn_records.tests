@@ -14,6 +14,7 @@ pub table Name   | spellings: [Str] {
   chefs_stock    | ["Chef’s stock", "chef's stock"]
   peanut         | ["Peanut", "Pea\u{ad}nut"]
   pea_nut        | ["Pea nut", "Pea\u{2011}nut"]
+  hot_jus        | ["Jus (hot) [2] mix", "jus(hot)[2]mix", "Jus ( hot )\u{a0}[ 2 ] - mix"]
 }
 
 pub fn pick(choices: [Str], number: u8) -> Text { choices[Int(number) % choices.size] }

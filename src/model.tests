@@ -189,7 +189,7 @@ fn promise_in(heading: Str) -> Promise {
 // The item at the end of a chain such as "Roast > Peanut (supplier's substitute)".
 fn last_name_in(chain: Str) -> Name {
   shown = chain.cut_last('>').1 else chain
-  letters = shown.cut_text(" (").0.trim()
+  letters = shown.cut_text(" (supplier").0.cut_text(" (in place").0.cut_text(" (also").0.trim()
   Name.all.first_where(name => name.spellings.any(spelling => {
     spelling.replace("\u{a0}", " ").words().list().join(" ") == letters
   })) else panic("{chain} ends in no known name")

@@ -1,5 +1,5 @@
 // These tests run the real tomllib.
-import ./drawn_records { DrawnRecords, Name, Spelled }
+import ./drawn_records { DrawnRecords, Few, Name, Spelled, pick }
 import ./names { key }
 import ./samples { recipe_for }
 
@@ -210,5 +210,54 @@ test "recipes are refused just if a name means two things or one is made from it
   for added in drawn.recipes {
     longer = DrawnRecords { ..usable, recipes: usable.recipes + [added] }
     expect read_drawn(longer) fails InvalidRecords { .. }
+  }
+}
+
+table NameNote | spellings: [Str]                  | is_bracketed: Bool {
+  round        | [" (GF)", "(gf)", " ( GF ) "]     | true
+  square       | [" [GF]", "[GF ]", "\u{a0}[ gf]"] | true
+  longer       | [" (GF, V)", "( GF, V)"]          | true
+  unknown      | [" (hot)", "(hot )"]              | true
+  star         | ["*"]                             | false
+}
+
+// A name's notes, each with a number that chooses its spelling.
+type NotedName = Few<(NameNote, u8)>
+
+fn soup_with(notes: [(NameNote, u8)]) -> Text {
+  "Soup" + notes.map(((note, number)) => pick(note.spellings, number)).join("")
+}
+
+// A plain model. Each name is just its notes, and each recipe is a number.
+fn recipe_meant(printed: [NameNote], recipes: Map<List<NameNote>, Int>) -> Int? {
+  for size in reverse 0..printed.size + 1 {
+    (kept, taken_off) = (printed[..size], printed[size..])
+    found = recipes.get(kept) else continue
+    has_rival = recipes.any((name, other) => other != found and name.first_items(size) == kept)
+    is_guess = has_rival and taken_off.any(note => note.is_bracketed)
+    return if is_guess or taken_off.has(:unknown) { none } else { found }
+  }
+
+  none
+}
+
+test "however its notes are spaced, a dish gets the recipe that's meant, or else none" (
+  drawn: List<(NotedName, Bool)>,
+  added: NotedName,
+) {
+  var recipes = Map<List<NameNote>, Int>(), printed_as: [List<Text>; 2] = [[], []]
+  for (name, is_second) in drawn {
+    notes = name.map(each => each.0)
+    if recipes.has(notes) { continue }
+    number = if is_second { 1 } else { 0 }
+    recipes[notes] = number
+    printed_as[number].push("'{soup_with(name)}'")
+  }
+
+  tables = [0, 1].map(at => recipe("{at}", "printed_as = [{printed_as[at].join(", ")}]"))
+  kitchen = kitchen_with(tables.join(""))
+  for (name, _) in drawn {
+    expect recipe_for(kitchen, soup_with(name + added))
+      == recipe_meant((name + added).map(each => each.0), recipes).map(number => key("{number}"))
   }
 }
