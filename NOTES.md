@@ -1,7 +1,7 @@
 # Notes
 
 ## Open questions
-- **Should "Brownie(GF)" match the recipe "Brownie (GF)"?** It never has, so its note comes off, and it gets the recipe "Brownie" if there is one. "Spaces around a note don't matter" is taken to be about finding the note, and not about matching one that stays on.
+None.
 
 ## Rules that must always hold
 1. A label is confirmed only if every ingredient and every permitted substitute supports it, however deeply it's nested.
@@ -26,7 +26,7 @@
 - V is vegetarian, and VG and VE are vegan. A card's own key isn't read.
 - A documented option needn't be labelled on the card. Any dish counts if the records confirm the diet for it.
 - A substitute's own substitutes count too.
-- Names match whatever their case, spacing, hyphens and curly quotes, and "&" matches "and". Accents, plurals and other words count, and a near match is never guessed.
+- Names match whatever their case, spacing, hyphens and curly quotes, and "&" matches "and". Spaces beside a round or square bracket don't count in any name, so recipes called "Brownie(GF)" and "Brownie (GF)" are refused as the same. Accents, plurals and other words count, and a near match is never guessed.
 - A printed dish matches only a recipe, so one that's bought in needs a recipe with that one ingredient. An ingredient matches a recipe's `name`, and not its `printed_as`.
 - A `label` or a `no-promise` inside a dish's name is taken for part of the name if that's what matches a recipe. If one recipe matches with it and another without, the card is refused. Only the first ten in a name are tried.
 - Notes come off a dish's name both with and without its marked words, and only the matches that lose the fewest notes count. So `Brownie (<i class="label">GF</i>)*` gets the recipe "Brownie (GF)" even if there's a "Brownie" too.

@@ -405,10 +405,20 @@ fn fitting(recipes: [Int], marked: Int) -> List<Int> {
   for printed in [0b11111, 0b1111, 0b111, 0b11] {
     required = printed & ~marked
     found = recipes.filter(bits => (bits & required) == required and (bits & printed) == bits)
+    lost_brackets = (0b10100 & ~printed & ~marked) != 0
+    if found is [only] and lost_brackets and recipes.any(other => adds_notes(only, other)) {
+      return []
+    }
+
     if not found.is_empty() { return found }
   }
 
   []
+}
+
+// The longer name is the shorter one followed by notes.
+fn adds_notes(shorter: Int, longer: Int) -> Bool {
+  longer != shorter and [0b1111, 0b111, 0b11].any(kept => (longer & kept) == shorter)
 }
 
 test "a dish with notes gets the recipe that a plain model gives it" (numbers: List<u8>) {
@@ -514,4 +524,16 @@ test "a note that isn't understood can still be part of a recipe's name" {
 test "marked brackets part one note from the next, as they do in print" {
   expect matched("Pie (GF<i class=no-promise>) (</i>GF)", ["Pie"]).ends_with("= Pie")
   expect matched("Pie (hot<i class=no-promise>) (</i>GF)", ["Pie"]).ends_with("= nothing")
+}
+
+test "a note with marked words isn't guessed at either" {
+  recipes = ["Pie", "Pie (GF)"]
+  name =
+    each("(<img class=label alt=GF>)", "(<i class=label> GF </i>)", "(GF <i class=label>V</i>)")
+  expect matched("Pie {name}", recipes).ends_with("= Pie (GF)")
+  expect matched("Pie (<i class=label>Gluten-free</i>)", recipes).ends_with("= nothing")
+}
+
+test "a bracket before a denial doesn't part it from its wording" {
+  expect soup_with("(Hot) not <i>vegan</i>") == "Starter: Soup []"
 }

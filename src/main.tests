@@ -965,12 +965,14 @@ test "it's like any other for its allergen list, its course and the sheet" with 
 test "a recipe that has the note in its name comes first" with scenarios {
   with_more_recipes("\{ name = 'Brownie (GF)', ingredients = ['cocoa', 'almonds'] }", () => {
     expect audit_names(["Brownie (GF)", "Brownie (GF)*", "Brownie* (GF)"]) == needs_attention("""
-      Labels: 1 contradicted, 0 unknown, 2 confirmed
+      Labels: 0 contradicted, 1 unknown, 2 confirmed
 
-      Contradicted labels
+      Unknown labels
         Buffet: Brownie* (GF) (line 5): "gf" (gluten-free)
-          Brownie > flour
-            Acme says it contains gluten
+          no recipe matches this dish
+
+      Dishes with no recipe
+        Buffet: Brownie* (GF) (line 5)
 
       Confirmed labels
         Buffet: Brownie (GF) (line 3): "gf" (gluten-free)

@@ -4,11 +4,30 @@ import unicode
 // A name without the differences that don't count. The kitchen's records are looked up by it.
 pub type Key = distinct Text
 
-// Ignores case, spacing, invisible characters and a typesetter's quotes and dashes, and reads "&"
-// as "and". Nothing looser is safe: "nut roast" and "nut-free roast" are different dishes.
+// Folds the name, and drops the spaces beside its brackets. Nothing looser is safe: "nut roast" and
+// "nut-free roast" are different dishes.
 pub fn key(name: Str) -> Key {
+  spaced = fold(name)
+  if not spaced.bytes.any(is_bracket) { return Key(spaced) }
   var plain = ""
-  for char in name.chars {
+  for word in spaced.words() {
+    if plain.bytes.last() is some(last) and not is_bracket(last) and not is_bracket(word[0]) {
+      plain.push(' ')
+    }
+
+    plain.add(word)
+  }
+
+  Key(plain)
+}
+
+pub fn is_bracket(byte: u8) -> Bool { byte is '(' | ')' | '[' | ']' }
+
+// Ignores case, spacing, invisible characters and a typesetter's quotes and dashes, and reads "&"
+// as "and".
+pub fn fold(text: Str) -> Text {
+  var plain = ""
+  for char in text.chars {
     match char {
       '‘' | '’' => plain.add("'")
       '“' | '”' => plain.add("\"")
@@ -18,7 +37,7 @@ pub fn key(name: Str) -> Key {
     }
   }
 
-  Key(unicode.name_key(tidy(plain)))
+  unicode.name_key(tidy(plain))
 }
 
 // Puts text on one line, with single spaces between its words.

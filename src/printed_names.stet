@@ -130,11 +130,13 @@ pub fn PrintedName.identify(self, dishes: DishNames) -> Identity {
   (choice, best) = fitting.min_by(((_, each)) => each.notes_off)
     else return Identity { name: @text(0), recipe: none }
 
+  var is_guess = false
   for (_, other) in fitting {
-    if other.notes_off == best.notes_off and other.recipe != best.recipe {
-      fail TwoRecipes { first: best.recipe, second: other.recipe }
-    }
+    if other.notes_off > best.notes_off { continue }
+    if other.recipe != best.recipe { fail TwoRecipes { first: best.recipe, second: other.recipe } }
+    if other.is_guess { is_guess = true }
   }
 
+  if is_guess { return Identity { name: @text(0), recipe: none } }
   Identity { name: @text(choice), recipe: best.recipe }
 }

@@ -60,7 +60,7 @@ fn runs(pieces: [Text]) -> List<Text> {
   var runs = List<Text>(), run = "", is_denied = false
   for at, piece in pieces {
     run.add(piece)
-    if Text(names.key(piece)).words().last() is some(word) { is_denied = lists.is_denial(word) }
+    if names.fold(piece).words().last() is some(word) { is_denied = lists.is_denial(word) }
     goes_on = pieces.get(at + 1) is some(next) and (is_denied or is_drop_cap(piece, next))
     if not goes_on { runs.push(replace(edit run, "")) }
   }

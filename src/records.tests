@@ -109,9 +109,10 @@ test "a printed dish matches a recipe's name or one of its printed names, and no
 test "notes come off a printed dish only until it matches" {
   kitchen = kitchen_with(recipe("Soup", "printed_as = ['Broth']") + recipe("Soup (GF)"))
   expect recipe_for(kitchen, each("Soup (GF)", "SOUP (gf)*", "Soup (GF) [V] †")) == key("soup (gf)")
-  expect recipe_for(kitchen, each("Soup* (GF)", "Soup [GF]", "Soup(GF)", "Broth (GF)"))
-    == key("soup")
-  expect recipe_for(kitchen, each("Soup\u{a0}(V)\u{200b}*\u{fe0f}", "Soup – (V) – ‡"))
+  expect recipe_for(kitchen, each("Soup(GF)", "Soup ( GF )")) == key("soup (gf)")
+  expect recipe_for(kitchen, each("Soup* (GF)", "Soup [GF]", "Soup (V)")) is none
+  expect recipe_for(kitchen, each("Soup*", "Broth (GF)")) == key("soup")
+  expect recipe_for(kitchen, each("Broth\u{a0}(V)\u{200b}*\u{fe0f}", "Broth – (V) – ‡"))
     == key("soup")
   expect recipe_for(kitchen, each("Soup (GF", "(V) Soup", "Soups*", "Olive oil*", "(Soup)")) is none
 }
@@ -127,6 +128,8 @@ test "a name that could mean two things is refused" {
     == "recipe 2 (Broth): \"soup\" already stands for Soup"
   expect recipe_refusal(recipe("Broth", "printed_as = ['soup']") + recipe("Soup"))
     == "recipe 2 (Soup): \"Soup\" already stands for Broth"
+  expect recipe_refusal(recipe("Soup (GF)") + recipe("Soup(GF)"))
+    == "recipe 2 (Soup(GF)): another recipe has this name"
   expect recipe_refusal(recipe("Olive oil"))
     == "recipe 1 (Olive oil): a supplier's product has this name, so rename one of them"
 }
