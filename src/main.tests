@@ -1147,3 +1147,46 @@ test "a dish isn't given the plain recipe when one with a note may be meant" wit
       """
   })
 }
+
+test "a promise is checked despite a raised footnote or an \"any\"" with scenarios {
+  recipes = """
+    \{ name = "Tart", ingredients = ["almonds"] },
+    """
+  with_pantry(recipes, () => {
+    write_card("card.html", "Buffet", [
+      ("Tart", "<p>No dairy<sup>1</sup> or nuts<sup>2</sup></p>"),
+      ("Tart", "<p>Nut<sup>1</sup>-free</p>"),
+      ("Tart", "<p>Served warm<sup>NF</sup></p>"),
+      ("Tart", "<p>Does not contain any nuts</p>"),
+      ("Tart", "<p class=label>Without any dairy or nuts</p>"),
+    ])
+    audited = run_command("{with_records} card.html")
+    expect audited.exit_code == 1
+    expect audited.stdout == """
+      card.html: needs attention
+      Labels: 5 contradicted, 0 unknown, 2 confirmed
+
+      Contradicted labels
+        Buffet: Tart (line 3): "no nuts" (nut-free)
+          Tart > almonds
+            Acme says it contains tree nuts
+        Buffet: Tart (line 4): "nut free"
+          Tart > almonds
+            Acme says it contains tree nuts
+        Buffet: Tart (line 5): "nf" (nut-free)
+          Tart > almonds
+            Acme says it contains tree nuts
+        Buffet: Tart (line 6): "does not contain any nuts" (nut-free)
+          Tart > almonds
+            Acme says it contains tree nuts
+        Buffet: Tart (line 7): "Without any nuts" (nut-free)
+          Tart > almonds
+            Acme says it contains tree nuts
+
+      Confirmed labels
+        Buffet: Tart (line 3): "no dairy" (dairy-free)
+        Buffet: Tart (line 7): "Without any dairy" (dairy-free)
+
+      """
+  })
+}
