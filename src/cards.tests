@@ -537,3 +537,40 @@ test "a note with marked words isn't guessed at either" {
 test "a bracket before a denial doesn't part it from its wording" {
   expect soup_with("(Hot) not <i>vegan</i>") == "Starter: Soup []"
 }
+
+const footnotes = [
+  "<sup>1</sup>",
+  "<SUP>a, b</SUP>",
+  "<sup> not </sup>",
+  "<sup><a>[2]</a><br><img alt=x></sup>",
+  "<sup>1<sup>2</sup>3</sup>",
+  "<sup class=no-promise>1</sup>",
+  "<sup>(<i class=no-promise>a</i>)</sup>",
+]
+
+test "footnotes take no promise away, wherever they stand" (
+  parts: List<(u8, u8?)>,
+  wording: Wording,
+  number: u8,
+) {
+  before = parts.map(((scrap, _)) => pick(scraps, scrap)).join("")
+  footnoted = parts.map(((scrap, note)) => {
+    pick(scraps, scrap) + (note.map(chosen => pick(footnotes, chosen)) else "")
+  })
+
+  // The wording is put in plain letters, so that a footnote can go between any two.
+  text = wording.text
+    .replace("<b>", "")
+    .replace("</b>", "")
+    .replace("&#8209;", "-")
+    .replace("&amp;", "and")
+  promised = substances_in(labels_in("<div>{before}. {text}</div>"))
+  class = each("plain", "label", "allergen-list")
+  for at in 0..=text.size {
+    var printed = "{footnoted.join("")}. {text[..at]}{pick(footnotes, number)}{text[at..]}"
+
+    // A label can't hold a mark.
+    if class == "label" { printed = printed.replace("no-promise", "small") }
+    expect substances_in(labels_in("<div class={class}>{printed}</div>")).has_all(promised)
+  }
+}

@@ -522,3 +522,13 @@ test "\"contains neither\" and \":-\" make promises in text, in labels and in re
 }
 
 expect quoted(each("Nuts:- free", "Free from: - nuts", "Not free from:- nuts")) == ""
+
+test "\"any\" after a wording that rules things out changes only its quote" (drawn: DrawnList) {
+  if drawn.frame is :suitable_for | :free | :hyphen_free { return }
+  (lead, printed) = (drawn.frame.before, drawn.printed())
+  longer = lead.trim() + each(" any ", ": any ", " any:- ") + printed.trim_prefix(lead)
+  before = each("", "Our tart: ", "Not ")
+  expect without_repeats(promised(before + longer)) == without_repeats(promised(before + printed))
+  expect as_read(longer) == as_read(printed).replace(lead, "{lead}any ")
+  expect Request.read(longer) == Request.read(printed)
+}
