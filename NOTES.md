@@ -42,6 +42,7 @@ None.
 - In a label, an `svg`, `object`, `embed` or `canvas` with no text in it is unknown, just as an `img` with no `alt` is. An `alt` that's empty or blank makes any of them a decoration.
 - In ordinary text, a wording doesn't count right after "not" or "non", and V or VE counts only if punctuation, "and" or "or" sets it apart from any other words but short forms. So "V and dairy free" promises both diets, and "Henry V and dairy free" only one. GF, DF, NF and VG count anywhere.
 - In ordinary text, a footnote's mark (*, †, ‡ or a raised digit) hides nothing, and an en dash right after a word may be a hyphen. So "Gluten–free" and "No dairy* or nuts²" are checked in full.
+- A promise that's found only by leaving out each `sup` comes after the text's others.
 - Two wordings can share a word, so "Oat milk free from nuts" promises both dairy-free and nut-free.
 - Ordinary text is read both whole and a passage at a time, and a promise counts if either reading finds it. A passage ends at the edge of a block, such as a paragraph or a table's cell, or of a marked element. So a "V" in a cell of its own counts, and a "not" in the paragraph before cancels nothing.
 - Any other tag, even a line break or an icon, is also read as a space and as a full stop. So `Nut free<sup>1</sup>` and `With cream<br>V` are promises, and `Henry <i>V</i>` is a false alarm. Such a tag doesn't part a "not" or "non" from its wording, or a drop cap from the text right after it.

@@ -122,6 +122,8 @@ pub fn read(source: Str, kitchen: Kitchen) -> Card {
     match event {
       :text(text) => current.prose.add(text)
       :cut(cut) => current.prose.cut(cut)
+      :open_sup => current.prose.open_sup()
+      :close_sup => current.prose.close_sup()
       :unread_picture => current.has_unread_picture = true
       :open(mark, line) => {
         if current.list_line is some(list_line) and mark != :no_promise {
@@ -168,14 +170,14 @@ fn Part.add(edit self, mark: Mark, take inner: Part, inside: [Event], kitchen: K
         @name = identity.name
         @recipe = identity.recipe
       } else {
-        @name = names.tidy(inner.prose.text)
+        @name = names.tidy(inner.prose.text())
       }
 
       @labels.append(inner.promises())
     }
     :allergen_list => {
       if @allergen_list is not none { fail invalid(inner.line, "this is a second {mark.class}") }
-      @allergen_list = allergens.read(inner.prose.text, inner.has_unread_picture)
+      @allergen_list = allergens.read(inner.prose.text(), inner.has_unread_picture)
       @labels.append(inner.promises())
     }
     :dish => {
@@ -202,14 +204,14 @@ fn Part.add(edit self, mark: Mark, take inner: Part, inside: [Event], kitchen: K
 }
 
 fn Part.read_as_label(self) -> List<Label> {
-  claim diets.read_labels(@prose.text).is_prefix_of(result)
+  claim diets.read_labels(@prose.text()).is_prefix_of(result)
   claim if @has_unread_picture {
     any label in result { label.diet is none }
   }
 
   claim every promise in @prose.promises() { diets.covers(result, promise) }
 
-  var labels = diets.read_labels(@prose.text)
+  var labels = diets.read_labels(@prose.text())
   if @has_unread_picture { labels.push_unique(Label { printed: "", diet: none }) }
   diets.with_further(labels, @prose.promises())
 }

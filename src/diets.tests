@@ -532,3 +532,11 @@ test "\"any\" after a wording that rules things out changes only its quote" (dra
   expect as_read(longer) == as_read(printed).replace(lead, "{lead}any ")
   expect Request.read(longer) == Request.read(printed)
 }
+
+test "\"any\" takes no promise from the words around it, and counts only after such a wording" {
+  expect quoted(each("Without any, nuts", "Without any or nuts")) == "without nuts"
+  expect quoted("Not without any nut free cake") == "nut free"
+  expect quoted("Without any dairy or any nuts") == "without any dairy"
+  expect diets_in("Without any dairy or any nuts") == [:dairy_free, none]
+  expect diets_in("Suitable for any vegans") == [none]
+}

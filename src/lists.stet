@@ -94,12 +94,15 @@ fn read_items(text: Str, words: [Word], first: Int, end: Int) -> List<Item> {
 }
 
 // A lead is a wording that comes before its items. These say that a dish has none of them.
-pub const excluding_leads = [
+const plain_excluding_leads = [
   "no", "contains no", "contains neither", "without", "free from", "free of", "does not contain",
   "do not contain", "doesn't contain", "don't contain",
 ]
 
-const max_lead_words = 3
+pub const excluding_leads: List<Text> =
+  plain_excluding_leads.flat_map(lead => ["{lead}", "{lead} any"])
+
+const max_lead_words = 4  // As in "does not contain any".
 
 fn is_lead(key: Str) -> Bool { excluding_leads.has(key) or key == "suitable for" }
 

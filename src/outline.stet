@@ -14,9 +14,16 @@ pub table Mark  | class: Str {
   no_promise    | "no-promise"
 }
 
-// Every `open` has its `close`, and they nest properly. An `unread_picture` has no words, and no
-// empty `alt` to say that it's a decoration.
-pub type Event = open(Mark, line: Int) | close(Mark) | text(Text) | cut(Cut) | unread_picture
+// All that opens is closed, and nests properly. A `sup` holds its own marks and cuts. An
+// `unread_picture` has no words, and no empty `alt` to say that it's a decoration.
+pub type Event =
+  | open(Mark, line: Int)
+  | close(Mark)
+  | open_sup
+  | close_sup
+  | text(Text)
+  | cut(Cut)
+  | unread_picture
 
 const void_tags = [
   "area", "base", "br", "col", "embed", "hr", "img", "input", "link", "meta", "source", "track",
@@ -106,6 +113,7 @@ fn Outline.separate(edit self, tag: Str) {
 
 fn Outline.start(edit self, tag: Tag, line: Int) {
   @end_before(tag.name)
+  if tag.name == "sup" { @events.push(:open_sup) }
   @separate(tag.name)
 
   is_hidden = @is_hidden() or tag.is_hidden or unprinted_tags.has(tag.name)
@@ -149,5 +157,6 @@ fn Outline.close_from(edit self, at: Size) {
 
     for _, mark in reverse element.marks { @events.push(:close(mark)) }
     @separate(element.name)
+    if element.name == "sup" { @events.push(:close_sup) }
   }
 }

@@ -6,7 +6,7 @@ fn sketch(source: Str) -> Text {
     :open(mark, _) => " {mark.class}( "
     :close(_) => " ) "
     :text(text) => text
-    :cut(_) | :unread_picture => ""
+    :open_sup | :close_sup | :cut(_) | :unread_picture => ""
   })
 
   names.tidy(pieces.join(""))

@@ -10,16 +10,43 @@ import ./names
 // ends. A `seam` is any other tag, which may even be in the middle of a word.
 pub type Cut = edge | seam
 
-pub type Prose { pub readonly text: Text, cuts: List<(Size, Cut)> }
+type CutText { text: Text = "", cuts: List<(Size, Cut)> = [] }
 
-pub fn Prose.new() -> Prose { Prose { text: "", cuts: [] } }
+// A `sup` may be a footnote in the middle of a wording, or a promise of its own. So once there is
+// one, the text is also kept as if it had none.
+pub type Prose { whole: CutText, without_sups: CutText?, open_sups: Size }
 
-pub fn Prose.add(edit self, text: Str) { @text.add(text) }
+pub fn Prose.new() -> Prose {
+  Prose { whole: CutText {}, without_sups: none, open_sups: 0 }
+}
 
-pub fn Prose.cut(edit self, cut: Cut) { @cuts.push((@text.size, cut)) }
+pub fn Prose.text(self) -> Str { @whole.text }
+
+pub fn Prose.add(edit self, text: Str) {
+  @whole.text.add(text)
+  if @open_sups == 0 and edit @without_sups is some(rest) { rest.text.add(text) }
+}
+
+pub fn Prose.cut(edit self, cut: Cut) {
+  @whole.cut(cut)
+  if @open_sups == 0 and edit @without_sups is some(rest) { rest.cut(cut) }
+}
+
+pub fn Prose.open_sup(edit self) {
+  if @without_sups is none { @without_sups = @whole }
+  @open_sups += 1
+}
+
+pub fn Prose.close_sup(edit self) { @open_sups -= 1 }
+
+pub fn Prose.promises(self) -> List<Label> {
+  @whole.promises() + (@without_sups?.promises() else [])
+}
+
+fn CutText.cut(edit self, cut: Cut) { @cuts.push((@text.size, cut)) }
 
 // A wording may run on past a cut, but the words beyond one mustn't hide it.
-pub fn Prose.promises(self) -> List<Label> {
+fn CutText.promises(self) -> List<Label> {
   passages = @passages()
   var readings: List<Text> = [@text, with_words_parted(passages.flat_map(pieces => pieces))]
   for pieces in passages {
@@ -30,7 +57,7 @@ pub fn Prose.promises(self) -> List<Label> {
 }
 
 // The stretches of text between edges, each in the pieces that its seams make.
-fn Prose.passages(self) -> List<List<Text>> {
+fn CutText.passages(self) -> List<List<Text>> {
   var passages = List<List<Text>>(), pieces = List<Text>(), start = 0
   for (end, cut) in @cuts + [(@text.size, :edge)] {
     pieces.push(@text[start..end])
