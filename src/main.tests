@@ -1190,3 +1190,41 @@ test "a promise is checked despite a raised footnote or an \"any\"" with scenari
       """
   })
 }
+
+test "an allergen list isn't understood if a warning of traces comes last" with scenarios {
+  recipes = """
+    \{ name = "Tart", ingredients = ["almonds"] },
+    """
+  with_pantry(recipes, () => {
+    write_card("card.html", "Buffet", [
+      ("Tart", "<p class=allergen-list>Nuts (may contain)</p>"),
+      ("Tart", "<p class=allergen-list>Nuts (traces of), egg</p>"),
+      ("Tart", "<p class=allergen-list>Egg, nuts: may contain.</p>"),
+      ("Tart", "<p class=allergen-list>Egg (may contain)</p>"),
+      ("Tart", "<p class=allergen-list>Allergens: contains nuts (may contain traces of egg)</p>"),
+    ])
+    audited = run_command("{with_records} card.html")
+    expect audited.exit_code == 1
+    expect audited.stdout == """
+      card.html: needs attention
+      Labels: 1 contradicted, 3 unknown, 1 confirmed
+
+      Contradicted labels
+        Buffet: Tart (line 6): "Egg (may contain)" (allergen list)
+          Tart > almonds
+            Acme says it contains tree nuts
+
+      Unknown labels
+        Buffet: Tart (line 3): "Nuts (may contain)" (allergen list)
+          this wording isn't one that can be checked
+        Buffet: Tart (line 4): "Nuts (traces of), egg" (allergen list)
+          this wording isn't one that can be checked
+        Buffet: Tart (line 5): "Egg, nuts: may contain." (allergen list)
+          this wording isn't one that can be checked
+
+      Confirmed labels
+        Buffet: Tart (line 7): "Allergens: contains nuts (may contain traces of egg)" (allergen list)
+
+      """
+  })
+}
