@@ -1,4 +1,4 @@
-import ./drawn_lists { DrawnAllergens, DrawnWord, ListWord, the_14 }
+import ./drawn_lists { DrawnAllergens, DrawnWord, ListWord, gaps, the_14 }
 
 expect Substance.all.filter(is_allergen) == the_14
 
@@ -62,6 +62,22 @@ test "so is every list of three words, in each spelling" {
     for third in ListWord.all {
       words = [first, second, third].map(word => DrawnWord { word, spelling })
       expect_read_as_meant(DrawnAllergens { words })
+    }
+  }
+}
+
+test "and so is every list of four words from a few, with brackets anywhere" {
+  between = [" ", " • (", ") ", "[", "], "].map(gap => u8(gaps.find(gap) else panic("it's a gap")))
+  choices = [ListWord.may_contain, :heading, :eggs].flat_map(word => {
+    between.map(gap => DrawnWord { word, gap })
+  })
+
+  first = each(choices)
+  for second in choices {
+    for third in choices {
+      for fourth in choices {
+        expect_read_as_meant(DrawnAllergens { words: [first, second, third, fourth] })
+      }
     }
   }
 }

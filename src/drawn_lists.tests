@@ -47,7 +47,7 @@ pub table ListWord | spellings: [Str]                                 | allergen
 pub data DrawnWord { word: ListWord, spelling: u8 = 0, gap: u8 = 0 }
 pub data DrawnAllergens { words: List<DrawnWord> }
 
-const gaps = [" ", ", ", ": ", ":- ", ". ", "/", " and ", " OR ", " & ", "+", "* | ", " – ", " • ("]
+pub const gaps = [" ", ", ", ": ", ":- ", ". ", "/", " and ", " OR ", " & ", "+", "* | ", " – ", " • (", ") ", "[", "], ", ")("]
 
 pub fn DrawnAllergens.text(self) -> Text {
   @words.map(each => pick(each.word.spellings, each.spelling) + pick(gaps, each.gap)).join("")
@@ -76,9 +76,28 @@ pub fn DrawnAllergens.led_by(self, lead: ListWord) -> Set<Substance> {
   found
 }
 
+// The word is the last in the list, or in a pair of brackets that holds all of its wording.
+fn DrawnAllergens.is_last(self, at: Int) -> Bool {
+  if at == @words.size - 1 { return true }
+  after = pick(gaps, @words[at].gap)
+  (opening, closing) = if after.contains("]") { ("[", "]") } else { ("(", ")") }
+  if not after.contains(closing) { return false }
+  first = if @words[at].word == :heading { at - 1 } else { at }
+  var depth = 1
+  for before in reverse 0..at {
+    gap = pick(gaps, @words[before].gap)
+    depth -= gap.count(opening)
+    if depth == 0 { return before < first }
+    depth += gap.count(closing)
+  }
+
+  false
+}
+
 pub fn DrawnAllergens.is_understood(self) -> Bool {
   for at, drawn in @words {
     if drawn.word == :other { return false }
+    if @lead_at(at) == :may_contain and @is_last(at) { return false }
     if drawn.word == :nothing and at > 0 and not @words[at - 1].is_lead() { return false }
   }
 
