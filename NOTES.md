@@ -55,7 +55,7 @@ None.
 - A contradicted label shows only what contradicts it. Any gaps in its records are shown once that's mended.
 - Each ingredient that contradicts a label gets a shortest chain. More chains follow until every line of a recipe that brings one in has been shown. A gap in the records gets one chain.
 - In an allergen list, ASCII symbols such as "+" and "|" are punctuation. Any other symbol, such as "🥜" or "✗", is a word that isn't understood.
-- "Allergens" is part of a "may contain" or "traces of" right before it even if punctuation, "and" or "or" is between them. So "May contain: Allergens: milk" lists milk as possible.
+- "Allergens" is part of a "may contain" or "traces of" right before it even if punctuation, "and" or "or" is between them. So "May contain: Allergens: milk" lists milk as possible, and "Nuts (may contain allergens)" isn't understood.
 - An allergen list can't hold a `label` even inside a `no-promise`. A `no-promise` in a list is left out of its quote.
 - An unknown allergen list gets one explanation, as a label does: its wording, or else that no recipe matches, or else the gaps.
 - A missing record or an empty recipe is a gap even for a list that has all 14 allergens as contained.

@@ -40,7 +40,8 @@ pub fn read(text: Str, has_unread_picture: Bool = false) -> AllergenList {
 
   var list = AllergenList { printed: names.tidy(text), is_understood: not has_unread_picture }
   var is_possible = false, may_say_none = true, says_none = false
-  for term in read_terms(text) {
+  (words, bracketed) = read_words(text)
+  for term in read_terms(words) {
     match term {
       :contained_lead => is_possible = false
       :possible_lead => is_possible = true
@@ -57,13 +58,23 @@ pub fn read(text: Str, has_unread_picture: Bool = false) -> AllergenList {
 
   names_nothing = list.contained.is_empty() and list.possible.is_empty()
   if names_nothing and not says_none { list.is_understood = false }
+  for (start, end) in bracketed + [(0, words.size)] {
+    if ends_in_possible_lead(words[start..end]) { list.is_understood = false }
+  }
+
   list
 }
 
+// Such a lead may be about the allergens before it, as in "Nuts (may contain)".
+fn ends_in_possible_lead(words: [Text]) -> Bool {
+  read_terms(words.last_items(max_lead_words)).last() == :possible_lead
+}
+
+const max_lead_words = 3  // As in "may contain allergens".
+
 type Term = contained_lead | possible_lead | allergens(List<Substance>) | no_allergen | other
 
-fn read_terms(text: Str) -> List<Term> {
-  words = read_words(text)
+fn read_terms(words: [Text]) -> List<Term> {
   var terms = List<Term>(), at = 0
   while at < words.size {
     pair = if words.get(at + 1) is some(next) { read_term("{words[at]} {next}") } else { :other }
@@ -89,18 +100,37 @@ fn read_term(phrase: Str) -> Term {
   }
 }
 
-// A symbol such as "🥜" or "✗" tells a guest something, so it's a word and not punctuation.
-fn read_words(text: Str) -> List<Text> {
-  var spaced = ""
-  for char in Text(names.key(text)).chars {
-    if not unicode.is_punctuation_or_symbol(char) {
-      spaced.push_char(char)
-    } else {
-      spaced.add(if is_symbol(char) { " {char} " } else { " " })
+// The list's words, and where those in each pair of brackets start and end.
+fn read_words(text: Str) -> (List<Text>, List<(Size, Size)>) {
+  var words = List<Text>(), bracketed = List<(Size, Size)>()
+  var open_round = List<Size>(), open_square = List<Size>()
+  for word in spaced_out(text).words() {
+    match word {
+      "(" => open_round.push(words.size)
+      "[" => open_square.push(words.size)
+      ")" => if open_round.pop() is some(start) { bracketed.push((start, words.size)) }
+      "]" => if open_square.pop() is some(start) { bracketed.push((start, words.size)) }
+      "and" | "or" => {}
+      else => words.push(word)
     }
   }
 
-  spaced.words().filter(word => word is not "and" | "or").map(word => "{word}")
+  (words, bracketed)
+}
+
+// Sets each bracket and symbol apart, and takes other punctuation for a space. A symbol such as
+// "🥜" or "✗" tells a guest something, so it's a word.
+fn spaced_out(text: Str) -> Text {
+  var spaced = ""
+  for char in names.fold(text).chars {
+    if not unicode.is_punctuation_or_symbol(char) {
+      spaced.push_char(char)
+    } else {
+      spaced.add(if is_symbol(char) or char is '(' | ')' | '[' | ']' { " {char} " } else { " " })
+    }
+  }
+
+  spaced
 }
 
 // ASCII's own symbols, such as "+" and "|", are used as punctuation.

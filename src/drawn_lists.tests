@@ -47,7 +47,10 @@ pub table ListWord | spellings: [Str]                                 | allergen
 pub data DrawnWord { word: ListWord, spelling: u8 = 0, gap: u8 = 0 }
 pub data DrawnAllergens { words: List<DrawnWord> }
 
-pub const gaps = [" ", ", ", ": ", ":- ", ". ", "/", " and ", " OR ", " & ", "+", "* | ", " – ", " • (", ") ", "[", "], ", ")("]
+pub const gaps = [
+  " ", ", ", ": ", ":- ", ". ", "/", " and ", " OR ", " & ", "+", "* | ", " – ", " • (", ") ", "[",
+  "], ", ")(",
+]
 
 pub fn DrawnAllergens.text(self) -> Text {
   @words.map(each => pick(each.word.spellings, each.spelling) + pick(gaps, each.gap)).join("")
