@@ -1228,3 +1228,42 @@ test "an allergen list isn't understood if a warning of traces comes last" with 
       """
   })
 }
+
+test "an icon that a style sheet draws is unknown in a label or an allergen list" with scenarios {
+  recipes = """
+    \{ name = "Tart", ingredients = ["almonds"] },
+    """
+  with_pantry(recipes, () => {
+    write_card("card.html", "Buffet", [
+      ("Tart", "<p class=label>GF <i class=icon-nut-free></i></p><p class=allergen-list>Nuts</p>"),
+      (
+        "Tart",
+        "<p class=label><i class=icon-leaf aria-hidden=true></i> VG</p><p class=allergen-list><span class=icon-cross></span> Nuts</p>",
+      ),
+      (
+        "Tart",
+        "<p class=label><span></span>DF<span class=gap> </span></p><p class=allergen-list>Nuts<span class=no-promise></span></p>",
+      ),
+    ])
+    audited = run_command("{with_records} card.html")
+    expect audited.exit_code == 1
+    expect audited.stdout == """
+      card.html: needs attention
+      Labels: 0 contradicted, 2 unknown, 5 confirmed
+
+      Unknown labels
+        Buffet: Tart (line 3): ""
+          this wording isn't one that can be checked
+        Buffet: Tart (line 4): "Nuts" (allergen list)
+          this wording isn't one that can be checked
+
+      Confirmed labels
+        Buffet: Tart (line 3): "GF" (gluten-free)
+        Buffet: Tart (line 3): "Nuts" (allergen list)
+        Buffet: Tart (line 4): "VG" (vegan)
+        Buffet: Tart (line 5): "DF" (dairy-free)
+        Buffet: Tart (line 5): "Nuts" (allergen list)
+
+      """
+  })
+}
