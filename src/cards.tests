@@ -1,6 +1,6 @@
 import ./diets { Substance }
 import ./drawn_cards { DrawnCard, Promise, Wording }
-import ./drawn_records { pick }
+import ./drawn_records { Few, pick }
 import ./records
 
 const soup = "<p class=dish><b class=dish-name>Soup</b></p>"
@@ -210,6 +210,9 @@ table Picture | html: Str                                       | may_promise: B
   empty_alt   | "<img src=leaf.png alt=''>"                     | false
   bare_alt    | "<img alt src=leaf.png>"                        | false
   hidden      | "<img hidden src=halal.png>"                    | false
+  icon        | "<i class=halal></i>"                           | true
+  inner_icon  | "<span class=a><SPAN class=b></span></span>"    | true
+  decoration  | "<i class=leaf aria-hidden=true></i>"           | false
 }
 
 test "a label is unknown for just the pictures that may promise something" (
@@ -475,8 +478,24 @@ fn is_understood_as_label(text: Str) -> Bool {
 
 // Known wordings, their parts, and other things that a note could tell a guest.
 const note_scraps = [
-  "", " ", "GF", "V", "-", " AND ", "contains ", "no ", "nuts", " free", " or egg", ", halal", "🥜",
-  "<br>", "<img>", "<img alt=VG>",
+  "",
+  " ",
+  "GF",
+  "V",
+  "-",
+  " AND ",
+  "contains ",
+  "no ",
+  "nuts",
+  " free",
+  " or egg",
+  ", halal",
+  "🥜",
+  "<br>",
+  "<img>",
+  "<img alt=VG>",
+  "<i class=nut></i>",
+  "<i class=dot aria-hidden=true></i>DF",
 ]
 
 const marked_scraps = [
@@ -573,4 +592,46 @@ test "footnotes take no promise away, wherever they stand" (
     if class == "label" { printed = printed.replace("no-promise", "small") }
     expect substances_in(labels_in("<div class={class}>{printed}</div>")).has_all(promised)
   }
+}
+
+// An element, and the plainer markup that a label or an allergen list should take it for.
+table Iconic   | html: Str                                         | meant: Str {
+  italic       | "<i class='fa fa-nut'></i>"                       | "<img>"
+  span         | "<span class=nut title=Nut alt=''></span>"        | "<img>"
+  self_closed  | "<i class='nut'/>"                                | "<img>"
+  with_comment | "<i class=nut><!-- x --></i>"                     | "<img>"
+  announced    | "<i class=nut aria-hidden=false></i>"             | "<img>"
+  wrapped      | "<span aria-hidden=true><i class=nut></i></span>" | "<img>"
+  decoration   | "<span class=dot aria-hidden=true></span>"        | "<img alt=''>"
+  silent_img   | "<img aria-hidden=true>"                          | "<img>"
+  no_class     | "<i class=' '></i>"                               | "<b></b>"
+  other_tag    | "<em class=nut></em>"                             | "<b></b>"
+  hidden       | "<i class=nut hidden></i>"                        | "<b></b>"
+  with_element | "<i class=nut><b></b></i>"                        | "<b></b>"
+  with_space   | "<i class=nut> </i>"                              | "<b> </b>"
+}
+
+test "an icon is read as an img in a label or a list, and as any tag elsewhere" (
+  before: Few<u8>,
+  after: Few<u8>,
+) {
+  opening = before.map(number => pick(scraps, number)).join("")
+  ending = after.map(number => pick(scraps, number)).join("")
+  for element in Iconic.all {
+    (printed, meant) = (opening + element.html + ending, opening + element.meant + ending)
+    (label, meant_label) =
+      (labels_in("<div class=label>{printed}"), labels_in("<div class=label>{meant}"))
+    expect label.filter(each => each.diet is none) == meant_label.filter(each => each.diet is none)
+    expect list_in("<div class=allergen-list>{printed}")
+      == list_in("<div class=allergen-list>{meant}")
+    expect_nothing_hidden_by_marking(printed)
+  }
+
+  expect labels_in("{opening}<i class=nut></i>{ending}") == labels_in("{opening}<b></b>{ending}")
+}
+
+test "an icon inside a word hides no promise, and doesn't change a name" {
+  icon = "<i class=leaf{each("", " aria-hidden=true")}></i>"
+  expect labels_in("<p class=label>Veg{icon}an").any(label => label.diet == :vegan)
+  expect matched("Sor{icon}bet {icon}", ["Sorbet"]) == "Sorbet = Sorbet"
 }
