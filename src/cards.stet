@@ -177,7 +177,7 @@ fn Part.add(edit self, mark: Mark, take inner: Part, inside: [Event], kitchen: K
     }
     :allergen_list => {
       if @allergen_list is not none { fail invalid(inner.line, "this is a second {mark.class}") }
-      @allergen_list = allergens.read(inner.prose.text(), inner.has_unread_picture)
+      @allergen_list = allergens.read(inner.prose.spaced_at([:icon]), inner.has_unread_picture)
       @labels.append(inner.promises())
     }
     :dish => {
@@ -204,14 +204,14 @@ fn Part.add(edit self, mark: Mark, take inner: Part, inside: [Event], kitchen: K
 }
 
 fn Part.read_as_label(self) -> List<Label> {
-  claim diets.read_labels(@prose.text()).is_prefix_of(result)
+  claim diets.read_labels(@prose.spaced_at([:icon])).is_prefix_of(result)
   claim if @has_unread_picture {
     any label in result { label.diet is none }
   }
 
   claim every promise in @prose.promises() { diets.covers(result, promise) }
 
-  var labels = diets.read_labels(@prose.text())
+  var labels = diets.read_labels(@prose.spaced_at([:icon]))
   if @has_unread_picture { labels.push_unique(Label { printed: "", diet: none }) }
   diets.with_further(labels, @prose.promises())
 }

@@ -35,7 +35,9 @@ class Tokenizer(HTMLParser):
         # As in a browser, the first of a repeated attribute counts.
         values = {name: value or "" for name, value in reversed(attrs)}
         classes = values.get("class", "").lower().split()
-        self.add(Content.start(Tag(tag, classes, values.get("alt"), "hidden" in values)))
+        is_hidden = "hidden" in values
+        is_aria_hidden = values.get("aria-hidden", "").lower() == "true"
+        self.add(Content.start(Tag(tag, classes, values.get("alt"), is_hidden, is_aria_hidden)))
 
     def handle_endtag(self, tag):
         self.add(Content.end(tag))

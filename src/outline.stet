@@ -15,7 +15,7 @@ pub table Mark  | class: Str {
 }
 
 // All that opens is closed, and nests properly. A `sup` holds its own marks and cuts. An
-// `unread_picture` has no words, and no empty `alt` to say that it's a decoration.
+// `unread_picture` has no words, and doesn't say that it's a decoration.
 pub type Event =
   | open(Mark, line: Int)
   | close(Mark)
@@ -32,6 +32,7 @@ const void_tags = [
 
 const unprinted_tags = ["script", "style", "template"]
 const picture_tags = ["canvas", "embed", "img", "object", "svg"]
+const icon_tags = ["i", "span"]
 
 // These can be in the middle of a word, and any other tag separates words.
 const inline_tags = [
@@ -69,7 +70,9 @@ type Element {
   name: Text,
   marks: List<Mark>,
   is_hidden: Bool,
-  picture_start: Size?,  // Where its events begin, if it's a picture that may promise something.
+  start: Size,        // Where the events inside it begin.
+  may_be_icon: Bool,  // It's an icon that a style sheet draws, if it turns out to be empty.
+  is_decoration: Bool,
 }
 
 type Outline {
@@ -119,10 +122,15 @@ fn Outline.start(edit self, tag: Tag, line: Int) {
   is_hidden = @is_hidden() or tag.is_hidden or unprinted_tags.has(tag.name)
   marks = Mark.all.filter(mark => not is_hidden and tag.classes.has(mark.class))
   for mark in marks { @events.push(:open(mark, line)) }
-  is_decoration = tag.alt is some(alt) and alt.is_blank()
-  is_picture = picture_tags.has(tag.name) and not is_hidden and not is_decoration
-  picture_start = if is_picture { @events.size } else { none }
-  @open.push(Element { name: tag.name, marks, is_hidden, picture_start })
+  may_be_icon = icon_tags.has(tag.name) and not tag.classes.is_empty() and marks.is_empty()
+  is_decoration = if may_be_icon {
+    tag.is_aria_hidden
+  } else {
+    tag.alt is some(alt) and alt.is_blank()
+  }
+
+  start = @events.size
+  @open.push(Element { name: tag.name, marks, is_hidden, start, may_be_icon, is_decoration })
   if tag.name == "img" and tag.alt is some(alt) { @add_text(alt) }
   if void_tags.has(tag.name) { @close_from(@open.size - 1) }
 }
@@ -151,12 +159,17 @@ fn Outline.end(edit self, names: [Str], containers: [Str]) {
 
 fn Outline.close_from(edit self, at: Size) {
   for _, element in reverse @open.split_off(at) {
-    if element.picture_start is some(start) and @words_end <= start {
-      @events.push(:unread_picture)
-    }
-
+    if not element.is_hidden { @add_picture(element) }
     for _, mark in reverse element.marks { @events.push(:close(mark)) }
     @separate(element.name)
     if element.name == "sup" { @events.push(:close_sup) }
   }
+}
+
+// Adds what stands for the element that's closing, if it's a picture with no words.
+fn Outline.add_picture(edit self, element: Element) {
+  is_icon = element.may_be_icon and @events.size == element.start
+  if is_icon { @events.push(:cut(:icon)) }
+  is_wordless = is_icon or (picture_tags.has(element.name) and @words_end <= element.start)
+  if is_wordless and not element.is_decoration { @events.push(:unread_picture) }
 }

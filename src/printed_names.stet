@@ -12,7 +12,7 @@ const max_asides = 10
 // Some of a name's asides, with a bit for each.
 type Choice = Int
 
-type Piece = unmarked(Text) | marked(Text, aside: Choice) | unread_picture
+type Piece = unmarked(Text) | marked(Text, aside: Choice) | icon | unread_picture
 
 pub type PrintedName { pieces: List<Piece>, aside_count: Size }
 
@@ -31,6 +31,7 @@ pub fn read(events: [Event]) -> PrintedName {
         can_be_chosen = depth == 1 and aside_count <= max_asides
         pieces.push(:marked(text, if can_be_chosen { 1 << (aside_count - 1) } else { 0 }))
       }
+      :cut(:icon) if depth == 0 => pieces.push(:icon)
       :unread_picture if depth == 0 => pieces.push(:unread_picture)
       else => {}
     }
@@ -46,7 +47,7 @@ fn PrintedName.text(self, choice: Choice) -> Text {
     match piece {
       :unmarked(words) => text.add(words)
       :marked(words, aside) => if (choice & aside) != 0 { text.add(words) }
-      :unread_picture => {}
+      :icon | :unread_picture => {}
     }
   }
 
@@ -64,22 +65,17 @@ type Note { unmarked: Text = "", has_marked_words: Bool = false, has_unread_pict
 fn PrintedName.bracketed(self, choice: Choice) -> List<Note> {
   var notes = List<Note>(), note = Note {}
   for piece in @pieces {
-    (:unmarked(words) | :marked(words, _)) = piece else {
-      note.has_unread_picture = true
-      continue
-    }
-
-    if piece is :marked(_, aside) and (choice & aside) == 0 {
-      note.has_marked_words = true
-      continue
-    }
-
-    for char in words.chars {
-      match char {
-        '(' | '[' => note = Note {}
-        ')' | ']' => notes.push(replace(edit note, Note {}))
-        _ if piece is :marked(_, _) => note.has_marked_words = true
-        else => note.unmarked.push_char(char)
+    match piece {
+      :icon => note.unmarked.push(' ')
+      :unread_picture => note.has_unread_picture = true
+      :marked(_, aside) if (choice & aside) == 0 => note.has_marked_words = true
+      :unmarked(words) | :marked(words, _) => for char in words.chars {
+        match char {
+          '(' | '[' => note = Note {}
+          ')' | ']' => notes.push(replace(edit note, Note {}))
+          _ if piece is :marked(_, _) => note.has_marked_words = true
+          else => note.unmarked.push_char(char)
+        }
       }
     }
   }

@@ -7,8 +7,9 @@ import ./lists
 import ./names
 
 // An `edge` is where a block, such as a paragraph or a table's cell, or a marked element begins or
-// ends. A `seam` is any other tag, which may even be in the middle of a word.
-pub type Cut = edge | seam
+// ends. A `seam` is any other tag, which may even be in the middle of a word. An `icon` is a
+// seam where a style sheet may draw a picture.
+pub type Cut = edge | seam | icon
 
 type CutText { text: Text = "", cuts: List<(Size, Cut)> = [] }
 
@@ -21,6 +22,18 @@ pub fn Prose.new() -> Prose {
 }
 
 pub fn Prose.text(self) -> Str { @whole.text }
+
+// The text with a space at each of these cuts.
+pub fn Prose.spaced_at(self, spaces: [Cut]) -> Text {
+  var spaced = "", start = 0
+  for (end, cut) in @whole.cuts {
+    if not spaces.has(cut) { continue }
+    spaced.add("{@whole.text[start..end]} ")
+    start = end
+  }
+
+  spaced + @whole.text[start..]
+}
 
 pub fn Prose.add(edit self, text: Str) {
   @whole.text.add(text)
