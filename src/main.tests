@@ -1267,3 +1267,32 @@ test "an icon that a style sheet draws is unknown in a label or an allergen list
       """
   })
 }
+
+test "allergens that only tags set apart are each listed" with scenarios {
+  recipes = """
+    \{ name = "Flan", ingredients = ["cream", "tofu"] },
+    """
+  with_pantry(recipes, () => {
+    write_card("card.html", "Buffet", [
+      ("Flan", "<p class=allergen-list><span>Milk</span><span>Soy</span></p>"),
+      ("Flan", "<p class=allergen-list><b>M</b>ilk, <b>s</b>oy</p>"),
+      ("Flan", "<p class=allergen-list><span>Milk</span><span>Egg</span></p>"),
+    ])
+    audited = run_command("{with_records} card.html")
+    expect audited.exit_code == 1
+    expect audited.stdout == """
+      card.html: needs attention
+      Labels: 1 contradicted, 0 unknown, 2 confirmed
+
+      Contradicted labels
+        Buffet: Flan (line 5): "Milk Egg" (allergen list)
+          Flan > tofu
+            Acme says it contains soy
+
+      Confirmed labels
+        Buffet: Flan (line 3): "Milk Soy" (allergen list)
+        Buffet: Flan (line 4): "Milk, soy" (allergen list)
+
+      """
+  })
+}
