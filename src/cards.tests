@@ -1,5 +1,6 @@
 import ./diets { Substance }
 import ./drawn_cards { DrawnCard, Promise, Wording }
+import ./drawn_lists { DrawnAllergens }
 import ./drawn_records { Few, pick }
 import ./records
 
@@ -634,4 +635,29 @@ test "an icon inside a word hides no promise, and doesn't change a name" {
   icon = "<i class=leaf{each("", " aria-hidden=true")}></i>"
   expect labels_in("<p class=label>Veg{icon}an").any(label => label.diet == :vegan)
   expect matched("Sor{icon}bet {icon}", ["Sorbet"]) == "Sorbet = Sorbet"
+}
+
+test "a list that's understood reads the same with each word in an element, or a drop cap" (
+  drawn: DrawnAllergens,
+  number: u8,
+) {
+  tag = pick(any_tags, number)
+  words = drawn.words
+    .filter(each => each.word != :other)
+    .map(each => pick(each.word.spellings, each.spelling))
+  spaced = list_in("<div class=allergen-list>{words.join(" ")}") else panic("there's a list")
+  badges = words.map(word => "<{tag}>{word}</{tag}>").join("")
+  if spaced.is_understood {
+    expect list_in("<div class=allergen-list>{badges}") == spaced
+  }
+
+  drop_caps = words.map(word => "<b>{word[..1]}</b>{word[1..]}").join(" ")
+  expect list_in("<div class=allergen-list>{drop_caps}") == spaced
+  unknown = each("<b>wheat</b>", "<img>", "<b>(</b><b>may</b><b>contain</b><b>)</b>")
+  expect list_in("<div class=allergen-list>{badges}{unknown}")?.is_understood == false
+}
+
+test "a list that isn't understood either way keeps its words joined" {
+  expect list_in("<p class=allergen-list><b>M</b>ilk<b>Soy</b>")
+    == AllergenList { printed: "MilkSoy", is_understood: false }
 }
