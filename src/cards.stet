@@ -7,7 +7,7 @@ import ./kitchen { Kitchen }
 import ./names { Key }
 import ./outline { Event, Mark }
 import ./printed_names { Identity }
-import ./prose { Prose }
+import ./prose { Cut, Prose }
 
 // Each of these has the labels that are printed directly in it. A diet that's spelled out in
 // ordinary text counts as a label too, since a guest would take it for one.
@@ -177,7 +177,7 @@ fn Part.add(edit self, mark: Mark, take inner: Part, inside: [Event], kitchen: K
     }
     :allergen_list => {
       if @allergen_list is not none { fail invalid(inner.line, "this is a second {mark.class}") }
-      @allergen_list = allergens.read(inner.prose.spaced_at([:icon]), inner.has_unread_picture)
+      @allergen_list = inner.read_as_list()
       @labels.append(inner.promises())
     }
     :dish => {
@@ -214,6 +214,16 @@ fn Part.read_as_label(self) -> List<Label> {
   var labels = diets.read_labels(@prose.spaced_at([:icon]))
   if @has_unread_picture { labels.push_unique(Label { printed: "", diet: none }) }
   diets.with_further(labels, @prose.promises())
+}
+
+// A tag may be inside a word, as in "<b>M</b>ilk", or be all that parts two badges.
+fn Part.read_as_list(self) -> AllergenList {
+  claim if @has_unread_picture { not result.is_understood }
+
+  joined = allergens.read(@prose.spaced_at([:icon]), @has_unread_picture)
+  if joined.is_understood { return joined }
+  parted = allergens.read(@prose.spaced_at(Cut.all), @has_unread_picture)
+  if parted.is_understood { parted } else { joined }
 }
 
 fn Part.promises(self) -> List<Label> { @labels + @prose.promises() }
