@@ -1296,3 +1296,29 @@ test "allergens that only tags set apart are each listed" with scenarios {
       """
   })
 }
+
+test "a chain doesn't go round two sauces that stand in for each other" with scenarios {
+  recipes = """
+    \{ name = "Roast beef", ingredients = ["gravy"] },
+    \{ name = "gravy", ingredients = ["flour", "stock"], substitutes.stock = ["jus"] },
+    \{ name = "jus", ingredients = ["stock", "cream"], substitutes.stock = ["gravy"] },
+    """
+  with_pantry(recipes, () => {
+    write_card("card.html", "Buffet", [("Roast beef", "<p class=label>GF, DF</p>")])
+    audited = run_command("{with_records} card.html")
+    expect audited.exit_code == 1
+    expect audited.stdout == """
+      card.html: needs attention
+      Labels: 2 contradicted, 0 unknown, 0 confirmed
+
+      Contradicted labels
+        Buffet: Roast beef (line 3): "GF" (gluten-free)
+          Roast beef > gravy > flour
+            Acme says it contains gluten
+        Buffet: Roast beef (line 3): "DF" (dairy-free)
+          Roast beef > gravy > jus (in place of stock) > cream
+            Acme says it contains milk
+
+      """
+  })
+}
