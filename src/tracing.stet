@@ -15,6 +15,12 @@ pub spec fn is_trail(kitchen: Kitchen, trail: [Key], dish: Key, item: Key) -> Bo
     and every i in 1..trail.size { kitchen.can_use(trail[i - 1], trail[i]) }
 }
 
+pub spec fn repeats_nothing(trail: [Key]) -> Bool {
+  every later in 0..trail.size {
+    every earlier in 0..later { trail[earlier] != trail[later] }
+  }
+}
+
 // The item can end up in the dish, by a trail of any length.
 pub spec fn reaches(kitchen: Kitchen, dish: Key, item: Key) -> Bool {
   any trail: List<Key> { is_trail(kitchen, trail, dish, item) }
@@ -33,10 +39,17 @@ spec fn is_visited(visits: [Visit], item: Key) -> Bool {
   any visit in visits { visit.item == item }
 }
 
+spec fn visits_each_once(visits: [Visit]) -> Bool {
+  every later in 0..visits.size {
+    every earlier in 0..later { visits[earlier].item != visits[later].item }
+  }
+}
+
 // Visits each item once, nearest first, so substitutes may stand in for each other.
 fn visit_all(kitchen: Kitchen, dish: Key) -> List<Visit> {
   claim is_tree(kitchen, dish, result)
   claim is_closed(kitchen, result)
+  claim visits_each_once(result)
 
   var visits: List<Visit> = [Visit { item: dish, parent: 0 }], seen = Set.of([dish]), at = 0
   while at < visits.size {
@@ -46,6 +59,8 @@ fn visit_all(kitchen: Kitchen, dish: Key) -> List<Visit> {
         if kitchen.can_use(visits[done].item, used) { seen.has(used) }
       }
     }
+
+    invariant visits_each_once(visits) and every visit in visits { seen.has(visit.item) }
 
     uses = kitchen.uses(visits[at].item)
     spec before = visits
@@ -61,6 +76,7 @@ fn visit_all(kitchen: Kitchen, dish: Key) -> List<Visit> {
       }
 
       invariant every done in 0..index { seen.has(uses[done]) }
+      invariant visits_each_once(visits) and every visit in visits { seen.has(visit.item) }
 
       if seen.add(used) { visits.push(Visit { item: used, parent: at }) }
     }
@@ -111,13 +127,15 @@ proof fn visit_is_reached(kitchen: Kitchen, dish: Key, visits: [Visit], at: Int)
 }
 
 fn trail_to(kitchen: Kitchen, dish: Key, visits: [Visit], end: Size) -> Trail {
-  proved require end < visits.size, is_tree(kitchen, dish, visits)
-  claim is_trail(kitchen, result, dish, visits[end].item)
+  proved require end < visits.size, is_tree(kitchen, dish, visits), visits_each_once(visits)
+  claim is_trail(kitchen, result, dish, visits[end].item) and repeats_nothing(result)
 
   var backward: Trail = [visits[end].item], at = end
   while at > 0 {
     invariant backward[0] == visits[end].item and backward[backward.size - 1] == visits[at].item
     invariant every i in 1..backward.size { kitchen.can_use(backward[i], backward[i - 1]) }
+    invariant repeats_nothing(backward)
+    invariant every earlier in 0..at { not backward.has(visits[earlier].item) }
 
     at = visits[at].parent
     backward.push(visits[at].item)
@@ -126,10 +144,12 @@ fn trail_to(kitchen: Kitchen, dish: Key, visits: [Visit], end: Size) -> Trail {
   backward.reversed()
 }
 
-// An item that falls short of a standard, and one of the shortest trails to it.
-pub data Finding { item: Key, trail: Trail }
+// An item that falls short of a standard, and a trail to it. Every chain in a report is one of
+// these.
+pub type Finding { pub readonly item: Key, pub readonly trail: Trail }
+  claim repeats_nothing(@trail)
 
-// Finds every item in the dish whose own record gets this verdict.
+// Finds every item in the dish whose own record gets this verdict, each by a shortest trail.
 fn find(kitchen: Kitchen, dish: Key, standard: Standard, verdict: Verdict) -> List<Finding> {
   claim every finding in result {
     is_trail(kitchen, finding.trail, dish, finding.item)
