@@ -7,7 +7,7 @@ None.
 1. A label is confirmed only if every ingredient and every permitted substitute supports it, however deeply it's nested.
 2. Missing supplier information always means unknown. It never confirms a label, and never contradicts one.
 3. A supplier's "contains" or "may contain" reaches every dish that can use the ingredient, and nothing else in the records hides it.
-4. Every ingredient that contradicts a label is shown to the chef, by a chain that's really in the records.
+4. Every ingredient that contradicts a label is shown to the chef, by a chain that's really in the records and repeats nothing.
 5. A course has an option for a diet only if one of its dishes is confirmed for all of that diet. Every other course is reported.
 6. The audit never gives the all-clear over a label, a dish or a record that it couldn't understand. That takes in any word or picture in a label or an allergen list.
 7. A list of promises gets the same verdicts as those promises printed one by one, and never hides a promise that's printed in full.
@@ -54,7 +54,7 @@ None.
 - A label's further promises, found as in ordinary text, come after its others. A label that's all understood gets only those that rule out more, so `Tree<br>nut free` also promises nut-free, as it does unmarked.
 - Short forms with spaces between them are read one by one only if nothing else is among them. "V GF halal" and "V-GF" are each one unknown label.
 - A contradicted label shows only what contradicts it. Any gaps in its records are shown once that's mended.
-- Each ingredient that contradicts a label gets a shortest chain. More chains follow until every line of a recipe that brings one in has been shown. A gap in the records gets one chain.
+- Each ingredient that contradicts a label gets a shortest chain. More chains follow until every line of a recipe that brings one in has been shown. One that would pass through anything twice is left out, and no longer way round is sought, so a line can go unshown. A gap in the records gets one chain.
 - In an allergen list, ASCII symbols such as "+" and "|" are punctuation. Any other symbol, such as "🥜" or "✗", is a word that isn't understood.
 - "Allergens" is part of a "may contain" or "traces of" right before it even if punctuation, "and" or "or" is between them. So "May contain: Allergens: milk" lists milk as possible, and "Nuts (may contain allergens)" isn't understood.
 - An allergen list can't hold a `label` even inside a `no-promise`. A `no-promise` in a list is left out of its quote.

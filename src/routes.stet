@@ -3,8 +3,8 @@
 part of tracing
 
 // Finds more trails to one dish's `warnings`, until every ingredient or substitute of a recipe that
-// brings one of them in is on some trail. Listing all trails wouldn't do, since they can double
-// with each level of nesting.
+// brings one of them in is on some trail, unless its trail would go round in a circle. Listing all
+// trails wouldn't do, since they can double with each level of nesting.
 pub fn further_routes(kitchen: Kitchen, warnings: [Finding]) -> List<Finding> {
   claim every route in result {
     is_trail(kitchen, route.trail, warnings[0].trail[0], route.item)
@@ -15,7 +15,7 @@ pub fn further_routes(kitchen: Kitchen, warnings: [Finding]) -> List<Finding> {
   visits = visit_all(kitchen, dish)
   goals = warnings.map(warning => warning.item)
   onward = steps_toward(kitchen, visits, goals)
-  var shown = Set<(Key, Key)>(), routes = List<Finding>()
+  var shown = Set<(Key, Key)>(), circling = Set<(Key, Key)>(), routes = List<Finding>()
   for warning in warnings { shown.extend(steps(warning.trail)) }
 
   for at, visit in visits {
@@ -24,7 +24,23 @@ pub fn further_routes(kitchen: Kitchen, warnings: [Finding]) -> List<Finding> {
     if not kitchen.recipes.has(visit.item) { continue }
     for used in kitchen.uses(visit.item) {
       if not onward.has(used) or shown.has((visit.item, used)) { continue }
-      route = follow(kitchen, onward, trail_to(kitchen, dish, visits, at), used)
+
+      // If this step only carries on with a trail that circled, following it again would take
+      // quadratic time.
+      is_retraced = at > 0
+        and circling.has((visits[visit.parent].item, visit.item))
+        and onward[visit.item] == used
+      followed = if is_retraced {
+        none
+      } else {
+        follow(kitchen, onward, trail_to(kitchen, dish, visits, at), used)
+      }
+
+      route = followed else {
+        circling.add((visit.item, used))
+        continue
+      }
+
       shown.extend(steps(route.trail))
       routes.push(route)
     }
@@ -106,19 +122,29 @@ fn users_of(kitchen: Kitchen, visits: [Visit]) -> Map<Key, List<Key>> {
   users
 }
 
-// Goes on from the end of `start` to `first`, and from there to the nearest goal.
-fn follow(kitchen: Kitchen, onward: Onward, start: [Key], first: Key) -> Finding {
-  proved require follows_records(kitchen, onward), start.size > 0
+// Goes on from the end of `start` to `first`, and from there to the nearest goal. Returns none if
+// that passes through anything twice.
+fn follow(kitchen: Kitchen, onward: Onward, start: [Key], first: Key) -> Finding? {
+  proved require follows_records(kitchen, onward), start.size > 0, repeats_nothing(start)
   proved require is_trail(kitchen, start, start[0], start[start.size - 1])
   proved require kitchen.can_use(start[start.size - 1], first)
-  claim is_trail(kitchen, result.trail, start[0], result.item)
-  claim onward.has(result.item) and onward[result.item] is none
-
-  var trail = start + [first], item = first
-  while onward[item] is some(next) {
-    item = next
-    trail.push(item)
+  claim if result is some(route) {
+    is_trail(kitchen, route.trail, start[0], route.item)
+      and onward.has(route.item)
+      and onward[route.item] is none
   }
 
-  Finding { item, trail }
+  var trail = copy start, passed = Set.of(start), item = first
+  while not passed.has(item) {
+    invariant repeats_nothing(trail) and every each in trail { passed.has(each) }
+    invariant trail.size > 0
+      and is_trail(kitchen, trail, start[0], trail[trail.size - 1])
+      and kitchen.can_use(trail[trail.size - 1], item)
+
+    passed.add(item)
+    trail.push(item)
+    item = onward[item] else return Finding { item, trail }
+  }
+
+  none
 }

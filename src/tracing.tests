@@ -66,6 +66,16 @@ test "a warning carries through 20,000 preparations that each use the next twice
     == [20_001]
 }
 
+test "a circle of 20,000 preparations is left out in linear time" {
+  var kitchen = Kitchen {}
+  for depth in 1..20_000 { kitchen.cook("{depth}", ["{depth + 1}"]) }
+  kitchen.cook("0", ["1", "nuts"])
+  kitchen.buy("20000", safe, ["0"])
+  kitchen.buy("nuts", risky)
+  warnings = assess(kitchen, key("0"), :diet(:nut_free)).warnings
+  expect trails(warnings + further_routes(kitchen, warnings)) == ["0 > nuts"]
+}
+
 // With so few names, generated records often share items and go round in circles.
 type Name = a | b | c | d | e
 type Sheet = clear | silent | traces | nutty
@@ -131,7 +141,7 @@ test "verdicts agree with a model that tries every path" (entries: [Entry; 5]) {
   }
 }
 
-test "the trails name just those of a dish's ingredients that bring a warning" (
+test "the trails name a dish's ingredients that bring a warning, unless that takes a circle" (
   entries: [Entry; 5],
 ) {
   :cooked(lines) = entries[0] else return
@@ -139,8 +149,12 @@ test "the trails name just those of a dish's ingredients that bring a warning" (
   warnings = assess(kitchen, key("a"), :diet(:nut_free)).warnings
   shown = warnings + further_routes(kitchen, warnings)
   for (ingredient, _) in lines {
-    expect shown.any(finding => finding.trail[1] == key(ingredient.name))
-      == (worst(entries, ingredient, []) == 2)
+    expect_shown_as_due(
+      entries,
+      [:a],
+      ingredient,
+      shown.any(finding => finding.trail[1] == key(ingredient.name)),
+    )
   }
 }
 
@@ -158,6 +172,30 @@ fn paths_from(entries: [Entry; 5], path: [Name]) -> List<List<Name>> {
   [copy path] + onward.flat_map(name => paths_from(entries, path + [name]))
 }
 
+fn shortest(paths: [List<Name>]) -> List<List<Name>> {
+  least = paths.map(path => path.size).min()
+  paths.filter(path => path.size == least)
+}
+
+// Checks a line of the recipe that the path ends in. It's shown only if some way through it gets to
+// a warning without a repeat. It has to be if that goes for the shortest way, however ties fall.
+fn expect_shown_as_due(entries: [Entry; 5], path: [Name], used: Name, is_shown: Bool) {
+  ways_in = paths_from(entries, path[..1]).filter(way => way.last() == path.last())
+  ways_on = paths_from(entries, [used]).filter(way => {
+    entries[Int(way[way.size - 1])] is :bought(:traces | :nutty, _)
+  })
+
+  if is_shown {
+    expect ways_in.any(way_in => ways_on.any(way_on => are_apart(way_in, way_on)))
+  } else {
+    expect worst(entries, used, []) < 2
+      or shortest(ways_in)
+        .any(way_in => shortest(ways_on).any(way_on => not are_apart(way_in, way_on)))
+  }
+}
+
+fn are_apart(first: [Name], second: [Name]) -> Bool { not first.any(name => second.has(name)) }
+
 test "each warning and each gap gets one trail, and none is shorter" (entries: [Entry; 5]) {
   for dish in Name.all {
     assessment = assess(kitchen_of(entries), key(dish.name), :diet(:nut_free))
@@ -171,7 +209,7 @@ test "each warning and each gap gets one trail, and none is shorter" (entries: [
   }
 }
 
-test "at any depth, a recipe's line is on a trail just if it brings a warning" (
+test "at any depth, a recipe's line is on a trail just if it brings a warning without a circle" (
   entries: [Entry; 5],
 ) {
   kitchen = kitchen_of(entries)
@@ -182,8 +220,8 @@ test "at any depth, a recipe's line is on a trail just if it brings a warning" (
       recipe = path[path.size - 1]
       if entries[Int(recipe)] is not :cooked(_) { continue }
       for used in used_by(entries[Int(recipe)]) {
-        expect shown.any(trail => trail.contains("{recipe.name} > {used.name}"))
-          == (worst(entries, used, []) == 2)
+        is_shown = shown.any(trail => trail.contains("{recipe.name} > {used.name}"))
+        expect_shown_as_due(entries, path, used, is_shown)
       }
     }
   }
