@@ -1322,3 +1322,39 @@ test "a chain doesn't go round two sauces that stand in for each other" with sce
       """
   })
 }
+
+test "a note that's understood comes off, and is shown with its marked words" with scenarios {
+  recipes = """
+    \{ name = "Sorbet", ingredients = ["lemons"], printed_as = ["Sorbet (two scoops)"] },
+    """
+  with_pantry(recipes, () => {
+    write_card("card.html", "Buffet", [
+      ("Sorbet (no dairy or nuts)*", ""),
+      ("Sorbet (<span class=no-promise>serves 2</span>)", ""),
+      ("Sorbet (<i class=label>GF</i>)", ""),
+      ("Sorbet (two scoops) [VG]", ""),
+      ("Sorbet ()", ""),
+    ])
+    audited = run_command("{with_records} --diet nut-free card.html")
+    expect audited.exit_code == 0
+    expect audited.stdout == """
+      card.html: all clear
+      Labels: 0 contradicted, 0 unknown, 4 confirmed
+
+      Confirmed labels
+        Buffet: Sorbet (no dairy or nuts)* (line 3): "no dairy" (dairy-free)
+        Buffet: Sorbet (no dairy or nuts)* (line 3): "no nuts" (nut-free)
+        Buffet: Sorbet (GF) (line 5): "GF" (gluten-free)
+        Buffet: Sorbet (two scoops) [VG] (line 6): "vg" (vegan)
+
+      Documented options
+        Buffet (line 1): nut-free
+          Sorbet (no dairy or nuts)*
+          Sorbet (serves 2)
+          Sorbet (GF)
+          Sorbet (two scoops) [VG]
+          Sorbet ()
+
+      """
+  })
+}
