@@ -661,3 +661,39 @@ test "a list that isn't understood either way keeps its words joined" {
   expect list_in("<p class=allergen-list><b>M</b>ilk<b>Soy</b>")
     == AllergenList { printed: "MilkSoy", is_understood: false }
 }
+
+const markings = [
+  "#",
+  "<i class=label>#</i>",
+  "<i class=no-promise>#</i>",
+  "<b class=no-promise><i class=label>#</i></b>",
+]
+
+test "a name's notes are shown as they're printed, whichever of their words are marked" (
+  notes: List<(Bool, List<(u8, u8)>)>,
+) {
+  var printed = "Pie", html = "Pie"
+  for (is_square, words) in notes {
+    (opening, closing) = if is_square { (" [", "]") } else { (" (", ")") }
+    printed.add(opening)
+    html.add("<i class=label>DF</i>{opening}")
+    for (word, marking) in words {
+      text = pick(["GF", ", ", "serves 2", "V", "*"], word)
+      printed.add(text)
+      html.add(pick(markings, marking).replace("#", text))
+    }
+
+    printed.add(closing)
+    html.add(closing)
+  }
+
+  ending = each("", "*", " and mash")
+  expect matched(html + ending, ["Pie"]).starts_with("{printed}{ending} = ")
+}
+
+test "marked words are still left out beside a bracket that's marked or isn't paired" {
+  label = "<i class=label>GF</i>"
+  expect matched("Pie <i class=label>(GF)</i>", ["Pie"]) == "Pie = Pie"
+  expect matched("Pie ({label}]", ["Pie"]) == "Pie (] = nothing"
+  expect matched("Pie ({label}", ["Pie"]) == "Pie ( = nothing"
+}
