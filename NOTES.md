@@ -30,7 +30,7 @@ None.
 - A printed dish matches only a recipe, so one that's bought in needs a recipe with that one ingredient. An ingredient matches a recipe's `name`, and not its `printed_as`.
 - A `label` or a `no-promise` inside a dish's name is taken for part of the name if that's what matches a recipe. If one recipe matches with it and another without, the card is refused. Only the first ten in a name are tried.
 - Notes come off a dish's name both with and without its marked words, and only the matches that lose the fewest notes count. So `Brownie (<i class="label">GF</i>)*` gets the recipe "Brownie (GF)" even if there's a "Brownie" too.
-- The report leaves marked words out of a name unless the match needs them, even in a note. So `Brownie (<i class="label">GF</i>)` is shown as "Brownie ()" if its recipe is "Brownie".
+- The report leaves marked words out of a name unless the match needs them, or they're in a note's unmarked brackets. Those brackets may be in the middle of the name.
 - A hyphen, a dash or an invisible character beside a note is ignored, as it is anywhere in a name.
 - A note counts as empty if it has only marked words and what separates promises, as in `(<i class="label">GF</i>, <i class="label">V</i>)`. With no marked words, "(+)" and "(-)" stay on.
 - A supplier's warning outweighs a `free_from` for the same substance, even in the same record.

@@ -390,7 +390,7 @@ test "a note stays on if the name matches with it, with or without its marked wo
 }
 
 test "a note can be marked, or hold a mark, or come before one" {
-  expect matched("Pie (<i class=label>GF</i>)", ["Pie"]) == "Pie () = Pie"
+  expect matched("Pie (<i class=label>GF</i>)", ["Pie"]) == "Pie (GF) = Pie"
   expect matched("Pie (<i class=label>GF</i>)*", ["Pie", "Pie (GF)"]) == "Pie (GF)* = Pie (GF)"
   expect matched("Pie (GF) <i class=label>V</i>", ["Pie"]) == "Pie (GF) = Pie"
   expect matched("Pie <i class=label>(GF)</i>{each("", "*")}", ["Pie", "Pie (GF)"])

@@ -54,6 +54,25 @@ fn PrintedName.text(self, choice: Choice) -> Text {
   names.tidy(text)
 }
 
+// The same, and also with any marked words that stand inside a note's unmarked brackets.
+fn PrintedName.shown(self, choice: Choice) -> Text {
+  var pieces = copy @pieces, last_bracket: (Size, u8)? = none
+  for at, piece in @pieces {
+    :unmarked(words) = piece else continue
+    for bracket in words.bytes.filter(names.is_bracket) {
+      if last_bracket is some((start, last)) and (last, bracket) is ('(', ')') | ('[', ']') {
+        for inside in start..at {
+          if @pieces[inside] is :marked(marked, _) { pieces[inside] = :unmarked(marked) }
+        }
+      }
+
+      last_bracket = (at, bracket)
+    }
+  }
+
+  PrintedName { pieces, aside_count: @aside_count }.text(choice)
+}
+
 fn PrintedName.choices(self) -> List<Choice> {
   List.filled_by(1 << min(@aside_count, max_asides), choice => choice)
 }
@@ -124,7 +143,7 @@ pub fn PrintedName.identify(self, dishes: DishNames) -> Identity {
 
   fitting = @choices().filter_map(choice => (choice, try @match_for(choice, dishes)))
   (choice, best) = fitting.min_by(((_, each)) => each.notes_off)
-    else return Identity { name: @text(0), recipe: none }
+    else return Identity { name: @shown(0), recipe: none }
 
   var is_guess = false
   for (_, other) in fitting {
@@ -133,6 +152,6 @@ pub fn PrintedName.identify(self, dishes: DishNames) -> Identity {
     if other.is_guess { is_guess = true }
   }
 
-  if is_guess { return Identity { name: @text(0), recipe: none } }
-  Identity { name: @text(choice), recipe: best.recipe }
+  if is_guess { return Identity { name: @shown(0), recipe: none } }
+  Identity { name: @shown(choice), recipe: best.recipe }
 }
