@@ -35,6 +35,9 @@ pub fn DishNames.match_for(self, printed_name: Str) -> Match? {
   spec stems = notes.stems(Text(names.key(printed_name)))
   claim result?.notes_off == stems.find_where(stem => @recipes.has(Key(stem)))
   claim if result is some(found) { @recipes.get(Key(stems[found.notes_off])) == found.recipe }
+  claim if result is some(found) and found.notes_off == 0 {
+    found.bracketed_off == 0 and not found.is_guess
+  }
 
   // The harm: a name that has a recipe of its own is never taken for another dish.
   claim if @recipes.get(names.key(printed_name)) is some(recipe) { result == Match { recipe } }

@@ -1,4 +1,5 @@
 // Finds the notes that a dish's name ends in, as in "Brownie (GF)" or "Sea bass*".
+import ./names
 
 // A note is a footnote's mark, or text in round or square brackets with no bracket inside it.
 spec fn is_note(text: [u8]) -> Bool {
@@ -59,6 +60,6 @@ fn note_start(name: Str) -> Int? {
     else => return none
   }
 
-  start = try name.bytes[..name.size - 1].find_last_where(byte => byte is '(' | ')' | '[' | ']')
+  start = try name.bytes[..name.size - 1].find_last_where(names.is_bracket)
   if name[start] == opening { start } else { none }
 }

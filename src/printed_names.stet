@@ -110,11 +110,15 @@ fn Note.may_come_off(self) -> Bool {
   diets.read_labels(@unmarked).all(label => label.diet is not none)
 }
 
+// All of the bracketed notes that the match takes off may come off.
+fn PrintedName.allows(self, choice: Choice, found: Match) -> Bool {
+  found.bracketed_off == 0
+    or @bracketed(choice).last_items(found.bracketed_off).all(note => note.may_come_off())
+}
+
 fn PrintedName.match_for(self, choice: Choice, dishes: DishNames) -> Match? {
   found = try dishes.match_for(@text(choice))
-  if found.bracketed_off == 0 { return found }
-  taken_off = @bracketed(choice).last_items(found.bracketed_off)
-  if taken_off.all(note => note.may_come_off()) { found } else { none }
+  if @allows(choice, found) { found } else { none }
 }
 
 // A dish's name as the report shows it, and the recipe that it's checked against.
@@ -128,17 +132,33 @@ pub fn PrintedName.identify(self, dishes: DishNames) -> Identity {
   // If a name matches with all of its notes on, the dish gets that recipe. It's then only refused
   // if another choice matches another recipe in the same way.
   claim every choice in @choices() {
-    if @match_for(choice, dishes) is some(exact) and exact.notes_off == 0 {
+    if dishes.match_for(@text(choice)) is some(exact) and exact.notes_off == 0 {
       if succeeds {
         result.recipe == exact.recipe
       } else {
         any other in @choices() {
-          @match_for(other, dishes) is some(rival)
+          dishes.match_for(@text(other)) is some(rival)
             and rival.notes_off == 0
             and rival.recipe != exact.recipe
         }
       }
     }
+  }
+
+  // A dish only gets a recipe that isn't a guess, and only by losing notes that may come off.
+  claim if succeeds and result.recipe is some(recipe) {
+    any choice in @choices() {
+      dishes.match_for(@text(choice)) is some(found)
+        and found.recipe == recipe
+        and not found.is_guess
+        and @allows(choice, found)
+    }
+  }
+
+  // It only goes without one if nothing matches, or a match is a guess.
+  claim if succeeds and result.recipe is none {
+    (every choice in @choices() { @match_for(choice, dishes) is none })
+      or any choice in @choices() { @match_for(choice, dishes)?.is_guess == true }
   }
 
   fitting = @choices().filter_map(choice => (choice, try @match_for(choice, dishes)))
@@ -153,5 +173,7 @@ pub fn PrintedName.identify(self, dishes: DishNames) -> Identity {
   }
 
   if is_guess { return Identity { name: @shown(0), recipe: none } }
+  prove @choices().has(choice) and @match_for(choice, dishes) == best
+  prove not best.is_guess
   Identity { name: @shown(choice), recipe: best.recipe }
 }
