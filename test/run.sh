@@ -61,6 +61,11 @@ expect_text 'Labels: 1 contradicted, 0 unknown, 1 confirmed'
 expect_exit 1 "V</i>$(many ' (GF)* [V]†')(DF)<i>"
 expect_text 'Labels: 1 contradicted, 0 unknown, 2 confirmed'
 
+# Very many footnotes hide no promise, and a list can have very many badges and brackets.
+expect_exit 1 V "<p>No nuts$(many '<sup>1</sup>') or dairy"
+expect_text 'Labels: 1 contradicted, 0 unknown, 2 confirmed'
+expect_exit 0 V "<p class=allergen-list>$(many '(<b>Egg</b>Milk')$(many ')')"
+
 echo 'oops' >> suppliers.toml
 expect_exit 2 'No nuts'
 expect_text 'suppliers.toml: not valid TOML'
