@@ -1,7 +1,8 @@
 # Notes
 
 ## Open questions
-None.
+- **Should a note that comes off also be checked as a label?** It's judged as a label, but searched as ordinary text, where a spaced dash ends a wording. So "Tart (Nut - free)" gets the recipe "Tart", promises nothing, and can get the all-clear. It's left so because the owner has kept that limit on ordinary text, but it's at the edge of rule 14.
+- **Should a picture with no words keep a note on?** It does, as in `Sorbet (<i class="icon-nuts"></i>)`, since that wouldn't be understood as a label. Anywhere else in a name it's passed over.
 
 ## Rules that must always hold
 1. A label is confirmed only if every ingredient and every permitted substitute supports it, however deeply it's nested.

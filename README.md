@@ -52,8 +52,11 @@ All of them are UTF-8, and example/ has one of each.
 | `allergen-list` | A dish's [allergen list](#allergen-lists), such as `Contains: egg, mustard`. |
 | `no-promise` | Text that mustn't be checked, such as the card's key or "vegan on request". |
 
-**A dish's name can end in notes,** as in "Brownie (GF)" or "Sea bass\*". A note is text in round or square brackets, with no bracket inside it, or one of the marks \*, † and ‡. If the name matches no recipe, notes come off its end one at a time until what's left does. So "Brownie (GF)\*" gets the recipe "Brownie (GF)" if there is one, and otherwise "Brownie". The report still shows the notes.
-- A note is searched for promises, as the rest of the name is. **Its other words are passed over,** so "Brownie (halal)" and "Brownie (with walnuts)" are checked as the plain "Brownie", and can get the all-clear.
+**A dish's name can end in notes,** as in "Brownie (GF)" or "Sea bass\*". A note is text in round or square brackets, with no bracket inside it, or one of the marks \*, † and ‡. If the name matches no recipe, notes come off its end one at a time until what's left does. So "Brownie (GF)\*" gets the recipe "Brownie (GF)" if there is one, and otherwise "Brownie". Spaces beside a bracket don't count in any name. The report still shows the notes, with any marked words inside their brackets.
+- **A bracketed note comes off only if, marked words aside, it's empty or would be wholly understood as a label.** "(with almonds)", "(halal)", "(serves 2)" and a picture with no words all stay on, so the dish may have no recipe. To get round that, add the whole name to the recipe's `printed_as`, or mark the words: `Sorbet (<span class="no-promise">serves 2</span>)`. Nothing checks that those words are harmless.
+- **A recipe isn't guessed.** If a bracketed note came off, and a name of another recipe is what matched followed by notes, the dish has no recipe. With the recipes "Brownie" and "Brownie (GF)", that goes for "Brownie [GF]", "Brownie\* (GF)" and even "Brownie (V)". Add such a name to the right recipe's `printed_as`.
+- "Brownie\*" still gets the plain "Brownie". So does `Brownie <i class="label">[GF]</i>`, which matches without its marked words. Keep the brackets outside the mark if they tell two dishes apart.
+- A note is searched for promises as ordinary text is, with the same limits. If the dish has no recipe, they're unknown.
 - A bracket in the middle of a name, or one that's never closed, stays on. So do the notes in the records' own names.
 
 A `label` or a `no-promise` inside a dish's name may or may not be part of that name. If `<i class="label">Vegan</i> curry` could be either of the recipes "Curry" and "Vegan curry", the card is refused. Then move the label out of the name, or leave the word unmarked.
@@ -64,9 +67,11 @@ A known wording in ordinary text, as in "Gluten-free brownie" or "GF brownie", i
 
 An `img` is read only by its `alt`. In a label, one with no `alt` is an unknown label, quoted as `""`, so give a decoration `alt=""`. Outside a label it's passed over.
 
+In a label or an allergen list, an `i` or `span` that has a class, isn't itself marked and has nothing at all inside is treated as an `img` with no `alt`. So `GF <i class="icon-nut-free"></i>` is unknown. Give a decoration `aria-hidden="true"`, on that element itself. **Other icons that a style sheet draws are passed over:** one in ordinary text, one with another tag, and one with even a space inside.
+
 **A disclaimer can be taken for a promise.** "We can't guarantee that our dishes do not contain nuts" promises nut-free unless it's marked `no-promise`.
 
-The diets are vegan (VG, VE), vegetarian (V), pescatarian, dairy-free (DF), gluten-free (GF), nut-free (NF), and alcohol-, celery-, egg-, fish-, lupin-, mustard-, peanut-, sesame-, shellfish-, soy-, sulphite- and tree-nut-free. "No nuts", "contains no nuts", "without nuts", "free from nuts", "free of nuts" and "does not contain nuts" all mean nut-free, and so on for the others. "Do not", "doesn't" and "don't" work as "does not" does, and "contains neither" as "contains no" does.
+The diets are vegan (VG, VE), vegetarian (V), pescatarian, dairy-free (DF), gluten-free (GF), nut-free (NF), and alcohol-, celery-, egg-, fish-, lupin-, mustard-, peanut-, sesame-, shellfish-, soy-, sulphite- and tree-nut-free. "No nuts", "contains no nuts", "without nuts", "free from nuts", "free of nuts" and "does not contain nuts" all mean nut-free, and so on for the others. "Do not", "doesn't" and "don't" work as "does not" does, and "contains neither" as "contains no" does. "Any" right after one of these wordings is part of it, as in "Does not contain any nuts".
 
 **A promise can list several things,** in a label, a name or any other text. "No dairy or nuts" is reported as "No dairy" and "No nuts".
 - A list is single words, or "tree nut(s)", joined by a comma, "and", "or", "nor", "&" or "/". A comma may also come before "and", "or" or "nor". Hyphens don't matter, as in "Gluten- and dairy-free".
@@ -79,6 +84,8 @@ The reading has limits:
 - **An item of several words ends a list, and bullet points don't make one.** In ordinary text, the nuts aren't checked in "No added sugar or nuts", or in "Free from" above the bullet points "dairy" and "nuts". Mark such text as a `label`, where it's reported as unknown, or spell each promise out.
 - A name, a `label`, an `allergen-list` and a `no-promise` are each read apart from the text around them, so keep a list wholly inside or outside them.
 - **"Neither" promises nothing without "contains" right before it.** In ordinary text, "Our cakes contain neither dairy nor nuts" and "Contains: neither dairy nor nuts" aren't checked, and the card can get the all-clear. Write "Contains neither dairy nor nuts" or "No dairy or nuts".
+- **"Any" counts only right after the wording.** In ordinary text, the nuts aren't checked in "Without any dairy or any nuts". Write "Without any dairy or nuts".
+- Text is searched both as it stands and with every `sup` left out, so `No dairy<sup>1</sup> or nuts` is checked in full. **Other footnotes can hide a promise,** such as the nuts in "No dairy[1] or nuts" or `Nut<span>1</span>-free`. Put them in a `sup`, or mark them `no-promise`.
 - "Gluten - free", "Ⓥ" and the V of "With cream V" promise nothing in ordinary text.
 - A "not" just before a wording cancels it even if it's about something else, as with "Nut free" on the line after "Spicy or not".
 - Markup can raise a false alarm, as `Henry <i>V</i>` does.
@@ -128,6 +135,8 @@ it would be among the contradicted labels, since "nuts" doesn't warn of peanuts:
 - An allergen is listed as *possible* if the last lead before it is "may contain" or "traces of". After "contains", "allergens" or no lead, it's listed as *contained*, which wins if it's both. "Allergens" right after "may contain" or "traces of" is part of that lead, so "May contain allergens: milk" lists milk as possible. "None" may come only first, or right after a lead.
 - **Keep the lead inside the mark.** After an unmarked "May contain" or "Free from", the list "nuts" says that the dish contains them. So `Free from: <span class="allergen-list">nuts</span>` promises nothing, and a dish with almonds can get the all-clear.
 - A list isn't understood if it has any other word, an unread picture, or neither an allergen nor "none". Its allergens still count. Any list is also searched for promises, as a name is.
+- Nor is a list understood if "may contain" or "traces of" is the last wording in it, or in a pair of round or square brackets. So write "May contain nuts", and not "Nuts (may contain)". **Without brackets, a lead belongs to what follows it:** "Nuts: may contain. Egg" lists nuts as contained.
+- A list with an unknown word is read and quoted with each tag as a space, if that makes it understood, as for `<span>Milk</span><span>Soy</span>`. It's all of the tags or none, so put a space or a comma between badges that also have drop caps.
 
 A list counts as one label, after its dish's others:
 
@@ -152,16 +161,17 @@ A "contains" line comes first, with what any supplier says is contained. Of the 
 These hold for any cards and records, in a run that finishes. **They start from what was read.** Finding a card's dishes, promises and allergen lists, telling what their words mean, and reading the records are [only tested](#whats-only-tested). So a promise that's missed, or a name that's misread, can still get the all-clear. [REVIEWS.md](REVIEWS.md) has the known cases.
 
 **Matching a dish**
-- Notes come off the end of a name one at a time, and the dish gets the first recipe that matches. If none does, it has no recipe. Nothing comes off but a note and the spaces before it.
+- Notes come off the end of a name one at a time, and the dish can only get the first recipe that matches. Nothing comes off but a note and the spaces before it.
+- It never gets a recipe by losing a note that was found to have unknown wording, or by a match that was found to be a guess. It has no recipe only for those reasons, or if nothing matches.
 - A name that matches a recipe with all of its notes on gets that recipe. If marked words let it match two in that way, the card is refused.
 
-Which spellings count as the same name is only tested, and so is the rest of handling marked words. **A note that's set differently from the recipe's comes off:** "Brownie(GF)", "Brownie ( GF )" and a GF icon in brackets all get the recipe "Brownie", even if there's a "Brownie (GF)".
+Picking out each note's unmarked wording, and finding the other recipes that make a match a guess, are only tested. So is which spellings count as the same name, and the rest of handling marked words.
 
 **Verdicts**
 - Every label on a dish, on its course or on its card gets a verdict for that dish. Labels that promise the same thing may share one, and are then quoted just once.
 - A label is confirmed exactly when its wording is known, the dish has a recipe, and everything that can end up in the dish supports it, at any depth and through any substitutes. For that, a recipe has to list ingredients. A product has to be declared free from what the diet rules out by all of its suppliers, with no warning of it.
 - A label is contradicted exactly when a supplier says that one of those things contains, or may contain, what the diet rules out. Any other label is unknown.
-- Every ingredient that contradicts a label is found, and so is every gap in the dish's records. Nothing else is taken for one, and each chain to one is really in the records.
+- Every ingredient that contradicts a label is found, and so is every gap in the dish's records. Nothing else is taken for one, and each chain to one is really in the records and passes through nothing twice.
 - A course has an option exactly when one of its dishes is confirmed for all of the request.
 - A card is all clear exactly when every dish has a recipe, every label and allergen list is confirmed and every course has its options.
 
@@ -189,18 +199,18 @@ That each section has the right title, and that "Documented options" shows just 
 **Wording that isn't understood**
 - No part of a marked label's text is passed over, except what separates its promises, such as "or" and ";". Each part is either read as known promises or is an unknown label.
 - A card is never all clear if a dish, a course or the card itself has an unknown label. A `--diet` with unknown wording is refused.
-- A picture in a label is unknown if it has no words and isn't a decoration. Finding such pictures is only tested, and an icon that a style sheet draws isn't found.
+- A picture in a label is unknown if it has no words and isn't a decoration. An allergen list with one isn't understood. Finding such pictures and icons is only tested.
 - A label is also searched as ordinary text. If the dish contradicts a promise that's found that way, it contradicts one of the label's promises too.
 
 Which marks separate promises is only tested, and so is that searching a label finds all that it would in unmarked text.
 
 ## What's only tested
-- Reading the HTML and TOML, and the rest of matching names. Generated files check that each warning, substitute and label gets through, that a label covers the right dishes, that a dish gets its own recipe and never a near match, even if its name has marked words or notes, and that ambiguous or circular recipes are refused. Short comments are compared with the HTML standard's rules for where they end.
-- Which diet each wording stands for, and finding promises in ordinary text. Generated text checks that the words, typesetting and elements around a promise don't hide it, and that a promise in a note is found as it would be alone.
+- Reading the HTML and TOML, and the rest of matching names. Generated files check that each warning, substitute and label gets through, that a label covers the right dishes, that a dish gets its own recipe and never a near match, even if its name has marked words or notes, that a note comes off just if it may, and that ambiguous or circular recipes are refused. Short comments are compared with the HTML standard's rules for where they end.
+- Which diet each wording stands for, and finding promises in ordinary text. Generated text checks that the words, typesetting and elements around a promise don't hide it, nor a `sup` anywhere in it, and that a promise in a note is found as it would be alone.
 - That a list gets the same verdicts as its promises printed one by one, that it hides no other promise, and that no single word of a label is passed over. These are tried on generated lists and jumbles, and the last also on every label of two to four words from a small set.
 - The list of what each diet rules out, and which substances are the 14 allergens.
 - Finding and reading an allergen list, and the sheet's wording and order. They're compared with a plain model on generated lists and records, and lists copied from printed sheets are audited again.
-- That each ingredient's first chain is a shortest one, and that every line of a recipe which brings a warning in is on one of the chains.
+- That each ingredient's first chain is a shortest one, and that every line of a recipe which brings a warning in is on one of the chains, unless its chain would repeat something.
 - The rest of the report: its titles and counts, the order and wording of a chain, what it quotes from suppliers, why each dish isn't an option, and that it has no other entries. The whole program is compared with a plain model on generated records and cards.
 - Exit codes 2 and 3.
 - Size. One test has 20,000 products, 24,000 recipes and 1,000 dishes, which take about three seconds, with or without allergen lists and the sheet.

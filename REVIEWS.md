@@ -1,4 +1,5 @@
 # Reviews
+Each review describes the program at its own commit. Since then, bugs 1 and 2 have been fixed, and so has bug 6 for a footnote in a `sup`. README.md has today's rules for notes, "any", a lead that comes last and icons. The rest still stands.
 
 ## 2027-01-07, at 46110c4
 

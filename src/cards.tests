@@ -697,3 +697,16 @@ test "marked words are still left out beside a bracket that's marked or isn't pa
   expect matched("Pie ({label}]", ["Pie"]) == "Pie (] = nothing"
   expect matched("Pie ({label}", ["Pie"]) == "Pie ( = nothing"
 }
+
+test "README.md's limits on notes, footnotes and leads are as it says, with their ways round" {
+  expect matched("Pie <i class=label>[GF]</i>", ["Pie", "Pie (GF)"]) == "Pie = Pie"
+  expect matched("Pie (V)", ["Pie", "Pie (GF)"]) == "Pie (V) = nothing"
+  expect soup_with("No dairy[1] or nuts") == "Starter: Soup [no dairy]"
+  expect soup_with("Nut<span>1</span>-free") == "Starter: Soup []"
+  expect soup_with("<b>N</b>O NUTS<sup>1</sup>") == "Starter: Soup [no nuts]"
+  expect soup_with("No dairy<i class=no-promise>[1]</i> or nuts")
+    == "Starter: Soup [no dairy, no nuts]"
+  expect list_in("<p class=allergen-list>Nuts: may contain. Egg") is some(list)
+    and list.is_understood
+    and list.contained == [:tree_nuts]
+}
