@@ -1,16 +1,12 @@
 # Notes
 
-## Open questions
-- **Should a note that comes off also be checked as a label?** It's judged as a label, but searched as ordinary text, where a spaced dash ends a wording. So "Tart (Nut - free)" gets the recipe "Tart", promises nothing, and can get the all-clear. It's left so because the owner has kept that limit on ordinary text, but it's at the edge of rule 14.
-- **Should a picture with no words keep a note on?** It does, as in `Sorbet (<i class="icon-nuts"></i>)`, since that wouldn't be understood as a label. Anywhere else in a name it's passed over.
-
 ## Rules that must always hold
 1. A label is confirmed only if every ingredient and every permitted substitute supports it, however deeply it's nested.
 2. Missing supplier information always means unknown. It never confirms a label, and never contradicts one.
 3. A supplier's "contains" or "may contain" reaches every dish that can use the ingredient, and nothing else in the records hides it.
 4. Every ingredient that contradicts a label is shown to the chef, by a chain that's really in the records and repeats nothing.
 5. A course has an option for a diet only if one of its dishes is confirmed for all of that diet. Every other course is reported.
-6. The audit never gives the all-clear over a label, a dish or a record that it couldn't understand. That takes in any word or picture in a label or an allergen list.
+6. The audit never gives the all-clear over a label, an allergen list, a dish or a record that it read and couldn't understand.
 7. A list of promises gets the same verdicts as those promises printed one by one, and never hides a promise that's printed in full.
 8. Marking text as a label never hides a contradiction that the same words, alone and unmarked, would show.
 9. A new wording or rule of reading never stops a printed promise from being checked.
@@ -18,8 +14,8 @@
 11. The allergen sheet leaves an allergen off a dish only if the records rule it out.
 12. An allergen list that's copied from a dish's "contains" and "may contain" lines on the sheet is never contradicted.
 13. A dish that matches a recipe with all of its notes on is checked against that recipe.
-14. A promise that's printed in a note is always checked. On a dish with no recipe, that means it's reported as unknown.
-15. A note with unmarked wording that isn't understood never comes off a dish's name.
+14. A note is searched for promises as ordinary text is, whether or not it comes off. On a dish with no recipe, they're reported as unknown.
+15. A note with unmarked wording that isn't understood, or a picture with no words, never comes off a dish's name.
 
 ## Other rules
 - "May contain" contradicts every label, so "may contain milk" contradicts "vegan" as well as "dairy-free".
@@ -38,7 +34,7 @@
 - A recipe with no ingredients is unknown.
 - Records are refused if they have a field or a substance that isn't known, a name that stands for two recipes, a recipe with a product's name (`printed_as` may have one), substitutes for something that isn't in the recipe, or a recipe that's made from itself. Substitutes may stand in for each other.
 - A card is refused if it has no course, a course has no dish, a dish is outside a course, or a course or a dish doesn't have exactly one name.
-- Comments, scripts, templates and elements with the `hidden` attribute aren't read. Style sheets aren't applied, so what they hide is still read, and what they add isn't.
+- Comments, scripts and elements with the `hidden` attribute aren't read. Nor is a template, unless a tag in it ends an element around it. Style sheets aren't applied, so what they hide is still read, and what they add isn't.
 - A comment ends where a browser ends it: at `-->` or `--!>` but not `-- >`, at once if it's `<!-->` or `<!--->`, and at the first `>` if it begins `<![`. One of either kind that's never closed refuses the card, even in a hidden element.
 - In a label, an `svg`, `object`, `embed` or `canvas` with no text in it is unknown, just as an `img` with no `alt` is. An `alt` that's empty or blank makes any of them a decoration.
 - An icon parts the words beside it in a label or an allergen list, as an `img` does, even if it's a decoration. A promise that it splits is still checked. A comment inside an `i` or a `span` leaves it empty.
@@ -47,7 +43,7 @@
 - A promise that's found only by leaving out each `sup` comes after the text's others.
 - Two wordings can share a word, so "Oat milk free from nuts" promises both dairy-free and nut-free.
 - Ordinary text is read both whole and a passage at a time, and a promise counts if either reading finds it. A passage ends at the edge of a block, such as a paragraph or a table's cell, or of a marked element. So a "V" in a cell of its own counts, and a "not" in the paragraph before cancels nothing.
-- Any other tag, even a line break or an icon, is also read as a space and as a full stop. So `Nut free<sup>1</sup>` and `With cream<br>V` are promises, and `Henry <i>V</i>` is a false alarm. Such a tag doesn't part a "not" or "non" from its wording, or a drop cap from the text right after it.
+- Any other tag, even a line break or an icon, is also read as a space and as a full stop. So `Nut free<sup>1</sup>` and `With cream<br>V` are promises, and `Henry <i>V</i>` is a false alarm. Such a tag doesn't part a "not" or "non" from its wording. An ordinary inline tag, such as `b` or `span`, doesn't part a drop cap from the text right after it.
 - A colon after a wording that leads a list is a space even if a space comes before it, and an unknown label is quoted without it too. It still sets V apart, so "Suitable for: V" promises vegetarian. Any hyphens right after the colon go with it, so ":--" works as ":-" does.
 - In a list, "and/or" joins items too, and a word with an apostrophe is a single word. Any other punctuation ends the list, as a dash does unless it's beside a joiner or may be a hyphen.
 - An item of a list that both follows "no" and comes before "free" is reported once: "No dairy, egg, gluten free" reads as "No dairy. No egg. Gluten free."
