@@ -22,6 +22,10 @@ fn with_tool(scene: fn()) {
   })
 }
 
+fn add_recipes(more: Str) {
+  write_file("recipes.toml", "{samples.recipes.trim_suffix("]")}{more}]")
+}
+
 const good_report = """
   good.html: all clear
   Labels: 0 contradicted, 0 unknown, 1 confirmed
@@ -136,32 +140,7 @@ fn audit_brownie(
   name: Str = "Brownie",
   header: Str = "",
   footer: Str = "",
-  cocoa_is_free_from: Str = "'everything else'",
 ) -> CommandResult {
-  write_file(
-    "recipes.toml",
-    """
-      [[recipe]]
-      name = "Brownie"
-      printed_as = ["Gluten- and dairy-free brownie"]
-      ingredients = ["flour", "cocoa", "praline", "eggs"]
-
-      [[recipe]]
-      name = "praline"
-      ingredients = ["almonds"]
-      """,
-  )
-  write_file(
-    "suppliers.toml",
-    """
-      product = [
-        \{ ingredient = "flour", supplier = "Acme", contains = ["gluten"], free_from = ["everything else"] },
-        \{ ingredient = "cocoa", supplier = "Acme", free_from = [{cocoa_is_free_from}] },
-        \{ ingredient = "almonds", supplier = "Acme", contains = ["tree nuts"], free_from = ["everything else"] },
-        \{ ingredient = "eggs", supplier = "Acme", contains = ["eggs"], free_from = ["everything else"] },
-      ]
-      """,
-  )
   write_file(
     "card.html",
     """
@@ -253,17 +232,17 @@ test "a list for the whole card goes on past a word that isn't known" with scena
 
 test "a list isn't canceled by a \"not\" that's about something else" with scenarios {
   with_tool(() => {
-    audited = audit_brownie("Not spicy, soya/mustard free", cocoa_is_free_from: "'mustard', 'milk'")
+    audited = audit_brownie("Not spicy, soya/mustard free", name: "Fudge")
     expect audited == needs_attention("""
       Labels: 0 contradicted, 1 unknown, 1 confirmed
 
       Unknown labels
-        Dessert: Brownie (line 3): "soya free" (soy-free)
-          Brownie > cocoa
+        Dessert: Fudge (line 3): "soya free" (soy-free)
+          Fudge > treacle
             Acme says nothing about soy
 
       Confirmed labels
-        Dessert: Brownie (line 3): "mustard free"
+        Dessert: Fudge (line 3): "mustard free"
       """)
   })
 }
@@ -348,15 +327,7 @@ test "a label's first item is traced like any other promise" with scenarios {
 
 test "a dish isn't taken for another because part of its name is marked" with scenarios {
   with_tool(() => {
-    write_file(
-      "recipes.toml",
-      """
-        recipe = [
-          \{ name = "Soup", ingredients = ["leeks"] },
-          \{ name = "Vegan soup", ingredients = ["leeks", "oil"] },
-        ]
-        """,
-    )
+    add_recipes("\{ name = 'Vegan soup', ingredients = ['leeks', 'oil'] }")
     card = soup_card("No nuts").replace("Soup", "<i class=label>Vegan</i> soup")
     write_file("card.html", card)
     expect run_command("{with_records} card.html") == refused(
@@ -372,7 +343,7 @@ test "a dish gets a recipe just when no other one fits its printed name" (
   marks: [NameWord; 4],
   recipes: List<u8>,
 ) with scenarios {
-  words = ["Vegan", "DF", "leek", "soup"]
+  words = ["Vegan", "DF", "leek", "stew"]
   var printed = List<Text>(), required = 0
   for at, mark in marks {
     printed.push(match mark {
@@ -387,12 +358,12 @@ test "a dish gets a recipe just when no other one fits its printed name" (
   var entries = List<Text>(), fitting = List<Text>()
   for bits in Set.of(recipes.map(number => 1 + Int(number) % 15)) {
     name = [0, 1, 2, 3].filter(at => ((bits >> at) & 1) == 1).map(at => words[at]).join(" ")
-    entries.push("[[recipe]]\nname = '{name}'\ningredients = ['blend']\n")
+    entries.push("\{ name = '{name}', ingredients = ['blend'] },")
     if (bits & required) == required { fitting.push(name) }
   }
 
   with_tool(() => {
-    write_file("recipes.toml", entries.join(""))
+    add_recipes(entries.join(""))
     write_file("card.html", soup_card("No nuts").replace("Soup", printed.join(" ")))
     run = run_command("{with_records} card.html")
     match fitting {
@@ -570,58 +541,6 @@ test "a card with a comment that's never closed gets no report" with scenarios {
   })
 }
 
-const buffet_recipes = """
-  recipe = [
-    \{ name = "Caesar salad", ingredients = ["lettuce", "dressing"] },
-    \{ name = "dressing", ingredients = ["anchovies", "eggs", "dijon"] },
-    \{ name = "Brownie", ingredients = ["flour", "cocoa", "praline", "eggs"] },
-    \{ name = "praline", ingredients = ["almonds"] },
-    \{ name = "Risotto", ingredients = ["rice", "oil"], substitutes.oil = ["butter"] },
-    \{ name = "Sorbet", ingredients = ["lemons"] },
-    \{ name = "Roast beef", ingredients = ["beef", "jus"] },
-    \{ name = "jus", ingredients = ["wine", "celery"] },
-    \{ name = "Potted prawns", ingredients = ["prawns", "butter"] },
-    \{ name = "Cookie", ingredients = ["flour", "cocoa", "syrup"] },
-    \{ name = "Tart", ingredients = ["flour", "jam"] },
-  ]
-  """
-
-const buffet_suppliers = """
-  product = [
-    \{ ingredient = "lettuce", supplier = "Acme", free_from = ["everything else"] },
-    \{ ingredient = "anchovies", supplier = "Acme", contains = ["fish"], may_contain = ["crustaceans"], free_from = ["everything else"] },
-    \{ ingredient = "eggs", supplier = "Acme", contains = ["eggs"], free_from = ["everything else"] },
-    \{ ingredient = "dijon", supplier = "Acme", contains = ["mustard", "sulphites"], free_from = ["everything else"] },
-    \{ ingredient = "flour", supplier = "Acme", contains = ["gluten"], free_from = ["everything else"] },
-    \{ ingredient = "cocoa", supplier = "Acme", may_contain = ["milk"], free_from = ["everything else"] },
-    \{ ingredient = "almonds", supplier = "Acme", contains = ["tree nuts"], may_contain = ["peanuts"], free_from = ["everything else"] },
-    \{ ingredient = "rice", supplier = "Acme", free_from = ["everything else"] },
-    \{ ingredient = "oil", supplier = "Acme", free_from = ["everything else"], substitutes = ["blended oil"] },
-    \{ ingredient = "blended oil", supplier = "Sol", contains = ["soy"], free_from = ["everything else"] },
-    \{ ingredient = "butter", supplier = "Acme", contains = ["milk"], free_from = ["everything else"] },
-    \{ ingredient = "lemons", supplier = "Acme", free_from = ["everything else"] },
-    \{ ingredient = "beef", supplier = "Acme", contains = ["meat"], free_from = [
-      "celery", "crustaceans", "eggs", "fish", "gluten", "lupin", "milk",
-      "molluscs", "mustard", "peanuts", "sesame", "soy", "sulphites", "tree nuts",
-    ] },
-    \{ ingredient = "wine", supplier = "Acme", contains = ["alcohol", "sulphites"], free_from = ["everything else"] },
-    \{ ingredient = "celery", supplier = "Acme", contains = ["celery"], free_from = ["everything else"] },
-    \{ ingredient = "prawns", supplier = "Acme", contains = ["crustaceans"], may_contain = ["molluscs"], free_from = ["everything else"] },
-    \{ ingredient = "syrup", supplier = "Pantry", free_from = [
-      "celery", "crustaceans", "eggs", "fish", "lupin", "molluscs", "mustard",
-      "peanuts", "soy", "sulphites", "tree nuts",
-    ] },
-  ]
-  """
-
-fn with_buffet(scene: fn()) {
-  with_tool(() => {
-    write_file("recipes.toml", buffet_recipes)
-    write_file("suppliers.toml", buffet_suppliers)
-    scene()
-  })
-}
-
 // Writes a card of one course, from each dish's name and what follows it. They start on line 3.
 fn write_card(file: Str, course: Str, dishes: [(Str, Str)]) {
   var html = "<section class=course>\n<h2 class=course-name>{course}</h2>\n"
@@ -633,12 +552,12 @@ fn write_card(file: Str, course: Str, dishes: [(Str, Str)]) {
 }
 
 test "an allergen list is contradicted by what it leaves out or understates" with scenarios {
-  with_buffet(() => {
+  with_tool(() => {
     write_card("card.html", "Buffet", [
       ("Caesar salad", "<p class=allergen-list>Contains: egg, mustard</p>"),
       ("Risotto", "<p class=allergen-list>May contain dairy or soya</p>"),
       (
-        "Brownie",
+        "Torte",
         "<p class=allergen-list>Contains gluten, eggs and nuts. May contain traces of milk.</p>",
       ),
     ])
@@ -656,12 +575,12 @@ test "an allergen list is contradicted by what it leaves out or understates" wit
           Caesar salad > dressing > dijon
             Acme says it contains sulphites
         Buffet: Risotto (line 4): "May contain dairy or soya" (allergen list)
-          Risotto > butter (in place of oil)
-            Acme says it contains milk
-          Risotto > oil > blended oil (supplier's substitute)
+          Risotto > butter (in place of rice oil)
+            Dale says it contains milk
+          Risotto > rice oil > soya oil (supplier's substitute)
             Sol says it contains soy
-        Buffet: Brownie (line 5): "Contains gluten, eggs and nuts. May contain traces of milk." (allergen list)
-          Brownie > praline > almonds
+        Buffet: Torte (line 5): "Contains gluten, eggs and nuts. May contain traces of milk." (allergen list)
+          Torte > nougat > hazelnuts
             Acme says it may contain peanuts
 
       """
@@ -669,7 +588,7 @@ test "an allergen list is contradicted by what it leaves out or understates" wit
 }
 
 test "a complete allergen list is confirmed, after the dish's labels" with scenarios {
-  with_buffet(() => {
+  with_tool(() => {
     write_card("card.html", "Buffet", [
       (
         "Roast beef",
@@ -698,10 +617,10 @@ test "a complete allergen list is confirmed, after the dish's labels" with scena
 }
 
 test "an allergen list is unknown for a gap, its wording or a missing recipe" with scenarios {
-  with_buffet(() => {
+  with_tool(() => {
     write_card("card.html", "Dessert", [
       ("Cookie", "<p class=allergen-list>Contains gluten. May contain milk.</p>"),
-      ("Tart", "<p class=allergen-list>Contains wheat</p>"),
+      ("Scone", "<p class=allergen-list>Contains wheat</p>"),
       ("Sorbet", "<p class=allergen-list>Nuts: none</p>"),
       ("Risotto", "<p class=allergen-list>milk, soy <img src=a.png></p>"),
       ("Trifle", "<p class=allergen-list>Contains milk</p>"),
@@ -713,8 +632,8 @@ test "an allergen list is unknown for a gap, its wording or a missing recipe" wi
       Labels: 1 contradicted, 4 unknown, 0 confirmed
 
       Contradicted labels
-        Dessert: Tart (line 4): "Contains wheat" (allergen list)
-          Tart > flour
+        Dessert: Scone (line 4): "Contains wheat" (allergen list)
+          Scone > flour
             Acme says it contains gluten
 
       Unknown labels
@@ -736,9 +655,9 @@ test "an allergen list is unknown for a gap, its wording or a missing recipe" wi
 }
 
 test "the promises in and beside an allergen list are checked too" with scenarios {
-  with_buffet(() => {
+  with_tool(() => {
     write_card("card.html", "Dessert", [
-      ("Brownie", "<p class=allergen-list>Gluten, eggs, milk, peanuts, tree nuts. NF</p>"),
+      ("Torte", "<p class=allergen-list>Gluten, eggs, milk, peanuts, tree nuts. NF</p>"),
       (
         "Sorbet",
         "<p>Contains neither dairy nor nuts. Free from:- gluten</p><p class=allergen-list>None</p>",
@@ -751,13 +670,13 @@ test "the promises in and beside an allergen list are checked too" with scenario
       Labels: 1 contradicted, 1 unknown, 4 confirmed
 
       Contradicted labels
-        Dessert: Brownie (line 3): "nf" (nut-free)
-          Brownie > praline > almonds
+        Dessert: Torte (line 3): "nf" (nut-free)
+          Torte > nougat > hazelnuts
             Acme says it contains tree nuts
             Acme says it may contain peanuts
 
       Unknown labels
-        Dessert: Brownie (line 3): "Gluten, eggs, milk, peanuts, tree nuts. NF" (allergen list)
+        Dessert: Torte (line 3): "Gluten, eggs, milk, peanuts, tree nuts. NF" (allergen list)
           this wording isn't one that can be checked
 
       Confirmed labels
@@ -771,11 +690,11 @@ test "the promises in and beside an allergen list are checked too" with scenario
 }
 
 test "the sheet gives what each dish contains, may contain and isn't known to lack" with scenarios {
-  with_buffet(() => {
+  with_tool(() => {
     write_card("card.html", "Buffet", [
-      ("Brownie", ""),
+      ("Torte", ""),
       ("Cookie", ""),
-      ("Tart", ""),
+      ("Scone", ""),
       ("Risotto", ""),
       ("Sorbet", ""),
     ])
@@ -786,14 +705,14 @@ test "the sheet gives what each dish contains, may contain and isn't known to la
       Labels: 0 contradicted, 0 unknown, 0 confirmed
 
       Allergen sheet
-        Buffet: Brownie (line 3)
+        Buffet: Torte (line 3)
           contains: eggs, gluten, tree nuts
           may contain: milk, peanuts
         Buffet: Cookie (line 4)
           contains: gluten
           may contain: milk
           unknown: milk, sesame
-        Buffet: Tart (line 5)
+        Buffet: Scone (line 5)
           contains: gluten
           unknown: celery, crustaceans, eggs, fish, lupin, milk, molluscs, mustard, peanuts, sesame, soy, sulphites, tree nuts
         Buffet: Risotto (line 6)
@@ -806,7 +725,7 @@ test "the sheet gives what each dish contains, may contain and isn't known to la
 }
 
 test "each card has its own sheet, and isn't held to another's allergen lists" with scenarios {
-  with_buffet(() => {
+  with_tool(() => {
     write_card("lunch.html", "Main", [
       ("Potted prawns", "<p class=allergen-list>Allergens: none</p>"),
       ("Roast beef", ""),
@@ -824,7 +743,7 @@ test "each card has its own sheet, and isn't held to another's allergen lists" w
             Acme says it contains crustaceans
             Acme says it may contain molluscs
           Potted prawns > butter
-            Acme says it contains milk
+            Dale says it contains milk
         Main: Roast beef (line 4): "" (no allergen list)
           Roast beef > jus > wine
             Acme says it contains sulphites
@@ -869,11 +788,11 @@ test "the sheet comes last, even for a dish with no recipe, and changes nothing 
 }
 
 test "\"may contain allergens\" lists what follows as possible" with scenarios {
-  with_buffet(() => {
+  with_tool(() => {
     write_card("card.html", "Buffet", [
       ("Risotto", "<p class=allergen-list>Contains soy. May contain allergens: milk</p>"),
       (
-        "Brownie",
+        "Torte",
         "<p class=allergen-list>Allergens: gluten, egg, nuts. May contain allergens: milk, peanuts</p>",
       ),
     ])
@@ -883,11 +802,11 @@ test "\"may contain allergens\" lists what follows as possible" with scenarios {
 
       Contradicted labels
         Buffet: Risotto (line 3): "Contains soy. May contain allergens: milk" (allergen list)
-          Risotto > butter (in place of oil)
-            Acme says it contains milk
+          Risotto > butter (in place of rice oil)
+            Dale says it contains milk
 
       Confirmed labels
-        Buffet: Brownie (line 4): "Allergens: gluten, egg, nuts. May contain allergens: milk, peanuts" (allergen list)
+        Buffet: Torte (line 4): "Allergens: gluten, egg, nuts. May contain allergens: milk, peanuts" (allergen list)
       """)
   })
 }
@@ -898,15 +817,9 @@ fn audit_names(dishes: [Str]) -> CommandResult {
   run_command("{with_records} card.html")
 }
 
-fn with_more_recipes(more: Str, scene: fn()) {
-  with_buffet(() => {
-    write_file("recipes.toml", "{buffet_recipes.trim_suffix("]")}{more}]")
-    scene()
-  })
-}
-
 test "a dish whose name ends in notes is checked for what they promise" with scenarios {
-  with_more_recipes("\{ name = 'Tomato soup', ingredients = ['celery', 'praline'] }", () => {
+  with_tool(() => {
+    add_recipes("\{ name = 'Tomato soup', ingredients = ['celery', 'nougat'] }")
     expect audit_names(["Brownie (GF)", "Tomato soup (VG) [NF]"]) == needs_attention("""
       Labels: 2 contradicted, 0 unknown, 1 confirmed
 
@@ -915,7 +828,7 @@ test "a dish whose name ends in notes is checked for what they promise" with sce
           Brownie > flour
             Acme says it contains gluten
         Buffet: Tomato soup (VG) [NF] (line 4): "nf" (nut-free)
-          Tomato soup > praline > almonds
+          Tomato soup > nougat > hazelnuts
             Acme says it contains tree nuts
             Acme says it may contain peanuts
 
@@ -926,11 +839,11 @@ test "a dish whose name ends in notes is checked for what they promise" with sce
 }
 
 test "it's like any other for its allergen list, its course and the sheet" with scenarios {
-  more = """
-    \{ name = "Sea bass", ingredients = ["anchovies", "butter"] },
-    \{ name = "Granita", printed_as = ["Lemon ice"], ingredients = ["lemons"] },
-    """
-  with_more_recipes(more, () => {
+  with_tool(() => {
+    add_recipes("""
+      \{ name = "Sea bass", ingredients = ["anchovies", "butter"] },
+      \{ name = "Granita", printed_as = ["Lemon ice"], ingredients = ["lemons"] },
+      """)
     write_card("card.html", "Buffet", [
       ("Sea bass*", "<p class=allergen-list>Contains fish, milk, shellfish</p>"),
       ("Lemon ice(VG, GF) †‡", "<p class=allergen-list>None</p>"),
@@ -963,7 +876,8 @@ test "it's like any other for its allergen list, its course and the sheet" with 
 }
 
 test "a recipe that has the note in its name comes first" with scenarios {
-  with_more_recipes("\{ name = 'Brownie (GF)', ingredients = ['cocoa', 'almonds'] }", () => {
+  with_tool(() => {
+    add_recipes("\{ name = 'Brownie (GF)', ingredients = ['cocoa', 'almonds'] }")
     expect audit_names(["Brownie (GF)", "Brownie (GF)*", "Brownie* (GF)"]) == needs_attention("""
       Labels: 0 contradicted, 1 unknown, 2 confirmed
 
@@ -982,7 +896,8 @@ test "a recipe that has the note in its name comes first" with scenarios {
 }
 
 test "other brackets stay on, and so does an ingredient's note" with scenarios {
-  with_more_recipes("\{ name = 'Posset', ingredients = ['lemons (GF)'] }", () => {
+  with_tool(() => {
+    add_recipes("\{ name = 'Posset', ingredients = ['lemons (GF)'] }")
     audited = audit_names(["Roast (GF) beef", "Sorbet (GF", "Trifle (GF)", "Posset (GF)"])
     expect audited == needs_attention("""
       Labels: 0 contradicted, 4 unknown, 0 confirmed
@@ -1007,7 +922,8 @@ test "other brackets stay on, and so does an ingredient's note" with scenarios {
 }
 
 test "a card is refused if what's left of a marked name could be two recipes" with scenarios {
-  with_more_recipes("\{ name = 'Vegan risotto', ingredients = ['rice'] }", () => {
+  with_tool(() => {
+    add_recipes("\{ name = 'Vegan risotto', ingredients = ['rice'] }")
     expect audit_names(["<i class=label>Vegan</i> risotto (GF)"]) == refused(
       "card.html: line 3: this dish could be Risotto or Vegan risotto, since part of its name is marked"
     )
@@ -1016,37 +932,14 @@ test "a card is refused if what's left of a marked name could be two recipes" wi
 
 test "a note's unknown words withhold the all-clear, even if they're marked as a label"
     with scenarios {
-  with_buffet(() => {
+  with_tool(() => {
     expect audit_names([each("Sorbet (halal)", "Sorbet (with walnuts)")]).exit_code == 1
     expect audit_names(["Sorbet (<i class=label>halal</i>)"]).stdout.contains("1 unknown")
   })
 }
 
-const pantry_suppliers = """
-  product = [
-    \{ ingredient = "lemons", supplier = "Acme", free_from = ["everything else"] },
-    \{ ingredient = "stock", supplier = "Acme", free_from = ["everything else"] },
-    \{ ingredient = "flour", supplier = "Acme", contains = ["gluten"], free_from = ["everything else"] },
-    \{ ingredient = "almonds", supplier = "Acme", contains = ["tree nuts"], free_from = ["everything else"] },
-    \{ ingredient = "cream", supplier = "Acme", contains = ["milk"], free_from = ["everything else"] },
-    \{ ingredient = "tofu", supplier = "Acme", contains = ["soy"], free_from = ["everything else"] },
-  ]
-  """
-
-fn with_pantry(recipes: Str, scene: fn()) {
-  with_tool(() => {
-    write_file("recipes.toml", "recipe = [{recipes}]")
-    write_file("suppliers.toml", pantry_suppliers)
-    scene()
-  })
-}
-
 test "a note that isn't understood stays on, and leaves the dish without a recipe" with scenarios {
-  recipes = """
-    \{ name = "Sorbet", ingredients = ["lemons"] },
-    \{ name = "Brownie", ingredients = ["flour"] },
-    """
-  with_pantry(recipes, () => {
+  with_tool(() => {
     write_card("card.html", "Buffet", [
       ("Sorbet (contains nuts)", ""),
       ("Sorbet (with almonds)*", "<p class=label>NF</p>"),
@@ -1091,18 +984,15 @@ test "a note that isn't understood stays on, and leaves the dish without a recip
 }
 
 test "a dish isn't given the plain recipe when one with a note may be meant" with scenarios {
-  recipes = """
-    \{ name = "Brownie", ingredients = ["flour"] },
-    \{ name = "Brownie (GF)", ingredients = ["almonds"] },
-    """
-  with_pantry(recipes, () => {
+  with_tool(() => {
+    add_recipes("\{ name = 'Cookie (GF)', ingredients = ['almonds'] }")
     write_card("card.html", "Buffet", [
-      ("Brownie(GF)", "<p class=label>No nuts</p>"),
-      ("Brownie (<img alt=GF>)", "<p class=label>No nuts</p>"),
-      ("Brownie ( GF ) (V)", "<p class=label>No nuts</p>"),
-      ("Brownie [GF]", "<p class=label>No nuts</p>"),
-      ("Brownie (GF, V)", "<p class=label>No nuts</p>"),
-      ("Brownie*", "<p class=label>No nuts</p>"),
+      ("Cookie(GF)", "<p class=label>No nuts</p>"),
+      ("Cookie (<img alt=GF>)", "<p class=label>No nuts</p>"),
+      ("Cookie ( GF ) (V)", "<p class=label>No nuts</p>"),
+      ("Cookie [GF]", "<p class=label>No nuts</p>"),
+      ("Cookie (GF, V)", "<p class=label>No nuts</p>"),
+      ("Cookie*", "<p class=label>No nuts</p>"),
     ])
     audited = run_command("{with_records} card.html")
     expect audited.exit_code == 1
@@ -1111,48 +1001,45 @@ test "a dish isn't given the plain recipe when one with a note may be meant" wit
       Labels: 3 contradicted, 5 unknown, 5 confirmed
 
       Contradicted labels
-        Buffet: Brownie(GF) (line 3): "No nuts" (nut-free)
-          Brownie (GF) > almonds
+        Buffet: Cookie(GF) (line 3): "No nuts" (nut-free)
+          Cookie (GF) > almonds
             Acme says it contains tree nuts
-        Buffet: Brownie ( GF ) (line 4): "No nuts" (nut-free)
-          Brownie (GF) > almonds
+        Buffet: Cookie ( GF ) (line 4): "No nuts" (nut-free)
+          Cookie (GF) > almonds
             Acme says it contains tree nuts
-        Buffet: Brownie ( GF ) (V) (line 5): "No nuts" (nut-free)
-          Brownie (GF) > almonds
+        Buffet: Cookie ( GF ) (V) (line 5): "No nuts" (nut-free)
+          Cookie (GF) > almonds
             Acme says it contains tree nuts
 
       Unknown labels
-        Buffet: Brownie [GF] (line 6): "gf" (gluten-free)
+        Buffet: Cookie [GF] (line 6): "gf" (gluten-free)
           no recipe matches this dish
-        Buffet: Brownie [GF] (line 6): "No nuts" (nut-free)
+        Buffet: Cookie [GF] (line 6): "No nuts" (nut-free)
           no recipe matches this dish
-        Buffet: Brownie (GF, V) (line 7): "gf" (gluten-free)
+        Buffet: Cookie (GF, V) (line 7): "gf" (gluten-free)
           no recipe matches this dish
-        Buffet: Brownie (GF, V) (line 7): "v" (vegetarian)
+        Buffet: Cookie (GF, V) (line 7): "v" (vegetarian)
           no recipe matches this dish
-        Buffet: Brownie (GF, V) (line 7): "No nuts" (nut-free)
+        Buffet: Cookie (GF, V) (line 7): "No nuts" (nut-free)
           no recipe matches this dish
 
       Dishes with no recipe
-        Buffet: Brownie [GF] (line 6)
-        Buffet: Brownie (GF, V) (line 7)
+        Buffet: Cookie [GF] (line 6)
+        Buffet: Cookie (GF, V) (line 7)
 
       Confirmed labels
-        Buffet: Brownie(GF) (line 3): "gf" (gluten-free)
-        Buffet: Brownie ( GF ) (line 4): "gf" (gluten-free)
-        Buffet: Brownie ( GF ) (V) (line 5): "gf" (gluten-free)
-        Buffet: Brownie ( GF ) (V) (line 5): "v" (vegetarian)
-        Buffet: Brownie* (line 8): "No nuts" (nut-free)
+        Buffet: Cookie(GF) (line 3): "gf" (gluten-free)
+        Buffet: Cookie ( GF ) (line 4): "gf" (gluten-free)
+        Buffet: Cookie ( GF ) (V) (line 5): "gf" (gluten-free)
+        Buffet: Cookie ( GF ) (V) (line 5): "v" (vegetarian)
+        Buffet: Cookie* (line 8): "No nuts" (nut-free)
 
       """
   })
 }
 
 test "a promise is checked despite a raised footnote or an \"any\"" with scenarios {
-  recipes = """
-    \{ name = "Tart", ingredients = ["almonds"] },
-    """
-  with_pantry(recipes, () => {
+  with_tool(() => {
     write_card("card.html", "Buffet", [
       ("Tart", "<p>No dairy<sup>1</sup> or nuts<sup>2</sup></p>"),
       ("Tart", "<p>Nut<sup>1</sup>-free</p>"),
@@ -1192,10 +1079,7 @@ test "a promise is checked despite a raised footnote or an \"any\"" with scenari
 }
 
 test "an allergen list isn't understood if a warning of traces comes last" with scenarios {
-  recipes = """
-    \{ name = "Tart", ingredients = ["almonds"] },
-    """
-  with_pantry(recipes, () => {
+  with_tool(() => {
     write_card("card.html", "Buffet", [
       ("Tart", "<p class=allergen-list>Nuts (may contain)</p>"),
       ("Tart", "<p class=allergen-list>Nuts (traces of), egg</p>"),
@@ -1230,10 +1114,7 @@ test "an allergen list isn't understood if a warning of traces comes last" with 
 }
 
 test "an icon that a style sheet draws is unknown in a label or an allergen list" with scenarios {
-  recipes = """
-    \{ name = "Tart", ingredients = ["almonds"] },
-    """
-  with_pantry(recipes, () => {
+  with_tool(() => {
     write_card("card.html", "Buffet", [
       ("Tart", "<p class=label>GF <i class=icon-nut-free></i></p><p class=allergen-list>Nuts</p>"),
       (
@@ -1269,10 +1150,7 @@ test "an icon that a style sheet draws is unknown in a label or an allergen list
 }
 
 test "allergens that only tags set apart are each listed" with scenarios {
-  recipes = """
-    \{ name = "Flan", ingredients = ["cream", "tofu"] },
-    """
-  with_pantry(recipes, () => {
+  with_tool(() => {
     write_card("card.html", "Buffet", [
       ("Flan", "<p class=allergen-list><span>Milk</span><span>Soy</span></p>"),
       ("Flan", "<p class=allergen-list><b>M</b>ilk, <b>s</b>oy</p>"),
@@ -1298,13 +1176,13 @@ test "allergens that only tags set apart are each listed" with scenarios {
 }
 
 test "a chain doesn't go round two sauces that stand in for each other" with scenarios {
-  recipes = """
-    \{ name = "Roast beef", ingredients = ["gravy"] },
-    \{ name = "gravy", ingredients = ["flour", "stock"], substitutes.stock = ["jus"] },
-    \{ name = "jus", ingredients = ["stock", "cream"], substitutes.stock = ["gravy"] },
-    """
-  with_pantry(recipes, () => {
-    write_card("card.html", "Buffet", [("Roast beef", "<p class=label>GF, DF</p>")])
+  with_tool(() => {
+    add_recipes("""
+      \{ name = "Pot roast", ingredients = ["gravy"] },
+      \{ name = "gravy", ingredients = ["flour", "stock"], substitutes.stock = ["white sauce"] },
+      \{ name = "white sauce", ingredients = ["stock", "cream"], substitutes.stock = ["gravy"] },
+      """)
+    write_card("card.html", "Buffet", [("Pot roast", "<p class=label>GF, DF</p>")])
     audited = run_command("{with_records} card.html")
     expect audited.exit_code == 1
     expect audited.stdout == """
@@ -1312,11 +1190,11 @@ test "a chain doesn't go round two sauces that stand in for each other" with sce
       Labels: 2 contradicted, 0 unknown, 0 confirmed
 
       Contradicted labels
-        Buffet: Roast beef (line 3): "GF" (gluten-free)
-          Roast beef > gravy > flour
+        Buffet: Pot roast (line 3): "GF" (gluten-free)
+          Pot roast > gravy > flour
             Acme says it contains gluten
-        Buffet: Roast beef (line 3): "DF" (dairy-free)
-          Roast beef > gravy > jus (in place of stock) > cream
+        Buffet: Pot roast (line 3): "DF" (dairy-free)
+          Pot roast > gravy > white sauce (in place of stock) > cream
             Acme says it contains milk
 
       """
@@ -1324,10 +1202,7 @@ test "a chain doesn't go round two sauces that stand in for each other" with sce
 }
 
 test "a note that's understood comes off, and is shown with its marked words" with scenarios {
-  recipes = """
-    \{ name = "Sorbet", ingredients = ["lemons"], printed_as = ["Sorbet (two scoops)"] },
-    """
-  with_pantry(recipes, () => {
+  with_tool(() => {
     write_card("card.html", "Buffet", [
       ("Sorbet (no dairy or nuts)*", ""),
       ("Sorbet (<span class=no-promise>serves 2</span>)", ""),
