@@ -5,19 +5,39 @@ import ./samples
 
 const with_records = "--recipes recipes.toml --suppliers suppliers.toml"
 
-fn soup_card(label: Str) -> Text {
-  """
-    <div class=course><h2 class=course-name>Starter</h2>
-    <p class=dish><b class=dish-name>Soup</b> <i class=label>{label}</i>
-    """
+// A card of one course, from each dish's name and what follows it. The dishes start on line 3.
+fn card(dishes: [(Str, Str)], header: Str = "", after_dishes: Str = "", footer: Str = "") -> Text {
+  var html = "{header}<section class=course>\n<h2 class=course-name>Buffet</h2>\n"
+  for (name, rest) in dishes {
+    html.add("<div class=dish><h3 class=dish-name>{name}</h3>{rest}</div>\n")
+  }
+
+  "{html}{after_dishes}</section>\n{footer}"
+}
+
+fn audit(html: Str, options: Str = "") -> CommandResult {
+  write_file("card.html", html)
+  run_command("{with_records} {options} card.html")
+}
+
+fn all_clear(report: Str) -> CommandResult {
+  CommandResult { stdout: "card.html: all clear\n{report}\n" }
+}
+
+fn needs_attention(report: Str) -> CommandResult {
+  CommandResult { exit_code: 1, stdout: "card.html: needs attention\n{report}\n" }
+}
+
+fn refused(message: Str) -> CommandResult {
+  CommandResult { exit_code: 2, stderr: "menu-audit: {message}\n" }
 }
 
 fn with_tool(scene: fn()) {
   scenarios.run(main, autostart: false, () => {
     write_file("recipes.toml", samples.recipes)
     write_file("suppliers.toml", samples.suppliers)
-    write_file("good.html", soup_card("Vegan"))
-    write_file("bad.html", soup_card("Nut-free"))
+    write_file("good.html", card([("Soup", "<i class=label>Vegan</i>")]))
+    write_file("bad.html", card([("Soup", "<i class=label>Nut-free</i>")]))
     scene()
   })
 }
@@ -31,7 +51,7 @@ const good_report = """
   Labels: 0 contradicted, 0 unknown, 1 confirmed
 
   Confirmed labels
-    Starter: Soup (line 2): "Vegan"
+    Buffet: Soup (line 3): "Vegan"
 
   """
 
@@ -40,22 +60,18 @@ const bad_report = """
   Labels: 1 contradicted, 0 unknown, 0 confirmed
 
   Contradicted labels
-    Starter: Soup (line 2): "Nut-free"
+    Buffet: Soup (line 3): "Nut-free"
       Soup > herb oil > oil > blend (supplier's substitute)
         Sol says it may contain peanuts
 
   """
-
-fn refused(message: Str) -> CommandResult {
-  CommandResult { exit_code: 2, stderr: "menu-audit: {message}\n" }
-}
 
 test "it exits with 0 only if every card is clear" with scenarios {
   with_tool(() => {
     expect run_command("{with_records} good.html") == CommandResult { stdout: good_report }
     expect run_command("{with_records} bad.html good.html")
       == CommandResult { exit_code: 1, stdout: "{bad_report}\n{good_report}" }
-    write_file("unknown.html", soup_card("Halal"))
+    write_file("unknown.html", card([("Soup", "<i class=label>Halal</i>")]))
     expect run_command("{with_records} good.html unknown.html").exit_code == 1
   })
 }
@@ -71,13 +87,13 @@ test "one card among several withholds the all-clear, wherever it's named" with 
 
 test "each requested diet needs an option" with scenarios {
   with_tool(() => {
-    options = "\nDocumented options\n  Starter (line 1): gluten-free\n    Soup\n"
+    options = "\nDocumented options\n  Buffet (line 1): gluten-free\n    Soup\n"
     expect run_command("{with_records} --diet GF --diet 'no gluten' good.html")
       == CommandResult { stdout: good_report + options }
 
     unserved = run_command("{with_records} --diet vegan+nut-free --diet GF good.html")
     expect unserved.exit_code == 1
-    expect unserved.stdout.contains("option\n  Starter (line 1): vegan + nut-free\n")
+    expect unserved.stdout.contains("option\n  Buffet (line 1): vegan + nut-free\n")
 
     unknown = run_command("{with_records} --diet vegan+keto good.html")
     expect unknown.exit_code == 2 and unknown.stdout == ""
@@ -87,9 +103,10 @@ test "each requested diet needs an option" with scenarios {
 
 test "a promise that isn't on the dish says where it is" with scenarios {
   with_tool(() => {
-    write_file("wide.html", "<h1>A nut-free feast</h1>{soup_card("V")}<p>No celery")
-    output = run_command("{with_records} wide.html").stdout
-    expect output.contains("Soup (line 2): \"nut free\", promised for the whole card\n")
+    soup = ("Soup", "<i class=label>V</i>")
+    html = card([soup], header: "<h1>A nut-free feast</h1>", after_dishes: "<p>No celery")
+    output = audit(html).stdout
+    expect output.contains("Soup (line 3): \"nut free\", promised for the whole card\n")
     expect output.contains("\"no celery\" (celery-free), promised for the whole course\n")
   })
 }
@@ -97,7 +114,8 @@ test "a promise that isn't on the dish says where it is" with scenarios {
 test "a byte order mark and Windows line ends are accepted" with scenarios {
   with_tool(() => {
     write_file("recipes.toml", "\u{feff}{samples.recipes.replace("\n", "\r\n")}")
-    write_file("good.html", "\u{feff}{soup_card("Vegan").replace("\n", "\r\n")}")
+    html = card([("Soup", "<i class=label>Vegan</i>")])
+    write_file("good.html", "\u{feff}{html.replace("\n", "\r\n")}")
     expect run_command("{with_records} good.html") == CommandResult { stdout: good_report }
   })
 }
@@ -134,193 +152,156 @@ test "a report that can't be written ends with 3" with scenarios {
   })
 }
 
-// Audits a brownie that's made with flour, almonds and eggs, and no dairy.
-fn audit_brownie(
-  description: Str,
-  name: Str = "Brownie",
-  header: Str = "",
-  footer: Str = "",
-) -> CommandResult {
-  write_file(
-    "card.html",
-    """
-      {header}<section class="course">
-      <h2 class="course-name">Dessert</h2>
-      <div class="dish"><h3 class="dish-name">{name}</h3>
-      <p>{description}</p>
-      </div>
-      </section>
-      <p>{footer}</p>
-      """,
-  )
-  run_command("{with_records} card.html")
-}
-
-fn needs_attention(report: Str) -> CommandResult {
-  CommandResult { exit_code: 1, stdout: "card.html: needs attention\n{report}\n" }
-}
-
 test "every promise that a description lists is checked" with scenarios {
   with_tool(() => {
-    audited = audit_brownie("No dairy or nuts")
-    expect audited == needs_attention("""
+    expect audit(card([("Brownie", "No dairy or nuts")])) == needs_attention("""
       Labels: 1 contradicted, 0 unknown, 1 confirmed
 
       Contradicted labels
-        Dessert: Brownie (line 3): "no nuts" (nut-free)
+        Buffet: Brownie (line 3): "no nuts" (nut-free)
           Brownie > praline > almonds
             Acme says it contains tree nuts
 
       Confirmed labels
-        Dessert: Brownie (line 3): "no dairy" (dairy-free)
+        Buffet: Brownie (line 3): "no dairy" (dairy-free)
       """)
   })
 }
 
 test "a dish's name can list promises" with scenarios {
   with_tool(() => {
-    audited = audit_brownie("", name: "Gluten- and dairy-free brownie")
-    expect audited == needs_attention("""
+    expect audit(card([("Gluten- and dairy-free brownie", "")])) == needs_attention("""
       Labels: 1 contradicted, 0 unknown, 1 confirmed
 
       Contradicted labels
-        Dessert: Gluten- and dairy-free brownie (line 3): "gluten free"
+        Buffet: Gluten- and dairy-free brownie (line 3): "gluten free"
           Brownie > flour
             Acme says it contains gluten
 
       Confirmed labels
-        Dessert: Gluten- and dairy-free brownie (line 3): "dairy free"
+        Buffet: Gluten- and dairy-free brownie (line 3): "dairy free"
       """)
   })
 }
 
 test "a list can name who a dish is suitable for" with scenarios {
   with_tool(() => {
-    audited = audit_brownie("Suitable for vegetarians and vegans")
+    audited = audit(card([("Brownie", "Suitable for vegetarians and vegans")]))
     expect audited == needs_attention("""
       Labels: 1 contradicted, 0 unknown, 1 confirmed
 
       Contradicted labels
-        Dessert: Brownie (line 3): "suitable for vegans" (vegan)
+        Buffet: Brownie (line 3): "suitable for vegans" (vegan)
           Brownie > eggs
             Acme says it contains eggs
 
       Confirmed labels
-        Dessert: Brownie (line 3): "suitable for vegetarians" (vegetarian)
+        Buffet: Brownie (line 3): "suitable for vegetarians" (vegetarian)
       """)
   })
 }
 
 test "a list for the whole card goes on past a word that isn't known" with scenarios {
   with_tool(() => {
-    audited =
-      audit_brownie("", footer: "Everything is free from sesame, wheat, tree nuts, and fish.")
-    expect audited == needs_attention("""
+    footer = "<p>Everything is free from sesame, wheat, tree nuts, and fish.</p>"
+    expect audit(card([("Brownie", "")], footer: footer)) == needs_attention("""
       Labels: 1 contradicted, 0 unknown, 2 confirmed
 
       Contradicted labels
-        Dessert: Brownie (line 3): "free from tree nuts" (tree-nut-free), promised for the whole card
+        Buffet: Brownie (line 3): "free from tree nuts" (tree-nut-free), promised for the whole card
           Brownie > praline > almonds
             Acme says it contains tree nuts
 
       Confirmed labels
-        Dessert: Brownie (line 3): "free from sesame" (sesame-free), promised for the whole card
-        Dessert: Brownie (line 3): "free from fish" (fish-free), promised for the whole card
+        Buffet: Brownie (line 3): "free from sesame" (sesame-free), promised for the whole card
+        Buffet: Brownie (line 3): "free from fish" (fish-free), promised for the whole card
       """)
   })
 }
 
 test "a list isn't canceled by a \"not\" that's about something else" with scenarios {
   with_tool(() => {
-    audited = audit_brownie("Not spicy, soya/mustard free", name: "Fudge")
-    expect audited == needs_attention("""
+    expect audit(card([("Fudge", "<p>Not spicy, soya/mustard free</p>")])) == needs_attention("""
       Labels: 0 contradicted, 1 unknown, 1 confirmed
 
       Unknown labels
-        Dessert: Fudge (line 3): "soya free" (soy-free)
+        Buffet: Fudge (line 3): "soya free" (soy-free)
           Fudge > treacle
             Acme says nothing about soy
 
       Confirmed labels
-        Dessert: Fudge (line 3): "mustard free"
+        Buffet: Fudge (line 3): "mustard free"
       """)
   })
 }
 
 test "text that only looks like a list of promises is all clear" with scenarios {
   with_tool(() => {
-    audited = audit_brownie(
-      "Toasted nuts, free-range egg. Not suitable for vegetarians or vegans. No dairy; eggs and nuts from local farms."
-    )
-    expect audited.exit_code == 0
-    expect audited.stdout == """
-      card.html: all clear
+    text = "Toasted nuts, free-range egg. Not suitable for vegetarians or vegans. No dairy; eggs and nuts from local farms."
+    expect audit(card([("Brownie", text)])) == all_clear("""
       Labels: 0 contradicted, 0 unknown, 1 confirmed
 
       Confirmed labels
-        Dessert: Brownie (line 3): "no dairy" (dairy-free)
-
-      """
+        Buffet: Brownie (line 3): "no dairy" (dairy-free)
+      """)
   })
 }
 
 test "an ingredient just before a promise is taken for one, unless it's marked" with scenarios {
   with_tool(() => {
-    audited = audit_brownie(
+    text =
       "<span class=no-promise>Candied nuts</span>, dairy-free cream. Whipped egg, soya-free sauce."
-    )
-    expect audited == needs_attention("""
+    expect audit(card([("Brownie", text)])) == needs_attention("""
       Labels: 1 contradicted, 0 unknown, 2 confirmed
 
       Contradicted labels
-        Dessert: Brownie (line 3): "egg free"
+        Buffet: Brownie (line 3): "egg free"
           Brownie > eggs
             Acme says it contains eggs
 
       Confirmed labels
-        Dessert: Brownie (line 3): "dairy free"
-        Dessert: Brownie (line 3): "soya free" (soy-free)
+        Buffet: Brownie (line 3): "dairy free"
+        Buffet: Brownie (line 3): "soya free" (soy-free)
       """)
   })
 }
 
 test "every promise that a label lists is checked, and any other word is unknown" with scenarios {
   with_tool(() => {
-    audited = audit_brownie(
+    text =
       "<span class=label>gluten &amp; dairy free</span> <span class=label>no soya, halal</span>"
-    )
-    expect audited == needs_attention("""
+    expect audit(card([("Brownie", text)])) == needs_attention("""
       Labels: 1 contradicted, 1 unknown, 2 confirmed
 
       Contradicted labels
-        Dessert: Brownie (line 3): "gluten free"
+        Buffet: Brownie (line 3): "gluten free"
           Brownie > flour
             Acme says it contains gluten
 
       Unknown labels
-        Dessert: Brownie (line 3): "halal"
+        Buffet: Brownie (line 3): "halal"
           this wording isn't one that can be checked
 
       Confirmed labels
-        Dessert: Brownie (line 3): "dairy free"
-        Dessert: Brownie (line 3): "no soya" (soy-free)
+        Buffet: Brownie (line 3): "dairy free"
+        Buffet: Brownie (line 3): "no soya" (soy-free)
       """)
   })
 }
 
 test "a label's first item is traced like any other promise" with scenarios {
   with_tool(() => {
-    audited = audit_brownie("<span class=label>Gluten and dairy free</span>")
+    audited = audit(card([("Brownie", "<span class=label>Gluten and dairy free</span>")]))
     expect audited == needs_attention("""
       Labels: 1 contradicted, 0 unknown, 1 confirmed
 
       Contradicted labels
-        Dessert: Brownie (line 3): "Gluten free"
+        Buffet: Brownie (line 3): "Gluten free"
           Brownie > flour
             Acme says it contains gluten
 
       Confirmed labels
-        Dessert: Brownie (line 3): "dairy free"
+        Buffet: Brownie (line 3): "dairy free"
       """)
   })
 }
@@ -328,11 +309,10 @@ test "a label's first item is traced like any other promise" with scenarios {
 test "a dish isn't taken for another because part of its name is marked" with scenarios {
   with_tool(() => {
     add_recipes("\{ name = 'Vegan soup', ingredients = ['leeks', 'oil'] }")
-    card = soup_card("No nuts").replace("Soup", "<i class=label>Vegan</i> soup")
-    write_file("card.html", card)
-    expect run_command("{with_records} card.html") == refused(
-      "card.html: line 2: this dish could be Soup or Vegan soup, since part of its name is marked"
-    )
+    expect audit(card([("<i class=label>Vegan</i> soup", "<i class=label>No nuts</i>")]))
+      == refused(
+        "card.html: line 3: this dish could be Soup or Vegan soup, since part of its name is marked"
+      )
   })
 }
 
@@ -364,8 +344,7 @@ test "a dish gets a recipe just when no other one fits its printed name" (
 
   with_tool(() => {
     add_recipes(entries.join(""))
-    write_file("card.html", soup_card("No nuts").replace("Soup", printed.join(" ")))
-    run = run_command("{with_records} card.html")
+    run = audit(card([(printed.join(" "), "<i class=label>No nuts</i>")]))
     match fitting {
       [] => expect not run.stdout.contains(" > blend") and run.exit_code != 0
       [name] => expect run.stdout.contains("\n    {name} > blend\n")
@@ -376,116 +355,108 @@ test "a dish gets a recipe just when no other one fits its printed name" (
 
 test "a colon after \"free from\" doesn't hide the list" with scenarios {
   with_tool(() => {
-    audited = audit_brownie("<b>Free from:</b> dairy, nuts")
-    expect audited == needs_attention("""
+    expect audit(card([("Brownie", "<b>Free from:</b> dairy, nuts")])) == needs_attention("""
       Labels: 1 contradicted, 0 unknown, 1 confirmed
 
       Contradicted labels
-        Dessert: Brownie (line 3): "free from nuts" (nut-free)
+        Buffet: Brownie (line 3): "free from nuts" (nut-free)
           Brownie > praline > almonds
             Acme says it contains tree nuts
 
       Confirmed labels
-        Dessert: Brownie (line 3): "free from dairy" (dairy-free)
+        Buffet: Brownie (line 3): "free from dairy" (dairy-free)
       """)
   })
 }
 
 test "\"does not contain\", \"free of\" and \"nor\" make promises" with scenarios {
   with_tool(() => {
-    audited = audit_brownie(
-      "Does not contain dairy or nuts. Free of egg. No soy nor gluten. Doesn't contain sesame."
-    )
-    expect audited == needs_attention("""
+    text = "Does not contain dairy or nuts. Free of egg. No soy nor gluten. Doesn't contain sesame."
+    expect audit(card([("Brownie", text)])) == needs_attention("""
       Labels: 3 contradicted, 0 unknown, 3 confirmed
 
       Contradicted labels
-        Dessert: Brownie (line 3): "does not contain nuts" (nut-free)
+        Buffet: Brownie (line 3): "does not contain nuts" (nut-free)
           Brownie > praline > almonds
             Acme says it contains tree nuts
-        Dessert: Brownie (line 3): "free of egg" (egg-free)
+        Buffet: Brownie (line 3): "free of egg" (egg-free)
           Brownie > eggs
             Acme says it contains eggs
-        Dessert: Brownie (line 3): "no gluten" (gluten-free)
+        Buffet: Brownie (line 3): "no gluten" (gluten-free)
           Brownie > flour
             Acme says it contains gluten
 
       Confirmed labels
-        Dessert: Brownie (line 3): "does not contain dairy" (dairy-free)
-        Dessert: Brownie (line 3): "no soy" (soy-free)
-        Dessert: Brownie (line 3): "doesn't contain sesame" (sesame-free)
+        Buffet: Brownie (line 3): "does not contain dairy" (dairy-free)
+        Buffet: Brownie (line 3): "no soy" (soy-free)
+        Buffet: Brownie (line 3): "doesn't contain sesame" (sesame-free)
       """)
   })
 }
 
 test "those wordings are known in a label, and promise nothing after \"not\"" with scenarios {
   with_tool(() => {
-    audited = audit_brownie("""
+    text = """
       <span class="label"><img src="leaf.png" alt=""> Suitable for: vegetarians</span> <span class="label">Free of dairy</span>
       <p>Not suitable for: vegans. Not free of nuts.
-      """)
-    expect audited.exit_code == 0
-    expect audited.stdout == """
-      card.html: all clear
+      """
+    expect audit(card([("Brownie", text)])) == all_clear("""
       Labels: 0 contradicted, 0 unknown, 2 confirmed
 
       Confirmed labels
-        Dessert: Brownie (line 3): "Suitable for vegetarians" (vegetarian)
-        Dessert: Brownie (line 3): "Free of dairy" (dairy-free)
-
-      """
+        Buffet: Brownie (line 3): "Suitable for vegetarians" (vegetarian)
+        Buffet: Brownie (line 3): "Free of dairy" (dairy-free)
+      """)
   })
 }
 
 test "a picture with no alt makes its label unknown, even beside a known wording" with scenarios {
   with_tool(() => {
-    audited = audit_brownie("<span class=\"label\"><img src=\"halal.png\"> V</span>")
+    audited = audit(card([("Brownie", "<span class=\"label\"><img src=\"halal.png\"> V</span>")]))
     expect audited == needs_attention("""
       Labels: 0 contradicted, 1 unknown, 1 confirmed
 
       Unknown labels
-        Dessert: Brownie (line 3): ""
+        Buffet: Brownie (line 3): ""
           this wording isn't one that can be checked
 
       Confirmed labels
-        Dessert: Brownie (line 3): "V" (vegetarian)
+        Buffet: Brownie (line 3): "V" (vegetarian)
       """)
   })
 }
 
 test "a promise after a comment that a browser has ended is checked" with scenarios {
   with_tool(() => {
-    audited = audit_brownie(
-      "<!--> <p>Nut free</p> <!---> <p>Dairy free</p> <!-- <p>Gluten free</p> -->",
-      header: "<!-- proof 2\n--!>\n",
-    )
+    text = "<!--> <p>Nut free</p> <!---> <p>Dairy free</p> <!-- <p>Gluten free</p> -->"
+    audited = audit(card([("Brownie", text)], header: "<!-- proof 2\n--!>\n"))
     expect audited == needs_attention("""
       Labels: 1 contradicted, 0 unknown, 1 confirmed
 
       Contradicted labels
-        Dessert: Brownie (line 5): "nut free"
+        Buffet: Brownie (line 5): "nut free"
           Brownie > praline > almonds
             Acme says it contains tree nuts
 
       Confirmed labels
-        Dessert: Brownie (line 5): "dairy free"
+        Buffet: Brownie (line 5): "dairy free"
       """)
   })
 }
 
 test "an unknown label still shows what contradicts its words" with scenarios {
   with_tool(() => {
-    audited = audit_brownie("<span class=\"label\">No nuts*</span>")
+    audited = audit(card([("Brownie", "<span class=\"label\">No nuts*</span>")]))
     expect audited == needs_attention("""
       Labels: 1 contradicted, 1 unknown, 0 confirmed
 
       Contradicted labels
-        Dessert: Brownie (line 3): "no nuts" (nut-free)
+        Buffet: Brownie (line 3): "no nuts" (nut-free)
           Brownie > praline > almonds
             Acme says it contains tree nuts
 
       Unknown labels
-        Dessert: Brownie (line 3): "No nuts*"
+        Buffet: Brownie (line 3): "No nuts*"
           this wording isn't one that can be checked
       """)
   })
@@ -493,21 +464,19 @@ test "an unknown label still shows what contradicts its words" with scenarios {
 
 test "a label's further promises come after its others, and it stays unknown" with scenarios {
   with_tool(() => {
-    audited = audit_brownie(
-      "<span class=label>Dairy free on request, V</span> <span class=label>Not vegan</span>"
-    )
-    expect audited == needs_attention("""
+    text = "<span class=label>Dairy free on request, V</span> <span class=label>Not vegan</span>"
+    expect audit(card([("Brownie", text)])) == needs_attention("""
       Labels: 0 contradicted, 2 unknown, 2 confirmed
 
       Unknown labels
-        Dessert: Brownie (line 3): "Dairy free on request"
+        Buffet: Brownie (line 3): "Dairy free on request"
           this wording isn't one that can be checked
-        Dessert: Brownie (line 3): "Not vegan"
+        Buffet: Brownie (line 3): "Not vegan"
           this wording isn't one that can be checked
 
       Confirmed labels
-        Dessert: Brownie (line 3): "V" (vegetarian)
-        Dessert: Brownie (line 3): "dairy free"
+        Buffet: Brownie (line 3): "V" (vegetarian)
+        Buffet: Brownie (line 3): "dairy free"
       """)
   })
 }
@@ -515,45 +484,36 @@ test "a label's further promises come after its others, and it stays unknown" wi
 test "short forms side by side in a label are each checked" with scenarios {
   with_tool(() => {
     icons = "<img src=v.png alt=V><img src=gf.png alt=GF>"
-    audited = audit_brownie("<span class=label>{icons}</span> <span class=label>DF NF</span>")
+    audited =
+      audit(card([("Brownie", "<span class=label>{icons}</span> <span class=label>DF NF</span>")]))
     expect audited == needs_attention("""
       Labels: 2 contradicted, 0 unknown, 2 confirmed
 
       Contradicted labels
-        Dessert: Brownie (line 3): "GF" (gluten-free)
+        Buffet: Brownie (line 3): "GF" (gluten-free)
           Brownie > flour
             Acme says it contains gluten
-        Dessert: Brownie (line 3): "NF" (nut-free)
+        Buffet: Brownie (line 3): "NF" (nut-free)
           Brownie > praline > almonds
             Acme says it contains tree nuts
 
       Confirmed labels
-        Dessert: Brownie (line 3): "V" (vegetarian)
-        Dessert: Brownie (line 3): "DF" (dairy-free)
+        Buffet: Brownie (line 3): "V" (vegetarian)
+        Buffet: Brownie (line 3): "DF" (dairy-free)
       """)
   })
 }
 
 test "a card with a comment that's never closed gets no report" with scenarios {
   with_tool(() => {
-    expect audit_brownie("<!-- off today ->")
-      == refused("card.html: line 4: this comment is never closed")
+    expect audit(card([("Brownie", "<!-- off today ->")]))
+      == refused("card.html: line 3: this comment is never closed")
   })
-}
-
-// Writes a card of one course, from each dish's name and what follows it. They start on line 3.
-fn write_card(file: Str, course: Str, dishes: [(Str, Str)]) {
-  var html = "<section class=course>\n<h2 class=course-name>{course}</h2>\n"
-  for (name, rest) in dishes {
-    html.add("<div class=dish><h3 class=dish-name>{name}</h3>{rest}</div>\n")
-  }
-
-  write_file(file, "{html}</section>\n")
 }
 
 test "an allergen list is contradicted by what it leaves out or understates" with scenarios {
   with_tool(() => {
-    write_card("card.html", "Buffet", [
+    html = card([
       ("Caesar salad", "<p class=allergen-list>Contains: egg, mustard</p>"),
       ("Risotto", "<p class=allergen-list>May contain dairy or soya</p>"),
       (
@@ -561,10 +521,7 @@ test "an allergen list is contradicted by what it leaves out or understates" wit
         "<p class=allergen-list>Contains gluten, eggs and nuts. May contain traces of milk.</p>",
       ),
     ])
-    audited = run_command("{with_records} card.html")
-    expect audited.exit_code == 1
-    expect audited.stdout == """
-      card.html: needs attention
+    expect audit(html) == needs_attention("""
       Labels: 3 contradicted, 0 unknown, 0 confirmed
 
       Contradicted labels
@@ -582,14 +539,13 @@ test "an allergen list is contradicted by what it leaves out or understates" wit
         Buffet: Torte (line 5): "Contains gluten, eggs and nuts. May contain traces of milk." (allergen list)
           Torte > nougat > hazelnuts
             Acme says it may contain peanuts
-
-      """
+      """)
   })
 }
 
 test "a complete allergen list is confirmed, after the dish's labels" with scenarios {
   with_tool(() => {
-    write_card("card.html", "Buffet", [
+    html = card([
       (
         "Roast beef",
         "<p class=allergen-list><b>Allergens:</b>  CELERY/Sulfites. May contain: none <span class=no-promise>Please ask us.</span></p><span class=label>GF</span>",
@@ -600,10 +556,7 @@ test "a complete allergen list is confirmed, after the dish's labels" with scena
       ),
       ("Sorbet", ""),
     ])
-    audited = run_command("{with_records} card.html")
-    expect audited.exit_code == 0
-    expect audited.stdout == """
-      card.html: all clear
+    expect audit(html) == all_clear("""
       Labels: 0 contradicted, 0 unknown, 4 confirmed
 
       Confirmed labels
@@ -611,97 +564,79 @@ test "a complete allergen list is confirmed, after the dish's labels" with scena
         Buffet: Roast beef (line 3): "Allergens: CELERY/Sulfites. May contain: none" (allergen list)
         Buffet: Potted prawns (line 4): "shellfish milk lupin" (allergen list)
         Buffet: Sorbet (line 5): "" (no allergen list)
-
-      """
+      """)
   })
 }
 
 test "an allergen list is unknown for a gap, its wording or a missing recipe" with scenarios {
   with_tool(() => {
-    write_card("card.html", "Dessert", [
+    html = card([
       ("Cookie", "<p class=allergen-list>Contains gluten. May contain milk.</p>"),
       ("Scone", "<p class=allergen-list>Contains wheat</p>"),
       ("Sorbet", "<p class=allergen-list>Nuts: none</p>"),
       ("Risotto", "<p class=allergen-list>milk, soy <img src=a.png></p>"),
       ("Trifle", "<p class=allergen-list>Contains milk</p>"),
     ])
-    audited = run_command("{with_records} card.html")
-    expect audited.exit_code == 1
-    expect audited.stdout == """
-      card.html: needs attention
+    expect audit(html) == needs_attention("""
       Labels: 1 contradicted, 4 unknown, 0 confirmed
 
       Contradicted labels
-        Dessert: Scone (line 4): "Contains wheat" (allergen list)
+        Buffet: Scone (line 4): "Contains wheat" (allergen list)
           Scone > flour
             Acme says it contains gluten
 
       Unknown labels
-        Dessert: Cookie (line 3): "Contains gluten. May contain milk." (allergen list)
+        Buffet: Cookie (line 3): "Contains gluten. May contain milk." (allergen list)
           Cookie > syrup
             Pantry says nothing about milk, sesame
-        Dessert: Sorbet (line 5): "Nuts: none" (allergen list)
+        Buffet: Sorbet (line 5): "Nuts: none" (allergen list)
           this wording isn't one that can be checked
-        Dessert: Risotto (line 6): "milk, soy" (allergen list)
+        Buffet: Risotto (line 6): "milk, soy" (allergen list)
           this wording isn't one that can be checked
-        Dessert: Trifle (line 7): "Contains milk" (allergen list)
+        Buffet: Trifle (line 7): "Contains milk" (allergen list)
           no recipe matches this dish
 
       Dishes with no recipe
-        Dessert: Trifle (line 7)
-
-      """
+        Buffet: Trifle (line 7)
+      """)
   })
 }
 
 test "the promises in and beside an allergen list are checked too" with scenarios {
   with_tool(() => {
-    write_card("card.html", "Dessert", [
+    html = card([
       ("Torte", "<p class=allergen-list>Gluten, eggs, milk, peanuts, tree nuts. NF</p>"),
       (
         "Sorbet",
         "<p>Contains neither dairy nor nuts. Free from:- gluten</p><p class=allergen-list>None</p>",
       ),
     ])
-    audited = run_command("{with_records} card.html")
-    expect audited.exit_code == 1
-    expect audited.stdout == """
-      card.html: needs attention
+    expect audit(html) == needs_attention("""
       Labels: 1 contradicted, 1 unknown, 4 confirmed
 
       Contradicted labels
-        Dessert: Torte (line 3): "nf" (nut-free)
+        Buffet: Torte (line 3): "nf" (nut-free)
           Torte > nougat > hazelnuts
             Acme says it contains tree nuts
             Acme says it may contain peanuts
 
       Unknown labels
-        Dessert: Torte (line 3): "Gluten, eggs, milk, peanuts, tree nuts. NF" (allergen list)
+        Buffet: Torte (line 3): "Gluten, eggs, milk, peanuts, tree nuts. NF" (allergen list)
           this wording isn't one that can be checked
 
       Confirmed labels
-        Dessert: Sorbet (line 4): "contains neither dairy" (dairy-free)
-        Dessert: Sorbet (line 4): "contains neither nuts" (nut-free)
-        Dessert: Sorbet (line 4): "free from gluten" (gluten-free)
-        Dessert: Sorbet (line 4): "None" (allergen list)
-
-      """
+        Buffet: Sorbet (line 4): "contains neither dairy" (dairy-free)
+        Buffet: Sorbet (line 4): "contains neither nuts" (nut-free)
+        Buffet: Sorbet (line 4): "free from gluten" (gluten-free)
+        Buffet: Sorbet (line 4): "None" (allergen list)
+      """)
   })
 }
 
 test "the sheet gives what each dish contains, may contain and isn't known to lack" with scenarios {
   with_tool(() => {
-    write_card("card.html", "Buffet", [
-      ("Torte", ""),
-      ("Cookie", ""),
-      ("Scone", ""),
-      ("Risotto", ""),
-      ("Sorbet", ""),
-    ])
-    audited = run_command("{with_records} --allergen-sheet card.html")
-    expect audited.exit_code == 0
-    expect audited.stdout == """
-      card.html: all clear
+    html = card([("Torte", ""), ("Cookie", ""), ("Scone", ""), ("Risotto", ""), ("Sorbet", "")])
+    expect audit(html, "--allergen-sheet") == all_clear("""
       Labels: 0 contradicted, 0 unknown, 0 confirmed
 
       Allergen sheet
@@ -719,18 +654,17 @@ test "the sheet gives what each dish contains, may contain and isn't known to la
           contains: milk, soy
         Buffet: Sorbet (line 7)
           none of the 14 allergens
-
-      """
+      """)
   })
 }
 
 test "each card has its own sheet, and isn't held to another's allergen lists" with scenarios {
   with_tool(() => {
-    write_card("lunch.html", "Main", [
+    write_file("lunch.html", card([
       ("Potted prawns", "<p class=allergen-list>Allergens: none</p>"),
       ("Roast beef", ""),
-    ])
-    write_card("dinner.html", "Main", [("Roast beef", "<p>Contains celery</p>")])
+    ]))
+    write_file("dinner.html", card([("Roast beef", "<p>Contains celery</p>")]))
     audited = run_command("{with_records} --allergen-sheet lunch.html dinner.html")
     expect audited.exit_code == 1
     expect audited.stdout == """
@@ -738,30 +672,30 @@ test "each card has its own sheet, and isn't held to another's allergen lists" w
       Labels: 2 contradicted, 0 unknown, 0 confirmed
 
       Contradicted labels
-        Main: Potted prawns (line 3): "Allergens: none" (allergen list)
+        Buffet: Potted prawns (line 3): "Allergens: none" (allergen list)
           Potted prawns > prawns
             Acme says it contains crustaceans
             Acme says it may contain molluscs
           Potted prawns > butter
             Dale says it contains milk
-        Main: Roast beef (line 4): "" (no allergen list)
+        Buffet: Roast beef (line 4): "" (no allergen list)
           Roast beef > jus > wine
             Acme says it contains sulphites
           Roast beef > jus > celery
             Acme says it contains celery
 
       Allergen sheet
-        Main: Potted prawns (line 3)
+        Buffet: Potted prawns (line 3)
           contains: crustaceans, milk
           may contain: molluscs
-        Main: Roast beef (line 4)
+        Buffet: Roast beef (line 4)
           contains: celery, sulphites
 
       dinner.html: all clear
       Labels: 0 contradicted, 0 unknown, 0 confirmed
 
       Allergen sheet
-        Main: Roast beef (line 3)
+        Buffet: Roast beef (line 3)
           contains: celery, sulphites
 
       """
@@ -771,14 +705,13 @@ test "each card has its own sheet, and isn't held to another's allergen lists" w
 test "the sheet comes last, even for a dish with no recipe, and changes nothing else"
     with scenarios {
   with_tool(() => {
-    write_card("card.html", "Main", [("Pie\x1b", ""), ("Gratin", "V")])
-    plain = run_command("{with_records} --diet V card.html")
+    plain = audit(card([("Pie\x1b", ""), ("Gratin", "V")]), "--diet V")
     section = """
 
       Allergen sheet
-        Main: Pie\u{fffd} (line 3)
+        Buffet: Pie\u{fffd} (line 3)
           unknown: {drawn_lists.the_14.map(each => each.words).sorted().join(", ")}
-        Main: Gratin (line 4)
+        Buffet: Gratin (line 4)
           contains: milk
 
       """
@@ -789,15 +722,14 @@ test "the sheet comes last, even for a dish with no recipe, and changes nothing 
 
 test "\"may contain allergens\" lists what follows as possible" with scenarios {
   with_tool(() => {
-    write_card("card.html", "Buffet", [
+    html = card([
       ("Risotto", "<p class=allergen-list>Contains soy. May contain allergens: milk</p>"),
       (
         "Torte",
         "<p class=allergen-list>Allergens: gluten, egg, nuts. May contain allergens: milk, peanuts</p>",
       ),
     ])
-    audited = run_command("{with_records} card.html")
-    expect audited == needs_attention("""
+    expect audit(html) == needs_attention("""
       Labels: 1 contradicted, 0 unknown, 1 confirmed
 
       Contradicted labels
@@ -811,16 +743,10 @@ test "\"may contain allergens\" lists what follows as possible" with scenarios {
   })
 }
 
-// Audits a card of dishes that have only their names.
-fn audit_names(dishes: [Str]) -> CommandResult {
-  write_card("card.html", "Buffet", dishes.map(name => (name, "")))
-  run_command("{with_records} card.html")
-}
-
 test "a dish whose name ends in notes is checked for what they promise" with scenarios {
   with_tool(() => {
     add_recipes("\{ name = 'Tomato soup', ingredients = ['celery', 'nougat'] }")
-    expect audit_names(["Brownie (GF)", "Tomato soup (VG) [NF]"]) == needs_attention("""
+    expect audit(card([("Brownie (GF)", ""), ("Tomato soup (VG) [NF]", "")])) == needs_attention("""
       Labels: 2 contradicted, 0 unknown, 1 confirmed
 
       Contradicted labels
@@ -844,14 +770,11 @@ test "it's like any other for its allergen list, its course and the sheet" with 
       \{ name = "Sea bass", ingredients = ["anchovies", "butter"] },
       \{ name = "Granita", printed_as = ["Lemon ice"], ingredients = ["lemons"] },
       """)
-    write_card("card.html", "Buffet", [
+    html = card([
       ("Sea bass*", "<p class=allergen-list>Contains fish, milk, shellfish</p>"),
       ("Lemon ice(VG, GF) †‡", "<p class=allergen-list>None</p>"),
     ])
-    audited = run_command("{with_records} --diet vegan --allergen-sheet card.html")
-    expect audited.exit_code == 0
-    expect audited.stdout == """
-      card.html: all clear
+    expect audit(html, "--diet vegan --allergen-sheet") == all_clear("""
       Labels: 0 contradicted, 0 unknown, 4 confirmed
 
       Confirmed labels
@@ -870,35 +793,40 @@ test "it's like any other for its allergen list, its course and the sheet" with 
           may contain: crustaceans
         Buffet: Lemon ice(VG, GF) †‡ (line 4)
           none of the 14 allergens
-
-      """
+      """)
   })
 }
 
 test "a recipe that has the note in its name comes first" with scenarios {
   with_tool(() => {
     add_recipes("\{ name = 'Brownie (GF)', ingredients = ['cocoa', 'almonds'] }")
-    expect audit_names(["Brownie (GF)", "Brownie (GF)*", "Brownie* (GF)"]) == needs_attention("""
-      Labels: 0 contradicted, 1 unknown, 2 confirmed
+    expect audit(card([("Brownie (GF)", ""), ("Brownie (GF)*", ""), ("Brownie* (GF)", "")]))
+      == needs_attention("""
+        Labels: 0 contradicted, 1 unknown, 2 confirmed
 
-      Unknown labels
-        Buffet: Brownie* (GF) (line 5): "gf" (gluten-free)
-          no recipe matches this dish
+        Unknown labels
+          Buffet: Brownie* (GF) (line 5): "gf" (gluten-free)
+            no recipe matches this dish
 
-      Dishes with no recipe
-        Buffet: Brownie* (GF) (line 5)
+        Dishes with no recipe
+          Buffet: Brownie* (GF) (line 5)
 
-      Confirmed labels
-        Buffet: Brownie (GF) (line 3): "gf" (gluten-free)
-        Buffet: Brownie (GF)* (line 4): "gf" (gluten-free)
-      """)
+        Confirmed labels
+          Buffet: Brownie (GF) (line 3): "gf" (gluten-free)
+          Buffet: Brownie (GF)* (line 4): "gf" (gluten-free)
+        """)
   })
 }
 
 test "other brackets stay on, and so does an ingredient's note" with scenarios {
   with_tool(() => {
     add_recipes("\{ name = 'Posset', ingredients = ['lemons (GF)'] }")
-    audited = audit_names(["Roast (GF) beef", "Sorbet (GF", "Trifle (GF)", "Posset (GF)"])
+    audited = audit(card([
+      ("Roast (GF) beef", ""),
+      ("Sorbet (GF", ""),
+      ("Trifle (GF)", ""),
+      ("Posset (GF)", ""),
+    ]))
     expect audited == needs_attention("""
       Labels: 0 contradicted, 4 unknown, 0 confirmed
 
@@ -924,7 +852,7 @@ test "other brackets stay on, and so does an ingredient's note" with scenarios {
 test "a card is refused if what's left of a marked name could be two recipes" with scenarios {
   with_tool(() => {
     add_recipes("\{ name = 'Vegan risotto', ingredients = ['rice'] }")
-    expect audit_names(["<i class=label>Vegan</i> risotto (GF)"]) == refused(
+    expect audit(card([("<i class=label>Vegan</i> risotto (GF)", "")])) == refused(
       "card.html: line 3: this dish could be Risotto or Vegan risotto, since part of its name is marked"
     )
   })
@@ -933,22 +861,19 @@ test "a card is refused if what's left of a marked name could be two recipes" wi
 test "a note's unknown words withhold the all-clear, even if they're marked as a label"
     with scenarios {
   with_tool(() => {
-    expect audit_names([each("Sorbet (halal)", "Sorbet (with walnuts)")]).exit_code == 1
-    expect audit_names(["Sorbet (<i class=label>halal</i>)"]).stdout.contains("1 unknown")
+    expect audit(card([(each("Sorbet (halal)", "Sorbet (with walnuts)"), "")])).exit_code == 1
+    expect audit(card([("Sorbet (<i class=label>halal</i>)", "")])).stdout.contains("1 unknown")
   })
 }
 
 test "a note that isn't understood stays on, and leaves the dish without a recipe" with scenarios {
   with_tool(() => {
-    write_card("card.html", "Buffet", [
+    html = card([
       ("Sorbet (contains nuts)", ""),
       ("Sorbet (with almonds)*", "<p class=label>NF</p>"),
       ("Brownie (GF, halal)", ""),
     ])
-    audited = run_command("{with_records} --diet nut-free --allergen-sheet card.html")
-    expect audited.exit_code == 1
-    expect audited.stdout == """
-      card.html: needs attention
+    expect audit(html, "--diet nut-free --allergen-sheet") == needs_attention("""
       Labels: 0 contradicted, 2 unknown, 0 confirmed
 
       Courses without a documented option
@@ -978,15 +903,14 @@ test "a note that isn't understood stays on, and leaves the dish without a recip
           unknown: celery, crustaceans, eggs, fish, gluten, lupin, milk, molluscs, mustard, peanuts, sesame, soy, sulphites, tree nuts
         Buffet: Brownie (GF, halal) (line 5)
           unknown: celery, crustaceans, eggs, fish, gluten, lupin, milk, molluscs, mustard, peanuts, sesame, soy, sulphites, tree nuts
-
-      """
+      """)
   })
 }
 
 test "a dish isn't given the plain recipe when one with a note may be meant" with scenarios {
   with_tool(() => {
     add_recipes("\{ name = 'Cookie (GF)', ingredients = ['almonds'] }")
-    write_card("card.html", "Buffet", [
+    html = card([
       ("Cookie(GF)", "<p class=label>No nuts</p>"),
       ("Cookie (<img alt=GF>)", "<p class=label>No nuts</p>"),
       ("Cookie ( GF ) (V)", "<p class=label>No nuts</p>"),
@@ -994,10 +918,7 @@ test "a dish isn't given the plain recipe when one with a note may be meant" wit
       ("Cookie (GF, V)", "<p class=label>No nuts</p>"),
       ("Cookie*", "<p class=label>No nuts</p>"),
     ])
-    audited = run_command("{with_records} card.html")
-    expect audited.exit_code == 1
-    expect audited.stdout == """
-      card.html: needs attention
+    expect audit(html) == needs_attention("""
       Labels: 3 contradicted, 5 unknown, 5 confirmed
 
       Contradicted labels
@@ -1033,24 +954,20 @@ test "a dish isn't given the plain recipe when one with a note may be meant" wit
         Buffet: Cookie ( GF ) (V) (line 5): "gf" (gluten-free)
         Buffet: Cookie ( GF ) (V) (line 5): "v" (vegetarian)
         Buffet: Cookie* (line 8): "No nuts" (nut-free)
-
-      """
+      """)
   })
 }
 
 test "a promise is checked despite a raised footnote or an \"any\"" with scenarios {
   with_tool(() => {
-    write_card("card.html", "Buffet", [
+    html = card([
       ("Tart", "<p>No dairy<sup>1</sup> or nuts<sup>2</sup></p>"),
       ("Tart", "<p>Nut<sup>1</sup>-free</p>"),
       ("Tart", "<p>Served warm<sup>NF</sup></p>"),
       ("Tart", "<p>Does not contain any nuts</p>"),
       ("Tart", "<p class=label>Without any dairy or nuts</p>"),
     ])
-    audited = run_command("{with_records} card.html")
-    expect audited.exit_code == 1
-    expect audited.stdout == """
-      card.html: needs attention
+    expect audit(html) == needs_attention("""
       Labels: 5 contradicted, 0 unknown, 2 confirmed
 
       Contradicted labels
@@ -1073,24 +990,20 @@ test "a promise is checked despite a raised footnote or an \"any\"" with scenari
       Confirmed labels
         Buffet: Tart (line 3): "no dairy" (dairy-free)
         Buffet: Tart (line 7): "Without any dairy" (dairy-free)
-
-      """
+      """)
   })
 }
 
 test "an allergen list isn't understood if a warning of traces comes last" with scenarios {
   with_tool(() => {
-    write_card("card.html", "Buffet", [
+    html = card([
       ("Tart", "<p class=allergen-list>Nuts (may contain)</p>"),
       ("Tart", "<p class=allergen-list>Nuts (traces of), egg</p>"),
       ("Tart", "<p class=allergen-list>Egg, nuts: may contain.</p>"),
       ("Tart", "<p class=allergen-list>Egg (may contain)</p>"),
       ("Tart", "<p class=allergen-list>Allergens: contains nuts (may contain traces of egg)</p>"),
     ])
-    audited = run_command("{with_records} card.html")
-    expect audited.exit_code == 1
-    expect audited.stdout == """
-      card.html: needs attention
+    expect audit(html) == needs_attention("""
       Labels: 1 contradicted, 3 unknown, 1 confirmed
 
       Contradicted labels
@@ -1108,14 +1021,13 @@ test "an allergen list isn't understood if a warning of traces comes last" with 
 
       Confirmed labels
         Buffet: Tart (line 7): "Allergens: contains nuts (may contain traces of egg)" (allergen list)
-
-      """
+      """)
   })
 }
 
 test "an icon that a style sheet draws is unknown in a label or an allergen list" with scenarios {
   with_tool(() => {
-    write_card("card.html", "Buffet", [
+    html = card([
       ("Tart", "<p class=label>GF <i class=icon-nut-free></i></p><p class=allergen-list>Nuts</p>"),
       (
         "Tart",
@@ -1126,10 +1038,7 @@ test "an icon that a style sheet draws is unknown in a label or an allergen list
         "<p class=label><span></span>DF<span class=gap> </span></p><p class=allergen-list>Nuts<span class=no-promise></span></p>",
       ),
     ])
-    audited = run_command("{with_records} card.html")
-    expect audited.exit_code == 1
-    expect audited.stdout == """
-      card.html: needs attention
+    expect audit(html) == needs_attention("""
       Labels: 0 contradicted, 2 unknown, 5 confirmed
 
       Unknown labels
@@ -1144,22 +1053,18 @@ test "an icon that a style sheet draws is unknown in a label or an allergen list
         Buffet: Tart (line 4): "VG" (vegan)
         Buffet: Tart (line 5): "DF" (dairy-free)
         Buffet: Tart (line 5): "Nuts" (allergen list)
-
-      """
+      """)
   })
 }
 
 test "allergens that only tags set apart are each listed" with scenarios {
   with_tool(() => {
-    write_card("card.html", "Buffet", [
+    html = card([
       ("Flan", "<p class=allergen-list><span>Milk</span><span>Soy</span></p>"),
       ("Flan", "<p class=allergen-list><b>M</b>ilk, <b>s</b>oy</p>"),
       ("Flan", "<p class=allergen-list><span>Milk</span><span>Egg</span></p>"),
     ])
-    audited = run_command("{with_records} card.html")
-    expect audited.exit_code == 1
-    expect audited.stdout == """
-      card.html: needs attention
+    expect audit(html) == needs_attention("""
       Labels: 1 contradicted, 0 unknown, 2 confirmed
 
       Contradicted labels
@@ -1170,8 +1075,7 @@ test "allergens that only tags set apart are each listed" with scenarios {
       Confirmed labels
         Buffet: Flan (line 3): "Milk Soy" (allergen list)
         Buffet: Flan (line 4): "Milk, soy" (allergen list)
-
-      """
+      """)
   })
 }
 
@@ -1182,11 +1086,8 @@ test "a chain doesn't go round two sauces that stand in for each other" with sce
       \{ name = "gravy", ingredients = ["flour", "stock"], substitutes.stock = ["white sauce"] },
       \{ name = "white sauce", ingredients = ["stock", "cream"], substitutes.stock = ["gravy"] },
       """)
-    write_card("card.html", "Buffet", [("Pot roast", "<p class=label>GF, DF</p>")])
-    audited = run_command("{with_records} card.html")
-    expect audited.exit_code == 1
-    expect audited.stdout == """
-      card.html: needs attention
+    html = card([("Pot roast", "<p class=label>GF, DF</p>")])
+    expect audit(html) == needs_attention("""
       Labels: 2 contradicted, 0 unknown, 0 confirmed
 
       Contradicted labels
@@ -1196,24 +1097,20 @@ test "a chain doesn't go round two sauces that stand in for each other" with sce
         Buffet: Pot roast (line 3): "DF" (dairy-free)
           Pot roast > gravy > white sauce (in place of stock) > cream
             Acme says it contains milk
-
-      """
+      """)
   })
 }
 
 test "a note that's understood comes off, and is shown with its marked words" with scenarios {
   with_tool(() => {
-    write_card("card.html", "Buffet", [
+    html = card([
       ("Sorbet (no dairy or nuts)*", ""),
       ("Sorbet (<span class=no-promise>serves 2</span>)", ""),
       ("Sorbet (<i class=label>GF</i>)", ""),
       ("Sorbet (two scoops) [VG]", ""),
       ("Sorbet ()", ""),
     ])
-    audited = run_command("{with_records} --diet nut-free card.html")
-    expect audited.exit_code == 0
-    expect audited.stdout == """
-      card.html: all clear
+    expect audit(html, "--diet nut-free") == all_clear("""
       Labels: 0 contradicted, 0 unknown, 4 confirmed
 
       Confirmed labels
@@ -1229,7 +1126,6 @@ test "a note that's understood comes off, and is shown with its marked words" wi
           Sorbet (GF)
           Sorbet (two scoops) [VG]
           Sorbet ()
-
-      """
+      """)
   })
 }
