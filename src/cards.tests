@@ -1,24 +1,12 @@
-import ./diets { Substance }
+import ./drawing { Few, pick }
 import ./drawn_cards { DrawnCard, Promise, Wording }
 import ./drawn_lists { DrawnAllergens }
-import ./drawn_records { Few, pick }
 import ./records
+import ./sample_cards {
+  any_tags, course, labels_in, list_in, promise_of, scraps, soup_with, substances_in, summary,
+}
 
 const soup = "<p class=dish><b class=dish-name>Soup</b></p>"
-
-fn course(inside: Str) -> Text {
-  "<div class=course><h2 class=course-name>Starter</h2>{inside}</div>"
-}
-
-fn summary(source: Str) -> Text {
-  card = read(source, Kitchen {}) catch e { return e.message }
-  lines = card.courses.flat_map(each => each.dishes.map(dish => {
-    printed = card.promises_for(each, dish).map(label => label.printed)
-    "{each.name}: {dish.name} [{printed.join(", ")}]"
-  }))
-
-  lines.join("\n")
-}
 
 const sample = """
   <h1>Wedding</h1>
@@ -97,10 +85,6 @@ test "a damaged card is read or refused, and never crashes" (position: u16, new_
   expect not summary(damaged.utf8_lossy()).is_empty()
 }
 
-fn promise_of(label: Label) -> Promise {
-  if label.diet is some(diet) { :diet(diet) } else { :unknown(label.printed) }
-}
-
 test "each dish gets what it, its course and its card promise, and no more" (drawn: DrawnCard) {
   card = read(drawn.html(), Kitchen {})
   expect card.courses.size == drawn.courses.size
@@ -112,10 +96,6 @@ test "each dish gets what it, its course and its card promise, and no more" (dra
       dish => Set.of(card.promises_for(course_read, dish).map(promise_of))
     ) == drawn_course.dishes.map(dish => drawn.promises(drawn_course, dish))
   }
-}
-
-fn soup_with(inside: Str) -> Text {
-  summary(course("<div class=dish><h3 class=dish-name>Soup</h3>{inside}</div>"))
 }
 
 test "a promise that's in a block of its own isn't hidden by the block beside it" {
@@ -152,11 +132,6 @@ test "a promise isn't hidden by the badge, footnote, icon or line beside it" {
     == "Starter: Soup [v]"
 }
 
-// Elements of every sort: inline, block, unlisted and made up.
-const any_tags = [
-  "span", "b", "sup", "a", "big", "code", "p", "center", "legend", "button", "text", "diet-badge",
-]
-
 // A piece of text, and a number that chooses how markup sets it apart, with no spaces to help.
 fn set_apart(text: Str, number: u8) -> Text {
   tag = pick(any_tags, number / 4)
@@ -181,8 +156,7 @@ test "a promise in an element of its own is found, whatever is beside it" (
 
   text = wording.text.replace("<b>", "").replace("</b>", "").trim_chars(ascii_set("()"))
   inside = "Served{sides[0]}{set_apart(text, markup)}{sides[1]}Hot"
-  card = read(course("<div class=dish><h3 class=dish-name>Soup</h3>{inside}</div>"), Kitchen {})
-  found = card.courses[0].dishes[0].labels.map(label => label.diet)
+  found = labels_in(inside).map(label => label.diet)
   for diet in wording.diets { expect found.has(diet) }
 }
 
@@ -195,11 +169,6 @@ test "markup doesn't part a denial from its wording, or a drop cap from its word
       "<span>V</span>anilla",
     )
   ) == "Starter: Soup []"
-}
-
-fn labels_in(inside: Str) -> List<Label> {
-  card = read(course("<div class=dish><h3 class=dish-name>Soup</h3>{inside}</div>"), Kitchen {})
-  card.courses[0].dishes[0].labels
 }
 
 // Pictures that have no words. A guest may read a promise in any that isn't just a decoration.
@@ -241,19 +210,6 @@ test "a label is unknown for just the pictures that may promise something" (
 test "a picture that has words is read by them" {
   picture = each("<img alt=Vegan>", "<svg><title>Vegan</title><path/></svg>")
   expect soup_with("<span class=label>{picture}</span>") == "Starter: Soup [Vegan]"
-}
-
-// Whole wordings, their parts and what can come between them, to be put together in any order.
-const scraps = [
-  "No nuts", "Vegan", "V", "GF", "tree", "Pea", "nut free", "Shell", "fish-free", "Free from:",
-  "egg", "not", "halal", "on request", "*", " ", " ", ", ", " or ", " – ", "<br>", "<b>", "</b>",
-  "<p>", "<img>", "<img alt=VE>",
-]
-
-fn substances_in(labels: [Label]) -> Set<Substance> {
-  Set.of(Substance.all.filter(substance => {
-    labels.any(label => label.diet is some(diet) and diets.rules_out(diet, substance))
-  }))
 }
 
 // Any substance that would contradict the unmarked words has to contradict the label too.
@@ -306,11 +262,6 @@ test "a comment that's never closed refuses the card, with its opening line" {
 test "what only looks like the opening of a comment refuses nothing" {
   expect soup_with(each("<script>'<!--'</script>", "<b title='<!--'></b>", "&lt;!--"))
     == "Starter: Soup []"
-}
-
-fn list_in(inside: Str) -> AllergenList? {
-  card = read(course("<div class=dish><h3 class=dish-name>Soup</h3>{inside}</div>"), Kitchen {})
-  card.courses[0].dishes[0].allergen_list
 }
 
 test "an allergen list is read from its text and icons, without its no-promise" {

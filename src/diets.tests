@@ -1,5 +1,6 @@
 import sim
 import unicode
+import ./drawing { pick }
 
 fn diets_in(text: Str) -> List<Diet?> { read_labels(text).map(label => label.diet) }
 
@@ -124,8 +125,6 @@ const other_words = ["wheat", "MSG", "za'atar", "jalapeños", "E220"]
 // An item names its diet if it has one. The numbers choose its spelling, and the joiner before it.
 type DrawnItem { diet: Diet?, spelling: u8, joiner: u8 }
 type DrawnList { frame: Frame, items: List<DrawnItem> } where items.size > 0
-
-fn pick(choices: [Str], number: u8) -> Text { choices[Int(number) % choices.size] }
 
 fn DrawnItem.word(self) -> Text {
   diet = @diet else return pick(other_words, @spelling)

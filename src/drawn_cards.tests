@@ -1,5 +1,6 @@
 // Cards for generated tests: the HTML that a designer might write for them, and what they promise.
 import ./diets { Diet }
+import ./drawing { OneOrMore }
 import ./drawn_lists { DrawnAllergens }
 import ./drawn_records { DrawnRecords, Name, Spelled }
 
@@ -51,7 +52,6 @@ pub fn DrawnDish.recipe_in(self, records: DrawnRecords) -> Name? {
   if @ending.comes_off { records.recipes_for(@name.name).first() } else { none }
 }
 
-pub type OneOrMore<T> = List<T> where 1 <= it.size <= 3
 pub data DrawnCourse { markup: Markup, dishes: OneOrMore<DrawnDish>, notes: List<Note> }
 pub data DrawnCard { courses: OneOrMore<DrawnCourse>, notes: List<Note> }
 

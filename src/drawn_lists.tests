@@ -1,7 +1,7 @@
 // Allergen lists for generated tests: how they're printed, and what they mean. The meaning is
 // worked out from README.md alone, and never by the code that reads a list.
 import ./diets { Substance }
-import ./drawn_records { pick }
+import ./drawing { pick }
 
 pub const the_14: [Substance] = [
   :celery,

@@ -1,6 +1,7 @@
 // Records for generated tests: the TOML that people might type for them, and what they mean. The
 // meaning is worked out from README.md alone, and never by the code that reads or matches names.
 import ./diets { Substance }
+import ./drawing { Few, pick }
 
 // Some of these are nearly alike, so that a looser match would mix them up.
 pub table Name   | spellings: [Str] {
@@ -17,13 +18,10 @@ pub table Name   | spellings: [Str] {
   hot_jus        | ["Jus (hot) [2] mix", "jus(hot)[2]mix", "Jus ( hot )\u{a0}[ 2 ] - mix"]
 }
 
-pub fn pick(choices: [Str], number: u8) -> Text { choices[Int(number) % choices.size] }
-
 pub data Spelled { name: Name, spelling: u8 }
 
 pub fn Spelled.text(self) -> Text { pick(@name.spellings, @spelling) }
 
-pub type Few<T> = List<T> where it.size <= 3
 pub type Supplier = verde | sol
 
 pub data DrawnProduct {

@@ -3,9 +3,10 @@
 import sim { Sim }
 import server/scenarios { run_command, write_file }
 import ./diets { Diet, rules_out, Substance }
-import ./drawn_cards { DrawnCard, DrawnCourse, DrawnDish, Note, OneOrMore, Promise }
+import ./drawing { Few, OneOrMore }
+import ./drawn_cards { DrawnCard, DrawnCourse, DrawnDish, Note, Promise }
 import ./drawn_lists { DrawnAllergens, DrawnWord, ListWord, the_14 }
-import ./drawn_records { DrawnProduct, DrawnRecords, Few, Name, Spelled, all_below }
+import ./drawn_records { DrawnProduct, DrawnRecords, Name, Spelled, all_below }
 import ./main
 
 type Judgment { section: Text, culprits: Set<Name> = Set() }

@@ -1,5 +1,6 @@
 // These tests run the real tomllib.
-import ./drawn_records { DrawnRecords, Few, Name, Spelled, pick }
+import ./drawing { Few, pick }
+import ./drawn_records { DrawnRecords, Name, Spelled }
 import ./names { key }
 import ./samples { recipe_for }
 
