@@ -1,9 +1,9 @@
 import ./drawing { Few, pick }
 import ./drawn_cards { DrawnCard, Promise, Wording }
 import ./drawn_lists { DrawnAllergens }
-import ./records
 import ./sample_cards {
-  any_tags, course, labels_in, list_in, promise_of, scraps, soup_with, substances_in, summary,
+  any_tags, course, labels_in, list_in, matched, promise_of, scraps, soup_with, substances_in,
+  summary,
 }
 
 const soup = "<p class=dish><b class=dish-name>Soup</b></p>"
@@ -172,19 +172,6 @@ test "a label that's understood gains only a promise that rules out more" {
     == "Starter: Soup [Tree nut free, nut free]"
 }
 
-test "README.md's limits on markup are as it says" {
-  bullets = "Free from{each("", ":")}<ul><li>dairy<li>nuts</ul>"
-  expect soup_with(bullets) == "Starter: Soup [free from dairy]"
-  expect labels_in("<div class=label>{bullets}</div>").any(label => label.diet is none)
-  expect soup_with("Spicy or not<br>Nut free") == "Starter: Soup []"
-  expect soup_with("Henry <i>V</i>") == "Starter: Soup [v]"
-}
-
-test "so is its limit on \"neither\"" {
-  expect soup_with("{each("Our cakes contain", "Contains:", "")} neither dairy nor nuts")
-    == "Starter: Soup []"
-}
-
 test "a comment that's never closed refuses the card, with its opening line" {
   before = each("", "<div hidden>", "<div class=dish>", "<!-- closed -->")
   comment = each("<!--", "<!-- off today ->\n{soup}", "<!-- x -- >\n{soup}", "<![CDATA[ x\n")
@@ -239,203 +226,6 @@ test "marking any text as an allergen list hides none of its promises" (numbers:
   text = numbers.map(number => pick(scraps, number)).join("")
   expect Set.of(labels_in("<div class=allergen-list>{text}</div>").map(promise_of))
     == Set.of(labels_in("<div>{text}</div>").map(promise_of))
-}
-
-fn kitchen_of(recipes: [Str]) -> Kitchen {
-  var kitchen = Kitchen {}
-  records.add_recipes(edit kitchen, recipes.map(each => "[[recipe]]\nname = '{each}'\n").join(""))
-  kitchen
-}
-
-// The dish's name as the report shows it, and its recipe among these.
-fn matched(name: Str, recipes: [Str]) -> Text {
-  kitchen = kitchen_of(recipes)
-  card = read(course("<h3 class='dish dish-name'>{name}</h3>"), kitchen) catch e {
-    return e.message
-  }
-
-  dish = card.courses[0].dishes[0]
-  "{dish.name} = {dish.recipe.map(recipe => kitchen.spelling(recipe)) else "nothing"}"
-}
-
-test "marked words work as ever in what's left when the notes are off" {
-  name = "<i class={each("label", "no-promise")}>Vegan</i> curry (GF)"
-  expect matched(name, ["Curry"]) == "curry (GF) = Curry"
-  expect matched(name, ["Vegan curry"]) == "Vegan curry (GF) = Vegan curry"
-  expect matched(name, ["Pie"]) == "curry (GF) = nothing"
-  expect matched(name, ["Curry", "Vegan curry"])
-    == "line 1: this dish could be Curry or Vegan curry, since part of its name is marked"
-}
-
-test "a note stays on if the name matches with it, with or without its marked words" {
-  name = "<i class=label>Vegan</i> curry (GF){each("", "*")}"
-  expect matched(name, ["Curry", "Vegan curry (GF)"]).ends_with("= Vegan curry (GF)")
-  expect matched(name, ["Curry (GF)", "Vegan curry"]).ends_with("= Curry (GF)")
-}
-
-test "a note can be marked, or hold a mark, or come before one" {
-  expect matched("Pie (<i class=label>GF</i>)", ["Pie"]) == "Pie (GF) = Pie"
-  expect matched("Pie (<i class=label>GF</i>)*", ["Pie", "Pie (GF)"]) == "Pie (GF)* = Pie (GF)"
-  expect matched("Pie (GF) <i class=label>V</i>", ["Pie"]) == "Pie (GF) = Pie"
-  expect matched("Pie <i class=label>(GF)</i>{each("", "*")}", ["Pie", "Pie (GF)"])
-    == "line 1: this dish could be Pie or Pie (GF), since part of its name is marked"
-}
-
-// The parts of a name: two words, and then three notes. A number's bits choose some of them.
-const name_parts = ["Vegan", " curry", " (GF)", "*", " [no egg, V]"]
-
-fn name_from(bits: Int) -> Text {
-  [0, 1, 2, 3, 4].filter(at => ((bits >> at) & 1) == 1).map(at => name_parts[at]).join("").trim()
-}
-
-// A plain model: the recipes that fit the name, or else that fit it without its last note.
-fn fitting(recipes: [Int], marked: Int) -> List<Int> {
-  for printed in [0b11111, 0b1111, 0b111, 0b11] {
-    required = printed & ~marked
-    found = recipes.filter(bits => (bits & required) == required and (bits & printed) == bits)
-    lost_brackets = (0b10100 & ~printed & ~marked) != 0
-    if found is [only] and lost_brackets and recipes.any(other => adds_notes(only, other)) {
-      return []
-    }
-
-    if not found.is_empty() { return found }
-  }
-
-  []
-}
-
-// The longer name is the shorter one followed by notes.
-fn adds_notes(shorter: Int, longer: Int) -> Bool {
-  longer != shorter and [0b1111, 0b111, 0b11].any(kept => (longer & kept) == shorter)
-}
-
-test "a dish with notes gets the recipe that a plain model gives it" (numbers: List<u8>) {
-  // Each recipe has a word in its name, and not only notes.
-  recipes = Set.of(numbers.map(number => Int(number) % 32)).keys().filter(bits => bits % 4 != 0)
-  kitchen = kitchen_of(recipes.map(name_from).map(name => name[..]))
-  for marked in 0..32 {
-    if marked % 4 == 3 { continue }
-    name = List.filled_by(5, at => {
-      if ((marked >> at) & 1) == 1 { "<i class=label>{name_parts[at]}</i>" } else { name_parts[at] }
-    })
-
-    html = course("<h3 class='dish dish-name'>{name.join("")}</h3>")
-    expected = fitting(recipes, marked)
-    if expected.size > 1 {
-      expect read(html, kitchen) fails InvalidCard { .. }
-    } else {
-      expect read(html, kitchen).courses[0].dishes[0].recipe
-        == expected.first().map(bits => names.key(name_from(bits)))
-    }
-  }
-}
-
-// Names that might cancel a promise after them, or run on into it.
-const awkward_names = ["Pie", "Forget me not", "Henry", "Tree", "Pie, no egg or", "Pie free from:"]
-const notes_beside = ["", "*", " † ", "(not)", " [tree]", "(free)"]
-
-test "a promise in a note is checked, whatever the name and the other notes" (
-  numbers: List<u8>,
-  choices: [u8; 3],
-  is_square: Bool,
-) {
-  text = numbers.map(number => pick(scraps, number)).join("")
-  name = pick(awkward_names, choices[0])
-  note = if is_square { "[{text}]" } else { "({text})" }
-  printed = name + pick(notes_beside, choices[1]) + note + pick(notes_beside, choices[2])
-  kitchen = kitchen_of([name])
-  card = read(course("<div class='dish dish-name'>{printed}</div>"), kitchen)
-  dish = card.courses[0].dishes[0]
-  is_blank = numbers.all(number => pick(scraps, number) is " " | "<br>" | "<b>" | "</b>" | "<p>")
-  comes_off = (is_blank or is_understood_as_label(text))
-    and choices[1..].all(
-      choice => not pick(notes_beside, choice).bytes.any(byte => byte.is_letter())
-    )
-  expect dish.recipe == if comes_off { names.key(name) } else { none }
-  for promise in labels_in("<div>{text}</div>") {
-    expect dish.labels.any(label => label.diet == promise.diet)
-  }
-}
-
-fn is_understood_as_label(text: Str) -> Bool {
-  labels_in("<div class=label>{text}</div>").all(label => label.diet is not none)
-}
-
-// Known wordings, their parts, and other things that a note could tell a guest.
-const note_scraps = [
-  "",
-  " ",
-  "GF",
-  "V",
-  "-",
-  " AND ",
-  "contains ",
-  "no ",
-  "nuts",
-  " free",
-  " or egg",
-  ", halal",
-  "🥜",
-  "<br>",
-  "<img>",
-  "<img alt=VG>",
-  "<i class=nut></i>",
-  "<i class=dot aria-hidden=true></i>DF",
-]
-
-const marked_scraps = [
-  "<i class=label>no </i>",
-  "<i class=no-promise> free</i>",
-  "<i class=label>halal <img></i>",
-  "<i class=no-promise>(new)</i>",
-  "<b class=no-promise><i class=label>GF</i></b>",
-]
-
-test "a note comes off just if its unmarked part is empty, or understood as a label" {
-  first = each(note_scraps)
-  for second in note_scraps {
-    unmarked = first + second
-    shown = names.tidy(unmarked.replace("<br>", " "))
-    comes_off = shown.is_empty() or is_understood_as_label(unmarked)
-    var insides: List<Text> = [unmarked]
-
-    // Beside marked words, a dash alone is only a separator, which has its own test.
-    if shown is not "-" | "--" {
-      for marked in marked_scraps {
-        insides.append([marked + unmarked, first + marked + second, unmarked + marked])
-      }
-    }
-
-    for inside in insides {
-      for name in ["Pie ({inside})", "Pie (V)[{inside}]* (DF)"] {
-        expect matched(name, ["Pie"]).ends_with(if comes_off { "= Pie" } else { "= nothing" })
-      }
-    }
-  }
-}
-
-test "what only separates a note's marked words doesn't keep it on" {
-  between = each(", ", "/", " and ", " – ", "-")
-  expect matched("Pie (<i class=label>GF</i>{between}<i class=label>V</i>)", ["Pie"])
-    .ends_with("= Pie")
-  expect matched("Pie ({between})", ["Pie"]).ends_with("= nothing")
-}
-
-test "a note that isn't understood can still be part of a recipe's name" {
-  expect matched("Pie (hot) [V]*", ["Pie", "Pie (hot)"]) == "Pie (hot) [V]* = Pie (hot)"
-}
-
-test "marked brackets part one note from the next, as they do in print" {
-  expect matched("Pie (GF<i class=no-promise>) (</i>GF)", ["Pie"]).ends_with("= Pie")
-  expect matched("Pie (hot<i class=no-promise>) (</i>GF)", ["Pie"]).ends_with("= nothing")
-}
-
-test "a note with marked words isn't guessed at either" {
-  recipes = ["Pie", "Pie (GF)"]
-  name =
-    each("(<img class=label alt=GF>)", "(<i class=label> GF </i>)", "(GF <i class=label>V</i>)")
-  expect matched("Pie {name}", recipes).ends_with("= Pie (GF)")
-  expect matched("Pie (<i class=label>Gluten-free</i>)", recipes).ends_with("= nothing")
 }
 
 // An element, and the plainer markup that a label or an allergen list should take it for.
@@ -503,53 +293,4 @@ test "a list that's understood reads the same with each word in an element, or a
 test "a list that isn't understood either way keeps its words joined" {
   expect list_in("<p class=allergen-list><b>M</b>ilk<b>Soy</b>")
     == AllergenList { printed: "MilkSoy", is_understood: false }
-}
-
-const markings = [
-  "#",
-  "<i class=label>#</i>",
-  "<i class=no-promise>#</i>",
-  "<b class=no-promise><i class=label>#</i></b>",
-]
-
-test "a name's notes are shown as they're printed, whichever of their words are marked" (
-  notes: List<(Bool, List<(u8, u8)>)>,
-) {
-  var printed = "Pie", html = "Pie"
-  for (is_square, words) in notes {
-    (opening, closing) = if is_square { (" [", "]") } else { (" (", ")") }
-    printed.add(opening)
-    html.add("<i class=label>DF</i>{opening}")
-    for (word, marking) in words {
-      text = pick(["GF", ", ", "serves 2", "V", "*"], word)
-      printed.add(text)
-      html.add(pick(markings, marking).replace("#", text))
-    }
-
-    printed.add(closing)
-    html.add(closing)
-  }
-
-  ending = each("", "*", " and mash")
-  expect matched(html + ending, ["Pie"]).starts_with("{printed}{ending} = ")
-}
-
-test "marked words are still left out beside a bracket that's marked or isn't paired" {
-  label = "<i class=label>GF</i>"
-  expect matched("Pie <i class=label>(GF)</i>", ["Pie"]) == "Pie = Pie"
-  expect matched("Pie ({label}]", ["Pie"]) == "Pie (] = nothing"
-  expect matched("Pie ({label}", ["Pie"]) == "Pie ( = nothing"
-}
-
-test "README.md's limits on notes, footnotes and leads are as it says, with their ways round" {
-  expect matched("Pie <i class=label>[GF]</i>", ["Pie", "Pie (GF)"]) == "Pie = Pie"
-  expect matched("Pie (V)", ["Pie", "Pie (GF)"]) == "Pie (V) = nothing"
-  expect soup_with("No dairy[1] or nuts") == "Starter: Soup [no dairy]"
-  expect soup_with("Nut<span>1</span>-free") == "Starter: Soup []"
-  expect soup_with("<b>N</b>O NUTS<sup>1</sup>") == "Starter: Soup [no nuts]"
-  expect soup_with("No dairy<i class=no-promise>[1]</i> or nuts")
-    == "Starter: Soup [no dairy, no nuts]"
-  expect list_in("<p class=allergen-list>Nuts: may contain. Egg") is some(list)
-    and list.is_understood
-    and list.contained == [:tree_nuts]
 }

@@ -1,8 +1,6 @@
 // These tests run the real tomllib.
-import ./drawing { Few, pick }
 import ./drawn_records { DrawnRecords, Name, Spelled }
 import ./names { key }
-import ./samples { recipe_for }
 
 const oil = "[[product]]\ningredient = 'Olive  oil'\nsupplier = 'Verde'\n"
 
@@ -70,7 +68,7 @@ test "nesting of any depth is refused without a crash" {
   expect refusal("a{".a".repeat(each(50, 150, 300, 450, 2000))} = 1") != "accepted"
 }
 
-fn kitchen_with(recipes: Str) -> Kitchen {
+pub fn kitchen_with(recipes: Str) -> Kitchen {
   var kitchen = read_suppliers(oil)
   add_recipes(edit kitchen, recipes)
   kitchen
@@ -81,7 +79,7 @@ fn recipe_refusal(recipes: Str) -> Text {
   "accepted"
 }
 
-fn recipe(name: Str, fields: Str = "") -> Text { "[[recipe]]\nname = '{name}'\n{fields}\n" }
+pub fn recipe(name: Str, fields: Str = "") -> Text { "[[recipe]]\nname = '{name}'\n{fields}\n" }
 
 test "a recipe has its ingredients and their substitutes" {
   kitchen = kitchen_with(
@@ -99,27 +97,6 @@ test "a recipe has its ingredients and their substitutes" {
     Line { ingredient: key("leeks") },
     Line { ingredient: key("olive oil"), substitutes: [key("butter"), key("ghee")] },
   ]
-}
-
-test "a printed dish matches a recipe's name or one of its printed names, and nothing else" {
-  kitchen = kitchen_with(recipe("Soup", "printed_as = ['Leek & potato soup', 'soup']"))
-  expect recipe_for(kitchen, each("SOUP", "Leek and Potato Soup")) == key("soup")
-  expect recipe_for(kitchen, each("Leek soup", "Soups", "Olive oil")) is none
-}
-
-test "notes come off a printed dish only until it matches" {
-  kitchen = kitchen_with(recipe("Soup", "printed_as = ['Broth']") + recipe("Soup (GF)"))
-  expect recipe_for(kitchen, each("Soup (GF)", "SOUP (gf)*", "Soup (GF) [V] †")) == key("soup (gf)")
-  expect recipe_for(kitchen, each("Soup(GF)", "Soup ( GF )")) == key("soup (gf)")
-  expect recipe_for(kitchen, each("Soup* (GF)", "Soup [GF]", "Soup (V)")) is none
-  expect recipe_for(kitchen, each("Soup*", "Broth (GF)")) == key("soup")
-  expect recipe_for(kitchen, each("Broth\u{a0}(V)\u{200b}*\u{fe0f}", "Broth – (V) – ‡"))
-    == key("soup")
-  expect recipe_for(kitchen, each("Soup (GF", "(V) Soup", "Soups*", "Olive oil*", "(Soup)")) is none
-}
-
-test "a note never comes off a recipe's name" {
-  expect recipe_for(kitchen_with(recipe("Soup (GF)")), each("Soup", "Soup (V)")) is none
 }
 
 test "a name that could mean two things is refused" {
@@ -152,13 +129,13 @@ test "a recipe can't be made from itself, though two may stand in for each other
     == "accepted"
 }
 
-fn read_drawn(drawn: DrawnRecords) -> Kitchen {
+pub fn read_drawn(drawn: DrawnRecords) -> Kitchen {
   var kitchen = read_suppliers(drawn.suppliers_toml())
   add_recipes(edit kitchen, drawn.recipes_toml())
   kitchen
 }
 
-fn key_of(name: Name) -> Key { key(name.spellings[0]) }
+pub fn key_of(name: Name) -> Key { key(name.spellings[0]) }
 
 fn keys_of(spelled: [Spelled]) -> List<Key> { spelled.map(each => key_of(each.name)) }
 
@@ -194,16 +171,6 @@ test "each recipe's ingredients and substitutes are read, and no others" (drawn:
   }
 }
 
-test "a dish gets its own recipe in any spelling, and never a near match" (drawn: DrawnRecords) {
-  usable = drawn.usable()
-  kitchen = read_drawn(usable)
-  for name in Name.all {
-    for spelling in name.spellings {
-      expect recipe_for(kitchen, spelling) == usable.recipes_for(name).first().map(key_of)
-    }
-  }
-}
-
 test "recipes are refused just if a name means two things or one is made from itself" (
   drawn: DrawnRecords,
 ) {
@@ -214,54 +181,5 @@ test "recipes are refused just if a name means two things or one is made from it
   for added in drawn.recipes {
     longer = DrawnRecords { ..usable, recipes: usable.recipes + [added] }
     expect read_drawn(longer) fails InvalidRecords { .. }
-  }
-}
-
-table NameNote | spellings: [Str]                  | is_bracketed: Bool {
-  round        | [" (GF)", "(gf)", " ( GF ) "]     | true
-  square       | [" [GF]", "[GF ]", "\u{a0}[ gf]"] | true
-  longer       | [" (GF, V)", "( GF, V)"]          | true
-  unknown      | [" (hot)", "(hot )"]              | true
-  star         | ["*"]                             | false
-}
-
-// A name's notes, each with a number that chooses its spelling.
-type NotedName = Few<(NameNote, u8)>
-
-fn soup_with(notes: [(NameNote, u8)]) -> Text {
-  "Soup" + notes.map(((note, number)) => pick(note.spellings, number)).join("")
-}
-
-// A plain model. Each name is just its notes, and each recipe is a number.
-fn recipe_meant(printed: [NameNote], recipes: Map<List<NameNote>, Int>) -> Int? {
-  for size in reverse 0..printed.size + 1 {
-    (kept, taken_off) = (printed[..size], printed[size..])
-    found = recipes.get(kept) else continue
-    has_rival = recipes.any((name, other) => other != found and name.first_items(size) == kept)
-    is_guess = has_rival and taken_off.any(note => note.is_bracketed)
-    return if is_guess or taken_off.has(:unknown) { none } else { found }
-  }
-
-  none
-}
-
-test "however its notes are spaced, a dish gets the recipe that's meant, or else none" (
-  drawn: List<(NotedName, Bool)>,
-  added: NotedName,
-) {
-  var recipes = Map<List<NameNote>, Int>(), printed_as: [List<Text>; 2] = [[], []]
-  for (name, is_second) in drawn {
-    notes = name.map(each => each.0)
-    if recipes.has(notes) { continue }
-    number = if is_second { 1 } else { 0 }
-    recipes[notes] = number
-    printed_as[number].push("'{soup_with(name)}'")
-  }
-
-  tables = [0, 1].map(at => recipe("{at}", "printed_as = [{printed_as[at].join(", ")}]"))
-  kitchen = kitchen_with(tables.join(""))
-  for (name, _) in drawn {
-    expect recipe_for(kitchen, soup_with(name + added))
-      == recipe_meant((name + added).map(each => each.0), recipes).map(number => key("{number}"))
   }
 }

@@ -4,6 +4,7 @@ import ./cards { Dish }
 import ./diets { Label, Substance }
 import ./drawn_cards { Promise }
 import ./kitchen { Kitchen }
+import ./records
 
 pub fn course(inside: Str) -> Text {
   "<div class=course><h2 class=course-name>Starter</h2>{inside}</div>"
@@ -34,6 +35,23 @@ pub fn soup_with(inside: Str) -> Text { summary(soup_card(inside)) }
 pub fn labels_in(inside: Str) -> List<Label> { read_soup(inside).labels }
 
 pub fn list_in(inside: Str) -> AllergenList? { read_soup(inside).allergen_list }
+
+pub fn kitchen_of(recipes: [Str]) -> Kitchen {
+  var kitchen = Kitchen {}
+  records.add_recipes(edit kitchen, recipes.map(each => "[[recipe]]\nname = '{each}'\n").join(""))
+  kitchen
+}
+
+// The dish's name as the report shows it, and its recipe among these.
+pub fn matched(name: Str, recipes: [Str]) -> Text {
+  kitchen = kitchen_of(recipes)
+  card = cards.read(course("<h3 class='dish dish-name'>{name}</h3>"), kitchen) catch e {
+    return e.message
+  }
+
+  dish = card.courses[0].dishes[0]
+  "{dish.name} = {dish.recipe.map(recipe => kitchen.spelling(recipe)) else "nothing"}"
+}
 
 pub fn promise_of(label: Label) -> Promise {
   if label.diet is some(diet) { :diet(diet) } else { :unknown(label.printed) }
