@@ -8,6 +8,7 @@ import ./audit
 import ./cards { Card }
 import ./diets { Diet, Request }
 import ./kitchen { Kitchen }
+import ./markup
 import ./records
 import ./report
 
@@ -65,7 +66,7 @@ fn read_kitchen(options: Options) -> Kitchen {
 
 fn read_card(file: cli.File, kitchen: Kitchen) -> Card {
   source = read_text(file)
-  cards.read(source, kitchen) catch e { fail bad_file(file, e.message) }
+  markup.read(source, kitchen) catch e { fail bad_file(file, e.message) }
 }
 
 fn read_cards(files: [cli.File], kitchen: Kitchen) -> List<(cli.File, Card)> {

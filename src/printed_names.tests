@@ -1,7 +1,7 @@
 // Which recipe a printed name gets, and how it's shown. These take in matching.stet too.
-import ./cards { InvalidCard }
 import ./drawing { Few, pick }
 import ./drawn_records { DrawnRecords, Name }
+import ./markup { InvalidCard }
 import ./names { key }
 import ./records { key_of, kitchen_with, read_drawn, recipe }
 import ./sample_cards { course, kitchen_of, labels_in, matched, scraps }
@@ -174,7 +174,7 @@ test "a promise in a note is checked, whatever the name and the other notes" (
   note = if is_square { "[{text}]" } else { "({text})" }
   printed = name + pick(notes_beside, choices[1]) + note + pick(notes_beside, choices[2])
   kitchen = kitchen_of([name])
-  card = cards.read(course("<div class='dish dish-name'>{printed}</div>"), kitchen)
+  card = markup.read(course("<div class='dish dish-name'>{printed}</div>"), kitchen)
   dish = card.courses[0].dishes[0]
   is_blank = numbers.all(number => pick(scraps, number) is " " | "<br>" | "<b>" | "</b>" | "<p>")
   comes_off = (is_blank or is_understood_as_label(text))
@@ -259,9 +259,9 @@ test "a dish with notes gets the recipe that a plain model gives it" (numbers: L
     html = course("<h3 class='dish dish-name'>{name.join("")}</h3>")
     expected = fitting(recipes, marked)
     if expected.size > 1 {
-      expect cards.read(html, kitchen) fails InvalidCard { .. }
+      expect markup.read(html, kitchen) fails InvalidCard { .. }
     } else {
-      expect cards.read(html, kitchen).courses[0].dishes[0].recipe
+      expect markup.read(html, kitchen).courses[0].dishes[0].recipe
         == expected.first().map(bits => names.key(name_from(bits)))
     }
   }

@@ -4,6 +4,7 @@ import ./cards { Dish }
 import ./diets { Label, Substance }
 import ./drawn_cards { Promise }
 import ./kitchen { Kitchen }
+import ./markup
 import ./records
 
 pub fn course(inside: Str) -> Text {
@@ -12,7 +13,7 @@ pub fn course(inside: Str) -> Text {
 
 // Each dish's course, name and promises, or else why the card is refused.
 pub fn summary(source: Str) -> Text {
-  card = cards.read(source, Kitchen {}) catch e { return e.message }
+  card = markup.read(source, Kitchen {}) catch e { return e.message }
   lines = card.courses.flat_map(each => each.dishes.map(dish => {
     printed = card.promises_for(each, dish).map(label => label.printed)
     "{each.name}: {dish.name} [{printed.join(", ")}]"
@@ -27,7 +28,7 @@ fn soup_card(inside: Str) -> Text {
 }
 
 fn read_soup(inside: Str) -> Dish {
-  cards.read(soup_card(inside), Kitchen {}).courses[0].dishes[0]
+  markup.read(soup_card(inside), Kitchen {}).courses[0].dishes[0]
 }
 
 pub fn soup_with(inside: Str) -> Text { summary(soup_card(inside)) }
@@ -45,7 +46,7 @@ pub fn kitchen_of(recipes: [Str]) -> Kitchen {
 // The dish's name as the report shows it, and its recipe among these.
 pub fn matched(name: Str, recipes: [Str]) -> Text {
   kitchen = kitchen_of(recipes)
-  card = cards.read(course("<h3 class='dish dish-name'>{name}</h3>"), kitchen) catch e {
+  card = markup.read(course("<h3 class='dish dish-name'>{name}</h3>"), kitchen) catch e {
     return e.message
   }
 

@@ -78,6 +78,18 @@ test "a part in the wrong place is refused" {
 
 expect summary("<![nonsense[ ]]>").starts_with("not valid HTML: ")
 
+test "a comment that's never closed refuses the card, with its opening line" {
+  before = each("", "<div hidden>", "<div class=dish>", "<!-- closed -->")
+  comment = each("<!--", "<!-- off today ->\n{soup}", "<!-- x -- >\n{soup}", "<![CDATA[ x\n")
+  expect summary("{course(soup)}\n<div class=course>{before}\n{comment}")
+    == "line 3: this comment is never closed"
+}
+
+test "what only looks like the opening of a comment refuses nothing" {
+  expect soup_with(each("<script>'<!--'</script>", "<b title='<!--'></b>", "&lt;!--"))
+    == "Starter: Soup []"
+}
+
 test "a damaged card is read or refused, and never crashes" (position: u16, new_byte: u8?) {
   var damaged = copy sample.bytes
   index = Int(position) % damaged.size
@@ -96,6 +108,96 @@ test "each dish gets what it, its course and its card promise, and no more" (dra
       dish => Set.of(card.promises_for(course_read, dish).map(promise_of))
     ) == drawn_course.dishes.map(dish => drawn.promises(drawn_course, dish))
   }
+}
+
+// Any substance that would contradict the unmarked words has to contradict the label too.
+fn expect_nothing_hidden_by_marking(text: Str) {
+  (marked, unmarked) = (labels_in("<div class=label>{text}</div>"), labels_in("<div>{text}</div>"))
+  expect substances_in(marked).has_all(substances_in(unmarked))
+  if marked.any(label => label.diet is none) {
+    for promise in unmarked { expect marked.any(label => label.diet == promise.diet) }
+  }
+}
+
+test "marking any text as a label hides no contradiction" (numbers: List<u8>) {
+  expect_nothing_hidden_by_marking(numbers.map(number => pick(scraps, number)).join(""))
+}
+
+// Long jumbles nearly always have some unknown piece, so short ones are all tried.
+test "marking a short text as a label hides no contradiction, even if it's understood" {
+  first = each(scraps)
+  for second in scraps {
+    for third in scraps { expect_nothing_hidden_by_marking("{first}{second}{third}") }
+  }
+}
+
+test "a label that's understood gains only a promise that rules out more" {
+  expect soup_with("<span class=label><big>V</big>EGAN</span>") == "Starter: Soup [VEGAN]"
+  expect soup_with("<span class=label>Tree<br>nut free</span>")
+    == "Starter: Soup [Tree nut free, nut free]"
+}
+
+test "an allergen list is read from its text and icons, without its no-promise" {
+  inside = "<b>Contains:</b>\n <img alt=milk><img alt=''><i class=no-promise>Ask <img> us</i>"
+  expect list_in("<p class=allergen-list>{inside}</p>")
+    == AllergenList { printed: "Contains: milk", contained: [:milk] }
+  expect list_in(each("<p>Contains milk", "<p hidden class=allergen-list>Contains milk")) is none
+}
+
+test "an allergen list is refused unless it's directly in a dish, and the only one" {
+  list = "\n<i class=allergen-list>Milk</i>"
+  expect summary(course(soup) + list) == "line 2: this allergen-list isn't in any course"
+  expect summary(course(soup + list))
+    == "line 2: this allergen-list can't be directly in the course on line 1"
+  expect soup_with(list + list) == "line 3: this is a second allergen-list"
+  outer = each("dish-name", "label", "no-promise")
+  expect soup_with("<b class={outer}>{list}</b>")
+    == "line 2: this allergen-list can't be directly in the {outer} on line 1"
+}
+
+test "an allergen list is refused if it holds any mark but no-promise" {
+  mark = each(Mark.all.filter(mark => mark != :no_promise))
+  between = each("", "<b>", "<b class=no-promise>")
+  expect soup_with("\n<p class=allergen-list>\n{between}<i class={mark.class}>Milk</i>")
+    == "line 2: this allergen-list can't hold the {mark.class} on line 3"
+}
+
+test "an allergen list is searched for promises, apart from the text around it" {
+  expect soup_with("Not <i class=allergen-list>nut free. Milk (V)</i>")
+    == "Starter: Soup [nut free, v]"
+  expect soup_with("<p class=allergen-list>Contains egg<p>Free-range") == "Starter: Soup []"
+  expect soup_with("Free from: <i class=allergen-list>nuts</i>") == "Starter: Soup []"
+}
+
+test "marking any text as an allergen list hides none of its promises" (numbers: List<u8>) {
+  text = numbers.map(number => pick(scraps, number)).join("")
+  expect Set.of(labels_in("<div class=allergen-list>{text}</div>").map(promise_of))
+    == Set.of(labels_in("<div>{text}</div>").map(promise_of))
+}
+
+test "an allergen list that's understood reads the same as badges, or with drop caps" (
+  drawn: DrawnAllergens,
+  number: u8,
+) {
+  tag = pick(any_tags, number)
+  words = drawn.words
+    .filter(each => each.word != :other)
+    .map(each => pick(each.word.spellings, each.spelling))
+  spaced = list_in("<div class=allergen-list>{words.join(" ")}") else panic("there's a list")
+  badges = words.map(word => "<{tag}>{word}</{tag}>").join("")
+  if spaced.is_understood {
+    expect list_in("<div class=allergen-list>{badges}") == spaced
+  }
+
+  drop_caps = words.map(word => "<b>{word[..1]}</b>{word[1..]}").join(" ")
+  expect list_in("<div class=allergen-list>{drop_caps}") == spaced
+  unknown = each("<b>wheat</b>", "<img>", "<b>(</b><b>may</b><b>contain</b><b>)</b>")
+  expect list_in("<div class=allergen-list>{badges}{unknown}")?.is_understood == false
+}
+
+test "an allergen list that's unknown with or without its tags keeps its words joined" {
+  expect list_in("<p class=allergen-list><b>M</b>ilk<b>Soy</b>")
+    == AllergenList { printed: "MilkSoy", is_understood: false }
 }
 
 test "an icon with no alt is unknown in a label, whether or not it's alone" {
@@ -145,87 +247,10 @@ test "a picture that has words is read by them" {
   expect soup_with("<span class=label>{picture}</span>") == "Starter: Soup [Vegan]"
 }
 
-// Any substance that would contradict the unmarked words has to contradict the label too.
-fn expect_nothing_hidden_by_marking(text: Str) {
-  (marked, unmarked) = (labels_in("<div class=label>{text}</div>"), labels_in("<div>{text}</div>"))
-  expect substances_in(marked).has_all(substances_in(unmarked))
-  if marked.any(label => label.diet is none) {
-    for promise in unmarked { expect marked.any(label => label.diet == promise.diet) }
-  }
-}
-
-test "marking any text as a label hides no contradiction" (numbers: List<u8>) {
-  expect_nothing_hidden_by_marking(numbers.map(number => pick(scraps, number)).join(""))
-}
-
-// Long jumbles nearly always have some unknown piece, so short ones are all tried.
-test "nor does marking any short text, even one that's understood" {
-  first = each(scraps)
-  for second in scraps {
-    for third in scraps { expect_nothing_hidden_by_marking("{first}{second}{third}") }
-  }
-}
-
-test "a label that's understood gains only a promise that rules out more" {
-  expect soup_with("<span class=label><big>V</big>EGAN</span>") == "Starter: Soup [VEGAN]"
-  expect soup_with("<span class=label>Tree<br>nut free</span>")
-    == "Starter: Soup [Tree nut free, nut free]"
-}
-
-test "a comment that's never closed refuses the card, with its opening line" {
-  before = each("", "<div hidden>", "<div class=dish>", "<!-- closed -->")
-  comment = each("<!--", "<!-- off today ->\n{soup}", "<!-- x -- >\n{soup}", "<![CDATA[ x\n")
-  expect summary("{course(soup)}\n<div class=course>{before}\n{comment}")
-    == "line 3: this comment is never closed"
-}
-
-test "what only looks like the opening of a comment refuses nothing" {
-  expect soup_with(each("<script>'<!--'</script>", "<b title='<!--'></b>", "&lt;!--"))
-    == "Starter: Soup []"
-}
-
-test "an allergen list is read from its text and icons, without its no-promise" {
-  inside = "<b>Contains:</b>\n <img alt=milk><img alt=''><i class=no-promise>Ask <img> us</i>"
-  expect list_in("<p class=allergen-list>{inside}</p>")
-    == AllergenList { printed: "Contains: milk", contained: [:milk] }
-  expect list_in(each("<p>Contains milk", "<p hidden class=allergen-list>Contains milk")) is none
-}
-
 test "an allergen list isn't understood if a picture in it may say something" {
   picture = each(Picture.all)
   expect list_in("<p class=allergen-list>Milk {picture.html}</p>")
     == AllergenList { printed: "Milk", contained: [:milk], is_understood: not picture.may_promise }
-}
-
-test "an allergen list is refused unless it's directly in a dish, and the only one" {
-  list = "\n<i class=allergen-list>Milk</i>"
-  expect summary(course(soup) + list) == "line 2: this allergen-list isn't in any course"
-  expect summary(course(soup + list))
-    == "line 2: this allergen-list can't be directly in the course on line 1"
-  expect soup_with(list + list) == "line 3: this is a second allergen-list"
-  outer = each("dish-name", "label", "no-promise")
-  expect soup_with("<b class={outer}>{list}</b>")
-    == "line 2: this allergen-list can't be directly in the {outer} on line 1"
-}
-
-test "an allergen list is refused if it holds any mark but no-promise" {
-  mark = each(Mark.all.filter(mark => mark != :no_promise))
-  between = each("", "<b>", "<b class=no-promise>")
-  expect soup_with("\n<p class=allergen-list>\n{between}<i class={mark.class}>Milk</i>")
-    == "line 2: this allergen-list can't hold the {mark.class} on line 3"
-}
-
-test "an allergen list is searched for promises, apart from the text around it" {
-  expect soup_with("Not <i class=allergen-list>nut free. Milk (V)</i>")
-    == "Starter: Soup [nut free, v]"
-  expect soup_with("<p class=allergen-list>Contains egg<p>Free-range") == "Starter: Soup []"
-  expect soup_with("Free from: <i class=allergen-list>nuts</i>") == "Starter: Soup []"
-}
-
-test "marking any text as an allergen list hides none of its promises" (numbers: List<u8>) {
-  text = numbers.map(number => pick(scraps, number)).join("")
-  expect Set.of(labels_in("<div class=allergen-list>{text}</div>").map(promise_of))
-    == Set.of(labels_in("<div>{text}</div>").map(promise_of))
 }
 
 // An element, and the plainer markup that a label or an allergen list should take it for.
@@ -245,7 +270,7 @@ table Iconic   | html: Str                                         | meant: Str 
   with_space   | "<i class=nut> </i>"                              | "<b> </b>"
 }
 
-test "an icon is read as an img in a label or a list, and as any tag elsewhere" (
+test "an icon is an img in a label or an allergen list, and just a tag elsewhere" (
   before: Few<u8>,
   after: Few<u8>,
 ) {
@@ -268,29 +293,4 @@ test "an icon inside a word hides no promise, and doesn't change a name" {
   icon = "<i class=leaf{each("", " aria-hidden=true")}></i>"
   expect labels_in("<p class=label>Veg{icon}an").any(label => label.diet == :vegan)
   expect matched("Sor{icon}bet {icon}", ["Sorbet"]) == "Sorbet = Sorbet"
-}
-
-test "a list that's understood reads the same with each word in an element, or a drop cap" (
-  drawn: DrawnAllergens,
-  number: u8,
-) {
-  tag = pick(any_tags, number)
-  words = drawn.words
-    .filter(each => each.word != :other)
-    .map(each => pick(each.word.spellings, each.spelling))
-  spaced = list_in("<div class=allergen-list>{words.join(" ")}") else panic("there's a list")
-  badges = words.map(word => "<{tag}>{word}</{tag}>").join("")
-  if spaced.is_understood {
-    expect list_in("<div class=allergen-list>{badges}") == spaced
-  }
-
-  drop_caps = words.map(word => "<b>{word[..1]}</b>{word[1..]}").join(" ")
-  expect list_in("<div class=allergen-list>{drop_caps}") == spaced
-  unknown = each("<b>wheat</b>", "<img>", "<b>(</b><b>may</b><b>contain</b><b>)</b>")
-  expect list_in("<div class=allergen-list>{badges}{unknown}")?.is_understood == false
-}
-
-test "a list that isn't understood either way keeps its words joined" {
-  expect list_in("<p class=allergen-list><b>M</b>ilk<b>Soy</b>")
-    == AllergenList { printed: "MilkSoy", is_understood: false }
 }
