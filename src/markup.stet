@@ -5,7 +5,7 @@ import ./allergens { AllergenList }
 import ./cards { Card, Course, Dish }
 import ./diets { Label }
 import ./kitchen { Kitchen }
-import ./names { Key }
+import ./names
 import ./outline { Event, Mark }
 import ./printed_names { Identity }
 import ./prose { Cut, Prose }
@@ -16,29 +16,46 @@ fn invalid(line: Int, problem: Str) -> InvalidCard {
   InvalidCard { message: "line {line}: {problem}" }
 }
 
-// A marked element that's still open, and what has been found in it so far.
-type Part {
-  mark: Mark?,  // This is none for the card itself.
-  line: Int,
-  start: Size,             // Where the events inside it begin.
-  list_line: Int? = none,  // The line of the allergen list that this is, or is anywhere inside.
-  prose: Prose = Prose(),
-  has_unread_picture: Bool = false,
-  name: Text? = none,
-  recipe: Key? = none,
-  labels: List<Label> = [],
-  allergen_list: AllergenList? = none,
-  dishes: List<Dish> = [],
-  courses: List<Course> = [],
+// A marked element, and the events inside it.
+type Part { mark: Mark, line: Int, events: [Event] }
+
+// What's directly in a part, or directly on the card.
+type Contents { prose: Prose = Prose(), has_unread_picture: Bool = false, parts: List<Part> = [] }
+
+fn contents_of(events: [Event]) -> Contents {
+  var contents = Contents {}, at = 0
+  while at < events.size {
+    match events[at] {
+      :text(text) => contents.prose.add(text)
+      :cut(cut) => contents.prose.cut(cut)
+      :open_sup => contents.prose.open_sup()
+      :close_sup => contents.prose.close_sup()
+      :unread_picture => contents.has_unread_picture = true
+      :open(mark, line) => {
+        end = closing_of(events, at)
+        contents.prose.cut(:edge)
+        contents.parts.push(Part { mark, line, events: events[at + 1..end] })
+        at = end
+      }
+      :close(_) => panic("an outline only closes what it opened")
+    }
+
+    at += 1
+  }
+
+  contents
 }
 
-table can_hold(outer: Mark?, inner: Mark) -> Bool {
-  some(:label)  | _                            => false
-  _             | :label or :no_promise        => true
-  none          | :course                      => true
-  some(:course) | :course_name or :dish        => true
-  some(:dish)   | :dish_name or :allergen_list => true
-  _             | _                            => false
+// Where the part that opens at `start` closes.
+fn closing_of(events: [Event], start: Int) -> Int {
+  var depth = 0
+  for at in start..events.size {
+    if events[at] is :open(_, _) { depth += 1 }
+    if events[at] is :close(_) { depth -= 1 }
+    if depth == 0 { return at }
+  }
+
+  panic("an outline closes all that it opened")
 }
 
 // The kitchen is only needed to match each dish to its recipe.
@@ -50,93 +67,80 @@ pub fn read(source: Str, kitchen: Kitchen) -> Card {
     }
   }
 
-  var current = Part { mark: none, line: 1, start: 0 }, around = List<Part>()
-  for at, event in events {
-    match event {
-      :text(text) => current.prose.add(text)
-      :cut(cut) => current.prose.cut(cut)
-      :open_sup => current.prose.open_sup()
-      :close_sup => current.prose.close_sup()
-      :unread_picture => current.has_unread_picture = true
-      :open(mark, line) => {
-        if current.list_line is some(list_line) and mark != :no_promise {
-          fail invalid(list_line, "this allergen-list can't hold the {mark.class} on line {line}")
-        }
-
-        if not can_hold(current.mark, mark) { fail misplaced(mark, line, current) }
-        current.prose.cut(:edge)
-        list_line = if mark == :allergen_list { line } else { current.list_line }
-        around.push(replace(edit current, Part { mark, line, start: at + 1, list_line }))
-      }
-      :close(mark) => {
-        inner = replace(edit current, around.pop() else panic("an outline closes what it opened"))
-        inside = events[inner.start..at]
-        current.add(mark, inner, inside, kitchen)
-      }
-    }
+  contents = contents_of(events)
+  var courses = List<Course>()
+  for inner in contents.parts {
+    inner.check_nesting(none)
+    if inner.mark == :course { courses.push(read_course(inner, kitchen)) }
   }
 
-  if current.courses.is_empty() {
+  if courses.is_empty() {
     fail InvalidCard { message: "nothing has the class \"course\"" }
   }
 
-  Card { labels: current.promises(), courses: current.courses }
+  Card { labels: contents.promises(), courses }
 }
 
-fn misplaced(mark: Mark, line: Int, outer: Part) -> InvalidCard {
-  outer_mark = outer.mark else return invalid(line, "this {mark.class} isn't in any course")
-  invalid(
-    line,
-    "this {mark.class} can't be directly in the {outer_mark.class} on line {outer.line}",
-  )
-}
-
-// Takes in a part that has just closed.
-fn Part.add(edit self, mark: Mark, take inner: Part, inside: [Event], kitchen: Kitchen) {
-  match mark {
-    :label => @labels.append(inner.read_as_label())
-    :no_promise => {}  // This is for the card's key, or text such as "vegan on request".
-    :course_name | :dish_name => {
-      if @name is not none { fail invalid(inner.line, "this is a second {mark.class}") }
-      if mark == :dish_name {
-        identity = identify_dish(inside, inner.line, kitchen)
-        @name = identity.name
-        @recipe = identity.recipe
-      } else {
-        @name = names.tidy(inner.prose.text())
+fn read_course(course: Part, kitchen: Kitchen) -> Course {
+  contents = contents_of(course.events)
+  var name = "", has_name = false, dishes = List<Dish>()
+  for inner in contents.parts {
+    inner.check_nesting(course.opening())
+    match inner.mark {
+      :course_name if has_name => fail inner.repeated()
+      :course_name => {
+        name = names.tidy(contents_of(inner.events).prose.text())
+        has_name = true
       }
+      :dish => dishes.push(read_dish(inner, kitchen))
+      else => {}
+    }
+  }
 
-      @labels.append(inner.promises())
+  if name.is_empty() { fail course.lacks(:course_name) }
+  if dishes.is_empty() { fail invalid(course.line, "this course has no dish") }
+  Course { name, line: course.line, labels: contents.promises(), dishes }
+}
+
+fn read_dish(dish: Part, kitchen: Kitchen) -> Dish {
+  contents = contents_of(dish.events)
+  var identity: Identity? = none, allergen_list: AllergenList? = none
+  for inner in contents.parts {
+    inner.check_nesting(dish.opening())
+    match inner.mark {
+      :dish_name if identity is not none => fail inner.repeated()
+      :dish_name => identity = identify_dish(inner, kitchen)
+      :allergen_list if allergen_list is not none => fail inner.repeated()
+      :allergen_list => allergen_list = contents_of(inner.events).read_as_allergen_list()
+      else => {}
     }
-    :allergen_list => {
-      if @allergen_list is not none { fail invalid(inner.line, "this is a second {mark.class}") }
-      @allergen_list = inner.read_as_list()
-      @labels.append(inner.promises())
-    }
-    :dish => {
-      name = inner.required_name(:dish_name)
-      @dishes.push(Dish {
-        name,
-        recipe: inner.recipe,
-        line: inner.line,
-        labels: inner.promises(),
-        allergen_list: inner.allergen_list,
-      })
-    }
-    :course => {
-      name = inner.required_name(:course_name)
-      if inner.dishes.is_empty() { fail invalid(inner.line, "this course has no dish") }
-      @courses.push(Course {
-        name,
-        line: inner.line,
-        labels: inner.promises(),
-        dishes: inner.dishes,
-      })
-    }
+  }
+
+  Identity { name, recipe } = take identity else fail dish.lacks(:dish_name)
+  if name.is_empty() { fail dish.lacks(:dish_name) }
+  Dish { name, recipe, line: dish.line, labels: contents.promises(), allergen_list }
+}
+
+fn identify_dish(name: Part, kitchen: Kitchen) -> Identity {
+  printed_names.read(name.events).identify(kitchen.dishes) catch e {
+    either = "{kitchen.spelling(e.first)} or {kitchen.spelling(e.second)}"
+    fail invalid(name.line, "this dish could be {either}, since part of its name is marked")
   }
 }
 
-fn Part.read_as_label(self) -> List<Label> {
+// All that's promised here, other than in a course or a dish, which keeps its own promises.
+fn Contents.promises(self) -> List<Label> {
+  marked = @parts.flat_map(inner => match inner.mark {
+    :label => contents_of(inner.events).read_as_label()
+    :course_name | :dish_name | :allergen_list => contents_of(inner.events).promises()
+    :course | :dish => []
+    :no_promise => []  // This is for the card's key, or text such as "vegan on request".
+  })
+
+  marked + @prose.promises()
+}
+
+fn Contents.read_as_label(self) -> List<Label> {
   claim diets.read_labels(@prose.spaced_at([:icon])).is_prefix_of(result)
   claim if @has_unread_picture {
     any label in result { label.diet is none }
@@ -150,7 +154,7 @@ fn Part.read_as_label(self) -> List<Label> {
 }
 
 // A tag may be inside a word, as in "<b>M</b>ilk", or be all that parts two badges.
-fn Part.read_as_list(self) -> AllergenList {
+fn Contents.read_as_allergen_list(self) -> AllergenList {
   claim if @has_unread_picture { not result.is_understood }
 
   joined = allergens.read(@prose.spaced_at([:icon]), @has_unread_picture)
@@ -159,16 +163,55 @@ fn Part.read_as_list(self) -> AllergenList {
   if parted.is_understood { parted } else { joined }
 }
 
-fn Part.promises(self) -> List<Label> { @labels + @prose.promises() }
+table can_hold(outer: Mark?, inner: Mark) -> Bool {
+  some(:label)  | _                            => false
+  _             | :label or :no_promise        => true
+  none          | :course                      => true
+  some(:course) | :course_name or :dish        => true
+  some(:dish)   | :dish_name or :allergen_list => true
+  _             | _                            => false
+}
 
-fn identify_dish(name: [Event], line: Int, kitchen: Kitchen) -> Identity {
-  printed_names.read(name).identify(kitchen.dishes) catch e {
-    either = "{kitchen.spelling(e.first)} or {kitchen.spelling(e.second)}"
-    fail invalid(line, "this dish could be {either}, since part of its name is marked")
+type Opening { mark: Mark, line: Int }
+
+fn Part.opening(self) -> Opening { Opening { mark: @mark, line: @line } }
+
+// Refuses the part if it's in the wrong place, or if anything in it is. `outer` is none for the
+// card itself. What's in a course or a dish is left until that's read, so that the fault which is
+// reported is the card's first.
+fn Part.check_nesting(self, outer: Opening?) {
+  var current = @opening(), around = List<Opening>()
+  check_place(current, outer)
+  if @mark is :course | :dish { return }
+  for event in @events {
+    match event {
+      :open(mark, line) => {
+        if @mark == :allergen_list and mark != :no_promise {
+          fail invalid(@line, "this allergen-list can't hold the {mark.class} on line {line}")
+        }
+
+        inner = Opening { mark, line }
+        check_place(inner, current)
+        around.push(replace(edit current, inner))
+      }
+      :close(_) => current = around.pop() else panic("an outline only closes what it opened")
+      else => {}
+    }
   }
 }
 
-fn Part.required_name(self, mark: Mark) -> Text {
-  if @name is some(name) and not name.is_empty() { return name }
-  fail invalid(@line, "this needs a {mark.class}, with some text in it")
+fn check_place(inner: Opening, outer: Opening?) {
+  if can_hold(outer?.mark, inner.mark) { return }
+  class = inner.mark.class
+  holder = outer else fail invalid(inner.line, "this {class} isn't in any course")
+  fail invalid(
+    inner.line,
+    "this {class} can't be directly in the {holder.mark.class} on line {holder.line}",
+  )
+}
+
+fn Part.repeated(self) -> InvalidCard { invalid(@line, "this is a second {@mark.class}") }
+
+fn Part.lacks(self, name: Mark) -> InvalidCard {
+  invalid(@line, "this needs a {name.class}, with some text in it")
 }

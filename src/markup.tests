@@ -76,6 +76,15 @@ test "a part in the wrong place is refused" {
     == "line 1: this dish can't be directly in the label on line 1"
 }
 
+test "of several faults, the card's first is the one that's reported" {
+  name = "<b class=dish-name>Soup</b>"
+  (second_name, stray) = ("\n{name}", "\n<u class=no-promise><b class=course></b></u>")
+  expect summary(course("<p class=dish>{name}{second_name}{stray}"))
+    == "line 2: this is a second dish-name"
+  expect summary(course("<p class=dish>{name}{stray}{second_name}"))
+    == "line 2: this course can't be directly in the no-promise on line 2"
+}
+
 expect summary("<![nonsense[ ]]>").starts_with("not valid HTML: ")
 
 test "a comment that's never closed refuses the card, with its opening line" {
