@@ -15,7 +15,7 @@ pub table Mark  | class: Str {
 }
 
 // All that opens is closed, and nests properly. A `sup` holds its own marks and cuts. An
-// `unread_picture` has no words, and doesn't say that it's a decoration.
+// `unread_picture` is a picture or an icon that has no words, and isn't a decoration.
 pub type Event =
   | open(Mark, line: Int)
   | close(Mark)
@@ -66,13 +66,22 @@ table siblings(tag: Str) -> ([Str], [Str]) {
   else                          => ([], [])
 }
 
+// What an element may show besides its text. A picture is drawn by its own tag, and is a decoration
+// if its `alt` is blank. An icon is drawn by a style sheet, and is one if it's `aria-hidden`.
+type Drawing = picture(has_blank_alt: Bool) | icon(is_aria_hidden: Bool) | nothing
+
+fn drawing_of(tag: Tag, marks: [Mark]) -> Drawing {
+  if picture_tags.has(tag.name) { return :picture(tag.alt is some(alt) and alt.is_blank()) }
+  may_be_icon = icon_tags.has(tag.name) and not tag.classes.is_empty() and marks.is_empty()
+  if may_be_icon { :icon(tag.is_aria_hidden) } else { :nothing }
+}
+
 type Element {
   name: Text,
   marks: List<Mark>,
   is_hidden: Bool,
-  start: Size,        // Where the events inside it begin.
-  may_be_icon: Bool,  // It's an icon that a style sheet draws, if it turns out to be empty.
-  is_decoration: Bool,
+  start: Size,  // Where the events inside it begin.
+  drawing: Drawing,
 }
 
 type Outline {
@@ -122,15 +131,8 @@ fn Outline.start(edit self, tag: Tag, line: Int) {
   is_hidden = @is_hidden() or tag.is_hidden or unprinted_tags.has(tag.name)
   marks = Mark.all.filter(mark => not is_hidden and tag.classes.has(mark.class))
   for mark in marks { @events.push(:open(mark, line)) }
-  may_be_icon = icon_tags.has(tag.name) and not tag.classes.is_empty() and marks.is_empty()
-  is_decoration = if may_be_icon {
-    tag.is_aria_hidden
-  } else {
-    tag.alt is some(alt) and alt.is_blank()
-  }
-
-  start = @events.size
-  @open.push(Element { name: tag.name, marks, is_hidden, start, may_be_icon, is_decoration })
+  drawing = drawing_of(tag, marks)
+  @open.push(Element { name: tag.name, marks, is_hidden, start: @events.size, drawing })
   if tag.name == "img" and tag.alt is some(alt) { @add_text(alt) }
   if void_tags.has(tag.name) { @close_from(@open.size - 1) }
 }
@@ -159,17 +161,24 @@ fn Outline.end(edit self, names: [Str], containers: [Str]) {
 
 fn Outline.close_from(edit self, at: Size) {
   for _, element in reverse @open.split_off(at) {
-    if not element.is_hidden { @add_picture(element) }
+    if not element.is_hidden { @add_drawing(element) }
     for _, mark in reverse element.marks { @events.push(:close(mark)) }
     @separate(element.name)
     if element.name == "sup" { @events.push(:close_sup) }
   }
 }
 
-// Adds what stands for the element that's closing, if it's a picture with no words.
-fn Outline.add_picture(edit self, element: Element) {
-  is_icon = element.may_be_icon and @events.size == element.start
-  if is_icon { @events.push(:cut(:icon)) }
-  is_wordless = is_icon or (picture_tags.has(element.name) and @words_end <= element.start)
-  if is_wordless and not element.is_decoration { @events.push(:unread_picture) }
+// Adds what stands for the element that's closing, if it's a picture with no words or an icon with
+// nothing at all inside.
+fn Outline.add_drawing(edit self, element: Element) {
+  match element.drawing {
+    :picture(has_blank_alt) if @words_end <= element.start => {
+      if not has_blank_alt { @events.push(:unread_picture) }
+    }
+    :icon(is_aria_hidden) if @events.size == element.start => {
+      @events.push(:cut(:icon))
+      if not is_aria_hidden { @events.push(:unread_picture) }
+    }
+    else => {}
+  }
 }
