@@ -31,31 +31,6 @@ pub spec fn is_false(kitchen: Kitchen, dish: Dish, label: Label) -> Bool {
     and tracing.is_contradicted(kitchen, recipe, :diet(diet))
 }
 
-pub data LabelCheck { label: Label, outcome: Outcome }
-
-// The label has the verdict that it deserves, and what's behind that is traced from this dish.
-pub spec fn LabelCheck.is_right(self, kitchen: Kitchen, dish: Dish) -> Bool {
-  (@outcome.verdict() == :confirmed) == is_true(kitchen, dish, @label)
-    and (@outcome.verdict() == :contradicted) == is_false(kitchen, dish, @label)
-    and if @label.diet is some(diet) and dish.recipe is some(recipe) {
-      @outcome is :assessed(assessed, assessment)
-        and assessed == :diet(diet)
-        and tracing.is_traced(kitchen, recipe, :diet(diet), assessment)
-    }
-}
-
-fn check_label(kitchen: Kitchen, dish: Dish, label: Label) -> LabelCheck {
-  claim result.label == label and result.is_right(kitchen, dish)
-
-  diet = label.diet else return LabelCheck { label, outcome: :unknown_wording }
-  LabelCheck { label, outcome: hold_to(kitchen, dish, :diet(diet)) }
-}
-
-fn hold_to(kitchen: Kitchen, dish: Dish, standard: Standard) -> Outcome {
-  recipe = dish.recipe else return :no_recipe
-  :assessed(standard, tracing.assess(kitchen, recipe, standard))
-}
-
 pub spec fn is_list_true(kitchen: Kitchen, dish: Dish, list: AllergenList) -> Bool {
   list.is_understood
     and dish.recipe is some(recipe)
@@ -66,34 +41,65 @@ pub spec fn is_list_false(kitchen: Kitchen, dish: Dish, list: AllergenList) -> B
   dish.recipe is some(recipe) and tracing.is_contradicted(kitchen, recipe, :list(list))
 }
 
-pub data ListCheck { list: AllergenList, outcome: Outcome }
+// Something that a card declares about a dish, and that gets a verdict of its own.
+pub type Declaration = label(Label) | allergen_list(AllergenList)
 
-// As for a label, except that a list can be contradicted without being understood.
-pub spec fn ListCheck.is_right(self, kitchen: Kitchen, dish: Dish) -> Bool {
-  is_assessed = @list.is_understood or is_list_false(kitchen, dish, @list)
-  (@outcome.verdict() == :confirmed) == is_list_true(kitchen, dish, @list)
-    and (@outcome.verdict() == :contradicted) == is_list_false(kitchen, dish, @list)
-    and if is_assessed and dish.recipe is some(recipe) {
-      @outcome is :assessed(assessed, assessment)
-        and assessed == :list(@list)
-        and tracing.is_traced(kitchen, recipe, :list(@list), assessment)
+pub data Check { declaration: Declaration, outcome: Outcome }
+
+// The declaration has the verdict that it deserves, and what's behind that is traced from this
+// dish. Unlike a label, an allergen list can be contradicted without being understood.
+pub spec fn Check.is_right(self, kitchen: Kitchen, dish: Dish) -> Bool {
+  match @declaration {
+    :label(label) => {
+      (@outcome.verdict() == :confirmed) == is_true(kitchen, dish, label)
+        and (@outcome.verdict() == :contradicted) == is_false(kitchen, dish, label)
+        and if label.diet is some(diet) { @outcome.is_traced(kitchen, dish, :diet(diet)) }
     }
+    :allergen_list(list) => {
+      is_assessed = list.is_understood or is_list_false(kitchen, dish, list)
+      (@outcome.verdict() == :confirmed) == is_list_true(kitchen, dish, list)
+        and (@outcome.verdict() == :contradicted) == is_list_false(kitchen, dish, list)
+        and if is_assessed { @outcome.is_traced(kitchen, dish, :list(list)) }
+    }
+  }
 }
 
-fn check_list(kitchen: Kitchen, dish: Dish, list: AllergenList) -> ListCheck {
-  claim result.list == list and result.is_right(kitchen, dish)
+spec fn Outcome.is_traced(self, kitchen: Kitchen, dish: Dish, standard: Standard) -> Bool {
+  if dish.recipe is some(recipe) {
+    self is :assessed(assessed, assessment)
+      and assessed == standard
+      and tracing.is_traced(kitchen, recipe, standard, assessment)
+  }
+}
+
+fn check_label(kitchen: Kitchen, dish: Dish, label: Label) -> Check {
+  claim result.declaration == :label(label) and result.is_right(kitchen, dish)
+
+  diet = label.diet else return Check { declaration: :label(label), outcome: :unknown_wording }
+  Check { declaration: :label(label), outcome: hold_to(kitchen, dish, :diet(diet)) }
+}
+
+fn check_list(kitchen: Kitchen, dish: Dish, list: AllergenList) -> Check {
+  claim result.declaration == :allergen_list(list) and result.is_right(kitchen, dish)
 
   outcome = hold_to(kitchen, dish, :list(list))
   stands = list.is_understood or outcome.verdict() == :contradicted
-  ListCheck { list, outcome: if stands { outcome } else { :unknown_wording } }
+  Check {
+    declaration: :allergen_list(list),
+    outcome: if stands { outcome } else { :unknown_wording },
+  }
 }
 
-pub data DishAudit { dish: Dish, checks: List<LabelCheck>, list_check: ListCheck? }
+fn hold_to(kitchen: Kitchen, dish: Dish, standard: Standard) -> Outcome {
+  recipe = dish.recipe else return :no_recipe
+  :assessed(standard, tracing.assess(kitchen, recipe, standard))
+}
+
+// A dish's allergen list is checked after its labels.
+pub data DishAudit { dish: Dish, checks: List<Check> }
 
 pub fn DishAudit.is_clear(self) -> Bool {
-  @dish.recipe is not none
-    and @checks.all(check => check.outcome.verdict() == :confirmed)
-    and (@list_check is none or @list_check?.outcome.verdict() == :confirmed)
+  @dish.recipe is not none and @checks.all(check => check.outcome.verdict() == :confirmed)
 }
 
 pub spec fn is_as_printed(
@@ -115,12 +121,14 @@ pub spec fn DishAudit.is_right(
   labels: [Label],
   list: AllergenList?,
 ) -> Bool {
-  checked = @checks.map(check => check.label)
+  label_count = if list is none { @checks.size } else { @checks.size - 1 }
+  checked =
+    @checks.filter_map(check => if check.declaration is :label(label) { label } else { none })
   @dish == dish
     and cards.are_among(labels, checked)
     and cards.are_among(checked, labels)
-    and @list_check?.list == list
-    and (if @list_check is some(check) { check.is_right(kitchen, dish) })
+    and (every at in 0..label_count { @checks[at].declaration is :label(_) })
+    and (if list is some(listed) { @checks.last()?.declaration == :allergen_list(listed) })
     and every check in @checks { check.is_right(kitchen, dish) }
 }
 
@@ -128,11 +136,9 @@ fn audit_dish(kitchen: Kitchen, dish: Dish, labels: [Label], list: AllergenList?
   claim result.is_right(kitchen, dish, labels, list)
   claim result.is_clear() == is_as_printed(kitchen, dish, labels, list)
 
-  DishAudit {
-    dish,
-    checks: labels.map(label => check_label(kitchen, dish, label)),
-    list_check: list.map(listed => check_list(kitchen, dish, listed)),
-  }
+  var checks = labels.map(label => check_label(kitchen, dish, label))
+  if list is some(listed) { checks.push(check_list(kitchen, dish, listed)) }
+  DishAudit { dish, checks }
 }
 
 pub spec fn meets(kitchen: Kitchen, dish: Dish, request: Request) -> Bool {

@@ -1,8 +1,8 @@
 // Words a card's audit for the chef, with the most urgent section first.
 import printf
-import ./audit { CardAudit, CourseAudit, Coverage, DishAudit, LabelCheck, ListCheck, Outcome }
+import ./audit { CardAudit, Check, CourseAudit, Coverage, Declaration, DishAudit, Outcome }
 import ./cards { Card, Course, Dish }
-import ./diets { Label, Substance }
+import ./diets { Scope, Substance }
 import ./kitchen { Kitchen, Statement, Verdict }
 import ./names { Key }
 import ./sheet { Row }
@@ -40,19 +40,7 @@ fn report_lines(kitchen: Kitchen, file_name: Str, card: CardAudit) -> List<Text>
         is_listed(
           result,
           title(check.outcome.verdict()),
-          label_entry(kitchen, course, audited.dish, check),
-        )
-      }
-    }
-  }
-
-  claim every course in card.courses {
-    every audited in course.dishes {
-      if audited.list_check is some(check) {
-        is_listed(
-          result,
-          title(check.outcome.verdict()),
-          list_entry(kitchen, course, audited.dish, check),
+          check_entry(kitchen, course, audited.dish, check),
         )
       }
     }
@@ -72,9 +60,9 @@ fn report_lines(kitchen: Kitchen, file_name: Str, card: CardAudit) -> List<Text>
     }
   }
 
-  contradicted = label_entries(kitchen, card, :contradicted)
-  unknown = label_entries(kitchen, card, :unknown)
-  confirmed = label_entries(kitchen, card, :confirmed)
+  contradicted = check_entries(kitchen, card, :contradicted)
+  unknown = check_entries(kitchen, card, :unknown)
+  confirmed = check_entries(kitchen, card, :confirmed)
   counts = "{contradicted.size} contradicted, {unknown.size} unknown, {confirmed.size} confirmed"
   status = if card.is_clear() { "all clear" } else { "needs attention" }
   var lines: List<Text> = ["{file_name}: {status}", "Labels: {counts}"]
@@ -131,86 +119,37 @@ spec fn keeps_listings(lines: [Text], longer: [Text]) -> Bool {
   }
 }
 
-fn label_entry(kitchen: Kitchen, course: CourseAudit, dish: Dish, check: LabelCheck) -> Entry {
+fn dish_heading(course_name: Str, dish: Dish) -> Text {
+  "{course_name}: {dish.name} (line {dish.line})"
+}
+
+fn request_heading(course: CourseAudit, coverage: Coverage) -> Text {
+  "{course.name} (line {course.line}): {coverage.request.title()}"
+}
+
+fn check_entry(kitchen: Kitchen, course: CourseAudit, dish: Dish, check: Check) -> Entry {
+  spec printed = match check.declaration {
+    :label(label) => label.printed
+    :allergen_list(list) => list.printed else ""
+  }
+
   claim result.size > 0
-    and result[0].starts_with(
-      "{course.name}: {dish.name} (line {dish.line}): \"{check.label.printed}\""
-    )
+    and result[0].starts_with("{course.name}: {dish.name} (line {dish.line}): \"{printed}\"")
   claim if check.outcome is :assessed(_, assessment) {
     every finding in to_mend(assessment) { result.has("  {chain(kitchen, finding.trail)}") }
   }
 
-  heading = "{course.name}: {dish.name} (line {dish.line}): {wording(check.label)}"
-  entry(heading, explain(kitchen, check.outcome))
+  quoted = "\"{as_printed(check.declaration)}\"{remark(check.declaration)}"
+  entry("{dish_heading(course.name, dish)}: {quoted}", explain(kitchen, check.outcome))
 }
 
-fn list_entry(kitchen: Kitchen, course: CourseAudit, dish: Dish, check: ListCheck) -> Entry {
-  claim result.size > 0
-    and result[0].starts_with(
-      "{course.name}: {dish.name} (line {dish.line}): \"{check.list.printed else ""}\""
-    )
-  claim if check.outcome is :assessed(_, assessment) {
-    every finding in to_mend(assessment) { result.has("  {chain(kitchen, finding.trail)}") }
-  }
-
-  kind = if check.list.printed is none { "no allergen list" } else { "allergen list" }
-  quoted = "\"{check.list.printed else ""}\" ({kind})"
-  heading = "{course.name}: {dish.name} (line {dish.line}): {quoted}"
-  entry(heading, explain(kitchen, check.outcome))
-}
-
-// A dish's allergen list counts as its last label.
-fn dish_entries(
-  kitchen: Kitchen,
-  course: CourseAudit,
-  audited: DishAudit,
-  verdict: Verdict,
-) -> List<Entry> {
-  claim every check in audited.checks {
-    if check.outcome.verdict() == verdict {
-      result.has(label_entry(kitchen, course, audited.dish, check))
-    }
-  }
-
-  claim if audited.list_check is some(check) and check.outcome.verdict() == verdict {
-    result.has(list_entry(kitchen, course, audited.dish, check))
-  }
-
-  claim every listed in result {
-    (any check in audited.checks {
-      check.outcome.verdict() == verdict
-        and listed == label_entry(kitchen, course, audited.dish, check)
-    })
-      or (audited.list_check is some(check)
-        and check.outcome.verdict() == verdict
-        and listed == list_entry(kitchen, course, audited.dish, check))
-  }
-
-  var entries = audited.checks
-    .filter(check => check.outcome.verdict() == verdict)
-    .map(check => label_entry(kitchen, course, audited.dish, check))
-  if audited.list_check is some(check) and check.outcome.verdict() == verdict {
-    entries.push(list_entry(kitchen, course, audited.dish, check))
-  }
-
-  entries
-}
-
-fn label_entries(kitchen: Kitchen, card: CardAudit, verdict: Verdict) -> List<Entry> {
+fn check_entries(kitchen: Kitchen, card: CardAudit, verdict: Verdict) -> List<Entry> {
   claim every course in card.courses {
     every audited in course.dishes {
       every check in audited.checks {
         if check.outcome.verdict() == verdict {
-          result.has(label_entry(kitchen, course, audited.dish, check))
+          result.has(check_entry(kitchen, course, audited.dish, check))
         }
-      }
-    }
-  }
-
-  claim every course in card.courses {
-    every audited in course.dishes {
-      if audited.list_check is some(check) and check.outcome.verdict() == verdict {
-        result.has(list_entry(kitchen, course, audited.dish, check))
       }
     }
   }
@@ -218,19 +157,20 @@ fn label_entries(kitchen: Kitchen, card: CardAudit, verdict: Verdict) -> List<En
   claim every listed in result {
     any course in card.courses {
       any audited in course.dishes {
-        (any check in audited.checks {
+        any check in audited.checks {
           check.outcome.verdict() == verdict
-            and listed == label_entry(kitchen, course, audited.dish, check)
-        })
-          or (audited.list_check is some(check)
-            and check.outcome.verdict() == verdict
-            and listed == list_entry(kitchen, course, audited.dish, check))
+            and listed == check_entry(kitchen, course, audited.dish, check)
+        }
       }
     }
   }
 
   card.courses.flat_map(course => {
-    course.dishes.flat_map(audited => dish_entries(kitchen, course, audited, verdict))
+    course.dishes.flat_map(audited => {
+      audited.checks
+        .filter(check => check.outcome.verdict() == verdict)
+        .map(check => check_entry(kitchen, course, audited.dish, check))
+    })
   })
 }
 
@@ -240,7 +180,7 @@ fn gap_entry(kitchen: Kitchen, course: CourseAudit, coverage: Coverage) -> Entry
     and result[0].ends_with(coverage.request.title())
 
   obstacles = coverage.candidates.flat_map(candidate => obstacle(kitchen, candidate))
-  entry("{course.name} (line {course.line}): {coverage.request.title()}", obstacles)
+  entry(request_heading(course, coverage), obstacles)
 }
 
 fn gap_entries(kitchen: Kitchen, card: CardAudit) -> List<Entry> {
@@ -267,7 +207,8 @@ fn obstacle(kitchen: Kitchen, candidate: DishAudit) -> List<Text> {
   }
 
   candidate.checks.filter(check => check.outcome.verdict() == verdict).flat_map(check => {
-    entry("{candidate.dish.name} {words} {check.label.printed}", explain(kitchen, check.outcome))
+    heading = "{candidate.dish.name} {words} {as_printed(check.declaration)}"
+    entry(heading, explain(kitchen, check.outcome))
   })
 }
 
@@ -280,7 +221,7 @@ fn option_entry(course: CourseAudit, coverage: Coverage) -> Entry {
   }
 
   options = coverage.candidates.filter(each => each.is_clear()).map(each => each.dish.name)
-  entry("{course.name} (line {course.line}): {coverage.request.title()}", options)
+  entry(request_heading(course, coverage), options)
 }
 
 fn option_entries(card: CardAudit) -> List<Entry> {
@@ -300,7 +241,7 @@ fn option_entries(card: CardAudit) -> List<Entry> {
 fn unmatched_entry(course: CourseAudit, dish: Dish) -> Entry {
   claim result.size > 0 and result[0].starts_with("{course.name}: {dish.name}")
 
-  entry("{course.name}: {dish.name} (line {dish.line})", [])
+  entry(dish_heading(course.name, dish), [])
 }
 
 fn unmatched_entries(card: CardAudit) -> List<Entry> {
@@ -317,18 +258,29 @@ fn unmatched_entries(card: CardAudit) -> List<Entry> {
   )
 }
 
-// Quotes a label, and says what it was taken to mean unless that's just what it says.
-fn wording(label: Label) -> Text {
-  var text = "\"{label.printed}\""
-  if label.diet is some(diet) and names.key(diet.title) != names.key(label.printed) {
-    text.add(" ({diet.title})")
+fn as_printed(declaration: Declaration) -> Text {
+  match declaration {
+    :label(label) => label.printed
+    :allergen_list(list) => list.printed else ""
   }
+}
 
-  match label.scope {
-    :dish => text
-    :course => "{text}, promised for the whole course"
-    :card => "{text}, promised for the whole card"
+// Follows a quote with what it was taken to mean, unless that's just what it says.
+fn remark(declaration: Declaration) -> Text {
+  match declaration {
+    :allergen_list(list) if list.printed is none => " (no allergen list)"
+    :allergen_list(_) => " (allergen list)"
+    :label(label)
+      if label.diet is some(diet) and names.key(diet.title) != names.key(label.printed) =>
+        " ({diet.title}){scope_remark(label.scope)}"
+    :label(label) => scope_remark(label.scope)
   }
+}
+
+table scope_remark(scope: Scope) -> Str {
+  :dish   => ""
+  :course => ", promised for the whole course"
+  :card   => ", promised for the whole card"
 }
 
 // What the chef has to see: all the warnings, or if there are none, all the gaps.
@@ -438,7 +390,7 @@ fn sheet_entry(course: Course, dish: Dish, row: Row) -> Entry {
     + allergen_line("may contain", row.may_contain)
     + allergen_line("unknown", row.unknown)
   if details.is_empty() { details.push("none of the 14 allergens") }
-  entry("{course.name}: {dish.name} (line {dish.line})", details)
+  entry(dish_heading(course.name, dish), details)
 }
 
 // One line, or none if it would be empty.
