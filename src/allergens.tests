@@ -1,4 +1,4 @@
-import ./drawn_lists { DrawnAllergens, DrawnWord, ListWord, gaps, the_14 }
+import ./drawn_allergens { DrawnAllergens, DrawnWord, AllergenWord, gaps, the_14 }
 
 expect Substance.all.filter(is_allergen) == the_14
 
@@ -57,9 +57,9 @@ test "any list is read as a plain model reads it" (drawn: DrawnAllergens) {
 
 // Long lists nearly always have something that isn't understood, so short ones are all tried.
 test "so is every list of three words, in each spelling" {
-  (first, spelling) = (each(ListWord.all), u8(each(0..4)))
-  for second in ListWord.all {
-    for third in ListWord.all {
+  (first, spelling) = (each(AllergenWord.all), u8(each(0..4)))
+  for second in AllergenWord.all {
+    for third in AllergenWord.all {
       words = [first, second, third].map(word => DrawnWord { word, spelling })
       expect_read_as_meant(DrawnAllergens { words })
     }
@@ -68,7 +68,7 @@ test "so is every list of three words, in each spelling" {
 
 test "and so is every list of four words from a few, with brackets anywhere" {
   between = [" ", " • (", ") ", "[", "], "].map(gap => u8(gaps.find(gap) else panic("it's a gap")))
-  choices = [ListWord.may_contain, :heading, :eggs].flat_map(word => {
+  choices = [AllergenWord.may_contain, :heading, :eggs].flat_map(word => {
     between.map(gap => DrawnWord { word, gap })
   })
 

@@ -31,14 +31,14 @@ pub spec fn is_false(kitchen: Kitchen, dish: Dish, label: Label) -> Bool {
     and tracing.is_contradicted(kitchen, recipe, :diet(diet))
 }
 
-pub spec fn is_list_true(kitchen: Kitchen, dish: Dish, list: AllergenList) -> Bool {
+pub spec fn is_allergen_list_true(kitchen: Kitchen, dish: Dish, list: AllergenList) -> Bool {
   list.is_understood
     and dish.recipe is some(recipe)
-    and tracing.is_supported(kitchen, recipe, :list(list))
+    and tracing.is_supported(kitchen, recipe, :allergen_list(list))
 }
 
-pub spec fn is_list_false(kitchen: Kitchen, dish: Dish, list: AllergenList) -> Bool {
-  dish.recipe is some(recipe) and tracing.is_contradicted(kitchen, recipe, :list(list))
+pub spec fn is_allergen_list_false(kitchen: Kitchen, dish: Dish, list: AllergenList) -> Bool {
+  dish.recipe is some(recipe) and tracing.is_contradicted(kitchen, recipe, :allergen_list(list))
 }
 
 // Something that a card declares about a dish, and that gets a verdict of its own.
@@ -56,10 +56,10 @@ pub spec fn Check.is_right(self, kitchen: Kitchen, dish: Dish) -> Bool {
         and if label.diet is some(diet) { @outcome.is_traced(kitchen, dish, :diet(diet)) }
     }
     :allergen_list(list) => {
-      is_assessed = list.is_understood or is_list_false(kitchen, dish, list)
-      (@outcome.verdict() == :confirmed) == is_list_true(kitchen, dish, list)
-        and (@outcome.verdict() == :contradicted) == is_list_false(kitchen, dish, list)
-        and if is_assessed { @outcome.is_traced(kitchen, dish, :list(list)) }
+      is_assessed = list.is_understood or is_allergen_list_false(kitchen, dish, list)
+      (@outcome.verdict() == :confirmed) == is_allergen_list_true(kitchen, dish, list)
+        and (@outcome.verdict() == :contradicted) == is_allergen_list_false(kitchen, dish, list)
+        and if is_assessed { @outcome.is_traced(kitchen, dish, :allergen_list(list)) }
     }
   }
 }
@@ -79,10 +79,10 @@ fn check_label(kitchen: Kitchen, dish: Dish, label: Label) -> Check {
   Check { declaration: :label(label), outcome: hold_to(kitchen, dish, :diet(diet)) }
 }
 
-fn check_list(kitchen: Kitchen, dish: Dish, list: AllergenList) -> Check {
+fn check_allergen_list(kitchen: Kitchen, dish: Dish, list: AllergenList) -> Check {
   claim result.declaration == :allergen_list(list) and result.is_right(kitchen, dish)
 
-  outcome = hold_to(kitchen, dish, :list(list))
+  outcome = hold_to(kitchen, dish, :allergen_list(list))
   stands = list.is_understood or outcome.verdict() == :contradicted
   Check {
     declaration: :allergen_list(list),
@@ -110,7 +110,7 @@ pub spec fn is_as_printed(
 ) -> Bool {
   dish.recipe is not none
     and every label in labels { is_true(kitchen, dish, label) }
-    and if list is some(listed) { is_list_true(kitchen, dish, listed) }
+    and if list is some(listed) { is_allergen_list_true(kitchen, dish, listed) }
 }
 
 // The list and each of the labels has its verdict, and there's no verdict on any other promise.
@@ -137,7 +137,7 @@ fn audit_dish(kitchen: Kitchen, dish: Dish, labels: [Label], list: AllergenList?
   claim result.is_clear() == is_as_printed(kitchen, dish, labels, list)
 
   var checks = labels.map(label => check_label(kitchen, dish, label))
-  if list is some(listed) { checks.push(check_list(kitchen, dish, listed)) }
+  if list is some(listed) { checks.push(check_allergen_list(kitchen, dish, listed)) }
   DishAudit { dish, checks }
 }
 
@@ -182,7 +182,7 @@ fn CourseAudit.is_clear(self) -> Bool {
 
 pub spec fn is_in_order(kitchen: Kitchen, card: Card, course: Course, requests: [Request]) -> Bool {
   (every dish in course.dishes {
-    is_as_printed(kitchen, dish, card.labels_over(course, dish), card.list_over(dish))
+    is_as_printed(kitchen, dish, card.labels_over(course, dish), card.allergen_list_over(dish))
   })
     and every request in requests {
       any dish in course.dishes { meets(kitchen, dish, request) }
@@ -200,7 +200,12 @@ pub spec fn CourseAudit.is_right(
     and @line == course.line
     and @dishes.size == course.dishes.size
     and (every at, dish in course.dishes {
-      @dishes[at].is_right(kitchen, dish, card.labels_over(course, dish), card.list_over(dish))
+      @dishes[at].is_right(
+        kitchen,
+        dish,
+        card.labels_over(course, dish),
+        card.allergen_list_over(dish),
+      )
     })
     and @coverage.size == requests.size
     and every at, request in requests { @coverage[at].is_right(kitchen, course, request) }
@@ -211,9 +216,9 @@ fn audit_course(
   card: Card,
   course: Course,
   requests: [Request],
-  implied_list: AllergenList?,
+  implied_allergen_list: AllergenList?,
 ) -> CourseAudit {
-  proved require implied_list == card.implied_list()
+  proved require implied_allergen_list == card.implied_allergen_list()
   claim result.is_right(kitchen, card, course, requests)
   claim result.is_clear() == is_in_order(kitchen, card, course, requests)
 
@@ -225,7 +230,7 @@ fn audit_course(
         kitchen,
         dish,
         card.promises_for(course, dish),
-        dish.allergen_list else implied_list,
+        dish.allergen_list else implied_allergen_list,
       )
     }),
     coverage: requests.map(request => cover(kitchen, course, request)),
@@ -246,8 +251,9 @@ pub fn audit_card(kitchen: Kitchen, card: Card, requests: [Request] = []) -> Car
     result.courses[at].is_right(kitchen, card, course, requests)
   }
 
-  implied_list = card.implied_list()
-  courses = card.courses.map(course => audit_course(kitchen, card, course, requests, implied_list))
+  implied_allergen_list = card.implied_allergen_list()
+  courses =
+    card.courses.map(course => audit_course(kitchen, card, course, requests, implied_allergen_list))
   CardAudit { courses }
 }
 
@@ -296,13 +302,13 @@ pub proof fn what_is_left_out_is_ruled_out(
   allergen: Substance,
 ) {
   require is_allergen(allergen), not list.contained.has(allergen), not list.possible.has(allergen)
-  claim if check_list(kitchen, dish, list).outcome.verdict() == :confirmed {
+  claim if check_allergen_list(kitchen, dish, list).outcome.verdict() == :confirmed {
     is_ruled_out(kitchen, dish, allergen)
   }
 }
 
 // Nor can any allergen be in a dish that has no list, on an all-clear card where another has one.
-pub proof fn no_list_means_no_allergens(
+pub proof fn no_allergen_list_means_no_allergens(
   kitchen: Kitchen,
   card: Card,
   requests: [Request],
@@ -316,5 +322,5 @@ pub proof fn no_list_means_no_allergens(
   require is_allergen(allergen), deserves_all_clear(kitchen, card, requests)
   claim is_ruled_out(kitchen, dish, allergen)
 
-  prove is_list_true(kitchen, dish, AllergenList {})
+  prove is_allergen_list_true(kitchen, dish, AllergenList {})
 }

@@ -53,7 +53,7 @@ test "an option in one course doesn't cover another" {
 }
 
 // A card with a course for each dish, from its name and any allergen list.
-fn listed_card(dishes: [(Str, Str?)]) -> Card {
+fn card_with_allergen_lists(dishes: [(Str, Str?)]) -> Card {
   Card {
     courses: dishes.map(((name, printed)) => {
       allergen_list = printed.map(text => allergens.read(text))
@@ -65,23 +65,26 @@ fn listed_card(dishes: [(Str, Str?)]) -> Card {
 
 test "one allergen list has every other dish checked, even in another course" {
   kitchen = sample_kitchen()
-  expect audit_card(kitchen, listed_card([("Soup", none), ("Gratin", none)])).is_clear()
-  expect audit_card(kitchen, listed_card([("Soup", "Peanuts"), ("Gratin", "Milk")])).is_clear()
-  expect not audit_card(kitchen, listed_card([("Soup", none), ("Gratin", "Milk")])).is_clear()
+  expect audit_card(kitchen, card_with_allergen_lists([("Soup", none), ("Gratin", none)]))
+    .is_clear()
+  expect audit_card(kitchen, card_with_allergen_lists([("Soup", "Peanuts"), ("Gratin", "Milk")]))
+    .is_clear()
+  expect not audit_card(kitchen, card_with_allergen_lists([("Soup", none), ("Gratin", "Milk")]))
+    .is_clear()
 }
 
-fn list_outcome(name: Str, printed: Str) -> Outcome {
+fn allergen_list_outcome(name: Str, printed: Str) -> Outcome {
   kitchen = sample_kitchen()
-  check_list(kitchen, dish_named(name, kitchen), allergens.read(printed)).outcome
+  check_allergen_list(kitchen, dish_named(name, kitchen), allergens.read(printed)).outcome
 }
 
 test "a list's unknown wording comes before a gap or a missing recipe, but hides no warning" {
-  expect list_outcome(each("Toast", "Pie"), "Gluten (wheat)") is :unknown_wording
-  expect list_outcome("Gratin", "Gluten (wheat)").verdict() == :contradicted
+  expect allergen_list_outcome(each("Toast", "Pie"), "Gluten (wheat)") is :unknown_wording
+  expect allergen_list_outcome("Gratin", "Gluten (wheat)").verdict() == :contradicted
 }
 
 test "a missing record and an empty recipe are gaps even if everything is listed" {
   everything = diets.Substance.all.filter(allergens.is_allergen).map(each => each.words).join(", ")
-  expect list_outcome("Toast", everything) is :assessed(_, assessment)
+  expect allergen_list_outcome("Toast", everything) is :assessed(_, assessment)
     and assessment.gaps.map(gap => Text(gap.item)) == ["salt", "spread"]
 }

@@ -55,18 +55,25 @@ fn add_promises(edit promises: List<Label>, labels: [Label], scope: Scope) {
 }
 
 // The allergen list that a guest goes by. Where any dish has one, a dish without one says "None".
-pub spec fn Card.list_over(self, dish: Dish) -> AllergenList? {
-  has_lists = any course in @courses {
+pub spec fn Card.allergen_list_over(self, dish: Dish) -> AllergenList? {
+  has_allergen_lists = any course in @courses {
     any other in course.dishes { other.allergen_list is not none }
   }
 
-  if has_lists and dish.allergen_list is none { AllergenList {} } else { dish.allergen_list }
+  if has_allergen_lists and dish.allergen_list is none {
+    AllergenList {}
+  } else {
+    dish.allergen_list
+  }
 }
 
 // The list to check each dish against that has none of its own.
-pub fn Card.implied_list(self) -> AllergenList? {
-  claim every dish: Dish { @list_over(dish) == (dish.allergen_list else result) }
+pub fn Card.implied_allergen_list(self) -> AllergenList? {
+  claim every dish: Dish {
+    @allergen_list_over(dish) == (dish.allergen_list else result)
+  }
 
-  has_lists = @courses.any(course => course.dishes.any(dish => dish.allergen_list is not none))
-  if has_lists { AllergenList {} } else { none }
+  has_allergen_lists =
+    @courses.any(course => course.dishes.any(dish => dish.allergen_list is not none))
+  if has_allergen_lists { AllergenList {} } else { none }
 }

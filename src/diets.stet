@@ -1,6 +1,6 @@
 // What a supplier can declare, what each diet rules out, and how a card words it.
 import unicode
-import ./lists { Item, Stretch }
+import ./promise_lists { Item, Stretch }
 import ./names
 
 // `words` is how a supplier's record names it.
@@ -84,7 +84,7 @@ fn Diet.phrases(self) -> List<Text> {
   if @subjects.is_empty() { phrases.push("suitable for {@title}s") }
   for subject in @subjects {
     phrases.push("{subject} free")
-    for lead in lists.excluding_leads { phrases.push("{lead} {subject}") }
+    for lead in promise_lists.excluding_leads { phrases.push("{lead} {subject}") }
   }
 
   phrases
@@ -130,7 +130,7 @@ pub fn read_labels(text: Str) -> List<Label> {
 }
 
 fn label_stretches(text: Str) -> List<Stretch> {
-  lists.split(names.tidy(lists.without_lead_colons(text)), ignores_dashes: true)
+  promise_lists.split(names.tidy(promise_lists.without_lead_colons(text)), ignores_dashes: true)
 }
 
 // The piece isn't passed over. It stays as it is, known or not, unless it's just an item of a list.
@@ -291,7 +291,7 @@ fn without_typesetting(prose: Str) -> Text {
 // A colon after a lead is a space, but it still sets apart the V of "Suitable for: V".
 fn find_in(prose: Str) -> List<Label> {
   as_printed = find_in_stretches(prose)
-  spaced = lists.without_lead_colons(prose)
+  spaced = promise_lists.without_lead_colons(prose)
   if spaced == prose { return as_printed }
   found = find_in_stretches(names.tidy(spaced))
   if found.all(label => as_printed.has(label)) { as_printed } else { found + as_printed }
@@ -299,7 +299,7 @@ fn find_in(prose: Str) -> List<Label> {
 
 fn find_in_stretches(prose: Str) -> List<Label> {
   var labels = List<Label>()
-  for stretch in lists.split(prose) {
+  for stretch in promise_lists.split(prose) {
     if promise_of(stretch.opening) is some(label) { labels.push(label) }
     labels.append(find_phrases(stretch.text))
     if promise_of(stretch.closing) is some(label) { labels.push(label) }
@@ -332,7 +332,10 @@ fn clauses(prose: Str) -> List<Text> {
 fn split_at_apostrophes(key: Str) -> List<Text> {
   if not key.has('\'') { return [key] }
   var marked = key.replace("'", ",")
-  for lead in lists.excluding_leads { marked = marked.replace(lead.replace("'", ","), lead) }
+  for lead in promise_lists.excluding_leads {
+    marked = marked.replace(lead.replace("'", ","), lead)
+  }
+
   marked.split(',').map(clause => "{clause}")
 }
 
@@ -351,7 +354,7 @@ fn find_among(words: [Text]) -> List<Label> {
     // doesn't count, or "tree nut free" would promise "nut free".
     if at + size <= end { continue }
     end = at + size
-    is_denied = at > 0 and lists.is_denial(words[at - 1])
+    is_denied = at > 0 and promise_lists.is_denial(words[at - 1])
     if not is_denied {
       labels.push(Label { printed: words[at..end].join(" "), diet })
     }

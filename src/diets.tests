@@ -124,14 +124,14 @@ const other_words = ["wheat", "MSG", "za'atar", "jalapeños", "E220"]
 
 // An item names its diet if it has one. The numbers choose its spelling, and the joiner before it.
 type DrawnItem { diet: Diet?, spelling: u8, joiner: u8 }
-type DrawnList { frame: Frame, items: List<DrawnItem> } where items.size > 0
+type DrawnPromiseList { frame: Frame, items: List<DrawnItem> } where items.size > 0
 
 fn DrawnItem.word(self) -> Text {
   diet = @diet else return pick(other_words, @spelling)
   if diet.subjects.is_empty() { "{diet.title}s" } else { pick(diet.subjects, @spelling) }
 }
 
-fn DrawnList.printed(self) -> Text {
+fn DrawnPromiseList.printed(self) -> Text {
   var text: Text = @frame.before
   for index, item in @items {
     if index > 0 { text.add(pick(joiners[..] + list_joiners[..], item.joiner)) }
@@ -141,12 +141,12 @@ fn DrawnList.printed(self) -> Text {
   text + @frame.after
 }
 
-fn DrawnList.one_by_one(self) -> Text {
+fn DrawnPromiseList.one_by_one(self) -> Text {
   @items.map(item => "{@frame.before}{item.word()}{@frame.after}").join(". ")
 }
 
 // What a guest takes each item to promise. "No vegans" and "suitable for nuts" promise nothing.
-fn DrawnList.meant(self) -> List<Diet?> {
+fn DrawnPromiseList.meant(self) -> List<Diet?> {
   @items.map(item => {
     diet = try item.diet
     if diet.subjects.is_empty() == (@frame == :suitable_for) { diet } else { none }
@@ -159,7 +159,7 @@ fn without_repeats<T: Equal + Copy>(values: [T]) -> List<T> {
   kept
 }
 
-test "a list in prose promises what its items do one by one" (list: DrawnList) {
+test "a list in prose promises what its items do one by one" (list: DrawnPromiseList) {
   before = each("", "Our tart is ", "Not spicy, ", "With cream (", "Tart – ")
   after = each("", " today", ").", ", of course")
   found = without_repeats(find_promises("{before}{list.printed()}{after}"))
@@ -252,13 +252,13 @@ fn known_labels(text: Str) -> List<Label> {
   read_labels(text).filter(label => label.diet is not none)
 }
 
-test "a list in a label promises what its items do one by one" (list: DrawnList) {
+test "a list in a label promises what its items do one by one" (list: DrawnPromiseList) {
   expect diets_in(list.printed()) == list.meant()
   expect known_labels(list.printed()) == known_labels(list.one_by_one())
 }
 
 test "a word that isn't understood leaves a label unknown, wherever it is" (
-  list: DrawnList,
+  list: DrawnPromiseList,
   position: u16,
 ) {
   text = list.printed()
@@ -359,7 +359,7 @@ test "no word of any short label is passed over" {
 }
 
 test "any strange word among well-formed promises leaves something unknown" (
-  drawn: List<(DrawnList, u8)>,
+  drawn: List<(DrawnPromiseList, u8)>,
   strange: u8,
   position: u16,
 ) {
@@ -374,11 +374,11 @@ test "any strange word among well-formed promises leaves something unknown" (
 }
 
 // Puts a diet that suits the list's frame in place of each item that would be unknown.
-fn DrawnList.understood(self) -> DrawnList {
+fn DrawnPromiseList.understood(self) -> DrawnPromiseList {
   usual: Diet = if @frame == :suitable_for { :vegan } else { :nut_free }
   meant = @meant()
   items = List.filled_by(@items.size, at => DrawnItem { ..@items[at], diet: meant[at] else usual })
-  DrawnList { frame: @frame, items }
+  DrawnPromiseList { frame: @frame, items }
 }
 
 test "a promise isn't hidden by a wording that shares its first word" {
@@ -441,18 +441,18 @@ fn typeset(text: Str, numbers: [u8]) -> Text {
   printed
 }
 
-test "typesetting takes no promise away" (list: DrawnList, numbers: List<u8>) {
+test "typesetting takes no promise away" (list: DrawnPromiseList, numbers: List<u8>) {
   found = promised(typeset(list.printed(), numbers))
   for diet in promised(list.printed()) { expect found.has(diet) }
 }
 
 // The list with a colon after the wording that leads it, if one does.
-fn DrawnList.with_colon(self, colon: Str) -> Text {
+fn DrawnPromiseList.with_colon(self, colon: Str) -> Text {
   if @frame.before.is_empty() { return @printed() }
   @frame.before.trim() + colon + @printed().trim_prefix(@frame.before)
 }
 
-test "a colon after any wording that leads a list is just a space" (list: DrawnList) {
+test "a colon after any wording that leads a list is just a space" (list: DrawnPromiseList) {
   (before, colon) =
     (each("", "Our tart: ", "Not "), each(": ", ":", " : ", ":- ", ":-", " :- ", ":-- "))
   (marked, spaced) = ("{before}{list.with_colon(colon)}", "{before}{list.printed()}")
@@ -479,7 +479,7 @@ test "each way to say \"free from\" works wherever it does" (
   after: List<u8>,
 ) {
   if items.is_empty() { return }
-  list = DrawnList { frame: :free_from, items }.printed()
+  list = DrawnPromiseList { frame: :free_from, items }.printed()
   usual = "{jumble(before)}{sim.one_of([". ", " ‘", ". Not "])}{list} {jumble(after)}"
   lead = each("Free of", "Does not contain", "do not contain", "Doesn't contain", "don‘t contain")
   reworded = usual.replace("Free-from", lead)
@@ -522,7 +522,9 @@ test "\"contains neither\" and \":-\" make promises in text, in labels and in re
 
 expect quoted(each("Nuts:- free", "Free from: - nuts", "Not free from:- nuts")) == ""
 
-test "\"any\" after a wording that rules things out changes only its quote" (drawn: DrawnList) {
+test "\"any\" after a wording that rules things out changes only its quote" (
+  drawn: DrawnPromiseList,
+) {
   if drawn.frame is :suitable_for | :free | :hyphen_free { return }
   (lead, printed) = (drawn.frame.before, drawn.printed())
   longer = lead.trim() + each(" any ", ": any ", " any:- ") + printed.trim_prefix(lead)

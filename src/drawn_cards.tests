@@ -1,7 +1,7 @@
 // Cards for generated tests: the HTML that a designer might write for them, and what they promise.
 import ./diets { Diet }
 import ./drawing { OneOrMore }
-import ./drawn_lists { DrawnAllergens }
+import ./drawn_allergens { DrawnAllergens }
 import ./drawn_records { DrawnRecords, Name, Spelled }
 
 // An empty `diets` is wording that can't be checked, which only counts in a marked label.
@@ -43,7 +43,7 @@ pub data DrawnDish {
   ending: Ending = :bare,
   in_name: Wording?,
   notes: List<Note>,
-  list: DrawnAllergens?,
+  allergen_list: DrawnAllergens?,
 }
 
 pub fn DrawnDish.printed_name(self) -> Text { @name.text() + @ending.text }
@@ -79,7 +79,12 @@ fn surround(notes: [Note], inside: Str) -> Text {
 fn DrawnDish.html(self, markup: Markup) -> Text {
   label = if @in_name is some(wording) { " <sup class=label>{wording.text}</sup>" } else { "" }
   name = "<h3 class=dish-name>{@printed_name().replace("&", "&amp;")}{label}</h3>"
-  list = if @list is some(drawn) { "<p class=allergen-list>{drawn.text()}</p>" } else { "" }
+  list = if @allergen_list is some(drawn) {
+    "<p class=allergen-list>{drawn.text()}</p>"
+  } else {
+    ""
+  }
+
   inside = surround(@notes, name + list)
   match markup {
     :sections => "\n<section class=dish>{inside}</section>"

@@ -64,7 +64,7 @@ fn milk_verdicts(list: Str) -> List<Verdict> {
 
   products.map(product => {
     kitchen = Kitchen { products: Map.of_pairs([(key("stock"), [product])]) }
-    kitchen.own_verdict(key("stock"), :list(allergens.read(list)))
+    kitchen.own_verdict(key("stock"), :allergen_list(allergens.read(list)))
   })
 }
 
@@ -76,7 +76,7 @@ test "what a supplier says of an allergen is judged by how it's listed" {
 }
 
 test "only the allergens at fault are stated against a list" {
-  list = Standard.list(allergens.read("Contains eggs, fish. May contain milk, soy"))
+  list = Standard.allergen_list(allergens.read("Contains eggs, fish. May contain milk, soy"))
   product = Product {
     ..silent,
     contains: [:eggs, :gluten, :meat, :milk],

@@ -1,6 +1,6 @@
 // The limits that README.md gives, and their ways round. A test here that fails may mean that a
 // limit is gone, and then README.md has to change with it.
-import ./sample_cards { labels_in, list_in, matched, soup_with }
+import ./sample_cards { labels_in, allergen_list_in, matched, soup_with }
 
 test "only the first bullet point after \"free from\" is checked, but a label of them is unknown" {
   bullets = "Free from{each("", ":")}<ul><li>dairy<li>nuts</ul>"
@@ -26,7 +26,7 @@ test "a footnote can hide a promise, unless it's in a sup or a no-promise" {
 }
 
 test "a lead with no brackets belongs to the allergens after it" {
-  expect list_in("<p class=allergen-list>Nuts: may contain. Egg") is some(list)
+  expect allergen_list_in("<p class=allergen-list>Nuts: may contain. Egg") is some(list)
     and list.is_understood
     and list.contained == [:tree_nuts]
 }

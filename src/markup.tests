@@ -1,9 +1,9 @@
 import ./drawing { Few, pick }
 import ./drawn_cards { DrawnCard, Promise, Wording }
-import ./drawn_lists { DrawnAllergens }
+import ./drawn_allergens { DrawnAllergens }
 import ./sample_cards {
-  any_tags, course, labels_in, list_in, matched, promise_of, scraps, soup_with, substances_in,
-  summary,
+  any_tags, course, labels_in, allergen_list_in, matched, promise_of, scraps, soup_with,
+  substances_in, summary,
 }
 
 const soup = "<p class=dish><b class=dish-name>Soup</b></p>"
@@ -148,9 +148,10 @@ test "a label that's understood gains only a promise that rules out more" {
 
 test "an allergen list is read from its text and icons, without its no-promise" {
   inside = "<b>Contains:</b>\n <img alt=milk><img alt=''><i class=no-promise>Ask <img> us</i>"
-  expect list_in("<p class=allergen-list>{inside}</p>")
+  expect allergen_list_in("<p class=allergen-list>{inside}</p>")
     == AllergenList { printed: "Contains: milk", contained: [:milk] }
-  expect list_in(each("<p>Contains milk", "<p hidden class=allergen-list>Contains milk")) is none
+  expect allergen_list_in(each("<p>Contains milk", "<p hidden class=allergen-list>Contains milk"))
+    is none
 }
 
 test "an allergen list is refused unless it's directly in a dish, and the only one" {
@@ -192,20 +193,21 @@ test "an allergen list that's understood reads the same as badges, or with drop 
   words = drawn.words
     .filter(each => each.word != :other)
     .map(each => pick(each.word.spellings, each.spelling))
-  spaced = list_in("<div class=allergen-list>{words.join(" ")}") else panic("there's a list")
+  spaced =
+    allergen_list_in("<div class=allergen-list>{words.join(" ")}") else panic("there's a list")
   badges = words.map(word => "<{tag}>{word}</{tag}>").join("")
   if spaced.is_understood {
-    expect list_in("<div class=allergen-list>{badges}") == spaced
+    expect allergen_list_in("<div class=allergen-list>{badges}") == spaced
   }
 
   drop_caps = words.map(word => "<b>{word[..1]}</b>{word[1..]}").join(" ")
-  expect list_in("<div class=allergen-list>{drop_caps}") == spaced
+  expect allergen_list_in("<div class=allergen-list>{drop_caps}") == spaced
   unknown = each("<b>wheat</b>", "<img>", "<b>(</b><b>may</b><b>contain</b><b>)</b>")
-  expect list_in("<div class=allergen-list>{badges}{unknown}")?.is_understood == false
+  expect allergen_list_in("<div class=allergen-list>{badges}{unknown}")?.is_understood == false
 }
 
 test "an allergen list that's unknown with or without its tags keeps its words joined" {
-  expect list_in("<p class=allergen-list><b>M</b>ilk<b>Soy</b>")
+  expect allergen_list_in("<p class=allergen-list><b>M</b>ilk<b>Soy</b>")
     == AllergenList { printed: "MilkSoy", is_understood: false }
 }
 
@@ -258,7 +260,7 @@ test "a picture that has words is read by them" {
 
 test "an allergen list isn't understood if a picture in it may say something" {
   picture = each(Picture.all)
-  expect list_in("<p class=allergen-list>Milk {picture.html}</p>")
+  expect allergen_list_in("<p class=allergen-list>Milk {picture.html}</p>")
     == AllergenList { printed: "Milk", contained: [:milk], is_understood: not picture.may_promise }
 }
 
@@ -290,8 +292,8 @@ test "an icon is an img in a label or an allergen list, and just a tag elsewhere
     (label, meant_label) =
       (labels_in("<div class=label>{printed}"), labels_in("<div class=label>{meant}"))
     expect label.filter(each => each.diet is none) == meant_label.filter(each => each.diet is none)
-    expect list_in("<div class=allergen-list>{printed}")
-      == list_in("<div class=allergen-list>{meant}")
+    expect allergen_list_in("<div class=allergen-list>{printed}")
+      == allergen_list_in("<div class=allergen-list>{meant}")
     expect_nothing_hidden_by_marking(printed)
   }
 

@@ -5,7 +5,7 @@ import server/scenarios { run_command, write_file }
 import ./diets { Diet, rules_out, Substance }
 import ./drawing { Few, OneOrMore }
 import ./drawn_cards { DrawnCard, DrawnCourse, DrawnDish, Note, Promise }
-import ./drawn_lists { DrawnAllergens, DrawnWord, ListWord, the_14 }
+import ./drawn_allergens { DrawnAllergens, DrawnWord, AllergenWord, the_14 }
 import ./drawn_records { DrawnProduct, DrawnRecords, Name, Spelled, all_below }
 import ./main
 
@@ -66,10 +66,10 @@ fn said_of(records: DrawnRecords, dish: Name) -> List<Said> {
   })
 }
 
-fn judge_list(records: DrawnRecords, dish: DrawnDish) -> Judgment {
+fn judge_allergen_list(records: DrawnRecords, dish: DrawnDish) -> Judgment {
   if dish.recipe_in(records) is none { return Judgment { section: "Unknown labels" } }
 
-  list = dish.list else DrawnAllergens { words: [DrawnWord { word: :nothing }] }
+  list = dish.allergen_list else DrawnAllergens { words: [DrawnWord { word: :nothing }] }
   (contained, possible) = (list.led_by(:contains), list.led_by(:may_contain))
   var warned = Set<Name>(), gaps = Set<Name>()
   for said in said_of(records, dish.name.name) {
@@ -141,14 +141,15 @@ type Summary {
 }
 
 fn expected_summary(records: DrawnRecords, card: DrawnCard, request: [Diet]) -> Summary {
-  has_lists = card.courses.any(course => course.dishes.any(dish => dish.list is not none))
+  has_allergen_lists =
+    card.courses.any(course => course.dishes.any(dish => dish.allergen_list is not none))
   var summary = Summary {}, line = 1
   for at, course in card.courses {
     for dish in course.dishes {
       line += 1
       if dish.recipe_in(records) is none { summary.unmatched.push(line) }
-      if has_lists {
-        summary.labels[(line, :allergen_list)] = judge_list(records, dish)
+      if has_allergen_lists {
+        summary.labels[(line, :allergen_list)] = judge_allergen_list(records, dish)
       }
 
       for promise in card.promises(course, dish) {
@@ -286,7 +287,7 @@ fn mended(take card: DrawnCard, records: DrawnRecords) -> DrawnCard {
         dish.name = records.recipes[Int(dish.name.spelling) % records.recipes.size].name
       }
 
-      dish.list = none
+      dish.allergen_list = none
       if not dish.ending.comes_off { dish.ending = :bare }
       if not holds(records, [dish], dish.ending.promises()) { dish.ending = :star }
       if not holds(records, [dish], dish.in_name?.promises() else []) { dish.in_name = none }
@@ -323,9 +324,9 @@ test "they also agree on cards that are all clear, or have a single fault" (
   expect_agreement(records, clear, [])
 }
 
-fn card_with(name: Spelled, words: [ListWord]) -> DrawnCard {
-  list = DrawnAllergens { words: words.map(word => DrawnWord { word }) }
-  dish = DrawnDish { name, in_name: none, notes: [], list }
+fn card_with(name: Spelled, words: [AllergenWord]) -> DrawnCard {
+  allergen_list = DrawnAllergens { words: words.map(word => DrawnWord { word }) }
+  dish = DrawnDish { name, in_name: none, notes: [], allergen_list }
   DrawnCard { courses: [DrawnCourse { markup: :sections, dishes: [dish], notes: [] }], notes: [] }
 }
 
@@ -336,10 +337,10 @@ test "they also agree on an allergen list that's complete, or lacks a single wor
   records = stocked(drawn.usable())
   name = (records.recipes.last() else return).name
   row = sheet_row(records, name.name).map(line => {
-    line.filter_map(allergen => ListWord.all.first_where(word => word.allergens == [allergen]))
+    line.filter_map(allergen => AllergenWord.all.first_where(word => word.allergens == [allergen]))
   })
 
-  var words = [ListWord.nothing] + row[0] + [ListWord.may_contain] + row[1]
+  var words = [AllergenWord.nothing] + row[0] + [AllergenWord.may_contain] + row[1]
   if each(false, true) { _ = words.remove(Sim.below(words.size)) }
   expect_agreement(records, [card_with(name, words)], [])
 }

@@ -3,7 +3,7 @@
 // if any of them finds it.
 import unicode
 import ./diets { Label }
-import ./lists
+import ./promise_lists
 import ./names
 
 // An `edge` is where a block, such as a paragraph or a table's cell, or a marked element begins or
@@ -87,9 +87,9 @@ fn with_words_parted(pieces: [Text]) -> Text {
   for piece in pieces {
     chars = piece.char_list()
     first = chars.first() else continue
-    if is_in_word and lists.is_word_char(first) { text.push(' ') }
+    if is_in_word and promise_lists.is_word_char(first) { text.push(' ') }
     text.add(piece)
-    is_in_word = lists.is_word_char(chars[chars.size - 1])
+    is_in_word = promise_lists.is_word_char(chars[chars.size - 1])
   }
 
   text
@@ -100,7 +100,7 @@ fn runs(pieces: [Text]) -> List<Text> {
   var runs = List<Text>(), run = "", is_denied = false
   for at, piece in pieces {
     run.add(piece)
-    if names.fold(piece).words().last() is some(word) { is_denied = lists.is_denial(word) }
+    if names.fold(piece).words().last() is some(word) { is_denied = promise_lists.is_denial(word) }
     goes_on = pieces.get(at + 1) is some(next) and (is_denied or is_drop_cap(piece, next))
     if not goes_on { runs.push(replace(edit run, "")) }
   }

@@ -35,7 +35,7 @@ pub fn soup_with(inside: Str) -> Text { summary(soup_card(inside)) }
 
 pub fn labels_in(inside: Str) -> List<Label> { read_soup(inside).labels }
 
-pub fn list_in(inside: Str) -> AllergenList? { read_soup(inside).allergen_list }
+pub fn allergen_list_in(inside: Str) -> AllergenList? { read_soup(inside).allergen_list }
 
 pub fn kitchen_of(recipes: [Str]) -> Kitchen {
   var kitchen = Kitchen {}

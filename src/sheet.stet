@@ -78,12 +78,16 @@ spec fn Row.shows(self, allergen: Substance) -> Bool {
 }
 
 // The harm, from a chef's side: the audit never contradicts a list that's copied from its sheet.
-pub proof fn a_copied_list_is_never_contradicted(kitchen: Kitchen, dish: Dish, list: AllergenList) {
+pub proof fn a_copied_allergen_list_is_never_contradicted(
+  kitchen: Kitchen,
+  dish: Dish,
+  list: AllergenList,
+) {
   claim if row_for(kitchen, dish).is_copied_by(list) {
-    not audit.is_list_false(kitchen, dish, list)
+    not audit.is_allergen_list_false(kitchen, dish, list)
   }
 
-  prove if audit.is_list_false(kitchen, dish, list) {
+  prove if audit.is_allergen_list_false(kitchen, dish, list) {
     any allergen: Substance {
       is_allergen(allergen)
         and not list.contained.has(allergen)

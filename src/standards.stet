@@ -2,7 +2,7 @@
 import ./allergens { AllergenList, is_allergen }
 import ./diets { Diet, Substance, rules_out }
 
-pub type Standard = diet(Diet) | list(AllergenList)
+pub type Standard = diet(Diet) | allergen_list(AllergenList)
 
 // `traces` allows a supplier's "may contain", but not its "contains".
 pub type Allowance = no_trace | traces | any_amount
@@ -12,7 +12,7 @@ pub fn Standard.allowance(self, substance: Substance) -> Allowance {
     result == if rules_out(diet, substance) { :no_trace } else { :any_amount }
   }
 
-  claim if self is :list(list) {
+  claim if self is :allergen_list(list) {
     is_limited = is_allergen(substance) and not list.contained.has(substance)
     (result == :no_trace) == (is_limited and not list.possible.has(substance))
       and (result == :traces) == (is_limited and list.possible.has(substance))
@@ -20,7 +20,7 @@ pub fn Standard.allowance(self, substance: Substance) -> Allowance {
 
   match self {
     :diet(diet) => if rules_out(diet, substance) { :no_trace } else { :any_amount }
-    :list(list) => {
+    :allergen_list(list) => {
       if not is_allergen(substance) or list.contained.has(substance) { return :any_amount }
       if list.possible.has(substance) { :traces } else { :no_trace }
     }

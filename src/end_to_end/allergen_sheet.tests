@@ -1,6 +1,6 @@
 // What --allergen-sheet adds to a report.
 import server/scenarios { CommandResult, run_command, write_file }
-import /src/drawn_lists
+import /src/drawn_allergens
 import ./tool { all_clear, audit, card, with_records, with_tool }
 
 test "the sheet gives what each dish contains, may contain and isn't known to lack" with scenarios {
@@ -80,7 +80,7 @@ test "the sheet comes last, even for a dish with no recipe, and changes nothing 
 
       Allergen sheet
         Buffet: Pie\u{fffd} (line 3)
-          unknown: {drawn_lists.the_14.map(each => each.words).sorted().join(", ")}
+          unknown: {drawn_allergens.the_14.map(each => each.words).sorted().join(", ")}
         Buffet: Gratin (line 4)
           contains: milk
 

@@ -20,31 +20,31 @@ pub const the_14: [Substance] = [
   :tree_nuts,
 ]
 
-pub table ListWord | spellings: [Str]                                 | allergens: [Substance] {
-  contains         | ["Contains", "CONTAINS"]                         | []
-  heading          | ["Allergens", "ALLERGENS"]                       | []
-  may_contain      | ["May contain", "may-contain", "Traces of"]      | []
-  nothing          | ["None", "none"]                                 | []
-  celery           | ["Celery"]                                       | [:celery]
-  crustaceans      | ["crustaceans"]                                  | [:crustaceans]
-  eggs             | ["eggs", "Egg"]                                  | [:eggs]
-  fish             | ["FISH"]                                         | [:fish]
-  gluten           | ["gluten", "glu\u{ad}ten"]                       | [:gluten]
-  lupin            | ["lupin"]                                        | [:lupin]
-  milk             | ["milk", "Dairy"]                                | [:milk]
-  molluscs         | ["molluscs"]                                     | [:molluscs]
-  mustard          | ["mustard"]                                      | [:mustard]
-  peanuts          | ["peanuts", "peanut"]                            | [:peanuts]
-  sesame           | ["sesame"]                                       | [:sesame]
-  shellfish        | ["Shellfish"]                                    | [:crustaceans, :molluscs]
-  soy              | ["soy", "soya"]                                  | [:soy]
-  sulphites        | ["sulphites", "sulphite", "sulfites", "sulfite"] | [:sulphites]
-  tree_nuts        | ["tree nuts", "Tree-nut", "nuts", "Nut"]         | [:tree_nuts]
-  other            | ["wheat", "meat", "alcohol", "traces", "14", "🥜"] | []
+pub table AllergenWord | spellings: [Str]                                 | allergens: [Substance] {
+  contains             | ["Contains", "CONTAINS"]                         | []
+  heading              | ["Allergens", "ALLERGENS"]                       | []
+  may_contain          | ["May contain", "may-contain", "Traces of"]      | []
+  nothing              | ["None", "none"]                                 | []
+  celery               | ["Celery"]                                       | [:celery]
+  crustaceans          | ["crustaceans"]                                  | [:crustaceans]
+  eggs                 | ["eggs", "Egg"]                                  | [:eggs]
+  fish                 | ["FISH"]                                         | [:fish]
+  gluten               | ["gluten", "glu\u{ad}ten"]                       | [:gluten]
+  lupin                | ["lupin"]                                        | [:lupin]
+  milk                 | ["milk", "Dairy"]                                | [:milk]
+  molluscs             | ["molluscs"]                                     | [:molluscs]
+  mustard              | ["mustard"]                                      | [:mustard]
+  peanuts              | ["peanuts", "peanut"]                            | [:peanuts]
+  sesame               | ["sesame"]                                       | [:sesame]
+  shellfish            | ["Shellfish"]                                    | [:crustaceans, :molluscs]
+  soy                  | ["soy", "soya"]                                  | [:soy]
+  sulphites            | ["sulphites", "sulphite", "sulfites", "sulfite"] | [:sulphites]
+  tree_nuts            | ["tree nuts", "Tree-nut", "nuts", "Nut"]         | [:tree_nuts]
+  other                | ["wheat", "meat", "alcohol", "traces", "14", "🥜"] | []
 }
 
 // The numbers choose the word's spelling, and what comes after it.
-pub data DrawnWord { word: ListWord, spelling: u8 = 0, gap: u8 = 0 }
+pub data DrawnWord { word: AllergenWord, spelling: u8 = 0, gap: u8 = 0 }
 pub data DrawnAllergens { words: List<DrawnWord> }
 
 pub const gaps = [
@@ -59,7 +59,7 @@ pub fn DrawnAllergens.text(self) -> Text {
 fn DrawnWord.is_lead(self) -> Bool { @word is :contains | :heading | :may_contain }
 
 // The lead that this word is, or is part of.
-fn DrawnAllergens.lead_at(self, at: Int) -> ListWord? {
+fn DrawnAllergens.lead_at(self, at: Int) -> AllergenWord? {
   match @words[at].word {
     :heading if at > 0 and @words[at - 1].word == :may_contain => :may_contain
     :heading | :contains => :contains
@@ -69,8 +69,8 @@ fn DrawnAllergens.lead_at(self, at: Int) -> ListWord? {
 }
 
 // The allergens whose last lead is this one.
-pub fn DrawnAllergens.led_by(self, lead: ListWord) -> Set<Substance> {
-  var found = Set<Substance>(), last_lead = ListWord.contains
+pub fn DrawnAllergens.led_by(self, lead: AllergenWord) -> Set<Substance> {
+  var found = Set<Substance>(), last_lead = AllergenWord.contains
   for at, drawn in @words {
     last_lead = @lead_at(at) else last_lead
     if last_lead == lead { found.extend(drawn.word.allergens) }

@@ -1,4 +1,4 @@
-// Finds lists whose items share a wording, as in "no dairy or nuts" or "egg and dairy free".
+// Finds lists of promises that share a wording, as in "no dairy or nuts" or "egg and dairy free".
 // It only spells the items out. Which of them are promises is for diets.stet to say.
 import unicode
 import ./names
