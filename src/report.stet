@@ -136,7 +136,7 @@ fn check_entry(kitchen: Kitchen, course: CourseAudit, dish: Dish, check: Check) 
   claim result.size > 0
     and result[0].starts_with("{course.name}: {dish.name} (line {dish.line}): \"{printed}\"")
   claim if check.outcome is :assessed(_, assessment) {
-    every finding in to_mend(assessment) { result.has("  {chain(kitchen, finding.trail)}") }
+    every finding in to_mend(assessment) { result.has("  {chain_text(kitchen, finding.chain)}") }
   }
 
   quoted = "\"{as_printed(check.declaration)}\"{remark(check.declaration)}"
@@ -290,7 +290,7 @@ spec fn to_mend(assessment: Assessment) -> [Finding] {
 
 fn explain(kitchen: Kitchen, outcome: Outcome) -> List<Text> {
   claim if outcome is :assessed(_, assessment) {
-    every finding in to_mend(assessment) { result.has(chain(kitchen, finding.trail)) }
+    every finding in to_mend(assessment) { result.has(chain_text(kitchen, finding.chain)) }
   }
 
   match outcome {
@@ -299,24 +299,24 @@ fn explain(kitchen: Kitchen, outcome: Outcome) -> List<Text> {
     :assessed(standard, assessment) => if assessment.warnings.is_empty() {
       assessment.gaps.flat_map(gap => trace(kitchen, gap, missing(kitchen, gap.item, standard)))
     } else {
-      routes = assessment.warnings + tracing.further_routes(kitchen, assessment.warnings)
-      routes.flat_map(route => {
-        trace(kitchen, route, quote(kitchen, route.item, standard, [:contains, :may_contain]))
+      warnings = assessment.warnings + tracing.further_chains(kitchen, assessment.warnings)
+      warnings.flat_map(warning => {
+        trace(kitchen, warning, quote(kitchen, warning.item, standard, [:contains, :may_contain]))
       })
     }
   }
 }
 
 fn trace(kitchen: Kitchen, finding: Finding, reasons: [Text]) -> Entry {
-  entry(chain(kitchen, finding.trail), reasons)
+  entry(chain_text(kitchen, finding.chain), reasons)
 }
 
-fn chain(kitchen: Kitchen, trail: [Key]) -> Text {
-  claim every item in trail { result.contains(kitchen.spelling(item)) }
+fn chain_text(kitchen: Kitchen, chain: [Key]) -> Text {
+  claim every item in chain { result.contains(kitchen.spelling(item)) }
 
-  var text: Text = kitchen.spelling(trail[0])
-  for at in 1..trail.size {
-    text.add(" > {kitchen.spelling(trail[at])}{role(kitchen, trail[at - 1], trail[at])}")
+  var text: Text = kitchen.spelling(chain[0])
+  for at in 1..chain.size {
+    text.add(" > {kitchen.spelling(chain[at])}{role(kitchen, chain[at - 1], chain[at])}")
   }
 
   text

@@ -5,7 +5,7 @@ fn report_on(dishes: [(Str, Str)], kitchen: Kitchen) -> Text {
   write(kitchen, "card", audit.audit_card(kitchen, card_of(dishes, kitchen)))
 }
 
-test "each label is in its section, with the trails behind it" {
+test "each label is in its section, with the chains behind it" {
   dishes = [("Soup", "Vegan, No nuts"), ("Braise", "DF"), ("Toast", "NF, Halal"), ("Pie", "V")]
   expect report_on(dishes, sample_kitchen()) == """
     card: needs attention
@@ -96,7 +96,7 @@ test "a course without an option says what's in each dish's way" {
     """
 }
 
-test "a warning that gets in by two routes is shown by both" {
+test "a warning that gets in by two chains is shown by both" {
   var kitchen = sample_kitchen()
   records.add_recipes(
     edit kitchen,

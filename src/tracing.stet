@@ -1,29 +1,29 @@
 // Follows a dish through its preparations and substitutes, and judges it by all that it finds.
-part routes
+part further_chains
 
 import ./kitchen { Kitchen, Product, Verdict }
 import ./names { Key }
 import ./standards { Standard }
 
 // A dish, and then each item that the one before it can use.
-pub type Trail = List<Key>
+pub type Chain = List<Key>
 
-pub spec fn is_trail(kitchen: Kitchen, trail: [Key], dish: Key, item: Key) -> Bool {
-  trail.size > 0
-    and trail[0] == dish
-    and trail[trail.size - 1] == item
-    and every i in 1..trail.size { kitchen.can_use(trail[i - 1], trail[i]) }
+pub spec fn is_chain(kitchen: Kitchen, chain: [Key], dish: Key, item: Key) -> Bool {
+  chain.size > 0
+    and chain[0] == dish
+    and chain[chain.size - 1] == item
+    and every i in 1..chain.size { kitchen.can_use(chain[i - 1], chain[i]) }
 }
 
-pub spec fn repeats_nothing(trail: [Key]) -> Bool {
-  every later in 0..trail.size {
-    every earlier in 0..later { trail[earlier] != trail[later] }
+pub spec fn repeats_nothing(chain: [Key]) -> Bool {
+  every later in 0..chain.size {
+    every earlier in 0..later { chain[earlier] != chain[later] }
   }
 }
 
-// The item can end up in the dish, by a trail of any length.
+// The item can end up in the dish, by a chain of any length.
 pub spec fn reaches(kitchen: Kitchen, dish: Key, item: Key) -> Bool {
-  any trail: List<Key> { is_trail(kitchen, trail, dish, item) }
+  any chain: List<Key> { is_chain(kitchen, chain, dish, item) }
 }
 
 // `parent` is the position of the visit that first led here. The dish's own visit is first.
@@ -119,18 +119,18 @@ spec fn lineage(visits: [Visit], at: Size) -> [Key] {
 proof fn visit_is_reached(kitchen: Kitchen, dish: Key, visits: [Visit], at: Int) {
   require is_tree(kitchen, dish, visits), 0 <= at < visits.size <= Size.max_items()
   claim lineage(visits, at).size <= at + 1
-  claim is_trail(kitchen, lineage(visits, at), dish, visits[at].item)
+  claim is_chain(kitchen, lineage(visits, at), dish, visits[at].item)
   claim reaches(kitchen, dish, visits[at].item)
   decreases at
 
   if at > 0 { visit_is_reached(kitchen, dish, visits, visits[at].parent) }
 }
 
-fn trail_to(kitchen: Kitchen, dish: Key, visits: [Visit], end: Size) -> Trail {
+fn chain_to(kitchen: Kitchen, dish: Key, visits: [Visit], end: Size) -> Chain {
   proved require end < visits.size, is_tree(kitchen, dish, visits), visits_each_once(visits)
-  claim is_trail(kitchen, result, dish, visits[end].item) and repeats_nothing(result)
+  claim is_chain(kitchen, result, dish, visits[end].item) and repeats_nothing(result)
 
-  var backward: Trail = [visits[end].item], at = end
+  var backward: Chain = [visits[end].item], at = end
   while at > 0 {
     invariant backward[0] == visits[end].item and backward[backward.size - 1] == visits[at].item
     invariant every i in 1..backward.size { kitchen.can_use(backward[i], backward[i - 1]) }
@@ -144,15 +144,14 @@ fn trail_to(kitchen: Kitchen, dish: Key, visits: [Visit], end: Size) -> Trail {
   backward.reversed()
 }
 
-// An item that falls short of a standard, and a trail to it. Every chain in a report is one of
-// these.
-pub type Finding { pub readonly item: Key, pub readonly trail: Trail }
-  claim repeats_nothing(@trail)
+// An item that falls short of a standard, and a chain to it. A report shows no other chains.
+pub type Finding { pub readonly item: Key, pub readonly chain: Chain }
+  claim repeats_nothing(@chain)
 
-// Finds every item in the dish whose own record gets this verdict, each by a shortest trail.
+// Finds every item in the dish whose own record gets this verdict, each by a shortest chain.
 fn find(kitchen: Kitchen, dish: Key, standard: Standard, verdict: Verdict) -> List<Finding> {
   claim every finding in result {
-    is_trail(kitchen, finding.trail, dish, finding.item)
+    is_chain(kitchen, finding.chain, dish, finding.item)
       and kitchen.own_verdict(finding.item, standard) == verdict
   }
 
@@ -173,26 +172,26 @@ fn find(kitchen: Kitchen, dish: Key, standard: Standard, verdict: Verdict) -> Li
     }
 
     if kitchen.own_verdict(visit.item, standard) == verdict {
-      findings.push(Finding { item: visit.item, trail: trail_to(kitchen, dish, visits, at) })
+      findings.push(Finding { item: visit.item, chain: chain_to(kitchen, dish, visits, at) })
     }
   }
 
   findings
 }
 
-proof fn trail_ends_in_visit(
+proof fn chain_ends_in_visit(
   kitchen: Kitchen,
   dish: Key,
   visits: [Visit],
-  trail: [Key],
+  chain: [Key],
   item: Key,
 ) {
-  require is_visited(visits, dish), is_closed(kitchen, visits), is_trail(kitchen, trail, dish, item)
+  require is_visited(visits, dish), is_closed(kitchen, visits), is_chain(kitchen, chain, dish, item)
   claim is_visited(visits, item)
-  decreases trail.size
+  decreases chain.size
 
-  if trail.size > 1 {
-    trail_ends_in_visit(kitchen, dish, visits, trail[..trail.size - 1], trail[trail.size - 2])
+  if chain.size > 1 {
+    chain_ends_in_visit(kitchen, dish, visits, chain[..chain.size - 1], chain[chain.size - 2])
   }
 }
 
@@ -205,10 +204,10 @@ proof fn visits_are_complete(kitchen: Kitchen, dish: Key, visits: [Visit]) {
   prove every item: Key {
     if reaches(kitchen, dish, item) { is_visited(visits, item) }
   } by {
-    prove every trail: List<Key> {
-      if is_trail(kitchen, trail, dish, item) { is_visited(visits, item) }
+    prove every chain: List<Key> {
+      if is_chain(kitchen, chain, dish, item) { is_visited(visits, item) }
     } by {
-      trail_ends_in_visit(kitchen, dish, visits, trail, item)
+      chain_ends_in_visit(kitchen, dish, visits, chain, item)
     }
   }
 }
@@ -240,7 +239,7 @@ pub spec fn is_gap(kitchen: Kitchen, item: Key, standard: Standard) -> Bool {
   not kitchen.warns(item, standard) and not kitchen.is_documented(item, standard)
 }
 
-// The assessment has all of the dish's warnings and gaps and no others, each with a real trail.
+// The assessment has all of the dish's warnings and gaps and no others, each with a real chain.
 pub spec fn is_traced(
   kitchen: Kitchen,
   dish: Key,
@@ -248,10 +247,10 @@ pub spec fn is_traced(
   assessment: Assessment,
 ) -> Bool {
   (every warning in assessment.warnings {
-    is_trail(kitchen, warning.trail, dish, warning.item) and kitchen.warns(warning.item, standard)
+    is_chain(kitchen, warning.chain, dish, warning.item) and kitchen.warns(warning.item, standard)
   })
     and (every gap in assessment.gaps {
-      is_trail(kitchen, gap.trail, dish, gap.item) and is_gap(kitchen, gap.item, standard)
+      is_chain(kitchen, gap.chain, dish, gap.item) and is_gap(kitchen, gap.item, standard)
     })
     and (every item: Key {
       if reaches(kitchen, dish, item) and kitchen.warns(item, standard) {

@@ -13,8 +13,8 @@ fn Kitchen.buy(edit self, name: Str, product: Product, substitutes: [Str] = []) 
   @products.get_or_insert(key(name), []).push(bought)
 }
 
-fn trails(findings: [Finding]) -> List<Text> {
-  findings.map(finding => finding.trail.map(item => Text(item)).join(" > "))
+fn chain_texts(findings: [Finding]) -> List<Text> {
+  findings.map(finding => finding.chain.map(item => Text(item)).join(" > "))
 }
 
 test "a warning and a gap are each traced from the dish" {
@@ -26,11 +26,11 @@ test "a warning and a gap are each traced from the dish" {
   kitchen.buy("blend", risky, ["oil"])
   assessment = assess(kitchen, key("soup"), :diet(:nut_free))
   expect assessment.verdict() == :contradicted
-  expect trails(assessment.warnings) == ["soup > pesto > oil > blend"]
-  expect trails(assessment.gaps) == ["soup > stock"]
+  expect chain_texts(assessment.warnings) == ["soup > pesto > oil > blend"]
+  expect chain_texts(assessment.gaps) == ["soup > stock"]
 }
 
-test "each line of a recipe that brings a warning in is on some trail" {
+test "each line of a recipe that brings a warning in is on some chain" {
   var kitchen = Kitchen {}
   kitchen.cook("soup", ["pesto", "croutons", "leeks", "oil", "salsa"])
   kitchen.cook("pesto", ["nuts"])
@@ -40,12 +40,12 @@ test "each line of a recipe that brings a warning in is on some trail" {
   kitchen.buy("oil", safe, ["ghee", "nuts"])
   kitchen.buy("ghee", safe, ["oil", "nuts"])
   warnings = assess(kitchen, key("soup"), :diet(:nut_free)).warnings
-  expect trails(warnings) == ["soup > pesto > nuts"]
-  expect trails(further_routes(kitchen, warnings))
+  expect chain_texts(warnings) == ["soup > pesto > nuts"]
+  expect chain_texts(further_chains(kitchen, warnings))
     == ["soup > croutons > pesto > nuts", "soup > oil > nuts"]
 }
 
-test "routes that double at each of 60 levels aren't all listed" {
+test "chains that double at each of 60 levels aren't all listed" {
   var kitchen = Kitchen {}
   for depth in 0..60 {
     for side in ["a", "b"] {
@@ -54,7 +54,7 @@ test "routes that double at each of 60 levels aren't all listed" {
   }
 
   kitchen.buy("a60", risky)
-  expect further_routes(kitchen, assess(kitchen, key("a0"), :diet(:nut_free)).warnings).size
+  expect further_chains(kitchen, assess(kitchen, key("a0"), :diet(:nut_free)).warnings).size
     < 4 * 60
 }
 
@@ -62,7 +62,7 @@ test "a warning carries through 20,000 preparations that each use the next twice
   var kitchen = Kitchen {}
   for depth in 0..20_000 { kitchen.cook("{depth}", ["{depth + 1}", "{depth + 1}"]) }
   kitchen.buy("20000", risky)
-  expect assess(kitchen, key("0"), :diet(:nut_free)).warnings.map(each => each.trail.size)
+  expect assess(kitchen, key("0"), :diet(:nut_free)).warnings.map(each => each.chain.size)
     == [20_001]
 }
 
@@ -73,7 +73,7 @@ test "a circle of 20,000 preparations is left out in linear time" {
   kitchen.buy("20000", safe, ["0"])
   kitchen.buy("nuts", risky)
   warnings = assess(kitchen, key("0"), :diet(:nut_free)).warnings
-  expect trails(warnings + further_routes(kitchen, warnings)) == ["0 > nuts"]
+  expect chain_texts(warnings + further_chains(kitchen, warnings)) == ["0 > nuts"]
 }
 
 // With so few names, generated records often share items and go round in circles.
@@ -92,11 +92,11 @@ fn keys(name: Name?) -> List<Key> {
   if name is some(known) { [key(known.name)] } else { [] }
 }
 
-// The spec's words, by trying every path: 0 is confirmed, 1 unknown and 2 contradicted.
-fn worst(entries: [Entry; 5], name: Name?, path: [Name]) -> Int {
+// The spec's words, by trying every chain: 0 is confirmed, 1 unknown and 2 contradicted.
+fn worst(entries: [Entry; 5], name: Name?, chain: [Name]) -> Int {
   here = name else return 0
-  if path.has(here) { return 0 }
-  longer = path + [here]
+  if chain.has(here) { return 0 }
+  longer = chain + [here]
   match entries[Int(here)] {
     :missing => 1
     :cooked(lines) => {
@@ -132,7 +132,7 @@ fn kitchen_of(entries: [Entry; 5]) -> Kitchen {
   kitchen
 }
 
-test "verdicts agree with a model that tries every path" (entries: [Entry; 5]) {
+test "verdicts agree with a model that tries every chain" (entries: [Entry; 5]) {
   kitchen = kitchen_of(entries)
   levels: [Verdict] = [:confirmed, :unknown, :contradicted]
   for name in Name.all {
@@ -141,19 +141,19 @@ test "verdicts agree with a model that tries every path" (entries: [Entry; 5]) {
   }
 }
 
-test "the trails name a dish's ingredients that bring a warning, unless that takes a circle" (
+test "the chains name a dish's ingredients that bring a warning, unless that takes a circle" (
   entries: [Entry; 5],
 ) {
   :cooked(lines) = entries[0] else return
   kitchen = kitchen_of(entries)
   warnings = assess(kitchen, key("a"), :diet(:nut_free)).warnings
-  shown = warnings + further_routes(kitchen, warnings)
+  shown = warnings + further_chains(kitchen, warnings)
   for (ingredient, _) in lines {
     expect_shown_as_due(
       entries,
       [:a],
       ingredient,
-      shown.any(finding => finding.trail[1] == key(ingredient.name)),
+      shown.any(finding => finding.chain[1] == key(ingredient.name)),
     )
   }
 }
@@ -166,22 +166,22 @@ fn used_by(entry: Entry) -> List<Name> {
   }
 }
 
-// This path, and every way to go on from it without coming back to an item.
-fn paths_from(entries: [Entry; 5], path: [Name]) -> List<List<Name>> {
-  onward = used_by(entries[Int(path[path.size - 1])]).filter(name => not path.has(name))
-  [copy path] + onward.flat_map(name => paths_from(entries, path + [name]))
+// This chain, and every way to go on from it without coming back to an item.
+fn chains_from(entries: [Entry; 5], chain: [Name]) -> List<List<Name>> {
+  onward = used_by(entries[Int(chain[chain.size - 1])]).filter(name => not chain.has(name))
+  [copy chain] + onward.flat_map(name => chains_from(entries, chain + [name]))
 }
 
-fn shortest(paths: [List<Name>]) -> List<List<Name>> {
-  least = paths.map(path => path.size).min()
-  paths.filter(path => path.size == least)
+fn shortest(chains: [List<Name>]) -> List<List<Name>> {
+  least = chains.map(chain => chain.size).min()
+  chains.filter(chain => chain.size == least)
 }
 
-// Checks a line of the recipe that the path ends in. It's shown only if some way through it gets to
-// a warning without a repeat. It has to be if that goes for the shortest way, however ties fall.
-fn expect_shown_as_due(entries: [Entry; 5], path: [Name], used: Name, is_shown: Bool) {
-  ways_in = paths_from(entries, path[..1]).filter(way => way.last() == path.last())
-  ways_on = paths_from(entries, [used]).filter(way => {
+// Checks a line of the recipe that the chain ends in. It's shown only if some way through it gets
+// to a warning without a repeat. It has to be if that goes for the shortest way, however ties fall.
+fn expect_shown_as_due(entries: [Entry; 5], chain: [Name], used: Name, is_shown: Bool) {
+  ways_in = chains_from(entries, chain[..1]).filter(way => way.last() == chain.last())
+  ways_on = chains_from(entries, [used]).filter(way => {
     entries[Int(way[way.size - 1])] is :bought(:traces | :nutty, _)
   })
 
@@ -196,32 +196,32 @@ fn expect_shown_as_due(entries: [Entry; 5], path: [Name], used: Name, is_shown: 
 
 fn are_apart(first: [Name], second: [Name]) -> Bool { not first.any(name => second.has(name)) }
 
-test "each warning and each gap gets one trail, and none is shorter" (entries: [Entry; 5]) {
+test "each warning and each gap gets one chain, and none is shorter" (entries: [Entry; 5]) {
   for dish in Name.all {
     assessment = assess(kitchen_of(entries), key(dish.name), :diet(:nut_free))
     findings = assessment.warnings + assessment.gaps
-    paths = paths_from(entries, [dish])
+    chains = chains_from(entries, [dish])
     for finding in findings {
-      rivals = paths.filter(path => key(path[path.size - 1].name) == finding.item)
-      expect rivals.map(path => path.size).min() == finding.trail.size
+      rivals = chains.filter(chain => key(chain[chain.size - 1].name) == finding.item)
+      expect rivals.map(chain => chain.size).min() == finding.chain.size
       expect findings.count(other => other.item == finding.item) == 1
     }
   }
 }
 
-test "at any depth, a recipe's line is on a trail just if it brings a warning without a circle" (
+test "at any depth, a recipe's line is on a chain just if it brings a warning without a circle" (
   entries: [Entry; 5],
 ) {
   kitchen = kitchen_of(entries)
   for dish in Name.all {
     warnings = assess(kitchen, key(dish.name), :diet(:nut_free)).warnings
-    shown = trails(warnings + further_routes(kitchen, warnings))
-    for path in paths_from(entries, [dish]) {
-      recipe = path[path.size - 1]
+    shown = chain_texts(warnings + further_chains(kitchen, warnings))
+    for chain in chains_from(entries, [dish]) {
+      recipe = chain[chain.size - 1]
       if entries[Int(recipe)] is not :cooked(_) { continue }
       for used in used_by(entries[Int(recipe)]) {
-        is_shown = shown.any(trail => trail.contains("{recipe.name} > {used.name}"))
-        expect_shown_as_due(entries, path, used, is_shown)
+        is_shown = shown.any(text => text.contains("{recipe.name} > {used.name}"))
+        expect_shown_as_due(entries, chain, used, is_shown)
       }
     }
   }

@@ -1,62 +1,63 @@
-// Finds the other ways that a warning gets into a dish. With only the shortest trail, a chef might
-// take the pesto out of a soup, and leave the same nuts in its croutons.
+// Finds the other chains by which a warning gets into a dish. With only the shortest, a chef
+// might take the pesto out of a soup, and leave the same nuts in its croutons.
 part of tracing
 
-// Finds more trails to one dish's `warnings`, until every ingredient or substitute of a recipe that
-// brings one of them in is on some trail, unless its trail would go round in a circle. Listing all
-// trails wouldn't do, since they can double with each level of nesting.
-pub fn further_routes(kitchen: Kitchen, warnings: [Finding]) -> List<Finding> {
-  claim every route in result {
-    is_trail(kitchen, route.trail, warnings[0].trail[0], route.item)
-      and any warning in warnings { warning.item == route.item }
+// Finds more chains to one dish's `warnings`, until every ingredient or substitute of a recipe that
+// brings one of them in is on some chain, unless its chain would go round in a circle. Listing all
+// chains wouldn't do, since they can double with each level of nesting.
+pub fn further_chains(kitchen: Kitchen, warnings: [Finding]) -> List<Finding> {
+  claim every finding in result {
+    is_chain(kitchen, finding.chain, warnings[0].chain[0], finding.item)
+      and any warning in warnings { warning.item == finding.item }
   }
 
-  dish = (warnings.first() else return []).trail[0]
+  dish = (warnings.first() else return []).chain[0]
   visits = visit_all(kitchen, dish)
   goals = warnings.map(warning => warning.item)
   onward = steps_toward(kitchen, visits, goals)
-  var shown = Set<(Key, Key)>(), circling = Set<(Key, Key)>(), routes = List<Finding>()
-  for warning in warnings { shown.extend(steps(warning.trail)) }
+  var shown = Set<(Key, Key)>(), circling = Set<(Key, Key)>(), findings = List<Finding>()
+  for warning in warnings { shown.extend(steps(warning.chain)) }
 
   for at, visit in visits {
-    invariant all_lead_to(kitchen, dish, routes, goals)
+    invariant all_lead_to(kitchen, dish, findings, goals)
 
     if not kitchen.recipes.has(visit.item) { continue }
     for used in kitchen.uses(visit.item) {
       if not onward.has(used) or shown.has((visit.item, used)) { continue }
 
-      // If this step only carries on with a trail that circled, following it again would take
-      // quadratic time.
+      // The chain to this item is the chain to its parent and one step more. If that step circled,
+      // and this is the very step that came next, then `follow` would go through the same items in
+      // the same order, and circle again. So skipping it loses no chain, and saves quadratic time.
       is_retraced = at > 0
         and circling.has((visits[visit.parent].item, visit.item))
         and onward[visit.item] == used
       followed = if is_retraced {
         none
       } else {
-        follow(kitchen, onward, trail_to(kitchen, dish, visits, at), used)
+        follow(kitchen, onward, chain_to(kitchen, dish, visits, at), used)
       }
 
-      route = followed else {
+      finding = followed else {
         circling.add((visit.item, used))
         continue
       }
 
-      shown.extend(steps(route.trail))
-      routes.push(route)
+      shown.extend(steps(finding.chain))
+      findings.push(finding)
     }
   }
 
-  routes
+  findings
 }
 
-spec fn all_lead_to(kitchen: Kitchen, dish: Key, routes: [Finding], goals: [Key]) -> Bool {
-  every route in routes {
-    is_trail(kitchen, route.trail, dish, route.item) and goals.has(route.item)
+spec fn all_lead_to(kitchen: Kitchen, dish: Key, findings: [Finding], goals: [Key]) -> Bool {
+  every finding in findings {
+    is_chain(kitchen, finding.chain, dish, finding.item) and goals.has(finding.item)
   }
 }
 
-fn steps(trail: [Key]) -> List<(Key, Key)> {
-  List.filled_by(trail.size - 1, at => (trail[at], trail[at + 1]))
+fn steps(chain: [Key]) -> List<(Key, Key)> {
+  List.filled_by(chain.size - 1, at => (chain[at], chain[at + 1]))
 }
 
 // For each item that leads to a goal, the next item on its way to the nearest one. A goal has none.
@@ -126,24 +127,24 @@ fn users_of(kitchen: Kitchen, visits: [Visit]) -> Map<Key, List<Key>> {
 // that passes through anything twice.
 fn follow(kitchen: Kitchen, onward: Onward, start: [Key], first: Key) -> Finding? {
   proved require follows_records(kitchen, onward), start.size > 0, repeats_nothing(start)
-  proved require is_trail(kitchen, start, start[0], start[start.size - 1])
+  proved require is_chain(kitchen, start, start[0], start[start.size - 1])
   proved require kitchen.can_use(start[start.size - 1], first)
-  claim if result is some(route) {
-    is_trail(kitchen, route.trail, start[0], route.item)
-      and onward.has(route.item)
-      and onward[route.item] is none
+  claim if result is some(finding) {
+    is_chain(kitchen, finding.chain, start[0], finding.item)
+      and onward.has(finding.item)
+      and onward[finding.item] is none
   }
 
-  var trail = copy start, passed = Set.of(start), item = first
+  var chain = copy start, passed = Set.of(start), item = first
   while not passed.has(item) {
-    invariant repeats_nothing(trail) and every each in trail { passed.has(each) }
-    invariant trail.size > 0
-      and is_trail(kitchen, trail, start[0], trail[trail.size - 1])
-      and kitchen.can_use(trail[trail.size - 1], item)
+    invariant repeats_nothing(chain) and every each in chain { passed.has(each) }
+    invariant chain.size > 0
+      and is_chain(kitchen, chain, start[0], chain[chain.size - 1])
+      and kitchen.can_use(chain[chain.size - 1], item)
 
     passed.add(item)
-    trail.push(item)
-    item = onward[item] else return Finding { item, trail }
+    chain.push(item)
+    item = onward[item] else return Finding { item, chain }
   }
 
   none
