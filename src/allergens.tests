@@ -1,4 +1,4 @@
-import ./drawn_allergens { DrawnAllergens, DrawnWord, AllergenWord, gaps, the_14 }
+import ./drawn_allergens { DrawnAllergens, DrawnWord, AllergenWord, separators, the_14 }
 
 expect Substance.all.filter(is_allergen) == the_14
 
@@ -67,9 +67,11 @@ test "so is every list of three words, in each spelling" {
 }
 
 test "and so is every list of four words from a few, with brackets anywhere" {
-  between = [" ", " • (", ") ", "[", "], "].map(gap => u8(gaps.find(gap) else panic("it's a gap")))
+  between = [" ", " • (", ") ", "[", "], "].map(
+    separator => u8(separators.find(separator) else panic("it's a separator"))
+  )
   choices = [AllergenWord.may_contain, :heading, :eggs].flat_map(word => {
-    between.map(gap => DrawnWord { word, gap })
+    between.map(separator => DrawnWord { word, separator })
   })
 
   first = each(choices)

@@ -411,11 +411,11 @@ test "a short form counts among any other words" (before: List<u8>, after: List<
   diet = each(Diet.all.filter(diet => not diet.short_forms.is_empty()))
   for short_form in diet.short_forms {
     // Only these two have other meanings, so only they need more than a space around them.
-    var gaps = List<Str>()
-    gaps.extend(joiners)
-    if short_form is not "v" | "ve" { gaps.push(" ") }
-    opening = words_of_wordings(before) + sim.one_of(gaps)
-    ending = sim.one_of(gaps) + words_of_wordings(after)
+    var beside = List<Str>()
+    beside.extend(joiners)
+    if short_form is not "v" | "ve" { beside.push(" ") }
+    opening = words_of_wordings(before) + sim.one_of(beside)
+    ending = sim.one_of(beside) + words_of_wordings(after)
     expect promised("{opening}{short_form.upper_ascii()}{ending}").has(diet)
   }
 }

@@ -44,16 +44,18 @@ pub table AllergenWord | spellings: [Str]                                 | alle
 }
 
 // The numbers choose the word's spelling, and what comes after it.
-pub data DrawnWord { word: AllergenWord, spelling: u8 = 0, gap: u8 = 0 }
+pub data DrawnWord { word: AllergenWord, spelling: u8 = 0, separator: u8 = 0 }
 pub data DrawnAllergens { words: List<DrawnWord> }
 
-pub const gaps = [
+pub const separators = [
   " ", ", ", ": ", ":- ", ". ", "/", " and ", " OR ", " & ", "+", "* | ", " – ", " • (", ") ", "[",
   "], ", ")(",
 ]
 
 pub fn DrawnAllergens.text(self) -> Text {
-  @words.map(each => pick(each.word.spellings, each.spelling) + pick(gaps, each.gap)).join("")
+  @words
+    .map(each => pick(each.word.spellings, each.spelling) + pick(separators, each.separator))
+    .join("")
 }
 
 fn DrawnWord.is_lead(self) -> Bool { @word is :contains | :heading | :may_contain }
@@ -82,16 +84,16 @@ pub fn DrawnAllergens.led_by(self, lead: AllergenWord) -> Set<Substance> {
 // The word is the last in the list, or in a pair of brackets that holds all of its wording.
 fn DrawnAllergens.is_last(self, at: Int) -> Bool {
   if at == @words.size - 1 { return true }
-  after = pick(gaps, @words[at].gap)
+  after = pick(separators, @words[at].separator)
   (opening, closing) = if after.contains("]") { ("[", "]") } else { ("(", ")") }
   if not after.contains(closing) { return false }
   first = if @words[at].word == :heading { at - 1 } else { at }
   var depth = 1
   for before in reverse 0..at {
-    gap = pick(gaps, @words[before].gap)
-    depth -= gap.count(opening)
+    separator = pick(separators, @words[before].separator)
+    depth -= separator.count(opening)
     if depth == 0 { return before < first }
-    depth += gap.count(closing)
+    depth += separator.count(closing)
   }
 
   false

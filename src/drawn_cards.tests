@@ -21,13 +21,14 @@ pub table Wording | text: Str                          | diets: [Diet] {
 
 pub type Style = label | icon | nested_label | prose | paragraph | no_promise | hidden | comment
 
-// `is_first` puts it before the name, or before the dishes or the courses.
-pub data Note { wording: Wording, style: Style, is_first: Bool }
+// A wording that's printed on a dish, a course or the card. `is_first` puts it before the name, or
+// before the dishes or the courses.
+pub data Mention { wording: Wording, style: Style, is_first: Bool }
 
 // Some of these leave out end tags, as HTML allows.
 pub type Markup = sections | list_items | table_rows
 
-// What a dish's name ends in. No drawn recipe's name has any of it.
+// The notes that a dish's name ends in. No drawn recipe's name has any of them.
 pub table Ending | text: Str            | comes_off: Bool | diets: [Diet] {
   bare           | ""                   | true            | []
   star           | "*"                  | true            | []
@@ -42,7 +43,7 @@ pub data DrawnDish {
   name: Spelled,
   ending: Ending = :bare,
   in_name: Wording?,
-  notes: List<Note>,
+  mentions: List<Mention>,
   allergen_list: DrawnAllergens?,
 }
 
@@ -52,10 +53,10 @@ pub fn DrawnDish.recipe_in(self, records: DrawnRecords) -> Name? {
   if @ending.comes_off { records.recipes_for(@name.name).first() } else { none }
 }
 
-pub data DrawnCourse { markup: Markup, dishes: OneOrMore<DrawnDish>, notes: List<Note> }
-pub data DrawnCard { courses: OneOrMore<DrawnCourse>, notes: List<Note> }
+pub data DrawnCourse { markup: Markup, dishes: OneOrMore<DrawnDish>, mentions: List<Mention> }
+pub data DrawnCard { courses: OneOrMore<DrawnCourse>, mentions: List<Mention> }
 
-fn Note.html(self) -> Text {
+fn Mention.html(self) -> Text {
   text = @wording.text
   match @style {
     :label => "<span class=label>{text}</span>"
@@ -69,9 +70,9 @@ fn Note.html(self) -> Text {
   }
 }
 
-fn surround(notes: [Note], inside: Str) -> Text {
-  before = notes.filter(note => note.is_first).map(note => note.html())
-  after = notes.filter(note => not note.is_first).map(note => note.html())
+fn surround(mentions: [Mention], inside: Str) -> Text {
+  before = mentions.filter(mention => mention.is_first).map(mention => mention.html())
+  after = mentions.filter(mention => not mention.is_first).map(mention => mention.html())
   "{before.join("")}{inside}{after.join("")}"
 }
 
@@ -85,7 +86,7 @@ fn DrawnDish.html(self, markup: Markup) -> Text {
     ""
   }
 
-  inside = surround(@notes, name + list)
+  inside = surround(@mentions, name + list)
   match markup {
     :sections => "\n<section class=dish>{inside}</section>"
     :list_items => "\n<li class=dish>{inside}"
@@ -101,12 +102,12 @@ fn DrawnCourse.html(self, number: Int) -> Text {
     :table_rows => "<table>{dishes}</table>"
   }
 
-  "<div class=course><h2 class=course-name>Course {number}</h2>{surround(@notes, listed)}</div>"
+  "<div class=course><h2 class=course-name>Course {number}</h2>{surround(@mentions, listed)}</div>"
 }
 
 pub fn DrawnCard.html(self) -> Text {
   courses = List.filled_by(@courses.size, at => @courses[at].html(at + 1))
-  "<!doctype html><h1>Dinner</h1>{surround(@notes, courses.join(""))}"
+  "<!doctype html><h1>Dinner</h1>{surround(@mentions, courses.join(""))}"
 }
 
 // A diet, a wording that can't be checked, or the dish's allergen list.
@@ -116,7 +117,7 @@ pub fn Wording.promises(self) -> List<Promise> {
   if @diets.is_empty() { [:unknown(@text)] } else { @diets.map(diet => :diet(diet)) }
 }
 
-pub fn Note.promises(self) -> List<Promise> {
+pub fn Mention.promises(self) -> List<Promise> {
   match @style {
     :label | :icon | :nested_label => @wording.promises()
     :prose | :paragraph => @wording.diets.map(diet => :diet(diet))
@@ -126,7 +127,7 @@ pub fn Note.promises(self) -> List<Promise> {
 
 // All that a guest is told about this dish.
 pub fn DrawnCard.promises(self, course: DrawnCourse, dish: DrawnDish) -> Set<Promise> {
-  notes = dish.notes + course.notes + @notes
+  mentions = dish.mentions + course.mentions + @mentions
   in_name = dish.ending.promises() + (dish.in_name?.promises() else [])
-  Set.of(in_name + notes.flat_map(note => note.promises()))
+  Set.of(in_name + mentions.flat_map(mention => mention.promises()))
 }

@@ -4,7 +4,7 @@ import sim { Sim }
 import server/scenarios { run_command, write_file }
 import ./diets { Diet, rules_out, Substance }
 import ./drawing { Few, OneOrMore }
-import ./drawn_cards { DrawnCard, DrawnCourse, DrawnDish, Note, Promise }
+import ./drawn_cards { DrawnCard, DrawnCourse, DrawnDish, Mention, Promise }
 import ./drawn_allergens { DrawnAllergens, DrawnWord, AllergenWord, the_14 }
 import ./drawn_records { DrawnProduct, DrawnRecords, Name, Spelled, all_below }
 import ./main
@@ -291,14 +291,15 @@ fn mended(take card: DrawnCard, records: DrawnRecords) -> DrawnCard {
       if not dish.ending.comes_off { dish.ending = :bare }
       if not holds(records, [dish], dish.ending.promises()) { dish.ending = :star }
       if not holds(records, [dish], dish.in_name?.promises() else []) { dish.in_name = none }
-      dish.notes = dish.notes.filter(note => holds(records, [dish], note.promises()))
+      dish.mentions = dish.mentions.filter(mention => holds(records, [dish], mention.promises()))
     }
 
-    course.notes = course.notes.filter(note => holds(records, course.dishes, note.promises()))
+    course.mentions =
+      course.mentions.filter(mention => holds(records, course.dishes, mention.promises()))
     all_dishes.extend(course.dishes)
   }
 
-  card.notes = card.notes.filter(note => holds(records, all_dishes, note.promises()))
+  card.mentions = card.mentions.filter(mention => holds(records, all_dishes, mention.promises()))
   card
 }
 
@@ -306,7 +307,7 @@ fn mended(take card: DrawnCard, records: DrawnRecords) -> DrawnCard {
 test "they also agree on cards that are all clear, or have a single fault" (
   drawn: DrawnRecords,
   cards: OneOrMore<DrawnCard>,
-  added: Note,
+  added: Mention,
 ) with scenarios {
   records = stocked(drawn.usable())
   if records.recipes.is_empty() { return }
@@ -314,9 +315,9 @@ test "they also agree on cards that are all clear, or have a single fault" (
   edit card = clear[Sim.below(clear.size)]
   edit course = card.courses[Sim.below(card.courses.size)]
   match each(0..5) {
-    0 => card.notes.push(added)
-    1 => course.notes.push(added)
-    2 => course.dishes[0].notes.push(added)
+    0 => card.mentions.push(added)
+    1 => course.mentions.push(added)
+    2 => course.dishes[0].mentions.push(added)
     3 => course.dishes[0].ending = :unknown
     else => {}
   }
@@ -326,8 +327,11 @@ test "they also agree on cards that are all clear, or have a single fault" (
 
 fn card_with(name: Spelled, words: [AllergenWord]) -> DrawnCard {
   allergen_list = DrawnAllergens { words: words.map(word => DrawnWord { word }) }
-  dish = DrawnDish { name, in_name: none, notes: [], allergen_list }
-  DrawnCard { courses: [DrawnCourse { markup: :sections, dishes: [dish], notes: [] }], notes: [] }
+  dish = DrawnDish { name, in_name: none, mentions: [], allergen_list }
+  DrawnCard {
+    courses: [DrawnCourse { markup: :sections, dishes: [dish], mentions: [] }],
+    mentions: [],
+  }
 }
 
 // Lists that are drawn freely are hardly ever right, so these start from the dish's own sheet.

@@ -168,7 +168,7 @@ type Link = space | joiner | stop
 fn read_words(text: Str, ignores_dashes: Bool) -> List<Word> {
   claim every at in 1..result.size {
     if result[at].link == :joiner {
-      text.slice(result[at - 1].end, result[at].start) is some(gap) and is_joiner(gap)
+      text.slice(result[at - 1].end, result[at].start) is some(between) and is_joiner(between)
     }
   }
 
@@ -183,10 +183,11 @@ fn read_words(text: Str, ignores_dashes: Bool) -> List<Word> {
 
     var link = Link.stop
     if edit words.last() is some(last) {
-      gap = text[last.end..start]
-      link = read_link(gap, ignores_dashes)
+      between = text[last.end..start]
+      link = read_link(between, ignores_dashes)
       is_tree_nut = link == :space and last.key == "tree" and (key == "nut" or key == "nuts")
-      is_apostrophe = gap == "'" or gap == "’" or (gap == "‘" and last.key is "doesn" | "don")
+      is_apostrophe =
+        between == "'" or between == "’" or (between == "‘" and last.key is "doesn" | "don")
       if is_tree_nut or is_apostrophe {
         last.key.add((if is_apostrophe { "'" } else { " " }) + key)
         last.end = end
@@ -219,15 +220,15 @@ fn word_spans(text: Str) -> List<(Int, Int)> {
 const joiners = [",", "/", "and", "or", "nor", "and/or", ",and", ",or", ",nor", ",and/or"]
 
 // A key has "and" for "&", and no hyphens or dashes.
-fn marks_in(gap: Str) -> Text { Text(names.key(gap)).replace(" ", "") }
+fn marks_in(between: Str) -> Text { Text(names.key(between)).replace(" ", "") }
 
-pub fn is_joiner(gap: Str) -> Bool { joiners.has(marks_in(gap)) }
+pub fn is_joiner(between: Str) -> Bool { joiners.has(marks_in(between)) }
 
-fn read_link(gap: Str, ignores_dashes: Bool) -> Link {
-  claim (result == :joiner) == is_joiner(gap)
+fn read_link(between: Str, ignores_dashes: Bool) -> Link {
+  claim (result == :joiner) == is_joiner(between)
 
-  marks = marks_in(gap)
-  is_dash = gap.contains(" - ") or gap.chars.any(char => char is '\u{2012}'..='\u{2015}')
+  marks = marks_in(between)
+  is_dash = between.contains(" - ") or between.chars.any(char => char is '\u{2012}'..='\u{2015}')
   if joiners.has(marks) {
     :joiner
   } else if marks.is_empty() and (ignores_dashes or not is_dash) {

@@ -49,7 +49,7 @@ fn report_lines(kitchen: Kitchen, file_name: Str, card: CardAudit) -> List<Text>
   claim every course in card.courses {
     every coverage in course.coverage {
       coverage.has_option()
-        or is_listed(result, unserved_title, gap_entry(kitchen, course, coverage))
+        or is_listed(result, unserved_title, unserved_entry(kitchen, course, coverage))
     }
   }
 
@@ -67,7 +67,7 @@ fn report_lines(kitchen: Kitchen, file_name: Str, card: CardAudit) -> List<Text>
   status = if card.is_clear() { "all clear" } else { "needs attention" }
   var lines: List<Text> = ["{file_name}: {status}", "Labels: {counts}"]
   add_section(edit lines, title(:contradicted), contradicted)
-  add_section(edit lines, unserved_title, gap_entries(kitchen, card))
+  add_section(edit lines, unserved_title, unserved_entries(kitchen, card))
   add_section(edit lines, title(:unknown), unknown)
   add_section(edit lines, unmatched_title, unmatched_entries(card))
   add_section(edit lines, title(:confirmed), confirmed)
@@ -174,7 +174,7 @@ fn check_entries(kitchen: Kitchen, card: CardAudit, verdict: Verdict) -> List<En
   })
 }
 
-fn gap_entry(kitchen: Kitchen, course: CourseAudit, coverage: Coverage) -> Entry {
+fn unserved_entry(kitchen: Kitchen, course: CourseAudit, coverage: Coverage) -> Entry {
   claim result.size > 0
     and result[0].starts_with(course.name)
     and result[0].ends_with(coverage.request.title())
@@ -183,17 +183,17 @@ fn gap_entry(kitchen: Kitchen, course: CourseAudit, coverage: Coverage) -> Entry
   entry(request_heading(course, coverage), obstacles)
 }
 
-fn gap_entries(kitchen: Kitchen, card: CardAudit) -> List<Entry> {
+fn unserved_entries(kitchen: Kitchen, card: CardAudit) -> List<Entry> {
   claim every course in card.courses {
     every coverage in course.coverage {
-      coverage.has_option() or result.has(gap_entry(kitchen, course, coverage))
+      coverage.has_option() or result.has(unserved_entry(kitchen, course, coverage))
     }
   }
 
   card.courses.flat_map(
     course => course.coverage
       .filter(coverage => not coverage.has_option())
-      .map(coverage => gap_entry(kitchen, course, coverage))
+      .map(coverage => unserved_entry(kitchen, course, coverage))
   )
 }
 
