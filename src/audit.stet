@@ -1,9 +1,11 @@
 // Checks every promise on a card, and every requested diet, against the kitchen's records.
 import ./allergens { AllergenList, is_allergen }
 import ./cards { Card, Course, Dish }
-import ./diets { Diet, Label, Request, Substance }
+import ./diets { Diet, Substance }
 import ./kitchen { Kitchen, Verdict }
+import ./labels { Label, covers }
 import ./names { Key }
+import ./requests { Request }
 import ./standards { Standard }
 import ./tracing { Assessment }
 
@@ -283,7 +285,7 @@ pub proof fn marking_hides_no_contradiction(
   labels: [Label],
   promise: Label,
 ) {
-  require diets.covers(labels, promise) and is_false(kitchen, dish, promise)
+  require covers(labels, promise) and is_false(kitchen, dish, promise)
   claim any label in labels { is_false(kitchen, dish, label) }
 }
 

@@ -1,6 +1,6 @@
 // What a menu card promises about each of its dishes. markup.stet reads one from HTML.
 import ./allergens { AllergenList }
-import ./diets { Label, Scope }
+import ./labels { Label, Scope }
 import ./names { Key }
 
 // Each of these has the labels that are printed directly in it. A diet that's spelled out in

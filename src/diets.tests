@@ -1,6 +1,10 @@
 import sim
 import unicode
 import ./drawing { pick }
+import ./labels { Label, read_labels }
+import ./requests { Request }
+import ./search { find_promises }
+import ./wordings { phrases_for }
 
 fn diets_in(text: Str) -> List<Diet?> { read_labels(text).map(label => label.diet) }
 
@@ -43,7 +47,7 @@ test "a promise can be worded in several ways" {
 
 test "no wording stands for two diets" {
   diet = each(Diet.all)
-  for phrase in diet.phrases() { expect diets_in(phrase) == [diet] }
+  for phrase in phrases_for(diet) { expect diets_in(phrase) == [diet] }
   for short_form in diet.short_forms { expect diets_in(short_form) == [diet] }
 }
 
@@ -71,7 +75,7 @@ fn promised(prose: Str) -> List<Diet?> { find_promises(prose).map(label => label
 
 test "every phrase is found in prose" {
   diet = each(Diet.all)
-  for phrase in diet.phrases() { expect promised("Our tart is {phrase} today.") == [diet] }
+  for phrase in phrases_for(diet) { expect promised("Our tart is {phrase} today.") == [diet] }
 }
 
 expect promised("Gluten\u{2011}free brownie (contains NO nuts)") == [:gluten_free, :nut_free]
@@ -244,7 +248,7 @@ test "no list hides a phrase that's printed in full" (
   after: List<u8>,
   diet: Diet,
 ) {
-  phrase = sim.one_of(diet.phrases())
+  phrase = sim.one_of(phrases_for(diet))
   expect promised("{jumble(before)}{sim.one_of(joiners)}{phrase} {jumble(after)}").has(diet)
 }
 
@@ -300,7 +304,7 @@ test "no list hides a label that's printed in full" (
   after: List<u8>,
   diet: Diet,
 ) {
-  wording = sim.one_of(diet.phrases() + diet.short_forms.map(short_form => "{short_form}"))
+  wording = sim.one_of(phrases_for(diet) + diet.short_forms.map(short_form => "{short_form}"))
   expect diets_in("{jumble(before)}, {wording}, {jumble(after)}").has(diet)
 }
 
@@ -331,7 +335,7 @@ fn expect_no_word_passed_over(text: Str) {
 
   for label in labels {
     diet = label.diet else continue
-    wordings = diet.phrases() + diet.short_forms.map(short_form => "{short_form}")
+    wordings = phrases_for(diet) + diet.short_forms.map(short_form => "{short_form}")
     expect wordings.map(wording => plain_words(wording)).has(plain_words(label.printed))
   }
 }
@@ -387,7 +391,7 @@ test "a promise isn't hidden by a wording that shares its first word" {
 
 // "Tree" is left out, since it makes another promise of "nut free", and "not", which cancels one.
 fn words_of_wordings(numbers: [u8]) -> Text {
-  phrases = Diet.all.flat_map(diet => diet.phrases()).join(" ")
+  phrases = Diet.all.flat_map(diet => phrases_for(diet)).join(" ")
   words = without_repeats(plain_words(phrases)).filter(word => word is not "tree" | "not")
   numbers.map(number => words[Int(number) % words.size]).join(" ")
 }
@@ -398,7 +402,7 @@ test "no words around a phrase hide it, even those of other wordings" (
   diet: Diet,
 ) {
   (opening, ending) = (words_of_wordings(before), words_of_wordings(after))
-  for phrase in diet.phrases() { expect promised("{opening} {phrase} {ending}").has(diet) }
+  for phrase in phrases_for(diet) { expect promised("{opening} {phrase} {ending}").has(diet) }
 }
 
 test "a short form isn't hidden by the words beside it" {

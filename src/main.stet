@@ -6,11 +6,12 @@ import io
 import system
 import ./audit
 import ./cards { Card }
-import ./diets { Diet, Request }
+import ./diets { Diet }
 import ./kitchen { Kitchen }
 import ./markup
 import ./records
 import ./report
+import ./requests { Request }
 
 // Checks the dietary labels on HTML menu cards against recipes and suppliers' records.
 data Options {

@@ -3,8 +3,8 @@
 import glue
 import ./allergens { AllergenList }
 import ./cards { Card, Course, Dish }
-import ./diets { Label }
 import ./kitchen { Kitchen }
+import ./labels { Label, covers, read_labels, with_further }
 import ./names
 import ./outline { Event, Mark }
 import ./printed_names { Identity }
@@ -141,16 +141,16 @@ fn Contents.promises(self) -> List<Label> {
 }
 
 fn Contents.read_as_label(self) -> List<Label> {
-  claim diets.read_labels(@prose.spaced_at([:icon])).is_prefix_of(result)
+  claim read_labels(@prose.spaced_at([:icon])).is_prefix_of(result)
   claim if @has_unread_picture {
     any label in result { label.diet is none }
   }
 
-  claim every promise in @prose.promises() { diets.covers(result, promise) }
+  claim every promise in @prose.promises() { covers(result, promise) }
 
-  var labels = diets.read_labels(@prose.spaced_at([:icon]))
+  var labels = read_labels(@prose.spaced_at([:icon]))
   if @has_unread_picture { labels.push_unique(Label { printed: "", diet: none }) }
-  diets.with_further(labels, @prose.promises())
+  with_further(labels, @prose.promises())
 }
 
 // A tag may be inside a word, as in "<b>M</b>ilk", or be all that parts two badges.

@@ -1,6 +1,6 @@
 // A dish's name as its card prints it. A guest may or may not take marked words for part of a name,
 // as in "<label>Vegan</label> curry", so it's matched both with and without them.
-import ./diets
+import ./labels
 import ./matching { DishNames, Match }
 import ./names { Key }
 import ./outline { Event }
@@ -106,8 +106,8 @@ fn PrintedName.bracketed(self, choice: Choice) -> List<Note> {
 fn Note.may_come_off(self) -> Bool {
   if @has_unread_picture { return false }
   if names.tidy(@unmarked).is_empty() { return true }
-  if @has_marked_words and diets.is_only_separators(@unmarked) { return true }
-  diets.read_labels(@unmarked).all(label => label.diet is not none)
+  if @has_marked_words and labels.is_only_separators(@unmarked) { return true }
+  labels.read_labels(@unmarked).all(label => label.diet is not none)
 }
 
 // All of the bracketed notes that the match takes off may come off.

@@ -1,5 +1,5 @@
 // Finds lists of promises that share a wording, as in "no dairy or nuts" or "egg and dairy free".
-// It only spells the items out. Which of them are promises is for diets.stet to say.
+// It only spells the items out. Which of them are promises is for wordings.stet to say.
 import unicode
 import ./names
 

@@ -2,9 +2,10 @@
 // which of those a guest sees as a break. So the text is read in several ways, and a promise counts
 // if any of them finds it.
 import unicode
-import ./diets { Label }
-import ./promise_lists
+import ./labels { Label }
 import ./names
+import ./promise_lists
+import ./search
 
 // An `edge` is where a block, such as a paragraph or a table's cell, or a marked element begins or
 // ends. A `seam` is any other tag, which may even be in the middle of a word. An `icon` is a
@@ -66,7 +67,7 @@ fn CutText.promises(self) -> List<Label> {
     readings.append([pieces.join(""), with_words_parted(pieces)] + runs(pieces))
   }
 
-  Set.of(readings.map(names.tidy)).keys().flat_map(diets.find_promises)
+  Set.of(readings.map(names.tidy)).keys().flat_map(search.find_promises)
 }
 
 // The stretches of text between edges, each in the pieces that its seams make.

@@ -2,8 +2,9 @@
 import printf
 import ./audit { CardAudit, Check, CourseAudit, Coverage, Declaration, DishAudit, Outcome }
 import ./cards { Card, Course, Dish }
-import ./diets { Scope, Substance }
+import ./diets { Substance }
 import ./kitchen { Kitchen, Statement, Verdict }
+import ./labels { Scope }
 import ./names { Key }
 import ./sheet { Row }
 import ./standards { Standard }

@@ -1,4 +1,5 @@
 import ./records
+import ./requests { Request }
 import ./samples { card_of, sample_kitchen }
 
 fn report_on(dishes: [(Str, Str)], kitchen: Kitchen) -> Text {
@@ -57,10 +58,7 @@ test "a name can't send codes to the terminal" {
 test "a course without an option says what's in each dish's way" {
   kitchen = sample_kitchen()
   card = card_of([("Soup", ""), ("Gratin", ""), ("Toast", "")], kitchen)
-  requests = [
-    diets.Request { diets: [:dairy_free, :nut_free] },
-    diets.Request { diets: [:vegetarian] },
-  ]
+  requests = [Request { diets: [:dairy_free, :nut_free] }, Request { diets: [:vegetarian] }]
   expect write(kitchen, "card", audit.audit_card(kitchen, card, requests)) == """
     card: needs attention
     Labels: 0 contradicted, 0 unknown, 0 confirmed

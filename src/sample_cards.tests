@@ -1,9 +1,10 @@
 // Small cards in HTML, and what's read from them, which several modules' tests share.
 import ./allergens { AllergenList }
 import ./cards { Dish }
-import ./diets { Label, Substance }
+import ./diets { Substance }
 import ./drawn_cards { Promise }
 import ./kitchen { Kitchen }
+import ./labels { Label }
 import ./markup
 import ./records
 

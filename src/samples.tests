@@ -1,7 +1,7 @@
 // A small kitchen and cards for it, which several modules' tests share.
 import ./cards { Card, Course, Dish }
-import ./diets
 import ./kitchen { Kitchen }
+import ./labels { read_labels }
 import ./names { Key }
 import ./printed_names
 import ./records
@@ -97,7 +97,7 @@ pub fn dish_named(name: Str, kitchen: Kitchen) -> Dish {
 pub fn card_of(dishes: [(Str, Str)], kitchen: Kitchen) -> Card {
   var listed = List<Dish>()
   for index, (name, printed) in dishes {
-    labels = if printed.is_empty() { [] } else { diets.read_labels(printed) }
+    labels = if printed.is_empty() { [] } else { read_labels(printed) }
     listed.push(Dish { ..dish_named(name, kitchen), line: index + 2, labels })
   }
 

@@ -1,0 +1,125 @@
+// Searches ordinary text for known wordings. Unlike in a label, any other words are passed over.
+import unicode
+import ./diets { Diet }
+import ./labels { Label, promise_of }
+import ./names
+import ./promise_lists
+import ./wordings { diets_by_wording }
+
+// Finds the promises in ordinary text, as in "Gluten and dairy free brownie (V)", in the order
+// printed. One may be found more than once.
+pub fn find_promises(prose: Str) -> List<Label> {
+  // Both are read, since the dash joins words in "nut–free", but parts them in "with cream–V".
+  printed = names.tidy(prose)
+  plain = without_typesetting(printed)
+  if plain == printed { find_in(printed) } else { find_in(plain) + find_in(printed) }
+}
+
+// Drops the marks of footnotes, and takes a short dash right after a word for a hyphen.
+fn without_typesetting(prose: Str) -> Text {
+  var plain = "", previous: Char = ' '
+  for char in prose.chars {
+    plain.push_char(match char {
+      '*' | '†' | '‡' | '⁰' | '¹' | '²' | '³' | '⁴'..='⁹' => ' '
+      '\u{2012}' | '–' | '−' if previous != ' ' => '-'
+      else => char
+    })
+
+    previous = char
+  }
+
+  plain
+}
+
+// A colon after a lead is a space, but it still sets apart the V of "Suitable for: V".
+fn find_in(prose: Str) -> List<Label> {
+  as_printed = find_in_stretches(prose)
+  spaced = promise_lists.without_lead_colons(prose)
+  if spaced == prose { return as_printed }
+  found = find_in_stretches(names.tidy(spaced))
+  if found.all(label => as_printed.has(label)) { as_printed } else { found + as_printed }
+}
+
+fn find_in_stretches(prose: Str) -> List<Label> {
+  var labels = List<Label>()
+  for stretch in promise_lists.split(prose) {
+    if promise_of(stretch.opening) is some(label) { labels.push(label) }
+    labels.append(find_phrases(stretch.text))
+    if promise_of(stretch.closing) is some(label) { labels.push(label) }
+  }
+
+  labels.map(label => Label { ..label, printed: Text(names.key(label.printed)) })
+}
+
+// Finds the promises that are printed in full, except right after "not" or "non".
+fn find_phrases(prose: Str) -> List<Label> {
+  var labels = List<Label>()
+  for clause in clauses(prose) {
+    words = clause.words().map(word => "{word}")
+    for joined in words.split_where(word => word == "and" or word == "or") {
+      labels.append(find_among(joined))
+    }
+  }
+
+  labels
+}
+
+// The keys of the text between punctuation. A phrase can't cross any, or "pine nuts, free-range
+// egg" would promise "nuts free".
+fn clauses(prose: Str) -> List<Text> {
+  unicode.split_where(prose.replace(" - ", ","), is_punctuation)
+    .flat_map(part => split_at_apostrophes(Text(names.key(part))))
+}
+
+// An apostrophe is punctuation too, except in a lead such as "don't contain".
+fn split_at_apostrophes(key: Str) -> List<Text> {
+  if not key.has('\'') { return [key] }
+  var marked = key.replace("'", ",")
+  for lead in promise_lists.excluding_leads {
+    marked = marked.replace(lead.replace("'", ","), lead)
+  }
+
+  marked.split(',').map(clause => "{clause}")
+}
+
+// These only count if they stand apart from other words, unlike in "Henry V" or "we've made".
+const ambiguous_short_forms = ["v", "ve"]
+
+// Searches words that have no punctuation, "and" or "or" between them.
+fn find_among(words: [Text]) -> List<Label> {
+  stands_apart = words.all(word => Diet.all.any(diet => diet.short_forms.has(word)))
+  var labels = List<Label>(), end = 0
+  for at, word in words {
+    if ambiguous_short_forms.has(word) and not stands_apart { continue }
+    (diet, size) = phrase_at_start(words[at..]) else continue
+
+    // Phrases can overlap, as in "oat milk free from nuts". But one that's wholly inside the last
+    // doesn't count, or "tree nut free" would promise "nut free".
+    if at + size <= end { continue }
+    end = at + size
+    is_denied = at > 0 and promise_lists.is_denial(words[at - 1])
+    if not is_denied {
+      labels.push(Label { printed: words[at..end].join(" "), diet })
+    }
+  }
+
+  labels
+}
+
+// Hyphens and apostrophes can be inside a phrase.
+fn is_punctuation(char: Char) -> Bool {
+  unicode.is_punctuation_or_symbol(char)
+    and char is not '-' | '\u{2010}' | '\u{2011}' | '\'' | '‘' | '’'
+}
+
+const max_phrase_words = 6  // As in "does not contain any tree nuts".
+
+// The diet of the longest phrase that these words begin with, and how many words it takes.
+fn phrase_at_start(words: [Text]) -> (Diet, Size)? {
+  for size in reverse 1..min(words.size, max_phrase_words) + 1 {
+    phrase = words[..size].join(" ")
+    if diets_by_wording.get(names.Key(phrase)) is some(diet) { return (diet, size) }
+  }
+
+  none
+}
