@@ -1,6 +1,17 @@
 // The limits that README.md gives, and their ways round. A test here that fails may mean that a
 // limit is gone, and then README.md has to change with it.
+import ./labels { diets_in }
 import ./sample_cards { labels_in, allergen_list_in, matched, soup_with }
+import ./search { quoted }
+
+test "an item of several words ends a list, which leaves a label unknown" {
+  unchecked = "No added sugar or nuts"
+  expect quoted(unchecked) == "" and diets_in(unchecked).has(none)
+}
+
+test "a spaced dash, a circled V and a V among other words promise nothing" {
+  expect quoted(each("Gluten - free", "Ⓥ", "With cream V")) == ""
+}
 
 test "only the first bullet point after \"free from\" is checked, but a label of them is unknown" {
   bullets = "Free from{each("", ":")}<ul><li>dairy<li>nuts</ul>"
@@ -41,4 +52,12 @@ test "a recipe with a note leaves a dish with any other note unmatched" {
 
 test "markup that sets a V apart raises a false alarm" {
   expect soup_with("Henry <i>V</i>") == "Starter: Soup [v]"
+}
+
+test "a semicolon or a \"with\" keeps an ingredient out of the list after it" {
+  expect quoted("Poached egg{each(";", " with")} gluten-free toast") == "gluten free"
+}
+
+test "a disclaimer raises a false alarm" {
+  expect quoted("We can't guarantee that our dishes do not contain nuts") == "do not contain nuts"
 }
