@@ -23,7 +23,8 @@ pub table Substance     | words: Str {
 }
 
 pub fn Substance.named(words: Str) -> Substance? {
-  Substance.all.first_where(substance => names.key(substance.words) == names.key(words))
+  folded = names.fold(words)
+  Substance.all.first_where(substance => substance.words == folded)
 }
 
 // A card can print a diet's title or one of its short forms. It can also put any of the subjects

@@ -53,14 +53,14 @@ proof fn more_labels_account_for(labels: [Label], more: [Label], stretch: Stretc
 
 // A label has a diet only if all of its words together are one of that diet's wordings.
 spec fn is_as_worded(label: Label) -> Bool {
-  label.diet is none or label.diet == diets_by_wording.get(names.key(label.printed))
+  label.diet is none or label.diet == diets_by_wording.get(names.fold(label.printed))
 }
 
 // The piece is this item and no more, and one of the labels is a known wording that quotes it.
 spec fn stands_in(labels: [Label], item: Item?, piece: Label) -> Bool {
   piece.diet is none
     and item is some(listed)
-    and names.key(piece.printed) == names.key(listed.printed)
+    and names.fold(piece.printed) == names.fold(listed.printed)
     and any label in labels {
       label.diet is not none and label.printed.contains(listed.printed)
     }
@@ -88,7 +88,7 @@ fn spell_out(edit pieces: List<Label>, item: Item, holder: Int, place: Int) {
 
   promise = promise_of(item) else return
   if pieces[holder].diet is not none { return }
-  if names.key(pieces[holder].printed) == names.key(item.printed) {
+  if names.fold(pieces[holder].printed) == names.fold(item.printed) {
     pieces[holder] = promise
   } else {
     pieces.insert(place, promise)
@@ -137,17 +137,17 @@ fn read_piece(piece: Str) -> List<Label> {
 }
 
 fn is_short_form(word: Str) -> Bool {
-  key = Text(names.key(word))
-  Diet.all.any(diet => diet.short_forms.has(key))
+  folded = names.fold(word)
+  Diet.all.any(diet => diet.short_forms.has(folded))
 }
 
 fn read_wording(printed: Str) -> Label {
-  Label { printed, diet: diets_by_wording.get(names.key(printed)) }
+  Label { printed, diet: diets_by_wording.get(names.fold(printed)) }
 }
 
 // The text has nothing but what separates promises, such as commas and dashes.
 pub fn is_only_separators(text: Str) -> Bool {
-  with_commas(text).split(',').all(piece => Text(names.key(piece)).is_empty())
+  with_commas(text).split(',').all(piece => names.fold(piece).is_empty())
 }
 
 // Puts a comma in place of each separator.
@@ -160,7 +160,7 @@ fn with_commas(text: Str) -> Text {
 // What an item of a list promises once it's spelled out alone, if that's a known wording.
 pub fn promise_of(item: Item?) -> Label? {
   for printed in (try item).wordings {
-    if diets_by_wording.get(names.key(printed)) is some(diet) { return Label { printed, diet } }
+    if diets_by_wording.get(names.fold(printed)) is some(diet) { return Label { printed, diet } }
   }
 
   none

@@ -1,4 +1,6 @@
-// Decides when two names that people typed are the same name.
+// Decides when two things that people typed are the same. Wordings are compared by `fold`. The
+// names of dishes and ingredients are compared by `key`, since they can have brackets and no
+// wording does.
 import unicode
 
 // A name without the differences that don't count. The kitchen's records are looked up by it.

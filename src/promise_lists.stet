@@ -73,7 +73,7 @@ fn read_items(text: Str, words: [Word], first: Int, end: Int) -> List<Item> {
 
   if end - first < 2 { return [] }
   lead = lead_before(words, first).map(at => text[words[at].start..words[first].start])
-  is_before_free = words.get(end) is some(next) and next.link == :space and next.key == "free"
+  is_before_free = words.get(end) is some(next) and next.link == :space and next.folded == "free"
   if lead is none and not is_before_free { return [] }
 
   var items = List<Item>()
@@ -104,7 +104,7 @@ pub const excluding_leads: List<Text> =
 
 const max_lead_words = 4  // As in "does not contain any".
 
-fn is_lead(key: Str) -> Bool { excluding_leads.has(key) or key == "suitable for" }
+fn is_lead(folded: Str) -> Bool { excluding_leads.has(folded) or folded == "suitable for" }
 
 // Where the lead that's right before this word begins, unless there's none or it's denied.
 fn lead_before(words: [Word], at: Int) -> Int? {
@@ -116,7 +116,7 @@ fn lead_before(words: [Word], at: Int) -> Int? {
 fn lead_at_end(words: [Word]) -> Int? {
   for start in max(words.size - max_lead_words, 0)..words.size {
     is_unbroken = words[start + 1..].all(word => word.link == :space)
-    if is_unbroken and is_lead(words[start..].map(word => word.key).join(" ")) { return start }
+    if is_unbroken and is_lead(words[start..].map(word => word.folded).join(" ")) { return start }
   }
 
   none
@@ -153,14 +153,14 @@ fn ends_with_lead(text: Str) -> Bool {
 }
 
 fn is_denied(words: [Word], at: Int) -> Bool {
-  at > 0 and words[at].link == :space and is_denial(words[at - 1].key)
+  at > 0 and words[at].link == :space and is_denial(words[at - 1].folded)
 }
 
 // Such a word cancels the wording right after it.
-pub fn is_denial(key: Str) -> Bool { key == "not" or key == "non" }
+pub fn is_denial(folded: Str) -> Bool { folded == "not" or folded == "non" }
 
 // A word's place in the text, and what comes between it and the word before.
-type Word { key: Text, start: Int, end: Int, link: Link }
+type Word { folded: Text, start: Int, end: Int, link: Link }
 type Link = space | joiner | stop
 
 // "And" and "or" count as links and not as words, and so does a "nor" that joins two words. "Tree
@@ -174,28 +174,29 @@ fn read_words(text: Str, ignores_dashes: Bool) -> List<Word> {
 
   var words = List<Word>()
   for (start, end) in word_spans(text) {
-    key = Text(names.key(text[start..end]))
-    if key.is_empty() or key == "and" or key == "or" { continue }
-    if words is [.., before, last] and last.key == "nor" and is_joiner(text[before.end..start]) {
+    folded = names.fold(text[start..end])
+    if folded.is_empty() or folded == "and" or folded == "or" { continue }
+    if words is [.., before, last] and last.folded == "nor" and is_joiner(text[before.end..start]) {
       // In "egg, nor free", it's the last item of a list.
-      if last.link != :joiner or key != "free" { _ = words.pop() }
+      if last.link != :joiner or folded != "free" { _ = words.pop() }
     }
 
     var link = Link.stop
     if edit words.last() is some(last) {
       between = text[last.end..start]
       link = read_link(between, ignores_dashes)
-      is_tree_nut = link == :space and last.key == "tree" and (key == "nut" or key == "nuts")
+      is_tree_nut =
+        link == :space and last.folded == "tree" and (folded == "nut" or folded == "nuts")
       is_apostrophe =
-        between == "'" or between == "’" or (between == "‘" and last.key is "doesn" | "don")
+        between == "'" or between == "’" or (between == "‘" and last.folded is "doesn" | "don")
       if is_tree_nut or is_apostrophe {
-        last.key.add((if is_apostrophe { "'" } else { " " }) + key)
+        last.folded.add((if is_apostrophe { "'" } else { " " }) + folded)
         last.end = end
         continue
       }
     }
 
-    words.push(Word { key, start, end, link })
+    words.push(Word { folded, start, end, link })
   }
 
   words
@@ -219,8 +220,8 @@ fn word_spans(text: Str) -> List<(Int, Int)> {
 
 const joiners = [",", "/", "and", "or", "nor", "and/or", ",and", ",or", ",nor", ",and/or"]
 
-// A key has "and" for "&", and no hyphens or dashes.
-fn marks_in(between: Str) -> Text { Text(names.key(between)).replace(" ", "") }
+// Folded text has "and" for "&", and no hyphens or dashes.
+fn marks_in(between: Str) -> Text { names.fold(between).replace(" ", "") }
 
 pub fn is_joiner(between: Str) -> Bool { joiners.has(marks_in(between)) }
 

@@ -38,7 +38,7 @@ fn substances(entry: Entry, words: [Text]) -> List<Substance> {
 // substance, because a warning outweighs a free-from.
 fn free_from(entry: Entry) -> List<Substance> {
   words = entry.name_list("free_from")
-  named = words.filter(word => names.key(word) != names.key("everything else"))
+  named = words.filter(word => names.fold(word) != "everything else")
   listed = substances(entry, named)
   if named.size < words.size { copy Substance.all } else { listed }
 }

@@ -272,7 +272,7 @@ fn remark(declaration: Declaration) -> Text {
     :allergen_list(list) if list.printed is none => " (no allergen list)"
     :allergen_list(_) => " (allergen list)"
     :label(label)
-      if label.diet is some(diet) and names.key(diet.title) != names.key(label.printed) =>
+      if label.diet is some(diet) and names.fold(diet.title) != names.fold(label.printed) =>
         " ({diet.title}){scope_remark(label.scope)}"
     :label(label) => scope_remark(label.scope)
   }

@@ -48,7 +48,7 @@ fn find_in_stretches(prose: Str) -> List<Label> {
     if promise_of(stretch.closing) is some(label) { labels.push(label) }
   }
 
-  labels.map(label => Label { ..label, printed: Text(names.key(label.printed)) })
+  labels.map(label => Label { ..label, printed: names.fold(label.printed) })
 }
 
 // Finds the promises that are printed in full, except right after "not" or "non".
@@ -64,17 +64,17 @@ fn find_phrases(prose: Str) -> List<Label> {
   labels
 }
 
-// The keys of the text between punctuation. A phrase can't cross any, or "pine nuts, free-range
+// The text between punctuation, folded. A phrase can't cross any, or "pine nuts, free-range
 // egg" would promise "nuts free".
 fn clauses(prose: Str) -> List<Text> {
   unicode.split_where(prose.replace(" - ", ","), is_punctuation)
-    .flat_map(part => split_at_apostrophes(Text(names.key(part))))
+    .flat_map(part => split_at_apostrophes(names.fold(part)))
 }
 
 // An apostrophe is punctuation too, except in a lead such as "don't contain".
-fn split_at_apostrophes(key: Str) -> List<Text> {
-  if not key.has('\'') { return [key] }
-  var marked = key.replace("'", ",")
+fn split_at_apostrophes(folded: Str) -> List<Text> {
+  if not folded.has('\'') { return [folded] }
+  var marked = folded.replace("'", ",")
   for lead in promise_lists.excluding_leads {
     marked = marked.replace(lead.replace("'", ","), lead)
   }
@@ -118,7 +118,7 @@ const max_phrase_words = 6  // As in "does not contain any tree nuts".
 fn phrase_at_start(words: [Text]) -> (Diet, Size)? {
   for size in reverse 1..min(words.size, max_phrase_words) + 1 {
     phrase = words[..size].join(" ")
-    if diets_by_wording.get(names.Key(phrase)) is some(diet) { return (diet, size) }
+    if diets_by_wording.get(phrase) is some(diet) { return (diet, size) }
   }
 
   none

@@ -15,13 +15,14 @@ pub fn phrases_for(diet: Diet) -> List<Text> {
   phrases
 }
 
-pub const diets_by_wording: Map<names.Key, Diet> = index_wordings()
+// The wordings are folded, by names.fold.
+pub const diets_by_wording: Map<Text, Diet> = index_wordings()
 
-fn index_wordings() -> Map<names.Key, Diet> {
-  var index = Map<names.Key, Diet>()
+fn index_wordings() -> Map<Text, Diet> {
+  var index = Map<Text, Diet>()
   for diet in Diet.all {
-    for phrase in phrases_for(diet) { index[names.key(phrase)] = diet }
-    for short_form in diet.short_forms { index[names.key(short_form)] = diet }
+    for phrase in phrases_for(diet) { index[names.fold(phrase)] = diet }
+    for short_form in diet.short_forms { index[names.fold(short_form)] = diet }
   }
 
   index
