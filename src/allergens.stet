@@ -67,31 +67,44 @@ pub fn read(text: Str, has_unread_picture: Bool = false) -> AllergenList {
 
 // Such a lead may be about the allergens before it, as in "Nuts (may contain)".
 fn ends_in_possible_lead(words: [Text]) -> Bool {
-  read_terms(words.last_items(max_lead_words)).last() == :possible_lead
+  possible_leads.any(lead => words.last_items(lead.size) == lead)
 }
 
-const max_lead_words = 3  // As in "may contain allergens".
+// The words of each lead that makes allergens possible, longest first. In "may contain allergens",
+// the last word is part of the lead, and not a new one.
+const possible_leads: List<List<Text>> = [
+  ["may", "contain", "allergens"],
+  ["traces", "of", "allergens"],
+  ["may", "contain"],
+  ["traces", "of"],
+]
 
 type Term = contained_lead | possible_lead | allergens(List<Substance>) | no_allergen | other
 
 fn read_terms(words: [Text]) -> List<Term> {
   var terms = List<Term>(), at = 0
   while at < words.size {
-    pair = if words.get(at + 1) is some(next) { read_term("{words[at]} {next}") } else { :other }
-    terms.push(if pair is :other { read_term(words[at]) } else { pair })
-    at += if pair is :other { 1 } else { 2 }
-
-    // In "may contain allergens", the last word is part of the lead, and not a new one.
-    if pair is :possible_lead and words.get(at) == "allergens" { at += 1 }
+    (term, size) = term_at_start(words[at..])
+    terms.push(term)
+    at += size
   }
 
   terms
 }
 
+// The longest term that these words begin with, and how many words it takes.
+fn term_at_start(words: [Text]) -> (Term, Size) {
+  for lead in possible_leads {
+    if words.first_items(lead.size) == lead { return (:possible_lead, lead.size) }
+  }
+
+  pair = if words is [first, second, ..] { read_term("{first} {second}") } else { :other }
+  if pair is :other { (read_term(words[0]), 1) } else { (pair, 2) }
+}
+
 fn read_term(phrase: Str) -> Term {
   match phrase {
     "contains" | "allergens" => :contained_lead
-    "may contain" | "traces of" => :possible_lead
     "none" => :no_allergen
     else => {
       named = named_by(phrase)

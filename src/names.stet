@@ -44,3 +44,8 @@ pub fn fold(text: Str) -> Text {
 
 // Puts text on one line, with single spaces between its words.
 pub fn tidy(text: Str) -> Text { unicode.words(text).join(" ") }
+
+// How many words the longest of these wordings has.
+pub fn most_words(wordings: [Text]) -> Size {
+  wordings.map(wording => wording.words().count()).max() else 0
+}

@@ -102,9 +102,8 @@ const plain_excluding_leads = [
 pub const excluding_leads: List<Text> =
   plain_excluding_leads.flat_map(lead => ["{lead}", "{lead} any"])
 
-const max_lead_words = 4  // As in "does not contain any".
-
-fn is_lead(folded: Str) -> Bool { excluding_leads.has(folded) or folded == "suitable for" }
+const leads: List<Text> = excluding_leads + ["suitable for"]
+const max_lead_words = names.most_words(leads)
 
 // Where the lead that's right before this word begins, unless there's none or it's denied.
 fn lead_before(words: [Word], at: Int) -> Int? {
@@ -116,7 +115,7 @@ fn lead_before(words: [Word], at: Int) -> Int? {
 fn lead_at_end(words: [Word]) -> Int? {
   for start in max(words.size - max_lead_words, 0)..words.size {
     is_unbroken = words[start + 1..].all(word => word.link == :space)
-    if is_unbroken and is_lead(words[start..].map(word => word.folded).join(" ")) { return start }
+    if is_unbroken and leads.has(words[start..].map(word => word.folded).join(" ")) { return start }
   }
 
   none

@@ -112,7 +112,7 @@ fn is_punctuation(char: Char) -> Bool {
     and char is not '-' | '\u{2010}' | '\u{2011}' | '\'' | '‘' | '’'
 }
 
-const max_phrase_words = 6  // As in "does not contain any tree nuts".
+const max_phrase_words = names.most_words(diets_by_wording.keys())
 
 // The diet of the longest phrase that these words begin with, and how many words it takes.
 fn phrase_at_start(words: [Text]) -> (Diet, Size)? {
