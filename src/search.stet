@@ -1,4 +1,11 @@
 // Searches ordinary text for known wordings. Unlike in a label, any other words are passed over.
+//
+// Each step deals with one thing, and hands what's left to the next:
+// 1. `find_promises` tries the text with and without its footnotes' marks and short dashes.
+// 2. `find_despite_colons` tries it with and without the colons after its leads.
+// 3. `find_list_items_and_phrases` spells out the items of its lists.
+// 4. `find_full_phrases` cuts the text between those at punctuation, "and" and "or".
+// 5. `find_in_unbroken_words` looks the words of each piece up.
 import unicode
 import ./diets { Diet }
 import ./labels { Label, promise_of }
@@ -12,7 +19,11 @@ pub fn find_promises(prose: Str) -> List<Label> {
   // Both are read, since the dash joins words in "nut–free", but parts them in "with cream–V".
   printed = names.tidy(prose)
   plain = without_typesetting(printed)
-  if plain == printed { find_in(printed) } else { find_in(plain) + find_in(printed) }
+  if plain == printed {
+    find_despite_colons(printed)
+  } else {
+    find_despite_colons(plain) + find_despite_colons(printed)
+  }
 }
 
 // Drops the marks of footnotes, and takes a short dash right after a word for a hyphen.
@@ -32,19 +43,20 @@ fn without_typesetting(prose: Str) -> Text {
 }
 
 // A colon after a lead is a space, but it still sets apart the V of "Suitable for: V".
-fn find_in(prose: Str) -> List<Label> {
-  as_printed = find_in_stretches(prose)
+fn find_despite_colons(prose: Str) -> List<Label> {
+  as_printed = find_list_items_and_phrases(prose)
   spaced = promise_lists.without_lead_colons(prose)
   if spaced == prose { return as_printed }
-  found = find_in_stretches(names.tidy(spaced))
+  found = find_list_items_and_phrases(names.tidy(spaced))
   if found.all(label => as_printed.has(label)) { as_printed } else { found + as_printed }
 }
 
-fn find_in_stretches(prose: Str) -> List<Label> {
+// Finds what each item of a list promises, and the phrases in and around the lists.
+fn find_list_items_and_phrases(prose: Str) -> List<Label> {
   var labels = List<Label>()
   for stretch in promise_lists.split(prose) {
     if promise_of(stretch.opening) is some(label) { labels.push(label) }
-    labels.append(find_phrases(stretch.text))
+    labels.append(find_full_phrases(stretch.text))
     if promise_of(stretch.closing) is some(label) { labels.push(label) }
   }
 
@@ -52,12 +64,12 @@ fn find_in_stretches(prose: Str) -> List<Label> {
 }
 
 // Finds the promises that are printed in full, except right after "not" or "non".
-fn find_phrases(prose: Str) -> List<Label> {
+fn find_full_phrases(prose: Str) -> List<Label> {
   var labels = List<Label>()
   for clause in clauses(prose) {
     words = clause.words().map(word => "{word}")
     for joined in words.split_where(word => word == "and" or word == "or") {
-      labels.append(find_among(joined))
+      labels.append(find_in_unbroken_words(joined))
     }
   }
 
@@ -86,7 +98,7 @@ fn split_at_apostrophes(folded: Str) -> List<Text> {
 const ambiguous_short_forms = ["v", "ve"]
 
 // Searches words that have no punctuation, "and" or "or" between them.
-fn find_among(words: [Text]) -> List<Label> {
+fn find_in_unbroken_words(words: [Text]) -> List<Label> {
   stands_apart = words.all(word => Diet.all.any(diet => diet.short_forms.has(word)))
   var labels = List<Label>(), end = 0
   for at, word in words {
