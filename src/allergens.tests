@@ -36,7 +36,7 @@ test "a list with neither an allergen nor \"none\" isn't understood" {
   expect as_read(each("", " – ", "and", "Contains:", "May contain")) == "?"
 }
 
-test "nor is one with any other word, symbol or picture, but its allergens still count" {
+test "a list with an unknown word, symbol or picture isn't understood, but its allergens count" {
   expect as_read(each("No milk", "Milk free", "milk, meat", "Contain milk", "✗milk", "Milk🥜"))
     == "milk?"
   expect as_read("Other animal products, tree") == "?"
@@ -56,7 +56,7 @@ test "any list is read as a plain model reads it" (drawn: DrawnAllergens) {
 }
 
 // Long lists nearly always have something that isn't understood, so short ones are all tried.
-test "so is every list of three words, in each spelling" {
+test "every list of three words, in each spelling, is read as a plain model reads it" {
   (first, spelling) = (each(AllergenWord.all), u8(each(0..4)))
   for second in AllergenWord.all {
     for third in AllergenWord.all {
@@ -66,7 +66,7 @@ test "so is every list of three words, in each spelling" {
   }
 }
 
-test "and so is every list of four words from a few, with brackets anywhere" {
+test "every list of four from a few words, with brackets anywhere, is read as the model reads it" {
   between = [" ", " • (", ") ", "[", "], "].map(
     separator => u8(separators.find(separator) else panic("it's a separator"))
   )

@@ -304,7 +304,7 @@ fn mended(take card: DrawnCard, records: DrawnRecords) -> DrawnCard {
 }
 
 // Cards that are drawn freely are hardly ever all clear, so one fault would hide behind the rest.
-test "they also agree on cards that are all clear, or have a single fault" (
+test "the program agrees with the model on cards that are all clear, or have a single fault" (
   drawn: DrawnRecords,
   cards: OneOrMore<DrawnCard>,
   added: Mention,
@@ -335,7 +335,7 @@ fn card_with(name: Spelled, words: [AllergenWord]) -> DrawnCard {
 }
 
 // Lists that are drawn freely are hardly ever right, so these start from the dish's own sheet.
-test "they also agree on an allergen list that's complete, or lacks a single word" (
+test "the program agrees with the model on an allergen list that's complete, or lacks a word" (
   drawn: DrawnRecords,
 ) with scenarios {
   records = stocked(drawn.usable())

@@ -8,7 +8,7 @@ test "typesetting doesn't change a name" {
   expect key("Bouilla\u{ad}baisse") == key("Bouillabaisse")
 }
 
-test "accents and words do change it" {
+test "accents and words change a name" {
   expect key("pâté") != key("pâte")
   expect key("nut roast") != key("nut-free roast")
   expect key("pea nut") != key("peanut")

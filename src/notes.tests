@@ -31,6 +31,6 @@ test "a bracket stays on if it's in the middle, isn't paired, or has another ins
   expect stems(name) == [name]
 }
 
-test "a note after such a bracket still comes off" {
+test "a note comes off even after a bracket that's never closed" {
   expect stems("Pie (V [GF]*") == ["Pie (V [GF]*", "Pie (V [GF]", "Pie (V"]
 }

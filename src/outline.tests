@@ -130,7 +130,7 @@ test "every short comment ends where a browser ends it, and its lines are counte
   }
 }
 
-test "whatever else a browser takes for a comment ends at its first \">\"" {
+test "markup that a browser takes for a comment, such as \"<?x\", ends at its first \">\"" {
   opening = each("<!x", "<?x", "</ ", "<![CDATA[ x", "<![if x")
   expect sketch("{opening} >Nut free]]>") == "Nut free]]>"
 }
