@@ -9,10 +9,27 @@ import ./outline { Event }
 // are always left out, as is one inside another.
 const max_asides = 10
 
-// Some of a name's asides, with a bit for each.
-type Choice = Int
+// An aside's place among those in its name.
+type Aside = Int where 0 <= it < max_asides
 
-type Piece = unmarked(Text) | marked(Text, aside: Choice) | icon | unread_picture
+// The asides that are taken for part of the name, with a bit for each.
+type Choice { bits: Int }
+
+const no_asides = Choice { bits: 0 }
+
+fn Choice.has(self, aside: Aside) -> Bool { ((@bits >> aside) & 1) == 1 }
+
+// Marked words that are always left out have no `aside`.
+type Piece = unmarked(Text) | marked(Text, aside: Aside?) | icon | unread_picture
+
+// What the piece adds to the name, if just these asides are part of it.
+fn Piece.words(self, choice: Choice) -> Str {
+  match self {
+    :unmarked(words) => words
+    :marked(words, some(aside)) if choice.has(aside) => words
+    :marked(_, _) | :icon | :unread_picture => ""
+  }
+}
 
 pub type PrintedName { pieces: List<Piece>, aside_count: Size }
 
@@ -28,8 +45,8 @@ pub fn read(events: [Event]) -> PrintedName {
       :close(_) => depth -= 1
       :text(text) if depth == 0 => pieces.push(:unmarked(text))
       :text(text) => {
-        can_be_chosen = depth == 1 and aside_count <= max_asides
-        pieces.push(:marked(text, if can_be_chosen { 1 << (aside_count - 1) } else { 0 }))
+        aside = if depth == 1 { Aside.of(aside_count - 1) } else { none }
+        pieces.push(:marked(text, aside))
       }
       :cut(:icon) if depth == 0 => pieces.push(:icon)
       :unread_picture if depth == 0 => pieces.push(:unread_picture)
@@ -43,14 +60,7 @@ pub fn read(events: [Event]) -> PrintedName {
 // The name with just the chosen asides.
 fn PrintedName.text(self, choice: Choice) -> Text {
   var text = ""
-  for piece in @pieces {
-    match piece {
-      :unmarked(words) => text.add(words)
-      :marked(words, aside) => if (choice & aside) != 0 { text.add(words) }
-      :icon | :unread_picture => {}
-    }
-  }
-
+  for piece in @pieces { text.add(piece.words(choice)) }
   names.tidy(text)
 }
 
@@ -74,7 +84,7 @@ fn PrintedName.shown(self, choice: Choice) -> Text {
 }
 
 fn PrintedName.choices(self) -> List<Choice> {
-  List.filled_by(1 << min(@aside_count, max_asides), choice => choice)
+  List.filled_by(1 << min(@aside_count, max_asides), bits => Choice { bits })
 }
 
 // What stands inside a note's brackets.
@@ -87,7 +97,7 @@ fn PrintedName.bracketed(self, choice: Choice) -> List<Note> {
     match piece {
       :icon => note.unmarked.push(' ')
       :unread_picture => note.has_unread_picture = true
-      :marked(_, aside) if (choice & aside) == 0 => note.has_marked_words = true
+      :marked(_, _) if piece.words(choice).is_empty() => note.has_marked_words = true
       :unmarked(words) | :marked(words, _) => for char in words.chars {
         match char {
           '(' | '[' => note = Note {}
@@ -163,7 +173,7 @@ pub fn PrintedName.identify(self, dishes: DishNames) -> Identity {
 
   fitting = @choices().filter_map(choice => (choice, try @match_for(choice, dishes)))
   (choice, best) = fitting.min_by(((_, each)) => each.notes_off)
-    else return Identity { name: @shown(0), recipe: none }
+    else return Identity { name: @shown(no_asides), recipe: none }
 
   var is_guess = false
   for (_, other) in fitting {
@@ -172,7 +182,7 @@ pub fn PrintedName.identify(self, dishes: DishNames) -> Identity {
     if other.is_guess { is_guess = true }
   }
 
-  if is_guess { return Identity { name: @shown(0), recipe: none } }
+  if is_guess { return Identity { name: @shown(no_asides), recipe: none } }
   prove @choices().has(choice) and @match_for(choice, dishes) == best
   prove not best.is_guess
   Identity { name: @shown(choice), recipe: best.recipe }
