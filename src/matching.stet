@@ -48,7 +48,7 @@ pub fn DishNames.match_for(self, printed_name: Str) -> Match? {
     // Looking up every stem of a name with very many notes would take quadratic time.
     if stem.size > @longest { continue }
     recipe = @recipes.get(Key(stem)) else continue
-    bracketed_off = whole.bytes[stem.size..].count(byte => byte is ')' | ']')
+    bracketed_off = notes.bracket_pairs(whole.bytes[stem.size..]).size
     is_guess = bracketed_off > 0 and @has_rival(stem, shortened[shortened.size - 1], recipe)
     return Match { recipe, notes_off, bracketed_off, is_guess }
   }

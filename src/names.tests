@@ -13,3 +13,14 @@ test "accents and words change a name" {
   expect key("nut roast") != key("nut-free roast")
   expect key("pea nut") != key("peanut")
 }
+
+// printed_names.stet relies on this, to find the notes that came off a key.
+test "a key has just its name's brackets, in order, whatever character is beside them" {
+  plane = each(0..=16)
+  var name = ""
+  for code in plane * 0x10000..(plane + 1) * 0x10000 {
+    if Char.of(u32(code)) is some(char) { name.add("{char}{["(", "]", "[", ")", ") "][code % 5]}") }
+  }
+
+  expect Text(key(name)).bytes.filter(is_bracket) == name.bytes.filter(is_bracket)
+}

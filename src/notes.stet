@@ -54,12 +54,33 @@ fn note_start(name: Str) -> Int? {
     if name.ends_with(mark) { return name.size - mark.size }
   }
 
-  opening: u8 = match try name.bytes.last() {
+  opening_bracket(name.bytes)
+}
+
+// Where each note in brackets opens and closes, wherever in the text it is.
+pub fn bracket_pairs(text: [u8]) -> List<(Size, Size)> {
+  claim result.size <= text.size
+  claim every (opening, closing) in result {
+    opening < closing < text.size and is_note(text[opening..closing + 1])
+  }
+
+  var pairs = List<(Size, Size)>()
+  for closing in 0..text.size {
+    if opening_bracket(text[..closing + 1]) is some(opening) { pairs.push((opening, closing)) }
+  }
+
+  pairs
+}
+
+// The only rule for pairing a name's brackets. If the text ends in a closing one, it pairs with the
+// nearest bracket before it, so long as that opens and is of the same shape.
+fn opening_bracket(text: [u8]) -> Size? {
+  opening: u8 = match try text.last() {
     ')' => '('
     ']' => '['
     else => return none
   }
 
-  start = try name.bytes[..name.size - 1].find_last_where(names.is_bracket)
-  if name[start] == opening { start } else { none }
+  start = try text[..text.size - 1].find_last_where(names.is_bracket)
+  if text[start] == opening { start } else { none }
 }

@@ -34,3 +34,8 @@ test "a bracket stays on if it's in the middle, isn't paired, or has another ins
 test "a note comes off even after a bracket that's never closed" {
   expect stems("Pie (V [GF]*") == ["Pie (V [GF]*", "Pie (V [GF]", "Pie (V"]
 }
+
+test "brackets pair up anywhere in a name, if they match and have no other between them" {
+  expect bracket_pairs("(a) b []") == [(0, 2), (6, 7)]
+  expect bracket_pairs("((a)) (b] [c") == [(1, 3)]
+}

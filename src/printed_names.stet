@@ -3,6 +3,7 @@
 import ./labels
 import ./matching { DishNames, Match }
 import ./names { Key }
+import ./notes
 import ./outline { Event }
 
 // An aside is a label or a no-promise in the name. Each one doubles the work, so any after these
@@ -19,15 +20,15 @@ const no_asides = Choice { bits: 0 }
 
 fn Choice.has(self, aside: Aside) -> Bool { ((@bits >> aside) & 1) == 1 }
 
-// Marked words that are always left out have no `aside`.
-type Piece = unmarked(Text) | marked(Text, aside: Aside?) | icon | unread_picture
+// Each bracket is a piece of its own. Marked words that are always left out have no `aside`.
+type Piece = unmarked(Str) | marked(Str, aside: Aside?) | icon | unread_picture
 
 // What the piece adds to the name, if just these asides are part of it.
-fn Piece.words(self, choice: Choice) -> Str {
+fn Piece.words(self, choice: Choice) -> Str? {
   match self {
     :unmarked(words) => words
     :marked(words, some(aside)) if choice.has(aside) => words
-    :marked(_, _) | :icon | :unread_picture => ""
+    :marked(_, _) | :icon | :unread_picture => none
   }
 }
 
@@ -43,10 +44,12 @@ pub fn read(events: [Event]) -> PrintedName {
         depth += 1
       }
       :close(_) => depth -= 1
-      :text(text) if depth == 0 => pieces.push(:unmarked(text))
+      :text(text) if depth == 0 => for words in cut_at_brackets(text) {
+        pieces.push(:unmarked(words))
+      }
       :text(text) => {
         aside = if depth == 1 { Aside.of(aside_count - 1) } else { none }
-        pieces.push(:marked(text, aside))
+        for words in cut_at_brackets(text) { pieces.push(:marked(words, aside)) }
       }
       :cut(:icon) if depth == 0 => pieces.push(:icon)
       :unread_picture if depth == 0 => pieces.push(:unread_picture)
@@ -57,26 +60,44 @@ pub fn read(events: [Event]) -> PrintedName {
   PrintedName { pieces, aside_count }
 }
 
+// Each bracket, and the text between them. None of these is empty.
+fn cut_at_brackets(text: Str) -> List<Str> {
+  var cut = List<Str>(), start = 0
+  for at, byte in text.bytes {
+    if not names.is_bracket(byte) { continue }
+    if start < at { cut.push(text[start..at]) }
+    cut.push(text[at..at + 1])
+    start = at + 1
+  }
+
+  if start < text.size { cut.push(text[start..]) }
+  cut
+}
+
 // The name with just the chosen asides.
 fn PrintedName.text(self, choice: Choice) -> Text {
   var text = ""
-  for piece in @pieces { text.add(piece.words(choice)) }
+  for piece in @pieces {
+    if piece.words(choice) is some(words) { text.add(words) }
+  }
+
   names.tidy(text)
 }
 
-// The same, and also with any marked words that stand inside a note's unmarked brackets.
-fn PrintedName.shown(self, choice: Choice) -> Text {
-  var pieces = copy @pieces, last_bracket: (Size, u8)? = none
-  for at, piece in @pieces {
-    :unmarked(words) = piece else continue
-    for bracket in words.bytes.filter(names.is_bracket) {
-      if last_bracket is some((start, last)) and (last, bracket) is ('(', ')') | ('[', ']') {
-        for inside in start..at {
-          if @pieces[inside] is :marked(marked, _) { pieces[inside] = :unmarked(marked) }
-        }
-      }
+// The pieces that open and close each note in brackets, in the name with just the chosen asides.
+fn PrintedName.bracket_pairs(self, choice: Choice) -> List<(Size, Size)> {
+  // With one byte for each piece, a bracket's position is its piece's.
+  notes.bracket_pairs(@pieces.map(piece => piece.words(choice)?.get(0) else ' '))
+}
 
-      last_bracket = (at, bracket)
+// The name with the chosen asides, and any marked words that stand inside a note's unmarked
+// brackets.
+fn PrintedName.shown(self, choice: Choice) -> Text {
+  if @aside_count == 0 { return @text(choice) }
+  var pieces = copy @pieces
+  for (opening, closing) in @bracket_pairs(no_asides) {
+    for inside in opening..closing {
+      if @pieces[inside] is :marked(words, _) { pieces[inside] = :unmarked(words) }
     }
   }
 
@@ -87,43 +108,31 @@ fn PrintedName.choices(self) -> List<Choice> {
   List.filled_by(1 << min(@aside_count, max_asides), bits => Choice { bits })
 }
 
-// What stands inside a note's brackets.
-type Note { unmarked: Text = "", has_marked_words: Bool = false, has_unread_picture: Bool = false }
-
-// What stands before each closing bracket, back to the bracket before it.
-fn PrintedName.bracketed(self, choice: Choice) -> List<Note> {
-  var notes = List<Note>(), note = Note {}
-  for piece in @pieces {
+// Judges a note by the pieces inside its brackets. One that isn't empty or understood may say that
+// this is a different dish, as "(with almonds)" does.
+fn may_come_off(inside: [Piece]) -> Bool {
+  var unmarked = "", has_marked_words = false
+  for piece in inside {
     match piece {
-      :icon => note.unmarked.push(' ')
-      :unread_picture => note.has_unread_picture = true
-      :marked(_, _) if piece.words(choice).is_empty() => note.has_marked_words = true
-      :unmarked(words) | :marked(words, _) => for char in words.chars {
-        match char {
-          '(' | '[' => note = Note {}
-          ')' | ']' => notes.push(replace(edit note, Note {}))
-          _ if piece is :marked(_, _) => note.has_marked_words = true
-          else => note.unmarked.push_char(char)
-        }
-      }
+      :unmarked(words) => unmarked.add(words)
+      :marked(_, _) => has_marked_words = true
+      :icon => unmarked.push(' ')
+      :unread_picture => return false
     }
   }
 
-  notes
+  if names.tidy(unmarked).is_empty() { return true }
+  if has_marked_words and labels.is_only_separators(unmarked) { return true }
+  labels.read_labels(unmarked).all(label => label.diet is not none)
 }
 
-// Any other note may say that this is a different dish, as "(with almonds)" does.
-fn Note.may_come_off(self) -> Bool {
-  if @has_unread_picture { return false }
-  if names.tidy(@unmarked).is_empty() { return true }
-  if @has_marked_words and labels.is_only_separators(@unmarked) { return true }
-  labels.read_labels(@unmarked).all(label => label.diet is not none)
-}
-
-// All of the bracketed notes that the match takes off may come off.
+// All of the bracketed notes that the match takes off may come off. The match counted them at the
+// end of the name's key. A key has the same brackets as its name, in the same order, and both are
+// paired by one rule, so they're the last pairs here too.
 fn PrintedName.allows(self, choice: Choice, found: Match) -> Bool {
-  found.bracketed_off == 0
-    or @bracketed(choice).last_items(found.bracketed_off).all(note => note.may_come_off())
+  if found.bracketed_off == 0 { return true }
+  taken_off = @bracket_pairs(choice).last_items(found.bracketed_off)
+  taken_off.all(((opening, closing)) => may_come_off(@pieces[opening + 1..closing]))
 }
 
 fn PrintedName.match_for(self, choice: Choice, dishes: DishNames) -> Match? {
