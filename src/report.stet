@@ -259,7 +259,7 @@ fn unmatched_entries(card: CardAudit) -> List<Entry> {
   )
 }
 
-fn as_printed(declaration: Declaration) -> Text {
+fn as_printed(declaration: Declaration) -> Str {
   match declaration {
     :label(label) => label.printed
     :allergen_list(list) => list.printed else ""

@@ -80,6 +80,7 @@ fn find_full_phrases(prose: Str) -> List<Label> {
 // egg" would promise "nuts free".
 fn clauses(prose: Str) -> List<Text> {
   unicode.split_where(prose.replace(" - ", ","), is_punctuation)
+    .filter(part => not part.is_blank())
     .flat_map(part => split_at_apostrophes(names.fold(part)))
 }
 
