@@ -1,5 +1,5 @@
 // Allergen lists for generated tests: how they're printed, and what they mean. The meaning is
-// worked out from README.md alone, and never by the code that reads a list.
+// worked out from the documents alone, and never by the code that reads a list.
 import ./diets { Substance }
 import ./drawing { pick }
 

@@ -1,5 +1,6 @@
 // Records for generated tests: the TOML that people might type for them, and what they mean. The
-// meaning is worked out from README.md alone, and never by the code that reads or matches names.
+// meaning is worked out from the documents alone, and never by the code that reads or matches
+// names.
 import ./diets { Substance }
 import ./drawing { Few, pick }
 

@@ -1,4 +1,4 @@
-// The limits that README.md gives, and their ways round. A test here that fails may mean that a
+// Limits that README.md gives, and their ways round. A test here that fails may mean that a
 // limit is gone, and then README.md has to change with it.
 import ./diets { Substance }
 import ./labels { diets_in }
