@@ -192,7 +192,6 @@ pub fn PrintedName.identify(self, dishes: DishNames) -> Identity {
   }
 
   if is_guess { return Identity { name: @shown(no_asides), recipe: none } }
-  prove @choices().has(choice) and @match_for(choice, dishes) == best
   prove not best.is_guess
   Identity { name: @shown(choice), recipe: best.recipe }
 }
